@@ -1,0 +1,125 @@
+// A lane's recording, and the text that it's written as. Each line is one event:
+//
+//     08:15:00.0, start
+//     08:15:00.0, weight, 0
+//     08:15:02.4, scan, 1030, Whole milk
+//     08:15:04.9, alarm
+//     08:15:40.0, end
+import ./units { Grams, Millis }
+
+// No bagging scale holds a tonne, so a larger number is a mistake in the recording.
+const heaviest = 1_000_000
+
+pub type Happening = start | end | weight(Grams) | scan(grams: Grams, name: Text) | alarm
+pub data Entry { at: Millis, what: Happening }
+
+pub table Mistake | advice: Str {
+  time            | "Begin the line with a time, such as 08:15:02.4, and a comma."
+  kind            | "After the time, write weight, scan, alarm, start or end."
+  weight          | "Give the weight in whole grams, such as 1030, up to a million."
+  scan            | "Give the item's weight in whole grams, from 1 to a million, and then its name."
+  order           | "This is earlier than the last line of its kind. After midnight, count on from 24:00:00."
+}
+
+pub data BadLine { number: Int, mistake: Mistake }
+
+fn Happening.word(self) -> Str {
+  match self {
+    :start => "start"
+    :end => "end"
+    :weight(_) => "weight"
+    :scan(_, _) => "scan"
+    :alarm => "alarm"
+  }
+}
+
+// Returns the entries in order of time. Only lines of the same kind have to be in order already, so
+// the scale's log and the till's can be pasted one after the other.
+pub fn read(text: Str) -> List<Entry> {
+  var entries = List<Entry>(), latest = Map<Text, Millis>()
+  for index, line in (text.strip_prefix("\u{feff}") else text).lines() {
+    if is_remark(line.trim()) { continue }
+    entry = read_line(line) catch mistake { fail BadLine { number: index + 1, mistake } }
+    if entry.at < (latest.get(entry.what.word()) else 0) {
+      fail BadLine { number: index + 1, mistake: :order }
+    }
+
+    latest[entry.what.word()] = entry.at
+    entries.push(entry)
+  }
+
+  entries.sorted_by(entry => entry.at)
+}
+
+// Blank lines, comments and a spreadsheet's row of headings hold no event.
+fn is_remark(line: Str) -> Bool {
+  line.is_empty() or line.starts_with("#") or line.first_bytes(4).equals_no_case_ascii("time")
+}
+
+fn read_line(line: Str) -> Entry {
+  (time, after_time) = next_field(line.trim())
+  (kind, details) = next_field(after_time)
+  at = units.read_time(time) else fail Mistake.time
+  what: Happening = match kind.lower_ascii() {
+    "start" => :start
+    "end" => :end
+    "alarm" => :alarm
+    "weight" => read_weight(details) else fail Mistake.weight
+    "scan" => read_scan(details) else fail Mistake.scan
+    else => fail Mistake.kind
+  }
+
+  Entry { at, what }
+}
+
+// Nothing may follow the number, or "1,030" would be read as one gram.
+fn read_weight(details: Str) -> Happening? {
+  (number, rest) = next_field(details)
+  if not rest.is_empty() { return none }
+  :weight(try read_grams(number))
+}
+
+fn read_scan(details: Str) -> Happening? {
+  (number, name) = next_field(details)
+  grams = try read_grams(number)
+  if grams < 1 or is_thousands_group(name) { return none }
+  :scan(grams, if name.is_empty() { "Unnamed item" } else { unquoted(name) })
+}
+
+// Whether this is what's left of "1,030, Milk" once the "1" has been taken for the weight.
+fn is_thousands_group(rest: Str) -> Bool {
+  (digits, _) = next_field(rest)
+  digits.size == 3 and digits.parse_digits(10) is not none
+}
+
+fn read_grams(text: Str) -> Grams? {
+  grams = try text.to_int()
+  if -heaviest <= grams <= heaviest { grams } else { none }
+}
+
+fn unquoted(name: Str) -> Text {
+  inside = name.strip_prefix(`"`)?.strip_suffix(`"`) else return name
+  inside.replace(`""`, `"`)
+}
+
+const separators = ascii_set(",\t")
+
+fn next_field(text: Str) -> (Str, Str) {
+  at = text.bytes.find_in(separators) else return (text.trim(), "")
+  (text[..at].trim(), text[at + 1..].trim())
+}
+
+pub fn write(entries: [Entry]) -> Text {
+  var text = "time,event,grams,item\n"
+  for entry in entries {
+    details = match entry.what {
+      :weight(grams) => ",{grams}"
+      :scan(grams, name) => ",{grams},\"{name.replace(`"`, `""`)}\""
+      else => ""
+    }
+
+    text.add("{units.to_milli(entry.at)},{entry.what.word()}{details}\n")
+  }
+
+  text
+}

@@ -1,0 +1,73 @@
+test "each kind of line is read" {
+  text = """
+    # Lane 4
+    00:00:01, start
+    00:00:01.5, weight, -2
+
+    00:00:02, Scan, 1030, Milk, whole
+    00:00:03, alarm, unexpected item
+    00:00:04, end
+    """
+  expect read(text) == [
+    Entry { at: 1000, what: :start },
+    Entry { at: 1500, what: :weight(-2) },
+    Entry { at: 2000, what: :scan(1030, "Milk, whole") },
+    Entry { at: 3000, what: :alarm },
+    Entry { at: 4000, what: :end },
+  ]
+}
+
+test "a spreadsheet's tabs, headings and empty cells are read" {
+  text = "\u{feff}Time\tEvent\r\n0:00:01\tweight\t5\t\r\n0:00:02,weight,6,\r\n0:00:03,scan,7,\r\n"
+  expect read(text).map(entry => entry.what) == [:weight(5), :weight(6), :scan(7, "Unnamed item")]
+}
+
+test "logs that were pasted one after another are merged" {
+  text = "0:00:01,weight,0\n0:00:03,weight,9\n0:00:02,alarm"
+  expect read(text).map(entry => entry.at) == [1000, 2000, 3000]
+}
+
+test "a bad line is named, with its mistake" {
+  (line, mistake) = each(
+    ("soon, alarm", Mistake.time),
+    ("23:59:59", Mistake.kind),
+    ("23:59:59, beep", Mistake.kind),
+    ("23:59:59, weight", Mistake.weight),
+    ("23:59:59, weight, 1.03", Mistake.weight),
+    ("23:59:59, weight, 1,030", Mistake.weight),
+    ("23:59:59, weight, 1000001", Mistake.weight),
+    ("23:59:59, scan, 0, Gift card", Mistake.scan),
+    ("23:59:59, scan, 1,030, Milk", Mistake.scan),
+    ("23:59:59, scan, Milk, 1030", Mistake.scan),
+    ("00:00:01, weight, 0", Mistake.order),
+  )
+  _ = read("23:59:58, weight, 0\n\n{line}") catch bad {
+    expect bad == BadLine { number: 3, mistake }
+    return
+  }
+
+  expect false
+}
+
+test "what's written reads back the same" (rows: List<(u16, u8, i16)>) {
+  names = ["Milk", `12" pizza`, "Nuts, salted", "501", `"Best" tea`]
+  var entries = List<Entry>(), at = 0
+  for (gap, kind, grams) in rows {
+    at += gap
+    what: Happening = match kind % 5 {
+      0 => :start
+      1 => :end
+      2 => :alarm
+      3 => :weight(grams)
+      else => :scan(Int(grams).abs() + 1, names[gap % 5])
+    }
+
+    entries.push(Entry { at, what })
+  }
+
+  expect read(write(entries)) == entries
+}
+
+test "no text makes the reader panic" (text: Text) {
+  _ = read("{each("", "1:00:00,", "1:00:00,scan,", "1:00:00,scan,5,")}{text}") catch _ { return }
+}

@@ -1,0 +1,35 @@
+fn sessions_of(lines: [Str]) -> List<Session> {
+  split(recording.read(lines.map(line => "0:00:{line}").join("\n")))
+}
+
+fn spans(lines: [Str]) -> List<(Int, Int)> { sessions_of(lines).map(each => (each.from, each.to)) }
+
+expect spans([]) == []
+expect spans(["01,weight,0", "05,weight,9"]) == [(1000, 5000)]
+expect spans(["01,start", "02,start", "03,end"]) == [(1000, 2000), (2000, 3000)]
+
+test "an idle lane is no session, unless something happens there" {
+  expect spans(["01,start", "02,end", "03,weight,0", "04,start"]) == [(1000, 2000), (4000, 4000)]
+  expect spans(["01,start", "02,end", "03,alarm"]) == [(1000, 2000), (2000, 3000)]
+}
+
+test "a session starts with the idle scale's weight, and not with the last shopper's" {
+  found = sessions_of(["01,weight,3", "02,start", "03,weight,900", "04,end", "09,start"])
+  expect found[0].readings == [Reading { at: 2000, grams: 3 }, Reading { at: 3000, grams: 900 }]
+  expect found[1].readings == []
+}
+
+test "a reading holds until the next, and the last of several at one moment counts" {
+  session = sessions_of(["01,weight,3", "02,weight,4", "02,weight,5"])[0]
+  expect session.readings.size == 2
+  expect [999, 1000, 1999, 2000].map(time => session.weight_at(time)) == [none, 3, 3, 5]
+}
+
+test "every scan and alarm is in exactly one session" (happenings: List<recording.Happening>) {
+  entries = List.filled_by(happenings.size, at => Entry { at, what: happenings[at] })
+  found = split(entries)
+  expect found.flat_map(each => each.alarms)
+    == entries.filter(entry => entry.what is :alarm).map(entry => entry.at)
+  expect found.flat_map(each => each.scans).map(scan => scan.at)
+    == entries.filter(entry => entry.what is :scan(_, _)).map(entry => entry.at)
+}

@@ -1,0 +1,51 @@
+// The readings are a tenth of a second apart, and the last holds for as long.
+fn plateaus_of(weights: [Int]) -> List<(Int, Int, Int)> {
+  readings = List.filled_by(weights.size, at => Reading { at: at * 100, grams: weights[at] })
+  find_plateaus(readings, weights.size * 100, Settings {})
+    .map(each => (each.from, each.to, each.grams))
+}
+
+expect plateaus_of([]) == []
+
+test "the scale has to stay still for the whole hold" {
+  expect plateaus_of([7, 7, 7, 7]) == []
+  expect plateaus_of([7, 7, 7, 7, 7]) == [(0, 500, 7)]
+}
+
+test "jitter is allowed up to its limit, and no further" {
+  expect plateaus_of([0, 4, 0, -4, 0, 0]) == [(0, 600, 0)]
+  expect plateaus_of([0, 0, 0, 5, 0, 0]) == []
+}
+
+test "a bounce lies between two plateaus" {
+  weights = [0, 1, 0, 0, -1, 610, 340, 420, 393, 402, 400, 399, 400, 401, 400]
+  expect plateaus_of(weights) == [(0, 500, 0), (900, 1500, 400)]
+}
+
+test "a scale that only reports changes settles on one reading" {
+  readings = [Reading { at: 0, grams: 0 }, Reading { at: 3000, grams: 250 }]
+  plateaus = find_plateaus(readings, 4000, Settings {})
+  expect steps_between(plateaus) == [Step { from: 3000, to: 3000, grams: 250 }]
+}
+
+test "plateaus are steady, and no long stillness is missed" (
+  moves: List<(u8, i8)>,
+  settings: Settings,
+) {
+  var readings = List<Reading>(), now = 0, grams = 0
+  for (pause, change) in moves {
+    grams += Int(change) / 8
+    readings.push(Reading { at: now, grams })
+    now += 1 + Int(pause) * 9
+  }
+
+  plateaus = find_plateaus(readings, now, settings)
+  for at, reading in readings {
+    around = plateaus.filter(plateau => plateau.from <= reading.at < plateau.to)
+    held = (readings.get(at + 1)?.at else now) - reading.at
+    expect around.size == 1 or (around.is_empty() and held < settings.hold)
+    expect around.all(plateau => (plateau.grams - reading.grams).abs() <= settings.jitter)
+  }
+
+  expect steps_between(plateaus).sum(step => step.grams) == net_change(plateaus)
+}

@@ -1,0 +1,83 @@
+fn scan(at: Int, grams: Int) -> Scan { Scan { at, grams, name: "Item" } }
+
+fn step(at: Int, grams: Int) -> Step { Step { from: at, to: at + 500, grams } }
+
+fn timed(scans: List<Scan>, steps: List<Step>) -> List<Reason> {
+  Evidence { steps, scans, settings: Settings {} }.explain()
+}
+
+// Everything is scanned before anything is set down. The tolerance is 15 g, and a bag is 55 g.
+fn reasons(scanned: [Int], changes: [Int]) -> List<Reason> {
+  timed(scanned.map(grams => scan(0, grams)), changes.map(grams => step(1000, grams)))
+}
+
+test "an item is matched up to the tolerance, and not a gram beyond" {
+  expect reasons([400], [each(385, 400, 415)]) == [:item(0)]
+  expect reasons([400], [each(384, 416, -400)]) == [:unexplained]
+}
+
+test "one scan doesn't explain two weights" {
+  expect reasons([400], [400, 400]) == [:item(0), :unexplained]
+  expect reasons([400, 400], [400, 400]) == [:item(0), :item(1)]
+  expect reasons([400], [800]) == [:unexplained]
+  expect reasons([400, 250], [650, each(400, 250)]) == [:pair(0, 1), :unexplained]
+}
+
+test "two items may be set down together, but not three" {
+  expect reasons([400, 900, 250], [655, 900]) == [:pair(0, 2), :item(1)]
+  expect reasons([400, 900, 250], [1550]) == [:unexplained]
+}
+
+test "the simpler reason wins, and then the closer" {
+  expect reasons([400, 250, 660], [650]) == [:item(2)]
+  expect reasons([400, 410], [408, 399]) == [:item(1), :item(0)]
+  expect reasons([65], [55, 55]) == [:item(0), :bag]
+  expect reasons([12], [1, 11]) == [:no_change, :item(0)]
+}
+
+test "a fall is a lift only if it's put back, and only once" {
+  expect reasons([], [-400]) == [:unexplained]
+  expect reasons([], [-400, 420]) == [:unexplained, :unexplained]
+  expect reasons([], [-400, 405, 400]) == [:lifted(1), :put_back(0), :unexplained]
+  expect reasons([250], [-400, 250, 400]) == [:lifted(2), :item(0), :put_back(0)]
+  expect reasons([], [400, -400]) == [:unexplained, :unexplained]
+}
+
+test "a scan may be two seconds late, or five minutes old" {
+  expect timed([scan(2500, 400)], [step(0, 400)]) == [:item(0)]
+  expect timed([scan(2501, 400)], [step(0, 400)]) == [:unexplained]
+  expect timed([scan(0, 400)], [step(300_000, 400)]) == [:item(0)]
+  expect timed([scan(0, 400)], [step(300_001, 400)]) == [:unexplained]
+  expect timed([], [step(0, -400), step(300_501, 400)]) == [:unexplained, :unexplained]
+}
+
+test "a bag doesn't take the scan of the item that follows it" {
+  expect timed([scan(1500, 60)], [step(0, 58), step(3000, 60)]) == [:bag, :item(0)]
+}
+
+test "a step is left unexplained only if nothing that's left fits" (
+  scanned: List<u8>,
+  moved: List<i8>,
+) {
+  weights = scanned.map(grams => Int(grams) + 1)
+  changes = moved.map(grams => Int(grams) * 3)
+  found = reasons(weights, changes)
+  for at, grams in changes {
+    if found[at] is not :unexplained { continue }
+    expect grams.abs() > 15
+    if grams < 0 { continue }
+
+    var open: List<Int> = [55], unused = List<Int>()
+    for index, weight in weights {
+      if found[..at].any(reason => reason.uses(index)) { continue }
+      open += [weight] + unused.map(other => other + weight)
+      unused.push(weight)
+    }
+
+    for lift in 0..at {
+      if found[lift] is :unexplained { open.push(-changes[lift]) }
+    }
+
+    expect open.all(weight => (grams - weight).abs() > 15)
+  }
+}

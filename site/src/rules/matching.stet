@@ -31,14 +31,13 @@ pub fn Reason.uses(self, scan: Int) -> Bool {
 pub data Evidence { steps: List<Step>, scans: List<Scan>, settings: Settings }
 
 // The change in weight that a reason would account for.
-pub fn Evidence.expected(self, reason: Reason) -> Grams? {
+pub fn Evidence.expected(self, reason: Reason) -> Grams {
   match reason {
-    :no_change => 0
+    :no_change | :unexplained => 0
     :item(scan) => @scans[scan].grams
     :pair(one, other) => @scans[one].grams + @scans[other].grams
     :bag => Int(@settings.bag)
     :lifted(step) | :put_back(step) => -@steps[step].grams
-    :unexplained => none
   }
 }
 
@@ -46,18 +45,14 @@ pub fn Evidence.explain(self) -> List<Reason> {
   claim result.size == @steps.size
   claim uses_each_scan_once(result)
   claim every at in 0..result.size { is_borne_out(self, result, at) }
+  claim spares_honest_shoppers(self, result)
 
   var reasons = List<Reason>(), is_used = List.filled(@scans.size, false)
   for at, step in @steps {
     invariant reasons.size == at and is_used.size == @scans.size
     invariant every done in 0..at { is_borne_out(self, reasons, done) }
-    invariant every done in 0..at {
-      every scan in 0..is_used.size {
-        if reasons[done].uses(scan) { is_used[scan] }
-      }
-    }
-
-    invariant uses_each_scan_once(reasons)
+    invariant every scan, is_gone in is_used { is_gone == reasons.any(each => each.uses(scan)) }
+    invariant uses_each_scan_once(reasons) and spares_honest_shoppers(self, reasons)
 
     reason = @likeliest(step, @candidates(step, @waiting_scans(step, is_used), reasons))
     match reason {
@@ -78,7 +73,11 @@ pub fn Evidence.explain(self) -> List<Reason> {
 }
 
 fn Evidence.waiting_scans(self, step: Step, is_used: [Bool]) -> List<Int> {
+  require is_used.size == @scans.size
   claim every scan in result { 0 <= scan < is_used.size and not is_used[scan] }
+  claim every at, scan in @scans {
+    if not is_used[at] and step.from - memory <= scan.at <= step.to { result.has(at) }
+  }
 
   var waiting = List<Int>()
   for at, scan in @scans {
@@ -92,6 +91,7 @@ fn Evidence.waiting_scans(self, step: Step, is_used: [Bool]) -> List<Int> {
 fn Evidence.candidates(self, step: Step, waiting: [Int], earlier: [Reason]) -> List<Reason> {
   require earlier.size <= @steps.size
   claim every reason in result { is_open(reason, @steps, waiting, earlier) }
+  claim every scan in waiting { result.has(:item(scan)) }
 
   var found: List<Reason> = [:no_change, :bag]
   for at, reason in earlier {
@@ -102,7 +102,8 @@ fn Evidence.candidates(self, step: Step, waiting: [Int], earlier: [Reason]) -> L
     }
   }
 
-  for one in waiting {
+  for done, one in waiting {
+    invariant every scan in waiting[..done] { found.has(:item(scan)) }
     invariant every each in found { is_open(each, @steps, waiting, earlier) }
 
     found.push(:item(one))
@@ -118,19 +119,25 @@ fn Evidence.candidates(self, step: Step, waiting: [Int], earlier: [Reason]) -> L
 
 // Of the reasons that fit, prefers one that needs no late scan, then the simpler, then the closer.
 fn Evidence.likeliest(self, step: Step, candidates: [Reason]) -> Reason {
-  claim result is :unexplained or (candidates.has(result) and @fits(step, result))
+  claim if result is :unexplained {
+    every reason in candidates { not @fits(step, reason) }
+  } else {
+    candidates.has(result) and @fits(step, result)
+  }
 
   fitting = candidates.filter(reason => @fits(step, reason))
-  fitting.min_by(reason => (@is_late(step, reason), complexity(reason), @miss(step, reason)))
-    else :unexplained
+  best = fitting.min_by(each => (@is_late(step, each), complexity(each), @miss(step, each)))
+  best else :unexplained
 }
 
 fn Evidence.fits(self, step: Step, reason: Reason) -> Bool {
-  (step.grams > 0 or reason is :no_change) and @miss(step, reason) <= @settings.tolerance
+  (step.grams > 0 or reason is :no_change)
+    and reason is not :unexplained
+    and @miss(step, reason) <= @settings.tolerance
 }
 
 fn Evidence.miss(self, step: Step, reason: Reason) -> Grams {
-  (step.grams - (@expected(reason) else panic("Every candidate has a weight."))).abs()
+  (step.grams - @expected(reason)).abs()
 }
 
 fn Evidence.is_late(self, step: Step, reason: Reason) -> Bool {
@@ -143,7 +150,8 @@ table complexity(reason: Reason) -> Int {
   else                                   => 2
 }
 
-// The rest of this file states the rules for the prover, and shares no code with the search.
+// The rest of this file states the rules for the prover. They call none of the search's code, so a
+// slip there can't change them too.
 
 pub spec fn uses_each_scan_once(reasons: [Reason]) -> Bool {
   every later in 0..reasons.size {
@@ -179,6 +187,19 @@ pub spec fn is_borne_out(evidence: Evidence, reasons: [Reason], at: Int) -> Bool
       and 0 <= lift < at
       and reasons[lift] == :lifted(at)
       and least <= -steps[lift].grams <= most
+  }
+}
+
+// Nobody is suspected for bagging what they've scanned. If an added weight is unexplained, then
+// every item of that weight from the five minutes before it has gone to explain another step.
+pub spec fn spares_honest_shoppers(evidence: Evidence, reasons: [Reason]) -> Bool {
+  every at, reason in reasons {
+    step = evidence.steps[at]
+    every index, scan in evidence.scans {
+      is_recent = step.from - 300_000 <= scan.at <= step.to
+      is_alike = step.grams > 0 and (step.grams - scan.grams).abs() <= evidence.settings.tolerance
+      if reason is :unexplained and is_recent and is_alike { reasons.any(each => each.uses(index)) }
+    }
   }
 }
 

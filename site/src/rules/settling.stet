@@ -40,11 +40,6 @@ fn typical_weight(readings: [Reading], hold: Millis) -> Grams {
   readings[..count].map(reading => reading.grams).sorted()[count / 2]
 }
 
-// The last settled weight minus the first.
-pub fn net_change(plateaus: [Plateau]) -> Grams {
-  if plateaus.is_empty() { 0 } else { plateaus[plateaus.size - 1].grams - plateaus[0].grams }
-}
-
 // Even a step of no grams is kept, since a knock that leaves nothing behind can set off an alarm.
 pub fn steps_between(plateaus: [Plateau]) -> List<Step> {
   claim result.size == max(plateaus.size - 1, 0)

@@ -47,5 +47,6 @@ test "plateaus are steady, and no long stillness is missed" (
     expect around.all(plateau => (plateau.grams - reading.grams).abs() <= settings.jitter)
   }
 
-  expect steps_between(plateaus).sum(step => step.grams) == net_change(plateaus)
+  expect steps_between(plateaus).sum(step => step.grams)
+    == (plateaus.last()?.grams else 0) - (plateaus.first()?.grams else 0)
 }

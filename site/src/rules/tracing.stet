@@ -1,0 +1,45 @@
+// A session with its steps found and explained. The page draws nothing but Traces, and the three
+// rules of the specification are claims on that type.
+import ./matching { Evidence, Reason }
+import ./sessions { Session }
+import ./settings { Settings }
+import ./settling { Plateau, Step }
+import ./units { Grams }
+
+pub type Trace {
+  pub readonly session: Session,
+  pub readonly plateaus: List<Plateau>,
+  pub readonly evidence: Evidence,
+  pub readonly reasons: List<Reason>,
+}
+  claim @reasons.size == @evidence.steps.size and @evidence.scans == @session.scans
+  // Each scanned item explains at most one added weight.
+  claim matching.uses_each_scan_once(@reasons)
+  // The steps add up exactly to the last settled weight minus the first.
+  claim @evidence.steps.size == max(@plateaus.size - 1, 0)
+  claim if @plateaus.size > 0 {
+    @evidence.steps.sum(step => step.grams)
+      == @plateaus[@plateaus.size - 1].grams - @plateaus[0].grams
+  }
+  // A step with no explanation within tolerance stays unexplained.
+  claim every at in 0..@reasons.size { matching.is_borne_out(@evidence, @reasons, at) }
+  claim matching.spares_honest_shoppers(@evidence, @reasons)
+
+pub fn Trace.new(session: Session, settings: Settings) -> Trace {
+  claim result.session == session and result.evidence.settings == settings
+
+  plateaus = settling.find_plateaus(session.readings, session.to, settings)
+  evidence = Evidence { steps: settling.steps_between(plateaus), scans: session.scans, settings }
+  reasons = evidence.explain()
+  Trace { session, plateaus, evidence, reasons }
+}
+
+pub fn Trace.steps(self) -> [Step] { @evidence.steps }
+
+pub fn Trace.step_total(self) -> Grams { @steps().sum(step => step.grams) }
+
+pub fn Trace.unexplained_count(self) -> Int { @reasons.count(reason => reason is :unexplained) }
+
+pub fn Trace.step_for_scan(self, scan: Int) -> Int? {
+  @reasons.find_where(reason => reason.uses(scan))
+}

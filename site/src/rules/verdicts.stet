@@ -1,0 +1,135 @@
+// Says what most likely set off an alarm, and whether waiting would have avoided it.
+import ./tracing { Trace }
+import ./units { Millis, second }
+
+// An alarm can be blamed on a step that settled up to this long before it.
+pub const lookback = 10 * second
+
+// A lane that objects to a bag does so at once. Any later, and it has accepted the bag.
+const bag_lookback = 3 * second
+
+pub table Cause | label: Str             | is_needless: Bool {
+  settling      | "Item still settling"  | true
+  late_scan     | "Scan arrived late"    | true
+  matched       | "Item already matched" | true
+  pair          | "Two items together"   | true
+  lift          | "Lifted and put back"  | true
+  bag           | "Empty bag"            | true
+  knock         | "Knock on the scale"   | true
+  unexplained   | "Unexplained weight"   | false
+  unknown       | "No settled change"    | false
+}
+
+pub type Waiting =
+  // By this much later, the scale had settled and agreed with the scans.
+  | helps(after: Millis)
+  // It already had when the alarm came.
+  | already_agreed
+  // A bag or an unexplained weight doesn't go away by itself.
+  | no_use
+
+pub data Verdict { at: Millis, step: Int?, cause: Cause, waiting: Waiting }
+
+pub fn judge(trace: Trace, at: Millis) -> Verdict {
+  claim result.at == at
+
+  // No call is waved away while an unexplained change is fresh on the scale.
+  claim every index, step in trace.steps() {
+    if trace.reasons[index] is :unexplained and step.from <= at <= step.to + 10_000 {
+      not result.cause.is_needless
+    }
+  }
+
+  // Nor is the lane told to wait through one.
+  claim if result.waiting is :helps(wait) {
+    result.cause.is_needless and is_safe_to_wait(trace, at, wait)
+  }
+
+  step = suspect(trace, at)
+    else return Verdict { at, step: none, cause: :unknown, waiting: :no_use }
+  cause = cause_of(trace, step, at)
+  waiting = if cause is :bag | :unexplained { Waiting.no_use } else { try_waiting(trace, step, at) }
+  Verdict { at, step, cause, waiting }
+}
+
+// The blame goes to an unexplained step, or else a bag that has just arrived, or else the latest
+// step.
+fn suspect(trace: Trace, at: Millis) -> Int? {
+  claim every index, step in trace.steps() {
+    if trace.reasons[index] is :unexplained and step.from <= at <= step.to + lookback {
+      result is some(blamed) and trace.reasons.get(blamed) is some(:unexplained)
+    }
+  }
+
+  var bag: Int? = none, latest: Int? = none
+  for index, step in reverse trace.steps() {
+    reason = trace.reasons[index]
+    ended = if reason is :lifted(back) { trace.steps()[back].to } else { step.to }
+    if not (step.from <= at <= ended + lookback) { continue }
+
+    if reason is :unexplained { return index }
+    if reason is :bag and at <= ended + bag_lookback { bag = bag else index }
+    latest = latest else index
+  }
+
+  if is_unsettled_for_good(trace, at) { none } else { bag else latest }
+}
+
+// Whether the scale was moving, and the session ended before it settled again.
+fn is_unsettled_for_good(trace: Trace, at: Millis) -> Bool {
+  trace.plateaus.last() is some(last) and last.to <= at and last.to < trace.session.to
+}
+
+fn cause_of(trace: Trace, step: Int, at: Millis) -> Cause {
+  match trace.reasons[step] {
+    :item(scan) if trace.session.scans[scan].at > at => :late_scan
+    :item(_) if known_at(trace, step) > at => :settling
+    :item(_) => :matched
+    :pair(_, _) => :pair
+    :lifted(_) | :put_back(_) => :lift
+    :bag => :bag
+    :no_change => :knock
+    :unexplained => :unexplained
+  }
+}
+
+fn try_waiting(trace: Trace, blamed: Int, at: Millis) -> Waiting {
+  claim if result is :helps(wait) { is_safe_to_wait(trace, at, wait) }
+
+  agreed = agreed_at(trace, blamed)
+  if agreed <= at { return :already_agreed }
+
+  for index, step in trace.steps() {
+    is_in_the_way = trace.reasons[index] is :unexplained | :bag
+    if is_in_the_way and at <= step.from < agreed { return :no_use }
+  }
+
+  :helps(agreed - at)
+}
+
+// When the lane could first have accounted for this step, with nothing still lifted off the scale.
+fn agreed_at(trace: Trace, step: Int) -> Millis {
+  var last = step, agreed = 0
+  for index, reason in trace.reasons {
+    if index > last { break }
+    if reason is :lifted(back) { last = max(last, back) }
+    agreed = max(agreed, known_at(trace, index))
+  }
+
+  agreed
+}
+
+// A lane only knows of a step once the scale has held still, and the step's scans have come in.
+fn known_at(trace: Trace, step: Int) -> Millis {
+  held = trace.steps()[step].to + trace.evidence.settings.hold
+  match trace.reasons[step] {
+    :item(last) | :pair(_, last) => max(held, trace.session.scans[last].at)
+    else => held
+  }
+}
+
+pub spec fn is_safe_to_wait(trace: Trace, at: Millis, wait: Millis) -> Bool {
+  wait > 0 and every index, step in trace.steps() {
+    if at <= step.from < at + wait { trace.reasons[index] is not :unexplained }
+  }
+}

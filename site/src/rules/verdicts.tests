@@ -1,0 +1,55 @@
+import ./sessions { Reading, Scan, Session }
+import ./settings { Settings }
+
+// The scale starts empty, and has to hold still for half a second.
+fn verdict(weights: [(Int, Int)], scanned: [(Int, Int)], alarm: Int) -> (Cause, Waiting) {
+  readings = ([(0, 0)] + weights).map(((at, grams)) => Reading { at, grams })
+  scans = scanned.map(((at, grams)) => Scan { at, grams, name: "Item" })
+  found = judge(Trace(Session { from: 0, to: 60_000, readings, scans }, Settings {}), alarm)
+  (found.cause, found.waiting)
+}
+
+test "the wait for a bouncing item lasts until the scale has held still" {
+  bounce = [(2000, 700), (2400, 300), (2800, 400)]
+  expect verdict(bounce, [(1000, 400)], 2500) == (:settling, :helps(800))
+  expect verdict(bounce, [(1000, 400)], 3299) == (:settling, :helps(1))
+  expect verdict(bounce, [(1000, 400)], 3300) == (:matched, :already_agreed)
+}
+
+test "the wait for a late scan lasts until it arrives" {
+  expect verdict([(2000, 400)], [(3900, 400)], 3000) == (:late_scan, :helps(900))
+  expect verdict([(2000, 650)], [(1000, 250), (3900, 400)], 3000) == (:pair, :helps(900))
+}
+
+test "waiting doesn't help with a bag, or with a pair that has settled" {
+  expect verdict([(2000, 55)], [], 2100) == (:bag, :no_use)
+  expect verdict([(2000, 650)], [(500, 250), (1000, 400)], 3000) == (:pair, :already_agreed)
+}
+
+expect verdict([(2000, 900), (2300, 1)], [], 2200) == (:knock, :helps(600))
+
+test "the wait for a lift lasts until everything is back" {
+  expect verdict([(2000, -400), (20_000, 0)], [], 15_000) == (:lift, :helps(5500))
+  two_lifts = [(2000, -400), (4000, -650), (6000, -250), (8000, 0)]
+  expect verdict(two_lifts, [], 3000) == (:lift, :helps(5500))
+}
+
+test "waiting is no use if something unexplained arrives meanwhile" {
+  expect verdict([(2000, -400), (4000, -100), (6000, 300)], [], 3000) == (:lift, :no_use)
+}
+
+test "a scanned item doesn't cover for an unscanned one, or a bag, just before it" {
+  expect verdict([(2000, 300), (11_900, 700)], [(9000, 400)], 12_000) == (:unexplained, :no_use)
+  expect verdict([(2000, 300), (11_900, 700)], [(9000, 400)], 12_001) == (:settling, :helps(399))
+  expect verdict([(2000, 55), (4900, 455)], [(1000, 400)], 5000) == (:bag, :no_use)
+  expect verdict([(2000, 55), (4900, 455)], [(1000, 400)], 5001) == (:settling, :helps(399))
+}
+
+test "an alarm with no settled change before it isn't called needless" {
+  expect verdict([(2000, 400)], [(1000, 400)], each(1999, 12_001)) == (:unknown, :no_use)
+}
+
+test "nor is one during a movement that never settled" {
+  weights = [(55_000, 400), (59_500, 900), (59_800, 1300)]
+  expect verdict(weights, [(54_000, 400)], 59_900) == (:unknown, :no_use)
+}

@@ -52,6 +52,13 @@ fn Session.add_reading(edit self, reading: Reading) {
   @readings.push(reading)
 }
 
+// The readings that hold at any time from `from` to `to`.
+pub fn Session.readings_between(self, from: Millis, to: Millis) -> [Reading] {
+  end = @readings.partition_point(reading => reading.at <= to)
+  start = @readings[..end].partition_point(reading => reading.at <= from)
+  @readings[max(start - 1, 0)..end]
+}
+
 pub fn Session.weight_at(self, time: Millis) -> Grams? {
-  @readings[..@readings.partition_point(reading => reading.at <= time)].last()?.grams
+  @readings_between(time, time).last()?.grams
 }

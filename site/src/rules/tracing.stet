@@ -43,3 +43,11 @@ pub fn Trace.unexplained_count(self) -> Int { @reasons.count(reason => reason is
 pub fn Trace.step_for_scan(self, scan: Int) -> Int? {
   @reasons.find_where(reason => reason.uses(scan))
 }
+
+// Whether the scale stayed within tolerance of its old weight all through a step.
+pub fn Trace.is_drift(self, index: Int) -> Bool {
+  (step, before) = (@steps()[index], @plateaus[index].grams)
+  @reasons[index] is :no_change
+    and @session.readings_between(step.from, step.to)
+      .all(each => (each.grams - before).abs() <= @evidence.settings.tolerance)
+}

@@ -15,7 +15,7 @@ pub table Cause | label: Str             | is_needless: Bool {
   pair          | "Two items together"   | true
   lift          | "Lifted and put back"  | true
   bag           | "Empty bag"            | true
-  knock         | "Knock on the scale"   | true
+  knock         | "Knock or drift"       | true
   unexplained   | "Unexplained weight"   | false
   unknown       | "No settled change"    | false
 }
@@ -52,8 +52,8 @@ pub fn judge(trace: Trace, at: Millis) -> Verdict {
   Verdict { at, step, cause, waiting }
 }
 
-// The blame goes to an unexplained step, or else a bag that has just arrived, or else the latest
-// step.
+// The blame goes to an unexplained step, or else to a bag that has just arrived, or else to the
+// latest step. A few grams of drift are only blamed if nothing else happened.
 fn suspect(trace: Trace, at: Millis) -> Int? {
   claim every index, step in trace.steps() {
     if trace.reasons[index] is :unexplained and step.from <= at <= step.to + lookback {
@@ -61,7 +61,7 @@ fn suspect(trace: Trace, at: Millis) -> Int? {
     }
   }
 
-  var bag: Int? = none, latest: Int? = none
+  var bag: Int? = none, latest: Int? = none, drift: Int? = none
   for index, step in reverse trace.steps() {
     reason = trace.reasons[index]
     ended = if reason is :lifted(back) { trace.steps()[back].to } else { step.to }
@@ -69,10 +69,10 @@ fn suspect(trace: Trace, at: Millis) -> Int? {
 
     if reason is :unexplained { return index }
     if reason is :bag and at <= ended + bag_lookback { bag = bag else index }
-    latest = latest else index
+    if trace.is_drift(index) { drift = drift else index } else { latest = latest else index }
   }
 
-  if is_unsettled_for_good(trace, at) { none } else { bag else latest }
+  if is_unsettled_for_good(trace, at) { none } else { bag else latest else drift }
 }
 
 // Whether the scale was moving, and the session ended before it settled again.

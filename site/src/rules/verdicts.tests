@@ -53,3 +53,8 @@ test "nor is one during a movement that never settled" {
   weights = [(55_000, 400), (59_500, 900), (59_800, 1300)]
   expect verdict(weights, [(54_000, 400)], 59_900) == (:unknown, :no_use)
 }
+
+test "a few grams of drift don't take the blame from the step before them" {
+  expect verdict([(2000, 405), (2600, 400)], [(1000, 400)], 3000) == (:matched, :already_agreed)
+  expect verdict([(2000, 9)], [], 3000) == (:knock, :already_agreed)
+}

@@ -1,0 +1,149 @@
+// Makes up a day at one lane. It knows why each alarm really went off, so that tests can hold the
+// analysis to the truth. The page is given only the recording.
+import random
+import ../rules/recording { Entry }
+import ../rules/units { Grams, Millis, hour, minute, second }
+import ../rules/verdicts { Cause }
+import ./scale { Scale }
+
+// This lane calls an attendant if a change hasn't matched one scanned item within this time.
+const patience = 1500
+
+table Good | label: Str     | grams: Int {
+  milk     | "Whole milk"   | 1065
+  bread    | "Sourdough"    | 810
+  eggs     | "Six eggs"     | 372
+  pasta    | "Penne"        | 512
+  beans    | "Baked beans"  | 468
+  coffee   | "Coffee"       | 238
+  juice    | "Orange juice" | 1590
+  butter   | "Butter"       | 276
+  bananas  | "Bananas"      | 905
+  rice     | "Basmati rice" | 1012
+  yogurt   | "Yogurt"       | 165
+  oil      | "Olive oil"    | 1180
+  cheese   | "Cheddar"      | 330
+  tea      | "Tea bags"     | 128
+  potatoes | "Potatoes"     | 2030
+  soap     | "Dish soap"    | 690
+  cereal   | "Muesli"       | 585
+  lemonade | "Lemonade"     | 2110
+}
+
+// What a shopper does next, and how often.
+table Move         | odds: F64 {
+  bag_item         | 90.0
+  leave_in_trolley | 1.5
+  drop_item        | 3.2
+  scan_late        | 0.9
+  bag_two          | 1.3
+  rearrange        | 1.6
+  add_bag          | 1.0
+  knock            | 0.8
+  skip_scan        | 0.9
+  swap_item        | 0.5
+}
+
+pub data Simulated { entries: List<Entry>, true_causes: List<Cause> }
+
+type Lane { scale: Scale, dice: random.Rng, bagged: List<Grams> = [], causes: List<Cause> = [] }
+
+pub fn simulate_day(seed: Int) -> Simulated {
+  var lane = Lane { scale: Scale(seed), dice: random.stream(seed, 0) }
+  lane.scale.now = 8 * hour
+  while lane.scale.now < 20 * hour {
+    lane.serve_shopper()
+    is_busy = lane.scale.now / hour is 12 | 13 | 17 | 18
+    lane.scale.now += lane.dice.between(4 * minute, if is_busy { 7 * minute } else { 20 * minute })
+  }
+
+  Simulated { entries: lane.scale.log.sorted_by(entry => entry.at), true_causes: lane.causes }
+}
+
+fn Lane.serve_shopper(edit self) {
+  @scale.clear()
+  @bagged.clear()
+  @scale.note(:start)
+  @pause(1500, 3000)
+  @play(:bag_item)
+  for _ in 0..@dice.between(2, 12) {
+    choice = @dice.weighted(Move.all.map(each => each.odds)) else panic("The odds are positive.")
+    @play(Move.all[choice])
+  }
+
+  @scale.note(:end)
+}
+
+fn Lane.play(edit self, move: Move) {
+  good = @pick()
+  match move {
+    :bag_item => @set_down(@scan(good))
+    :leave_in_trolley => _ = @scan_as("Water, six pack", 9240)
+    :drop_item => @drop(@scan(good))
+    :scan_late => {
+      @scale.note(:scan(good.grams, good.label), after: @dice.between(1600, 2400))
+      @upset(:late_scan, good.grams)
+    }
+    :bag_two => @upset(:pair, @scan(good) + @scan(@pick()))
+    :rearrange => @rearrange()
+    :add_bag => @upset(:bag, @dice.between(46, 64))
+    :knock => @knock()
+    :skip_scan => @upset(:unexplained, good.grams)
+    :swap_item => @upset(:unexplained, @scan_as("Loose onions", 740) + @dice.between(20, 45))
+  }
+
+  @pause(1500, 3500)
+}
+
+fn Lane.pick(edit self) -> Good { Good.all[@dice.below(Good.all.size)] }
+
+fn Lane.pause(edit self, least: Millis, most: Millis) { @scale.rest(@dice.between(least, most)) }
+
+fn Lane.scan(edit self, good: Good) -> Grams { @scan_as(good.label, good.grams) }
+
+// Returns what the item really weighs, which is a little off what the till expects.
+fn Lane.scan_as(edit self, name: Str, grams: Grams) -> Grams {
+  @scale.note(:scan(grams, name))
+  @pause(900, 1900)
+  grams + @dice.between(-6, 6)
+}
+
+fn Lane.set_down(edit self, grams: Grams) {
+  @scale.change(grams, @dice.between(550, 900), swing: grams.abs() / 4)
+  if grams > 0 { @bagged.push(grams) }
+}
+
+fn Lane.call_attendant(edit self, cause: Cause) {
+  @scale.note(:alarm, after: patience)
+  @causes.push(cause)
+}
+
+// Makes a change that the lane objects to, and waits for the attendant.
+fn Lane.upset(edit self, cause: Cause, grams: Grams) {
+  @call_attendant(cause)
+  @set_down(grams)
+  @wait_for_attendant()
+}
+
+fn Lane.wait_for_attendant(edit self) { @pause(10 * second, 14 * second) }
+
+fn Lane.drop(edit self, grams: Grams) {
+  @call_attendant(:settling)
+  @scale.change(grams, @dice.between(1200, 2600), swing: 150 + grams / 2)
+  @wait_for_attendant()
+}
+
+fn Lane.knock(edit self) {
+  @call_attendant(:knock)
+  @scale.change(0, @dice.between(1200, 2000), swing: @dice.between(300, 900))
+  @wait_for_attendant()
+}
+
+fn Lane.rearrange(edit self) {
+  grams = @bagged.pop() else return
+  @call_attendant(:lift)
+  @set_down(-grams)
+  @pause(900, 3600)
+  @set_down(grams)
+  @wait_for_attendant()
+}

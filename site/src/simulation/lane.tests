@@ -1,0 +1,19 @@
+import ../rules/sessions
+import ../rules/settings { Settings }
+import ../rules/tracing { Trace }
+
+test "the analysis finds the true cause of every simulated alarm" {
+  day = simulate_day(each(1..=12))
+  found = sessions.split(day.entries).flat_map(session => {
+    trace = Trace(session, Settings {})
+    session.alarms.map(at => verdicts.judge(trace, at).cause)
+  })
+
+  expect found.size > 20
+  expect found == day.true_causes
+}
+
+test "a simulated day reads back from its text" {
+  entries = simulate_day(1).entries
+  expect recording.read(recording.write(entries)) == entries
+}

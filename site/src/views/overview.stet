@@ -1,0 +1,74 @@
+// The day at a glance: what was found, and a column for each session.
+import ../desk
+import ../rules/days { Outcome }
+import ../rules/units
+
+pub view Headline() {
+  live calls = desk.day.calls.size
+  live needless = desk.day.needless_count()
+
+  <hgroup class="headline">
+    <p>"{desk.title} · {desk.day.traces.size.with_noun("session", "sessions")}"</p>
+    <h1>
+      if @calls == 0 {
+        "No attendant was called in this recording."
+      } else {
+        "{@needless} of {@calls.with_noun("call", "calls")} for an attendant "
+        if @needless == 1 { "looks needless. " } else { "look needless. " }
+        <em>
+          "Waiting {units.in_seconds(desk.extra_wait)} longer would have avoided {desk.day.count(:avoided, desk.extra_wait)}."
+        </em>
+      }
+    </h1>
+  </hgroup>
+}
+
+pub view DayStrip() {
+  live most_scans = max(desk.day.traces.map(trace => trace.session.scans.size).max() else 0, 1)
+
+  <section class="panel day" aria-label="The day">
+    <header>
+      <h2>"The day" <small>"A bar for each shopper’s scans, and a mark for each alarm"</small></h2>
+      <ul class="legend">
+        for outcome in Outcome.all {
+          <li>
+            <span class="mark is-{outcome.name}"></span>
+            "{outcome.label} " <b>{desk.day.count(outcome, desk.extra_wait)}</b>
+          </li>
+        }
+      </ul>
+    </header>
+    <div class="strip">
+      for start, indexes in desk.day.sessions_by_hour() {
+        <div class="hour" style.flex-grow={indexes.size}>
+          <div>
+            for index in indexes { <SessionColumn index={index} most_scans={@most_scans}/> }
+          </div>
+          <small>{units.to_minute(start)}</small>
+        </div>
+      }
+    </div>
+  </section>
+}
+
+// A day has too many of these to tab through. The keyboard has Next and Previous instead.
+view SessionColumn(index: Int, most_scans: Int) {
+  session = desk.day.traces.get(index)?.session else return
+
+  <div class="shopper" class.current={index == desk.session_index}>
+    <div class="marks">
+      for call in desk.day.calls_in(index) {
+        <span class="mark is-{call.outcome(desk.extra_wait).name}"></span>
+      }
+    </div>
+    <button
+      class="plain basket"
+      tabindex="-1"
+      aria-label="Session {index + 1}"
+      data-tip="{units.to_minute(session.from)} · {session.scans.size.with_noun("scan", "scans")}"
+      on.click={desk.show_session(index)}
+    >
+      <span style.height="{100 * session.scans.size / most_scans}%"></span>
+    </button>
+  </div>
+}

@@ -1,0 +1,83 @@
+// Where each step and scan is drawn on the trace, and which of them have room for a label.
+import ../rules/matching { Reason }
+import ../rules/tracing { Trace }
+import ../rules/units
+import ./plot { LabelBox, Plot, text_width }
+
+pub data Label { x: Int, y: Int, text: Text }
+
+// A step is a box from the old settled weight to the new, for as long as the scale was moving.
+pub data StepMark { key index: Int, x: Int, y: Int, width: Int, height: Int, label: Label? = none }
+
+// `link` is a path from the scan to the step that it explains.
+pub data ScanMark { key index: Int, x: Int, label: Label?, link: Text? }
+
+pub const scan_y = 44
+
+pub fn steps(frame: Plot, trace: Trace) -> List<StepMark> {
+  var found = List<StepMark>(), placed = List<LabelBox>()
+  for index, step in trace.steps() {
+    if not frame.span.touches(step.from, step.to) { continue }
+
+    mark = step_box(frame, trace, index)
+    text = "{units.as_change(step.grams)}{suffix(trace.reasons[index])}"
+    width = text_width(text)
+    before = LabelBox { x: mark.x - width - 2, y: mark.y - 7, width }
+    after = LabelBox { ..before, x: mark.x + mark.width + 2 }
+    below = LabelBox { ..before, y: mark.y + mark.height + 15 }
+    choices = if step.grams < 0 {
+      [below, before, after]
+    } else {
+      [after, before, LabelBox { ..below, x: after.x }]
+    }
+
+    found.push(StepMark {
+      ..mark,
+      label: frame.place(choices, edit placed).map(box => centered(box, text)),
+    })
+  }
+
+  found
+}
+
+table suffix(reason: Reason) -> Str {
+  :item(_) or :no_change => ""
+  :pair(_, _)            => " two items"
+  :bag                   => " bag"
+  :lifted(_)             => " lifted"
+  :put_back(_)           => " put back"
+  :unexplained           => " unexplained"
+}
+
+fn step_box(frame: Plot, trace: Trace, index: Int) -> StepMark {
+  (before, after) = (trace.plateaus[index], trace.plateaus[index + 1])
+  (old_y, new_y) = (frame.y(before.grams), frame.y(after.grams))
+  x = frame.x(before.to)
+  width = max(frame.x(after.from) - x, 3)
+  StepMark { index, x, y: min(old_y, new_y), width, height: max((new_y - old_y).abs(), 3) }
+}
+
+pub fn scans(frame: Plot, trace: Trace) -> List<ScanMark> {
+  var found = List<ScanMark>(), placed = List<LabelBox>()
+  for index, scan in trace.session.scans {
+    if not frame.span.touches(scan.at, scan.at) { continue }
+
+    (x, width) = (frame.x(scan.at), text_width(scan.name))
+    start = max(min(x - width / 2, frame.width - width), plot.left)
+    choices = [scan_y - 14, scan_y - 29].map(y => LabelBox { x: start, y, width })
+    label = frame.place(choices, edit placed).map(box => centered(box, scan.name))
+    link = trace.step_for_scan(index).map(step => curve(x, step_box(frame, trace, step)))
+    found.push(ScanMark { index, x, label, link })
+  }
+
+  found
+}
+
+fn curve(from_x: Int, to: StepMark) -> Text {
+  (to_x, middle) = (to.x + to.width / 2, (scan_y + to.y) / 2)
+  "M{from_x} {scan_y}C{from_x} {middle} {to_x} {middle} {to_x} {to.y}"
+}
+
+fn centered(box: LabelBox, text: Str) -> Label {
+  Label { x: box.x + box.width / 2, y: box.y, text }
+}

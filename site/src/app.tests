@@ -1,4 +1,6 @@
 import test_tabs { css, open_tab }
+import ./fixtures { morning, open_morning, paste }
+import ./rules/recording
 import ./simulation/lane
 
 with test_tabs
@@ -9,4 +11,77 @@ test "the page opens on a simulated day, and counts its calls" {
   tab = open_tab("/")
   expect tab.texts(css("h1"))[0].starts_with("{needless} of {causes.size} calls for an attendant")
   expect tab.count(css(".strip .mark")) == causes.size
+}
+
+test "a pasted recording is summed up" {
+  tab = open_morning()
+  expect tab.is_visible("Pasted recording · 2 sessions")
+  expect tab.texts(css("h1"))
+    == ["4 of 6 calls for an attendant look needless. Waiting 1.0 s longer would have avoided 1."]
+  expect tab.texts(css(".day .legend li"))
+    == ["Avoided by waiting 1", "Needless, not avoided 3", "Not explained 2"]
+  expect tab.texts(css(".hour small")) == ["09:00", "10:00"]
+  expect tab.count(css(".hour:last-child .mark.is-unexplained")) == 2
+}
+
+test "a bad line is pointed out, and loses neither the text nor the open recording" {
+  tab = open_tab("/")
+  text = "09:00:00, weight, 0\n09:00:01, weight, 1.2kg"
+  paste(tab, text)
+  expect tab.has_text(css(".alert"), "line 2: “09:00:01, weight, 1.2kg”. Give the weight in whole")
+  tab.click("Cancel")
+  expect tab.has_text(css(".headline"), "Simulated day 1")
+  tab.click("Open a recording")
+  expect tab.value("Recording") == text
+}
+
+test "a recording with no weights is refused" {
+  tab = open_tab("/")
+  paste(tab, each("# Nothing here", "09:00:00, alarm"))
+  expect tab.has_text(css(".alert"), "nothing to trace")
+  tab.type("Recording", "09:00:00, weight, 0")
+  expect tab.count(css(".alert")) == 0
+  tab.click("Trace it")
+  expect tab.is_visible("No attendant was called in this recording.")
+}
+
+test "the example can be traced" {
+  tab = open_tab("/")
+  tab.click("Open a recording")
+  expect tab.is_disabled("Trace it")
+  tab.click("Fill in an example")
+  tab.click("Trace it")
+  expect tab.has_text(css("h1"), "2 of 2 calls")
+}
+
+test "a dropped file is opened, unless it isn't text" {
+  tab = open_tab("/")
+  tab.add_file("photo.jpg", "image/jpeg", [255, 216])
+  tab.add_file("lane-4.csv", "text/csv", morning.bytes)
+  tab.click("Open a recording")
+  tab.drop_files(css(".drop-zone"), ["photo.jpg"])
+  expect tab.is_visible("photo.jpg couldn’t be read as UTF-8 text.")
+  tab.drop_files(css(".drop-zone"), ["lane-4.csv"])
+  expect tab.is_visible("lane-4.csv · 2 sessions") and tab.count(css("dialog")) == 0
+}
+
+test "a shorter recording can be opened from a late session, and then another day simulated" {
+  tab = open_tab("/")
+  tab.click("Session 60")
+  paste(tab, morning)
+  tab.click("Download")
+  expect recording.read(tab.downloads()[0].text()) == recording.read(morning)
+  tab.click("Simulate another day")
+  expect tab.has_text(css(".headline"), "Simulated day 2")
+}
+
+test "a whole day can be pasted" {
+  set_time_limit(120s)
+  day = lane.simulate_day(3)
+  tab = open_tab("/")
+  tab.click("Open a recording")
+  tab.paste("Recording", recording.write(day.entries))
+  tab.click("Trace it")
+  expect tab.has_text(css(".headline"), "Pasted recording")
+  expect tab.count(css(".strip .mark")) == day.true_causes.size
 }

@@ -1,0 +1,49 @@
+import test_tabs { BrowserTab, open_tab }
+
+// Two shoppers, small enough to work out by hand. The comments give each alarm's answer.
+pub const morning = """
+  09:00:00.0, start
+  09:00:00.0, weight, 2
+  09:00:02.0, scan, 1000, Milk
+  09:00:03.0, weight, 1400
+  09:00:03.4, weight, 800
+  09:00:03.8, weight, 1100
+  # 1. The milk has held still by 04.7, so 0.7 s would have done.
+  09:00:04.0, alarm
+  09:00:04.2, weight, 1008
+  09:00:10.0, weight, 1060
+  # 2. That was a bag.
+  09:00:11.0, alarm
+  09:00:20.0, weight, 54
+  # 3. The milk is back and has held still by 23.5, so it needed 2.5 s.
+  09:00:21.0, alarm
+  09:00:23.0, weight, 1059
+  09:00:30.0, end
+
+  10:00:00.0, start
+  10:00:00.0, weight, 0
+  10:00:01.0, scan, 400, Beans
+  10:00:02.0, scan, 250, Butter
+  10:00:03.0, weight, 646
+  # 4. The two had already settled.
+  10:00:04.0, alarm
+  10:00:10.0, scan, 500, Penne
+  10:00:11.0, weight, 1166
+  # 5. That's 20 g more than the penne.
+  10:00:12.0, alarm
+  # 6. Nothing has changed for 14 s.
+  10:00:25.0, alarm
+  10:00:30.0, end
+  """
+
+pub fn paste(tab: BrowserTab, text: Str) {
+  tab.click("Open a recording")
+  tab.paste("Recording", text)
+  tab.click("Trace it")
+}
+
+pub fn open_morning() -> BrowserTab {
+  tab = open_tab("/")
+  paste(tab, morning)
+  tab
+}

@@ -1,0 +1,110 @@
+// The dialog for pasting a recording, or choosing its file.
+import icons { Icon }
+import uploads
+import extra/code_view
+import widgets/dialog
+import ../desk
+import ../rules/recording
+
+const example = """
+  09:30:00.0, start
+  09:30:00.0, weight, 0
+  09:30:02.0, scan, 1065, Whole milk
+  09:30:03.0, weight, 1480
+  09:30:03.4, weight, 890
+  09:30:03.8, weight, 1130
+  09:30:04.0, alarm
+  09:30:04.2, weight, 1068
+  09:30:08.0, weight, 1121
+  09:30:09.0, alarm
+  09:30:12.0, end
+  """
+
+// This outlives the dialog, so that a stray click outside it doesn't lose what was pasted.
+var draft = ""
+
+pub view OpenDialog(on.close) {
+  var problem = ""
+  var marks = List<code_view.Mark>()
+
+  fn open(title: Str, text: Str) {
+    @marks = []
+    entries = recording.read(text) catch bad {
+      line = text.lines()[bad.number - 1]
+      @problem = "{title}, line {bad.number}: “{line.trim().first_bytes(60)}”. {bad.mistake.advice}"
+      if text == @draft {
+        @marks = [code_view.Mark { line: bad.number, start: 0, end: line.size }]
+      }
+
+      return
+    }
+
+    if desk.open(title, entries) {
+      on.close()
+    } else {
+      @problem = "{title} has no session with a weight in it, so there’s nothing to trace."
+    }
+  }
+
+  action open_file(files: List<File>) {
+    restart if running
+
+    file = files.first() else return
+    name = Files.name(file)
+    if await Files.read_text(file) is some(text) {
+      open(name, text)
+    } else {
+      @problem = "{name} couldn’t be read as UTF-8 text."
+    }
+  }
+
+  <dialog.Dialog aria-label="Open a recording" class="opening" on.close={on.close()}>
+    <uploads.DropZone class="stack" on.files={open_file(value)}>
+      <h2>"Open a recording"</h2>
+      <p class="muted">
+        "Paste a lane’s log or drop its file here. It never leaves this browser. Each line is a time and one of these, divided by commas or tabs:"
+      </p>
+      <Format/>
+      <code_view.CodeField
+        aria-label="Recording"
+        placeholder="09:30:02.0, scan, 1065, Whole milk"
+        autofocus
+        value={edit @draft}
+        marks={@marks}
+        on.input={(@problem, @marks) = ("", [])}
+      />
+      if not @problem.is_empty() { <p class="alert danger" role="alert">{@problem}</p> }
+      <footer class="row">
+        <uploads.FileButton multiple={false} on.files={open_file(value)}>
+          <Icon name={icons.folder_open}/>"Choose a file"
+        </uploads.FileButton>
+        if @draft.is_blank() {
+          <button class="ghost" on.click={(@draft, @problem) = (example, "")}>
+            "Fill in an example"
+          </button>
+        }
+        <button class="end" on.click={on.close()}>"Cancel"</button>
+        <button
+          class="primary"
+          disabled={@draft.is_blank()}
+          on.click={open("Pasted recording", @draft)}
+        >
+          "Trace it"
+        </button>
+      </footer>
+    </uploads.DropZone>
+  </dialog.Dialog>
+}
+
+view Format() {
+  <dl class="format">
+    <dt>"weight, grams"</dt>
+    <dd>"What the scale reads, until the next weight"</dd>
+    <dt>"scan, grams, name"</dt>
+    <dd>"An item, and what it should weigh"</dd>
+    <dt>"alarm"</dt>
+    <dd>"A call for an attendant"</dd>
+    <dt>"start / end"</dt>
+    <dd>"A shopper arrives or pays (optional)"</dd>
+  </dl>
+}

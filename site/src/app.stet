@@ -3,6 +3,7 @@ import widgets/tooltips
 import ./desk
 import ./views/opening { OpenDialog }
 import ./views/overview { DayStrip, Headline }
+import ./views/session { SessionPanel }
 
 view Page() {
   var is_opening = false
@@ -24,6 +25,7 @@ view Page() {
       <Headline/>
       <div class="work">
         <DayStrip/>
+        <SessionPanel/>
       </div>
     </main>
     if @is_opening { <OpenDialog on.close={@is_opening = false}/> }

@@ -85,3 +85,20 @@ test "a whole day can be pasted" {
   expect tab.has_text(css(".headline"), "Pasted recording")
   expect tab.count(css(".strip .mark")) == day.true_causes.size
 }
+
+test "a session's trace shows its steps, scans and alarms" {
+  tab = open_morning()
+  expect tab.is_disabled("Previous session")
+  expect tab.texts(css(".step text"))
+    == ["+1,006 g", "+52 g bag", "−1,006 g lifted", "+1,005 g put back"]
+  expect tab.count(css(".plateau")) == 5
+
+  tab.click("Next session")
+  expect tab.is_disabled("Next session")
+  expect tab.texts(css("#session h2")) == ["Session 2 10:00:00 to 10:00:30"]
+  expect tab.texts(css(".step.is-scanned text")) == ["+646 g two items"]
+  expect tab.texts(css(".step.is-unexplained text")) == ["+520 g unexplained"]
+  expect tab.texts(css(".scan text")) == ["Beans", "Butter", "Penne"]
+  expect tab.texts(css(".scan.unbagged text")) == ["Penne"]
+  expect tab.texts(css(".alarm text")) == ["4", "5", "6"]
+}

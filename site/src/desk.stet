@@ -1,5 +1,6 @@
 // The page's state: the recording that's open, how it's analyzed, and what is being looked at.
 import browser
+import ./drawing/plot
 import ./rules/days
 import ./rules/recording { Entry }
 import ./rules/sessions
@@ -17,6 +18,7 @@ pub var session_index = 0
 live recorded = sessions.split(@entries)
 pub live day = days.analyze(@recorded, @tuning)
 pub live trace = @day.traces[@session_index]
+pub live span = plot.whole(@trace.session)
 
 // Returns false, and keeps the old recording, if the new one has nothing to trace.
 pub fn open(name: Str, opened: [Entry]) -> Bool {

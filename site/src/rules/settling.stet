@@ -31,13 +31,18 @@ pub fn find_plateaus(readings: [Reading], end: Millis, settings: Settings) -> Li
   plateaus
 }
 
-// The median of the readings in the first `hold`. Later ones are left out because the lane, which
-// has to decide by then, couldn't have known them.
+// The median of what the scale showed at five moments in the first `hold`. Going by time keeps a
+// brief reading from counting as much as one that lasted. Later readings are left out because the
+// lane, which has to decide by then, couldn't have known them.
 fn typical_weight(readings: [Reading], hold: Millis) -> Grams {
   require not readings.is_empty() and hold > 0
 
-  count = readings.find_where(reading => reading.at - readings[0].at >= hold) else readings.size
-  readings[..count].map(reading => reading.grams).sorted()[count / 2]
+  shown = [1, 3, 5, 7, 9].map(tenths => {
+    moment = readings[0].at + hold * tenths / 10
+    readings[readings.partition_point(reading => reading.at <= moment) - 1].grams
+  })
+
+  shown.sorted()[2]
 }
 
 // Even a step of no grams is kept, since a knock that leaves nothing behind can set off an alarm.

@@ -50,3 +50,8 @@ test "plateaus are steady, and no long stillness is missed" (
   expect steps_between(plateaus).sum(step => step.grams)
     == (plateaus.last()?.grams else 0) - (plateaus.first()?.grams else 0)
 }
+
+test "the brief tail of a bounce doesn't set the settled weight" {
+  readings = [(0, 405), (50, 401), (550, 400)].map(((at, grams)) => Reading { at, grams })
+  expect find_plateaus(readings, 2000, Settings {}) == [Plateau { from: 0, to: 2000, grams: 401 }]
+}

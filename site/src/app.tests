@@ -1,4 +1,4 @@
-import test_tabs { css, open_tab }
+import test_tabs { becomes_true, css, open_tab, wait }
 import ./fixtures { morning, open_morning, paste }
 import ./rules/recording
 import ./simulation/lane
@@ -101,4 +101,35 @@ test "a session's trace shows its steps, scans and alarms" {
   expect tab.texts(css(".scan text")) == ["Beans", "Butter", "Penne"]
   expect tab.texts(css(".scan.unbagged text")) == ["Penne"]
   expect tab.texts(css(".alarm text")) == ["4", "5", "6"]
+}
+
+test "the trace can be zoomed, dragged and shown whole again" {
+  tab = open_morning()
+  whole = tab.texts(css(".time-tick"))
+  tab.click("Zoom in")
+  expect becomes_true(5s, () => tab.texts(css(".alarm text")) == ["2", "3"])
+  wait(1s)
+
+  tab.point_at(css("#trace"), 100.0, 150.0)
+  tab.pointer_down()
+  tab.point_at(css("#trace"), 600.0, 150.0)
+  tab.pointer_up()
+  expect tab.texts(css(".alarm text")) == ["1", "2"]
+
+  tab.press_in(css("#trace"), "0")
+  expect tab.texts(css(".time-tick")) == whole
+}
+
+test "leaving in the middle of a zoom shows the next session whole" {
+  tab = open_morning()
+  tab.click("Zoom in")
+  tab.click("Next session")
+  wait(1s)
+  expect tab.texts(css(".alarm text")) == ["4", "5", "6"]
+}
+
+test "pointing at the trace reads out the weight there" {
+  tab = open_morning()
+  tab.point_at(css("#trace"), tab.bounding_box(css("#trace")).width / 2.0, 150.0)
+  expect tab.texts(css(".readout text"))[0].starts_with("1,060 g at 09:00:1")
 }

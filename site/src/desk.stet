@@ -1,6 +1,6 @@
 // The page's state: the recording that's open, how it's analyzed, and what is being looked at.
 import browser
-import ./drawing/plot
+import ./camera
 import ./rules/days
 import ./rules/recording { Entry }
 import ./rules/sessions
@@ -18,7 +18,6 @@ pub var session_index = 0
 live recorded = sessions.split(@entries)
 pub live day = days.analyze(@recorded, @tuning)
 pub live trace = @day.traces[@session_index]
-pub live span = plot.whole(@trace.session)
 
 // Returns false, and keeps the old recording, if the new one has nothing to trace.
 pub fn open(name: Str, opened: [Entry]) -> Bool {
@@ -40,5 +39,8 @@ pub fn download() {
 }
 
 pub fn show_session(index: Int) {
-  if 0 <= index < @recorded.size { @session_index = index }
+  if not (0 <= index < @recorded.size) { return }
+
+  @session_index = index
+  camera.reset()
 }

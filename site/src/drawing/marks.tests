@@ -1,8 +1,9 @@
 import ../rules/sessions { Reading, Scan, Session }
 import ../rules/settings { Settings }
+import ./spans { Span }
 
 // A pixel is 10 ms across, and a gram high.
-const frame = Plot { span: plot.Span { from: 0, to: 10_000 }, width: 1058, low: 0, high: 274 }
+const frame = Plot { span: Span { from: 0, to: 10_000 }, width: 1058, low: 0, high: 274 }
 
 fn example() -> Trace {
   weights = [(0, 0), (3000, 260), (3400, 200), (7000, 80)]

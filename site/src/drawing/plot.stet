@@ -1,6 +1,7 @@
 // Turns a session's times and weights into pixels.
 import ../rules/sessions { Reading, Session }
 import ../rules/units { Grams, Millis, hour, minute, second }
+import ./spans { Span }
 
 // Scans are drawn above `top`, and alarms and the clock below `bottom`.
 pub const height = 420
@@ -10,18 +11,6 @@ pub const left = 58
 
 // Readings this close together are joined by a slope. After a longer gap, the older one has held.
 const longest_slope = 200
-
-pub data Span { from: Millis, to: Millis } where from < to
-
-pub fn Span.length(self) -> Millis { @to - @from }
-
-pub fn Span.touches(self, from: Millis, to: Millis) -> Bool { from <= @to and @from <= to }
-
-// A session with some room at each end, so that a mark at its very edge isn't cut in half.
-pub fn whole(session: Session) -> Span {
-  margin = max((session.to - session.from) / 50, 500)
-  Span { from: session.from - margin, to: session.to + margin }
-}
 
 pub data Plot { span: Span, width: Int, low: Grams, high: Grams } where low < high and width > left
 
@@ -36,6 +25,12 @@ pub fn Plot.new(session: Session, span: Span, width: Int) -> Plot {
 pub fn Plot.x(self, time: Millis) -> Int {
   left + (time - @span.from) * (@width - left) / @span.length()
 }
+
+pub fn Plot.time_at(self, x: Int) -> Millis {
+  @span.from + (x - left) * @span.length() / (@width - left)
+}
+
+pub fn Plot.fraction_at(self, x: F64) -> F64 { (x - F64(left)) / F64(@width - left) }
 
 pub fn Plot.y(self, grams: Grams) -> Int {
   bottom - (grams - @low) * (bottom - top) / (@high - @low)

@@ -1,14 +1,16 @@
-// The trace of one session, drawn in layers from the back to the front.
+// The trace of one session, and the gestures that move it.
 import page
+import extra/gestures { Motion }
+import ../camera
 import ../desk
-import ../drawing/marks
 import ../drawing/plot { Plot }
-import ../rules/units
-import ../wording
+import ./layers
 
 pub view Chart() {
   var width = 1000
-  live frame = Plot(desk.trace.session, desk.span, @width)
+  var pointers = gestures.Pointers.new()
+  var hovered_x: Int? = none
+  live frame = Plot(desk.trace.session, camera.span, @width)
 
   // The drawing's units are the screen's pixels, so that its text is the same size on a phone.
   task measure {
@@ -19,86 +21,54 @@ pub view Chart() {
     }
   }
 
+  fn follow(motion: Motion) {
+    grabbed = @frame.fraction_at(motion.x - motion.dx)
+    camera.follow(grabbed, @frame.fraction_at(motion.x), motion.scale)
+  }
+
+  fn move_pointer(event: PointerEvent) {
+    @hovered_x = event.x.to_int_clamped(0, @width)
+    if @pointers.move(event) is some(motion) { follow(motion) }
+  }
+
+  // A plain turn of the wheel is left to scroll the page.
+  fn turn_wheel(event: PointerEvent) {
+    if not (event.ctrl or event.meta or event.dx.abs() > event.dy.abs()) { return }
+    event.prevent_default()
+    follow(gestures.wheel(event))
+  }
+
+  fn press_key(event: KeyEvent) {
+    motion = gestures.key(event, F64(@width), F64(plot.height)) else return
+    if motion.dy != 0.0 { return }
+    event.prevent_default()
+    follow(motion)
+  }
+
   <svg
     id="trace"
     viewBox="0 0 {@width} {plot.height}"
     role="group"
+    tabindex="0"
     aria-label="Weight on the scale during session {desk.session_index + 1}"
+    on.pointerdown={if event.button == 0 { @pointers.press(event) }}
+    on.pointermove={move_pointer(event)}
+    on.pointerup={@pointers.lift(event)}
+    on.pointercancel={@pointers.cancel(event)}
+    on.pointerleave={@hovered_x = none}
+    on.wheel={turn_wheel(event)}
+    on.keydown={press_key(event)}
   >
     <clipPath id="plot-area">
       <rect x={plot.left} width={@width - plot.left} height={plot.height}/>
     </clipPath>
-    <Axes frame={@frame}/>
+    <layers.Axes frame={@frame}/>
     <g clip-path="url(#plot-area)">
-      <Weights frame={@frame}/>
-      <Scans frame={@frame}/>
-      <Alarms frame={@frame}/>
-      <Steps frame={@frame}/>
+      <layers.Weights frame={@frame}/>
+      <layers.Scans frame={@frame}/>
+      <layers.Alarms frame={@frame}/>
+      <layers.Steps frame={@frame}/>
     </g>
+    if @hovered_x is some(x) { <layers.Readout frame={@frame} x={x}/> }
   </svg>
-}
-
-view Axes(frame: Plot) {
-  for grams in frame.weight_ticks() {
-    y = frame.y(grams)
-    <path class="grid" d="M{plot.left} {y}H{frame.width}"/>
-    <text class="weight-tick" x={plot.left - 6} y={y + 4}>{units.in_grams(grams)}</text>
-  }
-  for time in frame.time_ticks() {
-    if frame.x(time) > frame.width - 26 { continue }
-    <text class="time-tick" x={frame.x(time)} y={plot.height - 6}>{units.to_second(time)}</text>
-    <path class="grid" d="M{frame.x(time)} {plot.height - 24}v6"/>
-  }
-  <path
-    class="grid"
-    d="M{plot.left} {marks.scan_y}H{frame.width}M{plot.left} {plot.height - 24}H{frame.width}"
-  />
-  <text class="lane-name" x={plot.left - 6} y={marks.scan_y + 4}>"Scans"</text>
-  <text class="lane-name" x={plot.left - 6} y={marks.alarm_y + 4}>"Alarms"</text>
-}
-
-view Weights(frame: Plot) {
-  for index, plateau in desk.trace.plateaus key index {
-    if not frame.span.touches(plateau.from, plateau.to) { continue }
-    (from, to, y) = (frame.x(plateau.from), frame.x(plateau.to), frame.y(plateau.grams))
-    <path class="under-plateau" d="M{from} {y}H{to}V{plot.bottom}H{from}Z"/>
-    <path class="plateau" d="M{from} {y}H{to}"/>
-  }
-  <path class="readings" d={frame.line(desk.trace.session)}/>
-}
-
-view Scans(frame: Plot) {
-  for mark in marks.scans(frame, desk.trace) {
-    <g class="scan" class.unbagged={mark.link is none}>
-      if mark.link is some(link) { <path class="scan-link" d={link}/> }
-      <rect x={mark.x - 10} y={marks.scan_y - 8} width="20" height="16" rx="3"/>
-      <path
-        class="barcode"
-        d="M{mark.x - 6} {marks.scan_y - 4}m.5 0v8m2 0v-8m1 0v8m3 0v-8m2 0v8m2 0v-8m1 0v8"
-      />
-      if mark.label is some(label) { <text x={label.x} y={label.y}>{label.text}</text> }
-    </g>
-  }
-}
-
-view Steps(frame: Plot) {
-  for mark in marks.steps(frame, desk.trace) {
-    reason = desk.trace.reasons.get(mark.index) else continue
-    <g class="step is-{wording.tint(reason)}">
-      <rect x={mark.x} y={mark.y} width={mark.width} height={mark.height} rx="2"/>
-      if mark.label is some(label) { <text x={label.x} y={label.y}>{label.text}</text> }
-    </g>
-  }
-}
-
-view Alarms(frame: Plot) {
-  for call in desk.day.calls_in(desk.session_index) {
-    if not frame.span.touches(call.verdict.at, call.verdict.at) { continue }
-    x = frame.x(call.verdict.at)
-    <g class="alarm is-{call.outcome(desk.extra_wait).name}">
-      <path d="M{x} {plot.top - 14}V{marks.alarm_y}"/>
-      <circle cx={x} cy={marks.alarm_y} r="13"/>
-      <text x={x} y={marks.alarm_y + 4}>{call.index + 1}</text>
-    </g>
-  }
 }

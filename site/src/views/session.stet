@@ -1,5 +1,7 @@
 // The panel for the session that's being looked at.
 import icons { Icon }
+import extra/zoomable/buttons
+import ../camera
 import ../desk
 import ../rules/units
 import ./chart { Chart }
@@ -31,6 +33,13 @@ pub view SessionPanel() {
           <small>"{units.to_second(@session.from)} to {units.to_second(@session.to)}"</small>
         </h2>
       </div>
+      <div class="zoom">
+        <buttons.Buttons
+          can_zoom_in={camera.can_zoom_in}
+          can_zoom_out={camera.can_zoom_out}
+          on.zoom={camera.zoom_by(value)}
+        />
+      </div>
     </header>
     <Chart/>
     <ul class="legend">
@@ -39,6 +48,7 @@ pub view SessionPanel() {
       <li><span class="key is-scanned"></span>"Scanned goods"</li>
       <li><span class="key is-allowed"></span>"Bag, lift or knock"</li>
       <li><span class="key is-unexplained"></span>"Unexplained"</li>
+      <li class="hint wide-only">"Drag to pan. Pinch, or hold Ctrl and scroll, to zoom."</li>
     </ul>
   </section>
 }

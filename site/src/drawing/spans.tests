@@ -1,0 +1,18 @@
+const bounds = Span { from: 0, to: 40_000 }
+const middle = Span { from: 10_000, to: 20_000 }
+
+test "zooming keeps the moment that's under the pointer" {
+  expect middle.moved(0.2, 0.2, 2.0, bounds) == Span { from: 11_000, to: 16_000 }
+}
+
+test "dragging to the right shows earlier times, as far as the start" {
+  expect middle.moved(0.2, 0.5, 1.0, bounds) == Span { from: 7000, to: 17_000 }
+  expect middle.moved(0.0, 3.0, 1.0, bounds) == Span { from: 0, to: 10_000 }
+}
+
+test "zooming stops at two seconds, and at the whole session" {
+  expect middle.moved(0.5, 0.5, 1000.0, bounds).length() == 2000
+  expect middle.moved(0.5, 0.5, each(0.0, 0.01), bounds) == bounds
+}
+
+expect bounds.toward(middle, 0.5) == Span { from: 5000, to: 30_000 }

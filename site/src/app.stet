@@ -1,14 +1,32 @@
 import icons { Icon }
+import widgets/shortcuts { Command }
 import widgets/tooltips
 import ./desk
 import ./views/opening { OpenDialog }
 import ./views/overview { DayStrip, Headline }
 import ./views/session { SessionPanel }
 
+type Shortcut = next_alarm | previous_alarm | whole_session
+
+const commands = [
+  Command { id: Shortcut.next_alarm, label: "Next alarm", keys: "n" },
+  Command { id: Shortcut.previous_alarm, label: "Previous alarm", keys: "p" },
+  Command { id: Shortcut.whole_session, label: "Show the whole session", keys: "escape" },
+]
+
+fn run_shortcut(shortcut: Shortcut) {
+  match shortcut {
+    :next_alarm => desk.show_call(desk.next_call)
+    :previous_alarm => desk.show_call(desk.previous_call)
+    :whole_session => desk.show_whole_session()
+  }
+}
+
 view Page() {
+  var listener = shortcuts.Listener()
   var is_opening = false
 
-  <div class="page">
+  <div on.keydown={if @listener.press(event, commands) is some(id) { run_shortcut(id) }}>
     <header class="top">
       <span class="name"><Icon name={icons.weight}/>"Bagging Scale Trace"</span>
       <div class="row">

@@ -133,3 +133,63 @@ test "pointing at the trace reads out the weight there" {
   tab.point_at(css("#trace"), tab.bounding_box(css("#trace")).width / 2.0, 150.0)
   expect tab.texts(css(".readout text"))[0].starts_with("1,060 g at 09:00:1")
 }
+
+test "each alarm is explained in turn" {
+  tab = open_morning()
+  answers = [
+    ("Item still settling", "Yes, 0.7 s was enough.", "+1,006 g, which matches Milk (1,000 g)."),
+    ("Empty bag", "No.", "The step of +52 g matches an empty bag (55 g)."),
+    (
+      "Lifted and put back",
+      "Only by waiting 2.5 s.",
+      "1,006 g was lifted off the scale, and 1,005 g came back 3.0 s later.",
+    ),
+    ("Two items together", "No.", "Beans (400 g) and Butter (250 g) went down together"),
+    ("Unexplained weight", "No.", "Penne (500 g), which is 20 g off."),
+    ("No settled change", "There’s no telling.", "No step"),
+  ]
+  for (cause, answer, detail) in answers {
+    tab.click("Next alarm")
+    expect tab.texts(css(".verdict h3")) == [cause, answer]
+    expect tab.has_text(css(".verdict"), detail)
+  }
+
+  expect tab.is_visible("Alarm 6 of 6, at 10:00:25.0") and tab.is_disabled("Next alarm")
+}
+
+test "clicking an alarm on the trace zooms into it, and shades the wait" {
+  tab = open_morning()
+  tab.click(css(".alarm.is-avoided text"))
+  expect becomes_true(5s, () => tab.texts(css(".step text")) == ["+1,006 g"])
+  wait(1s)
+  expect tab.texts(css(".wait text")) == ["Agreed 0.7 s later"]
+
+  // The milk moved for 1.2 s, and the wait is 0.7 s from the alarm.
+  (band, step) = (tab.bounding_box(css(".wait rect")), tab.bounding_box(css(".step rect")))
+  expect (band.width - step.width * 0.7 / 1.2).abs() < 3.0
+  expect tab.attribute(css(".wait rect"), "x") == tab.attribute(css(".alarm circle"), "cx")
+}
+
+test "an alarm is reached from the day's strip, and forgotten on leaving its session" {
+  tab = open_morning()
+  tab.click("Alarm 5")
+  expect tab.has_text(css("#session h2"), "Session 2") and tab.count(css(".verdict")) == 1
+  tab.click("Session 1")
+  expect tab.count(css(".verdict")) == 0
+  tab.click("Zoom into alarm 3")
+  expect tab.is_visible("Alarm 3 of 6, at 09:00:21.0")
+  tab.click("Simulate another day")
+  expect tab.count(css(".verdict")) == 0
+}
+
+test "the keys step through alarms from the session that's shown" {
+  tab = open_morning()
+  tab.click("Session 2")
+  tab.press("p")
+  expect tab.is_visible("Alarm 3 of 6, at 09:00:21.0")
+  tab.press("n")
+  expect tab.is_visible("Alarm 4 of 6, at 10:00:04.0")
+  tab.press("escape")
+  expect tab.count(css(".verdict")) == 0
+  expect becomes_true(5s, () => tab.texts(css(".alarm text")) == ["4", "5", "6"])
+}

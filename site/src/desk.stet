@@ -1,7 +1,8 @@
 // The page's state: the recording that's open, how it's analyzed, and what is being looked at.
 import browser
 import ./camera
-import ./rules/days
+import ./drawing/spans
+import ./rules/days { Call }
 import ./rules/recording { Entry }
 import ./rules/sessions
 import ./rules/settings { Settings }
@@ -13,11 +14,21 @@ var entries = lane.simulate_day(1).entries
 pub var tuning = Settings {}
 pub var extra_wait = 1000
 
-pub var session_index = 0
+var chosen_session: Int? = none
+var chosen_index: Int? = none
 
 live recorded = sessions.split(@entries)
 pub live day = days.analyze(@recorded, @tuning)
+
+// A recording opens at the session that has the most alarms.
+live busiest = sessions.busiest(@recorded)
+pub live session_index = @chosen_session else @busiest
 pub live trace = @day.traces[@session_index]
+
+pub live chosen_call: Call? = if @chosen_index is some(index) { @day.calls[index] } else { none }
+live calls_before = @day.calls.count(call => call.session < @session_index)
+pub live previous_call = (@chosen_index else @calls_before) - 1
+pub live next_call = if @chosen_index is some(index) { index + 1 } else { @calls_before }
 
 // Returns false, and keeps the old recording, if the new one has nothing to trace.
 pub fn open(name: Str, opened: [Entry]) -> Bool {
@@ -25,7 +36,8 @@ pub fn open(name: Str, opened: [Entry]) -> Bool {
 
   @title = name
   @entries = opened
-  show_session(0)
+  (@chosen_session, @chosen_index) = (none, none)
+  camera.reset()
   true
 }
 
@@ -41,6 +53,23 @@ pub fn download() {
 pub fn show_session(index: Int) {
   if not (0 <= index < @recorded.size) { return }
 
-  @session_index = index
+  (@chosen_session, @chosen_index) = (index, none)
   camera.reset()
+}
+
+pub fn has_call(index: Int) -> Bool { 0 <= index < @day.calls.size }
+
+pub fn show_call(index: Int) {
+  if not has_call(index) { return }
+
+  call = @day.calls[index]
+  if call.session != @session_index { show_session(call.session) }
+  @chosen_index = index
+  camera.glide_to(spans.around_alarm(@trace, call.verdict))
+  Window.scroll_into_view("session")
+}
+
+pub fn show_whole_session() {
+  @chosen_index = none
+  camera.glide_to(camera.whole)
 }

@@ -1,8 +1,77 @@
 // How the page words and colors what the analysis found.
+import ./rules/days { Call }
 import ./rules/matching { Reason }
+import ./rules/sessions { Scan }
+import ./rules/tracing { Trace }
+import ./rules/units { Millis, as_change, in_grams, in_seconds }
+import ./rules/verdicts { Cause, Verdict }
 
 pub table tint(reason: Reason) -> Literal {
   :item(_) or :pair(_, _) => "scanned"
   :unexplained            => "unexplained"
   else                    => "allowed"
+}
+
+pub fn describe_scan(scan: Scan) -> Text { "{scan.name} ({in_grams(scan.grams)})" }
+
+// What most likely happened, in a sentence or two.
+pub fn story(trace: Trace, verdict: Verdict) -> Text {
+  index = verdict.step
+    else return "No step lines up with this alarm. Either the scale hadn’t just moved, or it never settled again."
+  grams = trace.steps()[index].grams
+  scans = trace.session.scans
+  match trace.reasons[index] {
+    :item(scan) => "{timing(verdict.cause)} The step came to {as_change(grams)}, which matches {describe_scan(scans[scan])}."
+    :pair(one, other) => "{describe_scan(scans[one])} and {describe_scan(scans[other])} went down together, as one step of {as_change(grams)}."
+    :bag => "The step of {as_change(grams)} matches an empty bag ({in_grams(trace.evidence.settings.bag)})."
+    :lifted(back) => lift_story(trace, index, back)
+    :put_back(lift) => lift_story(trace, lift, index)
+    :no_change => "The scale moved, but settled at about its old weight ({as_change(grams)})."
+    :unexplained => unexplained_story(trace, index)
+  }
+}
+
+table timing(cause: Cause) -> Str {
+  :settling  => "The alarm came before the scale had held still."
+  :late_scan => "The scale was loaded before the scan reached the lane."
+  else       => "The scale was already still when the alarm came."
+}
+
+fn lift_story(trace: Trace, lift: Int, back: Int) -> Text {
+  (off, on) = (trace.steps()[lift], trace.steps()[back])
+  "{in_grams(-off.grams)} was lifted off the scale, and {in_grams(on.grams)} came back {in_seconds(on.from - off.from)} later."
+}
+
+fn unexplained_story(trace: Trace, index: Int) -> Text {
+  grams = trace.steps()[index].grams
+  if grams < 0 {
+    return "{in_grams(-grams)} left the scale, and wasn’t seen to come back."
+  }
+
+  opening = "Nothing accounts for {as_change(grams)} to within {in_grams(trace.evidence.settings.tolerance)}."
+  scan = trace.closest_spare_scan(index) else return "{opening} No earlier scan was left over."
+  "{opening} The closest scan left over is {describe_scan(scan)}, which is {in_grams((grams - scan.grams).abs())} off."
+}
+
+// Whether waiting would have avoided the alarm: a short answer, and then why.
+pub fn waiting_answer(call: Call, extra_wait: Millis) -> (Text, Text) {
+  match (call.verdict.waiting, call.verdict.cause) {
+    (:helps(needed), _) if call.outcome(extra_wait) is :avoided => (
+      "Yes, {in_seconds(needed)} was enough.",
+      "By then the scale was still, and agreed with the scans.",
+    )
+    (:helps(needed), _) => (
+      "Only by waiting {in_seconds(needed)}.",
+      "That’s more than the extra {in_seconds(extra_wait)} being tried.",
+    )
+    (:already_agreed, :pair) =>
+      ("No.", "The scale had settled. The lane needs to accept two items at once.")
+    (:already_agreed, _) =>
+      ("No.", "The scale had settled. The lane’s own matching seems to be stricter.")
+    (_, :bag) => ("No.", "A bag stays put. The lane needs to allow for its weight.")
+    (_, :unexplained) => ("No.", "The change was still there once the scale had settled.")
+    (_, :unknown) =>
+      ("There’s no telling.", "The recording doesn’t show what the lane objected to.")
+    else => ("No.", "A bag or an unexplained change came before the scale agreed again.")
+  }
 }

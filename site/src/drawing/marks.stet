@@ -13,6 +13,7 @@ pub data StepMark { key index: Int, x: Int, y: Int, width: Int, height: Int, lab
 pub data ScanMark { key index: Int, x: Int, label: Label?, link: Text? }
 
 pub const scan_y = 44
+pub const alarm_top = 62
 pub const alarm_y = 374
 
 pub fn steps(frame: Plot, trace: Trace) -> List<StepMark> {

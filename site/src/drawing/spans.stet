@@ -1,8 +1,11 @@
 // The stretch of time that the trace shows, and how it's zoomed and panned.
 import ../rules/sessions { Session }
+import ../rules/tracing { Trace }
 import ../rules/units { Millis, second }
+import ../rules/verdicts { Verdict }
 
 pub const shortest = 2 * second
+const elbow_room = 1500
 
 pub data Span { from: Millis, to: Millis } where from < to
 
@@ -14,6 +17,31 @@ pub fn Span.touches(self, from: Millis, to: Millis) -> Bool { from <= @to and @f
 pub fn whole(session: Session) -> Span {
   margin = max((session.to - session.from) / 50, 500)
   Span { from: session.from - margin, to: session.to + margin }
+}
+
+// A step with the rest of its story: its scans, or the other half of its lift.
+pub fn around_step(trace: Trace, index: Int) -> Span {
+  (step, scans) = (trace.steps()[index], trace.session.scans[..])
+  related: List<Millis> = match trace.reasons[index] {
+    :item(scan) => [scans[scan].at]
+    :pair(one, other) => [scans[one].at, scans[other].at]
+    :lifted(other) | :put_back(other) => [trace.steps()[other].from, trace.steps()[other].to]
+    else => [step.from - second]
+  }
+
+  covering(related + [step.from, step.to])
+}
+
+pub fn around_alarm(trace: Trace, verdict: Verdict) -> Span {
+  step = verdict.step else return covering([verdict.at - verdicts.lookback, verdict.at])
+  story = around_step(trace, step)
+  agreed = if verdict.waiting is :helps(wait) { verdict.at + wait } else { verdict.at }
+  Span { ..story, to: max(story.to, agreed + elbow_room) }
+}
+
+fn covering(moments: [Millis]) -> Span {
+  in_order = moments.sorted()
+  Span { from: in_order[0] - elbow_room, to: in_order[in_order.size - 1] + elbow_room }
 }
 
 // Slides the span inside `bounds`, and shortens it only if it can't fit.

@@ -44,6 +44,16 @@ pub fn split(entries: [Entry]) -> List<Session> {
   sessions
 }
 
+// The position of the first session that has the most alarms.
+pub fn busiest(sessions: [Session]) -> Int {
+  var best = 0
+  for index, session in sessions {
+    if session.alarms.size > sessions[best].alarms.size { best = index }
+  }
+
+  best
+}
+
 fn Session.is_eventful(self) -> Bool { not @scans.is_empty() or not @alarms.is_empty() }
 
 // Of two readings at the same moment, the first held for no time at all.

@@ -1,7 +1,7 @@
 // A session with its steps found and explained. The page draws nothing but Traces, and the three
 // rules of the specification are claims on that type.
 import ./matching { Evidence, Reason }
-import ./sessions { Session }
+import ./sessions { Scan, Session }
 import ./settings { Settings }
 import ./settling { Plateau, Step }
 import ./units { Grams }
@@ -50,4 +50,19 @@ pub fn Trace.is_drift(self, index: Int) -> Bool {
   @reasons[index] is :no_change
     and @session.readings_between(step.from, step.to)
       .all(each => (each.grams - before).abs() <= @evidence.settings.tolerance)
+}
+
+// The scans that explain no step, such as those of goods that stayed in the trolley.
+pub fn Trace.spare_scans(self) -> List<Scan> {
+  var spare = List<Scan>()
+  for index, scan in @session.scans {
+    if @step_for_scan(index) is none { spare.push(scan) }
+  }
+
+  spare
+}
+
+pub fn Trace.closest_spare_scan(self, index: Int) -> Scan? {
+  step = @steps()[index]
+  @spare_scans().filter(scan => scan.at <= step.to).min_by(scan => (scan.grams - step.grams).abs())
 }

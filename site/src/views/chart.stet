@@ -6,6 +6,9 @@ import ../desk
 import ../drawing/plot { Plot }
 import ./layers
 
+// How many pixels a click or a tap may miss an alarm by.
+const reach = 20.0
+
 pub view Chart() {
   var width = 1000
   var pointers = gestures.Pointers.new()
@@ -31,6 +34,13 @@ pub view Chart() {
     if @pointers.move(event) is some(motion) { follow(motion) }
   }
 
+  fn choose_alarm_near(x: F64) {
+    time = @frame.time_at(x.to_int_clamped(0, @width))
+    calls = desk.day.calls_in(desk.session_index)
+    nearest = calls.min_by(call => (call.verdict.at - time).abs()) else return
+    if (F64(@frame.x(nearest.verdict.at)) - x).abs() <= reach { desk.show_call(nearest.index) }
+  }
+
   // A plain turn of the wheel is left to scroll the page.
   fn turn_wheel(event: PointerEvent) {
     if not (event.ctrl or event.meta or event.dx.abs() > event.dy.abs()) { return }
@@ -53,7 +63,7 @@ pub view Chart() {
     aria-label="Weight on the scale during session {desk.session_index + 1}"
     on.pointerdown={if event.button == 0 { @pointers.press(event) }}
     on.pointermove={move_pointer(event)}
-    on.pointerup={@pointers.lift(event)}
+    on.pointerup={if @pointers.lift(event) { choose_alarm_near(event.x) }}
     on.pointercancel={@pointers.cancel(event)}
     on.pointerleave={@hovered_x = none}
     on.wheel={turn_wheel(event)}
@@ -65,6 +75,7 @@ pub view Chart() {
     <layers.Axes frame={@frame}/>
     <g clip-path="url(#plot-area)">
       <layers.Weights frame={@frame}/>
+      if desk.chosen_call is some(call) { <layers.WaitBand frame={@frame} call={call}/> }
       <layers.Scans frame={@frame}/>
       <layers.Alarms frame={@frame}/>
       <layers.Steps frame={@frame}/>

@@ -19,6 +19,7 @@ text { fill: var(--foreground); text-anchor: middle; }
 .step rect { fill: var(--tint); fill-opacity: 0.18; stroke: var(--tint); stroke-opacity: 0.6; }
 .step text { fill: var(--tint); font-weight: 650; stroke: var(--card); stroke-width: 4; stroke-linejoin: round; paint-order: stroke; }
 
+.alarm { cursor: zoom-in; }
 .alarm path { stroke: var(--tint); stroke-width: 1.5; }
 .alarm circle { fill: var(--tint); }
 .alarm text { fill: var(--card); font-weight: 700; }
@@ -27,3 +28,7 @@ text { fill: var(--foreground); text-anchor: middle; }
 .readout path { stroke: var(--muted-foreground); }
 .readout circle, .readout rect { fill: var(--foreground); }
 .readout text { fill: var(--card); }
+
+.wait rect { fill: var(--tint); fill-opacity: 0.13; }
+.wait path { stroke: var(--tint); stroke-dasharray: 4 3; }
+.wait text { fill: var(--tint); font-weight: 650; }

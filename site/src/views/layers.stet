@@ -2,6 +2,7 @@
 import ../desk
 import ../drawing/marks
 import ../drawing/plot { Plot }
+import ../rules/days { Call }
 import ../rules/units
 import ../wording
 
@@ -63,7 +64,7 @@ pub view Alarms(frame: Plot) {
     if not frame.span.touches(call.verdict.at, call.verdict.at) { continue }
     x = frame.x(call.verdict.at)
     <g class="alarm is-{call.outcome(desk.extra_wait).name}">
-      <path d="M{x} {plot.top - 14}V{marks.alarm_y}"/>
+      <path d="M{x} {marks.alarm_top}V{marks.alarm_y}"/>
       <circle cx={x} cy={marks.alarm_y} r="13"/>
       <text x={x} y={marks.alarm_y + 4}>{call.index + 1}</text>
     </g>
@@ -83,5 +84,30 @@ pub view Readout(frame: Plot, x: Int) {
     <circle cx={x} cy={frame.y(grams)} r="3.5"/>
     <rect x={middle - 76} y={plot.height - 21} width="152" height="20" rx="5"/>
     <text x={middle} y={plot.height - 7}>"{units.in_grams(grams)} at {units.to_tenth(time)}"</text>
+  </g>
+}
+
+// The time from the alarm until the scale agreed with the scans.
+pub view WaitBand(frame: Plot, call: Call) {
+  :helps(needed) = call.verdict.waiting else return
+  (from, to) = (frame.x(call.verdict.at), frame.x(call.verdict.at + needed))
+  text = "Agreed {units.in_seconds(needed)} later"
+  half = plot.text_width(text) / 2
+  after = max(to, from + 13) + half
+
+  <g class="wait is-{call.outcome(desk.extra_wait).name}">
+    <rect
+      x={from}
+      y={marks.alarm_top}
+      width={to - from}
+      height={marks.alarm_y + 13 - marks.alarm_top}
+    />
+    <path d="M{to} {marks.alarm_top}V{marks.alarm_y + 13}"/>
+    <text
+      x={if after + half > frame.width { from - 13 - half } else { after }}
+      y={marks.alarm_y + 4}
+    >
+      {text}
+    </text>
   </g>
 }

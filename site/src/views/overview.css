@@ -11,7 +11,10 @@ h1 em { font-style: normal; color: var(--avoided); }
 .shopper { flex: 1; min-width: 11px; display: flex; flex-direction: column; justify-content: end; padding-top: 4px; border-radius: 4px 4px 0 0; }
 .shopper:hover { background: var(--muted); }
 .shopper.current { background: color-mix(in srgb, var(--scanned) 16%, transparent); }
-.marks { display: flex; flex-wrap: wrap-reverse; justify-content: center; gap: 4px; }
+.marks { display: flex; flex-wrap: wrap-reverse; justify-content: center; }
+.call { display: grid; place-content: center; width: 11px; height: 14px; min-width: 0; min-height: 0; padding: 0; }
+.call:hover, .call.chosen { scale: 1.25; }
+.call.chosen .mark { outline: 1.5px solid var(--foreground); outline-offset: 1px; }
 
 .basket { display: flex; align-items: end; width: 100%; height: 34px; min-height: 0; padding: 4px 1.5px 0; border-radius: 0; }
 .basket span { flex: 1; min-height: 2px; border-radius: 2px 2px 0 0; background: color-mix(in srgb, var(--muted-foreground) 32%, transparent); }

@@ -58,7 +58,16 @@ view SessionColumn(index: Int, most_scans: Int) {
   <div class="shopper" class.current={index == desk.session_index}>
     <div class="marks">
       for call in desk.day.calls_in(index) {
-        <span class="mark is-{call.outcome(desk.extra_wait).name}"></span>
+        <button
+          class="plain call"
+          class.chosen={desk.chosen_call?.index == call.index}
+          tabindex="-1"
+          aria-label="Alarm {call.index + 1}"
+          data-tip="{units.to_second(call.verdict.at)} · {call.verdict.cause.label}"
+          on.click={desk.show_call(call.index)}
+        >
+          <span class="mark is-{call.outcome(desk.extra_wait).name}"></span>
+        </button>
       }
     </div>
     <button

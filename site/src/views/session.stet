@@ -5,6 +5,7 @@ import ../camera
 import ../desk
 import ../rules/units
 import ./chart { Chart }
+import ./explanation { Explanation }
 
 pub view SessionPanel() {
   live session = desk.trace.session
@@ -33,14 +34,19 @@ pub view SessionPanel() {
           <small>"{units.to_second(@session.from)} to {units.to_second(@session.to)}"</small>
         </h2>
       </div>
+      <div class="row end">
+        <CallButton label="Previous alarm" index={desk.previous_call} shortcut="P"/>
+        <CallButton label="Next alarm" index={desk.next_call} shortcut="N"/>
+      </div>
       <div class="zoom">
         <buttons.Buttons
           can_zoom_in={camera.can_zoom_in}
           can_zoom_out={camera.can_zoom_out}
-          on.zoom={camera.zoom_by(value)}
+          on.zoom={if value == 0.0 { desk.show_whole_session() } else { camera.zoom_by(value) }}
         />
       </div>
     </header>
+    <Explanation/>
     <Chart/>
     <ul class="legend">
       <li><span class="key reading"></span>"Reading"</li>
@@ -51,4 +57,15 @@ pub view SessionPanel() {
       <li class="hint wide-only">"Drag to pan. Pinch, or hold Ctrl and scroll, to zoom."</li>
     </ul>
   </section>
+}
+
+view CallButton(label: Str, index: Int, shortcut: Str) {
+  <button
+    class="small"
+    data-tip="Or press {shortcut}"
+    disabled={not desk.has_call(index)}
+    on.click={desk.show_call(index)}
+  >
+    {label}
+  </button>
 }

@@ -2,6 +2,7 @@ import icons { Icon }
 import widgets/shortcuts { Command }
 import widgets/tooltips
 import ./desk
+import ./views/findings { Causes, Waiting }
 import ./views/opening { OpenDialog }
 import ./views/overview { DayStrip, Headline }
 import ./views/session { SessionPanel }
@@ -45,6 +46,10 @@ view Page() {
         <DayStrip/>
         <SessionPanel/>
       </div>
+      <aside class="side-panels">
+        <Causes/>
+        <Waiting/>
+      </aside>
     </main>
     if @is_opening { <OpenDialog on.close={@is_opening = false}/> }
     <tooltips.Tooltips/>

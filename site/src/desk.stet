@@ -50,6 +50,8 @@ pub fn download() {
   Files.download(File([recording.write(@entries)], "lane-recording.csv"))
 }
 
+pub fn set_extra_wait(wait: Int) { @extra_wait = wait }
+
 pub fn show_session(index: Int) {
   if not (0 <= index < @recorded.size) { return }
 
@@ -67,6 +69,13 @@ pub fn show_call(index: Int) {
   @chosen_index = index
   camera.glide_to(spans.around_alarm(@trace, call.verdict))
   Window.scroll_into_view("session")
+}
+
+// After the last of these calls, this goes round to the first.
+pub fn show_next_of(calls: [Call]) {
+  next =
+    calls.first_where(call => call.index > (@chosen_index else -1)) else calls.first() else return
+  show_call(next.index)
 }
 
 pub fn show_whole_session() {

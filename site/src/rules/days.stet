@@ -3,7 +3,7 @@ import ./sessions { Session }
 import ./settings { Settings }
 import ./tracing { Trace }
 import ./units { Millis }
-import ./verdicts { Verdict }
+import ./verdicts { Cause, Verdict }
 
 // One call for an attendant. `index` is its position among the day's calls.
 pub data Call { key index: Int, session: Int, verdict: Verdict }
@@ -52,4 +52,17 @@ pub fn Day.sessions_by_hour(self) -> Map<Millis, List<Int>> {
   }
 
   hours
+}
+
+pub data CauseGroup { key cause: Cause, calls: List<Call> }
+
+// The commonest cause comes first, and those with no calls are left out.
+pub fn Day.calls_by_cause(self) -> List<CauseGroup> {
+  var groups = List<CauseGroup>()
+  for cause in Cause.all {
+    calls = @calls.filter(call => call.verdict.cause == cause)
+    if not calls.is_empty() { groups.push(CauseGroup { cause, calls }) }
+  }
+
+  groups.sorted_by(group => -group.calls.size)
 }

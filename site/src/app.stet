@@ -6,6 +6,7 @@ import ./views/findings { Causes, Waiting }
 import ./views/opening { OpenDialog }
 import ./views/overview { DayStrip, Headline }
 import ./views/session { SessionPanel }
+import ./views/tuning { Tuning }
 
 type Shortcut = next_alarm | previous_alarm | whole_session
 
@@ -49,6 +50,7 @@ view Page() {
       <aside class="side-panels">
         <Causes/>
         <Waiting/>
+        <Tuning/>
       </aside>
     </main>
     if @is_opening { <OpenDialog on.close={@is_opening = false}/> }

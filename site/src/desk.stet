@@ -1,5 +1,6 @@
 // The page's state: the recording that's open, how it's analyzed, and what is being looked at.
 import browser
+import storage
 import ./camera
 import ./drawing/spans
 import ./rules/days { Call }
@@ -11,11 +12,13 @@ import ./simulation/lane
 pub var title = "Simulated day 1"
 var days_simulated = 1
 var entries = lane.simulate_day(1).entries
-pub var tuning = Settings {}
 pub var extra_wait = 1000
 
 var chosen_session: Int? = none
 var chosen_index: Int? = none
+
+live saved = storage.slot("settings", Settings {})
+pub live tuning = @saved.value
 
 live recorded = sessions.split(@entries)
 pub live day = days.analyze(@recorded, @tuning)
@@ -49,6 +52,8 @@ pub fn simulate_another() {
 pub fn download() {
   Files.download(File([recording.write(@entries)], "lane-recording.csv"))
 }
+
+pub fn tune(chosen: Settings) { @saved.set(chosen) }
 
 pub fn set_extra_wait(wait: Int) { @extra_wait = wait }
 

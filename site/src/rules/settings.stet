@@ -1,4 +1,6 @@
 // What the team can tune. Each range is that of its slider.
+import json { Json }
+
 pub type Tolerance = Int where 0 <= it <= 60
 pub type BagWeight = Int where 5 <= it <= 300
 pub type Jitter = Int where 0 <= it <= 20
@@ -13,3 +15,5 @@ pub data Settings {
   jitter: Jitter = 4,
   hold: Hold = 500,
 }
+
+pub Settings is Json

@@ -3,6 +3,7 @@ import widgets/shortcuts { Command }
 import widgets/tooltips
 import ./desk
 import ./views/findings { Causes, Waiting }
+import ./views/lists { Lists }
 import ./views/opening { OpenDialog }
 import ./views/overview { DayStrip, Headline }
 import ./views/session { SessionPanel }
@@ -46,6 +47,7 @@ view Page() {
       <div class="work">
         <DayStrip/>
         <SessionPanel/>
+        <Lists/>
       </div>
       <aside class="side-panels">
         <Causes/>

@@ -83,6 +83,12 @@ pub fn show_next_of(calls: [Call]) {
   show_call(next.index)
 }
 
+pub fn show_step(index: Int) {
+  @chosen_index = none
+  camera.glide_to(spans.around_step(@trace, index))
+  Window.scroll_into_view("session")
+}
+
 pub fn show_whole_session() {
   @chosen_index = none
   camera.glide_to(camera.whole)

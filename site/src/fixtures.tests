@@ -1,4 +1,4 @@
-import test_tabs { BrowserTab, open_tab }
+import test_tabs { BrowserTab, css, open_tab }
 
 // Two shoppers, small enough to work out by hand. The comments give each alarm's answer.
 pub const morning = """
@@ -46,4 +46,8 @@ pub fn open_morning() -> BrowserTab {
   tab = open_tab("/")
   paste(tab, morning)
   tab
+}
+
+pub fn table_rows(tab: BrowserTab, columns: Int) -> List<Text> {
+  tab.texts(css("tbody td")).chunks(columns).map(cells => cells.join(" | "))
 }

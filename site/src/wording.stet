@@ -14,6 +14,19 @@ pub table tint(reason: Reason) -> Literal {
 
 pub fn describe_scan(scan: Scan) -> Text { "{scan.name} ({in_grams(scan.grams)})" }
 
+pub fn describe_reason(trace: Trace, reason: Reason) -> Text {
+  scans = trace.session.scans
+  match reason {
+    :item(scan) => describe_scan(scans[scan])
+    :pair(one, other) => "{describe_scan(scans[one])} and {describe_scan(scans[other])}"
+    :bag => "An empty bag"
+    :lifted(back) => "Lifted, and back at {units.to_tenth(trace.steps()[back].to)}"
+    :put_back(lift) => "Put back, from {units.to_tenth(trace.steps()[lift].to)}"
+    :no_change => "A knock or drift"
+    :unexplained => "Unexplained"
+  }
+}
+
 // What most likely happened, in a sentence or two.
 pub fn story(trace: Trace, verdict: Verdict) -> Text {
   index = verdict.step

@@ -38,8 +38,6 @@ pub fn Trace.steps(self) -> [Step] { @evidence.steps }
 
 pub fn Trace.step_total(self) -> Grams { @steps().sum(step => step.grams) }
 
-pub fn Trace.unexplained_count(self) -> Int { @reasons.count(reason => reason is :unexplained) }
-
 pub fn Trace.step_for_scan(self, scan: Int) -> Int? {
   @reasons.find_where(reason => reason.uses(scan))
 }

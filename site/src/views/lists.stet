@@ -1,0 +1,34 @@
+// The two tables under the trace.
+import widgets/tabs
+import ../desk
+import ./alarm_list { AlarmList }
+import ./ledger { Ledger }
+
+type Listing = steps | alarms
+
+pub view Lists() {
+  var shown = Listing.steps
+
+  <section class="panel">
+    <tabs.Tabs
+      id="lists"
+      aria-label="Lists"
+      items={Listing.all}
+      selected={@shown}
+      on.select={@shown = value}
+    >
+      view label(listing) {
+        match listing {
+          :steps => "Steps in session {desk.session_index + 1}"
+          :alarms => "All alarms"
+        }
+      }
+    </tabs.Tabs>
+    <tabs.Panel id="lists" class="stack">
+      match @shown {
+        :steps => <Ledger/>
+        :alarms => <AlarmList/>
+      }
+    </tabs.Panel>
+  </section>
+}

@@ -47,3 +47,9 @@ main > hgroup { grid-column: 1 / -1; }
   .top { padding-inline: 0.75rem; }
   .side-panels { grid-template-columns: repeat(auto-fit, minmax(15rem, 1fr)); }
 }
+
+@media (width < 480px) {
+  .top .row { flex: 1 0 100%; justify-content: space-between; gap: 0.25rem; }
+  .top .ghost { padding-inline: 0.25rem; }
+  .top button svg { display: none; }
+}

@@ -33,7 +33,7 @@ view Page() {
     <header class="top">
       <span class="name"><Icon name={icons.weight}/>"Bagging Scale Trace"</span>
       <div class="row">
-        <button class="ghost wide-only" on.click={desk.download()}>
+        <button class="ghost" on.click={desk.download()}>
           <Icon name={icons.download}/>"Download"
         </button>
         <button class="ghost" on.click={desk.simulate_another()}>

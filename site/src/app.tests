@@ -290,3 +290,11 @@ test "every alarm is listed, and a row leads to its alarm however they're sorted
   tab.click(css("tbody tr:first-child button"))
   expect tab.is_visible("Alarm 2 of 6, at 09:00:11.0")
 }
+
+test "the page fits a phone, and its strip follows the session" {
+  tab = open_tab("/")
+  tab.resize(390, 800)
+  for _ in 0..30 { tab.press("n") }
+  expect not tab.overflows_horizontally(css("html"))
+  expect becomes_true(5s, () => 0.0 < tab.bounding_box(css(".shopper.current")).x < 380.0)
+}

@@ -14,32 +14,45 @@ pub data ScanMark { key index: Int, x: Int, label: Label?, link: Text? }
 
 pub const scan_y = 44
 pub const alarm_top = 62
-pub const alarm_y = 374
+pub const alarm_y = plot.bottom + 22
 
 pub fn steps(frame: Plot, trace: Trace) -> List<StepMark> {
   var found = List<StepMark>(), placed = List<LabelBox>()
   for index, step in trace.steps() {
-    if not frame.span.touches(step.from, step.to) { continue }
-
-    mark = step_box(frame, trace, index)
-    text = "{units.as_change(step.grams)}{suffix(trace.reasons[index])}"
-    width = text_width(text)
-    before = LabelBox { x: mark.x - width - 2, y: mark.y - 7, width }
-    after = LabelBox { ..before, x: mark.x + mark.width + 2 }
-    below = LabelBox { ..before, y: mark.y + mark.height + 15 }
-    choices = if step.grams < 0 {
-      [below, before, after]
-    } else {
-      [after, before, LabelBox { ..below, x: after.x }]
-    }
-
-    found.push(StepMark {
-      ..mark,
-      label: frame.place(choices, edit placed).map(box => centered(box, text)),
-    })
+    if frame.span.touches(step.from, step.to) { found.push(step_box(frame, trace, index)) }
   }
 
-  found
+  found.sort_by(mark => label_turn(trace.reasons[mark.index]))
+  for edit mark in found {
+    grams = trace.steps()[mark.index].grams
+    reason = trace.reasons[mark.index]
+    text = "{units.as_change(grams)}{suffix(reason)}"
+    choices = label_spots(mark, text_width(text), is_below: grams < 0 or reason is :put_back(_))
+    mark.label = frame.place(choices, edit placed).map(box => centered(box, text))
+  }
+
+  found.sorted_by(mark => mark.index)
+}
+
+// Where there isn't room for every label, the steps that set off alarms get theirs first.
+table label_turn(reason: Reason) -> Int {
+  :unexplained           => 0
+  :item(_) or :no_change => 2
+  else                   => 1
+}
+
+// The corners of a step, best first. A trace mostly climbs, so it's clear above and to the left,
+// except in the dip that a lift makes.
+fn label_spots(mark: StepMark, width: Int, is_below: Bool) -> List<LabelBox> {
+  (before, after) = (mark.x - width, mark.x + mark.width)
+  (above, below) = (mark.y - 7, mark.y + mark.height + 17)
+  corners = if is_below {
+    [(before, below), (after, below), (after, above)]
+  } else {
+    [(before, above), (after, above), (after, below)]
+  }
+
+  corners.map(((x, y)) => LabelBox { x, y, width })
 }
 
 table suffix(reason: Reason) -> Str {

@@ -3,7 +3,7 @@ import ../rules/settings { Settings }
 import ./spans { Span }
 
 // A pixel is 10 ms across, and a gram high.
-const frame = Plot { span: Span { from: 0, to: 10_000 }, width: 1058, low: 0, high: 274 }
+const frame = Plot { span: Span { from: 0, to: 10_000 }, width: 1058, low: 0, high: 222 }
 
 fn example() -> Trace {
   weights = [(0, 0), (3000, 260), (3400, 200), (7000, 80)]
@@ -18,12 +18,20 @@ fn example() -> Trace {
 test "a step's box spans its movement, from the old weight to the new" {
   found = steps(frame, example())
   expect found.map(mark => (mark.x, mark.y, mark.width, mark.height))
-    == [(358, 152, 40, 200), (758, 152, 3, 120)]
+    == [(358, 100, 40, 200), (758, 100, 3, 120)]
   expect found.filter_map(mark => mark.label?.text) == ["+200 g", "−120 g unexplained"]
 }
 
 test "only a scan that explains a step is linked to it" {
   [rice, tea] = scans(frame, example()) else panic("There are two scans.")
   expect rice.x == 158 and rice.link is none
-  expect tea.link == "M258 44C258 98 378 98 378 152"
+  expect tea.link == "M258 44C258 72 378 72 378 100"
+}
+
+test "among crowded steps, an unexplained one keeps its label" {
+  readings = List.filled_by(9, at => Reading { at: at * 600, grams: at * 20 })
+  scanned = List.filled(7, Scan { at: 0, grams: 20, name: "Gum" })
+  crowded = Trace(Session { from: 0, to: 9000, readings, scans: scanned }, Settings {})
+  far_out = Plot { ..frame, span: Span { from: -100_000, to: 100_000 }, high: 100_000 }
+  expect steps(far_out, crowded)[7].label?.text == "+20 g unexplained"
 }

@@ -4,9 +4,9 @@ import ../rules/units { Grams, Millis, hour, minute, second }
 import ./spans { Span }
 
 // Scans are drawn above `top`, and alarms and the clock below `bottom`.
-pub const height = 420
+pub const height = 368
 pub const top = 78
-pub const bottom = 352
+pub const bottom = 300
 pub const left = 58
 
 // Readings this close together are joined by a slope. After a longer gap, the older one has held.
@@ -58,7 +58,7 @@ pub fn Plot.weight_ticks(self) -> List<Grams> {
 
 pub fn Plot.time_ticks(self) -> List<Millis> {
   gaps = [second, minute, hour].flat_map(unit => [1, 2, 5, 10, 15, 30].map(count => count * unit))
-  multiples(max(@span.from, 0), @span.to, gaps, most: max(@width / 110, 2))
+  multiples(max(@span.from, 0), @span.to, gaps, most: max(@width / 110, 4))
 }
 
 // The multiples of the smallest gap that divides the range into no more than `most` parts.

@@ -3,10 +3,10 @@ fn session_of(weights: [(Int, Int)]) -> Session {
 }
 
 // A pixel is 10 ms across, and a gram high.
-const simple = Plot { span: Span { from: 0, to: 10_000 }, width: 1058, low: 0, high: 274 }
+const simple = Plot { span: Span { from: 0, to: 10_000 }, width: 1058, low: 0, high: 222 }
 
 test "the line holds a reading over a gap, and slopes between close ones" {
-  expect simple.line(session_of([(0, 0), (3000, 100), (3100, 52)])) == "M58 352H358V252L368 300H958"
+  expect simple.line(session_of([(0, 0), (3000, 100), (3100, 52)])) == "M58 300H358V200L368 248H958"
   expect simple.line(session_of([])) == ""
 }
 

@@ -1,4 +1,5 @@
 // The day at a glance: what was found, and a column for each session.
+import page
 import ../desk
 import ../rules/days { Outcome }
 import ../rules/units
@@ -26,6 +27,22 @@ pub view Headline() {
 pub view DayStrip() {
   live most_scans = max(desk.day.traces.map(trace => trace.session.scans.size).max() else 0, 1)
 
+  // On a narrow screen the strip scrolls sideways, and this keeps the current session in sight.
+  task follow_session {
+    restart on desk.session_index
+
+    await next_draw()
+    strip = page.rect("#strip") else return
+    first = page.rect("#strip .hour") else return
+    current = page.rect("#strip .current") else return
+    if strip.x <= current.x <= strip.x + strip.width - current.width { return }
+    Window.scroll(
+      "strip",
+      (current.x - first.x - strip.width / 2.0).to_int_clamped(0, 1_000_000),
+      0,
+    )
+  }
+
   <section class="panel day" aria-label="The day">
     <header>
       <h2>"The day" <small>"A bar for each shopper’s scans, and a mark for each alarm"</small></h2>
@@ -38,7 +55,7 @@ pub view DayStrip() {
         }
       </ul>
     </header>
-    <div class="strip">
+    <div class="strip" id="strip">
       for start, indexes in desk.day.sessions_by_hour() {
         <div class="hour" style.flex-grow={indexes.size}>
           <div>

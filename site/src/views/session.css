@@ -2,6 +2,7 @@
 .key.reading { width: 16px; height: 1.5px; background: var(--foreground); }
 .key.settled { width: 16px; height: 7px; background: color-mix(in srgb, var(--scanned) 30%, transparent); }
 .legend .hint { margin-left: auto; }
+@media (width < 640px) { .legend .hint { display: none; } }
 
 /* The zoom buttons go in the header, where they cover none of the trace. */
 .zoom > :global(*) { position: static; display: flex; flex-direction: row; }

@@ -298,3 +298,36 @@ test "the page fits a phone, and its strip follows the session" {
   expect not tab.overflows_horizontally(css("html"))
   expect becomes_true(5s, () => 0.0 < tab.bounding_box(css(".shopper.current")).x < 380.0)
 }
+
+test "a day with no sessions marked is drawn without labels, until it's zoomed into" {
+  set_time_limit(120s)
+  entries = lane.simulate_day(3).entries.filter(entry => entry.what is not :start | :end)
+  tab = open_tab("/")
+  paste(tab, recording.write(entries))
+  expect tab.count(css(".step text, .scan text")) == 0
+  tab.click("Next alarm")
+  expect becomes_true(5s, () => tab.count(css(".step text")) > 0)
+}
+
+test "twelve hours at ten readings a second can be opened" {
+  set_time_limit(120s)
+
+  // A shopper comes every two minutes, and bags a tin every six seconds. One tin sets off an alarm.
+  var entries = List<recording.Entry>()
+  for tick in 0..432_000 {
+    at = tick * 100
+    if tick % 1200 == 0 { entries.push(recording.Entry { at, what: :start }) }
+    if tick % 60 == 50 {
+      entries.push(recording.Entry { at, what: :scan(400, "Beans") })
+    }
+
+    if tick % 1200 == 303 { entries.push(recording.Entry { at, what: :alarm }) }
+    entries.push(recording.Entry { at, what: :weight(tick % 1200 / 60 * 400 + tick % 3) })
+  }
+
+  tab = open_tab("/")
+  tab.add_file("day.csv", "text/csv", recording.write(entries).bytes)
+  tab.click("Open a recording")
+  tab.drop_files(css(".drop-zone"), ["day.csv"])
+  expect becomes_true(30s, () => tab.has_text(css("h1"), "360 of 360 calls"))
+}

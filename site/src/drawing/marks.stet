@@ -22,6 +22,8 @@ pub fn steps(frame: Plot, trace: Trace) -> List<StepMark> {
     if frame.span.touches(step.from, step.to) { found.push(step_box(frame, trace, index)) }
   }
 
+  if is_crowded(frame, found.size) { return found }
+
   found.sort_by(mark => label_turn(trace.reasons[mark.index]))
   for edit mark in found {
     grams = trace.steps()[mark.index].grams
@@ -33,6 +35,9 @@ pub fn steps(frame: Plot, trace: Trace) -> List<StepMark> {
 
   found.sorted_by(mark => mark.index)
 }
+
+// With this many marks in view, nobody could tell which label or link belonged to which.
+pub fn is_crowded(frame: Plot, count: Int) -> Bool { count * 16 > frame.width }
 
 // Where there isn't room for every label, the steps that set off alarms get theirs first.
 table label_turn(reason: Reason) -> Int {

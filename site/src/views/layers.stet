@@ -36,7 +36,14 @@ pub view Weights(frame: Plot) {
 }
 
 pub view Scans(frame: Plot) {
-  for mark in marks.scans(frame, desk.trace) {
+  live scans = marks.scans(frame, desk.trace)
+
+  for mark in @scans {
+    if marks.is_crowded(frame, @scans.size) {
+      <path class="barcode" d="M{mark.x} {marks.scan_y - 6}v12"/>
+      continue
+    }
+
     <g class="scan" class.unbagged={mark.link is none}>
       if mark.link is some(link) { <path class="scan-link" d={link}/> }
       <rect x={mark.x - 10} y={marks.scan_y - 8} width="20" height="16" rx="3"/>

@@ -17,5 +17,5 @@ h1 em { font-style: normal; color: var(--avoided); }
 .call.chosen .mark { outline: 1.5px solid var(--foreground); outline-offset: 1px; }
 
 .basket { display: flex; align-items: end; width: 100%; height: 34px; min-height: 0; padding: 4px 1.5px 0; border-radius: 0; }
-.basket span { flex: 1; min-height: 2px; border-radius: 2px 2px 0 0; background: color-mix(in srgb, var(--muted-foreground) 32%, transparent); }
+.basket span { flex: 1; max-width: 2.5rem; margin-inline: auto; min-height: 2px; border-radius: 2px 2px 0 0; background: color-mix(in srgb, var(--muted-foreground) 32%, transparent); }
 .current .basket span { background: var(--scanned); }

@@ -162,7 +162,7 @@ test "clicking an alarm on the trace zooms into it, and shades the wait" {
   tab.click(css(".alarm.is-avoided text"))
   expect becomes_true(5s, () => tab.texts(css(".step text")) == ["+1,006 g"])
   wait(1s)
-  expect tab.texts(css(".wait text")) == ["Agreed 0.7 s later"]
+  expect tab.texts(css(".wait text")) == ["Clear 0.7 s later"]
 
   // The milk moved for 1.2 s, and the wait is 0.7 s from the alarm.
   (band, step) = (tab.bounding_box(css(".wait rect")), tab.bounding_box(css(".step rect")))

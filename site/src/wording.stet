@@ -71,7 +71,7 @@ pub fn waiting_answer(call: Call, extra_wait: Millis) -> (Text, Text) {
   match (call.verdict.waiting, call.verdict.cause) {
     (:helps(needed), _) if call.outcome(extra_wait) is :avoided => (
       "Yes, {in_seconds(needed)} was enough.",
-      "By then the scale was still, and agreed with the scans.",
+      "By then the scale was still, and the change was accounted for.",
     )
     (:helps(needed), _) => (
       "Only by waiting {in_seconds(needed)}.",
@@ -85,6 +85,6 @@ pub fn waiting_answer(call: Call, extra_wait: Millis) -> (Text, Text) {
     (_, :unexplained) => ("No.", "The change was still there once the scale had settled.")
     (_, :unknown) =>
       ("There’s no telling.", "The recording doesn’t show what the lane objected to.")
-    else => ("No.", "A bag or an unexplained change came before the scale agreed again.")
+    else => ("No.", "A bag or an unexplained change came before this one was over.")
   }
 }

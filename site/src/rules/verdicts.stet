@@ -21,7 +21,7 @@ pub table Cause | label: Str             | is_needless: Bool {
 }
 
 pub type Waiting =
-  // By this much later, the scale had settled and agreed with the scans.
+  // By this much later, the scale had settled and the change was accounted for.
   | helps(after: Millis)
   // It already had when the alarm came.
   | already_agreed
@@ -77,7 +77,10 @@ fn suspect(trace: Trace, at: Millis) -> Int? {
 
 // Whether the scale was moving, and the session ended before it settled again.
 fn is_unsettled_for_good(trace: Trace, at: Millis) -> Bool {
-  trace.plateaus.last() is some(last) and last.to <= at and last.to < trace.session.to
+  trace.plateaus.last() is some(last)
+    and last.to <= at
+    and trace.session.readings.last() is some(final)
+    and last.to <= final.at
 }
 
 fn cause_of(trace: Trace, step: Int, at: Millis) -> Cause {

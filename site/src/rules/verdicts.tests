@@ -52,6 +52,9 @@ test "an alarm with no settled change before it isn't called needless" {
 test "nor is one during a movement that never settled" {
   weights = [(55_000, 400), (59_500, 900), (59_800, 1300)]
   expect verdict(weights, [(54_000, 400)], 59_900) == (:unknown, :no_use)
+
+  at_the_very_end = [(55_000, 400), (60_000, 900)]
+  expect verdict(at_the_very_end, [(54_000, 400)], 60_000) == (:unknown, :no_use)
 }
 
 test "a few grams of drift don't take the blame from the step before them" {

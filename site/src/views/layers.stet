@@ -94,11 +94,11 @@ pub view Readout(frame: Plot, x: Int) {
   </g>
 }
 
-// The time from the alarm until the scale agreed with the scans.
+// The time from the alarm until its change was accounted for.
 pub view WaitBand(frame: Plot, call: Call) {
   :helps(needed) = call.verdict.waiting else return
   (from, to) = (frame.x(call.verdict.at), frame.x(call.verdict.at + needed))
-  text = "Agreed {units.in_seconds(needed)} later"
+  text = "Clear {units.in_seconds(needed)} later"
   half = plot.text_width(text) / 2
   after = max(to, from + 13) + half
 

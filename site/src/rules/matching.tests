@@ -35,6 +35,10 @@ test "the simpler reason wins, and then the closer" {
   expect reasons([12], [1, 11]) == [:no_change, :item(0)]
 }
 
+test "a weightless item, such as a voucher, explains nothing" {
+  expect reasons([0, 400], [3, 400]) == [:no_change, :item(1)]
+}
+
 test "a fall is a lift only if it's put back, and only once" {
   expect reasons([], [-400]) == [:unexplained]
   expect reasons([], [-400, 420]) == [:unexplained, :unexplained]

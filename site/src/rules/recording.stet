@@ -17,7 +17,7 @@ pub table Mistake | advice: Str {
   time            | "Begin the line with a time, such as 08:15:02.4, and a comma."
   kind            | "After the time, write weight, scan, alarm, start or end."
   weight          | "Give the weight in whole grams, such as 1030, up to a million."
-  scan            | "Give the item's weight in whole grams, from 1 to a million, and then its name."
+  scan            | "Give the item's weight in whole grams, from 0 to a million, and then its name."
   order           | "This is earlier than the last line of its kind. After midnight, count on from 24:00:00."
 }
 
@@ -82,7 +82,7 @@ fn read_weight(details: Str) -> Happening? {
 fn read_scan(details: Str) -> Happening? {
   (number, name) = next_field(details)
   grams = try read_grams(number)
-  if grams < 1 or is_thousands_group(name) { return none }
+  if grams < 0 or is_thousands_group(name) { return none }
   :scan(grams, if name.is_empty() { "Unnamed item" } else { unquoted(name) })
 }
 

@@ -36,7 +36,7 @@ test "a bad line is named, with its mistake" {
     ("23:59:59, weight, 1.03", Mistake.weight),
     ("23:59:59, weight, 1,030", Mistake.weight),
     ("23:59:59, weight, 1000001", Mistake.weight),
-    ("23:59:59, scan, 0, Gift card", Mistake.scan),
+    ("23:59:59, scan, -5, Milk", Mistake.scan),
     ("23:59:59, scan, 1,030, Milk", Mistake.scan),
     ("23:59:59, scan, Milk, 1030", Mistake.scan),
     ("00:00:01, weight, 0", Mistake.order),
@@ -59,7 +59,7 @@ test "what's written reads back the same" (rows: List<(u16, u8, i16)>) {
       1 => :end
       2 => :alarm
       3 => :weight(grams)
-      else => :scan(Int(grams).abs() + 1, names[gap % 5])
+      else => :scan(Int(grams).abs(), names[gap % 5])
     }
 
     entries.push(Entry { at, what })

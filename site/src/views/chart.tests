@@ -1,0 +1,77 @@
+import test_tabs { becomes_true, css, open_tab, wait }
+import ../fixtures { open_morning, paste }
+import ../rules/recording
+import ../simulation/lane
+
+with test_tabs
+
+test "a session's trace shows its steps, scans and alarms" {
+  tab = open_morning()
+  expect tab.is_disabled("Previous session")
+  expect tab.texts(css(".step text"))
+    == ["+1,006 g", "+52 g bag", "−1,006 g lifted", "+1,005 g put back"]
+  expect tab.count(css(".plateau")) == 5
+
+  tab.click("Next session")
+  expect tab.is_disabled("Next session")
+  expect tab.texts(css("#session h2")) == ["Session 2 10:00:00 to 10:00:30"]
+  expect tab.texts(css(".step.is-scanned text")) == ["+646 g two items"]
+  expect tab.texts(css(".step.is-unexplained text")) == ["+520 g unexplained"]
+  expect tab.texts(css(".scan text")) == ["Beans", "Butter", "Penne"]
+  expect tab.texts(css(".scan.unbagged text")) == ["Penne"]
+  expect tab.texts(css(".alarm text")) == ["4", "5", "6"]
+}
+
+test "the trace can be zoomed, dragged and shown whole again" {
+  tab = open_morning()
+  whole = tab.texts(css(".time-tick"))
+  tab.click("Zoom in")
+  expect becomes_true(5s, () => tab.texts(css(".alarm text")) == ["2", "3"])
+  wait(1s)
+
+  tab.point_at(css("#trace"), 100.0, 150.0)
+  tab.pointer_down()
+  tab.point_at(css("#trace"), 600.0, 150.0)
+  tab.pointer_up()
+  expect tab.texts(css(".alarm text")) == ["1", "2"]
+
+  tab.press_in(css("#trace"), "0")
+  expect tab.texts(css(".time-tick")) == whole
+}
+
+test "leaving in the middle of a zoom shows the next session whole" {
+  tab = open_morning()
+  tab.click("Zoom in")
+  tab.click("Next session")
+  wait(1s)
+  expect tab.texts(css(".alarm text")) == ["4", "5", "6"]
+}
+
+test "pointing at the trace reads out the weight there" {
+  tab = open_morning()
+  tab.point_at(css("#trace"), tab.bounding_box(css("#trace")).width / 2.0, 150.0)
+  expect tab.texts(css(".readout text"))[0].starts_with("1,060 g at 09:00:1")
+}
+
+test "clicking an alarm on the trace zooms into it, and shades the wait" {
+  tab = open_morning()
+  tab.click(css(".alarm.is-avoided text"))
+  expect becomes_true(5s, () => tab.texts(css(".step text")) == ["+1,006 g"])
+  wait(1s)
+  expect tab.texts(css(".wait text")) == ["Clear 0.7 s later"]
+
+  // The milk moved for 1.2 s, and the wait is 0.7 s from the alarm.
+  (band, step) = (tab.bounding_box(css(".wait rect")), tab.bounding_box(css(".step rect")))
+  expect (band.width - step.width * 0.7 / 1.2).abs() < 3.0
+  expect tab.attribute(css(".wait rect"), "x") == tab.attribute(css(".alarm circle"), "cx")
+}
+
+test "a day with no sessions marked is drawn without labels, until it's zoomed into" {
+  set_time_limit(120s)
+  entries = lane.simulate_day(3).entries.filter(entry => entry.what is not :start | :end)
+  tab = open_tab("/")
+  paste(tab, recording.write(entries))
+  expect tab.count(css(".step text, .scan text")) == 0
+  tab.click("Next alarm")
+  expect becomes_true(5s, () => tab.count(css(".step text")) > 0)
+}

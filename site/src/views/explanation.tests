@@ -1,0 +1,27 @@
+import test_tabs { css }
+import ../fixtures { open_morning }
+
+with test_tabs
+
+test "each alarm is explained in turn" {
+  tab = open_morning()
+  answers = [
+    ("Item still settling", "Yes, 0.7 s was enough.", "+1,006 g, which matches Milk (1,000 g)."),
+    ("Empty bag", "No.", "The step of +52 g matches an empty bag (55 g)."),
+    (
+      "Lifted and put back",
+      "Only by waiting 2.5 s.",
+      "1,006 g was lifted off the scale, and 1,005 g came back 3.0 s later.",
+    ),
+    ("Two items together", "No.", "Beans (400 g) and Butter (250 g) went down together"),
+    ("Unexplained weight", "No.", "Penne (500 g), which is 20 g off."),
+    ("No settled change", "There’s no telling.", "No step"),
+  ]
+  for (cause, answer, detail) in answers {
+    tab.click("Next alarm")
+    expect tab.texts(css(".verdict h3")) == [cause, answer]
+    expect tab.has_text(css(".verdict"), detail)
+  }
+
+  expect tab.is_visible("Alarm 6 of 6, at 10:00:25.0") and tab.is_disabled("Next alarm")
+}

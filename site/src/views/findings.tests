@@ -1,0 +1,31 @@
+import test_tabs { css, open_tab }
+import ../fixtures { morning, open_morning, paste }
+
+with test_tabs
+
+test "a longer wait avoids more calls, from the very moment that's needed" {
+  tab = open_morning()
+  for (extra, avoided) in [(600, 0), (700, 1), (2400, 1), (2500, 2), (5000, 2)] {
+    tab.type("Extra wait", "{extra}")
+    expect tab.texts(css("h1 em"))[0].ends_with("would have avoided {avoided}.")
+    expect tab.has_text(css(".waiting b"), "avoids {avoided} call")
+    expect tab.count(css(".strip .is-avoided")) == avoided
+
+    // The curve has 68 pixels for the four needless calls.
+    expect tab.attribute(css(".waiting circle"), "cy") == "{86 - 17 * avoided}"
+  }
+}
+
+test "causes are counted, commonest first, and each leads through its alarms" {
+  tab = open_tab("/")
+  paste(tab, "{morning}\n10:00:40, alarm")
+  expect tab.texts(css(".cause")) == [
+    "No settled change 2", "Item still settling 1", "Two items together 1",
+    "Lifted and put back 1", "Empty bag 1", "Unexplained weight 1",
+  ]
+
+  for number in [6, 7, 6] {
+    tab.click(css(".cause:first-child"))
+    expect tab.has_text(css(".verdict"), "Alarm {number} of 7")
+  }
+}

@@ -1,0 +1,50 @@
+import test_tabs { becomes_true, css, open_tab }
+import ../fixtures { open_morning, paste, table_rows }
+
+with test_tabs
+
+test "the ledger lists every step, and they add up" {
+  tab = open_morning()
+  expect tab.texts(css(".balance b")) == ["1,059 g", "2 g", "+1,057 g"]
+  expect table_rows(tab, 5) == [
+    "09:00:04.2 | Milk (1,000 g) | +6 g | +1,006 g | 1,008 g",
+    "09:00:10.0 | An empty bag | −3 g | +52 g | 1,060 g",
+    "09:00:20.0 | Lifted, and back at 09:00:23.0 | −1 g | −1,006 g | 54 g",
+    "09:00:23.0 | Put back, from 09:00:20.0 | −1 g | +1,005 g | 1,059 g",
+  ]
+
+  tab.click("Next session")
+  expect table_rows(tab, 5) == [
+    "10:00:03.0 | Beans (400 g) and Butter (250 g) | −4 g | +646 g | 646 g",
+    "10:00:11.0 | Unexplained | – | +520 g | 1,166 g",
+  ]
+  expect tab.is_visible("Scanned, but matched to no step: Penne (500 g).")
+
+  tab.click("10:00:11.0")
+  expect becomes_true(5s, () => tab.texts(css(".step text")) == ["+520 g unexplained"])
+}
+
+test "a scale that never settles has no steps, and its alarm isn't called needless" {
+  tab = open_tab("/")
+  paste(tab, "09:00:00.0, weight, 0\n09:00:00.2, weight, 90\n09:00:00.3, alarm")
+  expect tab.is_visible("The scale never settled in this session.")
+  tab.click("Next alarm")
+  expect tab.texts(css(".verdict h3")) == ["No settled change", "There’s no telling."]
+}
+
+test "every alarm is listed, and a row leads to its alarm however they're sorted" {
+  tab = open_morning()
+  tab.click("All alarms")
+  expect table_rows(tab, 6) == [
+    "1 | 09:00:04 | Item still settling | 1 | +1,006 g | 0.7 s",
+    "2 | 09:00:11 | Empty bag | 1 | +52 g | –",
+    "3 | 09:00:21 | Lifted and put back | 1 | −1,006 g | 2.5 s",
+    "4 | 10:00:04 | Two items together | 2 | +646 g | –",
+    "5 | 10:00:12 | Unexplained weight | 2 | +520 g | –",
+    "6 | 10:00:25 | No settled change | 2 | – | –",
+  ]
+
+  tab.click(css("th button", text: "Likely cause"))
+  tab.click(css("tbody tr:first-child button"))
+  expect tab.is_visible("Alarm 2 of 6, at 09:00:11.0")
+}

@@ -1,0 +1,90 @@
+import test_tabs { becomes_true, css, open_tab }
+import ../fixtures { morning, paste }
+import ../simulation/lane
+
+with test_tabs
+
+test "a bad line is pointed out, and loses neither the text nor the open recording" {
+  tab = open_tab("/")
+  text = "09:00:00, weight, 0\n09:00:01, weight, 1.2kg"
+  paste(tab, text)
+  expect tab.has_text(css(".alert"), "line 2: “09:00:01, weight, 1.2kg”. Give the weight in whole")
+  tab.click("Cancel")
+  expect tab.has_text(css(".headline"), "Simulated day 1")
+  tab.click("Open a recording")
+  expect tab.value("Recording") == text
+}
+
+test "a recording with no weights is refused" {
+  tab = open_tab("/")
+  paste(tab, each("# Nothing here", "09:00:00, alarm"))
+  expect tab.has_text(css(".alert"), "nothing to trace")
+  tab.type("Recording", "09:00:00, weight, 0")
+  expect tab.count(css(".alert")) == 0
+  tab.click("Trace it")
+  expect tab.is_visible("No attendant was called in this recording.")
+}
+
+test "the example can be traced" {
+  tab = open_tab("/")
+  tab.click("Open a recording")
+  expect tab.is_disabled("Trace it")
+  tab.click("Fill in an example")
+  tab.click("Trace it")
+  expect tab.has_text(css("h1"), "2 of 2 calls")
+}
+
+test "a dropped file is opened, unless it isn't text" {
+  tab = open_tab("/")
+  tab.add_file("photo.jpg", "image/jpeg", [255, 216])
+  tab.add_file("lane-4.csv", "text/csv", morning.bytes)
+  tab.click("Open a recording")
+  tab.drop_files(css(".drop-zone"), ["photo.jpg"])
+  expect tab.is_visible("photo.jpg couldn’t be read as UTF-8 text.")
+  tab.drop_files(css(".drop-zone"), ["lane-4.csv"])
+  expect tab.is_visible("lane-4.csv · 2 sessions") and tab.count(css("dialog")) == 0
+}
+
+test "a shorter recording can be opened from a late session, and then another day simulated" {
+  tab = open_tab("/")
+  tab.click("Session 60")
+  paste(tab, morning)
+  tab.click("Download")
+  expect recording.read(tab.downloads()[0].text()) == recording.read(morning)
+  tab.click("Simulate another day")
+  expect tab.has_text(css(".headline"), "Simulated day 2")
+}
+
+test "a whole day can be pasted" {
+  set_time_limit(120s)
+  day = lane.simulate_day(3)
+  tab = open_tab("/")
+  tab.click("Open a recording")
+  tab.paste("Recording", recording.write(day.entries))
+  tab.click("Trace it")
+  expect tab.has_text(css(".headline"), "Pasted recording")
+  expect tab.count(css(".strip .mark")) == day.true_causes.size
+}
+
+test "twelve hours at ten readings a second can be opened" {
+  set_time_limit(120s)
+
+  // A shopper comes every two minutes, and bags a tin every six seconds. One tin sets off an alarm.
+  var entries = List<recording.Entry>()
+  for tick in 0..432_000 {
+    at = tick * 100
+    if tick % 1200 == 0 { entries.push(recording.Entry { at, what: :start }) }
+    if tick % 60 == 50 {
+      entries.push(recording.Entry { at, what: :scan(400, "Beans") })
+    }
+
+    if tick % 1200 == 303 { entries.push(recording.Entry { at, what: :alarm }) }
+    entries.push(recording.Entry { at, what: :weight(tick % 1200 / 60 * 400 + tick % 3) })
+  }
+
+  tab = open_tab("/")
+  tab.add_file("day.csv", "text/csv", recording.write(entries).bytes)
+  tab.click("Open a recording")
+  tab.drop_files(css(".drop-zone"), ["day.csv"])
+  expect becomes_true(30s, () => tab.has_text(css("h1"), "360 of 360 calls"))
+}

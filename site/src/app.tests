@@ -54,3 +54,10 @@ test "the page fits a phone, and its strip follows the session" {
   expect not tab.overflows_horizontally(css("html"))
   expect becomes_true(5s, () => 0.0 < tab.bounding_box(css(".shopper.current")).x < 380.0)
 }
+
+test "random use doesn't break the page" {
+  set_time_limit(120s)
+  tab = open_morning()
+  tab.run_random_steps(60)
+  expect tab.attribute(css("#trace"), "role") == "group"
+}

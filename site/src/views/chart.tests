@@ -75,3 +75,16 @@ test "a day with no sessions marked is drawn without labels, until it's zoomed i
   tab.click("Next alarm")
   expect becomes_true(5s, () => tab.count(css(".step text")) > 0)
 }
+
+test "a pinch zooms, and one that's interrupted leaves no finger behind" {
+  tab = open_morning()
+  chart = css("#trace")
+  tab.finger_down(chart, 300.0, 150.0)
+  tab.finger_down(chart, 400.0, 150.0, finger: 2)
+  tab.finger_move(chart, 600.0, 150.0, finger: 2)
+  tab.cancel_touch()
+  expect tab.texts(css(".alarm text")) == ["2"] and tab.count(css(".verdict")) == 0
+
+  tab.tap(css(".alarm text"))
+  expect tab.is_visible("Alarm 2 of 6, at 09:00:11.0")
+}

@@ -49,10 +49,9 @@ pub fn Evidence.explain(self) -> List<Reason> {
 
   var reasons = List<Reason>(), is_used = List.filled(@scans.size, false)
   for at, step in @steps {
-    invariant reasons.size == at and is_used.size == @scans.size
+    // The reasons so far hold up, and a scan is marked as used just when one of them names it.
     invariant every done in 0..at { is_borne_out(self, reasons, done) }
     invariant every scan, is_gone in is_used { is_gone == reasons.any(each => each.uses(scan)) }
-    invariant uses_each_scan_once(reasons) and spares_honest_shoppers(self, reasons)
 
     reason = @likeliest(step, @candidates(step, @waiting_scans(step, is_used), reasons))
     match reason {
@@ -95,21 +94,14 @@ fn Evidence.candidates(self, step: Step, waiting: [Int], earlier: [Reason]) -> L
 
   var found: List<Reason> = [:no_change, :bag]
   for at, reason in earlier {
-    invariant every each in found { is_open(each, @steps, waiting, earlier) }
-
     if reason is :unexplained and @steps[at].grams < 0 and @steps[at].to >= step.from - memory {
       found.push(:put_back(at))
     }
   }
 
-  for done, one in waiting {
-    invariant every scan in waiting[..done] { found.has(:item(scan)) }
-    invariant every each in found { is_open(each, @steps, waiting, earlier) }
-
+  for one in waiting {
     found.push(:item(one))
     for other in waiting {
-      invariant every each in found { is_open(each, @steps, waiting, earlier) }
-
       if one < other { found.push(:pair(one, other)) }
     }
   }

@@ -61,3 +61,10 @@ test "random use doesn't break the page" {
   tab.run_random_steps(60)
   expect tab.attribute(css("#trace"), "role") == "group"
 }
+
+test "a shopper's bar is as tall as their scans" {
+  tab = open_morning()
+  one = tab.bounding_box(css(".hour:first-child .basket span"))
+  three = tab.bounding_box(css(".hour:last-child .basket span"))
+  expect (three.height - 3.0 * one.height).abs() < 1.0
+}

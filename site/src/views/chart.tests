@@ -88,3 +88,13 @@ test "a pinch zooms, and one that's interrupted leaves no finger behind" {
   tab.tap(css(".alarm text"))
   expect tab.is_visible("Alarm 2 of 6, at 09:00:11.0")
 }
+
+test "each settled weight is drawn at its height" {
+  tab = open_morning()
+
+  // The axis has 222 pixels for −114 g to 1,516 g, and the scale settled at 2, 1008, 1060, 54 and
+  // 1059.
+  for (y, count) in [(285, 1), (148, 1), (141, 2), (278, 1)] {
+    expect tab.count(css(".plateau[d*=' {y}H']")) == count
+  }
+}

@@ -1,5 +1,5 @@
-import test_tabs { css }
-import ../fixtures { open_morning }
+import test_tabs { css, open_tab }
+import ../fixtures { open_morning, paste }
 
 with test_tabs
 
@@ -24,4 +24,13 @@ test "each alarm is explained in turn" {
   }
 
   expect tab.is_visible("Alarm 6 of 6, at 10:00:25.0") and tab.is_disabled("Next alarm")
+}
+
+test "an item that's scanned much later isn't offered as the near miss" {
+  tab = open_tab("/")
+  paste(tab, "9:00:00,weight,0\n9:00:02,weight,300\n9:00:03,alarm\n9:00:20,scan,300,Tea")
+  tab.click("Next alarm")
+  expect tab.is_visible(
+    "Nothing accounts for +300 g to within 15 g. No earlier scan was left over."
+  )
 }

@@ -29,3 +29,12 @@ test "causes are counted, commonest first, and each leads through its alarms" {
     expect tab.has_text(css(".verdict"), "Alarm {number} of 7")
   }
 }
+
+test "a cause's bar is as long as its count" {
+  tab = open_tab("/")
+  paste(tab, "{morning}\n10:00:40, alarm")
+  two = tab.bounding_box(css(".cause:first-child .bar span"))
+  one = tab.bounding_box(css(".bar .is-avoided"))
+  expect (two.width - 2.0 * one.width).abs() < 1.0
+  expect two.width == tab.bounding_box(css(".cause:first-child .bar")).width
+}

@@ -3,6 +3,8 @@
 @palette { color: #1f62c9; gray: cool }
 
 :root {
+  /* Tables and fields always sit on a panel. */
+  --background: var(--card);
   /* A step is scanned goods, allowed for another reason, or unexplained. */
   --scanned: light-dark(#1f62c9, #77aefc);
   --allowed: light-dark(#7c45c7, #c2a0f8);
@@ -22,7 +24,7 @@ main { display: grid; grid-template-columns: minmax(0, 1fr) 18.5rem; align-items
 main > hgroup { grid-column: 1 / -1; }
 .work, .side-panels { display: grid; grid-template-columns: minmax(0, 1fr); gap: 1rem; }
 
-.panel { --background: var(--card); display: grid; grid-template-columns: minmax(0, 1fr); align-content: start; gap: 0.65rem; padding: 0.85rem 1rem; background: var(--card); border: 1px solid var(--border); border-radius: 12px; }
+.panel { display: grid; grid-template-columns: minmax(0, 1fr); align-content: start; gap: 0.65rem; padding: 0.85rem 1rem; background: var(--card); border: 1px solid var(--border); border-radius: 12px; }
 .panel > header { display: flex; flex-wrap: wrap; align-items: center; justify-content: space-between; gap: 0.35rem 1rem; }
 .panel h2 { display: flex; flex-wrap: wrap; align-items: baseline; gap: 0 0.6rem; margin: 0; font-size: 1rem; }
 .panel h2 small { font-size: 0.8rem; font-weight: 400; color: var(--muted-foreground); }

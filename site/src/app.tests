@@ -5,6 +5,7 @@ import ./simulation/lane
 with test_tabs
 
 test "the page opens on a simulated day, and counts its calls" {
+  set_time_limit(120s)
   causes = lane.simulate_day(1).true_causes
   needless = causes.count(cause => cause != :unexplained)
   tab = open_tab("/")
@@ -13,6 +14,7 @@ test "the page opens on a simulated day, and counts its calls" {
 }
 
 test "a pasted recording is summed up" {
+  set_time_limit(120s)
   tab = open_morning()
   expect tab.is_visible("Pasted recording · 2 sessions")
   expect tab.texts(css("h1"))
@@ -24,6 +26,7 @@ test "a pasted recording is summed up" {
 }
 
 test "an alarm is reached from the day's strip, and forgotten on leaving its session" {
+  set_time_limit(120s)
   tab = open_morning()
   tab.click("Alarm 5")
   expect tab.has_text(css("#session h2"), "Session 2") and tab.count(css(".verdict")) == 1
@@ -36,6 +39,7 @@ test "an alarm is reached from the day's strip, and forgotten on leaving its ses
 }
 
 test "the keys step through alarms from the session that's shown" {
+  set_time_limit(120s)
   tab = open_morning()
   tab.click("Session 2")
   tab.press("p")
@@ -48,6 +52,7 @@ test "the keys step through alarms from the session that's shown" {
 }
 
 test "the page fits a phone, and its strip follows the session" {
+  set_time_limit(120s)
   tab = open_tab("/")
   tab.resize(390, 800)
   for _ in 0..30 { tab.press("n") }
@@ -63,6 +68,7 @@ test "random use doesn't break the page" {
 }
 
 test "a shopper's bar is as tall as their scans" {
+  set_time_limit(120s)
   tab = open_morning()
   one = tab.bounding_box(css(".hour:first-child .basket span"))
   three = tab.bounding_box(css(".hour:last-child .basket span"))

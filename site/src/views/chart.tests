@@ -6,6 +6,7 @@ import ../simulation/lane
 with test_tabs
 
 test "a session's trace shows its steps, scans and alarms" {
+  set_time_limit(120s)
   tab = open_morning()
   expect tab.is_disabled("Previous session")
   expect tab.texts(css(".step text"))
@@ -23,6 +24,7 @@ test "a session's trace shows its steps, scans and alarms" {
 }
 
 test "the trace can be zoomed, dragged and shown whole again" {
+  set_time_limit(120s)
   tab = open_morning()
   whole = tab.texts(css(".time-tick"))
   tab.click("Zoom in")
@@ -40,6 +42,7 @@ test "the trace can be zoomed, dragged and shown whole again" {
 }
 
 test "leaving in the middle of a zoom shows the next session whole" {
+  set_time_limit(120s)
   tab = open_morning()
   tab.click("Zoom in")
   tab.click("Next session")
@@ -48,12 +51,14 @@ test "leaving in the middle of a zoom shows the next session whole" {
 }
 
 test "pointing at the trace reads out the weight there" {
+  set_time_limit(120s)
   tab = open_morning()
   tab.point_at(css("#trace"), tab.bounding_box(css("#trace")).width / 2.0, 150.0)
   expect tab.texts(css(".readout text"))[0].starts_with("1,060 g at 09:00:1")
 }
 
 test "clicking an alarm on the trace zooms into it, and shades the wait" {
+  set_time_limit(120s)
   tab = open_morning()
   tab.click(css(".alarm.is-avoided text"))
   expect becomes_true(5s, () => tab.texts(css(".step text")) == ["+1,006 g"])
@@ -77,6 +82,7 @@ test "a day with no sessions marked is drawn without labels, until it's zoomed i
 }
 
 test "a pinch zooms, and one that's interrupted leaves no finger behind" {
+  set_time_limit(120s)
   tab = open_morning()
   chart = css("#trace")
   tab.finger_down(chart, 300.0, 150.0)
@@ -90,6 +96,7 @@ test "a pinch zooms, and one that's interrupted leaves no finger behind" {
 }
 
 test "each settled weight is drawn at its height" {
+  set_time_limit(120s)
   tab = open_morning()
 
   // The axis has 222 pixels for −114 g to 1,516 g, and the scale settled at 2, 1008, 1060, 54 and

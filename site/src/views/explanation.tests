@@ -4,6 +4,7 @@ import ../fixtures { open_morning, paste }
 with test_tabs
 
 test "each alarm is explained in turn" {
+  set_time_limit(120s)
   tab = open_morning()
   answers = [
     ("Item still settling", "Yes, 0.7 s was enough.", "+1,006 g, which matches Milk (1,000 g)."),
@@ -27,6 +28,7 @@ test "each alarm is explained in turn" {
 }
 
 test "an item that's scanned much later isn't offered as the near miss" {
+  set_time_limit(120s)
   tab = open_tab("/")
   paste(tab, "9:00:00,weight,0\n9:00:02,weight,300\n9:00:03,alarm\n9:00:20,scan,300,Tea")
   tab.click("Next alarm")

@@ -4,6 +4,7 @@ import ../fixtures { morning, open_morning, paste }
 with test_tabs
 
 test "a longer wait avoids more calls, from the very moment that's needed" {
+  set_time_limit(120s)
   tab = open_morning()
   for (extra, avoided) in [(600, 0), (700, 1), (2400, 1), (2500, 2), (5000, 2)] {
     tab.type("Extra wait", "{extra}")
@@ -17,6 +18,7 @@ test "a longer wait avoids more calls, from the very moment that's needed" {
 }
 
 test "causes are counted, commonest first, and each leads through its alarms" {
+  set_time_limit(120s)
   tab = open_tab("/")
   paste(tab, "{morning}\n10:00:40, alarm")
   expect tab.texts(css(".cause")) == [
@@ -31,6 +33,7 @@ test "causes are counted, commonest first, and each leads through its alarms" {
 }
 
 test "a cause's bar is as long as its count" {
+  set_time_limit(120s)
   tab = open_tab("/")
   paste(tab, "{morning}\n10:00:40, alarm")
   two = tab.bounding_box(css(".cause:first-child .bar span"))

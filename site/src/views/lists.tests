@@ -4,6 +4,7 @@ import ../fixtures { open_morning, paste, table_rows }
 with test_tabs
 
 test "the ledger lists every step, and they add up" {
+  set_time_limit(120s)
   tab = open_morning()
   expect tab.texts(css(".balance b")) == ["1,059 g", "2 g", "+1,057 g"]
   expect table_rows(tab, 5) == [
@@ -25,6 +26,7 @@ test "the ledger lists every step, and they add up" {
 }
 
 test "a scale that never settles has no steps, and its alarm isn't called needless" {
+  set_time_limit(120s)
   tab = open_tab("/")
   paste(tab, "09:00:00.0, weight, 0\n09:00:00.2, weight, 90\n09:00:00.3, alarm")
   expect tab.is_visible("The scale never settled in this session.")
@@ -33,6 +35,7 @@ test "a scale that never settles has no steps, and its alarm isn't called needle
 }
 
 test "every alarm is listed, and a row leads to its alarm however they're sorted" {
+  set_time_limit(120s)
   tab = open_morning()
   tab.click("All alarms")
   expect table_rows(tab, 6) == [

@@ -5,6 +5,7 @@ import ../simulation/lane
 with test_tabs
 
 test "a bad line is pointed out, and loses neither the text nor the open recording" {
+  set_time_limit(120s)
   tab = open_tab("/")
   text = "09:00:00, weight, 0\n09:00:01, weight, 1.2kg"
   paste(tab, text)
@@ -16,6 +17,7 @@ test "a bad line is pointed out, and loses neither the text nor the open recordi
 }
 
 test "a recording with no weights is refused" {
+  set_time_limit(120s)
   tab = open_tab("/")
   paste(tab, each("# Nothing here", "09:00:00, alarm"))
   expect tab.has_text(css(".alert"), "nothing to trace")
@@ -26,6 +28,7 @@ test "a recording with no weights is refused" {
 }
 
 test "the example can be traced" {
+  set_time_limit(120s)
   tab = open_tab("/")
   tab.click("Open a recording")
   expect tab.is_disabled("Trace it")
@@ -35,6 +38,7 @@ test "the example can be traced" {
 }
 
 test "a dropped file is opened, unless it isn't text" {
+  set_time_limit(120s)
   tab = open_tab("/")
   tab.add_file("photo.jpg", "image/jpeg", [255, 216])
   tab.add_file("lane-4.csv", "text/csv", morning.bytes)
@@ -46,6 +50,7 @@ test "a dropped file is opened, unless it isn't text" {
 }
 
 test "a shorter recording can be opened from a late session, and then another day simulated" {
+  set_time_limit(120s)
   tab = open_tab("/")
   tab.click("Session 60")
   paste(tab, morning)

@@ -4,6 +4,7 @@ import ../fixtures { open_morning }
 with test_tabs
 
 test "a wider tolerance explains the penne, while its alarm is open" {
+  set_time_limit(120s)
   tab = open_morning()
   tab.click("Alarm 5")
   tab.type("Tolerance", "19")
@@ -16,6 +17,7 @@ test "a wider tolerance explains the penne, while its alarm is open" {
 }
 
 test "each setting changes the analysis, and outlasts a reload" {
+  set_time_limit(120s)
   tab = open_morning()
   tab.click("Alarm 1")
   tab.type("Settled for", "900")

@@ -46,6 +46,7 @@ pub fn Evidence.explain(self) -> List<Reason> {
   claim uses_each_scan_once(result)
   claim every at in 0..result.size { is_borne_out(self, result, at) }
   claim spares_honest_shoppers(self, result)
+  claim excuses_no_second_try(self, result)
 
   var reasons = List<Reason>(), is_used = List.filled(@scans.size, false)
   for at, step in @steps {
@@ -193,6 +194,28 @@ pub spec fn spares_honest_shoppers(evidence: Evidence, reasons: [Reason]) -> Boo
       if reason is :unexplained and is_recent and is_alike { reasons.any(each => each.uses(index)) }
     }
   }
+}
+
+// Nobody gets an unexplained weight excused by taking it off and setting it down again. After such
+// a weight, a fall that's like it can only be a lift once an unexplained fall has taken as much
+// off.
+pub spec fn excuses_no_second_try(evidence: Evidence, reasons: [Reason]) -> Bool {
+  every lift in 0..reasons.size {
+    every added in 0..lift {
+      is_suspect = reasons[added] is :unexplained and undoes(evidence, lift, added)
+      if reasons[lift] is :lifted(_) and is_suspect {
+        any fall in added + 1..lift {
+          reasons[fall] is :unexplained and undoes(evidence, fall, added)
+        }
+      }
+    }
+  }
+}
+
+// Whether one step is a fall that's within tolerance of the weight that another added.
+spec fn undoes(evidence: Evidence, fall: Int, added: Int) -> Bool {
+  (off, on) = (-evidence.steps[fall].grams, evidence.steps[added].grams)
+  off > 0 and on > 0 and (off - on).abs() <= evidence.settings.tolerance
 }
 
 spec fn is_open(reason: Reason, steps: [Step], waiting: [Int], earlier: [Reason]) -> Bool {

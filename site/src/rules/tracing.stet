@@ -24,6 +24,7 @@ pub type Trace {
   // A step with no explanation within tolerance stays unexplained.
   claim every at in 0..@reasons.size { matching.is_borne_out(@evidence, @reasons, at) }
   claim matching.spares_honest_shoppers(@evidence, @reasons)
+  claim matching.excuses_no_second_try(@evidence, @reasons)
 
 pub fn Trace.new(session: Session, settings: Settings) -> Trace {
   claim result.session == session and result.evidence.settings == settings

@@ -36,6 +36,8 @@ The brief leaves these choices open. Its explanations are likely ones, since any
 
 - **Settled** means within ±4 g of one weight for 0.5 s. A **step** is the change from one settled weight to the next.
 - A step is **explained** if it's within ±15 g of no change, one scanned item, a weight that was lifted off, two scanned items, or an empty bag of 55 g. A fall counts as a lift only once it has come back. A scan or a lift is good for five minutes, and a scan may come up to two seconds late.
+- A fall within tolerance of an earlier unexplained added weight in its session is that weight being **taken off**, however long it lay there. If several fit it's the latest, and each is taken off once at most. A fall within tolerance of no change is still a knock or drift, and takes nothing off. Taking off is never a lift, so what goes on next is matched afresh. The weight and its fall both stay unexplained, and count so for alarms.
+- The scale can't tell which of two equal weights was picked up. So lifting a scanned tin while an unscanned one lies there counts as taking off the unscanned one. And two unexplained weights that come off in one fall match neither, so that fall can still be a lift.
 - Steps are matched in order, and a scan is never taken back to suit a later step. An explanation that needs no late scan wins, then the simpler, then the closer.
 - An **alarm** is blamed on a step that was under way, or settled in the ten seconds before it, or on a lift that wasn't yet back. An unexplained step comes first, then a bag from the last three seconds, then the latest. An older unexplained step is taken to have been dealt with.
 - **Waiting** avoids an alarm if by then the scale has held still, the scan is in, and whatever was lifted is back. That assumes a lane which would then match as this page does. Waiting never excuses a bag.
@@ -48,10 +50,11 @@ These are claims on the type `Trace`, in site/src/rules/tracing.stet, and are pr
 - **A session's steps add up exactly to its last settled weight minus its first,** in grams.
 - **A step with no explanation within tolerance stays unexplained.** Any other step is within tolerance of what explains it, and each lift is paired with just one later put-back.
 - An added weight is never left unexplained while an item within tolerance of it, scanned in the five minutes before, explains nothing.
+- **Taking an unexplained weight off and setting it down again never explains it as a lift.** A fall takes a weight off just when the rule above says so: the latest that fits, each once at most, and never by a knock.
 
-It's also proved that an alarm isn't called needless during an unexplained step or in the ten seconds after one, and that no unexplained step begins during a wait that's said to help.
+It's also proved that an alarm isn't called needless during an unexplained step or in the ten seconds after one, and that no unexplained step begins during a wait that's said to help. Both count a fall that takes an unexplained weight off.
 
-The rest is only tested: reading a recording, dividing it into sessions, finding the settled weights, finding pairs, bags and lifts, choosing among explanations, the cause and the length of the wait for each alarm, and all that the page counts and draws. The tests use cases worked out by hand, generated ones, and twelve simulated days whose true causes are known. No recording from a real lane has been tried.
+The rest is only tested: reading a recording, dividing it into sessions, finding the settled weights, finding pairs, bags and lifts, choosing among explanations, the cause and the length of the wait for each alarm, and all that the page counts and draws. The tests use cases worked out by hand, generated ones, and twelve simulated days whose true causes are known, as far as a scale could tell them. No recording from a real lane has been tried.
 
 ## The code
 

@@ -7,9 +7,9 @@ import ./rules/units { Millis, as_change, in_grams, in_seconds }
 import ./rules/verdicts { Cause, Verdict }
 
 pub table tint(reason: Reason) -> Literal {
-  :item(_) or :pair(_, _) => "scanned"
-  :unexplained            => "unexplained"
-  else                    => "allowed"
+  :item(_) or :pair(_, _)       => "scanned"
+  :unexplained or :taken_off(_) => "unexplained"
+  else                          => "allowed"
 }
 
 pub fn describe_scan(scan: Scan) -> Text { "{scan.name} ({in_grams(scan.grams)})" }
@@ -24,6 +24,8 @@ pub fn describe_reason(trace: Trace, reason: Reason) -> Text {
     :put_back(lift) => "Put back, from {units.to_tenth(trace.steps()[lift].to)}"
     :no_change => "A knock or drift"
     :unexplained => "Unexplained"
+    :taken_off(added) =>
+      "Unexplained weight from {units.to_tenth(trace.steps()[added].to)} taken off"
   }
 }
 
@@ -41,6 +43,7 @@ pub fn story(trace: Trace, verdict: Verdict) -> Text {
     :put_back(lift) => lift_story(trace, lift, index)
     :no_change => "The scale moved, but settled at about its old weight ({as_change(grams)})."
     :unexplained => unexplained_story(trace, index)
+    :taken_off(added) => taken_off_story(trace, added, index)
   }
 }
 
@@ -53,6 +56,11 @@ table timing(cause: Cause) -> Str {
 fn lift_story(trace: Trace, lift: Int, back: Int) -> Text {
   (off, on) = (trace.steps()[lift], trace.steps()[back])
   "{in_grams(-off.grams)} was lifted off the scale, and {in_grams(on.grams)} came back {in_seconds(on.from - off.from)} later."
+}
+
+fn taken_off_story(trace: Trace, added: Int, fall: Int) -> Text {
+  (on, off) = (trace.steps()[added], trace.steps()[fall])
+  "The unexplained weight of {in_grams(on.grams)}, which had settled on the scale at {units.to_tenth(on.to)}, was taken off ({as_change(off.grams)})."
 }
 
 fn unexplained_story(trace: Trace, index: Int) -> Text {

@@ -28,6 +28,8 @@ test "unscanned goods aren't excused on a second try" {
     "00:30.4,weight,1200",
     "00:50,weight,1200",
   ])
+  expect steps_in(day.traces[0])
+    == [(1200, :unexplained), (-1200, :taken_off(0)), (1200, :unexplained)]
   expect answers(day) == [(:unexplained, :no_use), (:unexplained, :no_use)]
 }
 
@@ -43,6 +45,23 @@ test "goods that are scanned before their second try use up that scan" {
     "00:31.5,alarm",
     "00:50,weight,800",
   ])
-  expect steps_in(day.traces[0])[2..] == [(400, :item(0)), (400, :unexplained)]
+  expect steps_in(day.traces[0])
+    == [(400, :unexplained), (-400, :taken_off(0)), (400, :item(0)), (400, :unexplained)]
   expect answers(day) == [(:unexplained, :no_use), (:unexplained, :no_use)]
+}
+
+test "scanned goods can be lifted once an unscanned tin like them has been taken off" {
+  day = day_of([
+    "00:00,weight,0",
+    "00:01,scan,400,Beans",
+    "00:02,weight,400",
+    "00:05,weight,800",
+    "00:08,weight,400",
+    "00:30,weight,0",
+    "00:31,alarm",
+    "00:33,weight,400",
+    "00:50,weight,400",
+  ])
+  expect day.traces[0].reasons == [:item(0), :unexplained, :taken_off(1), :lifted(4), :put_back(3)]
+  expect answers(day) == [(:lift, :helps(2500))]
 }

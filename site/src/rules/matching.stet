@@ -19,6 +19,10 @@ pub type Reason =
   | lifted(put_back: Int)
   | put_back(lifted: Int)
   | unexplained
+  // An unexplained weight left the scale again, which explains neither step.
+  | taken_off(added: Int)
+
+pub fn Reason.is_unexplained(self) -> Bool { self is :unexplained | :taken_off(_) }
 
 pub fn Reason.uses(self, scan: Int) -> Bool {
   match self {
@@ -37,7 +41,7 @@ pub fn Evidence.expected(self, reason: Reason) -> Grams {
     :item(scan) => @scans[scan].grams
     :pair(one, other) => @scans[one].grams + @scans[other].grams
     :bag => Int(@settings.bag)
-    :lifted(step) | :put_back(step) => -@steps[step].grams
+    :lifted(step) | :put_back(step) | :taken_off(step) => -@steps[step].grams
   }
 }
 
@@ -46,15 +50,25 @@ pub fn Evidence.explain(self) -> List<Reason> {
   claim uses_each_scan_once(result)
   claim every at in 0..result.size { is_borne_out(self, result, at) }
   claim spares_honest_shoppers(self, result)
+  claim takes_off_the_latest(self, result)
   claim excuses_no_second_try(self, result)
 
   var reasons = List<Reason>(), is_used = List.filled(@scans.size, false)
+  var is_taken_off = List.filled(@steps.size, false)
   for at, step in @steps {
-    // The reasons so far hold up, and a scan is marked as used just when one of them names it.
+    // The reasons so far hold up, and a scan or a step is marked just when one of them names it.
     invariant every done in 0..at { is_borne_out(self, reasons, done) }
+    invariant uses_each_scan_once(reasons)
+    invariant spares_honest_shoppers(self, reasons)
+    invariant takes_off_the_latest(self, reasons)
     invariant every scan, is_gone in is_used { is_gone == reasons.any(each => each.uses(scan)) }
+    invariant every added, is_off in is_taken_off { is_off == reasons.has(:taken_off(added)) }
 
-    reason = @likeliest(step, @candidates(step, @waiting_scans(step, is_used), reasons))
+    var reason = @likeliest(step, @candidates(step, @waiting_scans(step, is_used), reasons))
+    if reason is :unexplained and @taken_off_by(step, reasons, is_taken_off) is some(added) {
+      reason = :taken_off(added)
+    }
+
     match reason {
       :item(scan) => is_used[scan] = true
       :pair(one, other) => {
@@ -63,12 +77,14 @@ pub fn Evidence.explain(self) -> List<Reason> {
       }
       // A fall only counts as a lift once its weight has come back.
       :put_back(lift) => reasons[lift] = :lifted(at)
+      :taken_off(added) => is_taken_off[added] = true
       else => {}
     }
 
     reasons.push(reason)
   }
 
+  proof no_second_try(self, reasons)
   reasons
 }
 
@@ -121,6 +137,18 @@ fn Evidence.likeliest(self, step: Step, candidates: [Reason]) -> Reason {
   fitting = candidates.filter(reason => @fits(step, reason))
   best = fitting.min_by(each => (@is_late(step, each), complexity(each), @miss(step, each)))
   best else :unexplained
+}
+
+// The latest unexplained weight that's still on the scale, and within tolerance of a fall.
+fn Evidence.taken_off_by(self, step: Step, earlier: [Reason], is_taken_off: [Bool]) -> Int? {
+  if step.grams >= 0 { return none }
+
+  for added, reason in reverse earlier {
+    is_on_scale = reason is :unexplained and @steps[added].grams > 0 and not is_taken_off[added]
+    if is_on_scale and @miss(step, :taken_off(added)) <= @settings.tolerance { return added }
+  }
+
+  none
 }
 
 fn Evidence.fits(self, step: Step, reason: Reason) -> Bool {
@@ -180,6 +208,10 @@ pub spec fn is_borne_out(evidence: Evidence, reasons: [Reason], at: Int) -> Bool
       and 0 <= lift < at
       and reasons[lift] == :lifted(at)
       and least <= -steps[lift].grams <= most
+    :taken_off(added) => most < 0
+      and 0 <= added < at
+      and is_still_on(reasons, added, at)
+      and least <= -steps[added].grams <= most
   }
 }
 
@@ -196,6 +228,22 @@ pub spec fn spares_honest_shoppers(evidence: Evidence, reasons: [Reason]) -> Boo
   }
 }
 
+// A fall that's within tolerance of no change is a knock. Any other takes off the latest
+// unexplained weight that's like it, if there's one on the scale.
+pub spec fn takes_off_the_latest(evidence: Evidence, reasons: [Reason]) -> Bool {
+  every fall in 0..reasons.size {
+    if -evidence.settings.tolerance <= evidence.steps[fall].grams < 0 {
+      reasons[fall] is :no_change
+    } else {
+      every added in 0..fall {
+        if undoes(evidence, fall, added) and is_still_on(reasons, added, fall) {
+          reasons[fall] is :taken_off(latest) and added <= latest
+        }
+      }
+    }
+  }
+}
+
 // Nobody gets an unexplained weight excused by taking it off and setting it down again. After such
 // a weight, a fall that's like it can only be a lift once an unexplained fall has taken as much
 // off.
@@ -205,17 +253,30 @@ pub spec fn excuses_no_second_try(evidence: Evidence, reasons: [Reason]) -> Bool
       is_suspect = reasons[added] is :unexplained and undoes(evidence, lift, added)
       if reasons[lift] is :lifted(_) and is_suspect {
         any fall in added + 1..lift {
-          reasons[fall] is :unexplained and undoes(evidence, fall, added)
+          reasons[fall] is :taken_off(_) and undoes(evidence, fall, added)
         }
       }
     }
   }
 }
 
+// A weight that was still on the scale would have been taken off, and not lifted.
+proof fn no_second_try(evidence: Evidence, reasons: [Reason]) {
+  require reasons.size == evidence.steps.size
+  require every at in 0..reasons.size { is_borne_out(evidence, reasons, at) }
+  require takes_off_the_latest(evidence, reasons)
+  claim excuses_no_second_try(evidence, reasons)
+}
+
 // Whether one step is a fall that's within tolerance of the weight that another added.
 spec fn undoes(evidence: Evidence, fall: Int, added: Int) -> Bool {
   (off, on) = (-evidence.steps[fall].grams, evidence.steps[added].grams)
   off > 0 and on > 0 and (off - on).abs() <= evidence.settings.tolerance
+}
+
+// Whether a step is unexplained, and none of the steps before `at` has taken it off.
+spec fn is_still_on(reasons: [Reason], added: Int, at: Int) -> Bool {
+  reasons[added] is :unexplained and every fall in 0..at { reasons[fall] != :taken_off(added) }
 }
 
 spec fn is_open(reason: Reason, steps: [Step], waiting: [Int], earlier: [Reason]) -> Bool {
@@ -225,7 +286,7 @@ spec fn is_open(reason: Reason, steps: [Step], waiting: [Int], earlier: [Reason]
     :put_back(lift) => 0 <= lift < min(earlier.size, steps.size)
       and earlier[lift] is :unexplained
       and steps[lift].grams < 0
-    :lifted(_) => false
+    :lifted(_) | :taken_off(_) => false
     else => true
   }
 }

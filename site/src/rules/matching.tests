@@ -44,7 +44,31 @@ test "a fall is a lift only if it's put back, and only once" {
   expect reasons([], [-400, 420]) == [:unexplained, :unexplained]
   expect reasons([], [-400, 405, 400]) == [:lifted(1), :put_back(0), :unexplained]
   expect reasons([250], [-400, 250, 400]) == [:lifted(2), :item(0), :put_back(0)]
-  expect reasons([], [400, -400]) == [:unexplained, :unexplained]
+}
+
+test "a fall takes off an unexplained weight up to the tolerance, and is a lift a gram beyond" {
+  expect reasons([], [400, each(-385, -400, -415)]) == [:unexplained, :taken_off(0)]
+  expect reasons([], [400, -415, 415]) == [:unexplained, :taken_off(0), :unexplained]
+  expect reasons([], [400, -416, 416]) == [:unexplained, :lifted(2), :put_back(1)]
+  expect reasons([], [400, -384, 384]) == [:unexplained, :lifted(2), :put_back(1)]
+}
+
+test "the latest weight that fits is taken off, and not the closest, and each only once" {
+  expect reasons([], [400, 410, 900, -400, -400, -400])[3..]
+    == [:taken_off(1), :taken_off(0), :unexplained]
+}
+
+test "a weight is taken off however long it lay there" {
+  expect timed([], [step(0, 400), step(3_600_000, -400)]) == [:unexplained, :taken_off(0)]
+}
+
+test "a knock takes nothing off" {
+  expect reasons([], [20, -15, -16]) == [:unexplained, :no_change, :taken_off(0)]
+}
+
+test "a weight that was explained is lifted, and not taken off" {
+  expect reasons([400], [400, -400, 400]) == [:item(0), :lifted(2), :put_back(1)]
+  expect reasons([], [55, -55, 55]) == [:bag, :lifted(2), :put_back(1)]
 }
 
 test "a scan may be two seconds late, or five minutes old" {
@@ -67,7 +91,7 @@ test "a step is left unexplained only if nothing that's left fits" (
   changes = moved.map(grams => Int(grams) * 3)
   found = reasons(weights, changes)
   for at, grams in changes {
-    if found[at] is not :unexplained { continue }
+    if not found[at].is_unexplained() { continue }
     expect grams.abs() > 15
     if grams < 0 { continue }
 

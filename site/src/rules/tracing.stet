@@ -24,6 +24,8 @@ pub type Trace {
   // A step with no explanation within tolerance stays unexplained.
   claim every at in 0..@reasons.size { matching.is_borne_out(@evidence, @reasons, at) }
   claim matching.spares_honest_shoppers(@evidence, @reasons)
+  // Taking an unexplained weight off and setting it down again never explains it as a lift.
+  claim matching.takes_off_the_latest(@evidence, @reasons)
   claim matching.excuses_no_second_try(@evidence, @reasons)
 
 pub fn Trace.new(session: Session, settings: Settings) -> Trace {

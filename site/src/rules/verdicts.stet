@@ -35,7 +35,8 @@ pub fn judge(trace: Trace, at: Millis) -> Verdict {
 
   // No call is waved away while an unexplained change is fresh on the scale.
   claim every index, step in trace.steps() {
-    if trace.reasons[index] is :unexplained and step.from <= at <= step.to + 10_000 {
+    if trace.reasons[index] is :unexplained | :taken_off(_)
+        and step.from <= at <= step.to + 10_000 {
       not result.cause.is_needless
     }
   }
@@ -56,8 +57,10 @@ pub fn judge(trace: Trace, at: Millis) -> Verdict {
 // latest step. A few grams of drift are only blamed if nothing else happened.
 fn suspect(trace: Trace, at: Millis) -> Int? {
   claim every index, step in trace.steps() {
-    if trace.reasons[index] is :unexplained and step.from <= at <= step.to + lookback {
-      result is some(blamed) and trace.reasons.get(blamed) is some(:unexplained)
+    if trace.reasons[index].is_unexplained() and step.from <= at <= step.to + lookback {
+      result is some(blamed)
+        and trace.reasons.get(blamed) is some(reason)
+        and reason.is_unexplained()
     }
   }
 
@@ -67,7 +70,7 @@ fn suspect(trace: Trace, at: Millis) -> Int? {
     ended = if reason is :lifted(back) { trace.steps()[back].to } else { step.to }
     if not (step.from <= at <= ended + lookback) { continue }
 
-    if reason is :unexplained { return index }
+    if reason.is_unexplained() { return index }
     if reason is :bag and at <= ended + bag_lookback { bag = bag else index }
     if trace.is_drift(index) { drift = drift else index } else { latest = latest else index }
   }
@@ -92,7 +95,7 @@ fn cause_of(trace: Trace, step: Int, at: Millis) -> Cause {
     :lifted(_) | :put_back(_) => :lift
     :bag => :bag
     :no_change => :knock
-    :unexplained => :unexplained
+    :unexplained | :taken_off(_) => :unexplained
   }
 }
 
@@ -103,7 +106,7 @@ fn try_waiting(trace: Trace, blamed: Int, at: Millis) -> Waiting {
   if agreed <= at { return :already_agreed }
 
   for index, step in trace.steps() {
-    is_in_the_way = trace.reasons[index] is :unexplained | :bag
+    is_in_the_way = trace.reasons[index].is_unexplained() or trace.reasons[index] is :bag
     if is_in_the_way and at <= step.from < agreed { return :no_use }
   }
 
@@ -133,6 +136,6 @@ fn known_at(trace: Trace, step: Int) -> Millis {
 
 pub spec fn is_safe_to_wait(trace: Trace, at: Millis, wait: Millis) -> Bool {
   wait > 0 and every index, step in trace.steps() {
-    if at <= step.from < at + wait { trace.reasons[index] is not :unexplained }
+    if at <= step.from < at + wait { trace.reasons[index] is not (:unexplained | :taken_off(_)) }
   }
 }

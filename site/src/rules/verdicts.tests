@@ -38,6 +38,15 @@ test "waiting is no use if something unexplained arrives meanwhile" {
   expect verdict([(2000, -400), (4000, -100), (6000, 300)], [], 3000) == (:lift, :no_use)
 }
 
+test "taking an unexplained weight off counts as unexplained, for blame and for waiting" {
+  then_an_item = [(2000, 300), (20_000, 0), (29_900, 400)]
+  expect verdict(then_an_item, [(25_000, 400)], 30_000) == (:unexplained, :no_use)
+  expect verdict(then_an_item, [(25_000, 400)], 30_001) == (:settling, :helps(399))
+
+  during_a_lift = [(2000, 300), (20_000, -100), (22_000, -400), (24_000, 0)]
+  expect verdict(during_a_lift, [], 21_000) == (:lift, :no_use)
+}
+
 test "a scanned item doesn't cover for an unscanned one, or a bag, just before it" {
   expect verdict([(2000, 300), (11_900, 700)], [(9000, 400)], 12_000) == (:unexplained, :no_use)
   expect verdict([(2000, 300), (11_900, 700)], [(9000, 400)], 12_001) == (:settling, :helps(399))

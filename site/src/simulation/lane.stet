@@ -9,6 +9,9 @@ import ./scale { Scale }
 // This lane calls an attendant if a change hasn't matched one scanned item within this time.
 const patience = 1500
 
+// Goods that are within this many grams of each other can't be told apart by weight.
+const likeness = 15
+
 table Good | label: Str     | grams: Int {
   milk     | "Whole milk"   | 1065
   bread    | "Sourdough"    | 810
@@ -46,7 +49,13 @@ table Move         | odds: F64 {
 
 pub data Simulated { entries: List<Entry>, true_causes: List<Cause> }
 
-type Lane { scale: Scale, dice: random.Rng, bagged: List<Grams> = [], causes: List<Cause> = [] }
+type Lane {
+  scale: Scale,
+  dice: random.Rng,
+  bagged: List<Grams> = [],
+  unscanned: List<Grams> = [],
+  causes: List<Cause> = [],
+}
 
 pub fn simulate_day(seed: Int) -> Simulated {
   var lane = Lane { scale: Scale(seed), dice: random.stream(seed, 0) }
@@ -63,6 +72,7 @@ pub fn simulate_day(seed: Int) -> Simulated {
 fn Lane.serve_shopper(edit self) {
   @scale.clear()
   @bagged.clear()
+  @unscanned.clear()
   @scale.note(:start)
   @pause(1500, 3000)
   @play(:bag_item)
@@ -88,8 +98,8 @@ fn Lane.play(edit self, move: Move) {
     :rearrange => @rearrange()
     :add_bag => @upset(:bag, @dice.between(46, 64))
     :knock => @knock()
-    :skip_scan => @upset(:unexplained, good.grams)
-    :swap_item => @upset(:unexplained, @scan_as("Loose onions", 740) + @dice.between(20, 45))
+    :skip_scan => @slip_in(good.grams)
+    :swap_item => @slip_in(@scan_as("Loose onions", 740) + @dice.between(20, 45))
   }
 
   @pause(1500, 3500)
@@ -125,6 +135,11 @@ fn Lane.upset(edit self, cause: Cause, grams: Grams) {
   @wait_for_attendant()
 }
 
+fn Lane.slip_in(edit self, grams: Grams) {
+  @unscanned.push(grams)
+  @upset(:unexplained, grams)
+}
+
 fn Lane.wait_for_attendant(edit self) { @pause(10 * second, 14 * second) }
 
 fn Lane.drop(edit self, grams: Grams) {
@@ -139,9 +154,11 @@ fn Lane.knock(edit self) {
   @wait_for_attendant()
 }
 
+// The call is right if what's picked up is unscanned, or can't be told from something that is.
 fn Lane.rearrange(edit self) {
   grams = @bagged.pop() else return
-  @call_attendant(:lift)
+  is_suspect = @unscanned.any(other => (other - grams).abs() <= likeness)
+  @call_attendant(if is_suspect { :unexplained } else { :lift })
   @set_down(-grams)
   @pause(900, 3600)
   @set_down(grams)

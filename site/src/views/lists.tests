@@ -25,6 +25,26 @@ test "the ledger lists every step, and they add up" {
   expect becomes_true(5s, () => tab.texts(css(".step text")) == ["+520 g unexplained"])
 }
 
+test "an unexplained weight that's taken off is shown as that, with the time when it settled" {
+  set_time_limit(120s)
+  tab = open_tab("/")
+  lines = ["00,weight,0", "01.7,weight,1500", "02,weight,1200", "06,weight,5", "07,alarm"]
+  paste(tab, lines.map(line => "09:00:{line}").join("\n"))
+  expect table_rows(tab, 5) == [
+    "09:00:02.0 | Unexplained | – | +1,200 g | 1,200 g",
+    "09:00:06.0 | Unexplained weight from 09:00:02.0 taken off | – | −1,195 g | 5 g",
+  ]
+  expect tab.count(css("td .unexplained")) == 2
+  expect tab.texts(css(".step.is-unexplained text"))
+    == ["+1,200 g unexplained", "−1,195 g unexplained"]
+
+  tab.click("Next alarm")
+  expect tab.texts(css(".verdict h3")) == ["Unexplained weight", "No."]
+  expect tab.is_visible(
+    "The unexplained weight of 1,200 g, which had settled on the scale at 09:00:02.0, was taken off (−1,195 g)."
+  )
+}
+
 test "a scale that never settles has no steps, and its alarm isn't called needless" {
   set_time_limit(120s)
   tab = open_tab("/")

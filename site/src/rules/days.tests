@@ -65,3 +65,48 @@ test "scanned goods can be lifted once an unscanned tin like them has been taken
   expect day.traces[0].reasons == [:item(0), :unexplained, :taken_off(1), :lifted(4), :put_back(3)]
   expect answers(day) == [(:lift, :helps(2500))]
 }
+
+const two_shoppers: List<Str> = [
+  "00:00,start",
+  "00:01,scan,400,Beans",
+  "00:10,end",
+  "00:40,start",
+  "00:42,scan,1000,Milk",
+  "00:50,end",
+]
+
+test "a shopper's first item is found when the scale was cleared before the last one's end" {
+  day = day_of(
+    two_shoppers + [
+      "00:00,weight,0",
+      "00:02,weight,400",
+      "00:08,weight,0",
+      "00:43,weight,1300",
+      "00:43.3,alarm",
+      "00:43.4,weight,1000",
+    ]
+  )
+  expect day.traces[1].plateaus[0].grams == 0
+  expect steps_in(day.traces[1]) == [(1000, :item(0))]
+  expect answers(day) == [(:settling, :helps(600))]
+}
+
+test "a weight that's set down between two shoppers is a step" {
+  day = day_of([
+    "00:00,start",
+    "00:00,weight,0",
+    "00:10,end",
+    "00:30,weight,700",
+    "00:31,alarm",
+    "01:00,start",
+    "01:00,weight,0",
+  ])
+  expect day.traces.map(steps_in) == [[], [(700, :unexplained)], []]
+  expect answers(day) == [(:unexplained, :no_use)]
+}
+
+test "a weight at the moment of a start replaces the held one, whichever is written first" {
+  weights: List<Str> = ["00:00,weight,0", "00:02,weight,400", "00:40,weight,0", "00:43,weight,1000"]
+  day = day_of(each(weights + two_shoppers, two_shoppers + weights))
+  expect steps_in(day.traces[1]) == [(1000, :item(0))]
+}

@@ -33,3 +33,22 @@ test "every scan and alarm is in exactly one session" (happenings: List<recordin
   expect found.flat_map(each => each.scans).map(scan => scan.at)
     == entries.filter(entry => entry.what is :scan(_, _)).map(entry => entry.at)
 }
+
+// The pauses are short, so that events often share a moment. The moment at which a session ends is
+// left out, since a weight that's recorded then may belong to what follows.
+test "all through every session, the weight is the last one recorded" (
+  events: List<(u8, recording.Happening)>,
+) {
+  var entries = List<Entry>(), weights = List<Reading>(), at = 0
+  for (pause, what) in events {
+    at += Int(pause % 3)
+    entries.push(Entry { at, what })
+    if what is :weight(grams) { weights.push(Reading { at, grams }) }
+  }
+
+  for session in split(entries) {
+    for time in session.from..session.to {
+      expect session.weight_at(time) == weights.last_where(each => each.at <= time)?.grams
+    }
+  }
+}

@@ -30,11 +30,13 @@ A recording has an event on each line, with commas or tabs between its parts:
 
 Weights are whole grams, and each holds until the next, so a gap in the log looks like a still scale. Lines of one kind must be in order of time, and after midnight the hours go on from 24. With no `start` or `end`, the recording is one session. Scans or alarms between two shoppers get a session of their own.
 
+A weight holds across any `start` or `end`. Every session starts with the last weight recorded before it, unless one is recorded at that very moment. So a log that's silent between shoppers needs a weight at each `start`, or the last shopper's goods will seem to be on the scale still.
+
 ## How it decides
 
 The brief leaves these choices open. Its explanations are likely ones, since anything that weighs as much as a bag looks like a bag.
 
-- **Settled** means within ±4 g of one weight for 0.5 s. A **step** is the change from one settled weight to the next.
+- **Settled** means within ±4 g of one weight for 0.5 s of the session. A **step** is the change from one settled weight to the next.
 - A step is **explained** if it's within ±15 g of no change, one scanned item, a weight that was lifted off, two scanned items, or an empty bag of 55 g. A fall counts as a lift only once it has come back. A scan or a lift is good for five minutes, and a scan may come up to two seconds late.
 - A fall within tolerance of an earlier unexplained added weight in its session is that weight being **taken off**, however long it lay there. If several fit it's the latest, and each is taken off once at most. A fall within tolerance of no change is still a knock or drift, and takes nothing off. Taking off is never a lift, so what goes on next is matched afresh. The weight and its fall both stay unexplained, and count so for alarms.
 - The scale can't tell which of two equal weights was picked up. So lifting a scanned tin while an unscanned one lies there counts as taking off the unscanned one. And two unexplained weights that come off in one fall match neither, so that fall can still be a lift.
@@ -54,7 +56,7 @@ These are claims on the type `Trace`, in site/src/rules/tracing.stet, and are pr
 
 It's also proved that an alarm isn't called needless during an unexplained step or in the ten seconds after one, and that no unexplained step begins during a wait that's said to help. Both count a fall that takes an unexplained weight off.
 
-The rest is only tested: reading a recording, dividing it into sessions, finding the settled weights, finding pairs, bags and lifts, choosing among explanations, the cause and the length of the wait for each alarm, and all that the page counts and draws. The tests use cases worked out by hand, generated ones, and twelve simulated days whose true causes are known, as far as a scale could tell them. No recording from a real lane has been tried.
+The rest is only tested: reading a recording, dividing it into sessions, carrying a weight from one to the next, finding the settled weights, finding pairs, bags and lifts, choosing among explanations, the cause and the length of the wait for each alarm, and all that the page counts and draws. The tests use cases worked out by hand, generated ones, and twelve simulated days whose true causes are known, as far as a scale could tell them. No recording from a real lane has been tried.
 
 ## The code
 

@@ -15,7 +15,8 @@ pub data Session {
 }
 
 // A session runs from a start to the next end or start. A stretch that has no start is a session
-// too if it has a scan or an alarm, so none of those is ever lost.
+// too if it has a scan or an alarm, so none of those is ever lost. Each stretch begins with the
+// last weight recorded before it.
 pub fn split(entries: [Entry]) -> List<Session> {
   first = entries.first() else return []
   var sessions = List<Session>()
@@ -30,7 +31,7 @@ pub fn split(entries: [Entry]) -> List<Session> {
       :alarm => current.alarms.push(entry.at)
       :start | :end => {
         ended = replace(edit current, Session { from: entry.at, to: entry.at })
-        if entry.what is :start and ended.readings.last() is some(held) {
+        if ended.readings.last() is some(held) {
           current.add_reading(Reading { at: entry.at, grams: held.grams })
         }
 

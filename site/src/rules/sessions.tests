@@ -13,10 +13,10 @@ test "an idle lane is no session, unless something happens there" {
   expect spans(["01,start", "02,end", "03,alarm"]) == [(1000, 2000), (2000, 3000)]
 }
 
-test "a session starts with the idle scale's weight, and not with the last shopper's" {
+test "a session starts with the last weight before it, whether the idle scale's or a shopper's" {
   found = sessions_of(["01,weight,3", "02,start", "03,weight,900", "04,end", "09,start"])
   expect found[0].readings == [Reading { at: 2000, grams: 3 }, Reading { at: 3000, grams: 900 }]
-  expect found[1].readings == []
+  expect found[1].readings == [Reading { at: 9000, grams: 900 }]
 }
 
 test "a reading holds until the next, and the last of several at one moment counts" {

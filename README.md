@@ -52,9 +52,9 @@ These are claims on the type `Trace`, in site/src/rules/tracing.stet, and are pr
 - **A session's steps add up exactly to its last settled weight minus its first,** in grams.
 - **A step with no explanation within tolerance stays unexplained.** Any other step is within tolerance of what explains it, and each lift is paired with just one later put-back.
 - An added weight is never left unexplained while an item within tolerance of it, scanned in the five minutes before, explains nothing.
-- **Taking an unexplained weight off and setting it down again never explains it as a lift.** A fall takes a weight off just when the rule above says so: the latest that fits, each once at most, and never by a knock.
+- **Taking an unexplained weight off is never a lift, and nothing is put back from that fall.** A fall takes a weight off just when the rule above says so: the latest that fits, each once at most, and never by a knock. What goes on next may still match a scan, or some other fall.
 
-It's also proved that an alarm isn't called needless during an unexplained step or in the ten seconds after one, and that no unexplained step begins during a wait that's said to help. Both count a fall that takes an unexplained weight off.
+It's also proved that an alarm isn't called needless during an unexplained step or in the ten seconds after one, and that no unexplained step begins during a wait that's said to help. In both, taking an unexplained weight off is an unexplained step.
 
 The rest is only tested: reading a recording, dividing it into sessions, carrying a weight from one to the next, finding the settled weights, finding pairs, bags and lifts, choosing among explanations, the cause and the length of the wait for each alarm, and all that the page counts and draws. The tests use cases worked out by hand, generated ones, and twelve simulated days whose true causes are known, as far as a scale could tell them. No recording from a real lane has been tried.
 

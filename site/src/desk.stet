@@ -4,14 +4,14 @@ import storage
 import ./camera
 import ./drawing/spans
 import ./rules/days { Call }
-import ./rules/recording { Entry }
+import ./rules/recording { Recording }
 import ./rules/sessions
 import ./rules/settings { Settings }
 import ./simulation/lane
 
 pub var title = "Simulated day 1"
 var days_simulated = 1
-var entries = lane.simulate_day(1).entries
+var entries: Recording = lane.simulate_day(1).entries
 pub var extra_wait = 1000
 
 var chosen_session: Int? = none
@@ -34,7 +34,7 @@ pub live previous_call = (@chosen_index else @calls_before) - 1
 pub live next_call = if @chosen_index is some(index) { index + 1 } else { @calls_before }
 
 // Returns false, and keeps the old recording, if the new one has nothing to trace.
-pub fn open(name: Str, opened: [Entry]) -> Bool {
+pub fn open(name: Str, opened: Recording) -> Bool {
   if sessions.split(opened).all(session => session.readings.is_empty()) { return false }
 
   @title = name

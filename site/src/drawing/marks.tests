@@ -1,4 +1,5 @@
-import ../rules/sessions { Reading, Scan, Session }
+import ../rules/samples
+import ../rules/sessions { Scan }
 import ../rules/settings { Settings }
 import ./spans { Span }
 
@@ -7,12 +8,11 @@ const frame = Plot { span: Span { from: 0, to: 10_000 }, width: 1058, low: 0, hi
 
 fn example() -> Trace {
   weights = [(0, 0), (3000, 260), (3400, 200), (7000, 80)]
-  readings = weights.map(((at, grams)) => Reading { at, grams })
   scanned = [
     Scan { at: 1000, grams: 900, name: "Rice" },
     Scan { at: 2000, grams: 200, name: "Tea" },
   ]
-  Trace(Session { from: 0, to: 9000, readings, scans: scanned }, Settings {})
+  Trace(samples.session(weights, scanned, 9000), Settings {})
 }
 
 test "a step's box spans its movement, from the old weight to the new" {
@@ -29,9 +29,9 @@ test "only a scan that explains a step is linked to it" {
 }
 
 test "among crowded steps, an unexplained one keeps its label" {
-  readings = List.filled_by(9, at => Reading { at: at * 600, grams: at * 20 })
+  weights = List.filled_by(9, at => (at * 600, at * 20))
   scanned = List.filled(7, Scan { at: 0, grams: 20, name: "Gum" })
-  crowded = Trace(Session { from: 0, to: 9000, readings, scans: scanned }, Settings {})
+  crowded = Trace(samples.session(weights, scanned, 9000), Settings {})
   far_out = Plot { ..frame, span: Span { from: -100_000, to: 100_000 }, high: 100_000 }
   expect steps(far_out, crowded)[7].label?.text == "+20 g unexplained"
 }

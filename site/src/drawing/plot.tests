@@ -1,6 +1,6 @@
-fn session_of(weights: [(Int, Int)]) -> Session {
-  Session { from: 0, to: 9000, readings: weights.map(((at, grams)) => Reading { at, grams }) }
-}
+import ../rules/samples
+
+fn session_of(weights: [(Int, Int)]) -> Session { samples.session(weights, [], 9000) }
 
 // A pixel is 10 ms across, and a gram high.
 const simple = Plot { span: Span { from: 0, to: 10_000 }, width: 1058, low: 0, high: 222 }

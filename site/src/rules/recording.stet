@@ -13,6 +13,19 @@ const heaviest = 1_000_000
 pub type Happening = start | end | weight(Grams) | scan(grams: Grams, name: Text) | alarm
 pub data Entry { at: Millis, what: Happening }
 
+// Everything that's worked out from a recording relies on its being in order of time.
+pub type Recording = List<Entry> where is_in_order(it)
+
+fn is_in_order(entries: [Entry]) -> Bool {
+  claim result == every next in 1..entries.size { entries[next - 1].at <= entries[next].at }
+
+  for next in 1..entries.size {
+    if entries[next].at < entries[next - 1].at { return false }
+  }
+
+  true
+}
+
 pub table Mistake | advice: Str {
   time            | "Begin the line with a time, such as 08:15:02.4, and a comma."
   kind            | "After the time, write weight, scan, alarm, start or end."
@@ -35,7 +48,7 @@ fn Happening.word(self) -> Str {
 
 // Returns the entries in order of time. Only lines of the same kind have to be in order already, so
 // the scale's log and the till's can be pasted one after the other.
-pub fn read(text: Str) -> List<Entry> {
+pub fn read(text: Str) -> Recording {
   var entries = List<Entry>(), latest = Map<Text, Millis>()
   for index, line in (text.strip_prefix("\u{feff}") else text).lines() {
     if is_remark(line.trim()) { continue }

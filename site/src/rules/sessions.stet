@@ -1,23 +1,36 @@
 // Divides a recording into sessions, one for each shopper.
-import ./recording { Entry }
+import ./recording { Entry, Recording }
 import ./units { Grams, Millis }
 
 // A reading holds until the next one, since many scales only report when their weight changes.
 pub data Reading { at: Millis, grams: Grams }
 pub data Scan { at: Millis, grams: Grams, name: Text }
 
-pub data Session {
-  from: Millis,
-  to: Millis,
-  readings: List<Reading> = [],
-  scans: List<Scan> = [],
-  alarms: List<Millis> = [],
+pub type Session {
+  pub readonly from: Millis,
+  pub readonly to: Millis,
+  pub readonly readings: List<Reading> = [],
+  pub readonly scans: List<Scan> = [],
+  pub readonly alarms: List<Millis> = [],
 }
+  // What a session holds happened during it, and is in order of time.
+  claim @from <= @to
+  claim every reading in @readings { @from <= reading.at <= @to }
+  claim every scan in @scans { @from <= scan.at <= @to }
+  claim every alarm in @alarms { @from <= alarm <= @to }
+  claim are_in_order(@readings)
+  claim every later in 0..@scans.size {
+    every earlier in 0..later { @scans[earlier].at <= @scans[later].at }
+  }
 
 // A session runs from a start to the next end or start. A stretch that has no start is a session
 // too if it has a scan or an alarm, so none of those is ever lost. Each stretch begins with the
 // last weight recorded before it.
-pub fn split(entries: [Entry]) -> List<Session> {
+pub fn split(entries: Recording) -> List<Session> {
+  // Each scan and each alarm is in exactly one session.
+  claim result.flat_map(session => session.scans) == entries.flat_map(scan_in)
+  claim result.flat_map(session => session.alarms) == entries.flat_map(alarm_in)
+
   first = entries.first() else return []
   var sessions = List<Session>()
   var current = Session { from: first.at, to: first.at }
@@ -26,15 +39,12 @@ pub fn split(entries: [Entry]) -> List<Session> {
   for entry in entries {
     current.to = entry.at
     match entry.what {
-      :weight(grams) => current.add_reading(Reading { at: entry.at, grams })
+      :weight(grams) => current.add_reading(grams)
       :scan(grams, name) => current.scans.push(Scan { at: entry.at, grams, name })
       :alarm => current.alarms.push(entry.at)
       :start | :end => {
         ended = replace(edit current, Session { from: entry.at, to: entry.at })
-        if ended.readings.last() is some(held) {
-          current.add_reading(Reading { at: entry.at, grams: held.grams })
-        }
-
+        if ended.readings.last() is some(held) { current.add_reading(held.grams) }
         if has_start or ended.is_eventful() { sessions.push(ended) }
         has_start = entry.what is :start
       }
@@ -57,10 +67,10 @@ pub fn busiest(sessions: [Session]) -> Int {
 
 fn Session.is_eventful(self) -> Bool { not @scans.is_empty() or not @alarms.is_empty() }
 
-// Of two readings at the same moment, the first held for no time at all.
-fn Session.add_reading(edit self, reading: Reading) {
-  if @readings.last()?.at == reading.at { _ = @readings.pop() }
-  @readings.push(reading)
+// Adds a reading at the session's last moment so far. One that's already there held for no time.
+fn Session.add_reading(edit self, grams: Grams) {
+  if @readings.last()?.at == @to { _ = @readings.pop() }
+  @readings.push(Reading { at: @to, grams })
 }
 
 // The readings that hold at any time from `from` to `to`.
@@ -72,4 +82,20 @@ pub fn Session.readings_between(self, from: Millis, to: Millis) -> [Reading] {
 
 pub fn Session.weight_at(self, time: Millis) -> Grams? {
   @readings_between(time, time).last()?.grams
+}
+
+// The rest of this file states the rules for the prover.
+
+pub spec fn are_in_order(readings: [Reading]) -> Bool {
+  every later in 0..readings.size {
+    every earlier in 0..later { readings[earlier].at < readings[later].at }
+  }
+}
+
+spec fn scan_in(entry: Entry) -> [Scan] {
+  if entry.what is :scan(grams, name) { [Scan { at: entry.at, grams, name }] } else { [] }
+}
+
+spec fn alarm_in(entry: Entry) -> [Millis] {
+  if entry.what is :alarm { [entry.at] } else { [] }
 }

@@ -1,11 +1,11 @@
-import ./sessions { Reading, Scan, Session }
+import ./samples
+import ./sessions { Scan }
 import ./settings { Settings }
 
 // The scale starts empty, and has to hold still for half a second.
 fn verdict(weights: [(Int, Int)], scanned: [(Int, Int)], alarm: Int) -> (Cause, Waiting) {
-  readings = ([(0, 0)] + weights).map(((at, grams)) => Reading { at, grams })
   scans = scanned.map(((at, grams)) => Scan { at, grams, name: "Item" })
-  found = judge(Trace(Session { from: 0, to: 60_000, readings, scans }, Settings {}), alarm)
+  found = judge(Trace(samples.session([(0, 0)] + weights, scans, 60_000), Settings {}), alarm)
   (found.cause, found.waiting)
 }
 

@@ -31,12 +31,45 @@ pub fn split(entries: Recording) -> List<Session> {
   claim result.flat_map(session => session.scans) == entries.flat_map(scan_in)
   claim result.flat_map(session => session.alarms) == entries.flat_map(alarm_in)
 
+  // A weight holds until the next, across any start or end.
+  claim every session in result { shows_recorded_weights(session, entries) }
+
+  // Every shopper gets a session.
+  claim every entry in entries {
+    if entry.what is :start {
+      any session in result { session.from == entry.at }
+    }
+  }
+
   first = entries.first() else return []
   var sessions = List<Session>()
   var current = Session { from: first.at, to: first.at }
   var has_start = not entries.any(entry => entry.what is :start | :end)
 
-  for entry in entries {
+  for done, entry in entries {
+    // The sessions so far, with the current one, hold just the entries that are done.
+    invariant current.to == entries[max(done - 1, 0)].at
+    invariant sessions.flat_map(session => session.scans) + current.scans
+      == entries[..done].flat_map(scan_in)
+    invariant sessions.flat_map(session => session.alarms) + current.alarms
+      == entries[..done].flat_map(alarm_in)
+    invariant every past in entries[..done] {
+      if past.what is :start {
+        (has_start and current.from == past.at)
+          or any session in sessions { session.from == past.at }
+      }
+    }
+
+    // No later entry can change what a finished session shows, and the current one is up to date.
+    invariant every session in sessions { session.to <= current.from }
+    invariant every session in sessions { shows_recorded_weights(session, entries[..done]) }
+
+    invariant every time: Millis {
+      if time >= current.from {
+        shown_at(current.readings, time) == last_recorded(entries[..done], time)
+      }
+    }
+
     current.to = entry.at
     match entry.what {
       :weight(grams) => current.add_reading(grams)
@@ -75,12 +108,28 @@ fn Session.add_reading(edit self, grams: Grams) {
 
 // The readings that hold at any time from `from` to `to`.
 pub fn Session.readings_between(self, from: Millis, to: Millis) -> [Reading] {
+  claim if from <= to {
+    every at, reading in @readings {
+      if holds_between(@readings, at, from, to) { result.has(reading) }
+    }
+  }
+
+  claim if from <= to {
+    every reading in result {
+      any at in 0..@readings.size {
+        @readings[at] == reading and holds_between(@readings, at, from, to)
+      }
+    }
+  }
+
   end = @readings.partition_point(reading => reading.at <= to)
   start = @readings[..end].partition_point(reading => reading.at <= from)
   @readings[max(start - 1, 0)..end]
 }
 
 pub fn Session.weight_at(self, time: Millis) -> Grams? {
+  claim result == shown_at(@readings, time)
+
   @readings_between(time, time).last()?.grams
 }
 
@@ -90,6 +139,30 @@ pub spec fn are_in_order(readings: [Reading]) -> Bool {
   every later in 0..readings.size {
     every earlier in 0..later { readings[earlier].at < readings[later].at }
   }
+}
+
+// Whether the reading at `at` holds at some time from `from` to `to`.
+pub spec fn holds_between(readings: [Reading], at: Int, from: Millis, to: Millis) -> Bool {
+  readings[at].at <= to and (at + 1 == readings.size or from < readings[at + 1].at)
+}
+
+// The moment at which a session ends is left out, since a weight that's recorded then may belong to
+// what follows.
+spec fn shows_recorded_weights(session: Session, entries: [Entry]) -> Bool {
+  every time in session.from..session.to {
+    shown_at(session.readings, time) == last_recorded(entries, time)
+  }
+}
+
+pub spec fn shown_at(readings: [Reading], time: Millis) -> Grams? {
+  last = readings.last() else return none
+  if last.at <= time { last.grams } else { shown_at(readings[..readings.size - 1], time) }
+}
+
+spec fn last_recorded(entries: [Entry], time: Millis) -> Grams? {
+  last = entries.last() else return none
+  if last.at <= time and last.what is :weight(grams) { return grams }
+  last_recorded(entries[..entries.size - 1], time)
 }
 
 spec fn scan_in(entry: Entry) -> [Scan] {

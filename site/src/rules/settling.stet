@@ -1,5 +1,5 @@
 // Finds where the scale settled, and the steps from each settled weight to the next.
-import ./sessions { Reading }
+import ./sessions { Reading, Session }
 import ./settings { Settings }
 import ./units { Grams, Millis }
 
@@ -9,17 +9,24 @@ pub data Plateau { from: Millis, to: Millis, grams: Grams }
 // The scale left one plateau at `from`, and reached the next at `to`.
 pub data Step { from: Millis, to: Millis, grams: Grams }
 
-// `end` is the time until which the last reading holds.
-pub fn find_plateaus(readings: [Reading], end: Millis, settings: Settings) -> List<Plateau> {
-  claim every plateau in result { plateau.to - plateau.from >= settings.hold }
+pub fn find_plateaus(session: Session, settings: Settings) -> List<Plateau> {
+  claim terminates
+  claim every plateau in result { is_settled(session, plateau, settings) }
+  claim follow_each_other(result)
+  claim misses_no_stillness(session, result, settings)
 
+  readings = session.readings
   var plateaus = List<Plateau>(), first = 0
   while first < readings.size {
+    invariant every reading in readings[..first] {
+      if settles_at(session, reading.at, settings) { is_within(reading.at, plateaus) }
+    }
+
     rest = readings[first..]
-    grams = typical_weight(rest, settings.hold)
+    grams = typical_weight(session, rest[0].at, settings.hold)
     steady =
       rest.find_where(reading => (reading.grams - grams).abs() > settings.jitter) else rest.size
-    plateau = Plateau { from: rest[0].at, to: rest.get(steady)?.at else end, grams }
+    plateau = Plateau { from: rest[0].at, to: rest.get(steady)?.at else session.to, grams }
     if plateau.to - plateau.from >= settings.hold {
       plateaus.push(plateau)
       first += steady
@@ -34,12 +41,11 @@ pub fn find_plateaus(readings: [Reading], end: Millis, settings: Settings) -> Li
 // The median of what the scale showed at five moments in the first `hold`. Going by time keeps a
 // brief reading from counting as much as one that lasted. Later readings are left out because the
 // lane, which has to decide by then, couldn't have known them.
-fn typical_weight(readings: [Reading], hold: Millis) -> Grams {
-  require not readings.is_empty() and hold > 0
+fn typical_weight(session: Session, from: Millis, hold: Millis) -> Grams {
+  claim result == median_from(session, from, hold)
 
   shown = [1, 3, 5, 7, 9].map(tenths => {
-    moment = readings[0].at + hold * tenths / 10
-    readings[readings.partition_point(reading => reading.at <= moment) - 1].grams
+    session.weight_at(from + hold * tenths / 10) else panic("a plateau begins at a reading")
   })
 
   shown.sorted()[2]
@@ -60,4 +66,74 @@ pub fn steps_between(plateaus: [Plateau]) -> List<Step> {
   }
 
   steps
+}
+
+// The rest of this file states the rules for the prover.
+
+// A plateau begins at a reading, has the typical weight from then, and is still for long enough. It
+// goes on until a reading strays from that weight, or the session ends.
+pub spec fn is_settled(session: Session, plateau: Plateau, settings: Settings) -> Bool {
+  plateau.to - plateau.from >= settings.hold
+    and session.readings.any(reading => reading.at == plateau.from)
+    and plateau.grams == median_from(session, plateau.from, settings.hold)
+    and is_still(session, plateau.from, plateau.to, plateau.grams, settings.jitter)
+    and (plateau.to == session.to or any next in session.readings {
+      next.at == plateau.to and (next.grams - plateau.grams).abs() > settings.jitter
+    })
+}
+
+pub spec fn follow_each_other(plateaus: [Plateau]) -> Bool {
+  every later in 0..plateaus.size {
+    every earlier in 0..later { plateaus[earlier].to <= plateaus[later].from }
+  }
+}
+
+// A reading is part of a plateau if the scale then stays near its typical weight for long enough.
+pub spec fn misses_no_stillness(session: Session, plateaus: [Plateau], settings: Settings) -> Bool {
+  every reading in session.readings {
+    if settles_at(session, reading.at, settings) { is_within(reading.at, plateaus) }
+  }
+}
+
+spec fn is_within(time: Millis, plateaus: [Plateau]) -> Bool {
+  any plateau in plateaus { plateau.from <= time < plateau.to }
+}
+
+spec fn settles_at(session: Session, from: Millis, settings: Settings) -> Bool {
+  grams = median_from(session, from, settings.hold)
+  is_still(session, from, from + settings.hold, grams, settings.jitter)
+}
+
+spec fn is_still(session: Session, from: Millis, to: Millis, grams: Grams, jitter: Grams) -> Bool {
+  to <= session.to and every reading in session.readings {
+    if from <= reading.at < to { (reading.grams - grams).abs() <= jitter }
+  }
+}
+
+// The median of the weights at five evenly spread moments.
+spec fn median_from(session: Session, from: Millis, hold: Millis) -> Grams {
+  [
+    weight_then(session, from + hold / 10),
+    weight_then(session, from + hold * 3 / 10),
+    weight_then(session, from + hold * 5 / 10),
+    weight_then(session, from + hold * 7 / 10),
+    weight_then(session, from + hold * 9 / 10),
+  ].sorted()[2]
+}
+
+spec fn weight_then(session: Session, time: Millis) -> Grams {
+  sessions.shown_at(session.readings, time) else 0
+}
+
+// However the typical weight is chosen, a scale whose readings stay within the jitter of each other
+// has to count as settled.
+pub proof fn a_quiet_scale_settles(session: Session, from: Millis, settings: Settings) {
+  spec to = from + settings.hold
+
+  require to <= session.to and session.readings.any(reading => reading.at == from)
+  require every reading in session.readings {
+    if from <= reading.at < to { is_still(session, from, to, reading.grams, settings.jitter) }
+  }
+
+  claim settles_at(session, from, settings)
 }

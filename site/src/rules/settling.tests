@@ -1,7 +1,13 @@
+import ./samples
+
+fn plateaus_in(readings: [Reading], end: Millis, settings: Settings) -> List<Plateau> {
+  find_plateaus(samples.session(readings.map(each => (each.at, each.grams)), [], end), settings)
+}
+
 // The readings are a tenth of a second apart, and the last holds for as long.
 fn plateaus_of(weights: [Int]) -> List<(Int, Int, Int)> {
   readings = List.filled_by(weights.size, at => Reading { at: at * 100, grams: weights[at] })
-  find_plateaus(readings, weights.size * 100, Settings {})
+  plateaus_in(readings, weights.size * 100, Settings {})
     .map(each => (each.from, each.to, each.grams))
 }
 
@@ -24,7 +30,7 @@ test "a bounce lies between two plateaus" {
 
 test "a scale that only reports changes settles on one reading" {
   readings = [Reading { at: 0, grams: 0 }, Reading { at: 3000, grams: 250 }]
-  plateaus = find_plateaus(readings, 4000, Settings {})
+  plateaus = plateaus_in(readings, 4000, Settings {})
   expect steps_between(plateaus) == [Step { from: 3000, to: 3000, grams: 250 }]
 }
 
@@ -39,7 +45,7 @@ test "plateaus are steady, and no long stillness is missed" (
     now += 1 + Int(pause) * 9
   }
 
-  plateaus = find_plateaus(readings, now, settings)
+  plateaus = plateaus_in(readings, now, settings)
   for at, reading in readings {
     around = plateaus.filter(plateau => plateau.from <= reading.at < plateau.to)
     held = (readings.get(at + 1)?.at else now) - reading.at
@@ -53,5 +59,5 @@ test "plateaus are steady, and no long stillness is missed" (
 
 test "the brief tail of a bounce doesn't set the settled weight" {
   readings = [(0, 405), (50, 401), (550, 400)].map(((at, grams)) => Reading { at, grams })
-  expect find_plateaus(readings, 2000, Settings {}) == [Plateau { from: 0, to: 2000, grams: 401 }]
+  expect plateaus_in(readings, 2000, Settings {}) == [Plateau { from: 0, to: 2000, grams: 401 }]
 }

@@ -13,6 +13,10 @@ pub type Trace {
   pub readonly reasons: List<Reason>,
 }
   claim @reasons.size == @evidence.steps.size and @evidence.scans == @session.scans
+  // The settled weights are this session's, in order, with none missed.
+  claim every plateau in @plateaus { settling.is_settled(@session, plateau, @evidence.settings) }
+  claim settling.follow_each_other(@plateaus)
+  claim settling.misses_no_stillness(@session, @plateaus, @evidence.settings)
   // Each scanned item explains at most one added weight.
   claim matching.uses_each_scan_once(@reasons)
   // The steps add up exactly to the last settled weight minus the first.
@@ -31,7 +35,7 @@ pub type Trace {
 pub fn Trace.new(session: Session, settings: Settings) -> Trace {
   claim result.session == session and result.evidence.settings == settings
 
-  plateaus = settling.find_plateaus(session.readings, session.to, settings)
+  plateaus = settling.find_plateaus(session, settings)
   evidence = Evidence { steps: settling.steps_between(plateaus), scans: session.scans, settings }
   reasons = evidence.explain()
   Trace { session, plateaus, evidence, reasons }

@@ -53,8 +53,7 @@ fn typical_weight(session: Session, from: Millis, hold: Millis) -> Grams {
 
 // Even a step of no grams is kept, since a knock that leaves nothing behind can set off an alarm.
 pub fn steps_between(plateaus: [Plateau]) -> List<Step> {
-  claim result.size == max(plateaus.size - 1, 0)
-  claim every at, step in result { step.grams == plateaus[at + 1].grams - plateaus[at].grams }
+  claim join_up(result, plateaus)
   claim if plateaus.size > 0 {
     result.sum(step => step.grams) == plateaus[plateaus.size - 1].grams - plateaus[0].grams
   }
@@ -85,6 +84,14 @@ pub spec fn is_settled(session: Session, plateau: Plateau, settings: Settings) -
 pub spec fn follow_each_other(plateaus: [Plateau]) -> Bool {
   every later in 0..plateaus.size {
     every earlier in 0..later { plateaus[earlier].to <= plateaus[later].from }
+  }
+}
+
+// Each step runs from the end of one plateau to the start of the next, and weighs their difference.
+pub spec fn join_up(steps: [Step], plateaus: [Plateau]) -> Bool {
+  steps.size == max(plateaus.size - 1, 0) and every at, step in steps {
+    (left, reached) = (plateaus[at], plateaus[at + 1])
+    step.from == left.to and step.to == reached.from and step.grams == reached.grams - left.grams
   }
 }
 

@@ -17,10 +17,18 @@ pub type Trace {
   claim every plateau in @plateaus { settling.is_settled(@session, plateau, @evidence.settings) }
   claim settling.follow_each_other(@plateaus)
   claim settling.misses_no_stillness(@session, @plateaus, @evidence.settings)
+  // The steps are what lies between them, so the scale holds still after one before the next
+  // begins.
+  claim settling.join_up(@evidence.steps, @plateaus)
+  claim every step in @evidence.steps { @session.from < step.from <= step.to < @session.to }
+  claim every later, step in @evidence.steps {
+    every earlier in 0..later {
+      @evidence.steps[earlier].to + @evidence.settings.hold <= step.from
+    }
+  }
   // Each scanned item explains at most one added weight.
   claim matching.uses_each_scan_once(@reasons)
   // The steps add up exactly to the last settled weight minus the first.
-  claim @evidence.steps.size == max(@plateaus.size - 1, 0)
   claim if @plateaus.size > 0 {
     @evidence.steps.sum(step => step.grams)
       == @plateaus[@plateaus.size - 1].grams - @plateaus[0].grams

@@ -49,6 +49,7 @@ pub fn Evidence.explain(self) -> List<Reason> {
   claim result.size == @steps.size
   claim uses_each_scan_once(result)
   claim every at in 0..result.size { is_borne_out(self, result, at) }
+  claim every at, reason in result { is_timely(self, @steps[at], reason) }
   claim spares_honest_shoppers(self, result)
   claim takes_off_the_latest(self, result)
   claim excuses_no_second_try(self, result)
@@ -58,6 +59,7 @@ pub fn Evidence.explain(self) -> List<Reason> {
   for at, step in @steps {
     // The reasons so far hold up, and a scan or a step is marked just when one of them names it.
     invariant every done in 0..at { is_borne_out(self, reasons, done) }
+    invariant every done, earlier in reasons { is_timely(self, @steps[done], earlier) }
     invariant uses_each_scan_once(reasons)
     invariant spares_honest_shoppers(self, reasons)
     invariant takes_off_the_latest(self, reasons)
@@ -91,6 +93,7 @@ pub fn Evidence.explain(self) -> List<Reason> {
 fn Evidence.waiting_scans(self, step: Step, is_used: [Bool]) -> List<Int> {
   require is_used.size == @scans.size
   claim every scan in result { 0 <= scan < is_used.size and not is_used[scan] }
+  claim every scan in result { is_in_time(self, step, scan) }
   claim every at, scan in @scans {
     if not is_used[at] and step.from - memory <= scan.at <= step.to { result.has(at) }
   }
@@ -107,6 +110,10 @@ fn Evidence.waiting_scans(self, step: Step, is_used: [Bool]) -> List<Int> {
 fn Evidence.candidates(self, step: Step, waiting: [Int], earlier: [Reason]) -> List<Reason> {
   require earlier.size <= @steps.size
   claim every reason in result { is_open(reason, @steps, waiting, earlier) }
+  claim every reason in result {
+    if reason is :put_back(_) { is_timely(self, step, reason) }
+  }
+
   claim every scan in waiting { result.has(:item(scan)) }
 
   var found: List<Reason> = [:no_change, :bag]
@@ -213,6 +220,23 @@ pub spec fn is_borne_out(evidence: Evidence, reasons: [Reason], at: Int) -> Bool
       and is_still_on(reasons, added, at)
       and least <= -steps[added].grams <= most
   }
+}
+
+// Whether the scans or the lift that a reason names are near enough in time to explain a step. A
+// lift's own step is covered by that of its put-back.
+pub spec fn is_timely(evidence: Evidence, step: Step, reason: Reason) -> Bool {
+  match reason {
+    :item(scan) => is_in_time(evidence, step, scan)
+    :pair(one, other) => is_in_time(evidence, step, one) and is_in_time(evidence, step, other)
+    :put_back(lift) => evidence.steps.get(lift) is some(fall) and step.from - fall.to <= 300_000
+    else => true
+  }
+}
+
+// A scan may be five minutes old, or two seconds late.
+spec fn is_in_time(evidence: Evidence, step: Step, scan: Int) -> Bool {
+  0 <= scan < evidence.scans.size
+    and step.from - 300_000 <= evidence.scans[scan].at <= step.to + 2000
 }
 
 // Nobody is suspected for bagging what they've scanned. If an added weight is unexplained, then

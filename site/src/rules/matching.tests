@@ -79,6 +79,17 @@ test "a scan may be two seconds late, or five minutes old" {
   expect timed([], [step(0, -400), step(300_501, 400)]) == [:unexplained, :unexplained]
 }
 
+test "a lift is good for the whole five minutes" {
+  expect timed([], [step(0, -400), step(300_500, 400)]) == [:lifted(1), :put_back(0)]
+}
+
+test "both scans of a pair have to be in time" {
+  both: List<Step> = [step(300_001, 650)]
+  expect timed([scan(1, 400), scan(302_501, 250)], both) == [:pair(0, 1)]
+  expect timed([scan(0, 400), scan(302_501, 250)], both) == [:unexplained]
+  expect timed([scan(1, 400), scan(302_502, 250)], both) == [:unexplained]
+}
+
 test "a bag doesn't take the scan of the item that follows it" {
   expect timed([scan(1500, 60)], [step(0, 58), step(3000, 60)]) == [:bag, :item(0)]
 }

@@ -2,7 +2,7 @@
 import ./sessions { Scan }
 import ./settings { Settings }
 import ./settling { Step }
-import ./units { Grams, minute, second }
+import ./units { Grams, Millis, minute, second }
 
 // A scan may reach the log this long after its item has settled on the scale.
 const scan_lag = 2 * second
@@ -50,6 +50,7 @@ pub fn Evidence.explain(self) -> List<Reason> {
   claim uses_each_scan_once(result)
   claim every at in 0..result.size { is_borne_out(self, result, at) }
   claim every at, reason in result { is_timely(self, @steps[at], reason) }
+  claim every at in 0..result.size { has_the_likeliest(self, result, at) }
   claim spares_honest_shoppers(self, result)
   claim takes_off_the_latest(self, result)
   claim excuses_no_second_try(self, result)
@@ -60,6 +61,7 @@ pub fn Evidence.explain(self) -> List<Reason> {
     // The reasons so far hold up, and a scan or a step is marked just when one of them names it.
     invariant every done in 0..at { is_borne_out(self, reasons, done) }
     invariant every done, earlier in reasons { is_timely(self, @steps[done], earlier) }
+    invariant every done in 0..at { has_the_likeliest(self, reasons, done) }
     invariant uses_each_scan_once(reasons)
     invariant spares_honest_shoppers(self, reasons)
     invariant takes_off_the_latest(self, reasons)
@@ -70,6 +72,9 @@ pub fn Evidence.explain(self) -> List<Reason> {
     if reason is :unexplained and @taken_off_by(step, reasons, is_taken_off) is some(added) {
       reason = :taken_off(added)
     }
+
+    // Settling this step before the lists change keeps the search for a proof short.
+    prove has_the_likeliest(self, reasons + [reason], at)
 
     match reason {
       :item(scan) => is_used[scan] = true
@@ -94,8 +99,8 @@ fn Evidence.waiting_scans(self, step: Step, is_used: [Bool]) -> List<Int> {
   require is_used.size == @scans.size
   claim every scan in result { 0 <= scan < is_used.size and not is_used[scan] }
   claim every scan in result { is_in_time(self, step, scan) }
-  claim every at, scan in @scans {
-    if not is_used[at] and step.from - memory <= scan.at <= step.to { result.has(at) }
+  claim every scan in 0..@scans.size {
+    if not is_used[scan] and is_in_time(self, step, scan) { result.has(scan) }
   }
 
   var waiting = List<Int>()
@@ -114,7 +119,20 @@ fn Evidence.candidates(self, step: Step, waiting: [Int], earlier: [Reason]) -> L
     if reason is :put_back(_) { is_timely(self, step, reason) }
   }
 
+  claim result.has(:no_change) and result.has(:bag)
   claim every scan in waiting { result.has(:item(scan)) }
+  claim every one in waiting {
+    every other in waiting {
+      if one < other { result.has(:pair(one, other)) }
+    }
+  }
+
+  claim every lift in 0..earlier.size {
+    if is_open(:put_back(lift), @steps, waiting, earlier)
+        and is_timely(self, step, :put_back(lift)) {
+      result.has(:put_back(lift))
+    }
+  }
 
   var found: List<Reason> = [:no_change, :bag]
   for at, reason in earlier {
@@ -135,10 +153,15 @@ fn Evidence.candidates(self, step: Step, waiting: [Int], earlier: [Reason]) -> L
 
 // Of the reasons that fit, prefers one that needs no late scan, then the simpler, then the closer.
 fn Evidence.likeliest(self, step: Step, candidates: [Reason]) -> Reason {
+  proved require every reason in candidates { reason is :no_change or adds_weight(self, reason) }
   claim if result is :unexplained {
-    every reason in candidates { not @fits(step, reason) }
+    every reason in candidates { not weighs_like(self, step, reason) }
   } else {
-    candidates.has(result) and @fits(step, result)
+    candidates.has(result) and weighs_like(self, step, result)
+  }
+
+  claim every reason in candidates {
+    if weighs_like(self, step, reason) { not is_likelier(self, step, reason, result) }
   }
 
   fitting = candidates.filter(reason => @fits(step, reason))
@@ -239,6 +262,86 @@ spec fn is_in_time(evidence: Evidence, step: Step, scan: Int) -> Bool {
     and step.from - 300_000 <= evidence.scans[scan].at <= step.to + 2000
 }
 
+// If anything could explain a step then it's explained, and nothing likelier is passed over.
+pub spec fn has_the_likeliest(evidence: Evidence, reasons: [Reason], at: Int) -> Bool {
+  step = evidence.steps[at]
+  every other: Reason {
+    if is_unspent(reasons, at, other)
+        and is_timely(evidence, step, other)
+        and weighs_like(evidence, step, other) {
+      weighs_like(evidence, step, reasons[at])
+        and not is_likelier(evidence, step, other, reasons[at])
+    }
+  }
+}
+
+// Whether the steps before `at` have left the scans or the fall that a reason names.
+spec fn is_unspent(reasons: [Reason], at: Int, reason: Reason) -> Bool {
+  match reason {
+    :item(scan) => is_spare(reasons, at, scan)
+    :pair(one, other) => is_spare(reasons, at, one) and is_spare(reasons, at, other)
+    :put_back(fall) => 0 <= fall < at
+      and (reasons[fall] is :unexplained or (reasons[fall] is :lifted(back) and back >= at))
+    else => true
+  }
+}
+
+spec fn is_spare(reasons: [Reason], at: Int, scan: Int) -> Bool {
+  every earlier in 0..at { not reasons[earlier].uses(scan) }
+}
+
+// Whether a step is within tolerance of no change, or of a weight that a reason would add.
+spec fn weighs_like(evidence: Evidence, step: Step, reason: Reason) -> Bool {
+  grams_off(evidence, step, reason) <= evidence.settings.tolerance
+    and (reason is :no_change or (step.grams > 0 and adds_weight(evidence, reason)))
+}
+
+spec fn adds_weight(evidence: Evidence, reason: Reason) -> Bool {
+  match reason {
+    :item(_) | :bag => true
+    :pair(one, other) => one < other
+    :put_back(_) => weight_of(evidence, reason) > 0
+    else => false
+  }
+}
+
+spec fn is_likelier(evidence: Evidence, step: Step, one: Reason, other: Reason) -> Bool {
+  (mine, theirs) = (rank(evidence, step, one), rank(evidence, step, other))
+  mine < theirs
+    or (mine == theirs and grams_off(evidence, step, one) < grams_off(evidence, step, other))
+}
+
+// The kinds of reason, from the likeliest.
+spec fn rank(evidence: Evidence, step: Step, reason: Reason) -> Int {
+  match reason {
+    :no_change | :put_back(_) => 1
+    :item(scan) if is_in_by(evidence, scan, step.to) => 1
+    :pair(_, later) if is_in_by(evidence, later, step.to) => 2
+    :bag => 3
+    :item(_) => 4
+    else => 5
+  }
+}
+
+pub spec fn is_in_by(evidence: Evidence, scan: Int, time: Millis) -> Bool {
+  0 <= scan < evidence.scans.size and evidence.scans[scan].at <= time
+}
+
+spec fn grams_off(evidence: Evidence, step: Step, reason: Reason) -> Grams {
+  (step.grams - weight_of(evidence, reason)).abs()
+}
+
+spec fn weight_of(evidence: Evidence, reason: Reason) -> Grams {
+  scans = evidence.scans
+  match reason {
+    :item(scan) => scans.get(scan)?.grams else 0
+    :pair(one, other) => (scans.get(one)?.grams else 0) + (scans.get(other)?.grams else 0)
+    :bag => Int(evidence.settings.bag)
+    :put_back(fall) => -(evidence.steps.get(fall)?.grams else 0)
+    else => 0
+  }
+}
+
 // Nobody is suspected for bagging what they've scanned. If an added weight is unexplained, then
 // every item of that weight from the five minutes before it has gone to explain another step.
 pub spec fn spares_honest_shoppers(evidence: Evidence, reasons: [Reason]) -> Bool {
@@ -310,7 +413,7 @@ spec fn is_open(reason: Reason, steps: [Step], waiting: [Int], earlier: [Reason]
     :put_back(lift) => 0 <= lift < min(earlier.size, steps.size)
       and earlier[lift] is :unexplained
       and steps[lift].grams < 0
-    :lifted(_) | :taken_off(_) => false
-    else => true
+    :no_change | :bag => true
+    else => false
   }
 }

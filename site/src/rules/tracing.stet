@@ -36,6 +36,8 @@ pub type Trace {
   // A step with no explanation within tolerance stays unexplained.
   claim every at in 0..@reasons.size { matching.is_borne_out(@evidence, @reasons, at) }
   claim every at, reason in @reasons { matching.is_timely(@evidence, @evidence.steps[at], reason) }
+  // Any other step is explained, by the likeliest item, pair, bag, lift or knock.
+  claim every at in 0..@reasons.size { matching.has_the_likeliest(@evidence, @reasons, at) }
   claim matching.spares_honest_shoppers(@evidence, @reasons)
   // Taking an unexplained weight off and setting it down again never explains it as a lift.
   claim matching.takes_off_the_latest(@evidence, @reasons)

@@ -42,7 +42,7 @@ The brief leaves these choices open. Its explanations are likely ones, since any
 - The scale can't tell which of two equal weights was picked up. So lifting a scanned tin while an unscanned one lies there counts as taking off the unscanned one. And two unexplained weights that come off in one fall match neither, so that fall can still be a lift.
 - Steps are matched in order, and a scan is never taken back to suit a later step. An explanation that needs no late scan wins, then the simpler, then the closer.
 - An **alarm** is blamed on a step that was under way, or settled in the ten seconds before it, or on a lift that wasn't yet back. An unexplained step comes first, then a bag from the last three seconds, then the latest. An older unexplained step is taken to have been dealt with.
-- **Waiting** avoids an alarm if by then the scale has held still, the scan is in, and whatever was lifted is back. That assumes a lane which would then match as this page does. Waiting never excuses a bag.
+- **Waiting** avoids an alarm if by then the scale has held still, the scan is in, and whatever was lifted is back. That goes for a step that begins during the wait too, unless it's only drift. So waiting is no use if a bag, an unexplained step or a movement that never settles begins meanwhile. This assumes a lane which would then match as this page does. Waiting never excuses a bag.
 
 ## The rules, and what's proved
 

@@ -104,6 +104,7 @@ fn try_waiting(trace: Trace, blamed: Int, at: Millis) -> Waiting {
 
   agreed = agreed_at(trace, blamed)
   if agreed <= at { return :already_agreed }
+  if trace.plateaus.last() is some(last) and last.to < agreed { return :no_use }
 
   for index, step in trace.steps() {
     is_in_the_way = trace.reasons[index].is_unexplained() or trace.reasons[index] is :bag
@@ -113,16 +114,22 @@ fn try_waiting(trace: Trace, blamed: Int, at: Millis) -> Waiting {
   :helps(agreed - at)
 }
 
-// When the lane could first have accounted for this step, with nothing still lifted off the scale.
-fn agreed_at(trace: Trace, step: Int) -> Millis {
-  var last = step, agreed = 0
-  for index, reason in trace.reasons {
-    if index > last { break }
-    if reason is :lifted(back) { last = max(last, back) }
-    agreed = max(agreed, known_at(trace, index))
+// When the lane could first have accounted for this step, and for any other that had begun by then.
+// A few grams of drift don't hold it up.
+fn agreed_at(trace: Trace, blamed: Int) -> Millis {
+  var agreed = over_at(trace, blamed)
+  for index, step in trace.steps() {
+    if step.from >= agreed { break }
+    over = over_at(trace, index)
+    if over > agreed and not trace.is_drift(index) { agreed = over }
   }
 
   agreed
+}
+
+// A lift isn't over until its weight is back.
+fn over_at(trace: Trace, step: Int) -> Millis {
+  known_at(trace, if trace.reasons[step] is :lifted(back) { back } else { step })
 }
 
 // A lane only knows of a step once the scale has held still, and the step's scans have come in.

@@ -21,6 +21,31 @@ test "the wait for a late scan lasts until it arrives" {
   expect verdict([(2000, 650)], [(1000, 250), (3900, 400)], 3000) == (:pair, :helps(900))
 }
 
+test "what's lifted while a scan is awaited has to be back too" {
+  late: List<(Int, Int)> = [(3900, 400)]
+  expect verdict([(2000, 400), (each(3200, 3899), 150), (20_000, 400)], late, 3000)
+    == (:late_scan, :helps(17_500))
+  expect verdict([(2000, 400), (3900, 150), (20_000, 400)], late, 3000) == (:late_scan, :helps(900))
+}
+
+test "a wait doesn't end while the next item is bouncing, or its scan is still to come" {
+  weights = [(2000, 400), (3600, 900), (3950, 500), (4300, 650)]
+  expect verdict(weights, [(500, 250), (3900, 400)], 3000) == (:late_scan, :helps(1800))
+  expect verdict(weights, [(3900, 400), (6000, 250)], 3000) == (:late_scan, :helps(3000))
+}
+
+test "waiting is no use if the scale moves meanwhile, and never settles again" {
+  late: List<(Int, Int)> = [(59_900, 400)]
+  expect verdict([(58_000, 400), (59_899, 1900)], late, 59_000) == (:late_scan, :no_use)
+  expect verdict([(58_000, 400), (59_900, 1900)], late, 59_000) == (:late_scan, :helps(900))
+}
+
+test "drift doesn't make a wait longer, but a knock does" {
+  late: List<(Int, Int)> = [(3900, 400)]
+  expect verdict([(2000, 400), (3700, 415), (3800, 409)], late, 3000) == (:late_scan, :helps(900))
+  expect verdict([(2000, 400), (3700, 416), (3800, 409)], late, 3000) == (:late_scan, :helps(1300))
+}
+
 test "waiting doesn't help with a bag, or with a pair that has settled" {
   expect verdict([(2000, 55)], [], 2100) == (:bag, :no_use)
   expect verdict([(2000, 650)], [(500, 250), (1000, 400)], 3000) == (:pair, :already_agreed)

@@ -323,7 +323,7 @@ spec fn rank(evidence: Evidence, step: Step, reason: Reason) -> Int {
   }
 }
 
-pub spec fn is_in_by(evidence: Evidence, scan: Int, time: Millis) -> Bool {
+spec fn is_in_by(evidence: Evidence, scan: Int, time: Millis) -> Bool {
   0 <= scan < evidence.scans.size and evidence.scans[scan].at <= time
 }
 

@@ -62,6 +62,9 @@ pub fn Trace.step_for_scan(self, scan: Int) -> Int? {
 
 // Whether the scale stayed within tolerance of its old weight all through a step.
 pub fn Trace.is_drift(self, index: Int) -> Bool {
+  require 0 <= index < @reasons.size
+  claim result == only_drifts(self, index)
+
   (step, before) = (@steps()[index], @plateaus[index].grams)
   @reasons[index] is :no_change
     and @session.readings_between(step.from, step.to)
@@ -81,4 +84,14 @@ pub fn Trace.spare_scans(self) -> List<Scan> {
 pub fn Trace.closest_spare_scan(self, index: Int) -> Scan? {
   step = @steps()[index]
   @spare_scans().filter(scan => scan.at <= step.to).min_by(scan => (scan.grams - step.grams).abs())
+}
+
+// The claims about alarms use this in place of is_drift, so a slip there can't change them too.
+pub spec fn only_drifts(trace: Trace, index: Int) -> Bool {
+  (step, readings) = (trace.evidence.steps[index], trace.session.readings)
+  trace.reasons[index] is :no_change and every at, reading in readings {
+    if sessions.holds_between(readings, at, step.from, step.to) {
+      (reading.grams - trace.plateaus[index].grams).abs() <= trace.evidence.settings.tolerance
+    }
+  }
 }

@@ -46,6 +46,16 @@ pub fn judge(trace: Trace, at: Millis) -> Verdict {
     result.cause.is_needless and is_safe_to_wait(trace, at, wait)
   }
 
+  // A wait that's said to help doesn't run out with the scale moving, or something lifted off it.
+  claim if result.waiting is :helps(wait) { is_at_rest(trace, at + wait) }
+
+  // Waiting never excuses a bag. For any other needless call, it's worked out to the millisecond.
+  claim if result.cause.is_needless and result.cause is not :bag {
+    result.step is some(blamed) and is_exact(trace, blamed, at, result.waiting)
+  } else {
+    result.waiting is :no_use
+  }
+
   step = suspect(trace, at)
     else return Verdict { at, step: none, cause: :unknown, waiting: :no_use }
   cause = cause_of(trace, step, at)
@@ -101,6 +111,7 @@ fn cause_of(trace: Trace, step: Int, at: Millis) -> Cause {
 
 fn try_waiting(trace: Trace, blamed: Int, at: Millis) -> Waiting {
   claim if result is :helps(wait) { is_safe_to_wait(trace, at, wait) }
+  claim is_exact(trace, blamed, at, result)
 
   agreed = agreed_at(trace, blamed)
   if agreed <= at { return :already_agreed }
@@ -117,8 +128,15 @@ fn try_waiting(trace: Trace, blamed: Int, at: Millis) -> Waiting {
 // When the lane could first have accounted for this step, and for any other that had begun by then.
 // A few grams of drift don't hold it up.
 fn agreed_at(trace: Trace, blamed: Int) -> Millis {
+  claim is_first_agreed(trace, blamed, result)
+
   var agreed = over_at(trace, blamed)
   for index, step in trace.steps() {
+    // The wait is never longer than it has to be.
+    invariant every time: Millis {
+      if is_agreed(trace, blamed, time) { agreed <= time }
+    }
+
     if step.from >= agreed { break }
     over = over_at(trace, index)
     if over > agreed and not trace.is_drift(index) { agreed = over }
@@ -129,6 +147,9 @@ fn agreed_at(trace: Trace, blamed: Int) -> Millis {
 
 // A lift isn't over until its weight is back.
 fn over_at(trace: Trace, step: Int) -> Millis {
+  require 0 <= step < trace.reasons.size
+  claim every time: Millis { is_over(trace, step, time) == (result <= time) }
+
   known_at(trace, if trace.reasons[step] is :lifted(back) { back } else { step })
 }
 
@@ -141,8 +162,63 @@ fn known_at(trace: Trace, step: Int) -> Millis {
   }
 }
 
+// The rest of this file states the rules for the prover, without calling the code above.
+
 pub spec fn is_safe_to_wait(trace: Trace, at: Millis, wait: Millis) -> Bool {
   wait > 0 and every index, step in trace.steps() {
     if at <= step.from < at + wait { trace.reasons[index] is not (:unexplained | :taken_off(_)) }
+  }
+}
+
+pub spec fn is_at_rest(trace: Trace, time: Millis) -> Bool {
+  steps = trace.steps()
+  trace.plateaus.any(plateau => time <= plateau.to) and every index, step in steps {
+    if step.from < time {
+      (step.to < time or tracing.only_drifts(trace, index))
+        and if trace.reasons[index] is :lifted(back) { steps[back].to < time }
+    }
+  }
+}
+
+// A wait lasts until the first moment that the lane could agree, unless something gets in its way.
+pub spec fn is_exact(trace: Trace, blamed: Int, at: Millis, waiting: Waiting) -> Bool {
+  any agreed: Millis {
+    is_first_agreed(trace, blamed, agreed) and match waiting {
+      :already_agreed => agreed <= at
+      :helps(wait) => agreed > at and at + wait == agreed and not is_spoiled(trace, at, agreed)
+      :no_use => agreed > at and is_spoiled(trace, at, agreed)
+    }
+  }
+}
+
+spec fn is_first_agreed(trace: Trace, blamed: Int, time: Millis) -> Bool {
+  is_agreed(trace, blamed, time) and every other: Millis {
+    if is_agreed(trace, blamed, other) { time <= other }
+  }
+}
+
+// Whether the blamed step is over, and so is every other that has begun, apart from drift.
+spec fn is_agreed(trace: Trace, blamed: Int, time: Millis) -> Bool {
+  every index, step in trace.steps() {
+    if index == blamed or (step.from < time and not tracing.only_drifts(trace, index)) {
+      is_over(trace, index, time)
+    }
+  }
+}
+
+// Whether the scale has held still since a step, its scans are in, and what it lifted is back.
+spec fn is_over(trace: Trace, index: Int, time: Millis) -> Bool {
+  (steps, reason, hold) = (trace.steps(), trace.reasons[index], trace.evidence.settings.hold)
+  steps[index].to + hold <= time
+    and every number, scan in trace.session.scans {
+      if reason.uses(number) { scan.at <= time }
+    }
+    and if reason is :lifted(back) { steps[back].to + hold <= time }
+}
+
+// Whether a wait meets a bag, an unexplained step, or a movement that never settles.
+spec fn is_spoiled(trace: Trace, from: Millis, to: Millis) -> Bool {
+  trace.plateaus.all(plateau => plateau.to < to) or any index, step in trace.steps() {
+    from <= step.from < to and trace.reasons[index] is :bag | :unexplained | :taken_off(_)
   }
 }

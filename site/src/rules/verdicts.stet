@@ -32,6 +32,12 @@ pub data Verdict { at: Millis, step: Int?, cause: Cause, waiting: Waiting }
 
 pub fn judge(trace: Trace, at: Millis) -> Verdict {
   claim result.at == at
+  claim result.cause.is_needless == looks_needless(trace, at)
+  claim if result.step is some(blamed) {
+    is_most_to_blame(trace, blamed, at) and names_cause(trace, blamed, at, result.cause)
+  } else {
+    result.cause is :unknown and not follows_unexplained(trace, at)
+  }
 
   // No call is waved away while an unexplained change is fresh on the scale.
   claim every index, step in trace.steps() {
@@ -66,16 +72,18 @@ pub fn judge(trace: Trace, at: Millis) -> Verdict {
 // The blame goes to an unexplained step, or else to a bag that has just arrived, or else to the
 // latest step. A few grams of drift are only blamed if nothing else happened.
 fn suspect(trace: Trace, at: Millis) -> Int? {
-  claim every index, step in trace.steps() {
-    if trace.reasons[index].is_unexplained() and step.from <= at <= step.to + lookback {
-      result is some(blamed)
-        and trace.reasons.get(blamed) is some(reason)
-        and reason.is_unexplained()
-    }
-  }
+  claim (result is not none) == (looks_needless(trace, at) or follows_unexplained(trace, at))
+  claim if result is some(blamed) { is_most_to_blame(trace, blamed, at) }
 
   var bag: Int? = none, latest: Int? = none, drift: Int? = none
   for index, step in reverse trace.steps() {
+    // Of the steps so far, none is to be blamed as unexplained, and each var is the latest of its
+    // kind.
+    invariant is_latest(trace, at, index, 3, 3, none)
+    invariant is_latest(trace, at, index, 2, 2, bag)
+    invariant is_latest(trace, at, index, 1, 2, latest)
+    invariant is_latest(trace, at, index, 0, 0, drift)
+
     reason = trace.reasons[index]
     ended = if reason is :lifted(back) { trace.steps()[back].to } else { step.to }
     if not (step.from <= at <= ended + lookback) { continue }
@@ -163,6 +171,85 @@ fn known_at(trace: Trace, step: Int) -> Millis {
 }
 
 // The rest of this file states the rules for the prover, without calling the code above.
+
+// An alarm looks needless if there's a step to blame, every such step is explained, and it doesn't
+// come after the scale has left its last settled weight for good.
+pub spec fn looks_needless(trace: Trace, at: Millis) -> Bool {
+  never_settles = any reading in trace.session.readings {
+    every plateau in trace.plateaus { plateau.to <= at and plateau.to <= reading.at }
+  }
+
+  not never_settles
+    and not follows_unexplained(trace, at)
+    and any index in 0..trace.reasons.size { is_near(trace, index, at) }
+}
+
+spec fn follows_unexplained(trace: Trace, at: Millis) -> Bool {
+  any index, reason in trace.reasons {
+    reason is :unexplained | :taken_off(_) and is_near(trace, index, at)
+  }
+}
+
+// Whether an alarm came during a step or in the ten seconds after. A lift lasts until it's back.
+spec fn is_near(trace: Trace, index: Int, at: Millis) -> Bool {
+  last = if trace.reasons[index] is :lifted(back) { back } else { index }
+  trace.steps()[index].from <= at <= trace.steps()[last].to + 10_000
+}
+
+pub spec fn is_most_to_blame(trace: Trace, blamed: Int, at: Millis) -> Bool {
+  0 <= blamed < trace.reasons.size
+    and is_near(trace, blamed, at)
+    and every other in 0..trace.reasons.size {
+      (mine, theirs) = (blame(trace, blamed, at), blame(trace, other, at))
+      if is_near(trace, other, at) { mine > theirs or (mine == theirs and blamed >= other) }
+    }
+}
+
+// Whether `found` is the latest step near an alarm, from `first` on, whose blame is in a range.
+spec fn is_latest(
+  trace: Trace,
+  at: Millis,
+  first: Int,
+  least: Int,
+  most: Int,
+  found: Int?,
+) -> Bool {
+  fits = if found is some(index) {
+    first <= index < trace.reasons.size
+      and is_near(trace, index, at)
+      and least <= blame(trace, index, at) <= most
+  }
+
+  fits and every other in first..trace.reasons.size {
+    if is_near(trace, other, at) and least <= blame(trace, other, at) <= most {
+      found is some(index) and other <= index
+    }
+  }
+}
+
+// The higher this is, the sooner a step is blamed.
+spec fn blame(trace: Trace, index: Int, at: Millis) -> Int {
+  match trace.reasons[index] {
+    :unexplained | :taken_off(_) => 3
+    :bag if at <= trace.steps()[index].to + 3000 => 2
+    else => if tracing.only_drifts(trace, index) { 0 } else { 1 }
+  }
+}
+
+pub spec fn names_cause(trace: Trace, blamed: Int, at: Millis, cause: Cause) -> Bool {
+  (reason, scans) = (trace.reasons[blamed], trace.session.scans)
+  match cause {
+    :late_scan => reason is :item(scan) and scans[scan].at > at
+    :settling => reason is :item(scan) and scans[scan].at <= at and not is_over(trace, blamed, at)
+    :matched => reason is :item(_) and is_over(trace, blamed, at)
+    :pair => reason is :pair(_, _)
+    :lift => reason is :lifted(_) | :put_back(_)
+    :bag => reason is :bag
+    :knock => reason is :no_change
+    :unexplained => reason is :unexplained | :taken_off(_)
+    :unknown => false
+  }
+}
 
 pub spec fn is_safe_to_wait(trace: Trace, at: Millis, wait: Millis) -> Bool {
   wait > 0 and every index, step in trace.steps() {

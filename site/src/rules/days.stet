@@ -8,7 +8,14 @@ import ./verdicts { Cause, Verdict }
 // One call for an attendant. `index` is its position among the day's calls.
 pub data Call { key index: Int, session: Int, verdict: Verdict }
 
-pub data Day { traces: List<Trace>, calls: List<Call> }
+pub type Day { pub readonly traces: List<Trace>, pub readonly calls: List<Call> }
+  // Each alarm is one call, and is judged on the trace of its own session.
+  claim @calls.map(alarm_of) == alarms_before(@traces, @traces.size)
+  claim every index, call in @calls { call.index == index and is_judged(@traces, call) }
+  // Only a needless call can be avoided, and only by some wait.
+  claim every call in @calls {
+    if call.verdict.waiting is :helps(needed) { needed > 0 and call.verdict.cause.is_needless }
+  }
 
 // What would become of a call if the lane waited longer.
 pub table Outcome | label: Str {
@@ -18,10 +25,20 @@ pub table Outcome | label: Str {
 }
 
 pub fn analyze(recorded: [Session], settings: Settings) -> Day {
+  claim result.traces.size == recorded.size
+  claim every at, trace in result.traces {
+    trace.session == recorded[at] and trace.evidence.settings == settings
+  }
+
   traces = recorded.map(session => Trace(session, settings))
   var calls = List<Call>()
   for session, trace in traces {
-    for at in trace.session.alarms {
+    invariant calls.map(alarm_of) == alarms_before(traces, session)
+
+    for done, at in trace.session.alarms {
+      invariant calls.map(alarm_of)
+        == alarms_before(traces, session) + numbered(session, trace.session.alarms[..done])
+
       calls.push(Call { index: calls.size, session, verdict: verdicts.judge(trace, at) })
     }
   }
@@ -35,10 +52,25 @@ pub fn Call.outcome(self, extra_wait: Millis) -> Outcome {
 }
 
 pub fn Day.count(self, outcome: Outcome, extra_wait: Millis) -> Int {
+  spec avoided = @calls.count(call => is_avoided(call, extra_wait))
+  spec needless = @calls.count(call => call.verdict.cause.is_needless)
+  claim match outcome {
+    :avoided => result == avoided
+    :needless => result == needless - avoided
+    :unexplained => result == @calls.size - needless
+  }
+
   @calls.count(call => call.outcome(extra_wait) == outcome)
 }
 
-pub fn Day.needless_count(self) -> Int { @calls.count(call => call.verdict.cause.is_needless) }
+pub fn Day.needless_count(self) -> Int {
+  claim result == @calls.count(
+    call => @traces.get(call.session) is some(trace)
+      and verdicts.looks_needless(trace, call.verdict.at)
+  )
+
+  @calls.count(call => call.verdict.cause.is_needless)
+}
 
 pub fn Day.calls_in(self, session: Int) -> List<Call> {
   @calls.filter(call => call.session == session)
@@ -65,4 +97,37 @@ pub fn Day.calls_by_cause(self) -> List<CauseGroup> {
   }
 
   groups.sorted_by(group => -group.calls.size)
+}
+
+// The rest of this file states the rules for the prover.
+
+// An alarm is known by its session's position and its time.
+spec fn alarm_of(call: Call) -> (Int, Millis) { (call.session, call.verdict.at) }
+
+spec fn numbered(session: Int, alarms: [Millis]) -> [(Int, Millis)] {
+  alarms.map(at => (session, at))
+}
+
+spec fn alarms_before(traces: [Trace], session: Int) -> [(Int, Millis)] {
+  previous = traces.get(session - 1) else return []
+  alarms_before(traces, session - 1) + numbered(session - 1, previous.session.alarms)
+}
+
+spec fn is_judged(traces: [Trace], call: Call) -> Bool {
+  traces.get(call.session) is some(trace)
+    and trace.session.alarms.has(call.verdict.at)
+    and verdicts.has_right_cause(trace, call.verdict)
+    and verdicts.has_right_wait(trace, call.verdict)
+}
+
+spec fn is_avoided(call: Call, extra_wait: Millis) -> Bool {
+  call.verdict.waiting is :helps(needed) and needed <= extra_wait
+}
+
+// The headline can't oversell waiting. A wait of zero avoids nothing, and a longer one never avoids
+// fewer calls, nor more than look needless.
+pub proof fn waiting_is_not_oversold(day: Day, shorter: Millis, longer: Millis) {
+  require shorter <= longer
+  claim day.count(:avoided, 0) == 0
+  claim day.count(:avoided, shorter) <= day.count(:avoided, longer) <= day.needless_count()
 }

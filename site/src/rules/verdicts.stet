@@ -31,13 +31,7 @@ pub type Waiting =
 pub data Verdict { at: Millis, step: Int?, cause: Cause, waiting: Waiting }
 
 pub fn judge(trace: Trace, at: Millis) -> Verdict {
-  claim result.at == at
-  claim result.cause.is_needless == looks_needless(trace, at)
-  claim if result.step is some(blamed) {
-    is_most_to_blame(trace, blamed, at) and names_cause(trace, blamed, at, result.cause)
-  } else {
-    result.cause is :unknown and not follows_unexplained(trace, at)
-  }
+  claim result.at == at and has_right_cause(trace, result) and has_right_wait(trace, result)
 
   // No call is waved away while an unexplained change is fresh on the scale.
   claim every index, step in trace.steps() {
@@ -54,13 +48,6 @@ pub fn judge(trace: Trace, at: Millis) -> Verdict {
 
   // A wait that's said to help doesn't run out with the scale moving, or something lifted off it.
   claim if result.waiting is :helps(wait) { is_at_rest(trace, at + wait) }
-
-  // Waiting never excuses a bag. For any other needless call, it's worked out to the millisecond.
-  claim if result.cause.is_needless and result.cause is not :bag {
-    result.step is some(blamed) and is_exact(trace, blamed, at, result.waiting)
-  } else {
-    result.waiting is :no_use
-  }
 
   step = suspect(trace, at)
     else return Verdict { at, step: none, cause: :unknown, waiting: :no_use }
@@ -172,6 +159,25 @@ fn known_at(trace: Trace, step: Int) -> Millis {
 
 // The rest of this file states the rules for the prover, without calling the code above.
 
+pub spec fn has_right_cause(trace: Trace, verdict: Verdict) -> Bool {
+  (at, cause) = (verdict.at, verdict.cause)
+  cause.is_needless == looks_needless(trace, at)
+    and if verdict.step is some(blamed) {
+      is_most_to_blame(trace, blamed, at) and names_cause(trace, blamed, at, cause)
+    } else {
+      cause is :unknown and not follows_unexplained(trace, at)
+    }
+}
+
+// Waiting never excuses a bag. For any other needless call, it's worked out to the millisecond.
+pub spec fn has_right_wait(trace: Trace, verdict: Verdict) -> Bool {
+  if verdict.cause.is_needless and verdict.cause is not :bag {
+    verdict.step is some(blamed) and is_exact(trace, blamed, verdict.at, verdict.waiting)
+  } else {
+    verdict.waiting is :no_use
+  }
+}
+
 // An alarm looks needless if there's a step to blame, every such step is explained, and it doesn't
 // come after the scale has left its last settled weight for good.
 pub spec fn looks_needless(trace: Trace, at: Millis) -> Bool {
@@ -196,7 +202,7 @@ spec fn is_near(trace: Trace, index: Int, at: Millis) -> Bool {
   trace.steps()[index].from <= at <= trace.steps()[last].to + 10_000
 }
 
-pub spec fn is_most_to_blame(trace: Trace, blamed: Int, at: Millis) -> Bool {
+spec fn is_most_to_blame(trace: Trace, blamed: Int, at: Millis) -> Bool {
   0 <= blamed < trace.reasons.size
     and is_near(trace, blamed, at)
     and every other in 0..trace.reasons.size {
@@ -236,7 +242,7 @@ spec fn blame(trace: Trace, index: Int, at: Millis) -> Int {
   }
 }
 
-pub spec fn names_cause(trace: Trace, blamed: Int, at: Millis, cause: Cause) -> Bool {
+spec fn names_cause(trace: Trace, blamed: Int, at: Millis, cause: Cause) -> Bool {
   (reason, scans) = (trace.reasons[blamed], trace.session.scans)
   match cause {
     :late_scan => reason is :item(scan) and scans[scan].at > at
@@ -268,7 +274,7 @@ pub spec fn is_at_rest(trace: Trace, time: Millis) -> Bool {
 }
 
 // A wait lasts until the first moment that the lane could agree, unless something gets in its way.
-pub spec fn is_exact(trace: Trace, blamed: Int, at: Millis, waiting: Waiting) -> Bool {
+spec fn is_exact(trace: Trace, blamed: Int, at: Millis, waiting: Waiting) -> Bool {
   any agreed: Millis {
     is_first_agreed(trace, blamed, agreed) and match waiting {
       :already_agreed => agreed <= at

@@ -28,7 +28,7 @@ A recording has an event on each line, with commas or tabs between its parts:
     09:30:03.4, weight, 1068
     09:30:12.0, end
 
-Weights are whole grams, and each holds until the next, so a gap in the log looks like a still scale. Lines of one kind must be in order of time, and after midnight the hours go on from 24. With no `start` or `end`, the recording is one session. Scans or alarms between two shoppers get a session of their own.
+Weights are whole grams, and each holds until the next, so a gap in the log looks like a still scale. Lines of one kind must be in order of time, and after midnight the hours go on from 24. With no `start` or `end`, the recording is one session. Scans or alarms between two shoppers get a session of their own. One at the very moment of a `start` or `end` goes by the order of the lines.
 
 A weight holds across any `start` or `end`. Every session starts with the last weight recorded before it, unless one is recorded at that very moment. So a log that's silent between shoppers needs a weight at each `start`, or the last shopper's goods will seem to be on the scale still.
 

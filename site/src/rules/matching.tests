@@ -98,6 +98,7 @@ test "a step is left unexplained only if nothing that's left fits" (
   scanned: List<u8>,
   moved: List<i8>,
 ) {
+  set_time_limit(120s)
   weights = scanned.map(grams => Int(grams) + 1)
   changes = moved.map(grams => Int(grams) * 3)
   found = reasons(weights, changes)

@@ -52,3 +52,28 @@ test "all through every session, the weight is the last one recorded" (
     }
   }
 }
+
+test "the sessions are the stretches that have a start, a scan or an alarm" (
+  happenings: List<recording.Happening>,
+) {
+  entries = List.filled_by(happenings.size, at => Entry { at, what: happenings[at] })
+  edges = entries.filter(entry => entry.what is :start | :end).map(entry => entry.at)
+  bounds = [0] + edges + [entries.size]
+
+  var expected = List<(Int, Int)>()
+  for next in 1..bounds.size {
+    (from, to) = (bounds[next - 1], bounds[next])
+    if happenings[from..to].any(what => edges.is_empty() or what is :start | :scan(_, _) | :alarm) {
+      expected.push((from, min(to, entries.size - 1)))
+    }
+  }
+
+  expect split(entries).map(each => (each.from, each.to)) == expected
+}
+
+test "a scan or an alarm at the very moment of a start or an end goes by the order of the lines" {
+  inside = sessions_of(["01,start", "01,scan,400", "02,alarm", "02,end"])
+  outside = sessions_of(["01,scan,400", "01,start", "02,end", "02,alarm"])
+  expect inside.map(each => (each.scans.size, each.alarms.size)) == [(1, 1)]
+  expect outside.map(each => (each.scans.size, each.alarms.size)) == [(1, 0), (0, 0), (0, 1)]
+}

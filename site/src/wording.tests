@@ -40,3 +40,57 @@ test "any alarm can be put in words, and is in view once it's zoomed into" (
     if call.verdict.step is some(blamed) { expect drawn.has(blamed) }
   }
 }
+
+// The story of a recording's one alarm, and both parts of the answer about waiting a second more.
+// The scale starts empty, and each line's time is in seconds.
+fn told(lines: [Str]) -> List<Text> {
+  text = "0:00:00,weight,0\n{lines.map(line => "0:00:{line}\n").join("")}0:00:30,end"
+  day = days.analyze(sessions.split(recording.read(text)), Settings {})
+  (answer, why) = waiting_answer(day.calls[0], 1000)
+  [story(day.traces[0], day.calls[0].verdict), answer, why]
+}
+
+test "an item's story says whether it was early, scanned late or already matched" {
+  step = "The step came to +405 g, which matches Beans (400 g)."
+  expect told(["01,scan,400,Beans", "02,weight,405", "02.099,alarm"]) == [
+    "The alarm came before the scale had held still. {step}",
+    "Yes, 0.5 s was enough.",
+    "By then the scale was still, and the change was accounted for.",
+  ]
+  expect told(["02,weight,405", "02.9,alarm", "03.901,scan,400,Beans"]) == [
+    "The scale was loaded before the scan reached the lane. {step}",
+    "Only by waiting 1.1 s.",
+    "That’s more than the extra 1.0 s being tried.",
+  ]
+  expect told(["01,scan,400,Beans", "02,weight,405", "03,alarm"]) == [
+    "The scale was already still when the alarm came. {step}",
+    "No.",
+    "The scale had settled. The lane’s own matching seems to be stricter.",
+  ]
+}
+
+test "when waiting wouldn't help, the answer gives the right reason" {
+  expect told(["01,scan,400", "01,scan,250", "02,weight,650", "03,alarm"])[1..]
+    == ["No.", "The scale had settled. The lane needs to accept two items at once."]
+  expect told(["02,weight,55", "03,alarm"])[1..]
+    == ["No.", "A bag stays put. The lane needs to allow for its weight."]
+  expect told(["02,weight,300", "03,alarm"])[1..]
+    == ["No.", "The change was still there once the scale had settled."]
+  expect told(["02,weight,-400", "03,alarm", "04,weight,-345", "06,weight,55"])[1..]
+    == ["No.", "A bag or an unexplained change came before this one was over."]
+}
+
+test "a knock, a fall and a put-back each have their own story" {
+  expect told(["02,weight,900", "02.2,weight,-6", "03,alarm"])[0]
+    == "The scale moved, but settled at about its old weight (−6 g)."
+  expect told(["02,weight,-300", "03,alarm"])[0]
+    == "300 g left the scale, and wasn’t seen to come back."
+  expect told(["02,weight,-300", "06,weight,5", "07,alarm"])[0]
+    == "300 g was lifted off the scale, and 305 g came back 4.0 s later."
+}
+
+test "the near miss is the closest scan that explains nothing else" {
+  scans: List<Str> = ["01,scan,900,Rice", "01,scan,400,Beans", "01,scan,450,Tea", "01,scan,20,Gum"]
+  expect told(scans + ["02,weight,400", "04,weight,810", "05,alarm"])[0]
+    .ends_with("The closest scan left over is Tea (450 g), which is 40 g off.")
+}

@@ -17,6 +17,18 @@ test "a longer wait avoids more calls, from the very moment that's needed" {
   }
 }
 
+test "a call isn't counted as avoided by a wait that ends with something lifted" {
+  set_time_limit(120s)
+  tab = open_tab("/")
+  weights: List<Str> = ["00,weight,250", "02,weight,650", "03.2,weight,400", "06,weight,650"]
+  lines = weights + ["03,alarm", "03.9,scan,400,Beans", "10,end"]
+  paste(tab, lines.map(line => "09:00:{line}").join("\n"))
+  expect tab.texts(css("h1"))
+    == ["1 of 1 call for an attendant looks needless. Waiting 1.0 s longer would have avoided 0."]
+  tab.type("Extra wait", "3500")
+  expect tab.texts(css("h1 em")) == ["Waiting 3.5 s longer would have avoided 1."]
+}
+
 test "causes are counted, commonest first, and each leads through its alarms" {
   set_time_limit(120s)
   tab = open_tab("/")

@@ -130,7 +130,7 @@ pub fn Session.readings_between(self, from: Millis, to: Millis) -> [Reading] {
 pub fn Session.weight_at(self, time: Millis) -> Grams? {
   claim result == shown_at(@readings, time)
 
-  @readings_between(time, time).last()?.grams
+  @readings.get(@readings.partition_point(reading => reading.at <= time) - 1)?.grams
 }
 
 // The rest of this file states the rules for the prover.

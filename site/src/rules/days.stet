@@ -33,8 +33,6 @@ pub fn analyze(recorded: [Session], settings: Settings) -> Day {
   traces = recorded.map(session => Trace(session, settings))
   var calls = List<Call>()
   for session, trace in traces {
-    invariant calls.map(alarm_of) == alarms_before(traces, session)
-
     for done, at in trace.session.alarms {
       invariant calls.map(alarm_of)
         == alarms_before(traces, session) + numbered(session, trace.session.alarms[..done])

@@ -36,27 +36,45 @@ A weight holds across any `start` or `end`. Every session starts with the last w
 
 The brief leaves these choices open. Its explanations are likely ones, since anything that weighs as much as a bag looks like a bag.
 
-- **Settled** means within ±4 g of one weight for 0.5 s of the session. A **step** is the change from one settled weight to the next.
+- **Settled** means within ±4 g of one weight for 0.5 s of the session. That weight is the median of five moments in the half second, so a scale that flickers between two readings 5 g apart needs a wider setting. A **step** is the change from one settled weight to the next.
 - A step is **explained** if it's within ±15 g of no change, one scanned item, a weight that was lifted off, two scanned items, or an empty bag of 55 g. A fall counts as a lift only once it has come back. A scan or a lift is good for five minutes, and a scan may come up to two seconds late.
 - A fall within tolerance of an earlier unexplained added weight in its session is that weight being **taken off**, however long it lay there. If several fit it's the latest, and each is taken off once at most. A fall within tolerance of no change is still a knock or drift, and takes nothing off. Taking off is never a lift, so what goes on next is matched afresh. The weight and its fall both stay unexplained, and count so for alarms.
 - The scale can't tell which of two equal weights was picked up. So lifting a scanned tin while an unscanned one lies there counts as taking off the unscanned one. And two unexplained weights that come off in one fall match neither, so that fall can still be a lift.
 - Steps are matched in order, and a scan is never taken back to suit a later step. An explanation that needs no late scan wins, then the simpler, then the closer.
-- An **alarm** is blamed on a step that was under way, or settled in the ten seconds before it, or on a lift that wasn't yet back. An unexplained step comes first, then a bag from the last three seconds, then the latest. An older unexplained step is taken to have been dealt with.
+- An **alarm** is blamed on a step that was under way, or settled in the ten seconds before it, or on a lift that wasn't yet back. An unexplained step comes first, then a bag from the last three seconds, then the latest. Drift, in which the scale never leaves tolerance of its old weight, comes last. An older unexplained step is taken to have been dealt with.
+- An alarm **looks needless** if the step that it's blamed on is explained. Once the scale has moved and doesn't settle again, only an unexplained step can be blamed.
 - **Waiting** avoids an alarm if by then the scale has held still, the scan is in, and whatever was lifted is back. That goes for a step that begins during the wait too, unless it's only drift. So waiting is no use if a bag, an unexplained step or a movement that never settles begins meanwhile. This assumes a lane which would then match as this page does. Waiting never excuses a bag.
 
 ## The rules, and what's proved
 
-These are claims on the type `Trace`, in site/src/rules/tracing.stet, and are proved for every session and every setting:
+These are proved for every recording and every setting, from the lines that were read to the headline's counts. They're claims in site/src/rules, mostly on the types `Session`, `Trace` and `Day`, which the page can't make or change for itself.
+
+Sessions and settled weights:
+
+- Each scan and each alarm is in exactly one session, and falls within its times. Every `start` begins a session.
+- **A weight holds until the next, across any `start` or `end`.** That leaves out the very moment at which a session ends, since a weight recorded then may belong to what follows.
+- A settled weight is the median of its session's readings, as above. It lasts long enough, every reading during it is close enough to it, and it goes on until one isn't or the session ends. Settled weights are in order, and don't overlap.
+- None is missed. If the scale is settled from some reading on, that reading is part of a settled weight. With the default settings, that's so whenever half a second of readings are all within 4 g of each other.
+- A step runs from the end of one settled weight to the start of the next, and weighs their difference.
+- **A session's steps add up exactly to its last settled weight minus its first,** in grams.
+
+Matching:
 
 - **Each scanned item explains at most one added weight.**
-- **A session's steps add up exactly to its last settled weight minus its first,** in grams.
-- **A step with no explanation within tolerance stays unexplained.** Any other step is within tolerance of what explains it, and each lift is paired with just one later put-back.
-- An added weight is never left unexplained while an item within tolerance of it, scanned in the five minutes before, explains nothing.
+- **A step with no explanation within tolerance stays unexplained.** Any other step is within tolerance of what explains it, and each lift is paired with just one later put-back. No scan or lift counts that's over five minutes old, nor a scan that's over two seconds late.
+- A step is never left unexplained if a knock or a bag fits it, or an item, a pair or a lift that's in time and that earlier steps haven't used. None that fits is likelier than the one that's chosen.
 - **Taking an unexplained weight off is never a lift, and nothing is put back from that fall.** A fall takes a weight off just when the rule above says so: the latest that fits, each once at most, and never by a knock. What goes on next may still match a scan, or some other fall.
 
-It's also proved that an alarm isn't called needless during an unexplained step or in the ten seconds after one, and that no unexplained step begins during a wait that's said to help. In both, taking an unexplained weight off is an unexplained step.
+Alarms:
 
-The rest is only tested: reading a recording, dividing it into sessions, carrying a weight from one to the next, finding the settled weights, finding pairs, bags and lifts, choosing among explanations, the cause and the length of the wait for each alarm, and all that the page counts and draws. The tests use cases worked out by hand, generated ones, and twelve simulated days whose true causes are known, as far as a scale could tell them. No recording from a real lane has been tried.
+- Each alarm's blamed step, its cause and whether it looks needless are as the rules above say. It's never called needless during an unexplained step or in the ten seconds after one. Here and below, taking an unexplained weight off is an unexplained step.
+- A wait that's said to help is the shortest that would, to the millisecond, and waiting is said to help whenever it would by the rule above.
+- No bag or unexplained step begins during such a wait. When it ends nothing is lifted off, and the scale isn't moving, apart from drift.
+- The headline counts each alarm once. Its needless calls are just those that look needless, and its avoided ones just those that the chosen wait is long enough for. A longer wait never avoids fewer, nor more than look needless. The legend's three counts add up to all the calls.
+
+The proofs are about calls that return, so they don't rule out a panic. They show that the page keeps these rules, and not that a real lane would behave as it assumes. They rely on a recording's being in order of time, which its type demands, by a check at run time wherever that isn't proved.
+
+The rest is only tested: reading and writing a recording's text, where sessions end and which stretches without a `start` are sessions, which of two equally likely explanations wins, the counts for each cause, the scans left over and the near miss, rounding a wait up to a tenth of a second, and all that the page words and draws, including that the headline shows the proved counts. The tests use cases worked out by hand, generated ones, and twelve simulated days whose true causes are known, as far as a scale could tell them. No recording from a real lane has been tried.
 
 ## The code
 

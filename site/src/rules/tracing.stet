@@ -36,7 +36,7 @@ pub type Trace {
   // A step with no explanation within tolerance stays unexplained.
   claim every at in 0..@reasons.size { matching.is_borne_out(@evidence, @reasons, at) }
   claim every at, reason in @reasons { matching.is_timely(@evidence, @evidence.steps[at], reason) }
-  // Any other step is explained, by the likeliest item, pair, bag, lift or knock.
+  // A step that has one gets the likeliest, be it an item, a pair, a bag, a lift or a knock.
   claim every at in 0..@reasons.size { matching.has_the_likeliest(@evidence, @reasons, at) }
   claim matching.spares_honest_shoppers(@evidence, @reasons)
   // Taking an unexplained weight off and setting it down again never explains it as a lift.

@@ -119,3 +119,14 @@ test "a weight at the moment of a start replaces the held one, whichever is writ
   day = day_of(each(weights + two_shoppers, two_shoppers + weights))
   expect steps_in(day.traces[1]) == [(1000, :item(0))]
 }
+
+test "a log that stops at an alarm explains it, though the still scale reports once more" {
+  day = day_of([
+    "00:00,weight,0",
+    "00:01,scan,400,Beans",
+    "00:02,weight,400",
+    "00:03,weight,{each(396, 400, 404)}",
+    "00:03,alarm",
+  ])
+  expect answers(day) == [(:matched, :already_agreed)]
+}

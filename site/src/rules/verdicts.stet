@@ -181,8 +181,9 @@ pub spec fn has_right_wait(trace: Trace, verdict: Verdict) -> Bool {
 // An alarm looks needless if there's a step to blame, every such step is explained, and it doesn't
 // come after the scale has left its last settled weight for good.
 pub spec fn looks_needless(trace: Trace, at: Millis) -> Bool {
-  never_settles = any reading in trace.session.readings {
-    every plateau in trace.plateaus { plateau.to <= at and plateau.to <= reading.at }
+  never_settles = trace.plateaus.last() is some(last) and any reading in trace.session.readings {
+    last.from <= reading.at <= at
+      and (reading.grams - last.grams).abs() > trace.evidence.settings.jitter
   }
 
   not never_settles

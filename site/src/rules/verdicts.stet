@@ -87,8 +87,8 @@ fn suspect(trace: Trace, at: Millis) -> Int? {
 fn is_unsettled_for_good(trace: Trace, at: Millis) -> Bool {
   trace.plateaus.last() is some(last)
     and last.to <= at
-    and trace.session.readings.last() is some(final)
-    and last.to <= final.at
+    and trace.session.weight_at(last.to) is some(next)
+    and (next - last.grams).abs() > trace.evidence.settings.jitter
 }
 
 fn cause_of(trace: Trace, step: Int, at: Millis) -> Cause {

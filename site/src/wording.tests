@@ -41,11 +41,15 @@ test "any alarm can be put in words, and is in view once it's zoomed into" (
   }
 }
 
+fn day_of(text: Str) -> days.Day {
+  days.analyze(sessions.split(recording.read(text)), Settings {})
+}
+
 // The story of a recording's one alarm, and both parts of the answer about waiting a second more.
 // The scale starts empty, and each line's time is in seconds.
 fn told(lines: [Str]) -> List<Text> {
   text = "0:00:00,weight,0\n{lines.map(line => "0:00:{line}\n").join("")}0:00:30,end"
-  day = days.analyze(sessions.split(recording.read(text)), Settings {})
+  day = day_of(text)
   (answer, why) = waiting_answer(day.calls[0], 1000)
   [story(day.traces[0], day.calls[0].verdict), answer, why]
 }
@@ -93,4 +97,21 @@ test "the near miss is the closest scan that explains nothing else" {
   scans: List<Str> = ["01,scan,900,Rice", "01,scan,400,Beans", "01,scan,450,Tea", "01,scan,20,Gum"]
   expect told(scans + ["02,weight,400", "04,weight,810", "05,alarm"])[0]
     .ends_with("The closest scan left over is Tea (450 g), which is 40 g off.")
+}
+
+test "a scan that's too old to explain a step isn't its near miss" {
+  (scanned, named) = each(("0:01:00", "Tea (300 g), which is 20 g"), ("0:00:59.999", "Rice"))
+  day = day_of("""
+    0:00:00,weight,0
+    {scanned},scan,300,Tea
+    0:05:55,scan,900,Rice
+    0:06:00,weight,320
+    0:06:01,alarm
+    """)
+  expect story(day.traces[0], day.calls[0].verdict).contains("left over is {named}")
+}
+
+test "nor is one that weighs just the same" {
+  day = day_of("0:00:00,weight,0\n0:00:01,scan,300,Tea\n0:06:00,weight,300\n0:06:01,alarm")
+  expect not story(day.traces[0], day.calls[0].verdict).contains("Tea")
 }

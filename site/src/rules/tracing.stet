@@ -81,7 +81,17 @@ pub fn Trace.spare_scans(self) -> List<Scan> {
   spare
 }
 
+// The near miss for a step.
 pub fn Trace.closest_spare_scan(self, index: Int) -> Scan? {
+  require 0 <= index < @reasons.size
+  spec added = @evidence.steps[index]
+  claim if result is some(near) { added.from - 300_000 <= near.at <= added.to }
+
+  // The page never says that nothing fits a weight, and then names a scan that does.
+  claim if result is some(near) and @reasons[index] is :unexplained and added.grams > 0 {
+    (near.grams - added.grams).abs() > @evidence.settings.tolerance
+  }
+
   step = @steps()[index]
   @spare_scans().filter(scan => scan.at <= step.to).min_by(scan => (scan.grams - step.grams).abs())
 }

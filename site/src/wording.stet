@@ -70,7 +70,8 @@ fn unexplained_story(trace: Trace, index: Int) -> Text {
   }
 
   opening = "Nothing accounts for {as_change(grams)} to within {in_grams(trace.evidence.settings.tolerance)}."
-  scan = trace.closest_spare_scan(index) else return "{opening} No earlier scan was left over."
+  scan = trace.closest_spare_scan(index)
+    else return "{opening} No scan was left over from the five minutes before."
   "{opening} The closest scan left over is {describe_scan(scan)}, which is {in_grams((grams - scan.grams).abs())} off."
 }
 

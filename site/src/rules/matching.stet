@@ -8,7 +8,7 @@ import ./units { Grams, Millis, minute, second }
 const scan_lag = 2 * second
 
 // A scan or a lift that's older than this no longer explains anything.
-const memory = 5 * minute
+pub const memory = 5 * minute
 
 // The numbers are positions among the session's scans and steps.
 pub type Reason =

@@ -73,6 +73,12 @@ pub fn Trace.is_drift(self, index: Int) -> Bool {
 
 // The scans that explain no step, such as those of goods that stayed in the trolley.
 pub fn Trace.spare_scans(self) -> List<Scan> {
+  claim every left in result {
+    any index, scan in @session.scans {
+      scan == left and not @reasons.any(reason => reason.uses(index))
+    }
+  }
+
   var spare = List<Scan>()
   for index, scan in @session.scans {
     if @step_for_scan(index) is none { spare.push(scan) }
@@ -81,7 +87,7 @@ pub fn Trace.spare_scans(self) -> List<Scan> {
   spare
 }
 
-// The near miss for a step.
+// The near miss for a step, among the scans of the five minutes before it.
 pub fn Trace.closest_spare_scan(self, index: Int) -> Scan? {
   require 0 <= index < @reasons.size
   spec added = @evidence.steps[index]
@@ -93,7 +99,8 @@ pub fn Trace.closest_spare_scan(self, index: Int) -> Scan? {
   }
 
   step = @steps()[index]
-  @spare_scans().filter(scan => scan.at <= step.to).min_by(scan => (scan.grams - step.grams).abs())
+  recent = @spare_scans().filter(scan => step.from - matching.memory <= scan.at <= step.to)
+  recent.min_by(scan => (scan.grams - step.grams).abs())
 }
 
 // The claims about alarms use this in place of is_drift, so a slip there can't change them too.

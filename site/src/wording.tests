@@ -115,3 +115,8 @@ test "nor is one that weighs just the same" {
   day = day_of("0:00:00,weight,0\n0:00:01,scan,300,Tea\n0:06:00,weight,300\n0:06:01,alarm")
   expect not story(day.traces[0], day.calls[0].verdict).contains("Tea")
 }
+
+test "a wait that ends with the scale still moving isn't put down to a bag" {
+  expect told(["28,weight,400", "29,alarm", "29.8,weight,1900", "29.9,scan,400"])[1..]
+    == ["No.", "The scale moved again before this was over, and wasn’t seen to settle."]
+}

@@ -27,6 +27,8 @@ pub type Waiting =
   | already_agreed
   // A bag or an unexplained weight doesn't go away by itself.
   | no_use
+  // The scale moved again meanwhile, and the session ended before it settled.
+  | never_still
 
 pub data Verdict { at: Millis, step: Int?, cause: Cause, waiting: Waiting }
 
@@ -277,10 +279,13 @@ pub spec fn is_at_rest(trace: Trace, time: Millis) -> Bool {
 // A wait lasts until the first moment that the lane could agree, unless something gets in its way.
 spec fn is_exact(trace: Trace, blamed: Int, at: Millis, waiting: Waiting) -> Bool {
   any agreed: Millis {
+    settles = trace.plateaus.any(plateau => agreed <= plateau.to)
     is_first_agreed(trace, blamed, agreed) and match waiting {
       :already_agreed => agreed <= at
-      :helps(wait) => agreed > at and at + wait == agreed and not is_spoiled(trace, at, agreed)
+      :helps(wait) =>
+        agreed > at and at + wait == agreed and settles and not is_spoiled(trace, at, agreed)
       :no_use => agreed > at and is_spoiled(trace, at, agreed)
+      :never_still => agreed > at and not settles
     }
   }
 }
@@ -310,9 +315,9 @@ spec fn is_over(trace: Trace, index: Int, time: Millis) -> Bool {
     and if reason is :lifted(back) { steps[back].to + hold <= time }
 }
 
-// Whether a wait meets a bag, an unexplained step, or a movement that never settles.
+// Whether a wait meets a bag or an unexplained step.
 spec fn is_spoiled(trace: Trace, from: Millis, to: Millis) -> Bool {
-  trace.plateaus.all(plateau => plateau.to < to) or any index, step in trace.steps() {
+  any index, step in trace.steps() {
     from <= step.from < to and trace.reasons[index] is :bag | :unexplained | :taken_off(_)
   }
 }

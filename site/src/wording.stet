@@ -90,10 +90,12 @@ pub fn waiting_answer(call: Call, extra_wait: Millis) -> (Text, Text) {
       ("No.", "The scale had settled. The lane needs to accept two items at once.")
     (:already_agreed, _) =>
       ("No.", "The scale had settled. The lane’s own matching seems to be stricter.")
-    (_, :bag) => ("No.", "A bag stays put. The lane needs to allow for its weight.")
-    (_, :unexplained) => ("No.", "The change was still there once the scale had settled.")
-    (_, :unknown) =>
+    (:no_use, :bag) => ("No.", "A bag stays put. The lane needs to allow for its weight.")
+    (:no_use, :unexplained) => ("No.", "The change was still there once the scale had settled.")
+    (:no_use, :unknown) =>
       ("There’s no telling.", "The recording doesn’t show what the lane objected to.")
-    else => ("No.", "A bag or an unexplained change came before this one was over.")
+    (:no_use, _) => ("No.", "A bag or an unexplained change came before this one was over.")
+    (:never_still, _) =>
+      ("No.", "The scale moved again before this was over, and wasn’t seen to settle.")
   }
 }

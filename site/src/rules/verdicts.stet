@@ -112,7 +112,7 @@ fn try_waiting(trace: Trace, blamed: Int, at: Millis) -> Waiting {
 
   agreed = agreed_at(trace, blamed)
   if agreed <= at { return :already_agreed }
-  if trace.plateaus.last() is some(last) and last.to < agreed { return :no_use }
+  if trace.plateaus.last() is some(last) and last.to < agreed { return :never_still }
 
   for index, step in trace.steps() {
     is_in_the_way = trace.reasons[index].is_unexplained() or trace.reasons[index] is :bag

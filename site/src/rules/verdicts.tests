@@ -36,7 +36,7 @@ test "a wait doesn't end while the next item is bouncing, or its scan is still t
 
 test "waiting is no use if the scale moves meanwhile, and never settles again" {
   late: List<(Int, Int)> = [(59_900, 400)]
-  expect verdict([(58_000, 400), (59_899, 1900)], late, 59_000) == (:late_scan, :no_use)
+  expect verdict([(58_000, 400), (59_899, 1900)], late, 59_000) == (:late_scan, :never_still)
   expect verdict([(58_000, 400), (59_900, 1900)], late, 59_000) == (:late_scan, :helps(900))
 }
 

@@ -130,3 +130,21 @@ test "a log that stops at an alarm explains it, though the still scale reports o
   ])
   expect answers(day) == [(:matched, :already_agreed)]
 }
+
+test "a shopper's first scan is theirs, though it's written before their start" {
+  scan: List<Str> = ["00:05,scan,400,Beans"]
+  rest: List<Str> = [
+    "00:00,weight,0", "00:05,start", "00:07,weight,400", "00:08,alarm", "00:20,end",
+  ]
+  day = day_of(each(rest + scan, scan + rest))
+  expect day.traces.map(steps_in) == [[(400, :item(0))]]
+  expect answers(day) == [(:matched, :already_agreed)]
+}
+
+test "a shopper's last scan and alarm are theirs, though they're written after their end" {
+  last: List<Str> = ["00:09,scan,400,Beans", "00:09,alarm"]
+  rest: List<Str> = ["00:00,start", "00:00,weight,0", "00:08,weight,400", "00:09,end"]
+  day = day_of(each(last + rest, rest + last))
+  expect day.traces.map(steps_in) == [[(400, :item(0))]]
+  expect answers(day) == [(:matched, :already_agreed)]
+}

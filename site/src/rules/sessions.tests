@@ -77,3 +77,32 @@ test "a scan or an alarm at the very moment of a start or an end goes by the ord
   expect inside.map(each => (each.scans.size, each.alarms.size)) == [(1, 1)]
   expect outside.map(each => (each.scans.size, each.alarms.size)) == [(1, 0), (0, 0), (0, 1)]
 }
+
+// The pauses are short, so that events often share a moment, in any order.
+test "no order of the lines parts a shopper from a scan or an alarm at their start or end" (
+  events: List<(u8, u8)>,
+) {
+  kinds: List<recording.Happening> = [:start, :end, :scan(400, "Beans"), :alarm, :weight(0)]
+  var entries = List<Entry>(), at = 0
+  for (pause, kind) in events {
+    at += Int(pause % 2)
+    entries.push(Entry { at, what: kinds[kind % 5] })
+  }
+
+  found = split(recording.read(recording.write(entries)))
+  for index, session in found {
+    for scan in session.scans {
+      if entries.has(Entry { at: scan.at, what: :start }) {
+        expect found.find_last_where(other => other.from == scan.at) == index
+      } else if entries.has(Entry { at: scan.at, what: :end }) {
+        expect found.find_where(other => other.to == scan.at) == index
+      }
+    }
+
+    for alarm in session.alarms {
+      if entries.has(Entry { at: alarm, what: :end }) {
+        expect found.find_where(other => other.to == alarm) == index
+      }
+    }
+  }
+}

@@ -61,7 +61,25 @@ pub fn read(text: Str) -> Recording {
     entries.push(entry)
   }
 
-  entries.sorted_by(entry => entry.at)
+  in_order(entries)
+}
+
+// A scan at the very moment of a start is the new shopper's. Any other scan, or an alarm, at the
+// moment of an end belongs to the one who's leaving. Other ties keep the order of their lines.
+fn in_order(entries: [Entry]) -> Recording {
+  claim is_permutation(result, entries)
+
+  starts = Set.of(entries.filter(entry => entry.what is :start).map(entry => entry.at))
+  ends = Set.of(entries.filter(entry => entry.what is :end).map(entry => entry.at))
+  entries.sorted_by(entry => {
+    turn = match entry.what {
+      :scan(_, _) if starts.has(entry.at) => 1
+      :scan(_, _) | :alarm if ends.has(entry.at) => -1
+      else => 0
+    }
+
+    (entry.at, turn)
+  })
 }
 
 // Blank lines, comments and a spreadsheet's row of headings hold no event.

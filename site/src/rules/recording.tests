@@ -65,7 +65,9 @@ test "what's written reads back the same" (rows: List<(u16, u8, i16)>) {
     entries.push(Entry { at, what })
   }
 
-  expect read(write(entries)) == entries
+  opened = in_order(entries)
+  expect read(write(entries)) == opened
+  expect read(write(opened)) == opened
 }
 
 test "no text makes the reader panic" (text: Text) {

@@ -71,11 +71,18 @@ test "the sessions are the stretches that have a start, a scan or an alarm" (
   expect split(entries).map(each => (each.from, each.to)) == expected
 }
 
-test "a scan or an alarm at the very moment of a start or an end goes by the order of the lines" {
+test "a scan or an alarm at the very moment of a start or an end is that shopper's" {
   inside = sessions_of(["01,start", "01,scan,400", "02,alarm", "02,end"])
   outside = sessions_of(["01,scan,400", "01,start", "02,end", "02,alarm"])
   expect inside.map(each => (each.scans.size, each.alarms.size)) == [(1, 1)]
-  expect outside.map(each => (each.scans.size, each.alarms.size)) == [(1, 0), (0, 0), (0, 1)]
+  expect outside == inside
+}
+
+test "an alarm at the moment of a start, with no end, goes by the order of the lines" {
+  before = sessions_of(["01,start", "02,alarm", "02,start"])
+  after = sessions_of(["01,start", "02,start", "02,alarm"])
+  expect before.map(each => each.alarms.size) == [1, 0]
+  expect after.map(each => each.alarms.size) == [0, 1]
 }
 
 // The pauses are short, so that events often share a moment, in any order.

@@ -93,3 +93,14 @@ test "twelve hours at ten readings a second can be opened" {
   tab.drop_files(css(".drop-zone"), ["day.csv"])
   expect becomes_true(30s, () => tab.has_text(css("h1"), "360 of 360 calls"))
 }
+
+test "a pasted recording can be traced with the keyboard alone" {
+  set_time_limit(120s)
+  tab = open_tab("/")
+  tab.press_in("Open a recording", "enter")
+  tab.paste("Recording", morning)
+  for _ in 0..3 { tab.press("tab") }
+  expect tab.is_focused("Trace it") and tab.value("Recording") == morning
+  tab.press("enter")
+  expect tab.is_visible("Pasted recording · 2 sessions")
+}

@@ -1,5 +1,5 @@
-import test_tabs { becomes_true, css, open_tab }
-import ./fixtures { open_morning }
+import test_tabs { BrowserTab, becomes_true, css, open_tab }
+import ./fixtures { morning, open_morning }
 import ./simulation/lane
 
 with test_tabs
@@ -73,4 +73,32 @@ test "a shopper's bar is as tall as their scans" {
   one = tab.bounding_box(css(".hour:first-child .basket span"))
   three = tab.bounding_box(css(".hour:last-child .basket span"))
   expect (three.height - 3.0 * one.height).abs() < 1.0
+}
+
+// Presses a key until the focus has been on each of the controls, or it's clear that it won't be.
+fn missed_by(tab: BrowserTab, key: Str, controls: [Str]) -> List<Text> {
+  var missed = controls.map(control => "{control}")
+  for _ in 0..60 {
+    if missed.is_empty() { break }
+    tab.press(key)
+    missed.retain(control => not tab.is_focused(control))
+  }
+
+  missed
+}
+
+test "Tab and Shift+Tab each go through every part of the page, and of its dialog" {
+  set_time_limit(120s)
+  key = each("tab", "shift+tab")
+  tab = open_morning()
+  tab.click("All alarms")
+  parts: List<Str> = [
+    "Download", "Next session", "Zoom into alarm 3", css("#trace"), "Search", "Show alarm 6",
+    css(".cause:first-child"), "Extra wait", "Settled for",
+  ]
+  expect missed_by(tab, key, parts) == []
+
+  tab.click("Open a recording")
+  expect missed_by(tab, key, ["Recording", "Choose a file", "Cancel", "Trace it"]) == []
+  expect tab.value("Recording") == morning
 }

@@ -58,6 +58,15 @@ pub view OpenDialog(on.close) {
     }
   }
 
+  // The field would keep Tab for indenting, until an Escape that here closes the dialog.
+  fn leave_on_tab(event: KeyEvent) {
+    if event.key != "Tab" { return }
+
+    event.prevent_default()
+    last: HtmlName = if @draft.is_blank() { "cancel" } else { "trace-it" }
+    Window.focus(if event.shift { last } else { "choose-file" })
+  }
+
   <dialog.Dialog aria-label="Open a recording" class="opening" on.close={on.close()}>
     <uploads.DropZone class="stack" on.files={open_file(value)}>
       <h2>"Open a recording"</h2>
@@ -72,10 +81,11 @@ pub view OpenDialog(on.close) {
         value={edit @draft}
         marks={@marks}
         on.input={(@problem, @marks) = ("", [])}
+        on.keydown={leave_on_tab(event)}
       />
       if not @problem.is_empty() { <p class="alert danger" role="alert">{@problem}</p> }
       <footer class="row">
-        <uploads.FileButton multiple={false} on.files={open_file(value)}>
+        <uploads.FileButton id="choose-file" multiple={false} on.files={open_file(value)}>
           <Icon name={icons.folder_open}/>"Choose a file"
         </uploads.FileButton>
         if @draft.is_blank() {
@@ -83,8 +93,9 @@ pub view OpenDialog(on.close) {
             "Fill in an example"
           </button>
         }
-        <button class="end" on.click={on.close()}>"Cancel"</button>
+        <button id="cancel" class="end" on.click={on.close()}>"Cancel"</button>
         <button
+          id="trace-it"
           class="primary"
           disabled={@draft.is_blank()}
           on.click={open("Pasted recording", @draft)}

@@ -105,3 +105,35 @@ test "each settled weight is drawn at its height" {
     expect tab.count(css(".plateau[d*=' {y}H']")) == count
   }
 }
+
+test "the keyboard reads out each weight in view, in either direction" {
+  set_time_limit(120s)
+  readings: List<Str> = [
+    "2 g at 09:00:00.0", "1,400 g at 09:00:03.0", "800 g at 09:00:03.4", "1,100 g at 09:00:03.8",
+    "1,008 g at 09:00:04.2", "1,060 g at 09:00:10.0", "54 g at 09:00:20.0", "1,059 g at 09:00:23.0",
+  ]
+  (key, expected) = each((".", readings), (",", readings.reversed()))
+  tab = open_morning()
+  for reading in expected + [expected[7]] {
+    tab.press_in(css("#trace"), key)
+    expect tab.texts(css(".readout text")) == [reading]
+  }
+
+  tab.press("tab")
+  expect tab.count(css(".readout")) == 0
+}
+
+test "once the trace has moved, the keyboard reads from its edge, until the pointer takes over" {
+  set_time_limit(120s)
+  tab = open_morning()
+  tab.press_in(css("#trace"), ".")
+  tab.press("+")
+  tab.press("+")
+  expect tab.count(css(".readout")) == 0
+  tab.press(".")
+  expect tab.texts(css(".readout text"))[0].starts_with("1,008 g at 09:00:0")
+  tab.press(".")
+  expect tab.texts(css(".readout text")) == ["1,060 g at 09:00:10.0"]
+  tab.point_at(css("#trace"), tab.bounding_box(css("#trace")).width / 2.0, 150.0)
+  expect tab.texts(css(".readout text"))[0].starts_with("1,060 g at 09:00:1")
+}

@@ -4,6 +4,7 @@ import extra/gestures { Motion }
 import ../camera
 import ../desk
 import ../drawing/plot { Plot }
+import ../rules/units { Millis }
 import ./layers
 
 // How many pixels a click or a tap may miss an alarm by.
@@ -14,6 +15,11 @@ pub view Chart() {
   var pointers = gestures.Pointers.new()
   var hovered_x: Int? = none
   live frame = Plot(desk.trace.session, camera.span, @width)
+
+  // The keyboard's place among the readings, which counts only while it's in view.
+  var stepped_to: Millis? = none
+  live stepped = if @stepped_to is some(at) and camera.span.touches(at, at) { at } else { none }
+  live read_at = @stepped else @hovered_x.map(x => @frame.time_at(x))
 
   // The drawing's units are the screen's pixels, so that its text is the same size on a phone.
   task measure {
@@ -30,7 +36,7 @@ pub view Chart() {
   }
 
   fn move_pointer(event: PointerEvent) {
-    @hovered_x = event.x.to_int_clamped(0, @width)
+    (@hovered_x, @stepped_to) = (event.x.to_int_clamped(0, @width), none)
     if @pointers.move(event) is some(motion) { follow(motion) }
   }
 
@@ -48,7 +54,21 @@ pub view Chart() {
     follow(gestures.wheel(event))
   }
 
+  fn step_through_readings(is_forward: Bool) {
+    span = camera.span
+    moments = desk.trace.session.readings_between(span.from, span.to)
+      .map(reading => max(reading.at, span.from))
+    next = if is_forward {
+      moments.first_where(at => at > (@stepped else span.from - 1))
+    } else {
+      moments.last_where(at => at < (@stepped else span.to + 1))
+    }
+
+    @stepped_to = next else @stepped
+  }
+
   fn press_key(event: KeyEvent) {
+    if event.key is "," | "." { step_through_readings(event.key == ".") }
     motion = gestures.key(event, F64(@width), F64(plot.height)) else return
     if motion.dy != 0.0 { return }
     event.prevent_default()
@@ -68,6 +88,7 @@ pub view Chart() {
     on.pointerleave={@hovered_x = none}
     on.wheel={turn_wheel(event)}
     on.keydown={press_key(event)}
+    on.blur={@stepped_to = none}
   >
     <clipPath id="plot-area">
       <rect x={plot.left} width={@width - plot.left} height={plot.height}/>
@@ -80,6 +101,6 @@ pub view Chart() {
       <layers.Alarms frame={@frame}/>
       <layers.Steps frame={@frame}/>
     </g>
-    if @hovered_x is some(x) { <layers.Readout frame={@frame} x={x}/> }
+    if @read_at is some(time) { <layers.Readout frame={@frame} time={time}/> }
   </svg>
 }

@@ -128,7 +128,6 @@ test "once the trace has moved, the keyboard reads from its edge, until the poin
   tab = open_morning()
   tab.press_in(css("#trace"), ".")
   tab.press("+")
-  tab.press("+")
   expect tab.count(css(".readout")) == 0
   tab.press(".")
   expect tab.texts(css(".readout text"))[0].starts_with("1,008 g at 09:00:0")

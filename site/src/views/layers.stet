@@ -3,7 +3,7 @@ import ../desk
 import ../drawing/marks
 import ../drawing/plot { Plot }
 import ../rules/days { Call }
-import ../rules/units
+import ../rules/units { Millis }
 import ../wording
 
 pub view Axes(frame: Plot) {
@@ -78,10 +78,10 @@ pub view Alarms(frame: Plot) {
   }
 }
 
-pub view Readout(frame: Plot, x: Int) {
-  time = frame.time_at(x)
+pub view Readout(frame: Plot, time: Millis) {
+  x = frame.x(time)
 
-  if x < plot.left or time > desk.trace.session.to { return }
+  if time < frame.span.from or time > desk.trace.session.to { return }
 
   grams = desk.trace.session.weight_at(time) else return
   middle = min(max(x, plot.left + 76), frame.width - 76)

@@ -104,3 +104,14 @@ test "a pasted recording can be traced with the keyboard alone" {
   tab.press("enter")
   expect tab.is_visible("Pasted recording · 2 sessions")
 }
+
+test "a file that's dropped outside the dialog brings it up, and loses nothing" {
+  set_time_limit(120s)
+  tab = open_tab("/")
+  paste(tab, morning)
+  tab.add_file("lane-4.csv", "text/csv", "09:00:00,weight,0".bytes)
+  tab.drop_files(css(each(".top", "#trace", ".side-panels")), ["lane-4.csv"])
+  expect tab.value("Recording") == morning
+  tab.click("Cancel")
+  expect tab.is_visible("Pasted recording · 2 sessions")
+}

@@ -29,7 +29,11 @@ view Page() {
   var listener = shortcuts.Listener()
   var is_opening = false
 
-  <div on.keydown={if @listener.press(event, commands) is some(id) { run_shortcut(id) }}>
+  // A file that's dropped and not taken would be opened by the browser, in place of the page.
+  <div
+    on.keydown={if @listener.press(event, commands) is some(id) { run_shortcut(id) }}
+    on.drop={if not event.files.is_empty() { @is_opening = true }}
+  >
     <header class="top">
       <span class="name"><Icon name={icons.weight}/>"Bagging Scale Trace"</span>
       <div class="row">

@@ -35,6 +35,13 @@ test "the simpler reason wins, and then the closer" {
   expect reasons([12], [1, 11]) == [:no_change, :item(0)]
 }
 
+test "of two reasons that are as likely, a put-back wins over a scan, and then the earlier" {
+  expect reasons([400], [-400, 400]) == [:lifted(1), :put_back(0)]
+  expect reasons([], [-395, -405, 400]) == [:lifted(2), :unexplained, :put_back(0)]
+  expect reasons([405, 395], [400]) == [:item(0)]
+  expect reasons([100, 200, 300, 400], [500]) == [:pair(0, 3)]
+}
+
 test "a weightless item, such as a voucher, explains nothing" {
   expect reasons([0, 400], [3, 400]) == [:no_change, :item(1)]
 }

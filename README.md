@@ -9,12 +9,29 @@ It's written in Stet, whose pages are experimental, and has only been tried in C
     stet test --thorough --scripts     # runs the tests, which need Chromium
     stet release                       # writes the site to site/dist
 
+## Open questions
+
+These four can make a right call look needless, so settle them before loosening a lane:
+
+1. **Should a fall be a lift while unexplained weight is on the scale?** Only a fall that matches one unexplained step takes it off, and other falls can be lifts, as the owner asked. So unscanned goods of 400 g and 700 g that come off together and go back are "Lifted and put back". So is a part of one unexplained step, or one that's picked up with its bag. Refusing every such lift would close that, and would call more honest lifts unexplained.
+2. **Is an unexplained weight dealt with after ten seconds?** An alarm that comes later, as a scanned item settles, looks needless and avoidable with that weight still there. It could count until it's taken off, or until it has had an alarm.
+3. **Should bags and drift have a limit?** Any number of unscanned things of 40 to 70 g are bags, and any number of rises of up to 15 g are drift.
+4. **Should a scan that follows a fall win over a put-back?** If a tin goes to the trolley and another is scanned and bagged, the closer weight decides, and a tie is a put-back. The scan is then left over.
+
+These can make a needless call look right, or give it the wrong cause:
+
+5. **Should "settled" allow any one weight, and not just the median?** A scale that flickers between 0 and 5 g never settles at ±4 g.
+6. **Should stillness before a `start` count?** An item that's set down in a session's first half second is no step, and its alarm has "No settled change".
+7. **Should an alarm be blamed on a lift that's still off, before a later item that's already matched?** It goes to the item, though the wait that's shown is the lift's.
+8. **Should a scan be taken back to suit a later step?** After scans of 400 g and 420 g, a step of 411 g takes the second, and leaves one of 432 g unexplained.
+
 ## Using it
 
-The page opens on a simulated day. **Open a recording** takes your own, pasted or as a file, and **Download** saves the one that's open.
+The page opens on a simulated day. **Open a recording** takes your own, pasted or as a file, and **Download** saves the one that's open. A file that's dropped on the page brings up that dialog.
 
 - Click an alarm, in the day's strip, on the trace or in the table, to zoom into it. N and P go to the next and the previous one, and Escape shows the whole session.
-- Drag the trace to pan it. Pinch, hold Ctrl and scroll, or use the buttons to zoom.
+- Drag the trace to pan it. Pinch, hold Ctrl and scroll, or use the buttons to zoom. Point at it to read a weight.
+- With the focus on the trace, the arrow keys pan it, + and − zoom, and the comma and period keys go through its readings.
 - Slide **If the lane waited longer** to see what each extra tenth of a second would buy.
 - Set **How steps are matched** to suit your scale and your bags. Those four settings outlast a reload, and nothing else does.
 
@@ -28,9 +45,11 @@ A recording has an event on each line, with commas or tabs between its parts:
     09:30:03.4, weight, 1068
     09:30:12.0, end
 
-Weights are whole grams, and each holds until the next, so a gap in the log looks like a still scale. Lines of one kind must be in order of time, and after midnight the hours go on from 24. With no `start` or `end`, the recording is one session. Scans or alarms between two shoppers get a session of their own. One at the very moment of a `start` or `end` goes by the order of the lines.
+Weights are whole grams, and each holds until the next, so a gap in the log looks like a still scale. Lines of one kind must be in order of time, and after midnight the hours go on from 24. With no `start` or `end`, the recording is one session. Scans or alarms between two shoppers get a session of their own. A scan at the very moment of a `start` is the new shopper's. Any other scan, or an alarm, at the moment of an `end` belongs to the one who's leaving. Other ties go by the order of the lines.
 
 A weight holds across any `start` or `end`. Every session starts with the last weight recorded before it, unless one is recorded at that very moment. So a log that's silent between shoppers needs a weight at each `start`, or the last shopper's goods will seem to be on the scale still.
+
+Open a long recording as a file, and mark its sessions. Twelve hours at ten readings a second then open in under two seconds. Pasting them takes about half a minute. As one session they take from 2 to 20 seconds, the most for a noisy scale, since the work grows with the square of a session's steps.
 
 ## How it decides
 
@@ -63,18 +82,19 @@ Matching:
 - **Each scanned item explains at most one added weight.**
 - **A step with no explanation within tolerance stays unexplained.** Any other step is within tolerance of what explains it, and each lift is paired with just one later put-back. No scan or lift counts that's over five minutes old, nor a scan that's over two seconds late.
 - A step is never left unexplained if a knock or a bag fits it, or an item, a pair or a lift that's in time and that earlier steps haven't used. None that fits is likelier than the one that's chosen.
-- **Taking an unexplained weight off is never a lift, and nothing is put back from that fall.** A fall takes a weight off just when the rule above says so: the latest that fits, each once at most, and never by a knock. What goes on next may still match a scan, or some other fall.
+- **A fall that matches one unexplained weight on the scale is never a lift, and nothing is put back from it.** That leaves out the falls in open question 1. A fall takes a weight off just when the rule above says so: the latest that fits, each once at most, and never by a knock. What goes on next may still match a scan, or some other fall.
+- The "closest scan left over" for an unexplained weight is from the five minutes before it, and is never within tolerance of it.
 
 Alarms:
 
 - Each alarm's blamed step, its cause and whether it looks needless are as the rules above say. It's never called needless during an unexplained step or in the ten seconds after one. Here and below, taking an unexplained weight off is an unexplained step.
-- A wait that's said to help is the shortest that would, to the millisecond, and waiting is said to help whenever it would by the rule above.
+- A wait that's said to help is the shortest that would, to the millisecond, and waiting is said to help whenever it would by the rule above. When a wait is said to meet a bag, an unexplained step or a scale that never settles, it does.
 - No bag or unexplained step begins during such a wait. When it ends nothing is lifted off, and the scale isn't moving, apart from drift.
 - The headline counts each alarm once. Its needless calls are just those that look needless, and its avoided ones just those that the chosen wait is long enough for. A longer wait never avoids fewer, nor more than look needless. The legend's three counts add up to all the calls.
 
 The proofs are about calls that return, so they don't rule out a panic. They show that the page keeps these rules, and not that a real lane would behave as it assumes. They rely on a recording's being in order of time, which its type demands, by a check at run time wherever that isn't proved.
 
-The rest is only tested: reading and writing a recording's text, where sessions end and which stretches without a `start` are sessions, which of two equally likely explanations wins, the counts for each cause, the scans left over and the near miss, rounding a wait up to a tenth of a second, and all that the page words and draws, including that the headline shows the proved counts. The tests use cases worked out by hand, generated ones, and twelve simulated days whose true causes are known, as far as a scale could tell them. No recording from a real lane has been tried.
+The rest is only tested: reading and writing a recording's text, where sessions end, which stretches without a `start` are sessions, which session gets an event at the very moment of a `start` or `end`, which of two equally likely explanations wins, the counts for each cause, that every scan left over is listed and that the near miss is the closest, rounding a wait up to a tenth of a second, and all that the page words and draws, including that the headline shows the proved counts. The tests use cases worked out by hand, generated ones, and twelve simulated days whose true causes are known, as far as a scale could tell them. No recording from a real lane has been tried.
 
 ## The code
 

@@ -54,7 +54,9 @@ pub view SessionPanel() {
       <li><span class="key is-scanned"></span>"Scanned goods"</li>
       <li><span class="key is-allowed"></span>"Bag, lift or knock"</li>
       <li><span class="key is-unexplained"></span>"Unexplained"</li>
-      <li class="hint">"Drag to pan. Pinch, or hold Ctrl and scroll, to zoom. On the trace, comma and period go through the readings."</li>
+      <li class="hint">
+        "Drag to pan. Pinch, or hold Ctrl and scroll, to zoom. On the trace, comma and period go through the readings."
+      </li>
     </ul>
   </section>
 }

@@ -148,3 +148,52 @@ test "a shopper's last scan and alarm are theirs, though they're written after t
   expect day.traces.map(steps_in) == [[(400, :item(0))]]
   expect answers(day) == [(:matched, :already_agreed)]
 }
+
+test "unscanned goods that come off together and go back aren't a lift" {
+  day = day_of([
+    "00:00,weight,0",
+    "00:02,weight,400",
+    "00:03.5,alarm",
+    "00:04,weight,1100",
+    "00:20,weight,0",
+    "00:35,weight,1400",
+    "00:35.3,alarm",
+    "00:35.4,weight,1100",
+    "01:00,weight,1100",
+  ])
+  expect day.traces[0].reasons.map(reason => reason.is_unexplained()) == [true, true, true, true]
+  expect answers(day) == [(:unexplained, :no_use), (:unexplained, :no_use)]
+}
+
+test "nor is a part of them" {
+  day = day_of([
+    "00:00,weight,0",
+    "00:02,weight,1100",
+    "00:03.5,alarm",
+    "00:20,weight,700",
+    "00:21,alarm",
+    "00:23,weight,1100",
+    "01:00,weight,1100",
+  ])
+  expect day.traces[0].reasons.map(reason => reason.is_unexplained()) == [true, true, true]
+  expect answers(day) == [(:unexplained, :no_use), (:unexplained, :no_use)]
+  expect day.calls[1].verdict.step == 1
+}
+
+test "once the scale has been emptied, a fall can be a lift again" {
+  day = day_of([
+    "00:00,weight,0",
+    "00:02,weight,400",
+    "00:03.5,alarm",
+    "00:04,weight,1100",
+    "00:06,weight,0",
+    "00:20,scan,250,Butter",
+    "00:21,weight,250",
+    "00:30,weight,0",
+    "00:31,alarm",
+    "00:33,weight,250",
+    "01:00,weight,250",
+  ])
+  expect day.traces[0].reasons[3..] == [:item(0), :lifted(5), :put_back(4)]
+  expect answers(day) == [(:unexplained, :no_use), (:lift, :helps(2500))]
+}

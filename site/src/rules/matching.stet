@@ -54,6 +54,7 @@ pub fn Evidence.explain(self) -> List<Reason> {
   claim spares_honest_shoppers(self, result)
   claim takes_off_the_latest(self, result)
   claim excuses_no_second_try(self, result)
+  claim lifts_nothing_beside_unexplained(self, result)
 
   var reasons = List<Reason>(), is_used = List.filled(@scans.size, false)
   var is_taken_off = List.filled(@steps.size, false)
@@ -381,6 +382,21 @@ pub spec fn excuses_no_second_try(evidence: Evidence, reasons: [Reason]) -> Bool
       if reasons[lift] is :lifted(_) and is_suspect {
         any fall in added + 1..lift {
           reasons[fall] is :taken_off(_) and undoes(evidence, fall, added)
+        }
+      }
+    }
+  }
+}
+
+// Nothing that's picked up while an unexplained weight is on the scale is excused as a lift. So
+// between such a weight and any lift, it was taken off or the scale was emptied.
+pub spec fn lifts_nothing_beside_unexplained(evidence: Evidence, reasons: [Reason]) -> Bool {
+  (steps, tolerance) = (evidence.steps, evidence.settings.tolerance)
+  every lift in 0..reasons.size {
+    every added in 0..lift {
+      if reasons[lift] is :lifted(_) and reasons[added] is :unexplained and steps[added].grams > 0 {
+        any between in added + 1..lift {
+          reasons[between] == :taken_off(added) or -tolerance <= steps[between].settled <= tolerance
         }
       }
     }

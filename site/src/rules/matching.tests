@@ -1,14 +1,19 @@
 fn scan(at: Int, grams: Int) -> Scan { Scan { at, grams, name: "Item" } }
 
-fn step(at: Int, grams: Int) -> Step { Step { from: at, to: at + 500, grams } }
+// Other shopping lies on the scale, so such a step doesn't empty it.
+fn step(at: Int, grams: Int) -> Step { Step { from: at, to: at + 500, grams, settled: 5000 } }
 
 fn timed(scans: List<Scan>, steps: List<Step>) -> List<Reason> {
   Evidence { steps, scans, settings: Settings {} }.explain()
 }
 
 // Everything is scanned before anything is set down. The tolerance is 15 g, and a bag is 55 g.
-fn reasons(scanned: [Int], changes: [Int]) -> List<Reason> {
-  timed(scanned.map(grams => scan(0, grams)), changes.map(grams => step(1000, grams)))
+fn reasons(scanned: [Int], changes: [Int], first_weight: Int = 5000) -> List<Reason> {
+  steps = List.filled_by(changes.size, at => {
+    Step { ..step(1000, changes[at]), settled: first_weight + changes[..at + 1].sum() }
+  })
+
+  timed(scanned.map(grams => scan(0, grams)), steps)
 }
 
 test "an item is matched up to the tolerance, and not a gram beyond" {

@@ -6,8 +6,9 @@ import ./units { Grams, Millis }
 // The scale stayed at one weight from `from` until just before `to`.
 pub data Plateau { from: Millis, to: Millis, grams: Grams }
 
-// The scale left one plateau at `from`, and reached the next at `to`.
-pub data Step { from: Millis, to: Millis, grams: Grams }
+// The scale left one plateau at `from`, and reached the next at `to`. `grams` is the change, and
+// `settled` the new weight.
+pub data Step { from: Millis, to: Millis, grams: Grams, settled: Grams }
 
 pub fn find_plateaus(session: Session, settings: Settings) -> List<Plateau> {
   claim terminates
@@ -61,7 +62,8 @@ pub fn steps_between(plateaus: [Plateau]) -> List<Step> {
   var steps = List<Step>()
   for at in 1..plateaus.size {
     (before, after) = (plateaus[at - 1], plateaus[at])
-    steps.push(Step { from: before.to, to: after.from, grams: after.grams - before.grams })
+    grams = after.grams - before.grams
+    steps.push(Step { from: before.to, to: after.from, grams, settled: after.grams })
   }
 
   steps
@@ -91,7 +93,10 @@ pub spec fn follow_each_other(plateaus: [Plateau]) -> Bool {
 pub spec fn join_up(steps: [Step], plateaus: [Plateau]) -> Bool {
   steps.size == max(plateaus.size - 1, 0) and every at, step in steps {
     (left, reached) = (plateaus[at], plateaus[at + 1])
-    step.from == left.to and step.to == reached.from and step.grams == reached.grams - left.grams
+    step.from == left.to
+      and step.to == reached.from
+      and step.grams == reached.grams - left.grams
+      and step.settled == reached.grams
   }
 }
 

@@ -31,7 +31,7 @@ test "a bounce lies between two plateaus" {
 test "a scale that only reports changes settles on one reading" {
   readings = [Reading { at: 0, grams: 0 }, Reading { at: 3000, grams: 250 }]
   plateaus = plateaus_in(readings, 4000, Settings {})
-  expect steps_between(plateaus) == [Step { from: 3000, to: 3000, grams: 250 }]
+  expect steps_between(plateaus) == [Step { from: 3000, to: 3000, grams: 250, settled: 250 }]
 }
 
 test "plateaus are steady, and no long stillness is missed" (

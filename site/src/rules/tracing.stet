@@ -42,6 +42,8 @@ pub type Trace {
   // Taking an unexplained weight off and setting it down again never explains it as a lift.
   claim matching.takes_off_the_latest(@evidence, @reasons)
   claim matching.excuses_no_second_try(@evidence, @reasons)
+  // Nothing that's picked up while an unexplained weight is on the scale is excused as a lift.
+  claim matching.lifts_nothing_beside_unexplained(@evidence, @reasons)
 
 pub fn Trace.new(session: Session, settings: Settings) -> Trace {
   claim result.session == session and result.evidence.settings == settings

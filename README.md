@@ -13,7 +13,6 @@ It's written in Stet, whose pages are experimental, and has only been tried in C
 
 These four can make a right call look needless, so settle them before loosening a lane:
 
-1. **Should a fall be a lift while unexplained weight is on the scale?** Only a fall that matches one unexplained step takes it off, and other falls can be lifts, as the owner asked. So unscanned goods of 400 g and 700 g that come off together and go back are "Lifted and put back". So is a part of one unexplained step, or one that's picked up with its bag. Refusing every such lift would close that, and would call more honest lifts unexplained.
 2. **Is an unexplained weight dealt with after ten seconds?** An alarm that comes later, as a scanned item settles, looks needless and avoidable with that weight still there. It could count until it's taken off, or until it has had an alarm.
 3. **Should bags and drift have a limit?** Any number of unscanned things of 40 to 70 g are bags, and any number of rises of up to 15 g are drift.
 4. **Should a scan that follows a fall win over a put-back?** If a tin goes to the trolley and another is scanned and bagged, the closer weight decides, and a tie is a put-back. The scan is then left over.
@@ -57,8 +56,10 @@ The brief leaves these choices open. Its explanations are likely ones, since any
 
 - **Settled** means within ±4 g of one weight for 0.5 s of the session. That weight is the median of five moments in the half second, so a scale that flickers between two readings 5 g apart needs a wider setting. A **step** is the change from one settled weight to the next.
 - A step is **explained** if it's within ±15 g of no change, one scanned item, a weight that was lifted off, two scanned items, or an empty bag of 55 g. A fall counts as a lift only once it has come back. A scan or a lift is good for five minutes, and a scan may come up to two seconds late.
-- A fall within tolerance of an earlier unexplained added weight in its session is that weight being **taken off**, however long it lay there. If several fit it's the latest, and each is taken off once at most. A fall within tolerance of no change is still a knock or drift, and takes nothing off. Taking off is never a lift, so what goes on next is matched afresh. The weight and its fall both stay unexplained, and count so for alarms.
-- The scale can't tell which of two equal weights was picked up. So lifting a scanned tin while an unscanned one lies there counts as taking off the unscanned one. And two unexplained weights that come off in one fall match neither, so that fall can still be a lift.
+- An unexplained rise is **on the scale** until it's taken off, or a later step of its session settles within tolerance of 0 g.
+- A fall within tolerance of an unexplained weight that's on the scale is that weight being **taken off**, however long it lay there. If several fit it's the latest. A fall within tolerance of no change is still a knock or drift, and takes nothing off. The weight and its fall both stay unexplained, and count so for alarms.
+- **A fall that begins while an unexplained weight is on the scale is never a lift,** whether or not it takes that weight off. What goes on next is matched afresh, so some honest lifts are unexplained. An alarm that's blamed on a fall which took nothing off says that an unexplained weight was on the scale.
+- The scale can't tell which of two equal weights was picked up. So lifting a scanned tin while an unscanned one lies there counts as taking off the unscanned one.
 - Steps are matched in order, and a scan is never taken back to suit a later step. An explanation that needs no late scan wins, then the simpler, then the closer.
 - An **alarm** is blamed on a step that was under way, or settled in the ten seconds before it, or on a lift that wasn't yet back. An unexplained step comes first, then a bag from the last three seconds, then the latest. Drift, in which the scale never leaves tolerance of its old weight, comes last. An older unexplained step is taken to have been dealt with.
 - An alarm **looks needless** if the step that it's blamed on is explained. Once the scale has moved and doesn't settle again, only an unexplained step can be blamed.
@@ -82,12 +83,12 @@ Matching:
 - **Each scanned item explains at most one added weight.**
 - **A step with no explanation within tolerance stays unexplained.** Any other step is within tolerance of what explains it, and each lift is paired with just one later put-back. No scan or lift counts that's over five minutes old, nor a scan that's over two seconds late.
 - A step is never left unexplained if a knock or a bag fits it, or an item, a pair or a lift that's in time and that earlier steps haven't used. None that fits is likelier than the one that's chosen.
-- **A fall that matches one unexplained weight on the scale is never a lift, and nothing is put back from it.** That leaves out the falls in open question 1. A fall takes a weight off just when the rule above says so: the latest that fits, each once at most, and never by a knock. What goes on next may still match a scan, or some other fall.
+- **Nothing that's picked up while an unexplained weight is on the scale is excused as a lift,** and nothing is put back from such a fall. A fall takes a weight off just when the rule above says so: the latest on the scale that fits, and never by a knock. What goes on next may still match a scan, or some earlier fall.
 - The "closest scan left over" for an unexplained weight is from the five minutes before it, and is never within tolerance of it.
 
 Alarms:
 
-- Each alarm's blamed step, its cause and whether it looks needless are as the rules above say. It's never called needless during an unexplained step or in the ten seconds after one. Here and below, taking an unexplained weight off is an unexplained step.
+- Each alarm's blamed step, its cause and whether it looks needless are as the rules above say. It's never called needless during an unexplained step or in the ten seconds after one. Here and below, a fall that begins with an unexplained weight on the scale is an unexplained step, unless it's a knock.
 - A wait that's said to help is the shortest that would, to the millisecond, and waiting is said to help whenever it would by the rule above. When a wait is said to meet a bag, an unexplained step or a scale that never settles, it does.
 - No bag or unexplained step begins during such a wait. When it ends nothing is lifted off, and the scale isn't moving, apart from drift.
 - The headline counts each alarm once. Its needless calls are just those that look needless, and its avoided ones just those that the chosen wait is long enough for. A longer wait never avoids fewer, nor more than look needless. The legend's three counts add up to all the calls.

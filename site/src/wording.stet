@@ -7,9 +7,9 @@ import ./rules/units { Millis, as_change, in_grams, in_seconds }
 import ./rules/verdicts { Cause, Verdict }
 
 pub table tint(reason: Reason) -> Literal {
-  :item(_) or :pair(_, _)       => "scanned"
-  :unexplained or :taken_off(_) => "unexplained"
-  else                          => "allowed"
+  :item(_) or :pair(_, _) => "scanned"
+  :unexplained or :taken_off(_) or :suspect_fall => "unexplained"
+  else                    => "allowed"
 }
 
 pub fn describe_scan(scan: Scan) -> Text { "{scan.name} ({in_grams(scan.grams)})" }
@@ -23,7 +23,7 @@ pub fn describe_reason(trace: Trace, reason: Reason) -> Text {
     :lifted(back) => "Lifted, and back at {units.to_tenth(trace.steps()[back].to)}"
     :put_back(lift) => "Put back, from {units.to_tenth(trace.steps()[lift].to)}"
     :no_change => "A knock or drift"
-    :unexplained => "Unexplained"
+    :unexplained | :suspect_fall => "Unexplained"
     :taken_off(added) =>
       "Unexplained weight from {units.to_tenth(trace.steps()[added].to)} taken off"
   }
@@ -44,6 +44,7 @@ pub fn story(trace: Trace, verdict: Verdict) -> Text {
     :no_change => "The scale moved, but settled at about its old weight ({as_change(grams)})."
     :unexplained => unexplained_story(trace, index)
     :taken_off(added) => taken_off_story(trace, added, index)
+    :suspect_fall => "{in_grams(-grams)} left while an unexplained weight was on the scale, so it isn’t excused as a lift."
   }
 }
 

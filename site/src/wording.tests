@@ -93,6 +93,11 @@ test "a knock, a fall and a put-back each have their own story" {
     == "300 g was lifted off the scale, and 305 g came back 4.0 s later."
 }
 
+test "a fall beside an unexplained weight isn't said to have stayed away" {
+  expect told(["02,weight,1100", "20,weight,700", "21,alarm", "23,weight,1100"])[0]
+    == "400 g left while an unexplained weight was on the scale, so it isn’t excused as a lift."
+}
+
 test "the near miss is the closest scan that explains nothing else" {
   scans: List<Str> = ["01,scan,900,Rice", "01,scan,400,Beans", "01,scan,450,Tea", "01,scan,20,Gum"]
   expect told(scans + ["02,weight,400", "04,weight,810", "05,alarm"])[0]

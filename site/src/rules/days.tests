@@ -66,13 +66,13 @@ test "scanned goods can be lifted once an unscanned tin like them has been taken
   expect answers(day) == [(:lift, :helps(2500))]
 }
 
-test "a fall that's a gram too far from the unexplained weight is a lift" {
+test "a fall that's a gram too far from the unexplained weight takes nothing off" {
   rise: List<Str> = ["00:00,weight,1000", "00:02,weight,1400"]
   again: List<Str> = ["00:30,weight,1400", "00:50,weight,1400"]
   near = day_of(rise + ["00:06,weight,985"] + again)
   far = day_of(rise + ["00:06,weight,984"] + again)
   expect near.traces[0].reasons == [:unexplained, :taken_off(0), :unexplained]
-  expect far.traces[0].reasons == [:unexplained, :lifted(2), :put_back(1)]
+  expect far.traces[0].reasons == [:unexplained, :suspect_fall, :unexplained]
 }
 
 const two_shoppers: List<Str> = [

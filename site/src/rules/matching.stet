@@ -21,8 +21,10 @@ pub type Reason =
   | unexplained
   // An unexplained weight left the scale again, which explains neither step.
   | taken_off(added: Int)
+  // Any other fall that began with an unexplained weight on the scale. It can't be a lift.
+  | suspect_fall
 
-pub fn Reason.is_unexplained(self) -> Bool { self is :unexplained | :taken_off(_) }
+pub fn Reason.is_unexplained(self) -> Bool { self is :unexplained | :taken_off(_) | :suspect_fall }
 
 pub fn Reason.uses(self, scan: Int) -> Bool {
   match self {
@@ -37,13 +39,15 @@ pub data Evidence { steps: List<Step>, scans: List<Scan>, settings: Settings }
 // The change in weight that a reason would account for.
 pub fn Evidence.expected(self, reason: Reason) -> Grams {
   match reason {
-    :no_change | :unexplained => 0
+    :no_change | :unexplained | :suspect_fall => 0
     :item(scan) => @scans[scan].grams
     :pair(one, other) => @scans[one].grams + @scans[other].grams
     :bag => Int(@settings.bag)
     :lifted(step) | :put_back(step) | :taken_off(step) => -@steps[step].grams
   }
 }
+
+fn Evidence.empties_scale(self, step: Step) -> Bool { step.settled.abs() <= @settings.tolerance }
 
 pub fn Evidence.explain(self) -> List<Reason> {
   claim result.size == @steps.size
@@ -53,13 +57,12 @@ pub fn Evidence.explain(self) -> List<Reason> {
   claim every at in 0..result.size { has_the_likeliest(self, result, at) }
   claim spares_honest_shoppers(self, result)
   claim takes_off_the_latest(self, result)
-  claim excuses_no_second_try(self, result)
   claim lifts_nothing_beside_unexplained(self, result)
 
   var reasons = List<Reason>(), is_used = List.filled(@scans.size, false)
-  var is_taken_off = List.filled(@steps.size, false)
+  var is_on_scale = List<Bool>()
   for at, step in @steps {
-    // The reasons so far hold up, and a scan or a step is marked just when one of them names it.
+    // The reasons so far hold up, and the marks on the scans and the steps agree with them.
     invariant every done in 0..at { is_borne_out(self, reasons, done) }
     invariant every done, earlier in reasons { is_timely(self, @steps[done], earlier) }
     invariant every done in 0..at { has_the_likeliest(self, reasons, done) }
@@ -67,12 +70,11 @@ pub fn Evidence.explain(self) -> List<Reason> {
     invariant spares_honest_shoppers(self, reasons)
     invariant takes_off_the_latest(self, reasons)
     invariant every scan, is_gone in is_used { is_gone == reasons.any(each => each.uses(scan)) }
-    invariant every added, is_off in is_taken_off { is_off == reasons.has(:taken_off(added)) }
+    invariant is_on_scale.size == at
+    invariant every added, is_on in is_on_scale { is_on == is_still_on(self, reasons, added, at) }
 
     var reason = @likeliest(step, @candidates(step, @waiting_scans(step, is_used), reasons))
-    if reason is :unexplained and @taken_off_by(step, reasons, is_taken_off) is some(added) {
-      reason = :taken_off(added)
-    }
+    if reason is :unexplained and step.grams < 0 { reason = @reason_for_fall(step, is_on_scale) }
 
     // Settling this step before the lists change keeps the search for a proof short.
     prove has_the_likeliest(self, reasons + [reason], at)
@@ -85,14 +87,16 @@ pub fn Evidence.explain(self) -> List<Reason> {
       }
       // A fall only counts as a lift once its weight has come back.
       :put_back(lift) => reasons[lift] = :lifted(at)
-      :taken_off(added) => is_taken_off[added] = true
+      :taken_off(added) => is_on_scale[added] = false
       else => {}
     }
 
+    if @empties_scale(step) { is_on_scale.fill(false) }
+    is_on_scale.push(reason is :unexplained and step.grams > 0)
     reasons.push(reason)
   }
 
-  proof no_second_try(self, reasons)
+  proof no_lift_beside_unexplained(self, reasons)
   reasons
 }
 
@@ -170,16 +174,14 @@ fn Evidence.likeliest(self, step: Step, candidates: [Reason]) -> Reason {
   best else :unexplained
 }
 
-// The latest unexplained weight that's still on the scale, and within tolerance of a fall.
-fn Evidence.taken_off_by(self, step: Step, earlier: [Reason], is_taken_off: [Bool]) -> Int? {
-  if step.grams >= 0 { return none }
-
-  for added, reason in reverse earlier {
-    is_on_scale = reason is :unexplained and @steps[added].grams > 0 and not is_taken_off[added]
-    if is_on_scale and @miss(step, :taken_off(added)) <= @settings.tolerance { return added }
+// A fall takes off the latest unexplained weight on the scale that's within tolerance of it. Only
+// with none on the scale is it left unexplained, for a later rise to put back.
+fn Evidence.reason_for_fall(self, fall: Step, is_on_scale: [Bool]) -> Reason {
+  for added, is_on in reverse is_on_scale {
+    if is_on and @miss(fall, :taken_off(added)) <= @settings.tolerance { return :taken_off(added) }
   }
 
-  none
+  if is_on_scale.has(true) { :suspect_fall } else { :unexplained }
 }
 
 fn Evidence.fits(self, step: Step, reason: Reason) -> Bool {
@@ -241,8 +243,9 @@ pub spec fn is_borne_out(evidence: Evidence, reasons: [Reason], at: Int) -> Bool
       and least <= -steps[lift].grams <= most
     :taken_off(added) => most < 0
       and 0 <= added < at
-      and is_still_on(reasons, added, at)
+      and is_still_on(evidence, reasons, added, at)
       and least <= -steps[added].grams <= most
+    :suspect_fall => most < 0 and any added in 0..at { is_still_on(evidence, reasons, added, at) }
   }
 }
 
@@ -357,31 +360,19 @@ pub spec fn spares_honest_shoppers(evidence: Evidence, reasons: [Reason]) -> Boo
 }
 
 // A fall that's within tolerance of no change is a knock. Any other takes off the latest
-// unexplained weight that's like it, if there's one on the scale.
+// unexplained weight on the scale that's like it, and is suspect if those there are all unlike it.
 pub spec fn takes_off_the_latest(evidence: Evidence, reasons: [Reason]) -> Bool {
   every fall in 0..reasons.size {
     if -evidence.settings.tolerance <= evidence.steps[fall].grams < 0 {
       reasons[fall] is :no_change
-    } else {
+    } else if evidence.steps[fall].grams < 0 {
       every added in 0..fall {
-        if undoes(evidence, fall, added) and is_still_on(reasons, added, fall) {
-          reasons[fall] is :taken_off(latest) and added <= latest
-        }
-      }
-    }
-  }
-}
-
-// Nobody gets an unexplained weight excused by taking it off and setting it down again. After such
-// a weight, a fall that's like it can only be a lift once an unexplained fall has taken as much
-// off.
-pub spec fn excuses_no_second_try(evidence: Evidence, reasons: [Reason]) -> Bool {
-  every lift in 0..reasons.size {
-    every added in 0..lift {
-      is_suspect = reasons[added] is :unexplained and undoes(evidence, lift, added)
-      if reasons[lift] is :lifted(_) and is_suspect {
-        any fall in added + 1..lift {
-          reasons[fall] is :taken_off(_) and undoes(evidence, fall, added)
+        if is_still_on(evidence, reasons, added, fall) {
+          if undoes(evidence, fall, added) {
+            reasons[fall] is :taken_off(latest) and added <= latest
+          } else {
+            reasons[fall] is :taken_off(_) | :suspect_fall
+          }
         }
       }
     }
@@ -403,12 +394,12 @@ pub spec fn lifts_nothing_beside_unexplained(evidence: Evidence, reasons: [Reaso
   }
 }
 
-// A weight that was still on the scale would have been taken off, and not lifted.
-proof fn no_second_try(evidence: Evidence, reasons: [Reason]) {
+// With a weight still on the scale, the fall would have taken it off or been suspect.
+proof fn no_lift_beside_unexplained(evidence: Evidence, reasons: [Reason]) {
   require reasons.size == evidence.steps.size
   require every at in 0..reasons.size { is_borne_out(evidence, reasons, at) }
   require takes_off_the_latest(evidence, reasons)
-  claim excuses_no_second_try(evidence, reasons)
+  claim lifts_nothing_beside_unexplained(evidence, reasons)
 }
 
 // Whether one step is a fall that's within tolerance of the weight that another added.
@@ -417,9 +408,15 @@ spec fn undoes(evidence: Evidence, fall: Int, added: Int) -> Bool {
   off > 0 and on > 0 and (off - on).abs() <= evidence.settings.tolerance
 }
 
-// Whether a step is unexplained, and none of the steps before `at` has taken it off.
-spec fn is_still_on(reasons: [Reason], added: Int, at: Int) -> Bool {
-  reasons[added] is :unexplained and every fall in 0..at { reasons[fall] != :taken_off(added) }
+// Whether a step is an unexplained rise, and none of those between it and `at` has taken it off or
+// emptied the scale.
+spec fn is_still_on(evidence: Evidence, reasons: [Reason], added: Int, at: Int) -> Bool {
+  reasons[added] is :unexplained
+    and evidence.steps[added].grams > 0
+    and every later in added + 1..at {
+      reasons[later] != :taken_off(added)
+        and evidence.steps[later].settled.abs() > evidence.settings.tolerance
+    }
 }
 
 spec fn is_open(reason: Reason, steps: [Step], waiting: [Int], earlier: [Reason]) -> Bool {

@@ -58,20 +58,43 @@ test "a fall is a lift only if it's put back, and only once" {
   expect reasons([250], [-400, 250, 400]) == [:lifted(2), :item(0), :put_back(0)]
 }
 
-test "a fall takes off an unexplained weight up to the tolerance, and is a lift a gram beyond" {
+test "a fall takes off an unexplained weight up to the tolerance, and is suspect a gram beyond" {
   expect reasons([], [400, each(-385, -400, -415)]) == [:unexplained, :taken_off(0)]
   expect reasons([], [400, -415, 415]) == [:unexplained, :taken_off(0), :unexplained]
-  expect reasons([], [400, -416, 416]) == [:unexplained, :lifted(2), :put_back(1)]
-  expect reasons([], [400, -384, 384]) == [:unexplained, :lifted(2), :put_back(1)]
+  expect reasons([], [400, -416, 416]) == [:unexplained, :suspect_fall, :unexplained]
+  expect reasons([], [400, -384, 384]) == [:unexplained, :suspect_fall, :unexplained]
 }
 
 test "the latest weight that fits is taken off, and not the closest, and each only once" {
   expect reasons([], [400, 410, 900, -400, -400, -400])[3..]
-    == [:taken_off(1), :taken_off(0), :unexplained]
+    == [:taken_off(1), :taken_off(0), :suspect_fall]
 }
 
 test "a weight is taken off however long it lay there" {
   expect timed([], [step(0, 400), step(3_600_000, -400)]) == [:unexplained, :taken_off(0)]
+}
+
+test "a scale that settles within tolerance of 0 g has nothing left to take off" {
+  changes = [400, 700, -1100, -400, 400]
+  expect reasons([], changes, first_weight: each(-15, 0, 15))[2..]
+    == [:suspect_fall, :lifted(4), :put_back(3)]
+  expect reasons([], changes, first_weight: each(-16, 16))[2..]
+    == [:suspect_fall, :taken_off(0), :unexplained]
+}
+
+test "any later step can empty the scale, but a rise doesn't empty it of itself" {
+  expect reasons([], [400, -400, 400], first_weight: -400)
+    == [:unexplained, :taken_off(0), :unexplained]
+  expect reasons([250], [400, 250, -400, 400], first_weight: -650)
+    == [:unexplained, :item(0), :lifted(3), :put_back(2)]
+}
+
+test "what goes on after a suspect fall is matched afresh" {
+  expect reasons([400], [900, -400, 400]) == [:unexplained, :suspect_fall, :item(0)]
+}
+
+test "what was lifted before an unexplained weight came can still be put back" {
+  expect reasons([], [-400, 900, 400]) == [:lifted(2), :unexplained, :put_back(0)]
 }
 
 test "a knock takes nothing off" {

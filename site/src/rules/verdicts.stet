@@ -37,7 +37,7 @@ pub fn judge(trace: Trace, at: Millis) -> Verdict {
 
   // No call is waved away while an unexplained change is fresh on the scale.
   claim every index, step in trace.steps() {
-    if trace.reasons[index] is :unexplained | :taken_off(_)
+    if trace.reasons[index] is :unexplained | :taken_off(_) | :suspect_fall
         and step.from <= at <= step.to + 10_000 {
       not result.cause.is_needless
     }
@@ -102,7 +102,7 @@ fn cause_of(trace: Trace, step: Int, at: Millis) -> Cause {
     :lifted(_) | :put_back(_) => :lift
     :bag => :bag
     :no_change => :knock
-    :unexplained | :taken_off(_) => :unexplained
+    :unexplained | :taken_off(_) | :suspect_fall => :unexplained
   }
 }
 
@@ -195,7 +195,7 @@ pub spec fn looks_needless(trace: Trace, at: Millis) -> Bool {
 
 spec fn follows_unexplained(trace: Trace, at: Millis) -> Bool {
   any index, reason in trace.reasons {
-    reason is :unexplained | :taken_off(_) and is_near(trace, index, at)
+    reason is :unexplained | :taken_off(_) | :suspect_fall and is_near(trace, index, at)
   }
 }
 
@@ -239,7 +239,7 @@ spec fn is_latest(
 // The higher this is, the sooner a step is blamed.
 spec fn blame(trace: Trace, index: Int, at: Millis) -> Int {
   match trace.reasons[index] {
-    :unexplained | :taken_off(_) => 3
+    :unexplained | :taken_off(_) | :suspect_fall => 3
     :bag if at <= trace.steps()[index].to + 3000 => 2
     else => if tracing.only_drifts(trace, index) { 0 } else { 1 }
   }
@@ -255,14 +255,16 @@ spec fn names_cause(trace: Trace, blamed: Int, at: Millis, cause: Cause) -> Bool
     :lift => reason is :lifted(_) | :put_back(_)
     :bag => reason is :bag
     :knock => reason is :no_change
-    :unexplained => reason is :unexplained | :taken_off(_)
+    :unexplained => reason is :unexplained | :taken_off(_) | :suspect_fall
     :unknown => false
   }
 }
 
 pub spec fn is_safe_to_wait(trace: Trace, at: Millis, wait: Millis) -> Bool {
   wait > 0 and every index, step in trace.steps() {
-    if at <= step.from < at + wait { trace.reasons[index] is not (:unexplained | :taken_off(_)) }
+    if at <= step.from < at + wait {
+      trace.reasons[index] is not (:unexplained | :taken_off(_) | :suspect_fall)
+    }
   }
 }
 
@@ -318,6 +320,7 @@ spec fn is_over(trace: Trace, index: Int, time: Millis) -> Bool {
 // Whether a wait meets a bag or an unexplained step.
 spec fn is_spoiled(trace: Trace, from: Millis, to: Millis) -> Bool {
   any index, step in trace.steps() {
-    from <= step.from < to and trace.reasons[index] is :bag | :unexplained | :taken_off(_)
+    from <= step.from < to
+      and trace.reasons[index] is :bag | :unexplained | :taken_off(_) | :suspect_fall
   }
 }

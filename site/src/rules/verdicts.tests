@@ -68,8 +68,9 @@ test "taking an unexplained weight off counts as unexplained, for blame and for 
   expect verdict(then_an_item, [(25_000, 400)], 30_000) == (:unexplained, :no_use)
   expect verdict(then_an_item, [(25_000, 400)], 30_001) == (:settling, :helps(399))
 
-  during_a_lift = [(2000, 300), (20_000, -100), (22_000, -400), (24_000, 0)]
-  expect verdict(during_a_lift, [], 21_000) == (:lift, :no_use)
+  // The fall either takes that weight off, or is suspect.
+  before_a_scan = [(2000, 300), (20_000, 700), (21_000, each(400, 600))]
+  expect verdict(before_a_scan, [(21_900, 400)], 20_200) == (:late_scan, :no_use)
 }
 
 test "a scanned item doesn't cover for an unscanned one, or a bag, just before it" {

@@ -9,9 +9,6 @@ import ./scale { Scale }
 // This lane calls an attendant if a change hasn't matched one scanned item within this time.
 const patience = 1500
 
-// Goods that are within this many grams of each other can't be told apart by weight.
-const likeness = 15
-
 table Good | label: Str     | grams: Int {
   milk     | "Whole milk"   | 1065
   bread    | "Sourdough"    | 810
@@ -53,7 +50,7 @@ type Lane {
   scale: Scale,
   dice: random.Rng,
   bagged: List<Grams> = [],
-  unscanned: List<Grams> = [],
+  has_unscanned: Bool = false,
   causes: List<Cause> = [],
 }
 
@@ -72,7 +69,7 @@ pub fn simulate_day(seed: Int) -> Simulated {
 fn Lane.serve_shopper(edit self) {
   @scale.clear()
   @bagged.clear()
-  @unscanned.clear()
+  @has_unscanned = false
   @scale.note(:start)
   @pause(1500, 3000)
   @play(:bag_item)
@@ -136,7 +133,7 @@ fn Lane.upset(edit self, cause: Cause, grams: Grams) {
 }
 
 fn Lane.slip_in(edit self, grams: Grams) {
-  @unscanned.push(grams)
+  @has_unscanned = true
   @upset(:unexplained, grams)
 }
 
@@ -154,11 +151,10 @@ fn Lane.knock(edit self) {
   @wait_for_attendant()
 }
 
-// The call is right if what's picked up is unscanned, or can't be told from something that is.
+// With something unscanned on the scale, that may be what's picked up, so the call is right.
 fn Lane.rearrange(edit self) {
   grams = @bagged.pop() else return
-  is_suspect = @unscanned.any(other => (other - grams).abs() <= likeness)
-  @call_attendant(if is_suspect { :unexplained } else { :lift })
+  @call_attendant(if @has_unscanned { :unexplained } else { :lift })
   @set_down(-grams)
   @pause(900, 3600)
   @set_down(grams)

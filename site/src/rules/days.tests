@@ -197,3 +197,29 @@ test "once the scale has been emptied, a fall can be a lift again" {
   expect day.traces[0].reasons[3..] == [:item(0), :lifted(5), :put_back(4)]
   expect answers(day) == [(:unexplained, :no_use), (:lift, :helps(2500))]
 }
+
+fn tin_swapped(peas_scanned: Str) -> Day {
+  day_of([
+    "00:00,weight,0",
+    "00:01,scan,400,Beans",
+    "00:02,weight,400",
+    "00:10,weight,0",
+    "00:11,alarm",
+    "{peas_scanned},scan,405,Peas",
+    "00:22,weight,400",
+    "01:00,weight,400",
+  ])
+}
+
+test "a tin that's scanned and bagged doesn't put back one that went to the trolley" {
+  day = tin_swapped("00:20")
+  expect day.traces[0].reasons == [:item(0), :unexplained, :item(1)]
+  expect day.traces[0].spare_scans() == []
+  expect answers(day) == [(:unexplained, :no_use)]
+}
+
+test "a scan from before the fall doesn't stop a put-back" {
+  day = tin_swapped("00:09")
+  expect day.traces[0].reasons == [:item(0), :lifted(2), :put_back(1)]
+  expect answers(day) == [(:lift, :helps(11_500))]
+}

@@ -58,6 +58,7 @@ pub fn Evidence.explain(self) -> List<Reason> {
   claim spares_honest_shoppers(self, result)
   claim takes_off_the_latest(self, result)
   claim lifts_nothing_beside_unexplained(self, result)
+  claim puts_back_no_new_item(self, result)
 
   var reasons = List<Reason>(), is_used = List.filled(@scans.size, false)
   var is_on_scale = List<Bool>()
@@ -356,6 +357,25 @@ pub spec fn spares_honest_shoppers(evidence: Evidence, reasons: [Reason]) -> Boo
       is_alike = step.grams > 0 and (step.grams - scan.grams).abs() <= evidence.settings.tolerance
       if reason is :unexplained and is_recent and is_alike { reasons.any(each => each.uses(index)) }
     }
+  }
+}
+
+// An item that's scanned and bagged after a fall never passes for that fall's weight coming back.
+pub spec fn puts_back_no_new_item(evidence: Evidence, reasons: [Reason]) -> Bool {
+  every at, reason in reasons {
+    if reason is :put_back(fall) { not fits_new_item(evidence, reasons, fall, at) }
+  }
+}
+
+// Whether the rise at `at` fits an unused item that was scanned from a fall's beginning to the
+// rise's settling.
+spec fn fits_new_item(evidence: Evidence, reasons: [Reason], fall: Int, at: Int) -> Bool {
+  rise = evidence.steps[at]
+  any index, scan in evidence.scans {
+    evidence.steps[fall].from <= scan.at <= rise.to
+      and (rise.grams - scan.grams).abs() <= evidence.settings.tolerance
+      and is_in_time(evidence, rise, index)
+      and is_spare(reasons, at, index)
   }
 }
 

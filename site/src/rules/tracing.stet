@@ -39,6 +39,7 @@ pub type Trace {
   // A step that has one gets the likeliest, be it an item, a pair, a bag, a lift or a knock.
   claim every at in 0..@reasons.size { matching.has_the_likeliest(@evidence, @reasons, at) }
   claim matching.spares_honest_shoppers(@evidence, @reasons)
+  claim matching.puts_back_no_new_item(@evidence, @reasons)
   // Nothing that's picked up while an unexplained weight is on the scale is excused as a lift.
   claim matching.takes_off_the_latest(@evidence, @reasons)
   claim matching.lifts_nothing_beside_unexplained(@evidence, @reasons)

@@ -15,7 +15,6 @@ These four can make a right call look needless, so settle them before loosening 
 
 2. **Is an unexplained weight dealt with after ten seconds?** An alarm that comes later, as a scanned item settles, looks needless and avoidable with that weight still there. It could count until it's taken off, or until it has had an alarm.
 3. **Should bags and drift have a limit?** Any number of unscanned things of 40 to 70 g are bags, and any number of rises of up to 15 g are drift.
-4. **Should a scan that follows a fall win over a put-back?** If a tin goes to the trolley and another is scanned and bagged, the closer weight decides, and a tie is a put-back. The scan is then left over.
 
 These can make a needless call look right, or give it the wrong cause:
 
@@ -60,6 +59,7 @@ The brief leaves these choices open. Its explanations are likely ones, since any
 - A fall within tolerance of an unexplained weight that's on the scale is that weight being **taken off**, however long it lay there. If several fit it's the latest. A fall within tolerance of no change is still a knock or drift, and takes nothing off. The weight and its fall both stay unexplained, and count so for alarms.
 - **A fall that begins while an unexplained weight is on the scale is never a lift,** whether or not it takes that weight off. What goes on next is matched afresh, so some honest lifts are unexplained. An alarm that's blamed on a fall which took nothing off says that an unexplained weight was on the scale.
 - The scale can't tell which of two equal weights was picked up. So lifting a scanned tin while an unscanned one lies there counts as taking off the unscanned one.
+- A rise doesn't put a fall back if it fits one unused item that was scanned from that fall's beginning to the rise's settling, both included. Here too a scan is good for five minutes.
 - Steps are matched in order, and a scan is never taken back to suit a later step. An explanation that needs no late scan wins, then the simpler, then the closer.
 - An **alarm** is blamed on a step that was under way, or settled in the ten seconds before it, or on a lift that wasn't yet back. An unexplained step comes first, then a bag from the last three seconds, then the latest. Drift, in which the scale never leaves tolerance of its old weight, comes last. An older unexplained step is taken to have been dealt with.
 - An alarm **looks needless** if the step that it's blamed on is explained. Once the scale has moved and doesn't settle again, only an unexplained step can be blamed.
@@ -82,7 +82,8 @@ Matching:
 
 - **Each scanned item explains at most one added weight.**
 - **A step with no explanation within tolerance stays unexplained.** Any other step is within tolerance of what explains it, and each lift is paired with just one later put-back. No scan or lift counts that's over five minutes old, nor a scan that's over two seconds late.
-- A step is never left unexplained if a knock or a bag fits it, or an item, a pair or a lift that's in time and that earlier steps haven't used. None that fits is likelier than the one that's chosen.
+- A step is never left unexplained if a knock or a bag fits it, or an item, a pair or a lift that's in time and that earlier steps haven't used. None that fits is likelier than the one that's chosen, apart from a put-back that the next line rules out.
+- **A rise that fits an item which was scanned since a fall began never puts that fall back,** if the scan is unused, and from the five minutes before the rise or during it.
 - **Nothing that's picked up while an unexplained weight is on the scale is excused as a lift,** and nothing is put back from such a fall. A fall takes a weight off just when the rule above says so: the latest on the scale that fits, and never by a knock. What goes on next may still match a scan, or some earlier fall.
 - The "closest scan left over" for an unexplained weight is from the five minutes before it, and is never within tolerance of it.
 

@@ -69,6 +69,7 @@ pub fn Evidence.explain(self) -> List<Reason> {
     invariant every done in 0..at { has_the_likeliest(self, reasons, done) }
     invariant uses_each_scan_once(reasons)
     invariant spares_honest_shoppers(self, reasons)
+    invariant puts_back_no_new_item(self, reasons)
     invariant takes_off_the_latest(self, reasons)
     invariant every scan, is_gone in is_used { is_gone == reasons.any(each => each.uses(scan)) }
     invariant is_on_scale.size == at
@@ -117,12 +118,15 @@ fn Evidence.waiting_scans(self, step: Step, is_used: [Bool]) -> List<Int> {
   waiting
 }
 
-// Every reason that's still open to a step, whatever the step weighs.
+// Every reason that's still open to a step, whether or not it fits.
 fn Evidence.candidates(self, step: Step, waiting: [Int], earlier: [Reason]) -> List<Reason> {
   require earlier.size <= @steps.size
   claim every reason in result { is_open(reason, @steps, waiting, earlier) }
   claim every reason in result {
-    if reason is :put_back(_) { is_timely(self, step, reason) }
+    if reason is :put_back(lift) {
+      is_timely(self, step, reason)
+        and every scan in waiting { not is_new(self, @steps[lift], step, scan) }
+    }
   }
 
   claim result.has(:no_change) and result.has(:bag)
@@ -135,16 +139,17 @@ fn Evidence.candidates(self, step: Step, waiting: [Int], earlier: [Reason]) -> L
 
   claim every lift in 0..earlier.size {
     if is_open(:put_back(lift), @steps, waiting, earlier)
-        and is_timely(self, step, :put_back(lift)) {
+        and is_timely(self, step, :put_back(lift))
+        and every scan in waiting { not is_new(self, @steps[lift], step, scan) } {
       result.has(:put_back(lift))
     }
   }
 
   var found: List<Reason> = [:no_change, :bag]
   for at, reason in earlier {
-    if reason is :unexplained and @steps[at].grams < 0 and @steps[at].to >= step.from - memory {
-      found.push(:put_back(at))
-    }
+    is_away =
+      reason is :unexplained and @steps[at].grams < 0 and @steps[at].to >= step.from - memory
+    if is_away and not @is_new_item(step, @steps[at], waiting) { found.push(:put_back(at)) }
   }
 
   for one in waiting {
@@ -155,6 +160,15 @@ fn Evidence.candidates(self, step: Step, waiting: [Int], earlier: [Reason]) -> L
   }
 
   found
+}
+
+// Whether a rise fits an item that was scanned since a fall began, and so doesn't put that back.
+fn Evidence.is_new_item(self, rise: Step, fall: Step, waiting: [Int]) -> Bool {
+  claim result == any scan in waiting { is_new(self, fall, rise, scan) }
+
+  waiting.any(scan => {
+    fall.from <= @scans[scan].at <= rise.to and @miss(rise, :item(scan)) <= @settings.tolerance
+  })
 }
 
 // Of the reasons that fit, prefers one that needs no late scan, then the simpler, then the closer.
@@ -271,7 +285,7 @@ spec fn is_in_time(evidence: Evidence, step: Step, scan: Int) -> Bool {
 pub spec fn has_the_likeliest(evidence: Evidence, reasons: [Reason], at: Int) -> Bool {
   step = evidence.steps[at]
   every other: Reason {
-    if is_unspent(reasons, at, other)
+    if is_unspent(evidence, reasons, at, other)
         and is_timely(evidence, step, other)
         and weighs_like(evidence, step, other) {
       weighs_like(evidence, step, reasons[at])
@@ -280,13 +294,15 @@ pub spec fn has_the_likeliest(evidence: Evidence, reasons: [Reason], at: Int) ->
   }
 }
 
-// Whether the steps before `at` have left the scans or the fall that a reason names.
-spec fn is_unspent(reasons: [Reason], at: Int, reason: Reason) -> Bool {
+// Whether the steps before `at` have left the scans or the fall that a reason names, and no new
+// item has taken that fall's place.
+spec fn is_unspent(evidence: Evidence, reasons: [Reason], at: Int, reason: Reason) -> Bool {
   match reason {
     :item(scan) => is_spare(reasons, at, scan)
     :pair(one, other) => is_spare(reasons, at, one) and is_spare(reasons, at, other)
     :put_back(fall) => 0 <= fall < at
       and (reasons[fall] is :unexplained or (reasons[fall] is :lifted(back) and back >= at))
+      and not fits_new_item(evidence, reasons, fall, at)
     else => true
   }
 }
@@ -367,16 +383,20 @@ pub spec fn puts_back_no_new_item(evidence: Evidence, reasons: [Reason]) -> Bool
   }
 }
 
-// Whether the rise at `at` fits an unused item that was scanned from a fall's beginning to the
-// rise's settling.
 spec fn fits_new_item(evidence: Evidence, reasons: [Reason], fall: Int, at: Int) -> Bool {
   rise = evidence.steps[at]
-  any index, scan in evidence.scans {
-    evidence.steps[fall].from <= scan.at <= rise.to
-      and (rise.grams - scan.grams).abs() <= evidence.settings.tolerance
-      and is_in_time(evidence, rise, index)
-      and is_spare(reasons, at, index)
+  any scan in 0..evidence.scans.size {
+    is_new(evidence, evidence.steps[fall], rise, scan)
+      and is_in_time(evidence, rise, scan)
+      and is_spare(reasons, at, scan)
   }
+}
+
+// Whether an item fits a rise, and was scanned from a fall's beginning to that rise's settling.
+spec fn is_new(evidence: Evidence, fall: Step, rise: Step, scan: Int) -> Bool {
+  evidence.scans.get(scan) is some(item)
+    and fall.from <= item.at <= rise.to
+    and (rise.grams - item.grams).abs() <= evidence.settings.tolerance
 }
 
 // A fall that's within tolerance of no change is a knock. Any other takes off the latest

@@ -47,6 +47,27 @@ test "of two reasons that are as likely, a put-back wins over a scan, and then t
   expect reasons([100, 200, 300, 400], [500]) == [:pair(0, 3)]
 }
 
+test "a scan stops a put-back from the fall's beginning to the rise's settling, both included" {
+  steps: List<Step> = [step(10_000, -400), step(20_000, 400)]
+  expect timed([scan(each(10_000, 20_500), each(385, 415))], steps) == [:unexplained, :item(0)]
+  expect timed([scan(each(9999, 20_501), 400)], steps) == [:lifted(1), :put_back(0)]
+}
+
+test "it has to be one item that fits, is unused and is in time" {
+  (fall, rise) = (step(0, -400), step(20_000, 400))
+  lift: List<Reason> = [:lifted(1), :put_back(0)]
+  expect timed([scan(1000, each(384, 416))], [fall, rise]) == lift
+  expect timed([scan(1000, 150), scan(1000, 250)], [fall, rise]) == lift
+  expect timed([scan(0, 400)], [fall, step(300_001, 400)]) == lift
+  expect timed([scan(1000, 400)], [fall, step(2000, 400), rise])
+    == [:lifted(2), :item(0), :put_back(0)]
+}
+
+test "a fall that follows the scan can still be put back" {
+  expect timed([scan(1000, 400)], [step(0, -400), step(2000, -400), step(4000, 400)])
+    == [:unexplained, :lifted(2), :put_back(1)]
+}
+
 test "a weightless item, such as a voucher, explains nothing" {
   expect reasons([0, 400], [3, 400]) == [:no_change, :item(1)]
 }

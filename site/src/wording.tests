@@ -98,6 +98,11 @@ test "a fall beside an unexplained weight isn't said to have stayed away" {
     == "400 g left while an unexplained weight was on the scale, so it isn’t excused as a lift."
 }
 
+test "an unexplained step's story says when it settled" {
+  late: List<Str> = ["02,weight,900", "20,scan,400,Beans", "22,weight,1300", "22.2,alarm"]
+  expect told(late)[0].contains("+900 g, which settled at 00:00:02.0")
+}
+
 test "the near miss is the closest scan that explains nothing else" {
   scans: List<Str> = ["01,scan,900,Rice", "01,scan,400,Beans", "01,scan,450,Tea", "01,scan,20,Gum"]
   expect told(scans + ["02,weight,400", "04,weight,810", "05,alarm"])[0]

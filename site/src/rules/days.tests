@@ -223,3 +223,19 @@ test "a scan from before the fall doesn't stop a put-back" {
   expect day.traces[0].reasons == [:item(0), :lifted(2), :put_back(1)]
   expect answers(day) == [(:lift, :helps(11_500))]
 }
+
+test "an unscanned weight that set off no alarm takes the blame for the next, however late" {
+  day = day_of([
+    "00:00,weight,0",
+    "00:02,weight,900",
+    "00:20,scan,400,Beans",
+    "00:22,weight,1300",
+    "00:22.2,alarm",
+    "00:40,scan,250,Butter",
+    "00:42,weight,1550",
+    "00:42.2,alarm",
+    "01:00,weight,1550",
+  ])
+  expect answers(day) == [(:unexplained, :no_use), (:settling, :helps(300))]
+  expect day.calls.map(call => call.verdict.step) == [0, 2]
+}

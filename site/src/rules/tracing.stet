@@ -4,7 +4,7 @@ import ./matching { Evidence, Reason }
 import ./sessions { Scan, Session }
 import ./settings { Settings }
 import ./settling { Plateau, Step }
-import ./units { Grams }
+import ./units { Grams, Millis }
 
 pub type Trace {
   pub readonly session: Session,
@@ -112,4 +112,19 @@ pub spec fn only_drifts(trace: Trace, index: Int) -> Bool {
       (reading.grams - trace.plateaus[index].grams).abs() <= trace.evidence.settings.tolerance
     }
   }
+}
+
+// Whether an unexplained rise has begun by a time, and no step that has settled since has taken it
+// off or emptied the scale.
+pub spec fn lies_on_scale(trace: Trace, added: Int, time: Millis) -> Bool {
+  steps = trace.evidence.steps
+  trace.reasons[added] is :unexplained
+    and steps[added].grams > 0
+    and steps[added].from <= time
+    and every later in added + 1..steps.size {
+      if steps[later].to <= time {
+        trace.reasons[later] != :taken_off(added)
+          and steps[later].settled.abs() > trace.evidence.settings.tolerance
+      }
+    }
 }

@@ -43,7 +43,14 @@ pub fn judge(trace: Trace, at: Millis) -> Verdict {
     }
   }
 
-  // Nor is the lane told to wait through one.
+  // Nor is the first call since an unexplained weight came, for as long as that's on the scale.
+  claim every added in 0..trace.reasons.size {
+    if tracing.lies_on_scale(trace, added, at) and is_first_since(trace, added, at) {
+      result.cause is :unexplained
+    }
+  }
+
+  // Nor is the lane told to wait through an unexplained change.
   claim if result.waiting is :helps(wait) {
     result.cause.is_needless and is_safe_to_wait(trace, at, wait)
   }
@@ -203,6 +210,11 @@ spec fn follows_unexplained(trace: Trace, at: Millis) -> Bool {
 spec fn is_near(trace: Trace, index: Int, at: Millis) -> Bool {
   last = if trace.reasons[index] is :lifted(back) { back } else { index }
   trace.steps()[index].from <= at <= trace.steps()[last].to + 10_000
+}
+
+// Whether no alarm has come between a step's beginning and this one.
+spec fn is_first_since(trace: Trace, index: Int, at: Millis) -> Bool {
+  every alarm in trace.session.alarms { alarm < trace.steps()[index].from or at <= alarm }
 }
 
 spec fn is_most_to_blame(trace: Trace, blamed: Int, at: Millis) -> Bool {

@@ -13,7 +13,6 @@ It's written in Stet, whose pages are experimental, and has only been tried in C
 
 These four can make a right call look needless, so settle them before loosening a lane:
 
-2. **Is an unexplained weight dealt with after ten seconds?** An alarm that comes later, as a scanned item settles, looks needless and avoidable with that weight still there. It could count until it's taken off, or until it has had an alarm.
 3. **Should bags and drift have a limit?** Any number of unscanned things of 40 to 70 g are bags, and any number of rises of up to 15 g are drift.
 
 These can make a needless call look right, or give it the wrong cause:
@@ -61,7 +60,8 @@ The brief leaves these choices open. Its explanations are likely ones, since any
 - The scale can't tell which of two equal weights was picked up. So lifting a scanned tin while an unscanned one lies there counts as taking off the unscanned one.
 - A rise doesn't put a fall back if it fits one unused item that was scanned from that fall's beginning to the rise's settling, both included. Here too a scan is good for five minutes.
 - Steps are matched in order, and a scan is never taken back to suit a later step. An explanation that needs no late scan wins, then the simpler, then the closer.
-- An **alarm** is blamed on a step that was under way, or settled in the ten seconds before it, or on a lift that wasn't yet back. An unexplained step comes first, then a bag from the last three seconds, then the latest. Drift, in which the scale never leaves tolerance of its old weight, comes last. An older unexplained step is taken to have been dealt with.
+- An **alarm** is blamed on a step that was under way, or settled in the ten seconds before it, or on a lift that wasn't yet back. An unexplained step comes first, then a bag from the last three seconds, then the latest. Drift, in which the scale never leaves tolerance of its old weight, comes last.
+- **The first alarm since an unexplained rise began** is "Unexplained weight", however late, if that rise is still on the scale. Alarms at the same moment are all the first. The latest unexplained step that qualifies, by this rule or the one above, takes the blame, and the explanation says when it settled. Any other that's over ten seconds old is taken to have been dealt with. Each session is judged alone, so a weight isn't held against the next shopper.
 - An alarm **looks needless** if the step that it's blamed on is explained. Once the scale has moved and doesn't settle again, only an unexplained step can be blamed.
 - **Waiting** avoids an alarm if by then the scale has held still, the scan is in, and whatever was lifted is back. That goes for a step that begins during the wait too, unless it's only drift. So waiting is no use if a bag, an unexplained step or a movement that never settles begins meanwhile. This assumes a lane which would then match as this page does. Waiting never excuses a bag.
 
@@ -90,6 +90,7 @@ Matching:
 Alarms:
 
 - Each alarm's blamed step, its cause and whether it looks needless are as the rules above say. It's never called needless during an unexplained step or in the ten seconds after one. Here and below, a fall that begins with an unexplained weight on the scale is an unexplained step, unless it's a knock.
+- **The first alarm after an unexplained weight arrives never looks needless while that weight is on the scale.** It arrives when its rise begins, and the alarm has to be in the same session.
 - A wait that's said to help is the shortest that would, to the millisecond, and waiting is said to help whenever it would by the rule above. When a wait is said to meet a bag, an unexplained step or a scale that never settles, it does.
 - No bag or unexplained step begins during such a wait. When it ends nothing is lifted off, and the scale isn't moving, apart from drift.
 - The headline counts each alarm once. Its needless calls are just those that look needless, and its avoided ones just those that the chosen wait is long enough for. A longer wait never avoids fewer, nor more than look needless. The legend's three counts add up to all the calls.

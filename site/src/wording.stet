@@ -35,7 +35,7 @@ pub fn story(trace: Trace, verdict: Verdict) -> Text {
     else return "No step lines up with this alarm. Either the scale hadn’t just moved, or it never settled again."
   grams = trace.steps()[index].grams
   scans = trace.session.scans
-  match trace.reasons[index] {
+  account = match trace.reasons[index] {
     :item(scan) => "{timing(verdict.cause)} The step came to {as_change(grams)}, which matches {describe_scan(scans[scan])}."
     :pair(one, other) => "{describe_scan(scans[one])} and {describe_scan(scans[other])} went down together, as one step of {as_change(grams)}."
     :bag => "The step of {as_change(grams)} matches an empty bag ({in_grams(trace.evidence.settings.bag)})."
@@ -46,6 +46,24 @@ pub fn story(trace: Trace, verdict: Verdict) -> Text {
     :taken_off(added) => taken_off_story(trace, added, index)
     :suspect_fall => "{in_grams(-grams)} left while an unexplained weight was on the scale, so it isn’t excused as a lift."
   }
+
+  if verdict.cause is :unexplained {
+    "{account} {when_settled(trace, index, verdict)}"
+  } else {
+    account
+  }
+}
+
+fn when_settled(trace: Trace, index: Int, verdict: Verdict) -> Text {
+  settled = trace.steps()[index].to
+  is_long_ago = settled + verdicts.lookback < verdict.at
+  since = if is_long_ago {
+    ", and its weight was still on the scale at the first alarm since"
+  } else {
+    ""
+  }
+
+  "The step settled at {units.to_tenth(settled)}{since}."
 }
 
 table timing(cause: Cause) -> Str {

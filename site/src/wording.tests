@@ -88,25 +88,31 @@ test "a knock, a fall and a put-back each have their own story" {
   expect told(["02,weight,900", "02.2,weight,-6", "03,alarm"])[0]
     == "The scale moved, but settled at about its old weight (−6 g)."
   expect told(["02,weight,-300", "03,alarm"])[0]
-    == "300 g left the scale, and wasn’t seen to come back."
+    == "300 g left the scale, and wasn’t seen to come back. The step settled at 00:00:02.0."
   expect told(["02,weight,-300", "06,weight,5", "07,alarm"])[0]
     == "300 g was lifted off the scale, and 305 g came back 4.0 s later."
 }
 
 test "a fall beside an unexplained weight isn't said to have stayed away" {
   expect told(["02,weight,1100", "20,weight,700", "21,alarm", "23,weight,1100"])[0]
-    == "400 g left while an unexplained weight was on the scale, so it isn’t excused as a lift."
+    == "400 g left while an unexplained weight was on the scale, so it isn’t excused as a lift. The step settled at 00:00:20.0."
 }
 
 test "an unexplained step's story says when it settled" {
   late: List<Str> = ["02,weight,900", "20,scan,400,Beans", "22,weight,1300", "22.2,alarm"]
-  expect told(late)[0].contains("+900 g, which settled at 00:00:02.0")
+  expect told(late)[0].starts_with("Nothing accounts for +900 g")
+  expect told(late)[0].ends_with(
+    "The step settled at 00:00:02.0, and its weight was still on the scale at the first alarm since."
+  )
+  expect told(["01.7,weight,1500", "02,weight,900", "12,alarm"])[0]
+    .ends_with("The step settled at 00:00:02.0.")
 }
 
 test "the near miss is the closest scan that explains nothing else" {
   scans: List<Str> = ["01,scan,900,Rice", "01,scan,400,Beans", "01,scan,450,Tea", "01,scan,20,Gum"]
-  expect told(scans + ["02,weight,400", "04,weight,810", "05,alarm"])[0]
-    .ends_with("The closest scan left over is Tea (450 g), which is 40 g off.")
+  expect told(scans + ["02,weight,400", "04,weight,810", "05,alarm"])[0].ends_with(
+    "The closest scan left over is Tea (450 g), which is 40 g off. The step settled at 00:00:04.0."
+  )
 }
 
 test "a scan that's too old to explain a step isn't its near miss" {

@@ -72,6 +72,23 @@ pub fn Trace.is_drift(self, index: Int) -> Bool {
       .all(each => (each.grams - before).abs() <= @evidence.settings.tolerance)
 }
 
+// Whether a step is an unexplained rise whose weight is on the scale at a time.
+pub fn Trace.is_on_scale(self, index: Int, time: Millis) -> Bool {
+  require 0 <= index < @reasons.size
+  claim result == lies_on_scale(self, index, time)
+
+  added = @steps()[index]
+  if @reasons[index] is not :unexplained or added.grams <= 0 or time < added.from { return false }
+
+  for later in index + 1..@reasons.size {
+    step = @steps()[later]
+    if time < step.to { break }
+    if @reasons[later] == :taken_off(index) or @evidence.empties_scale(step) { return false }
+  }
+
+  true
+}
+
 // The scans that explain no step, such as those of goods that stayed in the trolley.
 pub fn Trace.spare_scans(self) -> List<Scan> {
   claim every left in result {
@@ -104,7 +121,9 @@ pub fn Trace.closest_spare_scan(self, index: Int) -> Scan? {
   recent.min_by(scan => (scan.grams - step.grams).abs())
 }
 
-// The claims about alarms use this in place of is_drift, so a slip there can't change them too.
+// The claims about alarms use these two in place of is_drift and is_on_scale, so a slip there can't
+// change them too.
+
 pub spec fn only_drifts(trace: Trace, index: Int) -> Bool {
   (step, readings) = (trace.evidence.steps[index], trace.session.readings)
   trace.reasons[index] is :no_change and every at, reading in readings {

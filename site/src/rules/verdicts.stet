@@ -71,6 +71,7 @@ fn suspect(trace: Trace, at: Millis) -> Int? {
   claim (result is not none) == (looks_needless(trace, at) or follows_unexplained(trace, at))
   claim if result is some(blamed) { is_most_to_blame(trace, blamed, at) }
 
+  previous_alarm = trace.session.alarms.filter(alarm => alarm < at).max()
   var bag: Int? = none, latest: Int? = none, drift: Int? = none
   for index, step in reverse trace.steps() {
     // Of the steps so far, none is to be blamed as unexplained, and each var is the latest of its
@@ -79,6 +80,10 @@ fn suspect(trace: Trace, at: Millis) -> Int? {
     invariant is_latest(trace, at, index, 2, 2, bag)
     invariant is_latest(trace, at, index, 1, 2, latest)
     invariant is_latest(trace, at, index, 0, 0, drift)
+
+    // An unexplained weight waits for its first alarm for as long as it's on the scale.
+    has_had_alarm = previous_alarm is some(alarm) and step.from <= alarm
+    if not has_had_alarm and trace.is_on_scale(index, at) { return index }
 
     reason = trace.reasons[index]
     ended = if reason is :lifted(back) { trace.steps()[back].to } else { step.to }
@@ -197,19 +202,21 @@ pub spec fn looks_needless(trace: Trace, at: Millis) -> Bool {
 
   not never_settles
     and not follows_unexplained(trace, at)
-    and any index in 0..trace.reasons.size { is_near(trace, index, at) }
+    and any index in 0..trace.reasons.size { is_in_question(trace, index, at) }
 }
 
 spec fn follows_unexplained(trace: Trace, at: Millis) -> Bool {
   any index, reason in trace.reasons {
-    reason is :unexplained | :taken_off(_) | :suspect_fall and is_near(trace, index, at)
+    reason is :unexplained | :taken_off(_) | :suspect_fall and is_in_question(trace, index, at)
   }
 }
 
-// Whether an alarm came during a step or in the ten seconds after. A lift lasts until it's back.
-spec fn is_near(trace: Trace, index: Int, at: Millis) -> Bool {
+// Whether an alarm came during a step or in the ten seconds after, or is the first since an
+// unexplained weight that's still on the scale. A lift lasts until it's back.
+spec fn is_in_question(trace: Trace, index: Int, at: Millis) -> Bool {
   last = if trace.reasons[index] is :lifted(back) { back } else { index }
   trace.steps()[index].from <= at <= trace.steps()[last].to + 10_000
+    or (tracing.lies_on_scale(trace, index, at) and is_first_since(trace, index, at))
 }
 
 // Whether no alarm has come between a step's beginning and this one.
@@ -219,14 +226,14 @@ spec fn is_first_since(trace: Trace, index: Int, at: Millis) -> Bool {
 
 spec fn is_most_to_blame(trace: Trace, blamed: Int, at: Millis) -> Bool {
   0 <= blamed < trace.reasons.size
-    and is_near(trace, blamed, at)
+    and is_in_question(trace, blamed, at)
     and every other in 0..trace.reasons.size {
       (mine, theirs) = (blame(trace, blamed, at), blame(trace, other, at))
-      if is_near(trace, other, at) { mine > theirs or (mine == theirs and blamed >= other) }
+      if is_in_question(trace, other, at) { mine > theirs or (mine == theirs and blamed >= other) }
     }
 }
 
-// Whether `found` is the latest step near an alarm, from `first` on, whose blame is in a range.
+// Whether `found` is the latest step in question, from `first` on, whose blame is in a range.
 spec fn is_latest(
   trace: Trace,
   at: Millis,
@@ -237,12 +244,12 @@ spec fn is_latest(
 ) -> Bool {
   fits = if found is some(index) {
     first <= index < trace.reasons.size
-      and is_near(trace, index, at)
+      and is_in_question(trace, index, at)
       and least <= blame(trace, index, at) <= most
   }
 
   fits and every other in first..trace.reasons.size {
-    if is_near(trace, other, at) and least <= blame(trace, other, at) <= most {
+    if is_in_question(trace, other, at) and least <= blame(trace, other, at) <= most {
       found is some(index) and other <= index
     }
   }

@@ -2,10 +2,21 @@ import ./samples
 import ./sessions { Scan }
 import ./settings { Settings }
 
-// The scale starts empty, and has to hold still for half a second.
-fn verdict(weights: [(Int, Int)], scanned: [(Int, Int)], alarm: Int) -> (Cause, Waiting) {
+// The scale starts empty, and has to hold still for half a second. `others` are the session's other
+// alarms.
+fn judged(weights: [(Int, Int)], scanned: [(Int, Int)], alarm: Int, others: [Int] = []) -> Verdict {
   scans = scanned.map(((at, grams)) => Scan { at, grams, name: "Item" })
-  found = judge(Trace(samples.session([(0, 0)] + weights, scans, 60_000), Settings {}), alarm)
+  session = samples.session([(0, 0)] + weights, scans, 60_000, alarms: others + [alarm])
+  judge(Trace(session, Settings {}), alarm)
+}
+
+fn verdict(
+  weights: [(Int, Int)],
+  scanned: [(Int, Int)],
+  alarm: Int,
+  others: [Int] = [],
+) -> (Cause, Waiting) {
+  found = judged(weights, scanned, alarm, others)
   (found.cause, found.waiting)
 }
 
@@ -70,14 +81,39 @@ test "taking an unexplained weight off counts as unexplained, for blame and for 
 
   // The fall either takes that weight off, or is suspect.
   before_a_scan = [(2000, 300), (20_000, 700), (21_000, each(400, 600))]
-  expect verdict(before_a_scan, [(21_900, 400)], 20_200) == (:late_scan, :no_use)
+  expect verdict(before_a_scan, [(21_900, 400)], 20_200, others: [3000]) == (:late_scan, :no_use)
 }
 
 test "a scanned item doesn't cover for an unscanned one, or a bag, just before it" {
-  expect verdict([(2000, 300), (11_900, 700)], [(9000, 400)], 12_000) == (:unexplained, :no_use)
-  expect verdict([(2000, 300), (11_900, 700)], [(9000, 400)], 12_001) == (:settling, :helps(399))
+  unscanned = [(2000, 300), (11_900, 700)]
+  expect verdict(unscanned, [(9000, 400)], 12_000, others: [3000]) == (:unexplained, :no_use)
+  expect verdict(unscanned, [(9000, 400)], 12_001, others: [3000]) == (:settling, :helps(399))
   expect verdict([(2000, 55), (4900, 455)], [(1000, 400)], 5000) == (:bag, :no_use)
   expect verdict([(2000, 55), (4900, 455)], [(1000, 400)], 5001) == (:settling, :helps(399))
+}
+
+test "an alarm is the first since a rise unless another came from its beginning until just before" {
+  weights = [(2000, 1500), (2400, 900)]
+  expect verdict(weights, [], 50_000, others: [each(1999, 50_000, 50_001)]).0 == :unexplained
+  expect verdict(weights, [], 50_000, others: [each(2000, 49_999)]).0 == :unknown
+}
+
+test "a weight stops waiting for its alarm once it's taken off, or the scale is emptied" {
+  expect judged([(2000, 900), (4000, 1300), (6000, 400)], [(3000, 400)], 50_000).step is none
+  expect judged([(2000, 900), (4000, 1300), (6000, each(-15, 15))], [], 50_000).step is none
+  expect judged([(2000, 900), (4000, 1300), (6000, each(-16, 16))], [], 50_000).step == 1
+}
+
+test "it's on the scale until the step that empties the scale has settled" {
+  weights = [(2000, -700), (4000, -400), (30_000, 200), (30_400, 0)]
+  expect verdict(weights, [(29_000, 400)], 30_399) == (:unexplained, :no_use)
+  expect verdict(weights, [(29_000, 400)], 30_400) == (:settling, :helps(500))
+}
+
+test "the latest unexplained step takes the blame, whether it's recent or has had no alarm" {
+  expect judged([(2000, 900), (4000, 1300), (6000, 1550), (8000, 1300)], [], 50_000).step == 1
+  expect judged([(2000, 900), (45_000, 700)], [], 50_000).step == 1
+  expect judged([(2000, 900), (20_000, 700)], [], 50_000).step == 0
 }
 
 test "an alarm with no settled change before it isn't called needless" {

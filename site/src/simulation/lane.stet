@@ -51,6 +51,8 @@ type Lane {
   dice: random.Rng,
   bagged: List<Grams> = [],
   has_unscanned: Bool = false,
+  // Whether a weight that may be unscanned has gone on since the last call.
+  is_call_due: Bool = false,
   causes: List<Cause> = [],
 }
 
@@ -69,7 +71,7 @@ pub fn simulate_day(seed: Int) -> Simulated {
 fn Lane.serve_shopper(edit self) {
   @scale.clear()
   @bagged.clear()
-  @has_unscanned = false
+  (@has_unscanned, @is_call_due) = (false, false)
   @scale.note(:start)
   @pause(1500, 3000)
   @play(:bag_item)
@@ -122,7 +124,8 @@ fn Lane.set_down(edit self, grams: Grams) {
 
 fn Lane.call_attendant(edit self, cause: Cause) {
   @scale.note(:alarm, after: patience)
-  @causes.push(cause)
+  @causes.push(if @is_call_due { :unexplained } else { cause })
+  @is_call_due = false
 }
 
 // Makes a change that the lane objects to, and waits for the attendant.
@@ -155,8 +158,10 @@ fn Lane.knock(edit self) {
 fn Lane.rearrange(edit self) {
   grams = @bagged.pop() else return
   @call_attendant(if @has_unscanned { :unexplained } else { :lift })
+  called_at = @scale.now + patience
   @set_down(-grams)
   @pause(900, 3600)
+  @is_call_due = @has_unscanned and called_at < @scale.now
   @set_down(grams)
   @wait_for_attendant()
 }

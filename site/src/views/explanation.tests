@@ -33,6 +33,6 @@ test "an item that's scanned much later isn't offered as the near miss" {
   paste(tab, "9:00:00,weight,0\n9:00:02,weight,300\n9:00:03,alarm\n9:00:20,scan,300,Tea")
   tab.click("Next alarm")
   expect tab.is_visible(
-    "Nothing accounts for +300 g to within 15 g. No scan was left over from the five minutes before."
+    "Nothing accounts for +300 g to within 15 g. No scan was left over from the five minutes before. The step settled at 09:00:02.0."
   )
 }

@@ -41,7 +41,7 @@ test "an unexplained weight that's taken off is shown as that, with the time whe
   tab.click("Next alarm")
   expect tab.texts(css(".verdict h3")) == ["Unexplained weight", "No."]
   expect tab.is_visible(
-    "The unexplained weight of 1,200 g, which had settled on the scale at 09:00:02.0, was taken off (−1,195 g)."
+    "The unexplained weight of 1,200 g, which had settled on the scale at 09:00:02.0, was taken off (−1,195 g). The step settled at 09:00:06.0."
   )
 }
 

@@ -239,3 +239,19 @@ test "an unscanned weight that set off no alarm takes the blame for the next, ho
   expect answers(day) == [(:unexplained, :no_use), (:settling, :helps(300))]
   expect day.calls.map(call => call.verdict.step) == [0, 2]
 }
+
+test "an alarm while something is lifted off isn't blamed on an item that's already matched" {
+  day = day_of([
+    "00:00,weight,0",
+    "00:01,scan,400,Beans",
+    "00:02,weight,400",
+    "00:05,weight,0",
+    "00:06,scan,250,Butter",
+    "00:07,weight,250",
+    "00:08,alarm",
+    "00:10,weight,650",
+    "00:30,weight,650",
+  ])
+  expect answers(day) == [(:lift, :helps(2500))]
+  expect day.calls[0].verdict.step == 1
+}

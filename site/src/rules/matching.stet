@@ -47,7 +47,9 @@ pub fn Evidence.expected(self, reason: Reason) -> Grams {
   }
 }
 
-pub fn Evidence.empties_scale(self, step: Step) -> Bool { step.settled.abs() <= @settings.tolerance }
+pub fn Evidence.empties_scale(self, step: Step) -> Bool {
+  step.settled.abs() <= @settings.tolerance
+}
 
 pub fn Evidence.explain(self) -> List<Reason> {
   claim result.size == @steps.size

@@ -4,7 +4,12 @@ import ./sessions { Scan, Session }
 import ./units { Grams, Millis }
 
 // A session that runs from midnight until `to`.
-pub fn session(weights: [(Millis, Grams)], scans: [Scan], to: Millis, alarms: [Millis] = []) -> Session {
+pub fn session(
+  weights: [(Millis, Grams)],
+  scans: [Scan],
+  to: Millis,
+  alarms: [Millis] = [],
+) -> Session {
   var entries: List<Entry> = [Entry { at: 0, what: :start }]
   for (at, grams) in weights { entries.push(Entry { at, what: :weight(grams) }) }
   for scan in scans {

@@ -58,6 +58,11 @@ pub fn judge(trace: Trace, at: Millis) -> Verdict {
   // A wait that's said to help doesn't run out with the scale moving, or something lifted off it.
   claim if result.waiting is :helps(wait) { is_at_rest(trace, at + wait) }
 
+  // An item that's already matched never takes the blame while something is lifted off.
+  claim if result.cause is :matched {
+    every lift in 0..trace.reasons.size { not is_lifted_off(trace, lift, at) }
+  }
+
   step = suspect(trace, at)
     else return Verdict { at, step: none, cause: :unknown, waiting: :no_use }
   cause = cause_of(trace, step, at)
@@ -222,6 +227,11 @@ spec fn is_in_question(trace: Trace, index: Int, at: Millis) -> Bool {
 // Whether no alarm has come between a step's beginning and this one.
 spec fn is_first_since(trace: Trace, index: Int, at: Millis) -> Bool {
   every alarm in trace.session.alarms { alarm < trace.steps()[index].from or at <= alarm }
+}
+
+// Whether a step is a lift that has begun, and isn't yet back.
+spec fn is_lifted_off(trace: Trace, index: Int, at: Millis) -> Bool {
+  trace.reasons[index] is :lifted(back) and trace.steps()[index].from <= at < trace.steps()[back].to
 }
 
 spec fn is_most_to_blame(trace: Trace, blamed: Int, at: Millis) -> Bool {

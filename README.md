@@ -19,7 +19,6 @@ These can make a needless call look right, or give it the wrong cause:
 
 5. **Should "settled" allow any one weight, and not just the median?** A scale that flickers between 0 and 5 g never settles at ±4 g.
 6. **Should stillness before a `start` count?** An item that's set down in a session's first half second is no step, and its alarm has "No settled change".
-7. **Should an alarm be blamed on a lift that's still off, before a later item that's already matched?** It goes to the item, though the wait that's shown is the lift's.
 8. **Should a scan be taken back to suit a later step?** After scans of 400 g and 420 g, a step of 411 g takes the second, and leaves one of 432 g unexplained.
 
 ## Using it
@@ -60,7 +59,7 @@ The brief leaves these choices open. Its explanations are likely ones, since any
 - The scale can't tell which of two equal weights was picked up. So lifting a scanned tin while an unscanned one lies there counts as taking off the unscanned one.
 - A rise doesn't put a fall back if it fits one unused item that was scanned from that fall's beginning to the rise's settling, both included. Here too a scan is good for five minutes.
 - Steps are matched in order, and a scan is never taken back to suit a later step. An explanation that needs no late scan wins, then the simpler, then the closer.
-- An **alarm** is blamed on a step that was under way, or settled in the ten seconds before it, or on a lift that wasn't yet back. An unexplained step comes first, then a bag from the last three seconds, then the latest. Drift, in which the scale never leaves tolerance of its old weight, comes last.
+- An **alarm** is blamed on a step that was under way, or settled in the ten seconds before it, or on a lift that wasn't yet back. An unexplained step comes first, then a bag from the last three seconds, then the latest. Drift, in which the scale never leaves tolerance of its old weight, comes last. Where that would give "Item already matched" and a lift isn't yet back, the blame goes to that lift, or the latest of several.
 - **The first alarm since an unexplained rise began** is "Unexplained weight", however late, if that rise is still on the scale. Alarms at the same moment are all the first. The latest unexplained step that qualifies, by this rule or the one above, takes the blame, and the explanation says when it settled. Any other that's over ten seconds old is taken to have been dealt with. Each session is judged alone, so a weight isn't held against the next shopper.
 - An alarm **looks needless** if the step that it's blamed on is explained. Once the scale has moved and doesn't settle again, only an unexplained step can be blamed.
 - **Waiting** avoids an alarm if by then the scale has held still, the scan is in, and whatever was lifted is back. That goes for a step that begins during the wait too, unless it's only drift. So waiting is no use if a bag, an unexplained step or a movement that never settles begins meanwhile. This assumes a lane which would then match as this page does. Waiting never excuses a bag.

@@ -63,8 +63,9 @@ pub fn judge(trace: Trace, at: Millis) -> Verdict {
     every lift in 0..trace.reasons.size { not is_lifted_off(trace, lift, at) }
   }
 
-  step = suspect(trace, at)
+  var step = suspect(trace, at)
     else return Verdict { at, step: none, cause: :unknown, waiting: :no_use }
+  if cause_of(trace, step, at) is :matched { step = latest_lift(trace, at) else step }
   cause = cause_of(trace, step, at)
   waiting = if cause is :bag | :unexplained { Waiting.no_use } else { try_waiting(trace, step, at) }
   Verdict { at, step, cause, waiting }
@@ -100,6 +101,17 @@ fn suspect(trace: Trace, at: Millis) -> Int? {
   }
 
   if is_unsettled_for_good(trace, at) { none } else { bag else latest else drift }
+}
+
+// The latest lift that has begun, and isn't yet back.
+fn latest_lift(trace: Trace, at: Millis) -> Int? {
+  for index, step in reverse trace.steps() {
+    if trace.reasons[index] is :lifted(back) and step.from <= at < trace.steps()[back].to {
+      return index
+    }
+  }
+
+  none
 }
 
 // Whether the scale was moving, and the session ended before it settled again.
@@ -182,7 +194,7 @@ pub spec fn has_right_cause(trace: Trace, verdict: Verdict) -> Bool {
   (at, cause) = (verdict.at, verdict.cause)
   cause.is_needless == looks_needless(trace, at)
     and if verdict.step is some(blamed) {
-      is_most_to_blame(trace, blamed, at) and names_cause(trace, blamed, at, cause)
+      takes_the_blame(trace, blamed, at) and names_cause(trace, blamed, at, cause)
     } else {
       cause is :unknown and not follows_unexplained(trace, at)
     }
@@ -227,6 +239,22 @@ spec fn is_in_question(trace: Trace, index: Int, at: Millis) -> Bool {
 // Whether no alarm has come between a step's beginning and this one.
 spec fn is_first_since(trace: Trace, index: Int, at: Millis) -> Bool {
   every alarm in trace.session.alarms { alarm < trace.steps()[index].from or at <= alarm }
+}
+
+// The step that's most to blame takes it, except that an item which is already matched gives way to
+// the latest lift that isn't yet back.
+spec fn takes_the_blame(trace: Trace, blamed: Int, at: Millis) -> Bool {
+  count = trace.reasons.size
+  is_lifting = any lift in 0..count { is_lifted_off(trace, lift, at) }
+  0 <= blamed < count and any first in 0..count {
+    is_most_to_blame(trace, first, at)
+      and if is_lifting and names_cause(trace, first, at, :matched) {
+        is_lifted_off(trace, blamed, at)
+          and every later in blamed + 1..count { not is_lifted_off(trace, later, at) }
+      } else {
+        blamed == first
+      }
+  }
 }
 
 // Whether a step is a lift that has begun, and isn't yet back.

@@ -70,6 +70,25 @@ test "the wait for a lift lasts until everything is back" {
   expect verdict(two_lifts, [], 3000) == (:lift, :helps(5500))
 }
 
+test "a matched item gives way to the latest lift that isn't yet back" {
+  lifts: List<(Int, Int)> = [(2000, -400), (4000, -1100), (6000, -2000), (8000, -1100)]
+  weights = lifts + [(10_000, -850), (14_000, -150), (16_000, -50), (20_000, 350)]
+  scanned = [(9000, 250), (15_000, 100)]
+  expect judged(weights, scanned, 10_500).step == 1
+  expect judged(weights, scanned, 17_000).step == 0
+}
+
+test "an item that's still settling, or a pair, keeps the blame during a lift" {
+  weights = [(2000, -400), (4000, -150), (10_000, 250)]
+  expect verdict(weights, [(3000, 250)], 4499) == (:settling, :helps(6001))
+  expect verdict(weights, [(3000, 100), (3000, 150)], 5000) == (:pair, :helps(5500))
+}
+
+test "a lift that's back, or hasn't begun, leaves the blame with the item" {
+  weights = [(2000, -400), (4000, 0), (6000, 250), (8000, 0), (10_000, 250)]
+  expect verdict(weights, [(5000, 250)], 7999) == (:matched, :already_agreed)
+}
+
 test "waiting is no use if something unexplained arrives meanwhile" {
   expect verdict([(2000, -400), (4000, -100), (6000, 300)], [], 3000) == (:lift, :no_use)
 }

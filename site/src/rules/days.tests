@@ -255,3 +255,21 @@ test "an alarm while something is lifted off isn't blamed on an item that's alre
   expect answers(day) == [(:lift, :helps(2500))]
   expect day.calls[0].verdict.step == 1
 }
+
+// There's a weight every tenth of a second, and every other one is `flicker` grams higher.
+fn flickering(flicker: Int) -> Day {
+  weights = List.filled_by(41, tenths => {
+    grams = (if tenths < 20 { 0 } else { 400 }) + tenths % 2 * flicker
+    "00:0{tenths / 10}.{tenths % 10},weight,{grams}"
+  })
+
+  day_of(weights.map(line => line[..]) + ["00:01,scan,400,Beans", "00:02.2,alarm"])
+}
+
+test "a scale that flickers between two readings settles between them" {
+  day = flickering(5)
+  expect day.traces[0].plateaus.map(plateau => plateau.grams) == [1, 401]
+  expect steps_in(day.traces[0]) == [(400, :item(0))]
+  expect answers(day) == [(:settling, :helps(300))]
+  expect flickering(9).traces[0].plateaus == []
+}

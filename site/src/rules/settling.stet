@@ -100,7 +100,7 @@ pub spec fn join_up(steps: [Step], plateaus: [Plateau]) -> Bool {
   }
 }
 
-// A reading is part of a plateau if the scale then stays near its typical weight for long enough.
+// A reading is part of a plateau if the scale then stays near some one weight for long enough.
 pub spec fn misses_no_stillness(session: Session, plateaus: [Plateau], settings: Settings) -> Bool {
   every reading in session.readings {
     if settles_at(session, reading.at, settings) { is_within(reading.at, plateaus) }
@@ -112,8 +112,9 @@ spec fn is_within(time: Millis, plateaus: [Plateau]) -> Bool {
 }
 
 spec fn settles_at(session: Session, from: Millis, settings: Settings) -> Bool {
-  grams = median_from(session, from, settings.hold)
-  is_still(session, from, from + settings.hold, grams, settings.jitter)
+  any grams: Grams {
+    is_still(session, from, from + settings.hold, grams, settings.jitter)
+  }
 }
 
 spec fn is_still(session: Session, from: Millis, to: Millis, grams: Grams, jitter: Grams) -> Bool {
@@ -135,17 +136,4 @@ spec fn median_from(session: Session, from: Millis, hold: Millis) -> Grams {
 
 spec fn weight_then(session: Session, time: Millis) -> Grams {
   sessions.shown_at(session.readings, time) else 0
-}
-
-// However the typical weight is chosen, a scale whose readings stay within the jitter of each other
-// has to count as settled.
-pub proof fn a_quiet_scale_settles(session: Session, from: Millis, settings: Settings) {
-  spec to = from + settings.hold
-
-  require to <= session.to and session.readings.any(reading => reading.at == from)
-  require every reading in session.readings {
-    if from <= reading.at < to { is_still(session, from, to, reading.grams, settings.jitter) }
-  }
-
-  claim settles_at(session, from, settings)
 }

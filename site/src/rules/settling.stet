@@ -24,19 +24,48 @@ pub fn find_plateaus(session: Session, settings: Settings) -> List<Plateau> {
     }
 
     rest = readings[first..]
-    grams = typical_weight(session, rest[0].at, settings.hold)
+    grams = steady_weight(session, first, settings) else {
+      first += 1
+      continue
+    }
+
     steady =
       rest.find_where(reading => (reading.grams - grams).abs() > settings.jitter) else rest.size
-    plateau = Plateau { from: rest[0].at, to: rest.get(steady)?.at else session.to, grams }
-    if plateau.to - plateau.from >= settings.hold {
-      plateaus.push(plateau)
-      first += steady
-    } else {
-      first += 1
-    }
+    plateaus.push(Plateau { from: rest[0].at, to: rest.get(steady)?.at else session.to, grams })
+    first += steady
   }
 
   plateaus
+}
+
+// Of the weights that the scale stays close to for the whole `hold` from a reading, the nearest to
+// the typical one.
+fn steady_weight(session: Session, first: Int, settings: Settings) -> Grams? {
+  require 0 <= first < session.readings.size
+  claim if result is some(grams) {
+    settles_on(session, session.readings[first].at, grams, settings)
+  } else {
+    not settles_at(session, session.readings[first].at, settings)
+  }
+
+  rest = session.readings[first..]
+  until = rest[0].at + settings.hold
+  if session.to < until { return none }
+
+  var lightest = rest[0].grams, heaviest = rest[0].grams
+  for done, reading in rest {
+    invariant every seen in rest[..done] { seen.at < until and lightest <= seen.grams <= heaviest }
+    invariant any seen in rest { seen.at < until and seen.grams == lightest }
+    invariant any seen in rest { seen.at < until and seen.grams == heaviest }
+    invariant heaviest - lightest <= 2 * settings.jitter
+
+    if until <= reading.at { break }
+    (lightest, heaviest) = (min(lightest, reading.grams), max(heaviest, reading.grams))
+    if heaviest - lightest > 2 * settings.jitter { return none }
+  }
+
+  typical_weight(session, rest[0].at, settings.hold)
+    .clamp(heaviest - settings.jitter, lightest + settings.jitter)
 }
 
 // The median of what the scale showed at five moments in the first `hold`. Going by time keeps a
@@ -71,12 +100,12 @@ pub fn steps_between(plateaus: [Plateau]) -> List<Step> {
 
 // The rest of this file states the rules for the prover.
 
-// A plateau begins at a reading, has the typical weight from then, and is still for long enough. It
+// A plateau begins at a reading, and has the weight that the scale settles on from then. It
 // goes on until a reading strays from that weight, or the session ends.
 pub spec fn is_settled(session: Session, plateau: Plateau, settings: Settings) -> Bool {
   plateau.to - plateau.from >= settings.hold
     and session.readings.any(reading => reading.at == plateau.from)
-    and plateau.grams == median_from(session, plateau.from, settings.hold)
+    and settles_on(session, plateau.from, plateau.grams, settings)
     and is_still(session, plateau.from, plateau.to, plateau.grams, settings.jitter)
     and (plateau.to == session.to or any next in session.readings {
       next.at == plateau.to and (next.grams - plateau.grams).abs() > settings.jitter
@@ -114,6 +143,16 @@ spec fn is_within(time: Millis, plateaus: [Plateau]) -> Bool {
 spec fn settles_at(session: Session, from: Millis, settings: Settings) -> Bool {
   any grams: Grams {
     is_still(session, from, from + settings.hold, grams, settings.jitter)
+  }
+}
+
+// The scale stays near a weight for long enough, and near none that's closer to the median.
+spec fn settles_on(session: Session, from: Millis, grams: Grams, settings: Settings) -> Bool {
+  (to, median) = (from + settings.hold, median_from(session, from, settings.hold))
+  is_still(session, from, to, grams, settings.jitter) and every other: Grams {
+    if is_still(session, from, to, other, settings.jitter) {
+      (grams - median).abs() <= (other - median).abs()
+    }
   }
 }
 

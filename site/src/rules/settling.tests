@@ -20,7 +20,18 @@ test "the scale has to stay still for the whole hold" {
 
 test "jitter is allowed up to its limit, and no further" {
   expect plateaus_of([0, 4, 0, -4, 0, 0]) == [(0, 600, 0)]
-  expect plateaus_of([0, 0, 0, 5, 0, 0]) == []
+  expect plateaus_of([0, 0, 0, 9, 0, 0]) == []
+}
+
+test "the weight is the median if that serves, and otherwise the nearest that does" {
+  expect plateaus_of([0, 0, 0, 4, 0, 0]) == [(0, 600, 0)]
+  expect plateaus_of([0, 0, 0, 5, 0, 0]) == [(0, 600, 1)]
+  expect plateaus_of([0, 0, 0, 8, 0, 0]) == [(0, 600, 4)]
+  expect plateaus_of([5, 0, 5, 0, 5, 0]) == [(0, 600, 4)]
+}
+
+test "a weight lasts until a reading strays from it, though another would have served" {
+  expect plateaus_of([0, 0, 0, 0, 0, 5, 0]) == [(0, 500, 0)]
 }
 
 test "a bounce lies between two plateaus" {

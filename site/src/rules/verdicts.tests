@@ -53,8 +53,8 @@ test "waiting is no use if the scale moves meanwhile, and never settles again" {
 
 test "drift doesn't make a wait longer, but a knock does" {
   late: List<(Int, Int)> = [(3900, 400)]
-  expect verdict([(2000, 400), (3700, 415), (3800, 409)], late, 3000) == (:late_scan, :helps(900))
-  expect verdict([(2000, 400), (3700, 416), (3800, 409)], late, 3000) == (:late_scan, :helps(1300))
+  expect verdict([(2000, 400), (3700, 415), (3800, 406)], late, 3000) == (:late_scan, :helps(900))
+  expect verdict([(2000, 400), (3700, 416), (3800, 406)], late, 3000) == (:late_scan, :helps(1300))
 }
 
 test "waiting doesn't help with a bag, or with a pair that has settled" {

@@ -273,3 +273,30 @@ test "a scale that flickers between two readings settles between them" {
   expect answers(day) == [(:settling, :helps(300))]
   expect flickering(9).traces[0].plateaus == []
 }
+
+fn quick_shopper(cleared: Str) -> Day {
+  day_of([
+    "00:00,weight,300",
+    "{cleared},weight,0",
+    "00:10,start",
+    "00:10,scan,400,Beans",
+    "00:10.4,weight,600",
+    "00:10.6,alarm",
+    "00:10.8,weight,400",
+    "00:20,end",
+  ])
+}
+
+test "an item that's set down in a session's first half second is a step" {
+  day = quick_shopper("00:09.9")
+  first = day.traces[0].plateaus[0]
+  expect (first.from, first.grams) == (day.traces[0].session.from, 0)
+  expect steps_in(day.traces[0]) == [(400, :item(0))]
+  expect answers(day) == [(:settling, :helps(700))]
+}
+
+test "it isn't, if the scale had been still for less than that" {
+  day = quick_shopper(each("00:09.901", "00:10"))
+  expect steps_in(day.traces[0]) == []
+  expect answers(day) == [(:unknown, :no_use)]
+}

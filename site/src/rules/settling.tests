@@ -1,3 +1,4 @@
+import ./recording { Entry }
 import ./samples
 
 fn plateaus_in(readings: [Reading], end: Millis, settings: Settings) -> List<Plateau> {
@@ -71,4 +72,38 @@ test "plateaus are steady, and no long stillness is missed" (
 test "the brief tail of a bounce doesn't set the settled weight" {
   readings = [(0, 405), (50, 401), (550, 400)].map(((at, grams)) => Reading { at, grams })
   expect plateaus_in(readings, 2000, Settings {}) == [Plateau { from: 0, to: 2000, grams: 401 }]
+}
+
+// Times are whole tenths of a second, so the stretches that begin on one stand for them all.
+test "a session is settled from its beginning just when the scale was still across that moment" (
+  events: List<(u8, u8)>,
+  tenths: u8,
+) {
+  hold = 100 + Int(tenths % 20) * 100
+  var entries = List<Entry>(), weights = List<Reading>(), now = 0
+  for (pause, kind) in events {
+    now += Int(pause % 5) * 100
+    grams = [0, 0, 0, 4, 8, 9, 400][kind % 7]
+    if kind % 4 == 0 {
+      entries.push(Entry { at: now, what: if kind % 8 == 0 { :start } else { :end } })
+    } else {
+      entries.push(Entry { at: now, what: :weight(grams) })
+      weights.push(Reading { at: now, grams })
+    }
+  }
+
+  for session in sessions.split(entries) {
+    var was_still = false
+    for from in session.from - hold + 100..=min(session.from, session.to - hold) by 100 {
+      shown = List
+        .filled_by(hold / 100, at => from + at * 100)
+        .filter_map(time => weights.last_where(each => each.at <= time)?.grams)
+        .sorted()
+      if shown.size == hold / 100 and shown[shown.size - 1] - shown[0] <= 8 { was_still = true }
+    }
+
+    plateaus = find_plateaus(session, Settings { hold: settings.Hold(hold) })
+    expect plateaus.all(plateau => session.from <= plateau.from < plateau.to)
+    if session.from < session.to { expect (plateaus.first()?.from == session.from) == was_still }
+  }
 }

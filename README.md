@@ -17,7 +17,6 @@ These four can make a right call look needless, so settle them before loosening 
 
 These can make a needless call look right, or give it the wrong cause:
 
-6. **Should stillness before a `start` count?** An item that's set down in a session's first half second is no step, and its alarm has "No settled change".
 8. **Should a scan be taken back to suit a later step?** After scans of 400 g and 420 g, a step of 411 g takes the second, and leaves one of 432 g unexplained.
 
 ## Using it
@@ -51,6 +50,7 @@ Open a long recording as a file, and mark its sessions. Twelve hours at ten read
 The brief leaves these choices open. Its explanations are likely ones, since anything that weighs as much as a bag looks like a bag.
 
 - **Settled** means that for 0.5 s the readings stay within ±4 g of some one weight. That weight is the median of five moments in the half second if it serves, and otherwise the nearest whole gram to it that does. It lasts until a reading strays from it. A **step** is the change from one settled weight to the next.
+- **Stillness before a session begins** counts toward its first settled weight, if the half second reaches into the session. That weight is shown from the session's beginning, and earlier movements make no steps in it. It comes from the session's own first half second if that's still, and otherwise from no further back than it has to.
 - A step is **explained** if it's within ±15 g of no change, one scanned item, a weight that was lifted off, two scanned items, or an empty bag of 55 g. A fall counts as a lift only once it has come back. A scan or a lift is good for five minutes, and a scan may come up to two seconds late.
 - An unexplained rise is **on the scale** until it's taken off, or a later step of its session settles within tolerance of 0 g.
 - A fall within tolerance of an unexplained weight that's on the scale is that weight being **taken off**, however long it lay there. If several fit it's the latest. A fall within tolerance of no change is still a knock or drift, and takes nothing off. The weight and its fall both stay unexplained, and count so for alarms.
@@ -71,8 +71,8 @@ Sessions and settled weights:
 
 - Each scan and each alarm is in exactly one session, and falls within its times. Every `start` begins a session.
 - **A weight holds until the next, across any `start` or `end`.** That leaves out the very moment at which a session ends, since a weight recorded then may belong to what follows.
-- A settled weight is the median of its readings, or the nearest to it that serves, as above. It lasts long enough, every reading during it is close enough to it, and it goes on until one isn't or the session ends. Settled weights are in order, and don't overlap.
-- None is missed. If the scale is settled from some reading on, that reading is part of a settled weight. With the default settings, that's so whenever half a second of readings are all within 8 g of each other.
+- A settled weight is the median of its readings, or the nearest to it that serves, as above. It lasts long enough, counting the stillness before a session for its first, every reading during it is close enough to it, and it goes on until one isn't or the session ends. Settled weights are in order, and don't overlap.
+- None is missed. If the scale is settled from some reading on, that reading is part of a settled weight. With the default settings, that's so whenever half a second of readings are all within 8 g of each other. If such a half second begins before a session and reaches into it, the session is settled from its beginning.
 - A step runs from the end of one settled weight to the start of the next, and weighs their difference.
 - **A session's steps add up exactly to its last settled weight minus its first,** in grams.
 
@@ -95,7 +95,7 @@ Alarms:
 
 The proofs are about calls that return, so they don't rule out a panic. They show that the page keeps these rules, and not that a real lane would behave as it assumes. They rely on a recording's being in order of time, which its type demands, by a check at run time wherever that isn't proved.
 
-The rest is only tested: reading and writing a recording's text, where sessions end, which stretches without a `start` are sessions, which session gets an event at the very moment of a `start` or `end`, which of two equally likely explanations wins, the counts for each cause, that every scan left over is listed and that the near miss is the closest, rounding a wait up to a tenth of a second, and all that the page words and draws, including that the headline shows the proved counts. The tests use cases worked out by hand, generated ones, and twelve simulated days whose true causes are known, as far as a scale could tell them. No recording from a real lane has been tried.
+The rest is only tested: reading and writing a recording's text, where sessions end, which stretches without a `start` are sessions, which session gets an event at the very moment of a `start` or `end`, how far back a session's first weight comes from, which of two equally likely explanations wins, the counts for each cause, that every scan left over is listed and that the near miss is the closest, rounding a wait up to a tenth of a second, and all that the page words and draws, including that the headline shows the proved counts. The tests use cases worked out by hand, generated ones, and twelve simulated days whose true causes are known, as far as a scale could tell them. No recording from a real lane has been tried.
 
 ## The code
 

@@ -1,5 +1,6 @@
 // Divides a recording into sessions, one for each shopper.
 import ./recording { Entry, Recording }
+import ./settings { longest_hold }
 import ./units { Grams, Millis }
 
 // A reading holds until the next one, since many scales only report when their weight changes.
@@ -9,6 +10,8 @@ pub data Scan { at: Millis, grams: Grams, name: Text }
 pub type Session {
   pub readonly from: Millis,
   pub readonly to: Millis,
+  // The readings that held just before it began, as far back as any setting could need them.
+  pub readonly lead_in: List<Reading> = [],
   pub readonly readings: List<Reading> = [],
   pub readonly scans: List<Scan> = [],
   pub readonly alarms: List<Millis> = [],
@@ -19,6 +22,9 @@ pub type Session {
   claim every scan in @scans { @from <= scan.at <= @to }
   claim every alarm in @alarms { @from <= alarm <= @to }
   claim are_in_order(@readings)
+  // Its readings carry on from the lead-in, without a gap.
+  claim are_in_order(@lead_in) and every reading in @lead_in { reading.at < @from }
+  claim @lead_in.is_empty() or @readings.first()?.at == @from
   claim every later in 0..@scans.size {
     every earlier in 0..later { @scans[earlier].at <= @scans[later].at }
   }
@@ -33,6 +39,7 @@ pub fn split(entries: Recording) -> List<Session> {
 
   // A weight holds until the next, across any start or end.
   claim every session in result { shows_recorded_weights(session, entries) }
+  claim every session in result { has_recorded_lead_in(session, entries) }
 
   // Every shopper gets a session.
   claim every entry in entries {
@@ -44,6 +51,9 @@ pub fn split(entries: Recording) -> List<Session> {
   first = entries.first() else return []
   var sessions = List<Session>()
   var current = Session { from: first.at, to: first.at }
+
+  // The weights so far, as if there were no start or end.
+  var whole = Session { from: first.at, to: first.at }
   var has_start = not entries.any(entry => entry.what is :start | :end)
 
   for done, entry in entries {
@@ -70,14 +80,30 @@ pub fn split(entries: Recording) -> List<Session> {
       }
     }
 
+    // Nor can one change a lead-in.
+    invariant every session in sessions { has_recorded_lead_in(session, entries[..done]) }
+    invariant has_recorded_lead_in(current, entries[..done])
+    invariant whole.to == current.to and whole.readings.is_empty() == current.readings.is_empty()
+    invariant every time: Millis {
+      shown_at(whole.readings, time) == last_recorded(entries[..done], time)
+    }
+
     current.to = entry.at
+    whole.to = entry.at
     match entry.what {
-      :weight(grams) => current.add_reading(grams)
+      :weight(grams) => {
+        current.add_reading(grams)
+        whole.add_reading(grams)
+      }
       :scan(grams, name) => current.scans.push(Scan { at: entry.at, grams, name })
       :alarm => current.alarms.push(entry.at)
       :start | :end => {
         ended = replace(edit current, Session { from: entry.at, to: entry.at })
-        if ended.readings.last() is some(held) { current.add_reading(held.grams) }
+        if ended.readings.last() is some(held) {
+          current.add_reading(held.grams)
+          current.lead_in = whole.readings_between(entry.at - longest_hold, entry.at - 1)
+        }
+
         if has_start or ended.is_eventful() { sessions.push(ended) }
         has_start = entry.what is :start
       }
@@ -122,6 +148,9 @@ pub fn Session.readings_between(self, from: Millis, to: Millis) -> [Reading] {
     }
   }
 
+  claim are_in_order(result)
+  claim every time in from..=to { shown_at(result, time) == shown_at(@readings, time) }
+
   end = @readings.partition_point(reading => reading.at <= to)
   start = @readings[..end].partition_point(reading => reading.at <= from)
   @readings[max(start - 1, 0)..end]
@@ -130,7 +159,14 @@ pub fn Session.readings_between(self, from: Millis, to: Millis) -> [Reading] {
 pub fn Session.weight_at(self, time: Millis) -> Grams? {
   claim result == shown_at(@readings, time)
 
-  @readings.get(@readings.partition_point(reading => reading.at <= time) - 1)?.grams
+  weight_in(@readings, time)
+}
+
+pub fn weight_in(readings: [Reading], time: Millis) -> Grams? {
+  proved require are_in_order(readings)
+  claim result == shown_at(readings, time)
+
+  readings.get(readings.partition_point(reading => reading.at <= time) - 1)?.grams
 }
 
 // The rest of this file states the rules for the prover.
@@ -151,6 +187,12 @@ pub spec fn holds_between(readings: [Reading], at: Int, from: Millis, to: Millis
 spec fn shows_recorded_weights(session: Session, entries: [Entry]) -> Bool {
   every time in session.from..session.to {
     shown_at(session.readings, time) == last_recorded(entries, time)
+  }
+}
+
+spec fn has_recorded_lead_in(session: Session, entries: [Entry]) -> Bool {
+  every time in session.from - 2000..session.from {
+    shown_at(session.lead_in, time) == last_recorded(entries, time)
   }
 }
 

@@ -6,6 +6,10 @@ pub type BagWeight = Int where 5 <= it <= 300
 pub type Jitter = Int where 0 <= it <= 20
 pub type Hold = Int where 100 <= it <= 2000
 
+pub const longest_hold = 2000
+
+claim every hold: Hold { hold <= longest_hold }
+
 pub data Settings {
   // How many grams a step may be from the weight that would explain it.
   tolerance: Tolerance = 15,

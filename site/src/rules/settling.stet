@@ -19,12 +19,23 @@ pub fn find_plateaus(session: Session, settings: Settings) -> List<Plateau> {
   readings = session.readings
   var plateaus = List<Plateau>(), first = 0
   while first < readings.size {
+    invariant follow_each_other(plateaus)
+    invariant every plateau in plateaus {
+      first == readings.size or plateau.to <= readings[first].at
+    }
+
     invariant every reading in readings[..first] {
-      if settles_at(session, reading.at, settings) { is_within(reading.at, plateaus) }
+      if settles_at(readings, reading.at, session.to, settings) { is_within(reading.at, plateaus) }
+    }
+
+    invariant if first > 0 and was_still_before(session, settings) {
+      is_within(session.from, plateaus)
     }
 
     rest = readings[first..]
-    grams = steady_weight(session, first, settings) else {
+    var weight = steady_weight(readings, first, rest[0].at, session.to, settings)
+    if weight is none and first == 0 { weight = weight_from_lead_in(session, settings) }
+    grams = weight else {
       first += 1
       continue
     }
@@ -38,44 +49,80 @@ pub fn find_plateaus(session: Session, settings: Settings) -> List<Plateau> {
   plateaus
 }
 
-// Of the weights that the scale stays close to for the whole `hold` from a reading, the nearest to
-// the typical one.
-fn steady_weight(session: Session, first: Int, settings: Settings) -> Grams? {
-  require 0 <= first < session.readings.size
-  claim if result is some(grams) {
-    settles_on(session, session.readings[first].at, grams, settings)
-  } else {
-    not settles_at(session, session.readings[first].at, settings)
+// The weight at which the scale is settled as a session begins, counting the stillness before it.
+// This goes back no further than it has to, and the hold must reach into the session.
+fn weight_from_lead_in(session: Session, settings: Settings) -> Grams? {
+  claim (result is not none) == was_still_before(session, settings)
+  claim if result is some(grams) { settled_before_on(session, grams, settings) }
+
+  readings = session.lead_in + session.readings
+  earliest = session.from - settings.hold + 1
+  for first, reading in reverse session.lead_in {
+    from = max(reading.at, earliest)
+    weight = steady_weight(readings, first, from, session.to, settings)
+    if weight is not none or from == earliest { return weight }
   }
 
-  rest = session.readings[first..]
-  until = rest[0].at + settings.hold
-  if session.to < until { return none }
+  none
+}
 
-  var lightest = rest[0].grams, heaviest = rest[0].grams
-  for done, reading in rest {
-    invariant every seen in rest[..done] { seen.at < until and lightest <= seen.grams <= heaviest }
-    invariant any seen in rest { seen.at < until and seen.grams == lightest }
-    invariant any seen in rest { seen.at < until and seen.grams == heaviest }
+// Of the weights that the scale stays close to for a whole hold, the nearest to the typical one.
+// The hold begins at `from`, during the reading at `first`, and has to be over by `end`.
+fn steady_weight(
+  readings: [Reading],
+  first: Int,
+  from: Millis,
+  end: Millis,
+  settings: Settings,
+) -> Grams? {
+  proved require sessions.are_in_order(readings)
+  proved require 0 <= first < readings.size and sessions.holds_between(readings, first, from, from)
+  claim if result is some(grams) {
+    settles_on(readings, from, end, grams, settings)
+  } else {
+    not settles_at(readings, from, end, settings)
+  }
+
+  until = from + settings.hold
+  if end < until { return none }
+
+  var lightest = readings[first].grams, heaviest = readings[first].grams
+  for next in first..readings.size {
+    // These are the extremes of the hold's readings so far.
+    invariant every seen in first..next {
+      readings[seen].at < until and lightest <= readings[seen].grams <= heaviest
+    }
+
+    invariant any seen in first..readings.size {
+      readings[seen].at < until and readings[seen].grams == lightest
+    }
+
+    invariant any seen in first..readings.size {
+      readings[seen].at < until and readings[seen].grams == heaviest
+    }
+
     invariant heaviest - lightest <= 2 * settings.jitter
 
+    reading = readings[next]
     if until <= reading.at { break }
     (lightest, heaviest) = (min(lightest, reading.grams), max(heaviest, reading.grams))
     if heaviest - lightest > 2 * settings.jitter { return none }
   }
 
-  typical_weight(session, rest[0].at, settings.hold)
+  typical_weight(readings, from, settings.hold)
     .clamp(heaviest - settings.jitter, lightest + settings.jitter)
 }
 
 // The median of what the scale showed at five moments in the first `hold`. Going by time keeps a
 // brief reading from counting as much as one that lasted. Later readings are left out because the
 // lane, which has to decide by then, couldn't have known them.
-fn typical_weight(session: Session, from: Millis, hold: Millis) -> Grams {
-  claim result == median_from(session, from, hold)
+fn typical_weight(readings: [Reading], from: Millis, hold: Millis) -> Grams {
+  proved require sessions.are_in_order(readings)
+  claim result == median_from(readings, from, hold)
 
   shown = [1, 3, 5, 7, 9].map(tenths => {
-    session.weight_at(from + hold * tenths / 10) else panic("a plateau begins at a reading")
+    sessions.weight_in(readings, from + hold * tenths / 10)
+      else panic("a hold begins during a reading")
   })
 
   shown.sorted()[2]
@@ -100,15 +147,25 @@ pub fn steps_between(plateaus: [Plateau]) -> List<Step> {
 
 // The rest of this file states the rules for the prover.
 
-// A plateau begins at a reading, and has the weight that the scale settles on from then. It
-// goes on until a reading strays from that weight, or the session ends.
+// A plateau begins at a reading, and has the weight that the scale settles on from then. Failing
+// that, one at a session's very beginning has a weight that it settled on just before. It goes on
+// until a reading strays from that weight, or the session ends.
 pub spec fn is_settled(session: Session, plateau: Plateau, settings: Settings) -> Bool {
-  plateau.to - plateau.from >= settings.hold
-    and session.readings.any(reading => reading.at == plateau.from)
-    and settles_on(session, plateau.from, plateau.grams, settings)
-    and is_still(session, plateau.from, plateau.to, plateau.grams, settings.jitter)
-    and (plateau.to == session.to or any next in session.readings {
-      next.at == plateau.to and (next.grams - plateau.grams).abs() > settings.jitter
+  (readings, from, grams) = (session.readings, plateau.from, plateau.grams)
+  has_its_weight = if settles_at(readings, from, session.to, settings) {
+    plateau.to - from >= settings.hold and settles_on(readings, from, session.to, grams, settings)
+  } else {
+    from == session.from and settled_before_on(session, grams, settings)
+  }
+
+  has_its_weight
+    and from < plateau.to <= session.to
+    and readings.any(reading => reading.at == from)
+    and every reading in readings {
+      if from <= reading.at < plateau.to { (reading.grams - grams).abs() <= settings.jitter }
+    }
+    and (plateau.to == session.to or any next in readings {
+      next.at == plateau.to and (next.grams - grams).abs() > settings.jitter
     })
 }
 
@@ -129,50 +186,81 @@ pub spec fn join_up(steps: [Step], plateaus: [Plateau]) -> Bool {
   }
 }
 
-// A reading is part of a plateau if the scale then stays near some one weight for long enough.
+// A reading is part of a plateau if the scale then stays near some one weight for long enough. So
+// is a session's beginning, if such stillness began before it.
 pub spec fn misses_no_stillness(session: Session, plateaus: [Plateau], settings: Settings) -> Bool {
-  every reading in session.readings {
-    if settles_at(session, reading.at, settings) { is_within(reading.at, plateaus) }
-  }
+  (not was_still_before(session, settings) or is_within(session.from, plateaus))
+    and every reading in session.readings {
+      if settles_at(session.readings, reading.at, session.to, settings) {
+        is_within(reading.at, plateaus)
+      }
+    }
 }
 
 spec fn is_within(time: Millis, plateaus: [Plateau]) -> Bool {
   any plateau in plateaus { plateau.from <= time < plateau.to }
 }
 
-spec fn settles_at(session: Session, from: Millis, settings: Settings) -> Bool {
-  any grams: Grams {
-    is_still(session, from, from + settings.hold, grams, settings.jitter)
+// Whether the scale is still for a hold that begins before a session, and reaches into it.
+spec fn was_still_before(session: Session, settings: Settings) -> Bool {
+  any from in session.from - settings.hold + 1..session.from {
+    settles_at(session.lead_in + session.readings, from, session.to, settings)
   }
 }
 
+spec fn settled_before_on(session: Session, grams: Grams, settings: Settings) -> Bool {
+  any from in session.from - settings.hold + 1..session.from {
+    settles_on(session.lead_in + session.readings, from, session.to, grams, settings)
+  }
+}
+
+spec fn settles_at(readings: [Reading], from: Millis, end: Millis, settings: Settings) -> Bool {
+  any grams: Grams { is_still(readings, from, end, grams, settings) }
+}
+
 // The scale stays near a weight for long enough, and near none that's closer to the median.
-spec fn settles_on(session: Session, from: Millis, grams: Grams, settings: Settings) -> Bool {
-  (to, median) = (from + settings.hold, median_from(session, from, settings.hold))
-  is_still(session, from, to, grams, settings.jitter) and every other: Grams {
-    if is_still(session, from, to, other, settings.jitter) {
+spec fn settles_on(
+  readings: [Reading],
+  from: Millis,
+  end: Millis,
+  grams: Grams,
+  settings: Settings,
+) -> Bool {
+  median = median_from(readings, from, settings.hold)
+  is_still(readings, from, end, grams, settings) and every other: Grams {
+    if is_still(readings, from, end, other, settings) {
       (grams - median).abs() <= (other - median).abs()
     }
   }
 }
 
-spec fn is_still(session: Session, from: Millis, to: Millis, grams: Grams, jitter: Grams) -> Bool {
-  to <= session.to and every reading in session.readings {
-    if from <= reading.at < to { (reading.grams - grams).abs() <= jitter }
+// Whether the scale shows a weight that's near `grams` all through a hold, which is over by `end`.
+spec fn is_still(
+  readings: [Reading],
+  from: Millis,
+  end: Millis,
+  grams: Grams,
+  settings: Settings,
+) -> Bool {
+  until = from + settings.hold
+  readings.size > 0 and readings[0].at <= from and until <= end and every at, reading in readings {
+    if sessions.holds_between(readings, at, from, until - 1) {
+      (reading.grams - grams).abs() <= settings.jitter
+    }
   }
 }
 
 // The median of the weights at five evenly spread moments.
-spec fn median_from(session: Session, from: Millis, hold: Millis) -> Grams {
+spec fn median_from(readings: [Reading], from: Millis, hold: Millis) -> Grams {
   [
-    weight_then(session, from + hold / 10),
-    weight_then(session, from + hold * 3 / 10),
-    weight_then(session, from + hold * 5 / 10),
-    weight_then(session, from + hold * 7 / 10),
-    weight_then(session, from + hold * 9 / 10),
+    weight_then(readings, from + hold / 10),
+    weight_then(readings, from + hold * 3 / 10),
+    weight_then(readings, from + hold * 5 / 10),
+    weight_then(readings, from + hold * 7 / 10),
+    weight_then(readings, from + hold * 9 / 10),
   ].sorted()[2]
 }
 
-spec fn weight_then(session: Session, time: Millis) -> Grams {
-  sessions.shown_at(session.readings, time) else 0
+spec fn weight_then(readings: [Reading], time: Millis) -> Grams {
+  sessions.shown_at(readings, time) else 0
 }

@@ -107,3 +107,24 @@ test "a session is settled from its beginning just when the scale was still acro
     if session.from < session.to { expect (plateaus.first()?.from == session.from) == was_still }
   }
 }
+
+// The session runs from 10 s to 12 s.
+fn opening(weights: [(Int, Int)], hold: settings.Hold = 500) -> List<(Int, Int, Int)> {
+  entries = weights.map(((at, grams)) => Entry { at, what: :weight(grams) })
+    + [Entry { at: 10_000, what: :start }, Entry { at: 12_000, what: :end }]
+  session = sessions.split(entries.sorted_by(entry => entry.at))[0]
+  find_plateaus(session, Settings { hold }).map(each => (each.from, each.to, each.grams))
+}
+
+test "stillness before a session counts only if it reaches into it, under the longest hold too" {
+  expect opening([(0, 7), (10_001, 400)]) == [(10_000, 10_001, 7), (10_001, 12_000, 400)]
+  expect opening([(0, 7), (10_000, 400)]) == [(10_000, 12_000, 400)]
+  expect opening([(0, 90), (8001, 7), (10_001, 400)], hold: 2000) == [(10_000, 10_001, 7)]
+  expect opening([(0, 90), (8002, 7), (10_001, 400)], hold: 2000) == []
+}
+
+test "a session's first weight comes from no further back than it has to" {
+  expect opening([(0, 8), (10_000, 0)]) == [(10_000, 12_000, 0)]
+  expect opening([(0, 8), (9900, 0), (10_400, 400)])[0] == (10_000, 10_400, 0)
+  expect opening([(0, 0), (9800, 5), (10_100, 400)])[0] == (10_000, 10_100, 1)
+}

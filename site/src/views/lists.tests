@@ -71,3 +71,21 @@ test "every alarm is listed, and a row leads to its alarm however they're sorted
   tab.click(css("tbody tr:first-child button"))
   expect tab.is_visible("Alarm 2 of 6, at 09:00:11.0")
 }
+
+test "Escape in the table's search, or to close its filter, leaves the alarm chosen" {
+  set_time_limit(120s)
+  tab = open_tab("/")
+  tab.click("Next alarm")
+  tab.click("All alarms")
+  chosen = tab.texts(css(".verdict"))
+  expect chosen.size == 1
+
+  tab.type("Search", "ba")
+  tab.press("escape")
+  expect tab.texts(css(".verdict")) == chosen
+
+  tab.click("Filter by Likely cause")
+  tab.press("escape")
+  expect tab.texts(css(".verdict")) == chosen
+  expect tab.count(css(":popover-open")) == 0
+}

@@ -89,3 +89,34 @@ test "Escape in the table's search, or to close its filter, leaves the alarm cho
   expect tab.texts(css(".verdict")) == chosen
   expect tab.count(css(":popover-open")) == 0
 }
+
+test "Escape is the table's all through its search and its open filter, and nowhere else" {
+  set_time_limit(120s)
+  tab = open_morning()
+  tab.click("All alarms")
+  filter = "Filter by Likely cause"
+  places: List<(List<Text>, Bool)> = [
+    (["Search"], true),
+    ([filter], true),
+    ([filter, css(":popover-open label:first-of-type input")], true),
+    ([css(".table-toolbar button", text: "Reset")], false),
+    ([filter, filter], false),
+    ([css("th button", text: "Time")], false),
+    (["Show alarm 2"], false),
+    (["All alarms"], false),
+    (["Columns"], false),
+  ]
+  for (clicks, stays) in places {
+    tab.click("Alarm 1")
+    for target in clicks { tab.click(target) }
+    tab.press("escape")
+    expect (clicks, tab.count(css(".verdict")) == 1) == (clicks, stays)
+  }
+
+  // The filter can be open with the focus elsewhere, as after a click on its edge.
+  tab.click("Alarm 1")
+  tab.click(filter)
+  tab.focus("All alarms")
+  tab.press("escape")
+  expect tab.count(css(".verdict")) == 1 and tab.count(css(":popover-open")) == 0
+}

@@ -23,7 +23,7 @@ These can make a needless call look right, or give it the wrong cause:
 
 The page opens on a simulated day. **Open a recording** takes your own, pasted or as a file, and **Download** saves the one that's open. A file that's dropped on the page brings up that dialog.
 
-- Click an alarm, in the day's strip, on the trace or in the table, to zoom into it. N and P go to the next and the previous one, and Escape shows the whole session.
+- Click an alarm, in the day's strip, on the trace or in the table, to zoom into it. N and P go to the next and the previous one, and Escape shows the whole session. In the alarm table, Escape clears the search or closes the filter instead, and the alarm stays chosen.
 - Drag the trace to pan it. Pinch, hold Ctrl and scroll, or use the buttons to zoom. Point at it to read a weight.
 - With the focus on the trace, the arrow keys pan it, + and − zoom, and the comma and period keys go through its readings.
 - Slide **If the lane waited longer** to see what each extra tenth of a second would buy.

@@ -2,6 +2,7 @@ import icons { Icon }
 import widgets/shortcuts { Command }
 import widgets/tooltips
 import ./desk
+import ./views/alarm_list
 import ./views/findings { Causes, Waiting }
 import ./views/lists { Lists }
 import ./views/opening { OpenDialog }
@@ -29,9 +30,14 @@ view Page() {
   var listener = shortcuts.Listener()
   var is_opening = false
 
+  fn press_key(event: KeyEvent) {
+    if event.key == "Escape" and alarm_list.wants_escape() { return }
+    if @listener.press(event, commands) is some(id) { run_shortcut(id) }
+  }
+
   // A file that's dropped and not taken would be opened by the browser, in place of the page.
   <div
-    on.keydown={if @listener.press(event, commands) is some(id) { run_shortcut(id) }}
+    on.keydown={press_key(event)}
     on.drop={if not event.files.is_empty() { @is_opening = true }}
   >
     <header class="top">

@@ -1,5 +1,6 @@
 // Every alarm of the day, to sort, search and filter.
 import fields
+import page
 import extra/data_table { DataTable }
 import ../desk
 import ../rules/days { Call, Day, Outcome }
@@ -27,6 +28,11 @@ fn row_for(day: Day, call: Call, extra_wait: Millis) -> AlarmRow {
     wait: if call.verdict.waiting is :helps(needed) { needed } else { none },
     outcome: call.outcome(extra_wait),
   }
+}
+
+// Whether the table's search has the focus, or its filter is open. Escape then clears or closes it.
+pub fn wants_escape() -> Bool {
+  page.rect("[id^=table-search]:focus, [id^=table-filter]:popover-open") is not none
 }
 
 pub view AlarmList() {

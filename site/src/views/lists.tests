@@ -82,7 +82,7 @@ test "Escape in the table's search, or to close its filter, leaves the alarm cho
 
   tab.type("Search", "ba")
   tab.press("escape")
-  expect tab.texts(css(".verdict")) == chosen
+  expect tab.texts(css(".verdict")) == chosen and tab.value("Search") == ""
 
   tab.click("Filter by Likely cause")
   tab.press("escape")
@@ -99,7 +99,8 @@ test "Escape is the table's all through its search and its open filter, and nowh
     (["Search"], true),
     ([filter], true),
     ([filter, css(":popover-open label:first-of-type input")], true),
-    ([css(".table-toolbar button", text: "Reset")], false),
+    // Reset goes away, and gives the focus to the search.
+    ([css(".table-toolbar button", text: "Reset")], true),
     ([filter, filter], false),
     ([css("th button", text: "Time")], false),
     (["Show alarm 2"], false),

@@ -36,3 +36,26 @@ test "an item that's scanned much later isn't offered as the near miss" {
     "Nothing accounts for +300 g to within 15 g. No scan was left over from the five minutes before. The step settled at 09:00:02.0."
   )
 }
+
+test "a late first alarm shows the unexplained weight, and when it settled" {
+  set_time_limit(120s)
+  tab = open_tab("/")
+  lines = ["00,weight,0", "02,weight,900", "20,scan,400,Beans", "22,weight,1300", "22.2,alarm"]
+  paste(tab, "{lines.map(line => "09:00:{line}\n").join("")}09:01:00,weight,1300")
+  expect tab.has_text(css("h1"), "0 of 1")
+  tab.click("Next alarm")
+  expect tab.texts(css(".verdict h3")) == ["Unexplained weight", "No."]
+  expect tab.has_text(css(".verdict"), "The step settled at 09:00:02.0")
+}
+
+test "a fall beside an unexplained weight is shown as unexplained, and says why" {
+  set_time_limit(120s)
+  tab = open_tab("/")
+  lines = ["00,weight,0", "02,weight,1100", "20,weight,700", "21,alarm", "23,weight,1100", "40,end"]
+  paste(tab, lines.map(line => "09:00:{line}").join("\n"))
+  expect tab.texts(css("td .unexplained")) == ["Unexplained", "Unexplained", "Unexplained"]
+  expect tab.texts(css(".step.is-unexplained text"))
+    == ["+1,100 g unexplained", "−400 g unexplained", "+400 g unexplained"]
+  tab.click("Next alarm")
+  expect tab.has_text(css(".verdict"), "400 g left while an unexplained weight was on the scale")
+}

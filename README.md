@@ -9,16 +9,6 @@ It's written in Stet, whose pages are experimental, and has only been tried in C
     stet test --thorough --scripts     # runs the tests, which need Chromium
     stet release                       # writes the site to site/dist
 
-## Open questions
-
-These four can make a right call look needless, so settle them before loosening a lane:
-
-3. **Should bags and drift have a limit?** Any number of unscanned things of 40 to 70 g are bags, and any number of rises of up to 15 g are drift.
-
-These can make a needless call look right, or give it the wrong cause:
-
-8. **Should a scan be taken back to suit a later step?** After scans of 400 g and 420 g, a step of 411 g takes the second, and leaves one of 432 g unexplained.
-
 ## Using it
 
 The page opens on a simulated day. **Open a recording** takes your own, pasted or as a file, and **Download** saves the one that's open. A file that's dropped on the page brings up that dialog.
@@ -57,11 +47,16 @@ The brief leaves these choices open. Its explanations are likely ones, since any
 - **A fall that begins while an unexplained weight is on the scale is never a lift,** whether or not it takes that weight off. What goes on next is matched afresh, so some honest lifts are unexplained. An alarm that's blamed on a fall which took nothing off says that an unexplained weight was on the scale.
 - The scale can't tell which of two equal weights was picked up. So lifting a scanned tin while an unscanned one lies there counts as taking off the unscanned one.
 - A rise doesn't put a fall back if it fits one unused item that was scanned from that fall's beginning to the rise's settling, both included. Here too a scan is good for five minutes.
-- Steps are matched in order, and a scan is never taken back to suit a later step. An explanation that needs no late scan wins, then the simpler, then the closer.
+- Steps are matched in order. An explanation that needs no late scan wins, then the simpler, then the closer.
 - An **alarm** is blamed on a step that was under way, or settled in the ten seconds before it, or on a lift that wasn't yet back. An unexplained step comes first, then a bag from the last three seconds, then the latest. Drift, in which the scale never leaves tolerance of its old weight, comes last. Where that would give "Item already matched" and a lift isn't yet back, the blame goes to that lift, or the latest of several.
 - **The first alarm since an unexplained rise began** is "Unexplained weight", however late, if that rise is still on the scale. Alarms at the same moment are all the first. The latest unexplained step that qualifies, by this rule or the one above, takes the blame, and the explanation says when it settled. Any other that's over ten seconds old is taken to have been dealt with. Each session is judged alone, so a weight isn't held against the next shopper.
 - An alarm **looks needless** if the step that it's blamed on is explained. Once the scale has moved and doesn't settle again, only an unexplained step can be blamed.
 - **Waiting** avoids an alarm if by then the scale has held still, the scan is in, and whatever was lifted is back. That goes for a step that begins during the wait too, unless it's only drift. So waiting is no use if a bag, an unexplained step or a movement that never settles begins meanwhile. This assumes a lane which would then match as this page does. Waiting never excuses a bag.
+
+## Limits
+
+- **Bags and drift have no limit,** since a scale can't tell them from goods of that weight. Any number of unscanned things of 40 to 70 g are bags, and any number of rises of up to 15 g are drift. So a right call for such goods looks needless.
+- **A scan is never taken back to suit a later step.** After scans of 400 g and 420 g, a step of 411 g takes the second, and leaves one of 432 g unexplained. So a needless call can look right.
 
 ## The rules, and what's proved
 

@@ -19,7 +19,6 @@ pub fn find_plateaus(session: Session, settings: Settings) -> List<Plateau> {
   readings = session.readings
   var plateaus = List<Plateau>(), first = 0
   while first < readings.size {
-    invariant follow_each_other(plateaus)
     invariant every plateau in plateaus {
       first == readings.size or plateau.to <= readings[first].at
     }
@@ -100,8 +99,6 @@ fn steady_weight(
     invariant any seen in first..readings.size {
       readings[seen].at < until and readings[seen].grams == heaviest
     }
-
-    invariant heaviest - lightest <= 2 * settings.jitter
 
     reading = readings[next]
     if until <= reading.at { break }

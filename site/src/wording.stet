@@ -7,9 +7,10 @@ import ./rules/units { Millis, as_change, in_grams, in_seconds }
 import ./rules/verdicts { Cause, Verdict }
 
 pub table tint(reason: Reason) -> Literal {
-  :item(_) or :pair(_, _) => "scanned"
-  :unexplained or :taken_off(_) or :suspect_fall => "unexplained"
-  else                    => "allowed"
+  :item(_) or :pair(_, _)       => "scanned"
+  :unexplained or :taken_off(_) => "unexplained"
+  :suspect_fall                 => "unexplained"
+  else                          => "allowed"
 }
 
 pub fn describe_scan(scan: Scan) -> Text { "{scan.name} ({in_grams(scan.grams)})" }

@@ -41,9 +41,10 @@ pub fn is_crowded(frame: Plot, count: Int) -> Bool { count * 16 > frame.width }
 
 // Where there isn't room for every label, the steps that set off alarms get theirs first.
 table label_turn(reason: Reason) -> Int {
-  :unexplained or :taken_off(_) or :suspect_fall => 0
-  :item(_) or :no_change => 2
-  else                   => 1
+  :unexplained or :taken_off(_) => 0
+  :suspect_fall                 => 0
+  :item(_) or :no_change        => 2
+  else                          => 1
 }
 
 // The corners of a step, best first. A trace mostly climbs, so it's clear above and to the left,
@@ -61,12 +62,13 @@ fn label_spots(mark: StepMark, width: Int, is_below: Bool) -> List<LabelBox> {
 }
 
 table suffix(reason: Reason) -> Str {
-  :item(_) or :no_change => ""
-  :pair(_, _)            => " two items"
-  :bag                   => " bag"
-  :lifted(_)             => " lifted"
-  :put_back(_)           => " put back"
-  :unexplained or :taken_off(_) or :suspect_fall => " unexplained"
+  :item(_) or :no_change        => ""
+  :pair(_, _)                   => " two items"
+  :bag                          => " bag"
+  :lifted(_)                    => " lifted"
+  :put_back(_)                  => " put back"
+  :unexplained or :taken_off(_) => " unexplained"
+  :suspect_fall                 => " unexplained"
 }
 
 fn step_box(frame: Plot, trace: Trace, index: Int) -> StepMark {

@@ -22,8 +22,10 @@ test "each setting changes the analysis, and outlasts a reload" {
   tab.click("Alarm 1")
   tab.type("Settled for", "900")
   expect tab.is_visible("Only by waiting 1.1 s.")
+
+  // The bag is then an unexplained weight, so picking up the milk beside it is no lift either.
   tab.type("Empty bag", "120")
-  expect tab.has_text(css("h1"), "3 of 6 calls")
+  expect tab.has_text(css("h1"), "2 of 6 calls")
   tab.type("Settled within", "7")
   tab.reload()
   expect tab.texts(css(".slider b")) == ["±15 g", "120 g", "±7 g", "0.9 s"]

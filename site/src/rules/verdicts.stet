@@ -116,6 +116,8 @@ fn latest_lift(trace: Trace, at: Millis) -> Int? {
 
 // Whether the scale was moving, and the session ended before it settled again.
 fn is_unsettled_for_good(trace: Trace, at: Millis) -> Bool {
+  claim result == never_settles(trace, at)
+
   trace.plateaus.last() is some(last)
     and last.to <= at
     and trace.session.weight_at(last.to) is some(next)
@@ -161,6 +163,12 @@ fn agreed_at(trace: Trace, blamed: Int) -> Millis {
     // The wait is never longer than it has to be.
     invariant every time: Millis {
       if is_agreed(trace, blamed, time) { agreed <= time }
+    }
+
+    // By then the blamed step is over, and so are those so far, apart from drift.
+    invariant is_over(trace, blamed, agreed)
+    invariant every done in 0..index {
+      tracing.only_drifts(trace, done) or is_over(trace, done, agreed)
     }
 
     if step.from >= agreed { break }
@@ -212,14 +220,16 @@ pub spec fn has_right_wait(trace: Trace, verdict: Verdict) -> Bool {
 // An alarm looks needless if there's a step to blame, every such step is explained, and it doesn't
 // come after the scale has left its last settled weight for good.
 pub spec fn looks_needless(trace: Trace, at: Millis) -> Bool {
-  never_settles = trace.plateaus.last() is some(last) and any reading in trace.session.readings {
+  not never_settles(trace, at)
+    and not follows_unexplained(trace, at)
+    and any index in 0..trace.reasons.size { is_in_question(trace, index, at) }
+}
+
+spec fn never_settles(trace: Trace, at: Millis) -> Bool {
+  trace.plateaus.last() is some(last) and any reading in trace.session.readings {
     last.from <= reading.at <= at
       and (reading.grams - last.grams).abs() > trace.evidence.settings.jitter
   }
-
-  not never_settles
-    and not follows_unexplained(trace, at)
-    and any index in 0..trace.reasons.size { is_in_question(trace, index, at) }
 }
 
 spec fn follows_unexplained(trace: Trace, at: Millis) -> Bool {

@@ -41,14 +41,21 @@ The brief leaves these choices open. Its explanations are likely ones, since any
 
 - **Settled** means that for 0.5 s the readings stay within ±4 g of some one weight. That weight is the median of five moments in the half second if it serves, and otherwise the nearest whole gram to it that does. It lasts until a reading strays from it. A **step** is the change from one settled weight to the next.
 - **Stillness before a session begins** counts toward its first settled weight, if the half second reaches into the session. That weight is shown from the session's beginning, and earlier movements make no steps in it. It comes from the session's own first half second if that's still, and otherwise from no further back than it has to.
-- A step is **explained** if it's within ±15 g of no change, one scanned item, a weight that was lifted off, two scanned items, or an empty bag of 55 g. A fall counts as a lift only once it has come back. A scan or a lift is good for five minutes, and a scan may come up to two seconds late.
+- A step is **explained** if it's within ±15 g of no change, one scanned item, a weight that was lifted off, two scanned items, or an empty bag of 55 g, or else if it's a load or a move, as below. A fall counts as a lift only once it has come back. A scan or a lift is good for five minutes, and a scan may come up to two seconds late.
 - An unexplained rise is **on the scale** until it's taken off, or a later step of its session settles within tolerance of 0 g.
 - A fall within tolerance of an unexplained weight that's on the scale is that weight being **taken off**, however long it lay there. If several fit it's the latest. A fall within tolerance of no change is still a knock or drift, and takes nothing off. The weight and its fall both stay unexplained, and count so for alarms.
-- **A fall that begins while an unexplained weight is on the scale is never a lift,** whether or not it takes that weight off. What goes on next is matched afresh, so some honest lifts are unexplained. An alarm that's blamed on a fall which took nothing off says that an unexplained weight was on the scale.
+- **A fall that begins while an unexplained weight is on the scale is never a lift or a move,** whether or not it takes that weight off. What goes on next is matched afresh, so some honest lifts are unexplained. An alarm that's blamed on a fall which took nothing off says that an unexplained weight was on the scale.
 - The scale can't tell which of two equal weights was picked up. So lifting a scanned tin while an unscanned one lies there counts as taking off the unscanned one.
 - A rise doesn't put a fall back if it fits one unused item that was scanned from that fall's beginning to the rise's settling, both included. Here too a scan is good for five minutes.
 - Steps are matched in order. An explanation that needs no late scan wins, then the simpler, then the closer.
+- An item is **waiting** if it's unused, and was scanned from five minutes before a rise begins to its settling. A late scan doesn't count. A **run** is one to eight waiting items, in order of scanning, with no other waiting item between them.
+- A rise that no other explanation fits is a **load** if it's within tolerance of a run of three or more, a run and one empty bag, or a run and one fall that could be put back. That fall becomes a lift, which the load brings back. A load uses up all of its items.
+- Of several loads, the one with the most items wins, then the closest. Any other tie goes to a run alone, then one with a fall, then one with a bag, and after that to the earliest run and the earliest fall.
+- Each rise that's an item, two items, a bag or a load leaves a **parcel** on the scale. It weighs what that step did, less any fall that the step brought back. A session starts with none.
+- A fall that would be unexplained, and never comes back, is a **move** to the trolley if it's within tolerance of one or more parcels that are still there, with no other between them in order of arrival. Falls are taken in order. The closest fit wins, and those parcels are gone. A tie goes to the fit that begins with the earliest parcel, and then to the one with fewer.
+- Any fall that never comes back, and settles within tolerance of 0 g, leaves no parcels, unless it's only a knock.
 - An **alarm** is blamed on a step that was under way, or settled in the ten seconds before it, or on a lift that wasn't yet back. An unexplained step comes first, then a bag from the last three seconds, then the latest. Drift, in which the scale never leaves tolerance of its old weight, comes last. Where that would give "Item already matched" and a lift isn't yet back, the blame goes to that lift, or the latest of several.
+- An alarm that's blamed on a load is "Packed together", and one on a move is "Moved to the trolley". For blame and for waiting, here and below, **a move and a load with an empty bag count as a bag**. Any other load counts as two items.
 - **The first alarm since an unexplained rise began** is "Unexplained weight", however late, if that rise is still on the scale. Alarms at the same moment are all the first. The latest unexplained step that qualifies, by this rule or the one above, takes the blame, and the explanation says when it settled. Any other that's over ten seconds old is taken to have been dealt with. Each session is judged alone, so a weight isn't held against the next shopper.
 - An alarm **looks needless** if the step that it's blamed on is explained. Once the scale has moved and doesn't settle again, only an unexplained step can be blamed.
 - **Waiting** avoids an alarm if by then the scale has held still, the scan is in, and whatever was lifted is back. That goes for a step that begins during the wait too, unless it's only drift. So waiting is no use if a bag, an unexplained step or a movement that never settles begins meanwhile. This assumes a lane which would then match as this page does. Waiting never excuses a bag.
@@ -57,6 +64,8 @@ The brief leaves these choices open. Its explanations are likely ones, since any
 
 - **Bags and drift have no limit,** since a scale can't tell them from goods of that weight. Any number of unscanned things of 40 to 70 g are bags, and any number of rises of up to 15 g are drift. So a right call for such goods looks needless.
 - **A scan is never taken back to suit a later step.** After scans of 400 g and 420 g, a step of 411 g takes the second, and leaves one of 432 g unexplained. So a needless call can look right.
+- **An item that's over its weight by a bag's looks like one in a bag.** So a right call for goods that are 40 to 70 g heavier than what was scanned looks needless.
+- **Items or parcels that aren't next to each other stay unexplained,** and so do two lifts that come back as one. Two items alone are still matched wherever they were scanned.
 
 ## The rules, and what's proved
 

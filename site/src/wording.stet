@@ -1,5 +1,6 @@
 // How the page words and colors what the analysis found.
 import ./rules/days { Call }
+import ./rules/loads { Load }
 import ./rules/matching { Reason }
 import ./rules/sessions { Scan }
 import ./rules/tracing { Trace }
@@ -8,6 +9,7 @@ import ./rules/verdicts { Cause, Verdict }
 
 pub table tint(reason: Reason) -> Literal {
   :item(_) or :pair(_, _)       => "scanned"
+  :load(_)                      => "scanned"
   :unexplained or :taken_off(_) => "unexplained"
   :suspect_fall                 => "unexplained"
   else                          => "allowed"
@@ -21,6 +23,7 @@ pub fn describe_reason(trace: Trace, reason: Reason) -> Text {
     :item(scan) => describe_scan(scans[scan])
     :pair(one, other) => "{describe_scan(scans[one])} and {describe_scan(scans[other])}"
     :bag => "An empty bag"
+    :load(load) => "Packed together: {listed(parts_of(trace, load))}"
     :lifted(back) => "Lifted, and back at {units.to_tenth(trace.steps()[back].to)}"
     :put_back(lift) => "Put back, from {units.to_tenth(trace.steps()[lift].to)}"
     :no_change => "A knock or drift"
@@ -28,6 +31,19 @@ pub fn describe_reason(trace: Trace, reason: Reason) -> Text {
     :taken_off(added) =>
       "Unexplained weight from {units.to_tenth(trace.steps()[added].to)} taken off"
   }
+}
+
+fn parts_of(trace: Trace, load: Load) -> List<Text> {
+  items = load.scans.map(scan => describe_scan(trace.session.scans[scan]))
+  match load.extra {
+    :nothing => items
+    :bag => items + ["an empty bag ({in_grams(trace.evidence.settings.bag)})"]
+  }
+}
+
+fn listed(parts: [Text]) -> Text {
+  last = parts.size - 1
+  if last == 0 { parts[0] } else { "{parts[..last].join(", ")} and {parts[last]}" }
 }
 
 // What most likely happened, in a sentence or two.
@@ -40,6 +56,8 @@ pub fn story(trace: Trace, verdict: Verdict) -> Text {
     :item(scan) => "{timing(verdict.cause)} The step came to {as_change(grams)}, which matches {describe_scan(scans[scan])}."
     :pair(one, other) => "{describe_scan(scans[one])} and {describe_scan(scans[other])} went down together, as one step of {as_change(grams)}."
     :bag => "The step of {as_change(grams)} matches an empty bag ({in_grams(trace.evidence.settings.bag)})."
+    :load(load) =>
+      "One step of {as_change(grams)} matches {listed(parts_of(trace, load))}, set down together."
     :lifted(back) => lift_story(trace, index, back)
     :put_back(lift) => lift_story(trace, lift, index)
     :no_change => "The scale moved, but settled at about its old weight ({as_change(grams)})."
@@ -96,7 +114,8 @@ fn unexplained_story(trace: Trace, index: Int) -> Text {
 }
 
 // Whether waiting would have avoided the alarm: a short answer, and then why.
-pub fn waiting_answer(call: Call, extra_wait: Millis) -> (Text, Text) {
+pub fn waiting_answer(trace: Trace, call: Call, extra_wait: Millis) -> (Text, Text) {
+  blamed = call.verdict.step.map(step => trace.reasons[step])
   match (call.verdict.waiting, call.verdict.cause) {
     (:helps(needed), _) if call.outcome(extra_wait) is :avoided => (
       "Yes, {in_seconds(needed)} was enough.",
@@ -108,9 +127,13 @@ pub fn waiting_answer(call: Call, extra_wait: Millis) -> (Text, Text) {
     )
     (:already_agreed, :pair) =>
       ("No.", "The scale had settled. The lane needs to accept two items at once.")
+    (:already_agreed, :packed) =>
+      ("No.", "The scale had settled. The lane needs to accept several items at once.")
     (:already_agreed, _) =>
       ("No.", "The scale had settled. The lane’s own matching seems to be stricter.")
     (:no_use, :bag) => ("No.", "A bag stays put. The lane needs to allow for its weight.")
+    (:no_use, :packed) if blamed?.counts_as_bag() == true =>
+      ("No.", "A bag stays put. The lane needs to allow for one that’s set down with items in it.")
     (:no_use, :unexplained) => ("No.", "The change was still there once the scale had settled.")
     (:no_use, :unknown) =>
       ("There’s no telling.", "The recording doesn’t show what the lane objected to.")

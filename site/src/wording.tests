@@ -32,7 +32,8 @@ test "any alarm can be put in words, and is in view once it's zoomed into" (
   for call in day.calls {
     traced = day.traces[call.session]
     expect story(traced, call.verdict).ends_with(".")
-    expect waiting_answer(call, 1000).0.starts_with("Yes") == (call.outcome(1000) is :avoided)
+    expect waiting_answer(traced, call, 1000).0.starts_with("Yes")
+      == (call.outcome(1000) is :avoided)
 
     span = spans.around_alarm(traced, call.verdict).kept_within(spans.whole(traced.session))
     expect span.from < call.verdict.at < span.to
@@ -50,7 +51,7 @@ fn day_of(text: Str) -> days.Day {
 fn told(lines: [Str]) -> List<Text> {
   text = "0:00:00,weight,0\n{lines.map(line => "0:00:{line}\n").join("")}0:00:30,end"
   day = day_of(text)
-  (answer, why) = waiting_answer(day.calls[0], 1000)
+  (answer, why) = waiting_answer(day.traces[0], day.calls[0], 1000)
   [story(day.traces[0], day.calls[0].verdict), answer, why]
 }
 
@@ -135,4 +136,27 @@ test "nor is one that weighs just the same" {
 test "a wait that ends with the scale still moving isn't put down to a bag" {
   expect told(["28,weight,400", "29,alarm", "29.8,weight,1900", "29.9,scan,400"])[1..]
     == ["No.", "The scale moved again before this was over, and wasn’t seen to settle."]
+}
+
+test "a load's story names each part, and says what the lane would have to allow" {
+  scans: List<Str> = ["01,scan,400,Beans", "02,scan,410,Peas", "03,scan,390,Soup"]
+  expect told(scans + ["04,weight,1205", "05,alarm"]) == [
+    "One step of +1,205 g matches Beans (400 g), Peas (410 g) and Soup (390 g), set down together.",
+    "No.",
+    "The scale had settled. The lane needs to accept several items at once.",
+  ]
+  expect told(["01,scan,400,Beans", "03,weight,455", "03.2,alarm"]) == [
+    "One step of +455 g matches Beans (400 g) and an empty bag (55 g), set down together.",
+    "No.",
+    "A bag stays put. The lane needs to allow for one that’s set down with items in it.",
+  ]
+}
+
+test "a load with no bag of its own isn't said to have one when something else spoils the wait" {
+  scans: List<Str> = ["01,scan,400", "01,scan,410", "01,scan,390"]
+  expect told(scans + ["02,weight,1200", "02.2,alarm"])[1] == "Yes, 0.3 s was enough."
+  lift: List<Str> = [
+    "01,weight,-900", "02,weight,300", "02.2,alarm", "04,weight,355", "06,weight,1255",
+  ]
+  expect told(scans + lift)[2] == "A bag or an unexplained change came before this one was over."
 }

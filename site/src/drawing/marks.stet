@@ -64,6 +64,7 @@ fn label_spots(mark: StepMark, width: Int, is_below: Bool) -> List<LabelBox> {
 table suffix(reason: Reason) -> Str {
   :item(_) or :no_change        => ""
   :pair(_, _)                   => " two items"
+  :load(_)                      => " packed"
   :bag                          => " bag"
   :lifted(_)                    => " lifted"
   :put_back(_)                  => " put back"

@@ -25,6 +25,7 @@ pub fn around_step(trace: Trace, index: Int) -> Span {
   related: List<Millis> = match trace.reasons[index] {
     :item(scan) => [scans[scan].at]
     :pair(one, other) => [scans[one].at, scans[other].at]
+    :load(load) => load.scans.map(scan => scans[scan].at)
     :lifted(other) | :put_back(other) => [trace.steps()[other].from, trace.steps()[other].to]
     else => [step.from - second]
   }

@@ -1,4 +1,5 @@
 // Whole recordings, from their text to their verdicts, with the default settings.
+import ./loads { Load }
 import ./matching { Reason }
 import ./verdicts { Waiting }
 import ./recording
@@ -299,4 +300,49 @@ test "it isn't, if the scale had been still for less than that" {
   day = quick_shopper(each("00:09.901", "00:10"))
   expect steps_in(day.traces[0]) == []
   expect answers(day) == [(:unknown, :no_use)]
+}
+
+fn armful(grams: Int, between: [Str] = []) -> Day {
+  day_of(
+    ["00:01,scan,400,Beans", "00:02,scan,410,Peas"] + between + [
+      "00:03,scan,390,Soup",
+      "00:00,weight,0",
+      "00:04,weight,{grams}",
+      "00:20,weight,1605",
+      "00:30,weight,1605",
+      "00:04.2,alarm",
+    ]
+  )
+}
+
+test "an armful is a load, whose items explain nothing else" {
+  day = armful(1205)
+  expect steps_in(day.traces[0])
+    == [(1205, :load(Load { scans: [0, 1, 2], extra: :nothing })), (400, :unexplained)]
+  expect answers(day) == [(:packed, :helps(300))]
+  expect armful(1216).traces[0].reasons[0] == :unexplained
+  expect armful(1205, between: ["00:02.5,scan,9240,Water"]).traces[0].reasons[0] == :unexplained
+}
+
+fn bag_filled(scans: [Str]) -> Day {
+  day_of(scans + ["00:00,weight,0", "00:03,weight,455", "00:30,weight,455", "00:03.2,alarm"])
+}
+
+test "a bag that's filled in the hand is a load, unless one item fits or its scan is late" {
+  day = bag_filled(["00:01,scan,400,Beans"])
+  expect day.traces[0].reasons == [:load(Load { scans: [0], extra: :bag })]
+  expect answers(day) == [(:packed, :no_use)]
+  expect bag_filled(["00:01,scan,400,Beans", "00:02,scan,460,Peas"]).traces[0].reasons == [:item(1)]
+  expect bag_filled(["00:03.5,scan,400,Beans"]).traces[0].reasons == [:unexplained]
+}
+
+fn nine_tins(grams: Int) -> List<Reason> {
+  scans = List.filled_by(9, tin => "00:0{tin + 1},scan,400,Tin")
+  weights: List<Str> = ["00:00,weight,0", "00:12,weight,{grams}", "00:20,weight,{grams}"]
+  day_of(scans.map(line => line[..]) + weights).traces[0].reasons
+}
+
+test "a load has at most eight items" {
+  expect nine_tins(3200) == [:load(Load { scans: [0, 1, 2, 3, 4, 5, 6, 7], extra: :nothing })]
+  expect nine_tins(3600) == [:unexplained]
 }

@@ -1,4 +1,5 @@
 // Gives each step of a session its likely reason, taking them in the order that the lane met them.
+import ./loads { Load }
 import ./sessions { Scan }
 import ./settings { Settings }
 import ./settling { Step }
@@ -16,6 +17,7 @@ pub type Reason =
   | item(scan: Int)
   | pair(first: Int, second: Int)
   | bag
+  | load(Load)
   | lifted(put_back: Int)
   | put_back(lifted: Int)
   | unexplained
@@ -26,10 +28,14 @@ pub type Reason =
 
 pub fn Reason.is_unexplained(self) -> Bool { self is :unexplained | :taken_off(_) | :suspect_fall }
 
+// Whether the lane has to allow for this, since no wait would excuse it.
+pub fn Reason.counts_as_bag(self) -> Bool { self is :bag | :load(Load { extra: :bag, .. }) }
+
 pub fn Reason.uses(self, scan: Int) -> Bool {
   match self {
     :item(only) => scan == only
     :pair(one, other) => scan == one or scan == other
+    :load(load) => load.scans.has(scan)
     else => false
   }
 }
@@ -43,6 +49,7 @@ pub fn Evidence.expected(self, reason: Reason) -> Grams {
     :item(scan) => @scans[scan].grams
     :pair(one, other) => @scans[one].grams + @scans[other].grams
     :bag => Int(@settings.bag)
+    :load(load) => loads.weight(self, load)
     :lifted(step) | :put_back(step) | :taken_off(step) => -@steps[step].grams
   }
 }
@@ -77,7 +84,9 @@ pub fn Evidence.explain(self) -> List<Reason> {
     invariant is_on_scale.size == at
     invariant every added, is_on in is_on_scale { is_on == is_still_on(self, reasons, added, at) }
 
-    var reason = @likeliest(step, @candidates(step, @waiting_scans(step, is_used), reasons))
+    waiting = @waiting_scans(step, is_used)
+    var reason = @likeliest(step, @candidates(step, waiting, reasons))
+    if reason is :unexplained and step.grams > 0 { reason = @reason_for_rise(step, waiting) }
     if reason is :unexplained and step.grams < 0 { reason = @reason_for_fall(step, is_on_scale) }
 
     // Settling this step before the lists change keeps the search for a proof short.
@@ -89,6 +98,7 @@ pub fn Evidence.explain(self) -> List<Reason> {
         is_used[one] = true
         is_used[other] = true
       }
+      :load(load) => for scan in load.scans { is_used[scan] = true }
       // A fall only counts as a lift once its weight has come back.
       :put_back(lift) => reasons[lift] = :lifted(at)
       :taken_off(added) => is_on_scale[added] = false
@@ -120,7 +130,8 @@ fn Evidence.waiting_scans(self, step: Step, is_used: [Bool]) -> List<Int> {
   waiting
 }
 
-// Every reason that's still open to a step, whether or not it fits.
+// The simple reasons that are still open to a step. Pairs are many, so only those that fit are
+// kept.
 fn Evidence.candidates(self, step: Step, waiting: [Int], earlier: [Reason]) -> List<Reason> {
   require earlier.size <= @steps.size
   claim every reason in result { is_open(reason, @steps, waiting, earlier) }
@@ -135,7 +146,7 @@ fn Evidence.candidates(self, step: Step, waiting: [Int], earlier: [Reason]) -> L
   claim every scan in waiting { result.has(:item(scan)) }
   claim every one in waiting {
     every other in waiting {
-      if one < other { result.has(:pair(one, other)) }
+      if weighs_like(self, step, :pair(one, other)) { result.has(:pair(one, other)) }
     }
   }
 
@@ -156,8 +167,11 @@ fn Evidence.candidates(self, step: Step, waiting: [Int], earlier: [Reason]) -> L
 
   for one in waiting {
     found.push(:item(one))
+    left_over = step.grams - @scans[one].grams
     for other in waiting {
-      if one < other { found.push(:pair(one, other)) }
+      if one < other and (left_over - @scans[other].grams).abs() <= @settings.tolerance {
+        found.push(:pair(one, other))
+      }
     }
   }
 
@@ -187,8 +201,14 @@ fn Evidence.likeliest(self, step: Step, candidates: [Reason]) -> Reason {
   }
 
   fitting = candidates.filter(reason => @fits(step, reason))
-  best = fitting.min_by(each => (@is_late(step, each), complexity(each), @miss(step, each)))
-  best else :unexplained
+  fitting.min_by(each => (@is_late(step, each), complexity(each), @miss(step, each)))
+    else :unexplained
+}
+
+// A rise that nothing simpler fits may be a load, in which no scan may be late.
+fn Evidence.reason_for_rise(self, rise: Step, waiting: [Int]) -> Reason {
+  on_time = waiting.filter(scan => @scans[scan].at <= rise.to)
+  :load(loads.likeliest(self, rise, on_time) else return :unexplained)
 }
 
 // A fall takes off the latest unexplained weight on the scale that's within tolerance of it. Only
@@ -250,6 +270,7 @@ pub spec fn is_borne_out(evidence: Evidence, reasons: [Reason], at: Int) -> Bool
     :pair(one, other) => grams > 0
       and 0 <= one < other < scans.size
       and least <= scans[one].grams + scans[other].grams <= most
+    :load(load) => grams > 0 and least <= loads.weight(evidence, load) <= most
     :lifted(back) => grams < 0
       and at < back < reasons.size
       and reasons[back] == :put_back(at)

@@ -28,9 +28,46 @@ test "one scan doesn't explain two weights" {
   expect reasons([400, 250], [650, each(400, 250)]) == [:pair(0, 1), :unexplained]
 }
 
-test "two items may be set down together, but not three" {
+test "two items may be set down together, wherever they were scanned" {
   expect reasons([400, 900, 250], [655, 900]) == [:pair(0, 2), :item(1)]
-  expect reasons([400, 900, 250], [1550]) == [:unexplained]
+}
+
+fn packed(scans: List<Int>, extra: loads.Extra = :nothing) -> Reason {
+  :load(Load { scans, extra })
+}
+
+test "a load is matched up to the tolerance, and uses up its items" {
+  expect reasons([400, 900, 250], [each(1535, 1565), 900]) == [packed([0, 1, 2]), :unexplained]
+  expect reasons([400, 900, 250], [each(1534, 1566), 900]) == [:unexplained, :item(1)]
+  expect reasons([400], [each(440, 470), 400]) == [packed([0], :bag), :unexplained]
+  expect reasons([400], [each(439, 471, 510)]) == [:unexplained]
+}
+
+test "a waiting item breaks a run, and a used one doesn't" {
+  expect reasons([400, 9000, 900, 250], [1550]) == [:unexplained]
+  expect reasons([400, 9000, 900], [1355]) == [:unexplained]
+  expect reasons([400, 9000, 900, 250], [9000, 1550]) == [:item(1), packed([0, 2, 3])]
+}
+
+test "a load's scans are from five minutes before its rise to its settling" {
+  rise: List<Step> = [step(300_001, 1550)]
+  expect timed([scan(1, 400), scan(9, 900), scan(300_501, 250)], rise) == [packed([0, 1, 2])]
+  expect timed([scan(0, 400), scan(9, 900), scan(300_501, 250)], rise) == [:unexplained]
+  expect timed([scan(1, 400), scan(9, 900), scan(300_502, 250)], rise) == [:unexplained]
+}
+
+test "any older explanation wins over a load, even with a late scan" {
+  three: List<Scan> = [scan(0, 400), scan(0, 900), scan(0, 250)]
+  expect timed(three + [scan(2500, 1565)], [step(0, 1550)]) == [:item(3)]
+  expect timed(three + [scan(2500, 665)], [step(0, 1550)]) == [:pair(1, 3)]
+  expect reasons([400, 900, 250], [-1565, 1550]) == [:lifted(1), :put_back(0)]
+}
+
+test "of several loads, the most items win, then the closest, the simplest and the earliest" {
+  expect reasons([400, 900, 250, 15], [1550]) == [packed([0, 1, 2, 3])]
+  expect reasons([400, 900, 250, 405], [1553]) == [packed([1, 2, 3])]
+  expect reasons([400, 900, 250, 455], [1605]) == [packed([1, 2, 3])]
+  expect reasons([400, 900, 250, 400], [1550]) == [packed([0, 1, 2])]
 }
 
 test "the simpler reason wins, and then the closer" {

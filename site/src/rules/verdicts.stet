@@ -13,6 +13,7 @@ pub table Cause | label: Str             | is_needless: Bool {
   late_scan     | "Scan arrived late"    | true
   matched       | "Item already matched" | true
   pair          | "Two items together"   | true
+  packed        | "Packed together"      | true
   lift          | "Lifted and put back"  | true
   bag           | "Empty bag"            | true
   knock         | "Knock or drift"       | true
@@ -67,7 +68,8 @@ pub fn judge(trace: Trace, at: Millis) -> Verdict {
     else return Verdict { at, step: none, cause: :unknown, waiting: :no_use }
   if cause_of(trace, step, at) is :matched { step = latest_lift(trace, at) else step }
   cause = cause_of(trace, step, at)
-  waiting = if cause is :bag | :unexplained { Waiting.no_use } else { try_waiting(trace, step, at) }
+  stays = cause is :unexplained or trace.reasons[step].counts_as_bag()
+  waiting = if stays { Waiting.no_use } else { try_waiting(trace, step, at) }
   Verdict { at, step, cause, waiting }
 }
 
@@ -96,7 +98,7 @@ fn suspect(trace: Trace, at: Millis) -> Int? {
     if not (step.from <= at <= ended + lookback) { continue }
 
     if reason.is_unexplained() { return index }
-    if reason is :bag and at <= ended + bag_lookback { bag = bag else index }
+    if reason.counts_as_bag() and at <= ended + bag_lookback { bag = bag else index }
     if trace.is_drift(index) { drift = drift else index } else { latest = latest else index }
   }
 
@@ -130,6 +132,7 @@ fn cause_of(trace: Trace, step: Int, at: Millis) -> Cause {
     :item(_) if known_at(trace, step) > at => :settling
     :item(_) => :matched
     :pair(_, _) => :pair
+    :load(_) => :packed
     :lifted(_) | :put_back(_) => :lift
     :bag => :bag
     :no_change => :knock
@@ -146,7 +149,7 @@ fn try_waiting(trace: Trace, blamed: Int, at: Millis) -> Waiting {
   if trace.plateaus.last() is some(last) and last.to < agreed { return :never_still }
 
   for index, step in trace.steps() {
-    is_in_the_way = trace.reasons[index].is_unexplained() or trace.reasons[index] is :bag
+    is_in_the_way = trace.reasons[index].is_unexplained() or trace.reasons[index].counts_as_bag()
     if is_in_the_way and at <= step.from < agreed { return :no_use }
   }
 
@@ -319,6 +322,7 @@ spec fn names_cause(trace: Trace, blamed: Int, at: Millis, cause: Cause) -> Bool
     :settling => reason is :item(scan) and scans[scan].at <= at and not is_over(trace, blamed, at)
     :matched => reason is :item(_) and is_over(trace, blamed, at)
     :pair => reason is :pair(_, _)
+    :packed => reason is :load(_)
     :lift => reason is :lifted(_) | :put_back(_)
     :bag => reason is :bag
     :knock => reason is :no_change

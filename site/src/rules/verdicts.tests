@@ -151,3 +151,21 @@ test "a few grams of drift don't take the blame from the step before them" {
   expect verdict([(2000, 405), (2600, 400)], [(1000, 400)], 3000) == (:matched, :already_agreed)
   expect verdict([(2000, 9)], [], 3000) == (:knock, :already_agreed)
 }
+
+test "a load counts as two items do, unless it has a bag" {
+  three = [(1000, 400), (1000, 900), (1000, 250)]
+  expect verdict([(2000, 1550)], three, 2499) == (:packed, :helps(1))
+  expect verdict([(2000, 1550)], three, 2500) == (:packed, :already_agreed)
+  expect verdict([(2000, 1605)], three, 2499) == (:packed, :no_use)
+
+  // It doesn't take the blame from a later item, or spoil the wait for a lift.
+  expect verdict([(2000, 1550), (4900, 1750)], three + [(4000, 200)], 5000).0 == :settling
+  expect verdict([(2000, -700), (4000, 850), (6000, 1550)], three, 3000) == (:lift, :helps(3500))
+}
+
+test "a load with a bag takes the blame for three seconds, and spoils a wait" {
+  scanned = [(1000, 400), (4000, 200)]
+  expect verdict([(2000, 455), (4900, 655)], scanned, 5000) == (:packed, :no_use)
+  expect verdict([(2000, 455), (4900, 655)], scanned, 5001) == (:settling, :helps(399))
+  expect verdict([(2000, -700), (4000, -245), (6000, 455)], scanned, 3000) == (:lift, :no_use)
+}

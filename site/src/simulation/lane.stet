@@ -98,7 +98,8 @@ fn Lane.play(edit self, move: Move) {
     :add_bag => @upset(:bag, @dice.between(46, 64))
     :knock => @knock()
     :skip_scan => @slip_in(good.grams)
-    :swap_item => @slip_in(@scan_as("Loose onions", 740) + @dice.between(20, 45))
+    // Neither this weight nor that of any other good can pass for onions in a bag.
+    :swap_item => @slip_in(@scan_as("Loose onions", 720) + @dice.between(24, 30))
   }
 
   @pause(1500, 3500)

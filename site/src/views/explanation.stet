@@ -12,7 +12,8 @@ pub view Explanation() {
 }
 
 view Verdict(call: Call) {
-  (answer, why) = wording.waiting_answer(call, desk.extra_wait)
+  trace = desk.day.traces[call.session]
+  (answer, why) = wording.waiting_answer(trace, call, desk.extra_wait)
 
   <div class="explanation verdict is-{call.outcome(desk.extra_wait).name}">
     <div>
@@ -20,7 +21,7 @@ view Verdict(call: Call) {
         "Alarm {call.index + 1} of {desk.day.calls.size}, at {units.to_tenth(call.verdict.at)}"
       </small>
       <h3>{call.verdict.cause.label}</h3>
-      <p>{wording.story(desk.day.traces[call.session], call.verdict)}</p>
+      <p>{wording.story(trace, call.verdict)}</p>
     </div>
     <div>
       <small>"Would waiting have avoided it?"</small>

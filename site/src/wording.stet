@@ -24,7 +24,8 @@ pub fn describe_reason(trace: Trace, reason: Reason) -> Text {
     :pair(one, other) => "{describe_scan(scans[one])} and {describe_scan(scans[other])}"
     :bag => "An empty bag"
     :load(load) => "Packed together: {listed(parts_of(trace, load))}"
-    :lifted(back) => "Lifted, and back at {units.to_tenth(trace.steps()[back].to)}"
+    :lifted(back) =>
+      "Lifted, and back at {units.to_tenth(trace.steps()[back].to)}{came_with(trace, back)}"
     :put_back(lift) => "Put back, from {units.to_tenth(trace.steps()[lift].to)}"
     :no_change => "A knock or drift"
     :unexplained | :suspect_fall => "Unexplained"
@@ -34,11 +35,25 @@ pub fn describe_reason(trace: Trace, reason: Reason) -> Text {
 }
 
 fn parts_of(trace: Trace, load: Load) -> List<Text> {
-  items = load.scans.map(scan => describe_scan(trace.session.scans[scan]))
+  items = items_in(trace, load.scans)
   match load.extra {
     :nothing => items
+    :fall(lift) => {
+      fall = trace.steps()[lift]
+      items + ["the {in_grams(-fall.grams)} lifted off at {units.to_tenth(fall.to)}"]
+    }
     :bag => items + ["an empty bag ({in_grams(trace.evidence.settings.bag)})"]
   }
+}
+
+fn items_in(trace: Trace, scans: [Int]) -> List<Text> {
+  scans.map(scan => describe_scan(trace.session.scans[scan]))
+}
+
+// The items that a lift came back with, if it was in a load.
+fn came_with(trace: Trace, back: Int) -> Text {
+  :load(load) = trace.reasons[back] else return ""
+  " with {listed(items_in(trace, load.scans))}"
 }
 
 fn listed(parts: [Text]) -> Text {
@@ -93,7 +108,14 @@ table timing(cause: Cause) -> Str {
 
 fn lift_story(trace: Trace, lift: Int, back: Int) -> Text {
   (off, on) = (trace.steps()[lift], trace.steps()[back])
-  "{in_grams(-off.grams)} was lifted off the scale, and {in_grams(on.grams)} came back {in_seconds(on.from - off.from)} later."
+  later = "{in_seconds(on.from - off.from)} later"
+  return_trip = if trace.reasons[back] is :load(_) {
+    "came back {later}{came_with(trace, back)}, as one step of {as_change(on.grams)}"
+  } else {
+    "{in_grams(on.grams)} came back {later}"
+  }
+
+  "{in_grams(-off.grams)} was lifted off the scale, and {return_trip}."
 }
 
 fn taken_off_story(trace: Trace, added: Int, fall: Int) -> Text {
@@ -127,6 +149,10 @@ pub fn waiting_answer(trace: Trace, call: Call, extra_wait: Millis) -> (Text, Te
     )
     (:already_agreed, :pair) =>
       ("No.", "The scale had settled. The lane needs to accept two items at once.")
+    (:already_agreed, :packed) if blamed?.brings_back() is not none => (
+      "No.",
+      "The scale had settled. The lane needs to accept a lift that comes back with new items.",
+    )
     (:already_agreed, :packed) =>
       ("No.", "The scale had settled. The lane needs to accept several items at once.")
     (:already_agreed, _) =>

@@ -160,3 +160,14 @@ test "a load with no bag of its own isn't said to have one when something else s
   ]
   expect told(scans + lift)[2] == "A bag or an unexplained change came before this one was over."
 }
+
+test "a lift that comes back in a load says which items came with it" {
+  lines: List<Str> = ["04,scan,250,Butter", "05,weight,-455", "07,weight,254"]
+  expect told(lines + ["06,alarm"])[0]
+    == "455 g was lifted off the scale, and came back 2.0 s later with Butter (250 g), as one step of +709 g."
+  expect told(lines + ["08.5,alarm"]) == [
+    "One step of +709 g matches Butter (250 g) and the 455 g lifted off at 00:00:05.0, set down together.",
+    "No.",
+    "The scale had settled. The lane needs to accept a lift that comes back with new items.",
+  ]
+}

@@ -29,7 +29,8 @@ pub fn steps(frame: Plot, trace: Trace) -> List<StepMark> {
     grams = trace.steps()[mark.index].grams
     reason = trace.reasons[mark.index]
     text = "{units.as_change(grams)}{suffix(reason)}"
-    choices = label_spots(mark, text_width(text), is_below: grams < 0 or reason is :put_back(_))
+    is_below = grams < 0 or reason.brings_back() is not none
+    choices = label_spots(mark, text_width(text), is_below)
     mark.label = frame.place(choices, edit placed).map(box => centered(box, text))
   }
 

@@ -26,6 +26,7 @@ pub fn around_step(trace: Trace, index: Int) -> Span {
     :item(scan) => [scans[scan].at]
     :pair(one, other) => [scans[one].at, scans[other].at]
     :load(load) => load.scans.map(scan => scans[scan].at)
+      + if load.extra is :fall(lift) { [trace.steps()[lift].from] } else { [] }
     :lifted(other) | :put_back(other) => [trace.steps()[other].from, trace.steps()[other].to]
     else => [step.from - second]
   }

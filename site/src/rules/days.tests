@@ -346,3 +346,39 @@ test "a load has at most eight items" {
   expect nine_tins(3200) == [:load(Load { scans: [0, 1, 2, 3, 4, 5, 6, 7], extra: :nothing })]
   expect nine_tins(3600) == [:unexplained]
 }
+
+test "a bag that's lifted and topped up comes back in a load" {
+  day = day_of([
+    "00:02,scan,400,Beans",
+    "00:04,scan,250,Butter",
+    "00:00,weight,0",
+    "00:01,weight,55",
+    "00:03,weight,455",
+    "00:05,weight,0",
+    "00:07,weight,705",
+    "00:20,weight,0",
+    "00:30,weight,0",
+    "00:06,alarm",
+    "00:08.5,alarm",
+  ])
+  expect day.traces[0].reasons[..4]
+    == [:bag, :item(0), :lifted(3), :load(Load { scans: [1], extra: :fall(2) })]
+  expect answers(day) == [(:lift, :helps(1500)), (:packed, :already_agreed)]
+}
+
+test "a fall beside an unscanned weight doesn't come back in a load" {
+  day = day_of([
+    "00:01,scan,400,Beans",
+    "00:22,scan,250,Butter",
+    "00:00,weight,0",
+    "00:02,weight,400",
+    "00:04,weight,1300",
+    "00:20,weight,900",
+    "00:24,weight,1550",
+    "00:40,weight,1550",
+    "00:05.5,alarm",
+    "00:21,alarm",
+  ])
+  expect day.traces[0].reasons == [:item(0), :unexplained, :suspect_fall, :unexplained]
+  expect answers(day) == [(:unexplained, :no_use), (:unexplained, :no_use)]
+}

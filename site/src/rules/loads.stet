@@ -5,8 +5,8 @@ import ./units { Grams }
 
 const longest_run = 8
 
-// What went down with a load's items.
-pub type Extra = nothing | bag
+// What went down with a load's items. A fall is known by its position among the steps.
+pub type Extra = nothing | fall(Int) | bag
 
 // The numbers are positions among the session's scans.
 pub data Load { scans: List<Int>, extra: Extra }
@@ -16,8 +16,8 @@ pub fn weight(evidence: Evidence, load: Load) -> Grams {
 }
 
 // Of the loads that fit, prefers the one with the most items, then the closer, then the simpler.
-pub fn likeliest(evidence: Evidence, rise: Step, waiting: [Int]) -> Load? {
-  extras: List<Extra> = [:nothing, :bag]
+pub fn likeliest(evidence: Evidence, rise: Step, waiting: [Int], falls: [Int]) -> Load? {
+  extras: List<Extra> = [:nothing, :bag] + falls.map(fall => Extra.fall(fall))
   var fitting = List<Load>()
   for first in 0..waiting.size {
     for last in first..min(first + longest_run, waiting.size) {
@@ -42,11 +42,13 @@ fn run_weight(evidence: Evidence, run: [Int]) -> Grams { run.sum(scan => evidenc
 fn extra_weight(evidence: Evidence, extra: Extra) -> Grams {
   match extra {
     :nothing => 0
+    :fall(fall) => -evidence.steps[fall].grams
     :bag => Int(evidence.settings.bag)
   }
 }
 
 table complexity(extra: Extra) -> Int {
   :nothing => 0
-  :bag     => 1
+  :fall(_) => 1
+  :bag     => 2
 }

@@ -31,6 +31,11 @@ pub fn Reason.is_unexplained(self) -> Bool { self is :unexplained | :taken_off(_
 // Whether the lane has to allow for this, since no wait would excuse it.
 pub fn Reason.counts_as_bag(self) -> Bool { self is :bag | :load(Load { extra: :bag, .. }) }
 
+// The lift that a rise brings back, alone or in a load.
+pub fn Reason.brings_back(self) -> Int? {
+  if self is :put_back(lift) | :load(Load { extra: :fall(lift), .. }) { lift } else { none }
+}
+
 pub fn Reason.uses(self, scan: Int) -> Bool {
   match self {
     :item(only) => scan == only
@@ -42,15 +47,15 @@ pub fn Reason.uses(self, scan: Int) -> Bool {
 
 pub data Evidence { steps: List<Step>, scans: List<Scan>, settings: Settings }
 
-// The change in weight that a reason would account for.
+// The change in weight that a reason would account for. A lift is only weighed as it comes back.
 pub fn Evidence.expected(self, reason: Reason) -> Grams {
   match reason {
-    :no_change | :unexplained | :suspect_fall => 0
+    :no_change | :lifted(_) | :unexplained | :suspect_fall => 0
     :item(scan) => @scans[scan].grams
     :pair(one, other) => @scans[one].grams + @scans[other].grams
     :bag => Int(@settings.bag)
     :load(load) => loads.weight(self, load)
-    :lifted(step) | :put_back(step) | :taken_off(step) => -@steps[step].grams
+    :put_back(step) | :taken_off(step) => -@steps[step].grams
   }
 }
 
@@ -86,7 +91,10 @@ pub fn Evidence.explain(self) -> List<Reason> {
 
     waiting = @waiting_scans(step, is_used)
     var reason = @likeliest(step, @candidates(step, waiting, reasons))
-    if reason is :unexplained and step.grams > 0 { reason = @reason_for_rise(step, waiting) }
+    if reason is :unexplained and step.grams > 0 {
+      reason = @reason_for_rise(step, waiting, reasons)
+    }
+
     if reason is :unexplained and step.grams < 0 { reason = @reason_for_fall(step, is_on_scale) }
 
     // Settling this step before the lists change keeps the search for a proof short.
@@ -99,12 +107,12 @@ pub fn Evidence.explain(self) -> List<Reason> {
         is_used[other] = true
       }
       :load(load) => for scan in load.scans { is_used[scan] = true }
-      // A fall only counts as a lift once its weight has come back.
-      :put_back(lift) => reasons[lift] = :lifted(at)
       :taken_off(added) => is_on_scale[added] = false
       else => {}
     }
 
+    // A fall only counts as a lift once its weight has come back.
+    if reason.brings_back() is some(lift) { reasons[lift] = :lifted(at) }
     if @empties_scale(step) { is_on_scale.fill(false) }
     is_on_scale.push(reason is :unexplained and step.grams > 0)
     reasons.push(reason)
@@ -128,6 +136,19 @@ fn Evidence.waiting_scans(self, step: Step, is_used: [Bool]) -> List<Int> {
   }
 
   waiting
+}
+
+// The falls that a rise could bring back.
+fn Evidence.falls_away(self, rise: Step, earlier: [Reason]) -> List<Int> {
+  require earlier.size <= @steps.size
+
+  var away = List<Int>()
+  for at, reason in earlier {
+    is_recent = @steps[at].to >= rise.from - memory
+    if reason is :unexplained and @steps[at].grams < 0 and is_recent { away.push(at) }
+  }
+
+  away
 }
 
 // The simple reasons that are still open to a step. Pairs are many, so only those that fit are
@@ -159,10 +180,8 @@ fn Evidence.candidates(self, step: Step, waiting: [Int], earlier: [Reason]) -> L
   }
 
   var found: List<Reason> = [:no_change, :bag]
-  for at, reason in earlier {
-    is_away =
-      reason is :unexplained and @steps[at].grams < 0 and @steps[at].to >= step.from - memory
-    if is_away and not @is_new_item(step, @steps[at], waiting) { found.push(:put_back(at)) }
+  for fall in @falls_away(step, earlier) {
+    if not @is_new_item(step, @steps[fall], waiting) { found.push(:put_back(fall)) }
   }
 
   for one in waiting {
@@ -206,9 +225,9 @@ fn Evidence.likeliest(self, step: Step, candidates: [Reason]) -> Reason {
 }
 
 // A rise that nothing simpler fits may be a load, in which no scan may be late.
-fn Evidence.reason_for_rise(self, rise: Step, waiting: [Int]) -> Reason {
+fn Evidence.reason_for_rise(self, rise: Step, waiting: [Int], earlier: [Reason]) -> Reason {
   on_time = waiting.filter(scan => @scans[scan].at <= rise.to)
-  :load(loads.likeliest(self, rise, on_time) else return :unexplained)
+  :load(loads.likeliest(self, rise, on_time, @falls_away(rise, earlier)) else return :unexplained)
 }
 
 // A fall takes off the latest unexplained weight on the scale that's within tolerance of it. Only

@@ -77,6 +77,28 @@ test "the simpler reason wins, and then the closer" {
   expect reasons([12], [1, 11]) == [:no_change, :item(0)]
 }
 
+test "a load can bring one fall back, and only once" {
+  expect reasons([250], [-400, each(635, 665)]) == [:lifted(1), packed([0], :fall(0))]
+  expect reasons([250], [-400, each(634, 666)]) == [:unexplained, :unexplained]
+  expect reasons([250, 250], [-400, 650, each(400, 650)])
+    == [:lifted(1), packed([0], :fall(0)), :unexplained]
+  expect reasons([250], [-400, 400, 650]) == [:lifted(1), :put_back(0), :unexplained]
+}
+
+test "it can't bring back two falls, a fall and a bag, or a fall that's suspect or too old" {
+  expect reasons([250], [-400, -700, each(1100, 1350)])[2] == :unexplained
+  expect reasons([250], [-400, 705])[1] == :unexplained
+  expect reasons([250], [900, each(-400, -900), each(650, 1150)])[2] == :unexplained
+  expect timed([scan(9000, 250)], [step(0, -400), step(300_500, 650)])[1] == packed([0], :fall(0))
+  expect timed([scan(9000, 250)], [step(0, -400), step(300_501, 650)])[1] == :unexplained
+}
+
+test "of two loads that are as likely, one with a fall comes before a bag, and after a run alone" {
+  expect reasons([400], [-55, 455])[1] == packed([0], :fall(0))
+  expect reasons([400, 900, 250, 600], [-200, 1750])[1] == packed([1, 2, 3])
+  expect reasons([250], [-395, -405, 650])[2] == packed([0], :fall(0))
+}
+
 test "of two reasons that are as likely, a put-back wins over a scan, and then the earlier" {
   expect reasons([400], [-400, 400]) == [:lifted(1), :put_back(0)]
   expect reasons([], [-395, -405, 400]) == [:lifted(2), :unexplained, :put_back(0)]

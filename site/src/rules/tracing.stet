@@ -61,6 +61,14 @@ pub fn Trace.step_for_scan(self, scan: Int) -> Int? {
   @reasons.find_where(reason => reason.uses(scan))
 }
 
+// How far a step is from the weight that explains it. A lift is as far off as its return.
+pub fn Trace.off_by(self, index: Int) -> Grams? {
+  if @reasons[index].is_unexplained() { return none }
+
+  weighed = if @reasons[index] is :lifted(back) { back } else { index }
+  @steps()[weighed].grams - @evidence.expected(@reasons[weighed])
+}
+
 // Whether the scale stayed within tolerance of its old weight all through a step.
 pub fn Trace.is_drift(self, index: Int) -> Bool {
   require 0 <= index < @reasons.size

@@ -20,11 +20,7 @@ fn rows_of(trace: Trace) -> List<StepRow> {
       change: step.grams,
       weight: trace.plateaus[index + 1].grams,
       explanation: wording.describe_reason(trace, reason),
-      miss: if reason.is_unexplained() {
-        none
-      } else {
-        step.grams - trace.evidence.expected(reason)
-      },
+      miss: trace.off_by(index),
     }
   })
 }

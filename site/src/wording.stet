@@ -2,6 +2,7 @@
 import ./rules/days { Call }
 import ./rules/loads { Load }
 import ./rules/matching { Reason }
+import ./rules/moves { Parcel }
 import ./rules/sessions { Scan }
 import ./rules/tracing { Trace }
 import ./rules/units { Millis, as_change, in_grams, in_seconds }
@@ -27,6 +28,7 @@ pub fn describe_reason(trace: Trace, reason: Reason) -> Text {
     :lifted(back) =>
       "Lifted, and back at {units.to_tenth(trace.steps()[back].to)}{came_with(trace, back)}"
     :put_back(lift) => "Put back, from {units.to_tenth(trace.steps()[lift].to)}"
+    :moved(parcels) => "Moved to the trolley: {listed(goods_in(trace, parcels))}"
     :no_change => "A knock or drift"
     :unexplained | :suspect_fall => "Unexplained"
     :taken_off(added) =>
@@ -44,6 +46,20 @@ fn parts_of(trace: Trace, load: Load) -> List<Text> {
     }
     :bag => items + ["an empty bag ({in_grams(trace.evidence.settings.bag)})"]
   }
+}
+
+fn goods_in(trace: Trace, parcels: [Parcel]) -> List<Text> {
+  parcels.flat_map(parcel => {
+    reason = trace.reasons[parcel.step]
+    items = match reason {
+      :item(scan) => items_in(trace, [scan])
+      :pair(one, other) => items_in(trace, [one, other])
+      :load(load) => items_in(trace, load.scans)
+      else => []
+    }
+
+    if reason.counts_as_bag() { items + ["a bag"] } else { items }
+  })
 }
 
 fn items_in(trace: Trace, scans: [Int]) -> List<Text> {
@@ -75,6 +91,7 @@ pub fn story(trace: Trace, verdict: Verdict) -> Text {
       "One step of {as_change(grams)} matches {listed(parts_of(trace, load))}, set down together."
     :lifted(back) => lift_story(trace, index, back)
     :put_back(lift) => lift_story(trace, lift, index)
+    :moved(parcels) => "{in_grams(-grams)} left the scale for good, which matches the {in_grams(moves.weight(parcels))} that went on as {listed(goods_in(trace, parcels))}."
     :no_change => "The scale moved, but settled at about its old weight ({as_change(grams)})."
     :unexplained => unexplained_story(trace, index)
     :taken_off(added) => taken_off_story(trace, added, index)
@@ -160,11 +177,27 @@ pub fn waiting_answer(trace: Trace, call: Call, extra_wait: Millis) -> (Text, Te
     (:no_use, :bag) => ("No.", "A bag stays put. The lane needs to allow for its weight.")
     (:no_use, :packed) if blamed?.counts_as_bag() == true =>
       ("No.", "A bag stays put. The lane needs to allow for one that’s set down with items in it.")
+    (:no_use, :moved) =>
+      ("No.", "The goods don’t come back. The lane needs to allow them to be moved to the trolley.")
     (:no_use, :unexplained) => ("No.", "The change was still there once the scale had settled.")
     (:no_use, :unknown) =>
       ("There’s no telling.", "The recording doesn’t show what the lane objected to.")
-    (:no_use, _) => ("No.", "A bag or an unexplained change came before this one was over.")
+    (:no_use, _) => ("No.", what_came_between(trace, call.verdict.at))
     (:never_still, _) =>
       ("No.", "The scale moved again before this was over, and wasn’t seen to settle.")
+  }
+}
+
+// The first thing that spoiled the wait after an alarm.
+fn what_came_between(trace: Trace, alarm: Millis) -> Str {
+  next = trace.steps().partition_point(step => step.from < alarm)
+  match trace.reasons[next..].first_where(
+    reason => reason.is_unexplained() or reason.counts_as_bag()
+  ) {
+    some(:moved(_)) =>
+      "Goods were moved to the trolley before this was over. The lane needs to allow that."
+    some(:load(_)) =>
+      "A bag with items in it was set down before this was over. The lane needs to allow for that."
+    else => "A bag or an unexplained change came before this one was over."
   }
 }

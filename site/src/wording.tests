@@ -171,3 +171,22 @@ test "a lift that comes back in a load says which items came with it" {
     "The scale had settled. The lane needs to accept a lift that comes back with new items.",
   ]
 }
+
+test "a move's story names its goods, and what they weighed going on" {
+  scans: List<Str> = ["01,scan,400,Beans", "01,scan,250,Butter", "05,scan,1000,Rice"]
+  expect told(scans + ["02,weight,650", "06,weight,1710", "10,weight,5", "11,alarm"]) == [
+    "1,705 g left the scale for good, which matches the 1,710 g that went on as Beans (400 g), Butter (250 g), Rice (1,000 g) and a bag.",
+    "No.",
+    "The goods don’t come back. The lane needs to allow them to be moved to the trolley.",
+  ]
+}
+
+test "a wait that's spoiled by a move or a filled bag says what the lane would have to allow" {
+  lift: List<Str> = [
+    "01,scan,400,Beans", "01,scan,250", "02,weight,400", "04,weight,-300", "05,alarm",
+  ]
+  expect told(lift + ["06,weight,-700", "08,weight,0"])[2]
+    == "Goods were moved to the trolley before this was over. The lane needs to allow that."
+  expect told(lift + ["06,weight,5", "08,weight,705"])[2]
+    == "A bag with items in it was set down before this was over. The lane needs to allow for that."
+}

@@ -69,6 +69,7 @@ table suffix(reason: Reason) -> Str {
   :bag                          => " bag"
   :lifted(_)                    => " lifted"
   :put_back(_)                  => " put back"
+  :moved(_)                     => " moved"
   :unexplained or :taken_off(_) => " unexplained"
   :suspect_fall                 => " unexplained"
 }

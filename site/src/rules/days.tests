@@ -1,6 +1,7 @@
 // Whole recordings, from their text to their verdicts, with the default settings.
 import ./loads { Load }
 import ./matching { Reason }
+import ./moves { Parcel }
 import ./verdicts { Waiting }
 import ./recording
 
@@ -12,6 +13,11 @@ fn day_of(lines: [Str]) -> Day {
 
 fn steps_in(trace: Trace) -> List<(Int, Reason)> {
   List.filled_by(trace.reasons.size, at => (trace.steps()[at].grams, trace.reasons[at]))
+}
+
+// Each parcel is given as its rise's position and its weight.
+fn moved(parcels: [(Int, Int)]) -> Reason {
+  :moved(parcels.map(((step, grams)) => Parcel { step, grams }))
 }
 
 fn answers(day: Day) -> List<(Cause, Waiting)> {
@@ -214,9 +220,9 @@ fn tin_swapped(peas_scanned: Str) -> Day {
 
 test "a tin that's scanned and bagged doesn't put back one that went to the trolley" {
   day = tin_swapped("00:20")
-  expect day.traces[0].reasons == [:item(0), :unexplained, :item(1)]
+  expect day.traces[0].reasons == [:item(0), moved([(0, 400)]), :item(1)]
   expect day.traces[0].spare_scans() == []
-  expect answers(day) == [(:unexplained, :no_use)]
+  expect answers(day) == [(:moved, :no_use)]
 }
 
 test "a scan from before the fall doesn't stop a put-back" {
@@ -363,6 +369,7 @@ test "a bag that's lifted and topped up comes back in a load" {
   ])
   expect day.traces[0].reasons[..4]
     == [:bag, :item(0), :lifted(3), :load(Load { scans: [1], extra: :fall(2) })]
+  expect day.traces[0].reasons[4..] == [moved([(0, 55), (1, 400), (3, 250)])]
   expect answers(day) == [(:lift, :helps(1500)), (:packed, :already_agreed)]
 }
 
@@ -381,4 +388,60 @@ test "a fall beside an unscanned weight doesn't come back in a load" {
   ])
   expect day.traces[0].reasons == [:item(0), :unexplained, :suspect_fall, :unexplained]
   expect answers(day) == [(:unexplained, :no_use), (:unexplained, :no_use)]
+}
+
+test "goods that go to the trolley aren't held against the next item" {
+  day = day_of([
+    "00:01,scan,400,Beans",
+    "00:03,scan,1000,Rice",
+    "00:12,scan,300,Cheese",
+    "00:00,weight,0",
+    "00:02,weight,400",
+    "00:04,weight,1400",
+    "00:08,weight,0",
+    "00:13,weight,500",
+    "00:13.4,weight,300",
+    "00:30,weight,300",
+    "00:09.5,alarm",
+    "00:13.3,alarm",
+  ])
+  expect day.traces[0].reasons == [:item(0), :item(1), moved([(0, 400), (1, 1000)]), :item(2)]
+  expect answers(day) == [(:moved, :no_use), (:settling, :helps(600))]
+}
+
+fn three_falls(first: Int) -> List<Reason> {
+  day = day_of([
+    "00:01,scan,400,Beans",
+    "00:03,scan,1000,Rice",
+    "00:05,scan,250,Butter",
+    "00:00,weight,2000",
+    "00:02,weight,2400",
+    "00:04,weight,3400",
+    "00:06,weight,3650",
+    "00:10,weight,{first}",
+    "00:20,weight,2000",
+    "00:30,weight,1600",
+    "00:40,weight,1600",
+  ])
+  day.traces[0].reasons[3..]
+}
+
+test "parcels move together only once nothing is between them" {
+  expect three_falls(2650) == [moved([(1, 1000)]), moved([(0, 400), (2, 250)]), :unexplained]
+  expect three_falls(3000)[0] == :unexplained
+}
+
+test "three new tins are a load, and not one tin with two that went to the trolley" {
+  scans = ["01", "03", "20", "21", "22"].map(second => "00:{second},scan,400,Tin")
+  weights: List<Str> = [
+    "00:00,weight,0", "00:02,weight,400", "00:04,weight,800", "00:10,weight,0",
+    "00:24,weight,1200", "00:40,weight,1200",
+  ]
+  expect day_of(scans.map(line => line[..]) + weights).traces[0].reasons[2..]
+    == [moved([(0, 400), (1, 400)]), :load(Load { scans: [2, 3, 4], extra: :nothing })]
+}
+
+test "a shopper can't move the last one's goods" {
+  day = day_of(two_shoppers + ["00:00,weight,0", "00:02,weight,400", "00:41,weight,0"])
+  expect day.traces.map(steps_in) == [[(400, :item(0))], [(-400, :unexplained)]]
 }

@@ -1,5 +1,6 @@
 // Gives each step of a session its likely reason, taking them in the order that the lane met them.
 import ./loads { Load }
+import ./moves { Parcel }
 import ./sessions { Scan }
 import ./settings { Settings }
 import ./settling { Step }
@@ -20,16 +21,19 @@ pub type Reason =
   | load(Load)
   | lifted(put_back: Int)
   | put_back(lifted: Int)
+  | moved(List<Parcel>)
   | unexplained
   // An unexplained weight left the scale again, which explains neither step.
   | taken_off(added: Int)
-  // Any other fall that began with an unexplained weight on the scale. It can't be a lift.
+  // Any other fall that began with an unexplained weight on the scale. It's no lift or move.
   | suspect_fall
 
 pub fn Reason.is_unexplained(self) -> Bool { self is :unexplained | :taken_off(_) | :suspect_fall }
 
 // Whether the lane has to allow for this, since no wait would excuse it.
-pub fn Reason.counts_as_bag(self) -> Bool { self is :bag | :load(Load { extra: :bag, .. }) }
+pub fn Reason.counts_as_bag(self) -> Bool {
+  self is :bag | :moved(_) | :load(Load { extra: :bag, .. })
+}
 
 // The lift that a rise brings back, alone or in a load.
 pub fn Reason.brings_back(self) -> Int? {
@@ -55,6 +59,7 @@ pub fn Evidence.expected(self, reason: Reason) -> Grams {
     :pair(one, other) => @scans[one].grams + @scans[other].grams
     :bag => Int(@settings.bag)
     :load(load) => loads.weight(self, load)
+    :moved(parcels) => -moves.weight(parcels)
     :put_back(step) | :taken_off(step) => -@steps[step].grams
   }
 }
@@ -63,7 +68,10 @@ pub fn Evidence.empties_scale(self, step: Step) -> Bool {
   step.settled.abs() <= @settings.tolerance
 }
 
-pub fn Evidence.explain(self) -> List<Reason> {
+pub fn Evidence.explain(self) -> List<Reason> { moves.mark(self, @match_in_order()) }
+
+// A move is still unexplained here, since until the session ends it might come back.
+fn Evidence.match_in_order(self) -> List<Reason> {
   claim result.size == @steps.size
   claim uses_each_scan_once(result)
   claim every at in 0..result.size { is_borne_out(self, result, at) }
@@ -298,6 +306,7 @@ pub spec fn is_borne_out(evidence: Evidence, reasons: [Reason], at: Int) -> Bool
       and 0 <= lift < at
       and reasons[lift] == :lifted(at)
       and least <= -steps[lift].grams <= most
+    :moved(parcels) => most < 0 and least <= -moves.weight(parcels) <= most
     :taken_off(added) => most < 0
       and 0 <= added < at
       and is_still_on(evidence, reasons, added, at)

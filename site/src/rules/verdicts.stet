@@ -16,6 +16,7 @@ pub table Cause | label: Str             | is_needless: Bool {
   packed        | "Packed together"      | true
   lift          | "Lifted and put back"  | true
   bag           | "Empty bag"            | true
+  moved         | "Moved to the trolley" | true
   knock         | "Knock or drift"       | true
   unexplained   | "Unexplained weight"   | false
   unknown       | "No settled change"    | false
@@ -135,6 +136,7 @@ fn cause_of(trace: Trace, step: Int, at: Millis) -> Cause {
     :load(_) => :packed
     :lifted(_) | :put_back(_) => :lift
     :bag => :bag
+    :moved(_) => :moved
     :no_change => :knock
     :unexplained | :taken_off(_) | :suspect_fall => :unexplained
   }
@@ -325,6 +327,7 @@ spec fn names_cause(trace: Trace, blamed: Int, at: Millis, cause: Cause) -> Bool
     :packed => reason is :load(_)
     :lift => reason is :lifted(_) | :put_back(_)
     :bag => reason is :bag
+    :moved => reason is :moved(_)
     :knock => reason is :no_change
     :unexplained => reason is :unexplained | :taken_off(_) | :suspect_fall
     :unknown => false

@@ -169,3 +169,11 @@ test "a load with a bag takes the blame for three seconds, and spoils a wait" {
   expect verdict([(2000, 455), (4900, 655)], scanned, 5001) == (:settling, :helps(399))
   expect verdict([(2000, -700), (4000, -245), (6000, 455)], scanned, 3000) == (:lift, :no_use)
 }
+
+test "so does a move" {
+  scanned = [(500, 400), (4000, 200)]
+  expect verdict([(1000, 400), (2000, 0), (4900, 200)], scanned, 5000) == (:moved, :no_use)
+  expect verdict([(1000, 400), (2000, 0), (4900, 200)], scanned, 5001) == (:settling, :helps(399))
+  expect verdict([(1000, 400), (2000, -300), (4000, -700), (6000, 0)], scanned, 3000)
+    == (:lift, :no_use)
+}

@@ -52,7 +52,7 @@ pub view SessionPanel() {
       <li><span class="key reading"></span>"Reading"</li>
       <li><span class="key settled"></span>"Settled"</li>
       <li><span class="key is-scanned"></span>"Scanned goods"</li>
-      <li><span class="key is-allowed"></span>"Bag, lift or knock"</li>
+      <li><span class="key is-allowed"></span>"Bag, lift, move or knock"</li>
       <li><span class="key is-unexplained"></span>"Unexplained"</li>
       <li class="hint">
         "Drag to pan. Pinch, or hold Ctrl and scroll, to zoom. On the trace, comma and period go through the readings."

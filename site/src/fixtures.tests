@@ -36,6 +36,29 @@ pub const morning = """
   10:00:30.0, end
   """
 
+// One shopper, who packs in all three ways and then moves everything to the trolley.
+pub const packing = """
+  09:00:00, weight, 0
+  09:00:01, scan, 400, Beans
+  09:00:03, weight, 458
+  09:00:05, scan, 250, Butter
+  09:00:07, weight, 0
+  # 1. The bag is lifted, and comes back with the butter.
+  09:00:08, alarm
+  09:00:09, weight, 704
+  09:00:11, scan, 410, Peas
+  09:00:12, scan, 1000, Rice
+  09:00:13, scan, 410, Peas
+  09:00:14, scan, 390, Soup
+  09:00:16, weight, 2919
+  # 2. That was an armful.
+  09:00:16.2, alarm
+  09:00:22, weight, 6
+  # 3. It all went to the trolley.
+  09:00:23, alarm
+  09:00:30, weight, 6
+  """
+
 pub fn paste(tab: BrowserTab, text: Str) {
   tab.click("Open a recording")
   tab.paste("Recording", text)

@@ -1,8 +1,8 @@
 // How the page words and colors what the analysis found.
 import ./rules/days { Call }
-import ./rules/loads { Load }
+import ./rules/loads { Extra }
 import ./rules/matching { Reason }
-import ./rules/moves { Parcel }
+import ./rules/moves
 import ./rules/sessions { Scan }
 import ./rules/tracing { Trace }
 import ./rules/units { Millis, as_change, in_grams, in_seconds }
@@ -24,11 +24,12 @@ pub fn describe_reason(trace: Trace, reason: Reason) -> Text {
     :item(scan) => describe_scan(scans[scan])
     :pair(one, other) => "{describe_scan(scans[one])} and {describe_scan(scans[other])}"
     :bag => "An empty bag"
-    :load(load) => "Packed together: {listed(parts_of(trace, load))}"
-    :lifted(back) =>
-      "Lifted, and back at {units.to_tenth(trace.steps()[back].to)}{came_with(trace, back)}"
+    :load(_) => "Packed together"
+    :lifted(back) if trace.reasons[back] is :load(_) =>
+      "Lifted, and back at {units.to_tenth(trace.steps()[back].to)} with"
+    :lifted(back) => "Lifted, and back at {units.to_tenth(trace.steps()[back].to)}"
     :put_back(lift) => "Put back, from {units.to_tenth(trace.steps()[lift].to)}"
-    :moved(parcels) => "Moved to the trolley: {listed(goods_in(trace, parcels))}"
+    :moved(_) => "Moved to the trolley"
     :no_change => "A knock or drift"
     :unexplained | :suspect_fall => "Unexplained"
     :taken_off(added) =>
@@ -36,45 +37,46 @@ pub fn describe_reason(trace: Trace, reason: Reason) -> Text {
   }
 }
 
-fn parts_of(trace: Trace, load: Load) -> List<Text> {
-  items = items_in(trace, load.scans)
-  match load.extra {
-    :nothing => items
-    :fall(lift) => {
-      fall = trace.steps()[lift]
-      items + ["the {in_grams(-fall.grams)} lifted off at {units.to_tenth(fall.to)}"]
-    }
-    :bag => items + ["an empty bag ({in_grams(trace.evidence.settings.bag)})"]
+// What's listed after a step's description or its story: the parts of a load, the goods in a move,
+// or the items that a lift came back with. Those that repeat are counted.
+pub fn parts(trace: Trace, reason: Reason) -> List<Text> {
+  named: List<Text> = match reason {
+    :load(load) => items_in(trace, reason) + describe_extra(trace, load.extra)
+    :lifted(back) => items_in(trace, trace.reasons[back])
+    :moved(parcels) => parcels.flat_map(parcel => goods_in(trace, trace.reasons[parcel.step]))
+    else => []
   }
+
+  var counts = Map<Text, Int>()
+  for name in named { counts.get_or_insert(name, 0) += 1 }
+  counts.map((name, count) => if count == 1 { name } else { "{count} × {name}" })
 }
 
-fn goods_in(trace: Trace, parcels: [Parcel]) -> List<Text> {
-  parcels.flat_map(parcel => {
-    reason = trace.reasons[parcel.step]
-    items = match reason {
-      :item(scan) => items_in(trace, [scan])
-      :pair(one, other) => items_in(trace, [one, other])
-      :load(load) => items_in(trace, load.scans)
-      else => []
-    }
+fn items_in(trace: Trace, reason: Reason) -> List<Text> {
+  scans: List<Int> = match reason {
+    :item(scan) => [scan]
+    :pair(one, other) => [one, other]
+    :load(load) => load.scans
+    else => []
+  }
 
-    if reason.counts_as_bag() { items + ["a bag"] } else { items }
-  })
-}
-
-fn items_in(trace: Trace, scans: [Int]) -> List<Text> {
   scans.map(scan => describe_scan(trace.session.scans[scan]))
 }
 
-// The items that a lift came back with, if it was in a load.
-fn came_with(trace: Trace, back: Int) -> Text {
-  :load(load) = trace.reasons[back] else return ""
-  " with {listed(items_in(trace, load.scans))}"
+fn goods_in(trace: Trace, rise: Reason) -> List<Text> {
+  bag: List<Text> = if rise.counts_as_bag() { ["Bag"] } else { [] }
+  bag + items_in(trace, rise)
 }
 
-fn listed(parts: [Text]) -> Text {
-  last = parts.size - 1
-  if last == 0 { parts[0] } else { "{parts[..last].join(", ")} and {parts[last]}" }
+fn describe_extra(trace: Trace, extra: Extra) -> List<Text> {
+  match extra {
+    :nothing => []
+    :fall(lift) => {
+      fall = trace.steps()[lift]
+      ["{in_grams(-fall.grams)} lifted at {units.to_tenth(fall.to)}"]
+    }
+    :bag => ["An empty bag ({in_grams(trace.evidence.settings.bag)})"]
+  }
 }
 
 // What most likely happened, in a sentence or two.
@@ -87,11 +89,10 @@ pub fn story(trace: Trace, verdict: Verdict) -> Text {
     :item(scan) => "{timing(verdict.cause)} The step came to {as_change(grams)}, which matches {describe_scan(scans[scan])}."
     :pair(one, other) => "{describe_scan(scans[one])} and {describe_scan(scans[other])} went down together, as one step of {as_change(grams)}."
     :bag => "The step of {as_change(grams)} matches an empty bag ({in_grams(trace.evidence.settings.bag)})."
-    :load(load) =>
-      "One step of {as_change(grams)} matches {listed(parts_of(trace, load))}, set down together."
+    :load(_) => "These went down together, as one step of {as_change(grams)}."
     :lifted(back) => lift_story(trace, index, back)
     :put_back(lift) => lift_story(trace, lift, index)
-    :moved(parcels) => "{in_grams(-grams)} left the scale for good, which matches the {in_grams(moves.weight(parcels))} that went on as {listed(goods_in(trace, parcels))}."
+    :moved(parcels) => "{in_grams(-grams)} left the scale for good. That matches these goods, which weighed {in_grams(moves.weight(parcels))} going on."
     :no_change => "The scale moved, but settled at about its old weight ({as_change(grams)})."
     :unexplained => unexplained_story(trace, index)
     :taken_off(added) => taken_off_story(trace, added, index)
@@ -127,7 +128,7 @@ fn lift_story(trace: Trace, lift: Int, back: Int) -> Text {
   (off, on) = (trace.steps()[lift], trace.steps()[back])
   later = "{in_seconds(on.from - off.from)} later"
   return_trip = if trace.reasons[back] is :load(_) {
-    "came back {later}{came_with(trace, back)}, as one step of {as_change(on.grams)}"
+    "came back {later} with these goods, as one step of {as_change(on.grams)}"
   } else {
     "{in_grams(on.grams)} came back {later}"
   }

@@ -46,13 +46,15 @@ fn day_of(text: Str) -> days.Day {
   days.analyze(sessions.split(recording.read(text)), Settings {})
 }
 
-// The story of a recording's one alarm, and both parts of the answer about waiting a second more.
-// The scale starts empty, and each line's time is in seconds.
+// The story of a recording's one alarm, with its list, and both parts of the answer about waiting a
+// second more. The scale starts empty, and each line's time is in seconds.
 fn told(lines: [Str]) -> List<Text> {
   text = "0:00:00,weight,0\n{lines.map(line => "0:00:{line}\n").join("")}0:00:30,end"
   day = day_of(text)
   (answer, why) = waiting_answer(day.traces[0], day.calls[0], 1000)
-  [story(day.traces[0], day.calls[0].verdict), answer, why]
+  (traced, verdict) = (day.traces[0], day.calls[0].verdict)
+  listed = verdict.step.map(step => parts(traced, traced.reasons[step])) else []
+  [([story(traced, verdict)] + listed).join(" • "), answer, why]
 }
 
 test "an item's story says whether it was early, scanned late or already matched" {
@@ -141,12 +143,12 @@ test "a wait that ends with the scale still moving isn't put down to a bag" {
 test "a load's story names each part, and says what the lane would have to allow" {
   scans: List<Str> = ["01,scan,400,Beans", "02,scan,410,Peas", "03,scan,390,Soup"]
   expect told(scans + ["04,weight,1205", "05,alarm"]) == [
-    "One step of +1,205 g matches Beans (400 g), Peas (410 g) and Soup (390 g), set down together.",
+    "These went down together, as one step of +1,205 g. • Beans (400 g) • Peas (410 g) • Soup (390 g)",
     "No.",
     "The scale had settled. The lane needs to accept several items at once.",
   ]
   expect told(["01,scan,400,Beans", "03,weight,455", "03.2,alarm"]) == [
-    "One step of +455 g matches Beans (400 g) and an empty bag (55 g), set down together.",
+    "These went down together, as one step of +455 g. • Beans (400 g) • An empty bag (55 g)",
     "No.",
     "A bag stays put. The lane needs to allow for one that’s set down with items in it.",
   ]
@@ -164,9 +166,9 @@ test "a load with no bag of its own isn't said to have one when something else s
 test "a lift that comes back in a load says which items came with it" {
   lines: List<Str> = ["04,scan,250,Butter", "05,weight,-455", "07,weight,254"]
   expect told(lines + ["06,alarm"])[0]
-    == "455 g was lifted off the scale, and came back 2.0 s later with Butter (250 g), as one step of +709 g."
+    == "455 g was lifted off the scale, and came back 2.0 s later with these goods, as one step of +709 g. • Butter (250 g)"
   expect told(lines + ["08.5,alarm"]) == [
-    "One step of +709 g matches Butter (250 g) and the 455 g lifted off at 00:00:05.0, set down together.",
+    "These went down together, as one step of +709 g. • Butter (250 g) • 455 g lifted at 00:00:05.0",
     "No.",
     "The scale had settled. The lane needs to accept a lift that comes back with new items.",
   ]
@@ -175,7 +177,7 @@ test "a lift that comes back in a load says which items came with it" {
 test "a move's story names its goods, and what they weighed going on" {
   scans: List<Str> = ["01,scan,400,Beans", "01,scan,250,Butter", "05,scan,1000,Rice"]
   expect told(scans + ["02,weight,650", "06,weight,1710", "10,weight,5", "11,alarm"]) == [
-    "1,705 g left the scale for good, which matches the 1,710 g that went on as Beans (400 g), Butter (250 g), Rice (1,000 g) and a bag.",
+    "1,705 g left the scale for good. That matches these goods, which weighed 1,710 g going on. • Beans (400 g) • Butter (250 g) • Bag • Rice (1,000 g)",
     "No.",
     "The goods don’t come back. The lane needs to allow them to be moved to the trolley.",
   ]

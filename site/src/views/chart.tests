@@ -1,5 +1,5 @@
 import test_tabs { becomes_true, css, open_tab, wait }
-import ../fixtures { open_morning, paste }
+import ../fixtures { open_morning, packing, paste }
 import ../rules/recording
 import ../simulation/lane
 
@@ -21,6 +21,16 @@ test "a session's trace shows its steps, scans and alarms" {
   expect tab.texts(css(".scan text")) == ["Beans", "Butter", "Penne"]
   expect tab.texts(css(".scan.unbagged text")) == ["Penne"]
   expect tab.texts(css(".alarm text")) == ["4", "5", "6"]
+}
+
+test "a load is joined to each of its scans, and neither it nor a move is unexplained" {
+  set_time_limit(120s)
+  tab = open_tab("/")
+  paste(tab, packing)
+  expect tab.texts(css(".step.is-scanned text"))
+    == ["+458 g packed", "+704 g packed", "+2,215 g packed"]
+  expect tab.texts(css(".step.is-allowed text")) == ["−458 g lifted", "−2,913 g moved"]
+  expect tab.count(css(".scan-link")) == 6 and tab.count(css(".step.is-unexplained")) == 0
 }
 
 test "the trace can be zoomed, dragged and shown whole again" {

@@ -4,6 +4,7 @@ import ../desk
 import ../rules/days { Call }
 import ../rules/units
 import ../wording
+import ./parts { Parts }
 
 pub view Explanation() {
   <div aria-live="polite" tabindex="-1">
@@ -22,6 +23,9 @@ view Verdict(call: Call) {
       </small>
       <h3>{call.verdict.cause.label}</h3>
       <p>{wording.story(trace, call.verdict)}</p>
+      if call.verdict.step is some(step) {
+        <Parts parts={wording.parts(trace, trace.reasons[step])}/>
+      }
     </div>
     <div>
       <small>"Would waiting have avoided it?"</small>

@@ -1,5 +1,5 @@
 import test_tabs { css, open_tab }
-import ../fixtures { open_morning, paste }
+import ../fixtures { open_morning, packing, paste }
 
 with test_tabs
 
@@ -58,4 +58,28 @@ test "a fall beside an unexplained weight is shown as unexplained, and says why"
     == ["+1,100 g unexplained", "−400 g unexplained", "+400 g unexplained"]
   tab.click("Next alarm")
   expect tab.has_text(css(".verdict"), "400 g left while an unexplained weight was on the scale")
+}
+
+test "an alarm at a lift, a load or a move lists its goods" {
+  set_time_limit(120s)
+  tab = open_tab("/")
+  paste(tab, packing)
+  answers = [
+    ("Lifted and put back", "Only by waiting 1.5 s.", "Butter (250 g)"),
+    (
+      "Packed together",
+      "Yes, 0.3 s was enough.",
+      "2 × Peas (410 g) | Rice (1,000 g) | Soup (390 g)",
+    ),
+    (
+      "Moved to the trolley",
+      "No.",
+      "Bag | Beans (400 g) | Butter (250 g) | 2 × Peas (410 g) | Rice (1,000 g) | Soup (390 g)",
+    ),
+  ]
+  for (cause, answer, goods) in answers {
+    tab.click("Next alarm")
+    expect tab.texts(css(".verdict h3")) == [cause, answer]
+    expect tab.texts(css(".verdict li")).join(" | ") == goods
+  }
 }

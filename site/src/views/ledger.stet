@@ -5,6 +5,7 @@ import ../desk
 import ../rules/tracing { Trace }
 import ../rules/units { as_change, in_grams }
 import ../wording
+import ./parts { Parts }
 
 // `miss` is how far the step is from the weight that explains it.
 data StepRow { index: Int, at: Text, change: Int, weight: Int, explanation: Text, miss: Int? }
@@ -47,7 +48,10 @@ pub view Ledger() {
     view cell(row, field) {
       match field {
         "at" => <button class="link row-link" on.click={desk.show_step(row.index)}>{row.at}</button>
-        "explanation" => <span class.unexplained={row.miss is none}>{row.explanation}</span>
+        "explanation" => {
+          <span class.unexplained={row.miss is none}>{row.explanation}</span>
+          if desk.trace.reasons.get(row.index) is some(reason) { <Parts parts={wording.parts(desk.trace, reason)}/> }
+        }
         "miss" => "{row.miss.map(as_change) else "–"}"
         "change" => <b>{as_change(row.change)}</b>
         else => "{in_grams(row.weight)}"

@@ -1,5 +1,5 @@
 import test_tabs { becomes_true, css, open_tab }
-import ../fixtures { open_morning, paste, table_rows }
+import ../fixtures { open_morning, packing, paste, table_rows }
 
 with test_tabs
 
@@ -43,6 +43,51 @@ test "an unexplained weight that's taken off is shown as that, with the time whe
   expect tab.is_visible(
     "The unexplained weight of 1,200 g, which had settled on the scale at 09:00:02.0, was taken off (−1,195 g). The step settled at 09:00:06.0."
   )
+}
+
+test "the ledger names every part of a load and the goods in a move, and how far off each is" {
+  set_time_limit(120s)
+  tab = open_tab("/")
+  paste(tab, packing)
+  expect tab.texts(css("td span:has(+ .parts)")) == [
+    "Packed together",
+    "Lifted, and back at 09:00:09.0 with",
+    "Packed together",
+    "Packed together",
+    "Moved to the trolley",
+  ]
+  expect [1, 2, 3, 4, 5].map(
+    row => tab.texts(css("tr:nth-child({row} of :has(.parts)) li")).join(" | ")
+  )
+    == [
+      "Beans (400 g) | An empty bag (55 g)",
+      "Butter (250 g)",
+      "Butter (250 g) | 458 g lifted at 09:00:07.0",
+      "2 × Peas (410 g) | Rice (1,000 g) | Soup (390 g)",
+      "Bag | Beans (400 g) | Butter (250 g) | 2 × Peas (410 g) | Rice (1,000 g) | Soup (390 g)",
+    ]
+  expect tab.texts(css("tbody td:nth-child(3)")) == ["+3 g", "−4 g", "−4 g", "+5 g", "+6 g"]
+  expect tab.count(css("td .unexplained, .spare")) == 0
+}
+
+test "no part of a long list is cut off, on a phone or a wide screen" {
+  set_time_limit(120s)
+  tab = open_tab("/")
+  paste(
+    tab,
+    packing.replace("Rice", "Extra-long-grain-basmati-rice-from-the-foothills-of-the-Himalayas"),
+  )
+  tab.click("Alarm 3")
+  tab.resize(each(390, 1300), 800)
+  expect not tab.overflows_horizontally(css("html"))
+  for holder in [".verdict", "tr:nth-child(5 of :has(.parts)) td:has(.parts)"] {
+    (box, parts) = (tab.bounding_box(css(holder)), tab.bounding_boxes(css("{holder} li")))
+    expect parts.size == 6
+    for part in parts {
+      expect box.x <= part.x and part.x + part.width <= box.x + box.width + 0.5
+      expect box.y <= part.y and part.y + part.height <= box.y + box.height
+    }
+  }
 }
 
 test "a scale that never settles has no steps, and its alarm isn't called needless" {

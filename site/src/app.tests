@@ -1,5 +1,6 @@
 import test_tabs { BrowserTab, becomes_true, css, open_tab }
 import ./fixtures { morning, open_morning }
+import ./rules/verdicts { Cause }
 import ./simulation/lane
 
 with test_tabs
@@ -11,6 +12,21 @@ test "the page opens on a simulated day, and counts its calls" {
   tab = open_tab("/")
   expect tab.texts(css("h1"))[0].starts_with("{needless} of {causes.size} calls for an attendant")
   expect tab.count(css(".strip .mark")) == causes.size
+}
+
+test "that day's causes and its alarm filter have loads and moves, and count every call" {
+  set_time_limit(120s)
+  causes = lane.simulate_day(1).true_causes
+  tab = open_tab("/")
+  expect tab.texts(css(".cause b")).filter_map(count => count.to_int()).sum() == causes.size
+
+  cause = each(Cause.packed, Cause.moved)
+  count = causes.count(other => other == cause)
+  expect count > 0 and tab.texts(css(".cause")).has("{cause.label} {count}")
+  tab.click("All alarms")
+  tab.click("Filter by Likely cause")
+  tab.click(css(":popover-open label", text: "{cause.label} {count}"))
+  expect tab.texts(css("tbody td:nth-child(3)")) == List.filled(count, "{cause.label}")
 }
 
 test "a pasted recording is summed up" {

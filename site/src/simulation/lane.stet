@@ -37,6 +37,10 @@ table Move         | odds: F64 {
   drop_item        | 3.2
   scan_late        | 0.9
   bag_two          | 1.3
+  bag_armful       | 0.8
+  fill_bag_in_hand | 0.7
+  top_up_bag       | 0.6
+  move_to_trolley  | 1.2
   rearrange        | 1.6
   add_bag          | 1.0
   knock            | 0.8
@@ -94,12 +98,16 @@ fn Lane.play(edit self, move: Move) {
       @upset(:late_scan, good.grams)
     }
     :bag_two => @upset(:pair, @scan(good) + @scan(@pick()))
+    :bag_armful => @upset(:packed, @scan_several(3, 6))
+    :fill_bag_in_hand => @upset(:packed, @scan_several(1, 4) + @dice.between(52, 58))
+    :top_up_bag => @top_up()
+    :move_to_trolley => @move_to_trolley()
     :rearrange => @rearrange()
     :add_bag => @upset(:bag, @dice.between(46, 64))
     :knock => @knock()
     :skip_scan => @slip_in(good.grams)
-    // Neither this weight nor that of any other good can pass for onions in a bag.
-    :swap_item => @slip_in(@scan_as("Loose onions", 720) + @dice.between(24, 30))
+    // The scan is left over, so it has a weight that no other goods pass for, in a bag or not.
+    :swap_item => @slip_in(@scan_as("Loose onions", 2520) + @dice.between(24, 30))
   }
 
   @pause(1500, 3500)
@@ -116,6 +124,18 @@ fn Lane.scan_as(edit self, name: Str, grams: Grams) -> Grams {
   @scale.note(:scan(grams, name))
   @pause(900, 1900)
   grams + @dice.between(-6, 6)
+}
+
+// Returns what they really weigh together.
+fn Lane.scan_several(edit self, least: Int, most: Int) -> Grams {
+  var total = 0
+  for _ in 0..@dice.between(least, most) {
+    good = @pick()
+    _ = @scan(good)
+    total += good.grams
+  }
+
+  total + @dice.between(-8, 8)
 }
 
 fn Lane.set_down(edit self, grams: Grams) {
@@ -146,6 +166,7 @@ fn Lane.wait_for_attendant(edit self) { @pause(10 * second, 14 * second) }
 fn Lane.drop(edit self, grams: Grams) {
   @call_attendant(:settling)
   @scale.change(grams, @dice.between(1200, 2600), swing: 150 + grams / 2)
+  @bagged.push(grams)
   @wait_for_attendant()
 }
 
@@ -165,4 +186,25 @@ fn Lane.rearrange(edit self) {
   @is_call_due = @has_unscanned and called_at < @scale.now
   @set_down(grams)
   @wait_for_attendant()
+}
+
+// The lane objects to the lift, and again when more comes back than left.
+fn Lane.top_up(edit self) {
+  lifted = @bagged.pop() else return
+  added = @scan_several(1, 3)
+  @call_attendant(if @has_unscanned { :unexplained } else { :lift })
+  @set_down(-lifted)
+  @pause(1500, 3600)
+  @upset(if @has_unscanned { :unexplained } else { :packed }, lifted + added)
+}
+
+// The last few things make up a full bag. A shopper with something unscanned clears the scale.
+fn Lane.move_to_trolley(edit self) {
+  if @bagged.size < 3 { return }
+
+  kept = if @has_unscanned { 0 } else { @dice.between(0, @bagged.size - 3) }
+  grams = @bagged[kept..].sum()
+  @bagged.truncate(kept)
+  @upset(if @has_unscanned { :unexplained } else { :moved }, -grams)
+  @has_unscanned = false
 }

@@ -6,6 +6,8 @@ import ./settings { Settings }
 import ./settling { Step }
 import ./units { Grams, Millis, minute, second }
 
+part proofs/matching
+
 // A scan may reach the log this long after its item has settled on the scale.
 const scan_lag = 2 * second
 
@@ -68,72 +70,117 @@ pub fn Evidence.empties_scale(self, step: Step) -> Bool {
   step.settled.abs() <= @settings.tolerance
 }
 
-pub fn Evidence.explain(self) -> List<Reason> { moves.mark(self, @match_in_order()) }
-
-// A move is still unexplained here, since until the session ends it might come back.
-fn Evidence.match_in_order(self) -> List<Reason> {
+pub fn Evidence.explain(self) -> List<Reason> {
   claim result.size == @steps.size
   claim uses_each_scan_once(result)
   claim every at in 0..result.size { is_borne_out(self, result, at) }
   claim every at, reason in result { is_timely(self, @steps[at], reason) }
   claim every at in 0..result.size { has_the_likeliest(self, result, at) }
+  claim every at in 0..result.size { loads.has_the_best_load(self, result, at) }
+  claim every at in 0..result.size { moves.has_the_best_move(self, result, at) }
   claim spares_honest_shoppers(self, result)
   claim takes_off_the_latest(self, result)
-  claim lifts_nothing_beside_unexplained(self, result)
+  claim excuses_no_fall_beside_unexplained(self, result)
   claim puts_back_no_new_item(self, result)
+  claim moves.moves_only_known_goods(result)
+
+  matched = @match_in_order()
+  reasons = moves.mark(self, matched)
+  proof moves_change_no_match(self, matched, reasons)
+  proof honest_shoppers_are_spared(self, reasons)
+  proof no_excuse_beside_unexplained(self, reasons)
+  proof moves.known_goods_move_once(self, reasons)
+  reasons
+}
+
+// A move is still unexplained here, since until the session ends it might come back.
+fn Evidence.match_in_order(self) -> List<Reason> {
+  claim result.size == @steps.size and is_well_matched(self, result)
+  claim every reason in result { reason is not :moved(_) }
 
   var reasons = List<Reason>(), is_used = List.filled(@scans.size, false)
   var is_on_scale = List<Bool>()
   for at, step in @steps {
     // The reasons so far hold up, and the marks on the scans and the steps agree with them.
-    invariant every done in 0..at { is_borne_out(self, reasons, done) }
-    invariant every done, earlier in reasons { is_timely(self, @steps[done], earlier) }
-    invariant every done in 0..at { has_the_likeliest(self, reasons, done) }
-    invariant uses_each_scan_once(reasons)
-    invariant spares_honest_shoppers(self, reasons)
-    invariant puts_back_no_new_item(self, reasons)
-    invariant takes_off_the_latest(self, reasons)
-    invariant every scan, is_gone in is_used { is_gone == reasons.any(each => each.uses(scan)) }
+    invariant reasons.size == at and is_well_matched(self, reasons)
+    invariant every earlier in reasons { earlier is not :moved(_) }
+    invariant every scan, is_gone in is_used { is_gone == not is_spare(reasons, at, scan) }
     invariant is_on_scale.size == at
     invariant every added, is_on in is_on_scale { is_on == is_still_on(self, reasons, added, at) }
 
-    waiting = @waiting_scans(step, is_used)
-    var reason = @likeliest(step, @candidates(step, waiting, reasons))
-    if reason is :unexplained and step.grams > 0 {
-      reason = @reason_for_rise(step, waiting, reasons)
-    }
-
-    if reason is :unexplained and step.grams < 0 { reason = @reason_for_fall(step, is_on_scale) }
-
-    // Settling this step before the lists change keeps the search for a proof short.
-    prove has_the_likeliest(self, reasons + [reason], at)
-
+    reason = @reason_for(step, reasons, is_used, is_on_scale)
     match reason {
       :item(scan) => is_used[scan] = true
       :pair(one, other) => {
         is_used[one] = true
         is_used[other] = true
       }
-      :load(load) => for scan in load.scans { is_used[scan] = true }
+      :load(load) => use_up(edit is_used, load.scans)
       :taken_off(added) => is_on_scale[added] = false
       else => {}
     }
 
     // A fall only counts as a lift once its weight has come back.
+    spec before = reasons
     if reason.brings_back() is some(lift) { reasons[lift] = :lifted(at) }
     if @empties_scale(step) { is_on_scale.fill(false) }
     is_on_scale.push(reason is :unexplained and step.grams > 0)
     reasons.push(reason)
+    proof stays_well_matched(self, before, reasons[at], reasons)
   }
 
-  proof no_lift_beside_unexplained(self, reasons)
   reasons
+}
+
+fn use_up(edit is_used: [Bool], scans: [Int]) {
+  proved require every scan in scans { 0 <= scan < is_used.size }
+  claim every scan, is_gone in is_used { is_gone == (old is_used[scan] or scans.has(scan)) }
+
+  for scan in scans { is_used[scan] = true }
+}
+
+// The reason for the step that follows those which have the `earlier` ones.
+fn Evidence.reason_for(
+  self,
+  step: Step,
+  earlier: [Reason],
+  is_used: [Bool],
+  is_on_scale: [Bool],
+) -> Reason {
+  spec at = earlier.size
+  proved require at < @steps.size and step == @steps[at]
+  proved require every reason in earlier {
+    reason is not :moved(_) and if reason is :lifted(back) { back < at }
+  }
+
+  proved require is_used.size == @scans.size and is_on_scale.size == at
+  proved require every scan, is_gone in is_used { is_gone == not is_spare(earlier, at, scan) }
+  proved require every added, is_on in is_on_scale {
+    is_on == is_still_on(self, earlier, added, at)
+  }
+
+  claim comes_next(self, earlier, result)
+
+  waiting = @waiting_scans(step, is_used)
+  simple = @likeliest(step, @candidates(step, waiting, earlier))
+  prove has_the_likeliest(self, earlier + [simple], at)
+  if simple is not :unexplained { return simple }
+  if step.grams < 0 { return @reason_for_fall(step, is_on_scale) }
+
+  // No scan in a load may be late.
+  on_time = waiting.filter(scan => @scans[scan].at <= step.to)
+  falls = @falls_away(step, earlier)
+  found = loads.likeliest(self, step, on_time, falls)
+  reason = if found is some(load) { Reason.load(load) } else { Reason.unexplained }
+  proof loads.search_is_whole(self, earlier + [reason], at, on_time, falls, found)
+  reason
 }
 
 fn Evidence.waiting_scans(self, step: Step, is_used: [Bool]) -> List<Int> {
   require is_used.size == @scans.size
   claim every scan in result { 0 <= scan < is_used.size and not is_used[scan] }
   claim every scan in result { is_in_time(self, step, scan) }
+  claim loads.ascend(result)
   claim every scan in 0..@scans.size {
     if not is_used[scan] and is_in_time(self, step, scan) { result.has(scan) }
   }
@@ -149,6 +196,13 @@ fn Evidence.waiting_scans(self, step: Step, is_used: [Bool]) -> List<Int> {
 // The falls that a rise could bring back.
 fn Evidence.falls_away(self, rise: Step, earlier: [Reason]) -> List<Int> {
   require earlier.size <= @steps.size
+  claim every fall: Int {
+    result.has(fall)
+      == (0 <= fall < earlier.size
+        and earlier[fall] is :unexplained
+        and @steps[fall].grams < 0
+        and is_recent_fall(self, rise, fall))
+  }
 
   var away = List<Int>()
   for at, reason in earlier {
@@ -232,12 +286,6 @@ fn Evidence.likeliest(self, step: Step, candidates: [Reason]) -> Reason {
     else :unexplained
 }
 
-// A rise that nothing simpler fits may be a load, in which no scan may be late.
-fn Evidence.reason_for_rise(self, rise: Step, waiting: [Int], earlier: [Reason]) -> Reason {
-  on_time = waiting.filter(scan => @scans[scan].at <= rise.to)
-  :load(loads.likeliest(self, rise, on_time, @falls_away(rise, earlier)) else return :unexplained)
-}
-
 // A fall takes off the latest unexplained weight on the scale that's within tolerance of it. Only
 // with none on the scale is it left unexplained, for a later rise to put back.
 fn Evidence.reason_for_fall(self, fall: Step, is_on_scale: [Bool]) -> Reason {
@@ -277,6 +325,7 @@ pub spec fn uses_each_scan_once(reasons: [Reason]) -> Bool {
       match reasons[later] {
         :item(scan) => not reasons[earlier].uses(scan)
         :pair(one, other) => not reasons[earlier].uses(one) and not reasons[earlier].uses(other)
+        :load(load) => every scan in load.scans { not reasons[earlier].uses(scan) }
         else => true
       }
     }
@@ -297,16 +346,22 @@ pub spec fn is_borne_out(evidence: Evidence, reasons: [Reason], at: Int) -> Bool
     :pair(one, other) => grams > 0
       and 0 <= one < other < scans.size
       and least <= scans[one].grams + scans[other].grams <= most
-    :load(load) => grams > 0 and least <= loads.weight(evidence, load) <= most
+    :load(load) => loads.fits(evidence, steps[at], load)
+      and loads.ascend(load.scans)
+      and every scan in load.scans { 0 <= scan < scans.size }
+      and if load.extra is :fall(lift) { 0 <= lift < at and reasons[lift] == :lifted(at) }
     :lifted(back) => grams < 0
       and at < back < reasons.size
-      and reasons[back] == :put_back(at)
-      and least <= -steps[back].grams <= most
+      and if reasons[back] is :load(load) {
+        load.extra == :fall(at) and loads.fits(evidence, steps[back], load)
+      } else {
+        reasons[back] == :put_back(at) and least <= -steps[back].grams <= most
+      }
     :put_back(lift) => grams > 0
       and 0 <= lift < at
       and reasons[lift] == :lifted(at)
       and least <= -steps[lift].grams <= most
-    :moved(parcels) => most < 0 and least <= -moves.weight(parcels) <= most
+    :moved(parcels) => grams < 0 and moves.grams_off(parcels, -grams) <= evidence.settings.tolerance
     :taken_off(added) => most < 0
       and 0 <= added < at
       and is_still_on(evidence, reasons, added, at)
@@ -321,9 +376,15 @@ pub spec fn is_timely(evidence: Evidence, step: Step, reason: Reason) -> Bool {
   match reason {
     :item(scan) => is_in_time(evidence, step, scan)
     :pair(one, other) => is_in_time(evidence, step, one) and is_in_time(evidence, step, other)
-    :put_back(lift) => evidence.steps.get(lift) is some(fall) and step.from - fall.to <= 300_000
+    :put_back(lift) => is_recent_fall(evidence, step, lift)
+    :load(load) => every scan in load.scans { loads.is_on_time(evidence, step, scan) }
+      and if load.extra is :fall(lift) { is_recent_fall(evidence, step, lift) }
     else => true
   }
+}
+
+spec fn is_recent_fall(evidence: Evidence, step: Step, lift: Int) -> Bool {
+  evidence.steps.get(lift) is some(fall) and step.from - fall.to <= 300_000
 }
 
 // A scan may be five minutes old, or two seconds late.
@@ -351,14 +412,25 @@ spec fn is_unspent(evidence: Evidence, reasons: [Reason], at: Int, reason: Reaso
   match reason {
     :item(scan) => is_spare(reasons, at, scan)
     :pair(one, other) => is_spare(reasons, at, one) and is_spare(reasons, at, other)
-    :put_back(fall) => 0 <= fall < at
-      and (reasons[fall] is :unexplained or (reasons[fall] is :lifted(back) and back >= at))
-      and not fits_new_item(evidence, reasons, fall, at)
+    :put_back(fall) => is_away(reasons, at, fall) and not fits_new_item(evidence, reasons, fall, at)
     else => true
   }
 }
 
-spec fn is_spare(reasons: [Reason], at: Int, scan: Int) -> Bool {
+// Whether a step had no explanation yet when the one at `at` came. A move only gets its own later.
+spec fn is_away(reasons: [Reason], at: Int, fall: Int) -> Bool {
+  0 <= fall < at
+    and (reasons[fall] is :unexplained | :moved(_)
+      or (reasons[fall] is :lifted(back) and back >= at))
+}
+
+pub spec fn could_come_back(evidence: Evidence, reasons: [Reason], at: Int, fall: Int) -> Bool {
+  is_away(reasons, at, fall)
+    and evidence.steps[fall].grams < 0
+    and is_recent_fall(evidence, evidence.steps[at], fall)
+}
+
+pub spec fn is_spare(reasons: [Reason], at: Int, scan: Int) -> Bool {
   every earlier in 0..at { not reasons[earlier].uses(scan) }
 }
 
@@ -453,44 +525,40 @@ spec fn is_new(evidence: Evidence, fall: Step, rise: Step, scan: Int) -> Bool {
 // A fall that's within tolerance of no change is a knock. Any other takes off the latest
 // unexplained weight on the scale that's like it, and is suspect if those there are all unlike it.
 pub spec fn takes_off_the_latest(evidence: Evidence, reasons: [Reason]) -> Bool {
-  every fall in 0..reasons.size {
-    if -evidence.settings.tolerance <= evidence.steps[fall].grams < 0 {
-      reasons[fall] is :no_change
-    } else if evidence.steps[fall].grams < 0 {
-      every added in 0..fall {
-        if is_still_on(evidence, reasons, added, fall) {
-          if undoes(evidence, fall, added) {
-            reasons[fall] is :taken_off(latest) and added <= latest
-          } else {
-            reasons[fall] is :taken_off(_) | :suspect_fall
-          }
+  every fall in 0..reasons.size { takes_off_rightly(evidence, reasons, fall) }
+}
+
+spec fn takes_off_rightly(evidence: Evidence, reasons: [Reason], fall: Int) -> Bool {
+  if -evidence.settings.tolerance <= evidence.steps[fall].grams < 0 {
+    reasons[fall] is :no_change
+  } else if evidence.steps[fall].grams < 0 {
+    every added in 0..fall {
+      if is_still_on(evidence, reasons, added, fall) {
+        if undoes(evidence, fall, added) {
+          reasons[fall] is :taken_off(latest) and added <= latest
+        } else {
+          reasons[fall] is :taken_off(_) | :suspect_fall
         }
       }
     }
   }
 }
 
-// Nothing that's picked up while an unexplained weight is on the scale is excused as a lift. So
-// between such a weight and any lift, it was taken off or the scale was emptied.
-pub spec fn lifts_nothing_beside_unexplained(evidence: Evidence, reasons: [Reason]) -> Bool {
+// Nothing that's picked up while an unexplained weight is on the scale is excused as a lift or a
+// move. So between such a weight and either of those, it was taken off or the scale was emptied.
+pub spec fn excuses_no_fall_beside_unexplained(evidence: Evidence, reasons: [Reason]) -> Bool {
   (steps, tolerance) = (evidence.steps, evidence.settings.tolerance)
   every lift in 0..reasons.size {
     every added in 0..lift {
-      if reasons[lift] is :lifted(_) and reasons[added] is :unexplained and steps[added].grams > 0 {
+      if reasons[lift] is :lifted(_) | :moved(_)
+          and reasons[added] is :unexplained
+          and steps[added].grams > 0 {
         any between in added + 1..lift {
           reasons[between] == :taken_off(added) or -tolerance <= steps[between].settled <= tolerance
         }
       }
     }
   }
-}
-
-// With a weight still on the scale, the fall would have taken it off or been suspect.
-proof fn no_lift_beside_unexplained(evidence: Evidence, reasons: [Reason]) {
-  require reasons.size == evidence.steps.size
-  require every at in 0..reasons.size { is_borne_out(evidence, reasons, at) }
-  require takes_off_the_latest(evidence, reasons)
-  claim lifts_nothing_beside_unexplained(evidence, reasons)
 }
 
 // Whether one step is a fall that's within tolerance of the weight that another added.

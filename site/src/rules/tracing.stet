@@ -1,6 +1,8 @@
 // A session with its steps found and explained. The page draws nothing but Traces, and the three
 // rules of the specification are claims on that type.
+import ./loads
 import ./matching { Evidence, Reason }
+import ./moves
 import ./sessions { Scan, Session }
 import ./settings { Settings }
 import ./settling { Plateau, Step }
@@ -38,11 +40,17 @@ pub type Trace {
   claim every at, reason in @reasons { matching.is_timely(@evidence, @evidence.steps[at], reason) }
   // A step that has one gets the likeliest, be it an item, a pair, a bag, a lift or a knock.
   claim every at in 0..@reasons.size { matching.has_the_likeliest(@evidence, @reasons, at) }
+  // Failing those, a rise gets the best load that fits it, and a fall the closest move.
+  claim every at in 0..@reasons.size { loads.has_the_best_load(@evidence, @reasons, at) }
+  claim every at in 0..@reasons.size { moves.has_the_best_move(@evidence, @reasons, at) }
+  // Only goods that were accounted for going on are excused as moved, and each at most once.
+  claim moves.moves_only_known_goods(@reasons)
   claim matching.spares_honest_shoppers(@evidence, @reasons)
   claim matching.puts_back_no_new_item(@evidence, @reasons)
-  // Nothing that's picked up while an unexplained weight is on the scale is excused as a lift.
+  // Nothing that's picked up while an unexplained weight is on the scale is excused as a lift or a
+  // move.
   claim matching.takes_off_the_latest(@evidence, @reasons)
-  claim matching.lifts_nothing_beside_unexplained(@evidence, @reasons)
+  claim matching.excuses_no_fall_beside_unexplained(@evidence, @reasons)
 
 pub fn Trace.new(session: Session, settings: Settings) -> Trace {
   claim result.session == session and result.evidence.settings == settings

@@ -215,10 +215,24 @@ pub spec fn has_right_cause(trace: Trace, verdict: Verdict) -> Bool {
 
 // Waiting never excuses a bag. For any other needless call, it's worked out to the millisecond.
 pub spec fn has_right_wait(trace: Trace, verdict: Verdict) -> Bool {
-  if verdict.cause.is_needless and verdict.cause is not :bag {
-    verdict.step is some(blamed) and is_exact(trace, blamed, verdict.at, verdict.waiting)
+  if verdict.cause.is_needless {
+    verdict.step is some(blamed)
+      and if is_like_bag(trace, blamed) {
+        verdict.waiting is :no_use
+      } else {
+        is_exact(trace, blamed, verdict.at, verdict.waiting)
+      }
   } else {
     verdict.waiting is :no_use
+  }
+}
+
+// For blame and for waiting, a move and a load with an empty bag count as a bag.
+spec fn is_like_bag(trace: Trace, index: Int) -> Bool {
+  match trace.reasons[index] {
+    :bag | :moved(_) => true
+    :load(load) => load.extra is :bag
+    else => false
   }
 }
 
@@ -312,7 +326,7 @@ spec fn is_latest(
 spec fn blame(trace: Trace, index: Int, at: Millis) -> Int {
   match trace.reasons[index] {
     :unexplained | :taken_off(_) | :suspect_fall => 3
-    :bag if at <= trace.steps()[index].to + 3000 => 2
+    _ if is_like_bag(trace, index) and at <= trace.steps()[index].to + 3000 => 2
     else => if tracing.only_drifts(trace, index) { 0 } else { 1 }
   }
 }
@@ -395,6 +409,7 @@ spec fn is_over(trace: Trace, index: Int, time: Millis) -> Bool {
 spec fn is_spoiled(trace: Trace, from: Millis, to: Millis) -> Bool {
   any index, step in trace.steps() {
     from <= step.from < to
-      and trace.reasons[index] is :bag | :unexplained | :taken_off(_) | :suspect_fall
+      and (is_like_bag(trace, index)
+        or trace.reasons[index] is :unexplained | :taken_off(_) | :suspect_fall)
   }
 }

@@ -50,7 +50,9 @@ pub view Ledger() {
         "at" => <button class="link row-link" on.click={desk.show_step(row.index)}>{row.at}</button>
         "explanation" => {
           <span class.unexplained={row.miss is none}>{row.explanation}</span>
-          if desk.trace.reasons.get(row.index) is some(reason) { <Parts parts={wording.parts(desk.trace, reason)}/> }
+          if desk.trace.reasons.get(row.index) is some(reason) {
+            <Parts parts={wording.parts(desk.trace, reason)}/>
+          }
         }
         "miss" => "{row.miss.map(as_change) else "–"}"
         "change" => <b>{as_change(row.change)}</b>

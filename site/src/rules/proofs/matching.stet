@@ -1,0 +1,152 @@
+// Why matching a step, or marking the moves, leaves what was decided of the other steps true.
+part of matching
+
+// All that's claimed of the steps that have been matched so far, apart from moves.
+spec fn is_well_matched(evidence: Evidence, reasons: [Reason]) -> Bool {
+  reasons.size <= evidence.steps.size
+    and uses_each_scan_once(reasons)
+    and every at in 0..reasons.size { is_borne_out(evidence, reasons, at) }
+    and every at, reason in reasons { is_timely(evidence, evidence.steps[at], reason) }
+    and every at in 0..reasons.size { is_well_chosen(evidence, reasons, at) }
+}
+
+// The rules that go by what the earlier steps have left.
+spec fn is_well_chosen(evidence: Evidence, reasons: [Reason], at: Int) -> Bool {
+  opaque
+  has_the_likeliest(evidence, reasons, at)
+    and loads.has_the_best_load(evidence, reasons, at)
+    and takes_off_rightly(evidence, reasons, at)
+    and if reasons[at] is :put_back(fall) {
+      0 <= fall < at and not fits_new_item(evidence, reasons, fall, at)
+    }
+}
+
+// Whether a reason suits the next step. A fall that it brings back isn't yet marked as a lift.
+spec fn comes_next(evidence: Evidence, earlier: [Reason], reason: Reason) -> Bool {
+  (at, step) = (earlier.size, evidence.steps[earlier.size])
+  is_well_chosen(evidence, earlier + [reason], at)
+    and is_timely(evidence, step, reason)
+    and every scan: Int {
+      if reason.uses(scan) { is_spare(earlier, at, scan) }
+    }
+    and match reason {
+      :put_back(fall) =>
+        could_come_back(evidence, earlier, at, fall) and weighs_like(evidence, step, reason)
+      :load(load) => loads.fits(evidence, step, load)
+        and loads.ascend(load.scans)
+        and if load.extra is :fall(fall) { could_come_back(evidence, earlier, at, fall) }
+      :lifted(_) | :moved(_) => false
+      else => is_borne_out(evidence, earlier + [reason], at)
+    }
+}
+
+proof fn stays_well_matched(evidence: Evidence, before: [Reason], reason: Reason, after: [Reason]) {
+  spec at = before.size
+
+  require at < evidence.steps.size and after.size == at + 1 and after[at] == reason
+  require is_well_matched(evidence, before) and comes_next(evidence, before, reason)
+  require every earlier in before { earlier is not :moved(_) }
+  require every done in 0..at {
+    after[done] == if reason.brings_back() == done { Reason.lifted(at) } else { before[done] }
+  }
+
+  claim is_well_matched(evidence, after)
+
+  prove if reason.brings_back() is some(lift) {
+    0 <= lift < at and before[lift] is :unexplained and evidence.steps[lift].grams < 0
+  }
+
+  prove every done in 0..at { is_well_chosen(evidence, after, done) } by {
+    stays_well_chosen(evidence, before, after, done)
+  }
+
+  stays_well_chosen(evidence, before + [reason], after, at)
+  prove every done in 0..at { is_borne_out(evidence, after, done) } by {
+    leaves_the_same(evidence, before, after, done)
+    cases before[done]
+  }
+
+  leaves_the_same(evidence, before + [reason], after, at)
+  prove is_borne_out(evidence, after, at) by { cases reason }
+}
+
+proof fn moves_change_no_match(evidence: Evidence, matched: [Reason], reasons: [Reason]) {
+  require reasons.size == matched.size and moves.marks_only_moves(evidence, matched, reasons)
+  require is_well_matched(evidence, matched)
+  claim is_well_matched(evidence, reasons)
+
+  prove every at in 0..reasons.size { is_well_chosen(evidence, reasons, at) } by {
+    stays_well_chosen(evidence, matched, reasons, at)
+  }
+
+  prove every at in 0..reasons.size { is_borne_out(evidence, reasons, at) } by {
+    leaves_the_same(evidence, matched, reasons, at)
+    cases matched[at]
+  }
+}
+
+// Whether two lists differ, up to `at`, only in what became of falls that were still away then.
+spec fn differ_in_hindsight(evidence: Evidence, one: [Reason], other: [Reason], at: Int) -> Bool {
+  0 <= at < min(one.size, other.size) and at < evidence.steps.size and every done in 0..=at {
+    one[done] == other[done]
+      or (evidence.steps[done].grams < 0
+        and one[done] is :unexplained
+        and (other[done] is :moved(_) or (other[done] is :lifted(back) and back >= at)))
+  }
+}
+
+proof fn leaves_the_same(evidence: Evidence, one: [Reason], other: [Reason], at: Int) {
+  require differ_in_hindsight(evidence, one, other, at)
+  claim every scan: Int { is_spare(one, at, scan) == is_spare(other, at, scan) }
+  claim every fall: Int { is_away(one, at, fall) == is_away(other, at, fall) }
+  claim every added in 0..at {
+    is_still_on(evidence, one, added, at) == is_still_on(evidence, other, added, at)
+  }
+}
+
+proof fn stays_well_chosen(evidence: Evidence, one: [Reason], other: [Reason], at: Int) {
+  require differ_in_hindsight(evidence, one, other, at) and is_well_chosen(evidence, one, at)
+  claim is_well_chosen(evidence, other, at)
+
+  leaves_the_same(evidence, one, other, at)
+  prove every fall in 0..at {
+    fits_new_item(evidence, one, fall, at) == fits_new_item(evidence, other, fall, at)
+  }
+
+  prove every reason: Reason {
+    is_unspent(evidence, one, at, reason) == is_unspent(evidence, other, at, reason)
+  }
+
+  prove has_the_likeliest(evidence, other, at)
+  prove every load: Load {
+    loads.could_be(evidence, one, at, load) == loads.could_be(evidence, other, at, load)
+  }
+
+  prove loads.has_the_best_load(evidence, other, at)
+  prove takes_off_rightly(evidence, other, at)
+}
+
+// An unused item that fits would have been the likeliest reason.
+proof fn honest_shoppers_are_spared(evidence: Evidence, reasons: [Reason]) {
+  require reasons.size == evidence.steps.size
+  require every at in 0..reasons.size { has_the_likeliest(evidence, reasons, at) }
+  claim spares_honest_shoppers(evidence, reasons)
+
+  prove every at, reason in reasons {
+    every scan in 0..evidence.scans.size {
+      if reason is :unexplained
+          and is_timely(evidence, evidence.steps[at], :item(scan))
+          and weighs_like(evidence, evidence.steps[at], :item(scan)) {
+        not is_unspent(evidence, reasons, at, :item(scan))
+      }
+    }
+  }
+}
+
+// With a weight still on the scale, the fall would have taken it off or been suspect.
+proof fn no_excuse_beside_unexplained(evidence: Evidence, reasons: [Reason]) {
+  require reasons.size == evidence.steps.size
+  require every at in 0..reasons.size { is_borne_out(evidence, reasons, at) }
+  require takes_off_the_latest(evidence, reasons)
+  claim excuses_no_fall_beside_unexplained(evidence, reasons)
+}

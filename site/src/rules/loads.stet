@@ -269,6 +269,4 @@ pub proof fn search_is_whole(
 
     prove is_made_from(load, waiting, first, falls)
   }
-
-  prove if found is some(load) { could_be(evidence, reasons, at, load) }
 }

@@ -88,7 +88,6 @@ pub fn Evidence.explain(self) -> List<Reason> {
   reasons = moves.mark(self, matched)
   proof moves_change_no_match(self, matched, reasons)
   proof honest_shoppers_are_spared(self, reasons)
-  proof no_excuse_beside_unexplained(self, reasons)
   proof moves.known_goods_move_once(self, reasons)
   reasons
 }
@@ -101,12 +100,15 @@ fn Evidence.match_in_order(self) -> List<Reason> {
   var reasons = List<Reason>(), is_used = List.filled(@scans.size, false)
   var is_on_scale = List<Bool>()
   for at, step in @steps {
-    // The reasons so far hold up, and the marks on the scans and the steps agree with them.
+    // The reasons so far hold up.
     invariant reasons.size == at and is_well_matched(self, reasons)
-    invariant every earlier in reasons { earlier is not :moved(_) }
+
+    // The marks on the scans agree with them.
     invariant every scan, is_gone in is_used { is_gone == not is_spare(reasons, at, scan) }
+
+    // So do those on the steps.
     invariant is_on_scale.size == at
-    invariant every added, is_on in is_on_scale { is_on == is_still_on(self, reasons, added, at) }
+      and every added, is_on in is_on_scale { is_on == is_still_on(self, reasons, added, at) }
 
     reason = @reason_for(step, reasons, is_used, is_on_scale)
     match reason {

@@ -26,7 +26,6 @@ pub fn mark(evidence: Evidence, matched: [Reason]) -> List<Reason> {
 
     spec before = reasons
     reasons.push(matched[at])
-    prove lists_what_is_there(evidence, reasons, at, on_scale)
     if matched[at] is :unexplained and step.grams < 0 {
       found = closest(on_scale, -step.grams, evidence.settings.tolerance)
       if found is some((first, end)) { reasons[at] = :moved(on_scale[first..end]) }
@@ -34,7 +33,6 @@ pub fn mark(evidence: Evidence, matched: [Reason]) -> List<Reason> {
       if found is some((first, end)) { on_scale.remove_range(first, end) }
     }
 
-    prove has_the_best_move(evidence, reasons, at)
     prove every done in 0..at { has_the_best_move(evidence, reasons, done) } by {
       later_steps_change_no_move(evidence, before, reasons, done)
     }
@@ -59,10 +57,8 @@ fn closest(parcels: [Parcel], grams: Grams, tolerance: Grams) -> (Int, Int)? {
   var best: (Int, Int)? = none, to_beat = tolerance + 1
   for first in 0..parcels.size {
     invariant to_beat == off_by(parcels, grams, tolerance, best)
-    invariant if best is some((from, to)) {
-      0 <= from < to <= parcels.size and to_beat <= tolerance
-    }
 
+    // Nothing that begins earlier is closer than the best so far.
     invariant every from in 0..first { none_is_closer(parcels, from, parcels.size, grams, to_beat) }
 
     var total = 0

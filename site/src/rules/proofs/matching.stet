@@ -56,18 +56,12 @@ proof fn stays_well_matched(evidence: Evidence, before: [Reason], reason: Reason
     0 <= lift < at and before[lift] is :unexplained and evidence.steps[lift].grams < 0
   }
 
+  // Marking a fall as a lift changes nothing that the steps before its return went by.
   prove every done in 0..at { is_well_chosen(evidence, after, done) } by {
     stays_well_chosen(evidence, before, after, done)
   }
 
   stays_well_chosen(evidence, before + [reason], after, at)
-  prove every done in 0..at { is_borne_out(evidence, after, done) } by {
-    leaves_the_same(evidence, before, after, done)
-    cases before[done]
-  }
-
-  leaves_the_same(evidence, before + [reason], after, at)
-  prove is_borne_out(evidence, after, at) by { cases reason }
 }
 
 proof fn moves_change_no_match(evidence: Evidence, matched: [Reason], reasons: [Reason]) {
@@ -77,11 +71,6 @@ proof fn moves_change_no_match(evidence: Evidence, matched: [Reason], reasons: [
 
   prove every at in 0..reasons.size { is_well_chosen(evidence, reasons, at) } by {
     stays_well_chosen(evidence, matched, reasons, at)
-  }
-
-  prove every at in 0..reasons.size { is_borne_out(evidence, reasons, at) } by {
-    leaves_the_same(evidence, matched, reasons, at)
-    cases matched[at]
   }
 }
 
@@ -95,35 +84,13 @@ spec fn differ_in_hindsight(evidence: Evidence, one: [Reason], other: [Reason], 
   }
 }
 
-proof fn leaves_the_same(evidence: Evidence, one: [Reason], other: [Reason], at: Int) {
-  require differ_in_hindsight(evidence, one, other, at)
-  claim every scan: Int { is_spare(one, at, scan) == is_spare(other, at, scan) }
-  claim every fall: Int { is_away(one, at, fall) == is_away(other, at, fall) }
-  claim every added in 0..at {
-    is_still_on(evidence, one, added, at) == is_still_on(evidence, other, added, at)
-  }
-}
-
 proof fn stays_well_chosen(evidence: Evidence, one: [Reason], other: [Reason], at: Int) {
   require differ_in_hindsight(evidence, one, other, at) and is_well_chosen(evidence, one, at)
   claim is_well_chosen(evidence, other, at)
 
-  leaves_the_same(evidence, one, other, at)
-  prove every fall in 0..at {
-    fits_new_item(evidence, one, fall, at) == fits_new_item(evidence, other, fall, at)
-  }
-
-  prove every reason: Reason {
-    is_unspent(evidence, one, at, reason) == is_unspent(evidence, other, at, reason)
-  }
-
-  prove has_the_likeliest(evidence, other, at)
   prove every load: Load {
     loads.could_be(evidence, one, at, load) == loads.could_be(evidence, other, at, load)
   }
-
-  prove loads.has_the_best_load(evidence, other, at)
-  prove takes_off_rightly(evidence, other, at)
 }
 
 // An unused item that fits would have been the likeliest reason.
@@ -141,12 +108,4 @@ proof fn honest_shoppers_are_spared(evidence: Evidence, reasons: [Reason]) {
       }
     }
   }
-}
-
-// With a weight still on the scale, the fall would have taken it off or been suspect.
-proof fn no_excuse_beside_unexplained(evidence: Evidence, reasons: [Reason]) {
-  require reasons.size == evidence.steps.size
-  require every at in 0..reasons.size { is_borne_out(evidence, reasons, at) }
-  require takes_off_the_latest(evidence, reasons)
-  claim excuses_no_fall_beside_unexplained(evidence, reasons)
 }

@@ -68,11 +68,8 @@ proof fn search_is_whole(
     }
   } by {
     first = on_scale.find(parcels[0]) else 0
-    prove every parcel in parcels { on_scale.has(parcel) }
     neighbors_are_a_stretch(on_scale, parcels, first)
   }
-
-  prove if reasons[at] is :moved(parcels) { could_take(evidence, reasons, at, parcels) }
 }
 
 proof fn neighbors_are_a_stretch(all: [Parcel], row: [Parcel], first: Int) {
@@ -100,14 +97,6 @@ proof fn later_steps_change_no_move(
   require every done in 0..=at { before[done] == after[done] }
   require has_the_best_move(evidence, before, at)
   claim has_the_best_move(evidence, after, at)
-
-  prove every parcel: Parcel {
-    is_there(evidence, before, at, parcel) == is_there(evidence, after, at, parcel)
-  }
-
-  prove every parcels: List<Parcel> {
-    could_take(evidence, before, at, parcels) == could_take(evidence, after, at, parcels)
-  }
 }
 
 pub proof fn known_goods_move_once(evidence: Evidence, reasons: [Reason]) {

@@ -28,9 +28,13 @@ pub fn mark(evidence: Evidence, matched: [Reason]) -> List<Reason> {
     reasons.push(matched[at])
     if matched[at] is :unexplained and step.grams < 0 {
       found = closest(on_scale, -step.grams, evidence.settings.tolerance)
-      if found is some((first, end)) { reasons[at] = :moved(on_scale[first..end]) }
-      proof search_is_whole(evidence, reasons, at, on_scale, found)
-      if found is some((first, end)) { on_scale.remove_range(first, end) }
+      spec searched = on_scale
+      if found is some((first, end)) {
+        reasons[at] = :moved(on_scale[first..end])
+        on_scale.remove_range(first, end)
+      }
+
+      proof search_is_whole(evidence, reasons, at, searched, found)
     }
 
     prove every done in 0..at { has_the_best_move(evidence, reasons, done) } by {

@@ -1,3 +1,7 @@
+import ../rules/samples
+import ../rules/sessions { Scan }
+import ../rules/settings { Settings }
+
 const bounds = Span { from: 0, to: 40_000 }
 const middle = Span { from: 10_000, to: 20_000 }
 
@@ -16,3 +20,10 @@ test "zooming stops at two seconds, and at the whole session" {
 }
 
 expect bounds.toward(middle, 0.5) == Span { from: 5000, to: 30_000 }
+
+test "zooming into a load shows its scans, and any lift that it brings back" {
+  (scanned, from) = each((10_000, 8500), (30_000, 18_500))
+  scans = [Scan { at: scanned, grams: 250, name: "Butter" }]
+  session = samples.session([(0, 400), (20_000, 0), (40_000, 650)], scans, 60_000)
+  expect around_step(Trace(session, Settings {}), 1) == Span { from, to: 41_500 }
+}

@@ -325,7 +325,7 @@ test "an armful is a load, whose items explain nothing else" {
   day = armful(1205)
   expect steps_in(day.traces[0])
     == [(1205, :load(Load { scans: [0, 1, 2], extra: :nothing })), (400, :unexplained)]
-  expect answers(day) == [(:packed, :helps(300))]
+  expect day.traces[0].off_by(0) == 5 and answers(day) == [(:packed, :helps(300))]
   expect armful(1216).traces[0].reasons[0] == :unexplained
   expect armful(1205, between: ["00:02.5,scan,9240,Water"]).traces[0].reasons[0] == :unexplained
 }

@@ -16,6 +16,7 @@ The page opens on a simulated day. **Open a recording** takes your own, pasted o
 - Click an alarm, in the day's strip, on the trace or in the table, to zoom into it. N and P go to the next and the previous one, and Escape shows the whole session. In the alarm table, Escape clears the search or closes the filter instead, and the alarm stays chosen.
 - Drag the trace to pan it. Pinch, hold Ctrl and scroll, or use the buttons to zoom. Point at it to read a weight.
 - With the focus on the trace, the arrow keys pan it, + and − zoom, and the comma and period keys go through its readings.
+- A load's parts and the goods in a move are listed in the steps table and in the alarm's explanation, with repeats counted. A move is off by its difference from what its parcels weighed going on.
 - Slide **If the lane waited longer** to see what each extra tenth of a second would buy.
 - Set **How steps are matched** to suit your scale and your bags. Those four settings outlast a reload, and nothing else does.
 
@@ -33,7 +34,7 @@ Weights are whole grams, and each holds until the next, so a gap in the log look
 
 A weight holds across any `start` or `end`. Every session starts with the last weight recorded before it, unless one is recorded at that very moment. So a log that's silent between shoppers needs a weight at each `start`, or the last shopper's goods will seem to be on the scale still.
 
-Open a long recording as a file, and mark its sessions. Twelve hours at ten readings a second then open in under two seconds. Pasting them takes about half a minute. As one session they take from 2 to 20 seconds, the most for a noisy scale, since the work grows with the square of a session's steps.
+Open a long recording as a file, and mark its sessions. Twelve hours at ten readings a second then open in about two seconds. Pasting them takes about half a minute. As one session they take from 2 seconds to a minute, the most for a busy lane with a noisy scale, since the work grows with the square of a session's steps.
 
 ## How it decides
 
@@ -83,15 +84,18 @@ Sessions and settled weights:
 Matching:
 
 - **Each scanned item explains at most one added weight.**
-- **A step with no explanation within tolerance stays unexplained.** Any other step is within tolerance of what explains it, and each lift is paired with just one later put-back. No scan or lift counts that's over five minutes old, nor a scan that's over two seconds late.
+- **A step with no explanation within tolerance stays unexplained.** Any other step is within tolerance of what explains it, and **each fall comes back at most once,** in a put-back or a load. No scan or lift counts that's over five minutes old, nor a scan that's over two seconds late, or late at all for a load.
 - A step is never left unexplained if a knock or a bag fits it, or an item, a pair or a lift that's in time and that earlier steps haven't used. None that fits is likelier than the one that's chosen, apart from a put-back that the next line rules out.
+- A rise is a load only if none of those fits. A load is a run of waiting items as above, and none that fits has more items, or as many and is closer. A rise that some load fits is never left unexplained. The proof only counts a bag or a fall that's lighter than the rise, since any other would fit with no items.
+- A move is of neighboring parcels that are still there, as above, and no others would be closer. A fall that never comes back, and fits some, is a move unless it's a knock or an unexplained weight is on the scale.
+- **Only goods that were accounted for going on are excused as moved, and each at most once.** That goes by weight, since a scale can't tell which goods were picked up.
 - **A rise that fits an item which was scanned since a fall began never puts that fall back,** if the scan is unused, and from the five minutes before the rise or during it.
-- **Nothing that's picked up while an unexplained weight is on the scale is excused as a lift,** and nothing is put back from such a fall. A fall takes a weight off just when the rule above says so: the latest on the scale that fits, and never by a knock. What goes on next may still match a scan, or some earlier fall.
+- **Nothing that's picked up while an unexplained weight is on the scale is excused as a lift or a move,** and nothing is put back from such a fall. A fall takes a weight off just when the rule above says so: the latest on the scale that fits, and never by a knock. What goes on next may still match a scan, or some earlier fall.
 - The "closest scan left over" for an unexplained weight is from the five minutes before it, and is never within tolerance of it.
 
 Alarms:
 
-- Each alarm's blamed step, its cause and whether it looks needless are as the rules above say. It's never called needless during an unexplained step or in the ten seconds after one. Here and below, a fall that begins with an unexplained weight on the scale is an unexplained step, unless it's a knock.
+- Each alarm's blamed step, its cause and whether it looks needless are as the rules above say. It's never called needless during an unexplained step or in the ten seconds after one. Here and below, a fall that begins with an unexplained weight on the scale is an unexplained step, unless it's a knock, and a move or a load with an empty bag counts as a bag.
 - **The first alarm after an unexplained weight arrives never looks needless while that weight is on the scale.** It arrives when its rise begins, and the alarm has to be in the same session.
 - A wait that's said to help is the shortest that would, to the millisecond, and waiting is said to help whenever it would by the rule above. When a wait is said to meet a bag, an unexplained step or a scale that never settles, it does.
 - No bag or unexplained step begins during such a wait. When it ends nothing is lifted off, and the scale isn't moving, apart from drift.
@@ -99,10 +103,10 @@ Alarms:
 
 The proofs are about calls that return, so they don't rule out a panic. They show that the page keeps these rules, and not that a real lane would behave as it assumes. They rely on a recording's being in order of time, which its type demands, by a check at run time wherever that isn't proved.
 
-The rest is only tested: reading and writing a recording's text, where sessions end, which stretches without a `start` are sessions, which session gets an event at the very moment of a `start` or `end`, how far back a session's first weight comes from, which of two equally likely explanations wins, the counts for each cause, that every scan left over is listed and that the near miss is the closest, rounding a wait up to a tenth of a second, and all that the page words and draws, including that the headline shows the proved counts. The tests use cases worked out by hand, generated ones, and twelve simulated days whose true causes are known, as far as a scale could tell them. No recording from a real lane has been tried.
+The rest is only tested: reading and writing a recording's text, where sessions end, which stretches without a `start` are sessions, which session gets an event at the very moment of a `start` or `end`, how far back a session's first weight comes from, which of two equally likely explanations, loads or moves wins, how far off the table says a step is, the counts for each cause, that every scan left over is listed and that the near miss is the closest, rounding a wait up to a tenth of a second, and all that the page words and draws, including that the headline shows the proved counts. The tests use cases worked out by hand, generated ones, a slow model of loads and moves, and twelve simulated days whose true causes are known, as far as a scale could tell them. No recording from a real lane has been tried.
 
 ## The code
 
-In site/src, rules/ has the analysis, simulation/ makes up a day, and drawing/ turns a session into pixels. None of those has any of the page's state, which is in desk.stet and camera.stet. The views are in views/, each beside its styles and tests.
+In site/src, rules/ has the analysis, with its longer lemmas in rules/proofs, simulation/ makes up a day, and drawing/ turns a session into pixels. None of those has any of the page's state, which is in desk.stet and camera.stet. The views are in views/, each beside its styles and tests.
 
 The page uses Stet's look, data_table, code_view, gestures, uploads, icons, dialog, tabs, tooltips and shortcuts. Of extra/zoomable it takes only the buttons. That part magnifies a picture both ways, and the trace has to stretch time alone, refit its weight axis and keep its text the same size. extra/panes was left because the page scrolls as one, and has nothing to resize.

@@ -9,11 +9,17 @@ It's written in Stet, whose pages are experimental, and has only been tried in C
     stet test --thorough --scripts     # runs the tests, which need Chromium
     stet release                       # writes the site to site/dist
 
+## An open question
+
+Should a repeat ever begin a call of its own? The ticket on repeats gives no exception, but two older rules say that an alarm never looks needless if it's the first since an unexplained weight that's on the scale, or comes during an unexplained step or in the ten seconds after one. Counting such an alarm as part of a needless call would break them, and could hide unscanned goods altogether. So for now it begins a new call, and that one visit is counted twice.
+
 ## Using it
 
 The page opens on a simulated day. **Open a recording** takes your own, pasted or as a file, and **Download** saves the one that's open. A file that's dropped on the page brings up that dialog.
 
 - Click an alarm, in the day's strip, on the trace or in the table, to zoom into it. N and P go to the next and the previous one, and Escape shows the whole session. In the alarm table, Escape clears the search or closes the filter instead, and the alarm stays chosen.
+- Wherever the page counts, numbers, lists or steps through alarms, it goes by calls, so an alarm and its repeats have one number. A recording opens at the session with the most calls.
+- A call's explanation says how many more times it sounded, and when it last did. The trace shows each repeat at its own time, more lightly and with no number. Clicking one zooms into its call's first alarm.
 - Drag the trace to pan it. Pinch, hold Ctrl and scroll, or use the buttons to zoom. Point at it to read a weight.
 - With the focus on the trace, the arrow keys pan it, + and − zoom, and the comma and period keys go through its readings.
 - A load's parts and the goods in a move are listed in the steps table and in the alarm's explanation, with repeats counted. A move is off by its difference from what its parcels weighed going on.
@@ -55,9 +61,12 @@ The brief leaves these choices open. Its explanations are likely ones, since any
 - Each rise that's an item, two items, a bag or a load leaves a **parcel** on the scale. It weighs what that step did, less any fall that the step brought back. A session starts with none.
 - A fall that would be unexplained, and never comes back, is a **move** to the trolley if it's within tolerance of one or more parcels that are still there, with no other between them in order of arrival. Falls are taken in order. The closest fit wins, and those parcels are gone. A tie goes to the fit that begins with the earliest parcel, and then to the one with fewer.
 - Any fall that never comes back, and settles within tolerance of 0 g, leaves no parcels, unless it's only a knock.
+- An alarm is a **repeat** if it comes at most three seconds after the alarm before it in the same session, or at the same moment. It belongs to the same **call** as that one, so a chain of repeats is one call, however long it lasts. The three seconds are a guess, since a recording doesn't say which alarms are repeats.
+- A call has the time, the cause, the explanation and the wait of its first alarm, by the rules below.
+- **An alarm that would be "Unexplained weight" never joins a call that looks needless.** It begins a new call, however soon it comes. So a setting can change the number of calls. It does join a call that's already "Unexplained weight" or "No settled change".
 - An **alarm** is blamed on a step that was under way, or settled in the ten seconds before it, or on a lift that wasn't yet back. An unexplained step comes first, then a bag from the last three seconds, then the latest. Drift, in which the scale never leaves tolerance of its old weight, comes last. Where that would give "Item already matched" and a lift isn't yet back, the blame goes to that lift, or the latest of several.
 - An alarm that's blamed on a load is "Packed together", and one on a move is "Moved to the trolley". For blame and for waiting, here and below, **a move and a load with an empty bag count as a bag**. Any other load counts as two items.
-- **The first alarm since an unexplained rise began** is "Unexplained weight", however late, if that rise is still on the scale. Alarms at the same moment are all the first. The latest unexplained step that qualifies, by this rule or the one above, takes the blame, and the explanation says when it settled. Any other that's over ten seconds old is taken to have been dealt with. Each session is judged alone, so a weight isn't held against the next shopper.
+- **The first alarm since an unexplained rise began** is "Unexplained weight", however late, if that rise is still on the scale. Alarms at the same moment are all the first, and a repeat counts as an alarm. The latest unexplained step that qualifies, by this rule or the one above, takes the blame, and the explanation says when it settled. Any other that's over ten seconds old is taken to have been dealt with. Each session is judged alone, so a weight isn't held against the next shopper.
 - An alarm **looks needless** if the step that it's blamed on is explained. Once the scale has moved and doesn't settle again, only an unexplained step can be blamed.
 - **Waiting** avoids an alarm if by then the scale has held still, the scan is in, and whatever was lifted is back. That goes for a step that begins during the wait too, unless it's only drift. So waiting is no use if a bag, an unexplained step or a movement that never settles begins meanwhile. This assumes a lane which would then match as this page does. Waiting never excuses a bag.
 

@@ -7,16 +7,24 @@ with test_tabs
 
 test "the page opens on a simulated day, and counts its calls" {
   set_time_limit(120s)
-  causes = lane.simulate_day(1).true_causes
-  needless = causes.count(cause => cause != :unexplained)
   tab = open_tab("/")
-  expect tab.texts(css("h1"))[0].starts_with("{needless} of {causes.size} calls for an attendant")
-  expect tab.count(css(".strip .mark")) == causes.size
+  expect tab.texts(css("h1")) == [
+    "46 of 55 calls for an attendant look needless. Waiting 1.0 s longer would have avoided 14.",
+  ]
+  expect tab.count(css(".strip .mark")) == 55
+  expect tab.texts(css(".day .legend b")) == ["14", "32", "9"]
+  expect tab.texts(css(".cause")).has("Packed together 7")
+
+  tab.click("Download")
+  expect tab.downloads()[0].text().lines().count(line => line.ends_with(",alarm")) == 56
 }
 
 test "that day's causes and its alarm filter have loads and moves, and count every call" {
   set_time_limit(120s)
-  causes = lane.simulate_day(1).true_causes
+
+  // One of the day's alarms at a load is a repeat.
+  var causes = lane.simulate_day(1).true_causes
+  _ = causes.remove(causes.find(:packed) else panic("The day has a load."))
   tab = open_tab("/")
   expect tab.texts(css(".cause b")).filter_map(count => count.to_int()).sum() == causes.size
 

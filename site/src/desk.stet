@@ -23,8 +23,8 @@ pub live tuning = @saved.value
 live recorded = sessions.split(@entries)
 pub live day = days.analyze(@recorded, @tuning)
 
-// A recording opens at the session that has the most alarms.
-live busiest = sessions.busiest(@recorded)
+// A recording opens at the session that has the most calls.
+live busiest = @day.busiest_session()
 pub live session_index = @chosen_session else @busiest
 pub live trace = @day.traces[@session_index]
 

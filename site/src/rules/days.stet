@@ -5,12 +5,17 @@ import ./tracing { Trace }
 import ./units { Millis }
 import ./verdicts { Cause, Verdict }
 
-// One call for an attendant. `index` is its position among the day's calls.
-pub data Call { key index: Int, session: Int, verdict: Verdict }
+// An alarm that comes this soon after another is a repeat. It's a guess, since no recording says.
+const longest_repeat_gap = 3 * units.second
+
+// One call for an attendant. `index` is its position among the day's calls. The verdict is that of
+// its first alarm, and `repeats` has the times of the others.
+pub data Call { key index: Int, session: Int, verdict: Verdict, repeats: List<Millis> = [] }
 
 pub type Day { pub readonly traces: List<Trace>, pub readonly calls: List<Call> }
-  // Each alarm is one call, and is judged on the trace of its own session.
-  claim @calls.map(alarm_of) == alarms_before(@traces, @traces.size)
+  // Every alarm belongs to exactly one call, and no call spans two sessions.
+  claim @calls.flat_map(alarms_of) == alarms_before(@traces, @traces.size)
+  // Calls are numbered without gaps, and each is judged on the trace of its own session.
   claim every index, call in @calls { call.index == index and is_judged(@traces, call) }
   // Only a needless call can be avoided, and only by some wait.
   claim every call in @calls {
@@ -34,14 +39,22 @@ pub fn analyze(recorded: [Session], settings: Settings) -> Day {
   var calls = List<Call>()
   for session, trace in traces {
     for done, at in trace.session.alarms {
-      invariant calls.map(alarm_of)
+      invariant calls.flat_map(alarms_of)
         == alarms_before(traces, session) + numbered(session, trace.session.alarms[..done])
 
-      calls.push(Call { index: calls.size, session, verdict: verdicts.judge(trace, at) })
+      if calls.last() is some(call) and call.is_repeated_by(session, at) {
+        calls[calls.size - 1].repeats.push(at)
+      } else {
+        calls.push(Call { index: calls.size, session, verdict: verdicts.judge(trace, at) })
+      }
     }
   }
 
   Day { traces, calls }
+}
+
+fn Call.is_repeated_by(self, session: Int, at: Millis) -> Bool {
+  session == @session and at - (@repeats.last() else @verdict.at) <= longest_repeat_gap
 }
 
 pub fn Call.outcome(self, extra_wait: Millis) -> Outcome {
@@ -74,6 +87,17 @@ pub fn Day.calls_in(self, session: Int) -> List<Call> {
   @calls.filter(call => call.session == session)
 }
 
+// The position of the first session that has the most calls.
+pub fn Day.busiest_session(self) -> Int {
+  var counts = List.filled(@traces.size, 0), best = 0
+  for call in @calls {
+    counts[call.session] += 1
+    if counts[call.session] > counts[best] { best = call.session }
+  }
+
+  best
+}
+
 // The positions of the sessions, under the start of the hour in which each began.
 pub fn Day.sessions_by_hour(self) -> Map<Millis, List<Int>> {
   var hours = Map<Millis, List<Int>>()
@@ -100,7 +124,9 @@ pub fn Day.calls_by_cause(self) -> List<CauseGroup> {
 // The rest of this file states the rules for the prover.
 
 // An alarm is known by its session's position and its time.
-spec fn alarm_of(call: Call) -> (Int, Millis) { (call.session, call.verdict.at) }
+spec fn alarms_of(call: Call) -> [(Int, Millis)] {
+  numbered(call.session, [call.verdict.at] + call.repeats)
+}
 
 spec fn numbered(session: Int, alarms: [Millis]) -> [(Int, Millis)] {
   alarms.map(at => (session, at))

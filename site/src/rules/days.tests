@@ -24,6 +24,11 @@ fn answers(day: Day) -> List<(Cause, Waiting)> {
   day.calls.map(call => (call.verdict.cause, call.verdict.waiting))
 }
 
+// The times of each call's alarms, in milliseconds after nine.
+fn soundings(day: Day) -> List<List<Int>> {
+  day.calls.map(call => ([call.verdict.at] + call.repeats).map(at => at - 9 * units.hour))
+}
+
 test "unscanned goods aren't excused on a second try" {
   day = day_of([
     "00:00,weight,0",
@@ -370,7 +375,7 @@ test "a bag that's lifted and topped up comes back in a load" {
   expect day.traces[0].reasons[..4]
     == [:bag, :item(0), :lifted(3), :load(Load { scans: [1], extra: :fall(2) })]
   expect day.traces[0].reasons[4..] == [moved([(0, 55), (1, 400), (3, 250)])]
-  expect answers(day) == [(:lift, :helps(1500)), (:packed, :already_agreed)]
+  expect answers(day) == [(:lift, :helps(1500))] and soundings(day) == [[6000, 8500]]
 }
 
 test "a fall beside an unscanned weight doesn't come back in a load" {
@@ -444,4 +449,53 @@ test "three new tins are a load, and not one tin with two that went to the troll
 test "a shopper can't move the last one's goods" {
   day = day_of(two_shoppers + ["00:00,weight,0", "00:02,weight,400", "00:41,weight,0"])
   expect day.traces.map(steps_in) == [[(400, :item(0))], [(-400, :unexplained)]]
+}
+
+// Each alarm's time is in seconds.
+fn day_with_alarms(lines: [Str], alarms: [Str]) -> Day {
+  day_of(lines + alarms.map(at => "00:{at},alarm").map(line => line[..]))
+}
+
+const bouncing_beans: List<Str> = [
+  "00:01,scan,400,Beans", "00:00,weight,0", "00:02,weight,600", "00:02.4,weight,400",
+  "00:30,weight,400",
+]
+
+test "an alarm that sounds again within three seconds is one call, with its first verdict" {
+  day = day_with_alarms(bouncing_beans, ["02.3", "04", "07"])
+  expect soundings(day) == [[2300, 4000, 7000]]
+  expect answers(day) == [(:settling, :helps(600))]
+}
+
+test "a millisecond later, it's the next call" {
+  day = day_with_alarms(bouncing_beans, ["02.3", "04", "07.001"])
+  expect soundings(day) == [[2300, 4000], [7001]]
+  expect answers(day) == [(:settling, :helps(600)), (:matched, :already_agreed)]
+  expect day.calls.map(call => call.index) == [0, 1]
+}
+
+test "two alarms at the same moment are one call" {
+  expect soundings(day_with_alarms(bouncing_beans, ["02.3", "02.3"])) == [[2300, 2300]]
+}
+
+test "a chain of repeats is one call, however long it lasts" {
+  weights: List<Str> = ["00:00,weight,0", "00:02,weight,900", "00:30,weight,900"]
+  day = day_with_alarms(weights, ["03", "06", "09", "12", "15"])
+  expect soundings(day) == [[3000, 6000, 9000, 12_000, 15_000]]
+  expect answers(day) == [(:unexplained, :no_use)]
+  expect Outcome.all.map(outcome => day.count(outcome, 1000)) == [0, 0, 1]
+}
+
+test "no call spans two sessions" {
+  lines: List<Str> = [
+    "00:00,start", "00:10,end", "00:10,start", "00:20,end", "00:00,weight,0", "00:08,weight,55",
+  ]
+  day = day_with_alarms(lines, ["09", "11"])
+  expect day.calls.map(call => (call.session, call.verdict.cause)) == [(0, :bag), (1, :unknown)]
+}
+
+test "the busiest session is the first with the most calls, and not the most alarms" {
+  lines: List<Str> = ["00:00,start", "00:10,start", "00:20,start", "00:00,weight,0"]
+  expect day_with_alarms(lines, ["01", "02", "03", "11", "15", "21", "25"]).busiest_session() == 1
+  expect day_with_alarms(lines, []).busiest_session() == 0
 }

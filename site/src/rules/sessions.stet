@@ -114,16 +114,6 @@ pub fn split(entries: Recording) -> List<Session> {
   sessions
 }
 
-// The position of the first session that has the most alarms.
-pub fn busiest(sessions: [Session]) -> Int {
-  var best = 0
-  for index, session in sessions {
-    if session.alarms.size > sessions[best].alarms.size { best = index }
-  }
-
-  best
-}
-
 fn Session.is_eventful(self) -> Bool { not @scans.is_empty() or not @alarms.is_empty() }
 
 // Adds a reading at the session's last moment so far. One that's already there held for no time.

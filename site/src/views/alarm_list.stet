@@ -1,4 +1,4 @@
-// Every alarm of the day, to sort, search and filter.
+// Every call of the day, to sort, search and filter.
 import fields
 import page
 import extra/data_table { DataTable }

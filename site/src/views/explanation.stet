@@ -1,4 +1,4 @@
-// The explanation of the chosen alarm, or else the session's alarms to choose from.
+// The explanation of the chosen call, or else the session's calls to choose from.
 import icons { Icon }
 import ../desk
 import ../rules/days { Call }
@@ -42,7 +42,7 @@ view Choices() {
     if @calls.is_empty() {
       <p>"This shopper got through without an alarm."</p>
     } else {
-      <p>"This shopper set off {@calls.size.with_noun("alarm", "alarms")}. Zoom in to see why."</p>
+      <p>"This shopper set off {@calls.size.with_noun("call", "calls")}. Zoom in to see why."</p>
       <div class="row">
         for call in @calls {
           <button

@@ -1,5 +1,5 @@
 import test_tabs { becomes_true, css, open_tab }
-import ../fixtures { open_morning, packing, paste, table_rows }
+import ../fixtures { bouncing_beans, open_morning, packing, paste, table_rows }
 
 with test_tabs
 
@@ -115,6 +115,20 @@ test "every alarm is listed, and a row leads to its alarm however they're sorted
   tab.click(css("th button", text: "Likely cause"))
   tab.click(css("tbody tr:first-child button"))
   expect tab.is_visible("Alarm 2 of 6, at 09:00:11.0")
+}
+
+test "a call has one row and one number, however often it sounded" {
+  set_time_limit(120s)
+  rows: List<Text> = [
+    "1 | 09:00:02 | Item still settling | 1 | +400 g | 0.6 s",
+    "2 | 09:00:07 | Item already matched | 1 | +400 g | –",
+  ]
+  (last, count, calls) = each(("07", 1, "1 call"), ("07.001", 2, "2 calls"))
+  tab = open_tab("/")
+  paste(tab, bouncing_beans(["02.3", "04", last]))
+  tab.click("All alarms")
+  expect table_rows(tab, 6) == rows[..count]
+  expect tab.is_visible("This shopper set off {calls}. Zoom in to see why.")
 }
 
 test "Escape in the table's search, or to close its filter, leaves the alarm chosen" {

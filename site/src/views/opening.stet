@@ -114,7 +114,7 @@ view Format() {
     <dt>"scan, grams, name"</dt>
     <dd>"An item, and what it should weigh"</dd>
     <dt>"alarm"</dt>
-    <dd>"A call for an attendant"</dd>
+    <dd>"A call for an attendant, or a repeat of one"</dd>
     <dt>"start / end"</dt>
     <dd>"A shopper arrives or pays (optional)"</dd>
   </dl>

@@ -45,7 +45,7 @@ pub view DayStrip() {
 
   <section class="panel day" aria-label="The day">
     <header>
-      <h2>"The day" <small>"A bar for each shopper’s scans, and a mark for each alarm"</small></h2>
+      <h2>"The day" <small>"A bar for each shopper’s scans, and a mark for each call"</small></h2>
       <ul class="legend">
         for outcome in Outcome.all {
           <li>

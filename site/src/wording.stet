@@ -153,6 +153,15 @@ fn unexplained_story(trace: Trace, index: Int) -> Text {
   "{opening} The closest scan left over is {describe_scan(scan)}, which is {in_grams((grams - scan.grams).abs())} off."
 }
 
+pub fn describe_repeats(call: Call) -> Text? {
+  last = units.to_tenth(try call.repeats.last())
+  if call.repeats.size == 1 {
+    "It sounded once more, at {last}."
+  } else {
+    "It sounded {call.repeats.size.with_commas()} more times, last at {last}."
+  }
+}
+
 // Whether waiting would have avoided the alarm: a short answer, and then why.
 pub fn waiting_answer(trace: Trace, call: Call, extra_wait: Millis) -> (Text, Text) {
   blamed = call.verdict.step.map(step => trace.reasons[step])

@@ -26,6 +26,7 @@ view Verdict(call: Call) {
       if call.verdict.step is some(step) {
         <Parts parts={wording.parts(trace, trace.reasons[step])}/>
       }
+      if wording.describe_repeats(call) is some(repeats) { <p class="repeats">{repeats}</p> }
     </div>
     <div>
       <small>"Would waiting have avoided it?"</small>

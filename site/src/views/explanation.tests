@@ -1,5 +1,5 @@
 import test_tabs { css, open_tab }
-import ../fixtures { open_morning, packing, paste }
+import ../fixtures { bouncing_beans, open_morning, packing, paste, table_rows }
 
 with test_tabs
 
@@ -82,4 +82,48 @@ test "an alarm at a lift, a load or a move lists its goods" {
     expect tab.texts(css(".verdict h3")) == [cause, answer]
     expect tab.texts(css(".verdict li")).join(" | ") == goods
   }
+}
+
+test "a call is explained by its first alarm, and says how often it sounded again" {
+  set_time_limit(120s)
+  alarms: List<Str> = ["02.3", "04", "07"]
+  (sounded, said) = each(
+    (alarms, "It sounded 2 more times, last at 09:00:07.0."),
+    (["02.3", "02.3"], "It sounded once more, at 09:00:02.3."),
+  )
+  tab = open_tab("/")
+  paste(tab, bouncing_beans(sounded))
+  tab.click("Next alarm")
+  expect tab.is_visible("Alarm 1 of 1, at 09:00:02.3") and tab.is_disabled("Next alarm")
+  expect tab.texts(css(".verdict h3")) == ["Item still settling", "Yes, 0.6 s was enough."]
+  expect tab.texts(css(".verdict .repeats")) == [said]
+}
+
+test "N and P skip a call's repeats, and a call with none says nothing of them" {
+  set_time_limit(120s)
+  tab = open_tab("/")
+  paste(tab, bouncing_beans(["02.3", "04", "07.001"]))
+  tab.press("n")
+  expect tab.texts(css(".verdict .repeats")) == ["It sounded once more, at 09:00:04.0."]
+  tab.press("n")
+  expect tab.is_visible("Alarm 2 of 2, at 09:00:07.0")
+  expect tab.texts(css(".verdict h3"))[0] == "Item already matched"
+  expect tab.count(css(".verdict .repeats")) == 0
+  tab.press("p")
+  expect tab.is_visible("Alarm 1 of 2, at 09:00:02.3")
+}
+
+test "a topped-up bag's two alarms are one call, and its load is still in the steps table" {
+  set_time_limit(120s)
+  tab = open_tab("/")
+  lines = [
+    "02,scan,400,Beans", "04,scan,250,Butter", "00,weight,0", "01,weight,55", "03,weight,455",
+    "05,weight,0", "07,weight,705", "20,weight,0", "30,weight,0", "06,alarm", "08.5,alarm",
+  ]
+  paste(tab, lines.map(line => "09:00:{line}").join("\n"))
+  expect tab.texts(css(".cause")) == ["Lifted and put back 1"]
+  tab.click("Next alarm")
+  expect tab.texts(css(".verdict h3")) == ["Lifted and put back", "Only by waiting 1.5 s."]
+  expect tab.texts(css(".verdict .repeats")) == ["It sounded once more, at 09:00:08.5."]
+  expect table_rows(tab, 5)[3].starts_with("09:00:07.0 | Packed together")
 }

@@ -16,6 +16,9 @@ pub const scan_y = 44
 pub const alarm_top = 62
 pub const alarm_y = plot.bottom + 22
 
+// A repeat's dot sits higher, so that it clears the wait's label and shows behind its call's number.
+pub const repeat_y = alarm_y - 14
+
 pub fn steps(frame: Plot, trace: Trace) -> List<StepMark> {
   var found = List<StepMark>(), placed = List<LabelBox>()
   for index, step in trace.steps() {

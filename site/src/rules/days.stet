@@ -53,6 +53,8 @@ pub fn analyze(recorded: [Session], settings: Settings) -> Day {
   Day { traces, calls }
 }
 
+pub fn Call.alarms(self) -> List<Millis> { [@verdict.at] + @repeats }
+
 fn Call.is_repeated_by(self, session: Int, at: Millis) -> Bool {
   session == @session and at - (@repeats.last() else @verdict.at) <= longest_repeat_gap
 }

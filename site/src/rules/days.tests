@@ -26,7 +26,7 @@ fn answers(day: Day) -> List<(Cause, Waiting)> {
 
 // The times of each call's alarms, in milliseconds after nine.
 fn soundings(day: Day) -> List<List<Int>> {
-  day.calls.map(call => ([call.verdict.at] + call.repeats).map(at => at - 9 * units.hour))
+  day.calls.map(call => call.alarms().map(at => at - 9 * units.hour))
 }
 
 test "unscanned goods aren't excused on a second try" {

@@ -43,8 +43,9 @@ pub view Chart() {
   fn choose_alarm_near(x: F64) {
     time = @frame.time_at(x.to_int_clamped(0, @width))
     calls = desk.day.calls_in(desk.session_index)
-    nearest = calls.min_by(call => (call.verdict.at - time).abs()) else return
-    if (F64(@frame.x(nearest.verdict.at)) - x).abs() <= reach { desk.show_call(nearest.index) }
+    alarms = calls.flat_map(call => call.alarms().map(at => (at, call.index)))
+    (nearest, index) = alarms.min_by(((at, _)) => (at - time).abs()) else return
+    if (F64(@frame.x(nearest)) - x).abs() <= reach { desk.show_call(index) }
   }
 
   // A plain turn of the wheel is left to scroll the page.

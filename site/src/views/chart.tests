@@ -1,5 +1,5 @@
 import test_tabs { becomes_true, css, open_tab, wait }
-import ../fixtures { open_morning, packing, paste }
+import ../fixtures { bouncing_beans, open_morning, packing, paste }
 import ../rules/recording
 import ../simulation/lane
 
@@ -79,6 +79,34 @@ test "clicking an alarm on the trace zooms into it, and shades the wait" {
   (band, step) = (tab.bounding_box(css(".wait rect")), tab.bounding_box(css(".step rect")))
   expect (band.width - step.width * 0.7 / 1.2).abs() < 3.0
   expect tab.attribute(css(".wait rect"), "x") == tab.attribute(css(".alarm circle"), "cx")
+}
+
+test "each repeat is drawn at its own time, with no number, and a click on it chooses its call" {
+  set_time_limit(120s)
+  tab = open_tab("/")
+  paste(tab, bouncing_beans(["02.3", "04", "07", "20", "22"]))
+  expect tab.texts(css(".alarm text")) == ["1", "2"]
+  expect tab.count(css(".repeat.is-avoided")) == 2 and tab.count(css(".repeat")) == 3
+
+  // The trace runs from −0.6 s to 30.6 s, and begins 58 pixels in.
+  trace_box = tab.bounding_box(css("#trace"))
+  for index, dot in tab.bounding_boxes(css(".repeat circle")) {
+    expected =
+      trace_box.x + 58.0 + ([4.0, 7.0, 22.0][index] + 0.6) / 31.2 * (trace_box.width - 58.0)
+    expect (dot.x + dot.width / 2.0 - expected).abs() < 2.0
+  }
+
+  tab.click(css(".repeat.is-unexplained circle"))
+  expect tab.is_visible("Alarm 2 of 2, at 09:00:20.0")
+}
+
+test "a repeat is drawn even when its call's first alarm is out of view" {
+  set_time_limit(120s)
+  tab = open_tab("/")
+  paste(tab, bouncing_beans(["02.3", "05", "08", "11", "14"]))
+  tab.click("Zoom in")
+  expect becomes_true(5s, () => tab.count(css(".repeat")) == 3)
+  expect tab.count(css(".alarm text")) == 0
 }
 
 test "a day with no sessions marked is drawn without labels, until it's zoomed into" {

@@ -23,6 +23,7 @@ text { fill: var(--foreground); text-anchor: middle; }
 .alarm path { stroke: var(--tint); stroke-width: 1.5; }
 .alarm circle { fill: var(--tint); }
 .alarm text { fill: var(--card); font-weight: 700; }
+.repeat { opacity: 0.45; }
 
 .readout { pointer-events: none; }
 .readout path { stroke: var(--muted-foreground); }

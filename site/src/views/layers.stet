@@ -67,7 +67,19 @@ pub view Steps(frame: Plot) {
 }
 
 pub view Alarms(frame: Plot) {
-  for call in desk.day.calls_in(desk.session_index) {
+  live calls = desk.day.calls_in(desk.session_index)
+
+  // The repeats are drawn first, so that none of them covers a number.
+  for call in @calls {
+    for index, at in call.repeats key index {
+      if not frame.span.touches(at, at) { continue }
+      <g class="alarm repeat is-{call.outcome(desk.extra_wait).name}">
+        <path d="M{frame.x(at)} {marks.alarm_top}V{marks.repeat_y}"/>
+        <circle cx={frame.x(at)} cy={marks.repeat_y} r="6"/>
+      </g>
+    }
+  }
+  for call in @calls {
     if not frame.span.touches(call.verdict.at, call.verdict.at) { continue }
     x = frame.x(call.verdict.at)
     <g class="alarm is-{call.outcome(desk.extra_wait).name}">

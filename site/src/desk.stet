@@ -7,6 +7,7 @@ import ./rules/days { Call }
 import ./rules/recording { Recording }
 import ./rules/sessions
 import ./rules/settings { Settings }
+import ./rules/units { Millis }
 import ./simulation/lane
 
 pub var title = "Simulated day 1"
@@ -14,8 +15,8 @@ var days_simulated = 1
 var entries: Recording = lane.simulate_day(1).entries
 pub var extra_wait = 1000
 
-var chosen_session: Int? = none
-var chosen_index: Int? = none
+// A setting can join or part calls, so the chosen one is remembered by its time and not its number.
+var chosen_at: Millis? = none
 
 live saved = storage.slot("settings", Settings {})
 pub live tuning = @saved.value
@@ -23,12 +24,18 @@ pub live tuning = @saved.value
 live recorded = sessions.split(@entries)
 pub live day = days.analyze(@recorded, @tuning)
 
-// A recording opens at the session that has the most calls.
-live busiest = @day.busiest_session()
-pub live session_index = @chosen_session else @busiest
+// A recording opens at the session that has the most calls, and stays there if a setting changes
+// which that is.
+pub var session_index = @day.busiest_session()
 pub live trace = @day.traces[@session_index]
 
-pub live chosen_call: Call? = if @chosen_index is some(index) { @day.calls[index] } else { none }
+pub live chosen_call: Call? = if @chosen_at is some(at) {
+  @day.call_at(@session_index, at)
+} else {
+  none
+}
+
+live chosen_index = @chosen_call?.index
 live calls_before = @day.calls.count(call => call.session < @session_index)
 pub live previous_call = (@chosen_index else @calls_before) - 1
 pub live next_call = if @chosen_index is some(index) { index + 1 } else { @calls_before }
@@ -39,7 +46,7 @@ pub fn open(name: Str, opened: Recording) -> Bool {
 
   @title = name
   @entries = opened
-  (@chosen_session, @chosen_index) = (none, none)
+  (@session_index, @chosen_at) = (@day.busiest_session(), none)
   camera.reset()
   true
 }
@@ -60,7 +67,7 @@ pub fn set_extra_wait(wait: Int) { @extra_wait = wait }
 pub fn show_session(index: Int) {
   if not (0 <= index < @recorded.size) { return }
 
-  (@chosen_session, @chosen_index) = (index, none)
+  (@session_index, @chosen_at) = (index, none)
   camera.reset()
 }
 
@@ -71,7 +78,7 @@ pub fn show_call(index: Int) {
 
   call = @day.calls[index]
   if call.session != @session_index { show_session(call.session) }
-  @chosen_index = index
+  @chosen_at = call.verdict.at
   camera.glide_to(spans.around_alarm(@trace, call.verdict))
   Window.scroll_into_view("session")
 }
@@ -84,12 +91,12 @@ pub fn show_next_of(calls: [Call]) {
 }
 
 pub fn show_step(index: Int) {
-  @chosen_index = none
+  @chosen_at = none
   camera.glide_to(spans.around_step(@trace, index))
   Window.scroll_into_view("session")
 }
 
 pub fn show_whole_session() {
-  @chosen_index = none
+  @chosen_at = none
   camera.glide_to(camera.whole)
 }

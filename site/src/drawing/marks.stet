@@ -16,7 +16,7 @@ pub const scan_y = 44
 pub const alarm_top = 62
 pub const alarm_y = plot.bottom + 22
 
-// A repeat's dot sits higher, so that it clears the wait's label and shows behind its call's number.
+// A repeat's dot sits higher, so that a wait's label or a call's number doesn't hide it.
 pub const repeat_y = alarm_y - 14
 
 pub fn steps(frame: Plot, trace: Trace) -> List<StepMark> {

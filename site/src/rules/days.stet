@@ -42,10 +42,11 @@ pub fn analyze(recorded: [Session], settings: Settings) -> Day {
       invariant calls.flat_map(alarms_of)
         == alarms_before(traces, session) + numbered(session, trace.session.alarms[..done])
 
-      if calls.last() is some(call) and call.is_repeated_by(session, at) {
+      verdict = verdicts.judge(trace, at)
+      if calls.last() is some(call) and call.is_repeated_by(session, verdict) {
         calls[calls.size - 1].repeats.push(at)
       } else {
-        calls.push(Call { index: calls.size, session, verdict: verdicts.judge(trace, at) })
+        calls.push(Call { index: calls.size, session, verdict })
       }
     }
   }
@@ -55,8 +56,10 @@ pub fn analyze(recorded: [Session], settings: Settings) -> Day {
 
 pub fn Call.alarms(self) -> List<Millis> { [@verdict.at] + @repeats }
 
-fn Call.is_repeated_by(self, session: Int, at: Millis) -> Bool {
-  session == @session and at - (@repeats.last() else @verdict.at) <= longest_repeat_gap
+// An alarm at an unexplained change never joins a needless call, where it would look needless too.
+fn Call.is_repeated_by(self, session: Int, alarm: Verdict) -> Bool {
+  if @verdict.cause.is_needless and alarm.cause is :unexplained { return false }
+  session == @session and alarm.at - (@repeats.last() else @verdict.at) <= longest_repeat_gap
 }
 
 pub fn Call.outcome(self, extra_wait: Millis) -> Outcome {
@@ -87,6 +90,11 @@ pub fn Day.needless_count(self) -> Int {
 
 pub fn Day.calls_in(self, session: Int) -> List<Call> {
   @calls.filter(call => call.session == session)
+}
+
+// The call that an alarm belongs to.
+pub fn Day.call_at(self, session: Int, alarm: Millis) -> Call? {
+  @calls.first_where(call => call.session == session and call.alarms().has(alarm))
 }
 
 // The position of the first session that has the most calls.

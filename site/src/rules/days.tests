@@ -494,6 +494,30 @@ test "no call spans two sessions" {
   expect day.calls.map(call => (call.session, call.verdict.cause)) == [(0, :bag), (1, :unknown)]
 }
 
+test "an unscanned weight's first alarm isn't hidden in a needless call" {
+  day = day_with_alarms(bouncing_beans[..4] + ["00:03.5,weight,1300"], ["02.3", "03", "04.5", "06"])
+  expect soundings(day) == [[2300, 3000], [4500, 6000]]
+  expect answers(day) == [(:settling, :helps(600)), (:unexplained, :no_use)]
+}
+
+test "the weight arrives when its rise begins" {
+  lines = bouncing_beans[..4] + ["00:03.5,weight,1600", "00:03.8,weight,1300", "00:30,end"]
+  expect soundings(day_with_alarms(lines, ["02.3", "03.499"])) == [[2300, 3499]]
+  expect soundings(day_with_alarms(lines, ["02.3", "03.5", "03.5"])) == [[2300], [3500, 3500]]
+}
+
+test "nor is an alarm at an unexplained fall" {
+  day = day_with_alarms(bouncing_beans[..4] + ["00:03.5,weight,200"], ["02.3", "04.5"])
+  expect answers(day) == [(:settling, :helps(600)), (:unexplained, :no_use)]
+}
+
+test "such an alarm does repeat a call that doesn't look needless" {
+  weights: List<Str> = ["00:00,weight,0", "00:02,weight,900", "00:04,weight,1600", "00:30,end"]
+  (first, cause) = each(("01.5", Cause.unknown), ("03", Cause.unexplained))
+  day = day_with_alarms(weights, [first, "04.5"])
+  expect answers(day) == [(cause, :no_use)] and day.calls[0].repeats.size == 1
+}
+
 test "the busiest session is the first with the most calls, and not the most alarms" {
   lines: List<Str> = ["00:00,start", "00:10,start", "00:20,start", "00:00,weight,0"]
   expect day_with_alarms(lines, ["01", "02", "03", "11", "15", "21", "25"]).busiest_session() == 1

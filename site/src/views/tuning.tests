@@ -1,5 +1,5 @@
-import test_tabs { css }
-import ../fixtures { open_morning }
+import test_tabs { css, open_tab }
+import ../fixtures { open_morning, paste }
 
 with test_tabs
 
@@ -29,4 +29,43 @@ test "each setting changes the analysis, and outlasts a reload" {
   tab.type("Settled within", "7")
   tab.reload()
   expect tab.texts(css(".slider b")) == ["±15 g", "120 g", "±7 g", "0.9 s"]
+}
+
+// The second shopper's penne is 20 g over. If that's allowed, the alarm at it is a repeat.
+const heavy_penne = """
+  09:00:00, start
+  09:00:00, weight, 0
+  09:00:05, alarm
+  10:00:00, start
+  10:00:01, scan, 400, Beans
+  10:00:02, weight, 400
+  10:00:02.2, alarm
+  10:00:03, scan, 500, Penne
+  10:00:04, weight, 920
+  10:00:05, alarm
+  10:00:30, end
+  """
+
+test "a setting that joins two calls, or parts them, keeps the chosen alarm" {
+  set_time_limit(120s)
+  tab = open_tab("/")
+  paste(tab, heavy_penne)
+  tab.click("Alarm 3")
+  tab.type("Tolerance", "20")
+  expect tab.is_visible("Alarm 2 of 2, at 10:00:02.2") and tab.is_disabled("Next alarm")
+  expect tab.is_visible("It sounded once more, at 10:00:05.0.")
+  tab.click("Reset")
+  expect tab.is_visible("Alarm 3 of 3, at 10:00:05.0")
+}
+
+test "a recording opens at the session with the most calls, and a setting doesn't leave it" {
+  set_time_limit(120s)
+  tab = open_tab("/")
+  paste(tab, heavy_penne)
+  expect tab.has_text(css("#session h2"), "Session 2")
+  tab.type("Tolerance", "20")
+  expect tab.has_text(css("#session h2"), "Session 2")
+  tab.click("Open a recording")
+  tab.click("Trace it")
+  expect tab.has_text(css("#session h2"), "Session 1")
 }

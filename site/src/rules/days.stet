@@ -17,6 +17,13 @@ pub type Day { pub readonly traces: List<Trace>, pub readonly calls: List<Call> 
   claim @calls.flat_map(alarms_of) == alarms_before(@traces, @traces.size)
   // Calls are numbered without gaps, and each is judged on the trace of its own session.
   claim every index, call in @calls { call.index == index and is_judged(@traces, call) }
+  // An alarm joins the call before it just when it's a repeat.
+  claim every call in @calls { is_chain(call) }
+  claim every next in 1..@calls.size { are_apart(@calls[next - 1], @calls[next]) }
+  // No alarm at an unexplained change is waved away, whether it's a call's first or a repeat.
+  claim every call in @calls {
+    if call.verdict.cause.is_needless { hides_nothing(@traces[call.session], call) }
+  }
   // Only a needless call can be avoided, and only by some wait.
   claim every call in @calls {
     if call.verdict.waiting is :helps(needed) { needed > 0 and call.verdict.cause.is_needless }
@@ -38,13 +45,25 @@ pub fn analyze(recorded: [Session], settings: Settings) -> Day {
   traces = recorded.map(session => Trace(session, settings))
   var calls = List<Call>()
   for session, trace in traces {
+    invariant if calls.last() is some(call) { call.session < session }
+
     for done, at in trace.session.alarms {
       invariant calls.flat_map(alarms_of)
         == alarms_before(traces, session) + numbered(session, trace.session.alarms[..done])
 
+      // The latest call ends with the alarm before this one, unless it's an earlier session's.
+      invariant if calls.last() is some(call) {
+        call.session < session
+          or (call.session == session
+            and done > 0
+            and last_alarm(call) == trace.session.alarms[done - 1])
+      }
+
       verdict = verdicts.judge(trace, at)
       if calls.last() is some(call) and call.is_repeated_by(session, verdict) {
+        spec before = calls
         calls[calls.size - 1].repeats.push(at)
+        proof repeat_comes_last(before, calls, at)
       } else {
         calls.push(Call { index: calls.size, session, verdict })
       }
@@ -138,6 +157,8 @@ spec fn alarms_of(call: Call) -> [(Int, Millis)] {
   numbered(call.session, [call.verdict.at] + call.repeats)
 }
 
+spec fn last_alarm(call: Call) -> Millis { call.repeats.last() else call.verdict.at }
+
 spec fn numbered(session: Int, alarms: [Millis]) -> [(Int, Millis)] {
   alarms.map(at => (session, at))
 }
@@ -154,8 +175,44 @@ spec fn is_judged(traces: [Trace], call: Call) -> Bool {
     and verdicts.has_right_wait(trace, call.verdict)
 }
 
+// Whether each repeat comes at most three seconds after the alarm before it.
+spec fn is_chain(call: Call) -> Bool {
+  every index, at in call.repeats {
+    previous = if index == 0 { call.verdict.at } else { call.repeats[index - 1] }
+    previous <= at <= previous + 3000
+  }
+}
+
+// Whether a call has a reason not to be part of the one before it.
+spec fn are_apart(earlier: Call, later: Call) -> Bool {
+  earlier.session != later.session
+    or later.verdict.at > last_alarm(earlier) + 3000
+    or (earlier.verdict.cause.is_needless and later.verdict.cause is :unexplained)
+}
+
+spec fn hides_nothing(trace: Trace, call: Call) -> Bool {
+  verdicts.may_be_excused(trace, call.verdict.at)
+    and every at in call.repeats { verdicts.may_be_excused(trace, at) }
+}
+
 spec fn is_avoided(call: Call, extra_wait: Millis) -> Bool {
   call.verdict.waiting is :helps(needed) and needed <= extra_wait
+}
+
+// A repeat of the latest call comes after every alarm so far.
+proof fn repeat_comes_last(before: [Call], after: [Call], at: Millis) {
+  spec last = before.size - 1
+
+  require last >= 0 and after.size == before.size and after[..last] == before[..last]
+  require after[last].session == before[last].session
+  require after[last].verdict.at == before[last].verdict.at
+  require after[last].repeats == before[last].repeats + [at]
+
+  claim after.flat_map(alarms_of) == before.flat_map(alarms_of) + [(before[last].session, at)]
+
+  prove alarms_of(after[last]) == alarms_of(before[last]) + [(before[last].session, at)]
+  prove before == before[..last] + [before[last]]
+  prove after == before[..last] + [after[last]]
 }
 
 // The headline can't oversell waiting. A wait of zero avoids nothing, and a longer one never avoids

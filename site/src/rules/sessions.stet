@@ -28,6 +28,7 @@ pub type Session {
   claim every later in 0..@scans.size {
     every earlier in 0..later { @scans[earlier].at <= @scans[later].at }
   }
+  claim every next in 1..@alarms.size { @alarms[next - 1] <= @alarms[next] }
 
 // A session runs from a start to the next end or start. A stretch that has no start is a session
 // too if it has a scan or an alarm, so none of those is ever lost. Each stretch begins with the

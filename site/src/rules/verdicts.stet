@@ -265,6 +265,17 @@ spec fn is_in_question(trace: Trace, index: Int, at: Millis) -> Bool {
     or (tracing.lies_on_scale(trace, index, at) and is_first_since(trace, index, at))
 }
 
+// An alarm mustn't look needless while an unexplained change is fresh, or if it's the first since
+// an unexplained weight that's still on the scale.
+pub spec fn may_be_excused(trace: Trace, at: Millis) -> Bool {
+  every index, step in trace.steps() {
+    is_fresh = trace.reasons[index] is :unexplained | :taken_off(_) | :suspect_fall
+      and step.from <= at <= step.to + 10_000
+    not is_fresh
+      and not (tracing.lies_on_scale(trace, index, at) and is_first_since(trace, index, at))
+  }
+}
+
 // Whether no alarm has come between a step's beginning and this one.
 spec fn is_first_since(trace: Trace, index: Int, at: Millis) -> Bool {
   every alarm in trace.session.alarms { alarm < trace.steps()[index].from or at <= alarm }

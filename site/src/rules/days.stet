@@ -210,7 +210,6 @@ proof fn repeat_comes_last(before: [Call], after: [Call], at: Millis) {
 
   claim after.flat_map(alarms_of) == before.flat_map(alarms_of) + [(before[last].session, at)]
 
-  prove alarms_of(after[last]) == alarms_of(before[last]) + [(before[last].session, at)]
   prove before == before[..last] + [before[last]]
   prove after == before[..last] + [after[last]]
 }

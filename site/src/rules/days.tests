@@ -523,3 +523,39 @@ test "the busiest session is the first with the most calls, and not the most ala
   expect day_with_alarms(lines, ["01", "02", "03", "11", "15", "21", "25"]).busiest_session() == 1
   expect day_with_alarms(lines, []).busiest_session() == 0
 }
+
+// The pauses are whole seconds, or a millisecond more, so that ties and near misses are common.
+fn made_up_day(events: [(u8, u8)]) -> Day {
+  kinds: List<recording.Happening> = [
+    :alarm, :alarm, :alarm, :alarm, :weight(0), :weight(55), :weight(110), :weight(900), :start,
+  ]
+  var entries: List<recording.Entry> = [recording.Entry { at: 0, what: :weight(0) }], at = 0
+  for (pause, kind) in events {
+    at += [0, 1000, 2000, 3000, 3001][pause % 5]
+    entries.push(recording.Entry { at, what: kinds[kind % 9] })
+  }
+
+  analyze(sessions.split(entries), Settings {})
+}
+
+test "every alarm leads to the call that a slow model puts it in" (events: List<(u8, u8)>) {
+  day = made_up_day(events)
+  var counts = List.filled(day.traces.size, 0)
+  for session, traced in day.traces {
+    var first: Verdict? = none
+    for index, at in traced.session.alarms {
+      alone = verdicts.judge(traced, at)
+      is_soon = traced.session.alarms[..index].any(earlier => at - earlier <= 3000)
+      if not is_soon or (alone.cause is :unexplained and first?.cause.is_needless == true) {
+        first = alone
+        counts[session] += 1
+      }
+
+      found = day.call_at(session, at)
+      expect found?.index == counts.sum() - 1 and found?.verdict == first
+    }
+  }
+
+  expect Outcome.all.sum(outcome => day.count(outcome, 1000)) == counts.sum()
+  expect day.busiest_session() == counts.find(counts.max() else 0)
+}

@@ -63,7 +63,7 @@ The brief leaves these choices open. Its explanations are likely ones, since any
 - Any fall that never comes back, and settles within tolerance of 0 g, leaves no parcels, unless it's only a knock.
 - An alarm is a **repeat** if it comes at most three seconds after the alarm before it in the same session, or at the same moment. It belongs to the same **call** as that one, so a chain of repeats is one call, however long it lasts. The three seconds are a guess, since a recording doesn't say which alarms are repeats.
 - A call has the time, the cause, the explanation and the wait of its first alarm, by the rules below.
-- **An alarm that would be "Unexplained weight" never joins a call that looks needless.** It begins a new call, however soon it comes. So a setting can change the number of calls. It does join a call that's already "Unexplained weight" or "No settled change".
+- **An alarm that would be "Unexplained weight" never joins a call that looks needless.** It begins a new call, however soon it comes. It does join a call that's already "Unexplained weight" or "No settled change". So a setting can change the number of calls, though not which alarm is chosen.
 - An **alarm** is blamed on a step that was under way, or settled in the ten seconds before it, or on a lift that wasn't yet back. An unexplained step comes first, then a bag from the last three seconds, then the latest. Drift, in which the scale never leaves tolerance of its old weight, comes last. Where that would give "Item already matched" and a lift isn't yet back, the blame goes to that lift, or the latest of several.
 - An alarm that's blamed on a load is "Packed together", and one on a move is "Moved to the trolley". For blame and for waiting, here and below, **a move and a load with an empty bag count as a bag**. Any other load counts as two items.
 - **The first alarm since an unexplained rise began** is "Unexplained weight", however late, if that rise is still on the scale. Alarms at the same moment are all the first, and a repeat counts as an alarm. The latest unexplained step that qualifies, by this rule or the one above, takes the blame, and the explanation says when it settled. Any other that's over ten seconds old is taken to have been dealt with. Each session is judged alone, so a weight isn't held against the next shopper.
@@ -73,6 +73,7 @@ The brief leaves these choices open. Its explanations are likely ones, since any
 ## Limits
 
 - **Bags and drift have no limit,** since a scale can't tell them from goods of that weight. Any number of unscanned things of 40 to 70 g are bags, and any number of rises of up to 15 g are drift. So a right call for such goods looks needless.
+- **A repeat may have had a cause of its own,** such as a bag that's set down just after an item. It's still part of that call, and is avoided if the call is.
 - **A scan is never taken back to suit a later step.** After scans of 400 g and 420 g, a step of 411 g takes the second, and leaves one of 432 g unexplained. So a needless call can look right.
 - **An item that's over its weight by a bag's looks like one in a bag.** So a right call for goods that are 40 to 70 g heavier than what was scanned looks needless.
 - **Items or parcels that aren't next to each other stay unexplained,** and so do two lifts that come back as one. Two items alone are still matched wherever they were scanned.
@@ -104,15 +105,17 @@ Matching:
 
 Alarms:
 
-- Each alarm's blamed step, its cause and whether it looks needless are as the rules above say. It's never called needless during an unexplained step or in the ten seconds after one. Here and below, a fall that begins with an unexplained weight on the scale is an unexplained step, unless it's a knock, and a move or a load with an empty bag counts as a bag.
-- **The first alarm after an unexplained weight arrives never looks needless while that weight is on the scale.** It arrives when its rise begins, and the alarm has to be in the same session.
+- **Every alarm belongs to exactly one call, and no call spans two sessions.** Calls are in order, and numbered without gaps.
+- Each repeat comes at most three seconds after the alarm before it. An alarm that comes so soon in the same session begins a new call only if it's "Unexplained weight" and the call before it looks needless.
+- Each call's blamed step, its cause and whether it looks needless are those of its first alarm, as the rules above say. No alarm, first or repeat, is in a needless call if it comes during an unexplained step or in the ten seconds after one. Here and below, a fall that begins with an unexplained weight on the scale is an unexplained step, unless it's a knock, and a move or a load with an empty bag counts as a bag.
+- **The first alarm after an unexplained weight arrives never looks needless while that weight is on the scale.** It arrives when its rise begins, and the alarm has to be in the same session. If it's a repeat, its call doesn't look needless.
 - A wait that's said to help is the shortest that would, to the millisecond, and waiting is said to help whenever it would by the rule above. When a wait is said to meet a bag, an unexplained step or a scale that never settles, it does.
 - No bag or unexplained step begins during such a wait. When it ends nothing is lifted off, and the scale isn't moving, apart from drift.
-- The headline counts each alarm once. Its needless calls are just those that look needless, and its avoided ones just those that the chosen wait is long enough for. A longer wait never avoids fewer, nor more than look needless. The legend's three counts add up to all the calls.
+- The headline counts each call once. Its needless calls are just those that look needless, and its avoided ones just those that the chosen wait is long enough for. A longer wait never avoids fewer, nor more than look needless. **The legend's three counts add up to all the calls.**
 
 The proofs are about calls that return, so they don't rule out a panic. They show that the page keeps these rules, and not that a real lane would behave as it assumes. They rely on a recording's being in order of time, which its type demands, by a check at run time wherever that isn't proved.
 
-The rest is only tested: reading and writing a recording's text, where sessions end, which stretches without a `start` are sessions, which session gets an event at the very moment of a `start` or `end`, how far back a session's first weight comes from, which of two equally likely explanations, loads or moves wins, how far off the table says a step is, the counts for each cause, that every scan left over is listed and that the near miss is the closest, rounding a wait up to a tenth of a second, and all that the page words and draws, including that the headline shows the proved counts. The tests use cases worked out by hand, generated ones, a slow model of loads and moves, and twelve simulated days whose true causes are known, as far as a scale could tell them. No recording from a real lane has been tried.
+The rest is only tested: reading and writing a recording's text, where sessions end, which stretches without a `start` are sessions, which session gets an event at the very moment of a `start` or `end`, how far back a session's first weight comes from, which of two equally likely explanations, loads or moves wins, how far off the table says a step is, the counts for each cause, which session a recording opens at, finding the chosen alarm's call, that every scan left over is listed and that the near miss is the closest, rounding a wait up to a tenth of a second, and all that the page words and draws, including that the headline shows the proved counts. The tests use cases worked out by hand, generated ones, slow models of loads, moves and calls, and twelve simulated days whose true causes are known, as far as a scale could tell them. No recording from a real lane has been tried.
 
 ## The code
 

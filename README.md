@@ -80,42 +80,61 @@ The brief leaves these choices open. Its explanations are likely ones, since any
 
 ## The rules, and what's proved
 
-These are proved for every recording and every setting, from the lines that were read to the headline's counts. They're claims in site/src/rules, mostly on the types `Session`, `Trace` and `Day`, which the page can't make or change for itself.
+These are proved for every recording and every setting, from the lines that were read to the headline's counts. They use the words of "How it decides". The claims are in site/src/rules, mostly on the types `Session`, `Trace` and `Day`, which the page can't make or change for itself.
+
+**The proofs are about steps in weight, one session at a time, and not about the goods themselves.** So they don't promise that unscanned goods are noticed. Those aren't "unexplained" if they weigh the same as a bag, drift, an unused scan or an earlier fall. They make no step at all if they arrive before the session's first settled weight, or after its last. And goods that come back in parts, or together with another lift, can count as moved to the trolley.
 
 Sessions and settled weights:
 
 - Each scan and each alarm is in exactly one session, and falls within its times. Every `start` begins a session.
 - **A weight holds until the next, across any `start` or `end`.** That leaves out the very moment at which a session ends, since a weight recorded then may belong to what follows.
-- A settled weight is the median of its readings, or the nearest to it that serves, as above. It lasts long enough, counting the stillness before a session for its first, every reading during it is close enough to it, and it goes on until one isn't or the session ends. Settled weights are in order, and don't overlap.
-- None is missed. If the scale is settled from some reading on, that reading is part of a settled weight. With the default settings, that's so whenever half a second of readings are all within 8 g of each other. If such a half second begins before a session and reaches into it, the session is settled from its beginning.
+- A settled weight is the one that the rule gives. The scale stays close to it for long enough, and it lasts until a reading strays or the session ends. Stillness before a session counts toward its first.
+- Settled weights are in order, and none overlaps another or is missed. With the default settings, a reading is part of a settled weight if the session's next half second, from that reading on, varies by 8 g at most. If such a half second reaches into a session from before, the session is settled from its beginning.
 - A step runs from the end of one settled weight to the start of the next, and weighs their difference.
 - **A session's steps add up exactly to its last settled weight minus its first,** in grams.
 
 Matching:
 
 - **Each scanned item explains at most one added weight.**
-- **A step with no explanation within tolerance stays unexplained.** Any other step is within tolerance of what explains it, and **each fall comes back at most once,** in a put-back or a load. No scan or lift counts that's over five minutes old, nor a scan that's over two seconds late, or late at all for a load.
-- A step is never left unexplained if a knock or a bag fits it, or an item, a pair or a lift that's in time and that earlier steps haven't used. None that fits is likelier than the one that's chosen, apart from a put-back that the next line rules out.
-- A rise is a load only if none of those fits. A load is a run of waiting items as above, and none that fits has more items, or as many and is closer. A rise that some load fits is never left unexplained. The proof only counts a bag or a fall that's lighter than the rise, since any other would fit with no items.
-- A move is of neighboring parcels that are still there, as above, and no others would be closer. A fall that never comes back, and fits some, is a move unless it's a knock or an unexplained weight is on the scale.
-- **Only goods that were accounted for going on are excused as moved, and each at most once.** That goes by weight, since a scale can't tell which goods were picked up.
-- **A rise that fits an item which was scanned since a fall began never puts that fall back,** if the scan is unused, and from the five minutes before the rise or during it.
-- **Nothing that's picked up while an unexplained weight is on the scale is excused as a lift or a move,** and nothing is put back from such a fall. A fall takes a weight off just when the rule above says so: the latest on the scale that fits, and never by a knock. What goes on next may still match a scan, or some earlier fall.
-- The "closest scan left over" for an unexplained weight is from the five minutes before it, and is never within tolerance of it.
+- **A step with no explanation within tolerance stays unexplained.** Any other step is within tolerance of what explains it.
+- **Each fall comes back at most once,** in a put-back or a load.
+- No scan or lift counts that's over five minutes old. Nor does a scan that's over two seconds late, or late at all for a load.
+- **A rise never puts a fall back if it fits an unused item that was scanned since that fall began.** The scan has to be from the five minutes before the rise, or during it.
+- Apart from that, a step is always explained if a knock or a bag fits it, or an item, a pair or a lift that's in time and unused. It gets the likeliest of them.
+- A rise is a load only if none of those fits, even one with a late scan. It's then the load with the most items, and the closest of those. A rise that some load fits is never left unexplained. A load's bag or fall is always lighter than the whole rise.
+- A fall that no rise brings back is a move just when it fits neighboring parcels that are still there, unless it's a knock or an unexplained weight is on the scale. It takes the closest fit.
+- **Only goods that were accounted for going on are excused as moved, and each at most once.**
+- **Nothing that's picked up while an unexplained weight is on the scale is excused as a lift or a move,** and nothing is put back from such a fall. Unless it's a knock, that fall is unexplained too, and takes off the latest unexplained weight that it fits, if any does. What goes on next may still match a scan, or some earlier fall.
+- The "closest scan left over" for an unexplained weight is from the five minutes before it or during it, and is never within tolerance of it.
 
-Alarms:
+Calls:
 
 - **Every alarm belongs to exactly one call, and no call spans two sessions.** Calls are in order, and numbered without gaps.
 - Each repeat comes at most three seconds after the alarm before it. An alarm that comes so soon in the same session begins a new call only if it's "Unexplained weight" and the call before it looks needless.
-- Each call's blamed step, its cause and whether it looks needless are those of its first alarm, as the rules above say. No alarm, first or repeat, is in a needless call if it comes during an unexplained step or in the ten seconds after one. Here and below, a fall that begins with an unexplained weight on the scale is an unexplained step, unless it's a knock, and a move or a load with an empty bag counts as a bag.
-- **The first alarm after an unexplained weight arrives never looks needless while that weight is on the scale.** It arrives when its rise begins, and the alarm has to be in the same session. If it's a repeat, its call doesn't look needless.
-- A wait that's said to help is the shortest that would, to the millisecond, and waiting is said to help whenever it would by the rule above. When a wait is said to meet a bag, an unexplained step or a scale that never settles, it does.
-- No bag or unexplained step begins during such a wait. When it ends nothing is lifted off, and the scale isn't moving, apart from drift.
-- The headline counts each call once. Its needless calls are just those that look needless, and its avoided ones just those that the chosen wait is long enough for. A longer wait never avoids fewer, nor more than look needless. **The legend's three counts add up to all the calls.**
+- A call's blamed step, its cause and whether it looks needless are what the rules give for its first alarm.
+- No alarm, first or repeat, is in a needless call if it comes during an unexplained step or in the ten seconds after one.
+- **The first alarm after an unexplained weight arrives is never in a needless call while that weight is on the scale.** It arrives when its rise begins. Later alarms may look needless with the weight still there.
+- The headline counts each call once, and its needless calls are just those that look needless. **The legend's three counts add up to all the calls.**
 
-The proofs are about calls that return, so they don't rule out a panic. They show that the page keeps these rules, and not that a real lane would behave as it assumes. They rely on a recording's being in order of time, which its type demands, by a check at run time wherever that isn't proved.
+Waiting is worked out for a call's first alarm alone. So "avoided" doesn't promise that its repeats would have been, even one at a bag or at a scale that never settles again. Here a move, or a load with an empty bag, counts as a bag.
 
-The rest is only tested: reading and writing a recording's text, where sessions end, which stretches without a `start` are sessions, which session gets an event at the very moment of a `start` or `end`, how far back a session's first weight comes from, which of two equally likely explanations, loads or moves wins, how far off the table says a step is, the counts for each cause, which session a recording opens at, finding the chosen alarm's call, that every scan left over is listed and that the near miss is the closest, rounding a wait up to a tenth of a second, and all that the page words and draws, including that the headline shows the proved counts. The tests use cases worked out by hand, generated ones, slow models of loads, moves and calls, and twelve simulated days whose true causes are known, as far as a scale could tell them. No recording from a real lane has been tried.
+- Waiting is said to help just when it would by the rule, and the wait is the shortest that would, to the millisecond.
+- No bag or unexplained step begins during such a wait. When it ends every lift is back, and the scale isn't moving, apart from drift.
+- When a wait is said to meet a bag, an unexplained step or a scale that never settles, it does.
+- The avoided calls are just those that the chosen wait is long enough for. A longer wait never avoids fewer, nor more than look needless.
+
+The proofs show that the page keeps these rules, and not that a real lane would behave as it assumes. They don't rule out a panic, or a very slow answer. They need a recording to be in order of time, which is checked as the page runs wherever it isn't proved.
+
+The rest is only tested:
+
+- Reading and writing a recording's text.
+- Where sessions end, which stretches without a `start` are sessions, which session gets an event at the very moment of a `start` or `end`, and how far back a session's first weight comes from.
+- Which of two equally likely explanations, loads or moves wins, and how far off the table says a step is.
+- That every scan left over is listed, and that the "closest scan left over" is the closest.
+- The counts for each cause, which session a recording opens at, finding the chosen alarm's call, and rounding a wait up to a tenth of a second.
+- All that the page words and draws, including that the headline and the legend show the proved counts.
+
+The tests use cases worked out by hand, generated ones, slow models of loads, moves and calls, and twelve simulated days whose true causes are known, as far as a scale could tell them. No recording from a real lane has been tried.
 
 ## The code
 

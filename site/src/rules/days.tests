@@ -451,6 +451,65 @@ test "a shopper can't move the last one's goods" {
   expect day.traces.map(steps_in) == [[(400, :item(0))], [(-400, :unexplained)]]
 }
 
+test "goods that come back in a bag, or too late for a put-back, weren't moved" {
+  lifted: List<Str> = [
+    "00:01,scan,400,Beans", "00:00,weight,0", "00:02,weight,400", "00:10,weight,0", "00:10.8,alarm",
+  ]
+  bagged: List<Str> = ["00:14,weight,455", "00:30,weight,455"]
+  late: List<Str> = ["06:40,weight,400", "07:10,weight,400"]
+  day = day_of(lifted + each(bagged, ["00:12,weight,5"] + bagged, late))
+  expect day.traces[0].reasons.filter(reason => reason is not :no_change)
+    == [:item(0), :unexplained, :unexplained]
+  expect answers(day) == [(:unexplained, :no_use)]
+}
+
+const beans_and_butter: List<Str> = [
+  "00:01,scan,400,Beans", "00:04,scan,250,Butter", "00:00,weight,0", "00:02,weight,400",
+  "00:05,weight,650",
+]
+
+test "nor were two lifts that come back as one" {
+  weights: List<Str> = [
+    "00:20,weight,400", "00:22,weight,0", "00:26,weight,650", "00:40,weight,650",
+  ]
+  day = day_with_alarms(beans_and_butter + weights, ["20.8", "27"])
+  expect steps_in(day.traces[0])[2..]
+    == [(-250, :unexplained), (-400, :unexplained), (650, :unexplained)]
+  expect (day.needless_count(), day.calls.size) == (0, 2)
+}
+
+test "nor was a lift that comes back in two parts" {
+  weights: List<Str> = [
+    "00:20,weight,0", "00:24,weight,400", "00:26,weight,650", "00:40,weight,650",
+  ]
+  day = day_with_alarms(beans_and_butter + weights, ["21"])
+  expect steps_in(day.traces[0])[2..]
+    == [(-650, :unexplained), (400, :unexplained), (250, :unexplained)]
+  expect (day.needless_count(), day.calls.size) == (0, 1)
+}
+
+test "a move stands if the next rise is explained, whatever comes after that" {
+  day = day_of([
+    "00:01,scan,400,Beans",
+    "00:13,scan,250,Butter",
+    "00:00,weight,0",
+    "00:02,weight,400",
+    "00:10,weight,0",
+    "00:14,weight,250",
+    "00:18,weight,1150",
+    "00:30,weight,1150",
+    "00:10.8,alarm",
+  ])
+  expect day.traces[0].reasons == [:item(0), moved([(0, 400)]), :item(1), :unexplained]
+  expect answers(day) == [(:moved, :no_use)]
+}
+
+test "or if the unexplained rise is the next shopper's" {
+  weights: List<Str> = ["00:00,weight,0", "00:02,weight,400", "00:08,weight,0", "00:41,weight,700"]
+  expect day_of(two_shoppers + weights).traces.map(trace => trace.reasons)
+    == [[:item(0), moved([(0, 400)])], [:unexplained]]
+}
+
 // Each alarm's time is in seconds.
 fn day_with_alarms(lines: [Str], alarms: [Str]) -> Day {
   day_of(lines + alarms.map(at => "00:{at},alarm").map(line => line[..]))

@@ -83,6 +83,7 @@ pub fn Evidence.explain(self) -> List<Reason> {
   claim excuses_no_fall_beside_unexplained(self, result)
   claim puts_back_no_new_item(self, result)
   claim moves.moves_only_known_goods(result)
+  claim moves.moves_nothing_that_may_be_back(self, result)
 
   matched = @match_in_order()
   reasons = moves.mark(self, matched)

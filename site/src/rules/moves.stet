@@ -186,6 +186,22 @@ pub spec fn moves_only_known_goods(reasons: [Reason]) -> Bool {
   }
 }
 
+// What went off may be what came back unexplained. So after a move, something that's accounted for
+// goes on before any unexplained weight does.
+pub spec fn moves_nothing_that_may_be_back(evidence: Evidence, reasons: [Reason]) -> Bool {
+  every added in 0..reasons.size {
+    every fall in 0..added {
+      if reasons[fall] is :moved(_)
+          and reasons[added].is_unexplained()
+          and evidence.steps[added].grams > 0 {
+        any between in fall + 1..added {
+          reasons[between] is :item(_) | :pair(_, _) | :bag | :load(_) | :put_back(_)
+        }
+      }
+    }
+  }
+}
+
 // Whether the only reasons that have changed are those of unexplained falls, to moves that fit.
 pub spec fn marks_only_moves(evidence: Evidence, matched: [Reason], reasons: [Reason]) -> Bool {
   reasons.size <= matched.size and every at, reason in reasons {

@@ -45,6 +45,8 @@ pub type Trace {
   claim every at in 0..@reasons.size { moves.has_the_best_move(@evidence, @reasons, at) }
   // Only goods that were accounted for going on are excused as moved, and each at most once.
   claim moves.moves_only_known_goods(@reasons)
+  // No fall is excused as a move when the next thing to go on the scale is unexplained.
+  claim moves.moves_nothing_that_may_be_back(@evidence, @reasons)
   claim matching.spares_honest_shoppers(@evidence, @reasons)
   claim matching.puts_back_no_new_item(@evidence, @reasons)
   // Nothing that's picked up while an unexplained weight is on the scale is excused as a lift or a

@@ -60,6 +60,7 @@ The brief leaves these choices open. Its explanations are likely ones, since any
 - Of several loads, the one with the most items wins, then the closest. Any other tie goes to a run alone, then one with a fall, then one with a bag, and after that to the earliest run and the earliest fall.
 - Each rise that's an item, two items, a bag or a load leaves a **parcel** on the scale. It weighs what that step did, less any fall that the step brought back. A session starts with none.
 - A fall that would be unexplained, and never comes back, is a **move** to the trolley if it's within tolerance of one or more parcels that are still there, with no other between them in order of arrival. Falls are taken in order. The closest fit wins, and those parcels are gone. A tie goes to the fit that begins with the earliest parcel, and then to the one with fewer.
+- **A fall is never a move if the next rise in its session is unexplained,** however much later that is, since the scale can't tell what came back. A knock or drift doesn't count as that rise. The fall stays unexplained, and counts so for alarms, and an alarm that's blamed on it names the rise.
 - Any fall that never comes back, and settles within tolerance of 0 g, leaves no parcels, unless it's only a knock.
 - An alarm is a **repeat** if it comes at most three seconds after the alarm before it in the same session, or at the same moment. It belongs to the same **call** as that one, so a chain of repeats is one call, however long it lasts. The three seconds are a guess, since a recording doesn't say which alarms are repeats.
 - A call has the time, the cause, the explanation and the wait of its first alarm, by the rules below.
@@ -76,13 +77,14 @@ The brief leaves these choices open. Its explanations are likely ones, since any
 - **A repeat may have had a cause of its own,** such as a bag that's set down just after an item. It's still part of that call, and is avoided if the call is.
 - **A scan is never taken back to suit a later step.** After scans of 400 g and 420 g, a step of 411 g takes the second, and leaves one of 432 g unexplained. So a needless call can look right.
 - **An item that's over its weight by a bag's looks like one in a bag.** So a right call for goods that are 40 to 70 g heavier than what was scanned looks needless.
+- **An honest move is unexplained if unscanned goods go on next,** or anything else that isn't explained. So a needless call can look right.
 - **Items or parcels that aren't next to each other stay unexplained,** and so do two lifts that come back as one. Two items alone are still matched wherever they were scanned.
 
 ## The rules, and what's proved
 
 These are proved for every recording and every setting, from the lines that were read to the headline's counts. They use the words of "How it decides". The claims are in site/src/rules, mostly on the types `Session`, `Trace` and `Day`, which the page can't make or change for itself.
 
-**The proofs are about steps in weight, one session at a time, and not about the goods themselves.** So they don't promise that unscanned goods are noticed. Those aren't "unexplained" if they weigh the same as a bag, drift, an unused scan or an earlier fall. They make no step at all if they arrive before the session's first settled weight, or after its last. And goods that come back in parts, or together with another lift, can count as moved to the trolley.
+**The proofs are about steps in weight, one session at a time, and not about the goods themselves.** So they don't promise that unscanned goods are noticed. Those aren't "unexplained" if they weigh the same as a bag, drift, an unused scan or an earlier fall. They make no step at all if they arrive before the session's first settled weight, or after its last. And goods that come back can still count as moved to the trolley, if the next rise is something else that's explained, or if they pass for that.
 
 Sessions and settled weights:
 
@@ -102,7 +104,8 @@ Matching:
 - **A rise never puts a fall back if it fits an unused item that was scanned since that fall began.** The scan has to be from the five minutes before the rise, or during it.
 - Apart from that, a step is always explained if a knock or a bag fits it, or an item, a pair or a lift that's in time and unused. It gets the likeliest of them.
 - A rise is a load only if none of those fits, even one with a late scan. It's then the load with the most items, and the closest of those. A rise that some load fits is never left unexplained. A load's bag or fall is always lighter than the whole rise.
-- A fall that no rise brings back is a move just when it fits neighboring parcels that are still there, unless it's a knock or an unexplained weight is on the scale. It takes the closest fit.
+- A fall that no rise brings back is a move just when it fits neighboring parcels that are still there, unless it's a knock, an unexplained weight is on the scale, or the next rise is unexplained. It takes the closest fit.
+- **No fall is excused as a move when the next thing to go on the scale in that session is unexplained.**
 - **Only goods that were accounted for going on are excused as moved, and each at most once.**
 - **Nothing that's picked up while an unexplained weight is on the scale is excused as a lift or a move,** and nothing is put back from such a fall. Unless it's a knock, that fall is unexplained too, and takes off the latest unexplained weight that it fits, if any does. What goes on next may still match a scan, or some earlier fall.
 - The "closest scan left over" for an unexplained weight is from the five minutes before it or during it, and is never within tolerance of it.

@@ -144,7 +144,10 @@ fn taken_off_story(trace: Trace, added: Int, fall: Int) -> Text {
 fn unexplained_story(trace: Trace, index: Int) -> Text {
   grams = trace.steps()[index].grams
   if grams < 0 {
-    return "{in_grams(-grams)} left the scale, and wasn’t seen to come back."
+    back = moves.possible_return(trace.evidence, trace.reasons, index)
+      else return "{in_grams(-grams)} left the scale, and wasn’t seen to come back."
+    rise = trace.steps()[back]
+    return "{in_grams(-grams)} left the scale, and may have come back in the unexplained {as_change(rise.grams)} at {units.to_tenth(rise.to)}, so it isn’t excused as a move."
   }
 
   opening = "Nothing accounts for {as_change(grams)} to within {in_grams(trace.evidence.settings.tolerance)}."

@@ -101,6 +101,12 @@ test "a fall beside an unexplained weight isn't said to have stayed away" {
     == "400 g left while an unexplained weight was on the scale, so it isn’t excused as a lift. The step settled at 00:00:20.0."
 }
 
+test "nor is one that an unexplained rise follows" {
+  beans: List<Str> = ["01,scan,400,Beans", "02,weight,400", "10,weight,0", "10.8,alarm"]
+  expect told(beans + ["12,weight,5", "14,weight,460"])[0]
+    == "400 g left the scale, and may have come back in the unexplained +455 g at 00:00:14.0, so it isn’t excused as a move. The step settled at 00:00:10.0."
+}
+
 test "an unexplained step's story says when it settled" {
   late: List<Str> = ["02,weight,900", "20,scan,400,Beans", "22,weight,1300", "22.2,alarm"]
   expect told(late)[0].starts_with("Nothing accounts for +900 g")

@@ -90,6 +90,7 @@ pub fn Evidence.explain(self) -> List<Reason> {
   proof moves_change_no_match(self, matched, reasons)
   proof honest_shoppers_are_spared(self, reasons)
   proof moves.known_goods_move_once(self, reasons)
+  proof moves.nothing_moved_may_be_back(self, reasons)
   reasons
 }
 

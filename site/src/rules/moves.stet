@@ -1,5 +1,5 @@
-// Finds the falls that took goods to the trolley. A fall that comes back is a lift instead, so this
-// can only be done once all of a session's rises are matched.
+// Finds the falls that took goods to the trolley. A fall that comes back, or may have, is no move,
+// so this can only be done once all of a session's rises are matched.
 import ./loads { Load }
 import ./matching { Evidence, Reason }
 import ./units { Grams }
@@ -18,15 +18,16 @@ pub fn mark(evidence: Evidence, matched: [Reason]) -> List<Reason> {
   claim result.size == matched.size and marks_only_moves(evidence, matched, result)
   claim every at in 0..result.size { has_the_best_move(evidence, result, at) }
 
-  var reasons = List<Reason>(), on_scale = List<Parcel>()
+  var reasons: List<Reason> = matched, on_scale = List<Parcel>()
   for at, step in evidence.steps {
-    invariant reasons.size == at and marks_only_moves(evidence, matched, reasons)
+    invariant reasons.size == matched.size and marks_only_moves(evidence, matched, reasons)
+    invariant every later in at..reasons.size { reasons[later] == matched[later] }
     invariant every done in 0..at { has_the_best_move(evidence, reasons, done) }
     invariant lists_what_is_there(evidence, reasons, at, on_scale)
 
     spec before = reasons
-    reasons.push(matched[at])
-    if matched[at] is :unexplained and step.grams < 0 {
+    is_open = reasons[at] is :unexplained and step.grams < 0
+    if is_open and possible_return(evidence, reasons, at) is none {
       found = closest(on_scale, -step.grams, evidence.settings.tolerance)
       spec searched = on_scale
       if found is some((first, end)) {
@@ -51,6 +52,21 @@ pub fn mark(evidence: Evidence, matched: [Reason]) -> List<Reason> {
   }
 
   reasons
+}
+
+// The next rise after a fall, if that's unexplained. The scale can't tell what went on, so it may
+// be the fall's goods. A knock or drift isn't a rise.
+pub fn possible_return(evidence: Evidence, reasons: [Reason], fall: Int) -> Int? {
+  require 0 <= fall < reasons.size == evidence.steps.size
+  claim (result is not none) == may_be_back(evidence, reasons, fall)
+
+  for later in fall + 1..reasons.size {
+    if evidence.steps[later].grams > 0 and reasons[later] is not :no_change {
+      return if reasons[later] is :unexplained { later } else { none }
+    }
+  }
+
+  none
 }
 
 // Where the neighboring parcels that best fit a weight begin and end. The first found wins a tie.
@@ -100,18 +116,32 @@ fn closest(parcels: [Parcel], grams: Grams, tolerance: Grams) -> (Int, Int)? {
 // The rest of this file states the rules for the prover. They call none of the search's code.
 
 // A move is of parcels that its fall could have taken, and none would be closer. A fall that could
-// have taken any isn't left unexplained.
+// have taken any is left unexplained just if it may be back.
 pub spec fn has_the_best_move(evidence: Evidence, reasons: [Reason], at: Int) -> Bool {
   opaque
   fall = -evidence.steps[at].grams
   match reasons[at] {
-    :moved(parcels) => could_take(evidence, reasons, at, parcels) and every others: List<Parcel> {
-      if could_take(evidence, reasons, at, others) {
-        grams_off(parcels, fall) <= grams_off(others, fall)
+    :moved(parcels) => not may_be_back(evidence, reasons, at)
+      and could_take(evidence, reasons, at, parcels)
+      and every others: List<Parcel> {
+        if could_take(evidence, reasons, at, others) {
+          grams_off(parcels, fall) <= grams_off(others, fall)
+        }
       }
-    }
-    :unexplained => every others: List<Parcel> { not could_take(evidence, reasons, at, others) }
+    :unexplained => may_be_back(evidence, reasons, at)
+      or every others: List<Parcel> { not could_take(evidence, reasons, at, others) }
     else => true
+  }
+}
+
+// Whether an unexplained rise follows a step, with no rise between them but knocks and drift.
+spec fn may_be_back(evidence: Evidence, reasons: [Reason], at: Int) -> Bool {
+  any rise in at + 1..reasons.size {
+    reasons[rise] is :unexplained
+      and evidence.steps[rise].grams > 0
+      and every between in at + 1..rise {
+        evidence.steps[between].grams <= 0 or reasons[between] is :no_change
+      }
   }
 }
 

@@ -54,6 +54,18 @@ test "a fall is never a move while an unexplained weight is on the scale" {
   expect taken([400], [400, 900, -900, -400]) == [[0]]
 }
 
+test "nor if the next rise is unexplained, which leaves its parcel for a later fall" {
+  expect reasons([400], [400, -400, each(16, 900)])[1] == :unexplained
+  expect reasons([400], [400, -400, 900, -900, -400])[4] == :moved([Parcel { step: 0, grams: 400 }])
+}
+
+test "a knock or another fall isn't that rise, and anything that explains a rise is" {
+  expect taken([400], [400, -400, each(15, 0, -15, -700), 900]) == []
+  expect taken([400, 250], [400, -400, each(250, 55, 305), 900]) == [[0]]
+  expect taken([400], [400, -700, -400, 700, 900]) == [[0]]
+  expect taken([400, 12], [400, -400, 11, 900]) == [[0]]
+}
+
 test "a fall that empties the scale for good leaves no parcels" {
   expect taken([400], [400, -700, -400], first_weight: each(285, 315)) == []
   expect taken([400], [400, -700, -400], first_weight: each(284, 316)) == [[0]]

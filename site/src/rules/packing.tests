@@ -82,6 +82,9 @@ test "loads and moves agree with a slow model" (seed: u32) {
     List.filled_by(60, _ => (u8(dice.below(256)), u8(dice.below(256)), u8(dice.below(256))))
   )
   found = evidence.explain()
+  rises = List
+    .filled_by(found.size, at => at)
+    .filter(at => evidence.steps[at].grams > 0 and found[at] is not :no_change)
   var parcels = List<Parcel>()
   for at, step in evidence.steps {
     reason = found[at]
@@ -91,7 +94,10 @@ test "loads and moves agree with a slow model" (seed: u32) {
 
     if step.grams < 0 and reason is :unexplained | :moved(_) {
       rows = stretches(parcels).map(row => ((step.grams + row.sum(each => each.grams)).abs(), row))
-      if rows.sorted_by(((off, _)) => off).first() is some((off, row)) and off <= 15 {
+      next_rise = rises.first_where(rise => rise > at).map(rise => found[rise])
+      if rows.sorted_by(((off, _)) => off).first() is some((off, row))
+          and off <= 15
+          and next_rise is not some(:unexplained) {
         expect reason == :moved(row)
         parcels.retain(parcel => not row.has(parcel))
       } else {

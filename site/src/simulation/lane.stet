@@ -58,6 +58,8 @@ type Lane {
   // Whether a weight that may be unscanned has gone on since the last call.
   is_call_due: Bool = false,
   causes: List<Cause> = [],
+  // The positions among `causes` of this shopper's moves since anything last went on the scale.
+  last_moves: List<Int> = [],
 }
 
 pub fn simulate_day(seed: Int) -> Simulated {
@@ -75,6 +77,7 @@ pub fn simulate_day(seed: Int) -> Simulated {
 fn Lane.serve_shopper(edit self) {
   @scale.clear()
   @bagged.clear()
+  @last_moves.clear()
   (@has_unscanned, @is_call_due) = (false, false)
   @scale.note(:start)
   @pause(1500, 3000)
@@ -140,7 +143,12 @@ fn Lane.scan_several(edit self, least: Int, most: Int) -> Grams {
 
 fn Lane.set_down(edit self, grams: Grams) {
   @scale.change(grams, @dice.between(550, 900), swing: grams.abs() / 4)
-  if grams > 0 { @bagged.push(grams) }
+  if grams > 0 { @note_bagged(grams) }
+}
+
+fn Lane.note_bagged(edit self, grams: Grams) {
+  @bagged.push(grams)
+  @last_moves.clear()
 }
 
 fn Lane.call_attendant(edit self, cause: Cause) {
@@ -156,7 +164,9 @@ fn Lane.upset(edit self, cause: Cause, grams: Grams) {
   @wait_for_attendant()
 }
 
+// For all that the scale can tell, these are the goods that were just moved, coming back.
 fn Lane.slip_in(edit self, grams: Grams) {
+  for call in @last_moves { @causes[call] = :unexplained }
   @has_unscanned = true
   @upset(:unexplained, grams)
 }
@@ -166,7 +176,7 @@ fn Lane.wait_for_attendant(edit self) { @pause(10 * second, 14 * second) }
 fn Lane.drop(edit self, grams: Grams) {
   @call_attendant(:settling)
   @scale.change(grams, @dice.between(1200, 2600), swing: 150 + grams / 2)
-  @bagged.push(grams)
+  @note_bagged(grams)
   @wait_for_attendant()
 }
 
@@ -205,6 +215,7 @@ fn Lane.move_to_trolley(edit self) {
   kept = if @has_unscanned { 0 } else { @dice.between(0, @bagged.size - 3) }
   grams = @bagged[kept..].sum()
   @bagged.truncate(kept)
+  @last_moves.push(@causes.size)
   @upset(if @has_unscanned { :unexplained } else { :moved }, -grams)
   @has_unscanned = false
 }

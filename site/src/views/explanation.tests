@@ -60,6 +60,20 @@ test "a fall beside an unexplained weight is shown as unexplained, and says why"
   expect tab.has_text(css(".verdict"), "400 g left while an unexplained weight was on the scale")
 }
 
+test "goods that come back in a bag are shown as unexplained, going and coming" {
+  set_time_limit(120s)
+  tab = open_tab("/")
+  lines = [
+    "01,scan,400,Beans", "00,weight,0", "02,weight,400", "10,weight,0", "14,weight,455",
+    "30,weight,455", "10.8,alarm",
+  ]
+  paste(tab, lines.map(line => "09:00:{line}").join("\n"))
+  expect tab.texts(css(".cause")) == ["Unexplained weight 1"]
+  expect tab.texts(css(".step.is-unexplained text")) == ["−400 g unexplained", "+455 g unexplained"]
+  tab.click("Next alarm")
+  expect tab.has_text(css(".verdict"), "may have come back in the unexplained +455 g")
+}
+
 test "an alarm at a lift, a load or a move lists its goods" {
   set_time_limit(120s)
   tab = open_tab("/")

@@ -49,6 +49,7 @@ proof fn search_is_whole(
   found: (Int, Int)?,
 ) {
   require 0 <= at < reasons.size <= evidence.steps.size and evidence.steps[at].grams < 0
+  require not may_be_back(evidence, reasons, at)
   require lists_what_is_there(evidence, reasons, at, on_scale)
   require is_the_closest(on_scale, -evidence.steps[at].grams, evidence.settings.tolerance, found)
   require if found is some((first, end)) {
@@ -93,8 +94,11 @@ proof fn later_steps_change_no_move(
   after: [Reason],
   at: Int,
 ) {
-  require 0 <= at < before.size <= after.size <= evidence.steps.size
-  require every done in 0..=at { before[done] == after[done] }
+  require 0 <= at < before.size <= evidence.steps.size and after.size == before.size
+  require every step in 0..before.size {
+    before[step] == after[step] or (step > at and evidence.steps[step].grams < 0)
+  }
+
   require has_the_best_move(evidence, before, at)
   claim has_the_best_move(evidence, after, at)
 }
@@ -103,4 +107,11 @@ pub proof fn known_goods_move_once(evidence: Evidence, reasons: [Reason]) {
   require reasons.size == evidence.steps.size
   require every at in 0..reasons.size { has_the_best_move(evidence, reasons, at) }
   claim moves_only_known_goods(reasons)
+}
+
+pub proof fn nothing_moved_may_be_back(evidence: Evidence, reasons: [Reason]) {
+  require reasons.size == evidence.steps.size
+  require every at in 0..reasons.size { matching.is_borne_out(evidence, reasons, at) }
+  require every at in 0..reasons.size { has_the_best_move(evidence, reasons, at) }
+  claim moves_nothing_that_may_be_back(evidence, reasons)
 }

@@ -37,6 +37,32 @@ test "that day's causes and its alarm filter have loads and moves, and count eve
   expect tab.texts(css("tbody td:nth-child(3)")) == List.filled(count, "{cause.label}")
 }
 
+test "that day has a notice once its times are cut to whole seconds, until it settles for longer" {
+  set_time_limit(120s)
+  tab = open_tab("/")
+  expect tab.count(css(".notice")) == 0
+  expect tab.texts(css(".cause")).has("Moved to the trolley 3")
+
+  tab.click("Download")
+  lines = tab.downloads()[0].text().lines()[1..].map(line => "{line[..8]}{line[12..]}")
+  tab.add_file("cut.csv", "text/csv", lines.join("\n").bytes)
+  tab.click("Open a recording")
+  tab.drop_files(css(".drop-zone"), ["cut.csv"])
+  expect becomes_true(30s, () => tab.texts(css("h1"))[0].starts_with("6 of 55 calls"))
+  expect tab.texts(css(".notice")) == [
+    "Every weight’s time is a whole second. With such times a moving scale can look settled, so the counts may be wrong. Try setting “Settled for” above a second.",
+  ]
+  expect tab.value("Settled for") == "500"
+
+  tab.type("Settled for", "1000")
+  expect tab.count(css(".notice")) == 1
+  tab.type("Settled for", "1100")
+  expect tab.count(css(".notice")) == 0
+  expect tab.texts(css("h1")) == [
+    "46 of 55 calls for an attendant look needless. Waiting 1.0 s longer would have avoided 11.",
+  ]
+}
+
 test "a pasted recording is summed up" {
   set_time_limit(120s)
   tab = open_morning()

@@ -38,6 +38,8 @@ A recording has an event on each line, with commas or tabs between its parts:
 
 Weights are whole grams, and each holds until the next, so a gap in the log looks like a still scale. Lines of one kind must be in order of time, and after midnight the hours go on from 24. With no `start` or `end`, the recording is one session. Scans or alarms between two shoppers get a session of their own. A scan at the very moment of a `start` is the new shopper's. Any other scan, or an alarm, at the moment of an `end` belongs to the one who's leaving. Other ties go by the order of the lines.
 
+With times in whole seconds a moving scale can look settled, so the counts may be wrong. If every weight's time is a whole second, and "Settled for" is 1.0 s or less, a notice by the headline says so, and suggests setting it above a second. The notice changes no count and no setting.
+
 A weight holds across any `start` or `end`. Every session starts with the last weight recorded before it, unless one is recorded at that very moment. So a log that's silent between shoppers needs a weight at each `start`, or the last shopper's goods will seem to be on the scale still.
 
 Open a long recording as a file, and mark its sessions. Twelve hours at ten readings a second then open in about two seconds. Pasting them takes about half a minute. As one session they take from 2 seconds to a minute, the most for a busy lane with a noisy scale, since the work grows with the square of a session's steps.

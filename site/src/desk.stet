@@ -21,6 +21,10 @@ var chosen_at: Millis? = none
 live saved = storage.slot("settings", Settings {})
 pub live tuning = @saved.value
 
+// A weight that's timed to the second holds for a whole one, even if the scale was moving.
+live has_whole_seconds = recording.weighs_on_whole_seconds(@entries)
+pub live may_look_settled = @has_whole_seconds and @tuning.hold <= units.second
+
 live recorded = sessions.split(@entries)
 pub live day = days.analyze(@recorded, @tuning)
 

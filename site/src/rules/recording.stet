@@ -26,6 +26,10 @@ fn is_in_order(entries: [Entry]) -> Bool {
   true
 }
 
+pub fn weighs_on_whole_seconds(entries: [Entry]) -> Bool {
+  entries.all(entry => entry.what is not :weight(_) or entry.at % units.second == 0)
+}
+
 pub table Mistake | advice: Str {
   time            | "Begin the line with a time, such as 08:15:02.4, and a comma."
   kind            | "After the time, write weight, scan, alarm, start or end."

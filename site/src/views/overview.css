@@ -1,5 +1,6 @@
 .headline { display: grid; gap: 0.15rem; }
-.headline p { margin: 0; color: var(--muted-foreground); overflow-wrap: anywhere; }
+.headline p:first-child { margin: 0; color: var(--muted-foreground); overflow-wrap: anywhere; }
+.notice { margin: 0.35rem 0 0; }
 h1 { font-size: clamp(1.25rem, 2vw, 1.7rem); line-height: 1.25; letter-spacing: -0.02em; }
 h1 em { font-style: normal; color: var(--avoided); }
 

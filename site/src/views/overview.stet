@@ -21,6 +21,11 @@ pub view Headline() {
         </em>
       }
     </h1>
+    if desk.may_look_settled {
+      <p class="notice alert warning" role="status">
+        "Every weight’s time is a whole second. With such times a moving scale can look settled, so the counts may be wrong. Try setting “Settled for” above a second."
+      </p>
+    }
   </hgroup>
 }
 

@@ -1,4 +1,4 @@
-import test_tabs { becomes_true, css, open_tab }
+import test_tabs { BrowserTab, becomes_true, css, open_tab }
 import ../fixtures { morning, paste }
 import ../simulation/lane
 
@@ -116,4 +116,52 @@ test "a file that's dropped outside the dialog brings it up, and loses nothing" 
   expect tab.value("Recording") == morning
   tab.click("Cancel")
   expect tab.is_visible("Pasted recording · 2 sessions")
+}
+
+// The scale's log has no line break after its last weight.
+fn add_logs(tab: BrowserTab, alarm: Str = "alarm") {
+  weights = ["00, weight, 0", "02, weight, 600", "02.4, weight, 400", "30, weight, 400"]
+  tab.add_file("scale.csv", "text/csv", weights.map(line => "09:00:{line}").join("\n").bytes)
+  tab.add_file("till.csv", "text/csv", "09:00:01, scan, 400, Beans\n09:00:02.3, {alarm}\n".bytes)
+}
+
+test "files that are dropped together open as one recording, in either order" {
+  set_time_limit(120s)
+  (first, second) = each(("scale.csv", "till.csv"), ("till.csv", "scale.csv"))
+  tab = open_tab("/")
+  add_logs(tab)
+  tab.click("Open a recording")
+  tab.drop_files(css(".drop-zone"), [first, second])
+  expect tab.is_visible("{first} + {second} · 1 session")
+  expect tab.texts(css(".cause")) == ["Item still settling 1"]
+  tab.click("Next alarm")
+  expect tab.is_visible("Yes, 0.6 s was enough.")
+}
+
+test "a bad line in one of them is named by its file and its number there, and nothing opens" {
+  set_time_limit(120s)
+  tab = open_tab("/")
+  add_logs(tab, alarm: "alram")
+  tab.click("Open a recording")
+  tab.drop_files(css(".drop-zone"), each(["scale.csv", "till.csv"], ["till.csv", "scale.csv"]))
+  expect tab.texts(css("dialog .alert")) == [
+    "till.csv, line 2: “09:00:02.3, alram”. After the time, write weight, scan, alarm, start or end.",
+  ]
+  expect tab.has_text(css(".headline"), "Simulated day 1")
+}
+
+test "a file that's dropped at the foot of a tall window brings up the dialog" {
+  set_time_limit(120s)
+  tab = open_tab("/")
+  add_logs(tab)
+  tab.resize(2560, 1600)
+  tab.click("Open a recording")
+  tab.drop_files(css(".drop-zone"), ["scale.csv"])
+
+  // A test can only drop on an element, so this is the one that has to reach the foot.
+  whole = css("body > :has(> main)")
+  box = tab.bounding_box(whole)
+  expect (box.x, box.y, box.width, box.height) == (0.0, 0.0, 2560.0, 1600.0)
+  tab.drop_files(whole, ["till.csv"])
+  expect tab.count(css("dialog")) == 1
 }

@@ -1,3 +1,4 @@
+import random
 import test_tabs { BrowserTab, becomes_true, css, open_tab }
 import ../fixtures { morning, paste }
 import ../simulation/lane
@@ -148,6 +149,47 @@ test "a bad line in one of them is named by its file and its number there, and n
     "till.csv, line 2: “09:00:02.3, alram”. After the time, write weight, scan, alarm, start or end.",
   ]
   expect tab.has_text(css(".headline"), "Simulated day 1")
+}
+
+// Cuts the lines into a few files, as different programs might write them.
+fn cut_up(lines: [Str], edit dice: random.Rng) -> List<Text> {
+  cuts = List.filled_by(dice.between(1, 3), _ => dice.below(lines.size + 1)).sorted()
+  ends = [0] + cuts + [lines.size]
+  List.filled_by(ends.size - 1, part => {
+    line_break = ["\n", "\r\n"][dice.below(2)]
+    (head, foot) = (["", "\u{feff}"][dice.below(2)], ["", line_break][dice.below(2)])
+    "{head}{lines[ends[part]..ends[part + 1]].join(line_break)}{foot}"
+  })
+}
+
+test "however a log is cut into files, all of it opens, or the file that's at fault is named" {
+  set_time_limit(120s)
+  var dice = random.new(1)
+  tab = open_tab("/")
+  for round in 0..6 {
+    texts = cut_up(morning.lines(), edit dice)
+    names = List.filled_by(texts.size, part => "{round}-{part}.csv")
+    dropped = names.map(name => name[..])
+    for part, text in texts { tab.add_file(names[part], "text/csv", text.bytes) }
+
+    bad = dice.below(texts.size + 1)
+    (name, bytes, said) = if round % 2 == 0 {
+      ("photo.jpg", concat([[u8(255), 216]]), "photo.jpg couldn’t be read")
+    } else {
+      ("notes.txt", concat(["# Lane 4\n\nsoon"]), "notes.txt, line 3: “soon”")
+    }
+
+    tab.add_file(name, "text/plain", bytes)
+    before = tab.texts(css(".headline"))
+    tab.click("Open a recording")
+    tab.drop_files(css(".drop-zone"), dropped[..bad] + [name] + dropped[bad..])
+    expect tab.has_text(css("dialog .alert"), said) and tab.texts(css(".headline")) == before
+
+    tab.drop_files(css(".drop-zone"), dropped)
+    expect tab.is_visible("{names.join(" + ")} · 2 sessions")
+    tab.click("Download")
+    expect recording.read(tab.downloads()[round].text()) == recording.read(morning)
+  }
 }
 
 test "a file that's dropped at the foot of a tall window brings up the dialog" {

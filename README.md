@@ -15,7 +15,9 @@ Should a repeat ever begin a call of its own? The ticket on repeats gives no exc
 
 ## Using it
 
-The page opens on a simulated day. **Open a recording** takes your own, pasted or as a file, and **Download** saves the one that's open. A file that's dropped on the page brings up that dialog.
+The page opens on a simulated day. **Open a recording** takes your own, pasted or as a file, and **Download** saves the one that's open. A file that's dropped anywhere on the page brings up that dialog.
+
+Files that are dropped on the dialog together, such as the scale's log and the till's, open as one recording, under a title that names them. It's as if their lines were joined in the order given, and a file that's dropped while others are still being read joins them. If one can't be read or has a bad line, nothing opens, and the message names that file, and the line by its number there.
 
 - Click an alarm, in the day's strip, on the trace or in the table, to zoom into it. N and P go to the next and the previous one, and Escape shows the whole session. In the alarm table, Escape clears the search or closes the filter instead, and the alarm stays chosen.
 - Wherever the page counts, numbers, lists or steps through alarms, it goes by calls, so an alarm and its repeats have one number. A recording opens at the session with the most calls.

@@ -16,6 +16,9 @@
 
 html, body { background: light-dark(#f2f4f7, #0d1015); }
 
+/* This takes dropped files, so it reaches the window's foot however short the page is. */
+.whole-window { min-height: 100dvh; }
+
 .top { display: flex; flex-wrap: wrap; align-items: center; gap: 0.5rem; padding: 0.55rem 1.5rem; background: var(--card); border-bottom: 1px solid var(--border); }
 .name { display: flex; align-items: center; gap: 0.5rem; margin-right: auto; font-size: 1.05rem; font-weight: 650; }
 .name svg { color: var(--scanned); }

@@ -38,7 +38,8 @@ pub table Mistake | advice: Str {
   order           | "This is earlier than the last line of its kind. After midnight, count on from 24:00:00."
 }
 
-pub data BadLine { number: Int, mistake: Mistake }
+// `log` is a position among the logs that were read together, and `number` counts that one's lines.
+pub data BadLine { log: Int = 0, number: Int, mistake: Mistake }
 
 fn Happening.word(self) -> Str {
   match self {
@@ -50,19 +51,24 @@ fn Happening.word(self) -> Str {
   }
 }
 
-// Returns the entries in order of time. Only lines of the same kind have to be in order already, so
-// the scale's log and the till's can be pasted one after the other.
-pub fn read(text: Str) -> Recording {
-  var entries = List<Entry>(), latest = Map<Text, Millis>()
-  for index, line in (text.strip_prefix("\u{feff}") else text).lines() {
-    if is_remark(line.trim()) { continue }
-    entry = read_line(line) catch mistake { fail BadLine { number: index + 1, mistake } }
-    if entry.at < (latest.get(entry.what.word()) else 0) {
-      fail BadLine { number: index + 1, mistake: :order }
-    }
+pub fn read(text: Str) -> Recording { read_joined([text]) }
 
-    latest[entry.what.word()] = entry.at
-    entries.push(entry)
+// Returns the entries in order of time. Only lines of the same kind have to be in order already, so
+// the scale's log and the till's can come one after the other.
+pub fn read_joined(logs: [Str]) -> Recording {
+  var entries = List<Entry>(), latest = Map<Text, Millis>()
+  for log, text in logs {
+    for index, line in (text.strip_prefix("\u{feff}") else text).lines() {
+      if is_remark(line.trim()) { continue }
+      number = index + 1
+      entry = read_line(line) catch mistake { fail BadLine { log, number, mistake } }
+      if entry.at < (latest.get(entry.what.word()) else 0) {
+        fail BadLine { log, number, mistake: :order }
+      }
+
+      latest[entry.what.word()] = entry.at
+      entries.push(entry)
+    }
   }
 
   in_order(entries)

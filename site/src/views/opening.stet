@@ -1,4 +1,4 @@
-// The dialog for pasting a recording, or choosing its file.
+// The dialog for pasting a recording, or choosing or dropping its files.
 import icons { Icon }
 import uploads
 import extra/code_view
@@ -20,25 +20,31 @@ const example = """
   09:30:12.0, end
   """
 
+data NamedLog { name: Text, text: Text }
+
 // This outlives the dialog, so that a stray click outside it doesn't lose what was pasted.
 var draft = ""
 
 pub view OpenDialog(on.close) {
   var problem = ""
   var marks = List<code_view.Mark>()
+  var being_read = List<File>()
 
-  fn open(title: Str, text: Str) {
+  fn open(logs: [NamedLog]) {
     @marks = []
-    entries = recording.read(text) catch bad {
-      line = text.lines()[bad.number - 1]
-      @problem = "{title}, line {bad.number}: “{line.trim().first_bytes(60)}”. {bad.mistake.advice}"
-      if text == @draft {
+    entries = recording.read_joined(logs.map(log => log.text[..])) catch bad {
+      log = logs[bad.log]
+      line = log.text.lines()[bad.number - 1]
+      @problem =
+        "{log.name}, line {bad.number}: “{line.trim().first_bytes(60)}”. {bad.mistake.advice}"
+      if log.text == @draft {
         @marks = [code_view.Mark { line: bad.number, start: 0, end: line.size }]
       }
 
       return
     }
 
+    title = logs.map(log => log.name).join(" + ")
     if desk.open(title, entries) {
       on.close()
     } else {
@@ -46,16 +52,24 @@ pub view OpenDialog(on.close) {
     }
   }
 
-  action open_file(files: List<File>) {
+  // Files that come while others are being read join them, so that none is lost.
+  action open_files(files: List<File>) {
     restart if running
 
-    file = files.first() else return
-    name = Files.name(file)
-    if await Files.read_text(file) is some(text) {
-      open(name, text)
-    } else {
-      @problem = "{name} couldn’t be read as UTF-8 text."
+    @being_read += files
+    var logs = List<NamedLog>()
+    for file in copy @being_read {
+      name = Files.name(file)
+      text = await Files.read_text(file) else {
+        (@being_read, @problem) = ([], "{name} couldn’t be read as UTF-8 text.")
+        return
+      }
+
+      logs.push(NamedLog { name, text })
     }
+
+    @being_read = []
+    if not logs.is_empty() { open(logs) }
   }
 
   // The field would keep Tab for indenting, until an Escape that here closes the dialog.
@@ -67,11 +81,17 @@ pub view OpenDialog(on.close) {
     Window.focus(if event.shift { last } else { "choose-file" })
   }
 
-  <dialog.Dialog aria-label="Open a recording" class="opening" on.close={on.close()}>
-    <uploads.DropZone class="stack" on.files={open_file(value)}>
+  // The drop zone doesn't reach the dialog's margin or its backdrop.
+  <dialog.Dialog
+    aria-label="Open a recording"
+    class="opening"
+    on.close={on.close()}
+    on.drop={open_files(event.files)}
+  >
+    <uploads.DropZone class="stack" on.files={open_files(value)}>
       <h2>"Open a recording"</h2>
       <p class="muted">
-        "Paste a lane’s log or drop its file here. It never leaves this browser. Each line is a time and one of these, divided by commas or tabs:"
+        "Paste a lane’s log or drop its files here. It never leaves this browser. Each line is a time and one of these, divided by commas or tabs:"
       </p>
       <Format/>
       <code_view.CodeField
@@ -85,7 +105,7 @@ pub view OpenDialog(on.close) {
       />
       if not @problem.is_empty() { <p class="alert danger" role="alert">{@problem}</p> }
       <footer class="row">
-        <uploads.FileButton id="choose-file" multiple={false} on.files={open_file(value)}>
+        <uploads.FileButton id="choose-file" multiple={false} on.files={open_files(value)}>
           <Icon name={icons.folder_open}/>"Choose a file"
         </uploads.FileButton>
         if @draft.is_blank() {
@@ -98,7 +118,7 @@ pub view OpenDialog(on.close) {
           id="trace-it"
           class="primary"
           disabled={@draft.is_blank()}
-          on.click={open("Pasted recording", @draft)}
+          on.click={open([NamedLog { name: "Pasted recording", text: @draft }])}
         >
           "Trace it"
         </button>

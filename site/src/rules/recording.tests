@@ -49,6 +49,19 @@ test "a bad line is named, with its mistake" {
   expect false
 }
 
+fn refusal(logs: [Str]) -> BadLine? {
+  _ = read_joined(logs) catch bad { return bad }
+  none
+}
+
+test "a line is refused if it's over twelve hours before the first weight" {
+  evening = "23:59:50, weight, 0\n23:59:55, scan, 400, Beans\n23:59:59, weight, 400\n"
+  expect refusal(["{evening}{each("24:00:00.2", "11:59:50")}, alarm"]) is none
+
+  bad = refusal(["{evening}{each("00:00:00.2", "11:59:49.9")}, alarm"])
+  expect bad?.number == 4 and bad?.mistake.advice.ends_with("count on from 24:00:00.") == true
+}
+
 test "what's written reads back the same" (rows: List<(u16, u8, i16)>) {
   names = ["Milk", `12" pizza`, "Nuts, salted", "501", `"Best" tea`]
   var entries = List<Entry>(), at = 0

@@ -62,6 +62,36 @@ test "a line is refused if it's over twelve hours before the first weight" {
   expect bad?.number == 4 and bad?.mistake.advice.ends_with("count on from 24:00:00.") == true
 }
 
+// The lane is open from 18:00 to 06:00. Each kind of event has a log of its own, and any of those
+// may come first.
+test "a clock that goes back to 00:00 is refused at the first line to show it" (
+  rows: List<(u16, u8)>,
+  turn: u8,
+) {
+  kinds: List<Happening> = [:weight(0), :scan(400, "Beans"), :alarm, :start, :end]
+  midnight = 24 * units.hour
+  var entries: List<Entry> = [Entry { at: midnight - 1000, what: :weight(0) }]
+  for (seconds, kind) in rows {
+    entries.push(Entry {
+      at: midnight + (Int(seconds) % 43_200 - 21_600) * 1000,
+      what: kinds[kind % 5],
+    })
+  }
+
+  entries.sort_by(entry => entry.at)
+  logs = List.filled_by(5, log => entries.filter(entry => entry.what == kinds[(log + turn) % 5]))
+  expect refusal(logs.map(log => write(log)).map(text => text[..])) is none
+
+  wrapped = logs.map(log => write(log.map(entry => Entry { ..entry, at: entry.at % midnight })))
+  bad = refusal(wrapped.map(text => text[..]))
+  expect bad?.log == logs.find_where(log => log.any(entry => entry.at >= midnight))
+  if bad is some(found) {
+    // A log's first line has its headings.
+    expect logs[found.log].find_where(entry => entry.at >= midnight) == found.number - 2
+    expect found.mistake.advice.ends_with("count on from 24:00:00.")
+  }
+}
+
 test "what's written reads back the same" (rows: List<(u16, u8, i16)>) {
   names = ["Milk", `12" pizza`, "Nuts, salted", "501", `"Best" tea`]
   var entries = List<Entry>(), at = 0

@@ -10,6 +10,9 @@ import ./units { Grams, Millis }
 // No bagging scale holds a tonne, so a larger number is a mistake in the recording.
 const heaviest = 1_000_000
 
+// A line that's any further before the first weight is likely to be from after midnight.
+const longest_lead = 12 * units.hour
+
 pub type Happening = start | end | weight(Grams) | scan(grams: Grams, name: Text) | alarm
 pub data Entry { at: Millis, what: Happening }
 
@@ -36,6 +39,7 @@ pub table Mistake | advice: Str {
   weight          | "Give the weight in whole grams, such as 1030, up to a million."
   scan            | "Give the item's weight in whole grams, from 0 to a million, and then its name."
   order           | "This is earlier than the last line of its kind. After midnight, count on from 24:00:00."
+  too_early       | "This is over twelve hours before the first weight. After midnight, count on from 24:00:00."
 }
 
 // `log` is a position among the logs that were read together, and `number` counts that one's lines.
@@ -56,14 +60,19 @@ pub fn read(text: Str) -> Recording { read_joined([text]) }
 // Returns the entries in order of time. Only lines of the same kind have to be in order already, so
 // the scale's log and the till's can come one after the other.
 pub fn read_joined(logs: [Str]) -> Recording {
+  first_weight = first_weight_at(logs)
   var entries = List<Entry>(), latest = Map<Text, Millis>()
   for log, text in logs {
-    for index, line in (text.strip_prefix("\u{feff}") else text).lines() {
+    for index, line in lines_of(text) {
       if is_remark(line.trim()) { continue }
       number = index + 1
       entry = read_line(line) catch mistake { fail BadLine { log, number, mistake } }
       if entry.at < (latest.get(entry.what.word()) else 0) {
         fail BadLine { log, number, mistake: :order }
+      }
+
+      if first_weight is some(first) and entry.at < first - longest_lead {
+        fail BadLine { log, number, mistake: :too_early }
       }
 
       latest[entry.what.word()] = entry.at
@@ -73,6 +82,21 @@ pub fn read_joined(logs: [Str]) -> Recording {
 
   in_order(entries)
 }
+
+// This is none if a line that can't be read comes first, since that may have been the weight.
+fn first_weight_at(logs: [Str]) -> Millis? {
+  for text in logs {
+    for line in lines_of(text) {
+      if is_remark(line.trim()) { continue }
+      entry = read_line(line) catch _ { return none }
+      if entry.what is :weight(_) { return entry.at }
+    }
+  }
+
+  none
+}
+
+fn lines_of(text: Str) -> List<Str> { (text.strip_prefix("\u{feff}") else text).lines() }
 
 // A scan at the very moment of a start is the new shopper's. Any other scan, or an alarm, at the
 // moment of an end belongs to the one who's leaving. Other ties keep the order of their lines.

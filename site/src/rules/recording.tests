@@ -54,6 +54,13 @@ fn refusal(logs: [Str]) -> BadLine? {
   none
 }
 
+test "a weight with a comma and a unit is refused, but a name may begin with a weight" {
+  empty = "09:00:00, weight, 0\n"
+  expect refusal(["{empty}09:00:01,scan,{each("1,030 g", "1,030g")},Milk"])
+    == BadLine { number: 2, mistake: :scan }
+  expect read("{empty}09:00:01, scan, 512, 500 g Penne")[1].what == :scan(512, "500 g Penne")
+}
+
 test "a line is refused if it's over twelve hours before the first weight" {
   evening = "23:59:50, weight, 0\n23:59:55, scan, 400, Beans\n23:59:59, weight, 400\n"
   expect refusal(["{evening}{each("24:00:00.2", "11:59:50")}, alarm"]) is none

@@ -61,6 +61,20 @@ test "a weight with a comma and a unit is refused, but a name may begin with a w
   expect read("{empty}09:00:01, scan, 512, 500 g Penne")[1].what == :scan(512, "500 g Penne")
 }
 
+test "however a weight is written, it's read in full or refused" (small: u16, form: u8) {
+  grams = Int(small) * [1, 15][form % 2]
+  number = each("{grams}", grams.with_commas())
+  unit = each("", "g", " g", "G", "  G")
+  (kind, name) = each(("weight", ""), ("scan", ""), ("scan", "Milk"), ("scan", "500 g Penne"))
+  line = ["09:00:00", kind, "{number}{unit}", name].join([",", ", ", "\t"][form % 3])
+  entries = read(line) catch _ {
+    expect "{number}{unit}" != "{grams}"
+    return
+  }
+
+  expect entries[0].what is :weight(found) | :scan(found, _) and found == grams
+}
+
 test "a line is refused if it's over twelve hours before the first weight" {
   evening = "23:59:50, weight, 0\n23:59:55, scan, 400, Beans\n23:59:59, weight, 400\n"
   expect refusal(["{evening}{each("24:00:00.2", "11:59:50")}, alarm"]) is none

@@ -38,7 +38,7 @@ A recording has an event on each line, with commas or tabs between its parts:
     09:30:03.4, weight, 1068
     09:30:12.0, end
 
-Weights are whole grams, and each holds until the next, so a gap in the log looks like a still scale. Lines of one kind must be in order of time, and after midnight the hours go on from 24. So a recording is refused at its first line that's more than twelve hours before its first weight. With no `start` or `end`, the recording is one session. Scans or alarms between two shoppers get a session of their own. A scan at the very moment of a `start` is the new shopper's. Any other scan, or an alarm, at the moment of an `end` belongs to the one who's leaving. Other ties go by the order of the lines.
+Weights are whole grams, with no comma or unit. So `scan,1,030,Milk` and `scan,1,030 g,Milk` are refused, though a name such as "500 g Penne" is fine. Each weight holds until the next, so a gap in the log looks like a still scale. Lines of one kind must be in order of time, and after midnight the hours go on from 24. So a recording is refused at its first line that's more than twelve hours before its first weight. With no `start` or `end`, the recording is one session. Scans or alarms between two shoppers get a session of their own. A scan at the very moment of a `start` is the new shopper's. Any other scan, or an alarm, at the moment of an `end` belongs to the one who's leaving. Other ties go by the order of the lines.
 
 With times in whole seconds a moving scale can look settled, so the counts may be wrong. If every weight's time is a whole second, and "Settled for" is 1.0 s or less, a notice by the headline says so, and suggests setting it above a second. The notice changes no count and no setting.
 

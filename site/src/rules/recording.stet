@@ -151,9 +151,11 @@ fn read_scan(details: Str) -> Happening? {
   :scan(grams, if name.is_empty() { "Unnamed item" } else { unquoted(name) })
 }
 
-// Whether this is what's left of "1,030, Milk" once the "1" has been taken for the weight.
+// Whether this is what's left of "1,030, Milk" or "1,030 g, Milk" once the "1" has been taken for
+// the weight.
 fn is_thousands_group(rest: Str) -> Bool {
-  (digits, _) = next_field(rest)
+  (field, _) = next_field(rest)
+  digits = (field.strip_suffix("g") else field.strip_suffix("G") else field).trim()
   digits.size == 3 and digits.parse_digits(10) is not none
 }
 

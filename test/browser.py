@@ -68,6 +68,11 @@ class Tab:
         buttons = "[...document.querySelectorAll('button')]"
         self.run(f"{buttons}.find(it => it.textContent == {label!r}).click()")
 
+    def slide(self, label, value):
+        slider = f"document.querySelector('input[aria-label=\"{label}\"]')"
+        moved = "new Event('input', { bubbles: true })"
+        self.run(f"Object.assign({slider}, {{ value: {value} }}).dispatchEvent({moved})")
+
     def box(self, selector):
         self.run("Promise.allSettled(document.getAnimations().map(it => it.finished))")
         return self.run(f"document.querySelector({selector!r}).getBoundingClientRect().toJSON()")

@@ -51,7 +51,9 @@ pub fn Reason.uses(self, scan: Int) -> Bool {
   }
 }
 
+// Being in order of time, a step only has to be compared with what's recent.
 pub data Evidence { steps: List<Step>, scans: List<Scan>, settings: Settings }
+  where steps.is_sorted_by(step => step.from) and scans.is_sorted_by(scan => scan.at)
 
 // The change in weight that a reason would account for. A lift is only weighed as it comes back.
 pub fn Evidence.expected(self, reason: Reason) -> Grams {
@@ -100,7 +102,9 @@ fn Evidence.match_in_order(self) -> List<Reason> {
   claim every reason in result { reason is not :moved(_) }
 
   var reasons = List<Reason>(), is_used = List.filled(@scans.size, false)
-  var is_on_scale = List<Bool>()
+
+  // The falls that could still come back, and the unexplained rises that are on the scale.
+  var away = List<Int>(), on_scale = List<Int>()
   for at, step in @steps {
     // The reasons so far hold up.
     invariant reasons.size == at and is_well_matched(self, reasons)
@@ -108,11 +112,18 @@ fn Evidence.match_in_order(self) -> List<Reason> {
     // The marks on the scans agree with them.
     invariant every scan, is_gone in is_used { is_gone == not is_spare(reasons, at, scan) }
 
-    // So do those on the steps.
-    invariant is_on_scale.size == at
-      and every added, is_on in is_on_scale { is_on == is_still_on(self, reasons, added, at) }
+    // So do the two lists of steps, though `away` may have falls that have just grown too old.
+    invariant lists_what_is_on(self, reasons, on_scale)
+    invariant every fall in away {
+      0 <= fall < at and reasons[fall] is :unexplained and @steps[fall].grams < 0
+    }
 
-    reason = @reason_for(step, reasons, is_used, is_on_scale)
+    invariant every fall in 0..at {
+      if at < @steps.size and could_come_back(self, reasons, at, fall) { away.has(fall) }
+    }
+
+    away.retain(fall => @steps[fall].to >= step.from - memory)
+    reason = @reason_for(step, reasons, is_used, away, on_scale)
     match reason {
       :item(scan) => is_used[scan] = true
       :pair(one, other) => {
@@ -120,15 +131,20 @@ fn Evidence.match_in_order(self) -> List<Reason> {
         is_used[other] = true
       }
       :load(load) => use_up(edit is_used, load.scans)
-      :taken_off(added) => is_on_scale[added] = false
+      :taken_off(added) => on_scale.retain(other => other != added)
       else => {}
     }
 
     // A fall only counts as a lift once its weight has come back.
     spec before = reasons
-    if reason.brings_back() is some(lift) { reasons[lift] = :lifted(at) }
-    if @empties_scale(step) { is_on_scale.fill(false) }
-    is_on_scale.push(reason is :unexplained and step.grams > 0)
+    if reason.brings_back() is some(lift) {
+      reasons[lift] = :lifted(at)
+      away.retain(fall => fall != lift)
+    }
+
+    if @empties_scale(step) { on_scale.clear() }
+    if reason is :unexplained and step.grams > 0 { on_scale.push(at) }
+    if reason is :unexplained and step.grams < 0 { away.push(at) }
     reasons.push(reason)
     proof stays_well_matched(self, before, reasons[at], reasons)
   }
@@ -149,7 +165,8 @@ fn Evidence.reason_for(
   step: Step,
   earlier: [Reason],
   is_used: [Bool],
-  is_on_scale: [Bool],
+  away: [Int],
+  on_scale: [Int],
 ) -> Reason {
   spec at = earlier.size
   proved require at < @steps.size and step == @steps[at]
@@ -157,26 +174,24 @@ fn Evidence.reason_for(
     reason is not :moved(_) and if reason is :lifted(back) { back < at }
   }
 
-  proved require is_used.size == @scans.size and is_on_scale.size == at
+  proved require is_used.size == @scans.size
   proved require every scan, is_gone in is_used { is_gone == not is_spare(earlier, at, scan) }
-  proved require every added, is_on in is_on_scale {
-    is_on == is_still_on(self, earlier, added, at)
-  }
+  proved require lists_what_is_away(self, earlier, away)
+  proved require lists_what_is_on(self, earlier, on_scale)
 
   claim comes_next(self, earlier, result)
 
   waiting = @waiting_scans(step, is_used)
-  simple = @likeliest(step, @candidates(step, waiting, earlier))
+  simple = @likeliest(step, @candidates(step, waiting, away))
   prove has_the_likeliest(self, earlier + [simple], at)
   if simple is not :unexplained { return simple }
-  if step.grams < 0 { return @reason_for_fall(step, is_on_scale) }
+  if step.grams < 0 { return @reason_for_fall(step, on_scale) }
 
   // No scan in a load may be late.
   on_time = waiting.filter(scan => @scans[scan].at <= step.to)
-  falls = @falls_away(step, earlier)
-  found = loads.likeliest(self, step, on_time, falls)
+  found = loads.likeliest(self, step, on_time, away)
   reason = if found is some(load) { Reason.load(load) } else { Reason.unexplained }
-  proof loads.search_is_whole(self, earlier + [reason], at, on_time, falls, found)
+  proof loads.search_is_whole(self, earlier + [reason], at, on_time, away, found)
   reason
 }
 
@@ -189,43 +204,24 @@ fn Evidence.waiting_scans(self, step: Step, is_used: [Bool]) -> List<Int> {
     if not is_used[scan] and is_in_time(self, step, scan) { result.has(scan) }
   }
 
+  first = @scans.partition_point(scan => scan.at < step.from - memory)
+  end = @scans.partition_point(scan => scan.at <= step.to + scan_lag)
   var waiting = List<Int>()
-  for at, scan in @scans {
-    if not is_used[at] and step.from - memory <= scan.at <= step.to + scan_lag { waiting.push(at) }
+  for scan in first..end {
+    if not is_used[scan] { waiting.push(scan) }
   }
 
   waiting
 }
 
-// The falls that a rise could bring back.
-fn Evidence.falls_away(self, rise: Step, earlier: [Reason]) -> List<Int> {
-  require earlier.size <= @steps.size
-  claim every fall: Int {
-    result.has(fall)
-      == (0 <= fall < earlier.size
-        and earlier[fall] is :unexplained
-        and @steps[fall].grams < 0
-        and is_recent_fall(self, rise, fall))
-  }
-
-  var away = List<Int>()
-  for at, reason in earlier {
-    is_recent = @steps[at].to >= rise.from - memory
-    if reason is :unexplained and @steps[at].grams < 0 and is_recent { away.push(at) }
-  }
-
-  away
-}
-
 // The simple reasons that are still open to a step. Pairs are many, so only those that fit are
 // kept.
-fn Evidence.candidates(self, step: Step, waiting: [Int], earlier: [Reason]) -> List<Reason> {
-  require earlier.size <= @steps.size
-  claim every reason in result { is_open(reason, @steps, waiting, earlier) }
+fn Evidence.candidates(self, step: Step, waiting: [Int], away: [Int]) -> List<Reason> {
+  proved require every fall in away { 0 <= fall < @steps.size }
+  claim every reason in result { is_open(reason, waiting, away) }
   claim every reason in result {
     if reason is :put_back(lift) {
-      is_timely(self, step, reason)
-        and every scan in waiting { not is_new(self, @steps[lift], step, scan) }
+      every scan in waiting { not is_new(self, @steps[lift], step, scan) }
     }
   }
 
@@ -237,16 +233,14 @@ fn Evidence.candidates(self, step: Step, waiting: [Int], earlier: [Reason]) -> L
     }
   }
 
-  claim every lift in 0..earlier.size {
-    if is_open(:put_back(lift), @steps, waiting, earlier)
-        and is_timely(self, step, :put_back(lift))
-        and every scan in waiting { not is_new(self, @steps[lift], step, scan) } {
+  claim every lift in away {
+    if every scan in waiting { not is_new(self, @steps[lift], step, scan) } {
       result.has(:put_back(lift))
     }
   }
 
   var found: List<Reason> = [:no_change, :bag]
-  for fall in @falls_away(step, earlier) {
+  for fall in away {
     if not @is_new_item(step, @steps[fall], waiting) { found.push(:put_back(fall)) }
   }
 
@@ -292,12 +286,12 @@ fn Evidence.likeliest(self, step: Step, candidates: [Reason]) -> Reason {
 
 // A fall takes off the latest unexplained weight on the scale that's within tolerance of it. Only
 // with none on the scale is it left unexplained, for a later rise to put back.
-fn Evidence.reason_for_fall(self, fall: Step, is_on_scale: [Bool]) -> Reason {
-  for added, is_on in reverse is_on_scale {
-    if is_on and @miss(fall, :taken_off(added)) <= @settings.tolerance { return :taken_off(added) }
+fn Evidence.reason_for_fall(self, fall: Step, on_scale: [Int]) -> Reason {
+  for added in reverse on_scale {
+    if @miss(fall, :taken_off(added)) <= @settings.tolerance { return :taken_off(added) }
   }
 
-  if is_on_scale.has(true) { :suspect_fall } else { :unexplained }
+  if on_scale.is_empty() { :unexplained } else { :suspect_fall }
 }
 
 fn Evidence.fits(self, step: Step, reason: Reason) -> Bool {
@@ -582,13 +576,11 @@ spec fn is_still_on(evidence: Evidence, reasons: [Reason], added: Int, at: Int) 
     }
 }
 
-spec fn is_open(reason: Reason, steps: [Step], waiting: [Int], earlier: [Reason]) -> Bool {
+spec fn is_open(reason: Reason, waiting: [Int], away: [Int]) -> Bool {
   match reason {
     :item(scan) => waiting.has(scan)
     :pair(one, other) => one < other and waiting.has(one) and waiting.has(other)
-    :put_back(lift) => 0 <= lift < min(earlier.size, steps.size)
-      and earlier[lift] is :unexplained
-      and steps[lift].grams < 0
+    :put_back(lift) => away.has(lift)
     :no_change | :bag => true
     else => false
   }

@@ -40,6 +40,19 @@ spec fn comes_next(evidence: Evidence, earlier: [Reason], reason: Reason) -> Boo
     }
 }
 
+spec fn lists_what_is_away(evidence: Evidence, earlier: [Reason], away: [Int]) -> Bool {
+  every fall: Int {
+    away.has(fall) == could_come_back(evidence, earlier, earlier.size, fall)
+  }
+}
+
+spec fn lists_what_is_on(evidence: Evidence, earlier: [Reason], on_scale: [Int]) -> Bool {
+  loads.ascend(on_scale) and every added: Int {
+    on_scale.has(added)
+      == (0 <= added < earlier.size and is_still_on(evidence, earlier, added, earlier.size))
+  }
+}
+
 proof fn stays_well_matched(evidence: Evidence, before: [Reason], reason: Reason, after: [Reason]) {
   spec at = before.size
 

@@ -53,14 +53,7 @@ pub fn parts(trace: Trace, reason: Reason) -> List<Text> {
 }
 
 fn items_in(trace: Trace, reason: Reason) -> List<Text> {
-  scans: List<Int> = match reason {
-    :item(scan) => [scan]
-    :pair(one, other) => [one, other]
-    :load(load) => load.scans
-    else => []
-  }
-
-  scans.map(scan => describe_scan(trace.session.scans[scan]))
+  reason.scans().map(scan => describe_scan(trace.session.scans[scan]))
 }
 
 fn goods_in(trace: Trace, rise: Reason) -> List<Text> {

@@ -86,6 +86,7 @@ fn step_box(frame: Plot, trace: Trace, index: Int) -> StepMark {
 }
 
 pub fn scans(frame: Plot, trace: Trace) -> List<ScanMark> {
+  explained = trace.steps_by_scan()
   var found = List<ScanMark>(), placed = List<LabelBox>()
   for index, scan in trace.session.scans {
     if not frame.span.touches(scan.at, scan.at) { continue }
@@ -94,7 +95,7 @@ pub fn scans(frame: Plot, trace: Trace) -> List<ScanMark> {
     start = max(min(x - width / 2, frame.width - width), plot.left)
     choices = [scan_y - 14, scan_y - 29].map(y => LabelBox { x: start, y, width })
     label = frame.place(choices, edit placed).map(box => centered(box, scan.name))
-    link = trace.step_for_scan(index).map(step => curve(x, step_box(frame, trace, step)))
+    link = explained[index].map(step => curve(x, step_box(frame, trace, step)))
     found.push(ScanMark { index, x, label, link })
   }
 

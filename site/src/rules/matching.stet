@@ -42,6 +42,17 @@ pub fn Reason.brings_back(self) -> Int? {
   if self is :put_back(lift) | :load(Load { extra: :fall(lift), .. }) { lift } else { none }
 }
 
+pub fn Reason.scans(self) -> List<Int> {
+  claim every scan: Int { result.has(scan) == @uses(scan) }
+
+  match self {
+    :item(scan) => [scan]
+    :pair(one, other) => [one, other]
+    :load(load) => load.scans
+    else => []
+  }
+}
+
 pub fn Reason.uses(self, scan: Int) -> Bool {
   match self {
     :item(only) => scan == only

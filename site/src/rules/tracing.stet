@@ -67,8 +67,23 @@ pub fn Trace.steps(self) -> [Step] { @evidence.steps }
 
 pub fn Trace.step_total(self) -> Grams { @steps().sum(step => step.grams) }
 
-pub fn Trace.step_for_scan(self, scan: Int) -> Int? {
-  @reasons.find_where(reason => reason.uses(scan))
+// The step that each scan explains, if it explains any.
+pub fn Trace.steps_by_scan(self) -> List<Int?> {
+  claim result.size == @session.scans.size
+  claim every scan, found in result {
+    if found is some(step) {
+      0 <= step < @reasons.size and @reasons[step].uses(scan)
+    } else {
+      not @reasons.any(reason => reason.uses(scan))
+    }
+  }
+
+  var steps = List<Int?>.filled(@session.scans.size, none)
+  for step, reason in @reasons {
+    for scan in reason.scans() { steps[scan] = step }
+  }
+
+  steps
 }
 
 // How far a step is from the weight that explains it. A lift is as far off as its return.
@@ -116,8 +131,8 @@ pub fn Trace.spare_scans(self) -> List<Scan> {
   }
 
   var spare = List<Scan>()
-  for index, scan in @session.scans {
-    if @step_for_scan(index) is none { spare.push(scan) }
+  for scan, step in @steps_by_scan() {
+    if step is none { spare.push(@session.scans[scan]) }
   }
 
   spare

@@ -1,10 +1,14 @@
-// Where each step and scan is drawn on the trace, and which of them have room for a label.
+// Where each settled weight, step and scan is drawn on the trace, and which of them have room for a
+// label.
 import ../rules/matching { Reason }
 import ../rules/tracing { Trace }
 import ../rules/units
+import ../wording
 import ./plot { LabelBox, Plot, text_width }
 
 pub data Label { x: Int, y: Int, text: Text }
+
+pub data PlateauMark { key index: Int, from: Int, to: Int, y: Int }
 
 // A step is a box from the old settled weight to the new, for as long as the scale was moving.
 pub data StepMark { key index: Int, x: Int, y: Int, width: Int, height: Int, label: Label? = none }
@@ -19,12 +23,27 @@ pub const alarm_y = plot.bottom + 22
 // A repeat's dot sits higher, so that a wait's label or a call's number doesn't hide it.
 pub const repeat_y = alarm_y - 14
 
+// One that's less than a pixel wide would draw nothing, and a noisy day has any number of those.
+pub fn plateaus(frame: Plot, trace: Trace) -> List<PlateauMark> {
+  var found = List<PlateauMark>()
+  for index, plateau in trace.plateaus {
+    if not frame.span.touches(plateau.from, plateau.to) { continue }
+    (from, to) = (frame.x(plateau.from), frame.x(plateau.to))
+    if from < to {
+      found.push(PlateauMark { index, from, to, y: frame.y(plateau.grams) })
+    }
+  }
+
+  found
+}
+
 pub fn steps(frame: Plot, trace: Trace) -> List<StepMark> {
   var found = List<StepMark>(), placed = List<LabelBox>()
   for index, step in trace.steps() {
     if frame.span.touches(step.from, step.to) { found.push(step_box(frame, trace, index)) }
   }
 
+  if found.size > frame.width { return without_doubles(found, trace) }
   if is_crowded(frame, found.size) { return found }
 
   found.sort_by(mark => label_turn(trace.reasons[mark.index]))
@@ -38,6 +57,18 @@ pub fn steps(frame: Plot, trace: Trace) -> List<StepMark> {
   }
 
   found.sorted_by(mark => mark.index)
+}
+
+// With more steps than pixels, most boxes would only be drawn over another that's just the same.
+fn without_doubles(boxes: [StepMark], trace: Trace) -> List<StepMark> {
+  var drawn = Set<(Int, Int, Int, Int, Text)>(), kept = List<StepMark>()
+  for box in boxes {
+    look = (box.x, box.y, box.width, box.height, "{wording.tint(trace.reasons[box.index])}")
+    if not drawn.has(look) { kept.push(box) }
+    drawn.add(look)
+  }
+
+  kept
 }
 
 // With this many marks in view, nobody could tell which label or link belonged to which.

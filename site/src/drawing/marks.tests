@@ -35,3 +35,15 @@ test "among crowded steps, an unexplained one keeps its label" {
   far_out = Plot { ..frame, span: Span { from: -100_000, to: 100_000 }, high: 100_000 }
   expect steps(far_out, crowded)[7].label?.text == "+20 g unexplained"
 }
+
+test "with more steps than pixels, each box is drawn once in each of its colors" {
+  // The scale drifts up and down by 10 g, but once by 20 g, which is unexplained.
+  weights = List.filled_by(2000, at => (at * 500, at % 2 * if at == 1001 { 20 } else { 10 }))
+  noisy = Trace(samples.session(weights, [], 1_000_000), Settings {})
+  far_out = Plot { ..frame, span: Span { from: 0, to: 100_000_000 }, high: 100_000 }
+  found = steps(far_out, noisy)
+  expect found.map(mark => mark.x) == [58, 59, 60, 61, 62, 63, 63, 64, 65, 66, 67]
+  expect found.count(mark => noisy.reasons[mark.index].is_unexplained()) == 1
+  expect plateaus(far_out, noisy).map(mark => (mark.from, mark.to))
+    == List.filled_by(10, at => (58 + at, 59 + at))
+}

@@ -26,9 +26,8 @@ pub view Axes(frame: Plot) {
 }
 
 pub view Weights(frame: Plot) {
-  for index, plateau in desk.trace.plateaus key index {
-    if not frame.span.touches(plateau.from, plateau.to) { continue }
-    (from, to, y) = (frame.x(plateau.from), frame.x(plateau.to), frame.y(plateau.grams))
+  for mark in marks.plateaus(frame, desk.trace) {
+    (from, to, y) = (mark.from, mark.to, mark.y)
     <path class="under-plateau" d="M{from} {y}H{to}V{plot.bottom}H{from}Z"/>
     <path class="plateau" d="M{from} {y}H{to}"/>
   }

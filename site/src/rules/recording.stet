@@ -60,10 +60,11 @@ pub fn read(text: Str) -> Recording { read_joined([text]) }
 // Returns the entries in order of time. Only lines of the same kind have to be in order already, so
 // the scale's log and the till's can come one after the other.
 pub fn read_joined(logs: [Str]) -> Recording {
-  first_weight = first_weight_at(logs)
+  lines_by_log = logs.map(text => (text.strip_prefix("\u{feff}") else text).lines())
+  first_weight = first_weight_at(lines_by_log)
   var entries = List<Entry>(), latest = Map<Text, Millis>()
-  for log, text in logs {
-    for index, line in lines_of(text) {
+  for log, lines in lines_by_log {
+    for index, line in lines {
       if is_remark(line.trim()) { continue }
       number = index + 1
       entry = read_line(line) catch mistake { fail BadLine { log, number, mistake } }
@@ -84,9 +85,9 @@ pub fn read_joined(logs: [Str]) -> Recording {
 }
 
 // This is none if a line that can't be read comes first, since that may have been the weight.
-fn first_weight_at(logs: [Str]) -> Millis? {
-  for text in logs {
-    for line in lines_of(text) {
+fn first_weight_at(lines_by_log: [List<Str>]) -> Millis? {
+  for lines in lines_by_log {
+    for line in lines {
       if is_remark(line.trim()) { continue }
       entry = read_line(line) catch _ { return none }
       if entry.what is :weight(_) { return entry.at }
@@ -95,8 +96,6 @@ fn first_weight_at(logs: [Str]) -> Millis? {
 
   none
 }
-
-fn lines_of(text: Str) -> List<Str> { (text.strip_prefix("\u{feff}") else text).lines() }
 
 // A scan at the very moment of a start is the new shopper's. Any other scan, or an alarm, at the
 // moment of an end belongs to the one who's leaving. Other ties keep the order of their lines.

@@ -18,9 +18,9 @@ ENDS = {
     "Empty bag": [5, 300],
 }
 
-for noise in [3, 6]:
+for noise, alarm_gap in [(3, None), (6, 3)]:
     with open_tab(1400, 900) as tab:
-        open_day(tab, noise)
+        open_day(tab, noise, alarm_gap)
         now = {}
         for values in itertools.product(*ENDS.values()):
             for label, value in zip(ENDS, values):

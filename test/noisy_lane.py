@@ -7,7 +7,7 @@ import time
 TICKS, SHOPPERS = 432_000, 350
 
 
-def make_day(noise):
+def make_day(noise, alarm_gap):
     """Each shopper has 3 to 25 items, of which a few aren't scanned, or aren't bagged."""
     dice, lines, tick = random.Random(1), [], 0
 
@@ -19,6 +19,8 @@ def make_day(noise):
         nonlocal tick
         for _ in range(count):
             note(f"weight,{grams + dice.randint(-noise, noise)}")
+            if alarm_gap and tick % (alarm_gap * 10) == 0:
+                note("alarm")
             tick += 1
 
     def ring(before, after):
@@ -56,9 +58,10 @@ def within_a_minute(what):
     print(f"{what} took {time.monotonic() - began:.1f} s", flush=True)
 
 
-def open_day(tab, noise):
+def open_day(tab, noise, alarm_gap=None):
+    """With an `alarm_gap`, the lane also sounds all day long, that many seconds apart."""
     name = f"noise {noise}.csv"
-    tab.add_file(name, make_day(noise))
+    tab.add_file(name, make_day(noise, alarm_gap))
     tab.click("Open a recording")
     box = tab.box("dialog h2")
     with within_a_minute(f"opening {name}"):

@@ -1,4 +1,5 @@
 // Says what most likely set off an alarm, and whether waiting would have avoided it.
+import ./matching
 import ./tracing { Trace }
 import ./units { Millis, second }
 
@@ -81,8 +82,9 @@ fn suspect(trace: Trace, at: Millis) -> Int? {
   claim if result is some(blamed) { is_most_to_blame(trace, blamed, at) }
 
   previous_alarm = trace.session.alarms.filter(alarm => alarm < at).max()
+  first_unanswered = previous_alarm.map(alarm => count_begun(trace, alarm)) else 0
   var bag: Int? = none, latest: Int? = none, drift: Int? = none
-  for index, step in reverse trace.steps() {
+  for index in reverse min(first_unanswered, first_recent(trace, at))..count_begun(trace, at) {
     // Of the steps so far, none is to be blamed as unexplained, and each var is the latest of its
     // kind.
     invariant is_latest(trace, at, index, 3, 3, none)
@@ -91,12 +93,11 @@ fn suspect(trace: Trace, at: Millis) -> Int? {
     invariant is_latest(trace, at, index, 0, 0, drift)
 
     // An unexplained weight waits for its first alarm for as long as it's on the scale.
-    has_had_alarm = previous_alarm is some(alarm) and step.from <= alarm
-    if not has_had_alarm and trace.is_on_scale(index, at) { return index }
+    if index >= first_unanswered and trace.is_on_scale(index, at) { return index }
 
-    reason = trace.reasons[index]
+    (step, reason) = (trace.steps()[index], trace.reasons[index])
     ended = if reason is :lifted(back) { trace.steps()[back].to } else { step.to }
-    if not (step.from <= at <= ended + lookback) { continue }
+    if ended + lookback < at { continue }
 
     if reason.is_unexplained() { return index }
     if reason.counts_as_bag() and at <= ended + bag_lookback { bag = bag else index }
@@ -106,12 +107,32 @@ fn suspect(trace: Trace, at: Millis) -> Int? {
   if is_unsettled_for_good(trace, at) { none } else { bag else latest else drift }
 }
 
+// How many steps have begun by a time.
+fn count_begun(trace: Trace, at: Millis) -> Int {
+  claim 0 <= result <= trace.reasons.size
+  claim every index, step in trace.steps() { (index < result) == (step.from <= at) }
+
+  trace.steps().partition_point(step => step.from <= at)
+}
+
+// The steps before this one were over more than ten seconds before a time, even those that are
+// lifts. Passing over them keeps a long session from slowing every alarm.
+fn first_recent(trace: Trace, at: Millis) -> Int {
+  claim 0 <= result <= trace.reasons.size
+  claim every index in 0..result {
+    trace.steps()[index].to + lookback < at
+      and if trace.reasons[index] is :lifted(back) { trace.steps()[back].to + lookback < at }
+  }
+
+  steps = trace.steps()
+  fresh = steps.get(steps.partition_point(step => step.to + lookback < at)) else return steps.size
+  steps.partition_point(step => step.to < fresh.from - matching.memory)
+}
+
 // The latest lift that has begun, and isn't yet back.
 fn latest_lift(trace: Trace, at: Millis) -> Int? {
-  for index, step in reverse trace.steps() {
-    if trace.reasons[index] is :lifted(back) and step.from <= at < trace.steps()[back].to {
-      return index
-    }
+  for index in reverse first_recent(trace, at)..count_begun(trace, at) {
+    if trace.reasons[index] is :lifted(back) and at < trace.steps()[back].to { return index }
   }
 
   none
@@ -150,9 +171,9 @@ fn try_waiting(trace: Trace, blamed: Int, at: Millis) -> Waiting {
   if agreed <= at { return :already_agreed }
   if trace.plateaus.last() is some(last) and last.to < agreed { return :never_still }
 
-  for index, step in trace.steps() {
-    is_in_the_way = trace.reasons[index].is_unexplained() or trace.reasons[index].counts_as_bag()
-    if is_in_the_way and at <= step.from < agreed { return :no_use }
+  for index in count_begun(trace, at - 1)..count_begun(trace, agreed - 1) {
+    reason = trace.reasons[index]
+    if reason.is_unexplained() or reason.counts_as_bag() { return :no_use }
   }
 
   :helps(agreed - at)
@@ -164,7 +185,7 @@ fn agreed_at(trace: Trace, blamed: Int) -> Millis {
   claim is_first_agreed(trace, blamed, result)
 
   var agreed = over_at(trace, blamed)
-  for index, step in trace.steps() {
+  for index in first_recent(trace, agreed)..trace.reasons.size {
     // The wait is never longer than it has to be.
     invariant every time: Millis {
       if is_agreed(trace, blamed, time) { agreed <= time }
@@ -176,7 +197,7 @@ fn agreed_at(trace: Trace, blamed: Int) -> Millis {
       tracing.only_drifts(trace, done) or is_over(trace, done, agreed)
     }
 
-    if step.from >= agreed { break }
+    if trace.steps()[index].from >= agreed { break }
     over = over_at(trace, index)
     if over > agreed and not trace.is_drift(index) { agreed = over }
   }

@@ -36,7 +36,11 @@ view Page() {
   }
 
   // A file that's dropped and not taken would be opened by the browser, in place of the page.
-  <div class="whole-window" on.keydown={press_key(event)} on.drop={if not event.files.is_empty() { @is_opening = true }}>
+  <div
+    class="whole-window"
+    on.keydown={press_key(event)}
+    on.drop={if not event.files.is_empty() { @is_opening = true }}
+  >
     <header class="top">
       <span class="name"><Icon name={icons.weight}/>"Bagging Scale Trace"</span>
       <div class="row">

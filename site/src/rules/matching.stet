@@ -193,7 +193,16 @@ fn Evidence.reason_for(
   claim comes_next(self, earlier, result)
 
   waiting = @waiting_scans(step, is_used)
-  simple = @likeliest(step, @candidates(step, waiting, away))
+  open = @candidates(step, waiting, away)
+  simple = @likeliest(step, open)
+  prove every other: Reason {
+    if is_unspent(self, earlier + [simple], at, other)
+        and is_timely(self, step, other)
+        and weighs_like(self, step, other) {
+      open.has(other)
+    }
+  }
+
   prove has_the_likeliest(self, earlier + [simple], at)
   if simple is not :unexplained { return simple }
   if step.grams < 0 { return @reason_for_fall(step, on_scale) }
@@ -215,8 +224,14 @@ fn Evidence.waiting_scans(self, step: Step, is_used: [Bool]) -> List<Int> {
     if not is_used[scan] and is_in_time(self, step, scan) { result.has(scan) }
   }
 
+  prove every later in 0..@scans.size {
+    every earlier in 0..later { @scans[earlier].at <= @scans[later].at }
+  }
+
   first = @scans.partition_point(scan => scan.at < step.from - memory)
   end = @scans.partition_point(scan => scan.at <= step.to + scan_lag)
+  prove every scan in 0..@scans.size { (first <= scan < end) == is_in_time(self, step, scan) }
+
   var waiting = List<Int>()
   for scan in first..end {
     if not is_used[scan] { waiting.push(scan) }
@@ -298,6 +313,22 @@ fn Evidence.likeliest(self, step: Step, candidates: [Reason]) -> Reason {
 // A fall takes off the latest unexplained weight on the scale that's within tolerance of it. Only
 // with none on the scale is it left unexplained, for a later rise to put back.
 fn Evidence.reason_for_fall(self, fall: Step, on_scale: [Int]) -> Reason {
+  proved require loads.ascend(on_scale)
+  proved require every added in on_scale { 0 <= added < @steps.size }
+  claim match result {
+    :taken_off(added) =>
+      on_scale.has(added) and (fall.grams + @steps[added].grams).abs() <= @settings.tolerance
+    :suspect_fall => on_scale.size > 0
+    :unexplained => on_scale.size == 0
+    else => false
+  }
+
+  claim every added in on_scale {
+    if (fall.grams + @steps[added].grams).abs() <= @settings.tolerance {
+      result is :taken_off(latest) and added <= latest
+    }
+  }
+
   for added in reverse on_scale {
     if @miss(fall, :taken_off(added)) <= @settings.tolerance { return :taken_off(added) }
   }

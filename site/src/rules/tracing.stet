@@ -80,7 +80,23 @@ pub fn Trace.steps_by_scan(self) -> List<Int?> {
 
   var steps = List<Int?>.filled(@session.scans.size, none)
   for step, reason in @reasons {
-    for scan in reason.scans() { steps[scan] = step }
+    invariant every scan, found in steps {
+      if found is some(user) {
+        0 <= user < step and @reasons[user].uses(scan)
+      } else {
+        matching.is_spare(@reasons, step, scan)
+      }
+    }
+
+    spec before = steps
+    used = reason.scans()
+    for done, scan in used {
+      invariant every other, found in steps {
+        found == if used[..done].has(other) { some(step) } else { before[other] }
+      }
+
+      steps[scan] = step
+    }
   }
 
   steps

@@ -48,6 +48,12 @@ pub fn analyze(recorded: [Session], settings: Settings) -> Day {
     invariant if calls.last() is some(call) { call.session < session }
 
     for done, at in trace.session.alarms {
+      invariant every call in calls {
+        if call.verdict.cause.is_needless {
+          0 <= call.session < traces.size and hides_nothing(traces[call.session], call)
+        }
+      }
+
       invariant calls.flat_map(alarms_of)
         == alarms_before(traces, session) + numbered(session, trace.session.alarms[..done])
 
@@ -60,6 +66,7 @@ pub fn analyze(recorded: [Session], settings: Settings) -> Day {
       }
 
       verdict = verdicts.judge(trace, at)
+      prove verdict.cause is :unexplained or verdicts.may_be_excused(trace, at)
       if calls.last() is some(call) and call.is_repeated_by(session, verdict) {
         spec before = calls
         calls[calls.size - 1].repeats.push(at)

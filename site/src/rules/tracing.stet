@@ -58,7 +58,9 @@ pub fn Trace.new(session: Session, settings: Settings) -> Trace {
   claim result.session == session and result.evidence.settings == settings
 
   plateaus = settling.find_plateaus(session, settings)
-  evidence = Evidence { steps: settling.steps_between(plateaus), scans: session.scans, settings }
+  steps = settling.steps_between(plateaus)
+  prove every next in 1..steps.size { steps[next - 1].from <= steps[next].from }
+  evidence = Evidence { steps, scans: session.scans, settings }
   reasons = evidence.explain()
   Trace { session, plateaus, evidence, reasons }
 }

@@ -6,7 +6,7 @@ It's written in Stet, whose pages are experimental, and has only been tried in C
 
     stet run --watch                   # serves the page, and prints its address
     stet prove --thorough              # proves the rules
-    stet test --thorough --scripts     # runs the tests, which need Chromium
+    stet test --thorough --scripts     # runs the tests, which need Chromium and Python
     stet release                       # writes the site to site/dist
 
 ## An open question
@@ -44,7 +44,7 @@ With times in whole seconds a moving scale can look settled, so the counts may b
 
 A weight holds across any `start` or `end`. Every session starts with the last weight recorded before it, unless one is recorded at that very moment. So a log that's silent between shoppers needs a weight at each `start`, or the last shopper's goods will seem to be on the scale still.
 
-Open a long recording as a file, and mark its sessions. Twelve hours at ten readings a second then open in about two seconds. Pasting them takes about half a minute. As one session they take from 2 seconds to a minute, the most for a busy lane with a noisy scale, since the work grows with the square of a session's steps.
+Open a long recording as a file, and mark its sessions. Twelve hours at ten readings a second then open in about two seconds. Pasting them takes about half a minute. As one session they take a minute at most. A busy lane with a noisy scale took about 3 seconds with the default settings, and under 10 with "Settled for" at 0.1 s and "Settled within" at ±0 g, where nearly every reading is a step.
 
 ## How it decides
 
@@ -134,14 +134,15 @@ The proofs show that the page keeps these rules, and not that a real lane would 
 
 The rest is only tested:
 
-- Reading and writing a recording's text.
+- Reading and writing a recording's text, which lines are refused, and that every dropped file is read.
+- When the notice about whole seconds shows, and how long a day takes to open.
 - Where sessions end, which stretches without a `start` are sessions, which session gets an event at the very moment of a `start` or `end`, and how far back a session's first weight comes from.
 - Which of two equally likely explanations, loads or moves wins, and how far off the table says a step is.
 - That every scan left over is listed, and that the "closest scan left over" is the closest.
 - The counts for each cause, which session a recording opens at, finding the chosen alarm's call, and rounding a wait up to a tenth of a second.
 - All that the page words and draws, including that the headline and the legend show the proved counts.
 
-The tests use cases worked out by hand, generated ones, slow models of loads, moves and calls, and twelve simulated days whose true causes are known, as far as a scale could tell them. No recording from a real lane has been tried.
+The tests use cases worked out by hand, generated ones, slow models of loads, moves and calls, and twelve simulated days whose true causes are known, as far as a scale could tell them. Scripts in test/ drop files all over the built page, and time a noisy day. slow/every_setting.py times such days at the ends of every slider, and takes some minutes, so it's run by hand. No recording from a real lane has been tried.
 
 ## The code
 

@@ -9,10 +9,6 @@ It's written in Stet, whose pages are experimental, and has only been tried in C
     stet test --thorough --scripts     # runs the tests, which need Chromium and Python
     stet release                       # writes the site to site/dist
 
-## An open question
-
-Should a repeat ever begin a call of its own? The ticket on repeats gives no exception, but two older rules say that an alarm never looks needless if it's the first since an unexplained weight that's on the scale, or comes during an unexplained step or in the ten seconds after one. Counting such an alarm as part of a needless call would break them, and could hide unscanned goods altogether. So for now it begins a new call, and that one visit is counted twice.
-
 ## Using it
 
 The page opens on a simulated day. **Open a recording** takes your own, pasted or as a file, and **Download** saves the one that's open. A file that's dropped anywhere on the page brings up that dialog.

@@ -151,12 +151,22 @@ test "a bad line in one of them is named by its file and its number there, and n
   expect tab.has_text(css(".headline"), "Simulated day 1")
 }
 
+test "a file whose lines end with a carriage return alone is read like any other" {
+  set_time_limit(120s)
+  tab = open_tab("/")
+  add_logs(tab)
+  tab.add_file("mac.csv", "text/csv", "Time,Event\r09:00:01,scan,400\r09:00:02.3,alarm\r".bytes)
+  tab.click("Open a recording")
+  tab.drop_files(css(".drop-zone"), ["scale.csv", "mac.csv"])
+  expect tab.texts(css(".cause")) == ["Item still settling 1"]
+}
+
 // Cuts the lines into a few files, as different programs might write them.
 fn cut_up(lines: [Str], edit dice: random.Rng) -> List<Text> {
   cuts = List.filled_by(dice.between(1, 3), _ => dice.below(lines.size + 1)).sorted()
   ends = [0] + cuts + [lines.size]
   List.filled_by(ends.size - 1, part => {
-    line_break = ["\n", "\r\n"][dice.below(2)]
+    line_break = ["\n", "\r\n", "\r"][dice.below(3)]
     (head, foot) = (["", "\u{feff}"][dice.below(2)], ["", line_break][dice.below(2)])
     "{head}{lines[ends[part]..ends[part + 1]].join(line_break)}{foot}"
   })

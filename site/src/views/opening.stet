@@ -65,7 +65,8 @@ pub view OpenDialog(on.close) {
         return
       }
 
-      logs.push(NamedLog { name, text })
+      // Some spreadsheets end a line with a carriage return alone.
+      logs.push(NamedLog { name, text: text.replace("\r\n", "\n").replace("\r", "\n") })
     }
 
     @being_read = []

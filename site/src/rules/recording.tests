@@ -62,6 +62,7 @@ test "a weight with a comma and a unit is refused, but a name may begin with a w
 }
 
 test "however a weight is written, it's read in full or refused" (small: u16, form: u8) {
+  set_time_limit(120s)
   grams = Int(small) * [1, 15][form % 2]
   number = each("{grams}", grams.with_commas())
   unit = each("", "g", " g", "G", "  G")

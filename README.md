@@ -79,6 +79,11 @@ The brief leaves these choices open. Its explanations are likely ones, since any
 - **An item that's over its weight by a bag's looks like one in a bag.** So a right call for goods that are 40 to 70 g heavier than what was scanned looks needless.
 - **An honest move is unexplained if unscanned goods go on next,** or anything else that isn't explained. So a needless call can look right.
 - **Items or parcels that aren't next to each other stay unexplained,** and so do two lifts that come back as one. Two items alone are still matched wherever they were scanned.
+- **The till's clock must agree with the scale's.** The page doesn't notice if it doesn't.
+- **Whatever follows `alarm` on a line is ignored.** So `alarm, cleared` counts as an alarm.
+- **A name that's only three digits, with or without a g, needs quotes,** as in `scan, 512, "101"`.
+- **`scan,1,030 g Milk`, with no comma before the name, is read as one gram,** since it looks just like a name such as "500 g Penne".
+- **If the first weight is after midnight, a line from before midnight can be put at the end of the day.**
 
 ## The rules, and what's proved
 

@@ -59,14 +59,6 @@ pub const packing = """
   09:00:30, weight, 6
   """
 
-// One shopper, whose beans bounce at 2 s and have settled by 2.4 s. The alarms are in seconds.
-pub fn bouncing_beans(alarms: [Str]) -> Text {
-  lines: List<Text> = [
-    "00,weight,0", "01,scan,400,Beans", "02,weight,600", "02.4,weight,400", "30,weight,400",
-  ]
-  (lines + alarms.map(at => "{at},alarm")).map(line => "09:00:{line}").join("\n")
-}
-
 pub fn paste(tab: BrowserTab, text: Str) {
   tab.click("Open a recording")
   tab.paste("Recording", text)

@@ -2,6 +2,7 @@ import ./drawing/marks
 import ./drawing/plot { Plot }
 import ./drawing/spans
 import ./rules/recording { Entry, Happening }
+import ./rules/samples { day_of }
 import ./rules/settings { Settings }
 
 // There are few different weights, so that steps often match scans and each other.
@@ -42,15 +43,10 @@ test "any alarm can be put in words, and is in view once it's zoomed into" (
   }
 }
 
-fn day_of(text: Str) -> days.Day {
-  days.analyze(sessions.split(recording.read(text)), Settings {})
-}
-
 // The story of a recording's one alarm, with its list, and both parts of the answer about waiting a
-// second more. The scale starts empty, and each line's time is in seconds.
+// second more. The scale starts empty.
 fn told(lines: [Str]) -> List<Text> {
-  text = "0:00:00,weight,0\n{lines.map(line => "0:00:{line}\n").join("")}0:00:30,end"
-  day = day_of(text)
+  day = day_of(["00,weight,0"] + lines + ["30,end"])
   (answer, why) = waiting_answer(day.traces[0], day.calls[0], 1000)
   (traced, verdict) = (day.traces[0], day.calls[0].verdict)
   listed = verdict.step.map(step => parts(traced, traced.reasons[step])) else []
@@ -91,53 +87,53 @@ test "a knock, a fall and a put-back each have their own story" {
   expect told(["02,weight,900", "02.2,weight,-6", "03,alarm"])[0]
     == "The scale moved, but settled at about its old weight (−6 g)."
   expect told(["02,weight,-300", "03,alarm"])[0]
-    == "300 g left the scale, and wasn’t seen to come back. The step settled at 00:00:02.0."
+    == "300 g left the scale, and wasn’t seen to come back. The step settled at 09:00:02.0."
   expect told(["02,weight,-300", "06,weight,5", "07,alarm"])[0]
     == "300 g was lifted off the scale, and 305 g came back 4.0 s later."
 }
 
 test "a fall beside an unexplained weight isn't said to have stayed away" {
   expect told(["02,weight,1100", "20,weight,700", "21,alarm", "23,weight,1100"])[0]
-    == "400 g left while an unexplained weight was on the scale, so it isn’t excused as a lift. The step settled at 00:00:20.0."
+    == "400 g left while an unexplained weight was on the scale, so it isn’t excused as a lift. The step settled at 09:00:20.0."
 }
 
 test "nor is one that an unexplained rise follows" {
   beans: List<Str> = ["01,scan,400,Beans", "02,weight,400", "10,weight,0", "10.8,alarm"]
   expect told(beans + ["12,weight,5", "14,weight,460"])[0]
-    == "400 g left the scale, and may have come back in the unexplained +455 g at 00:00:14.0, so it isn’t excused as a move. The step settled at 00:00:10.0."
+    == "400 g left the scale, and may have come back in the unexplained +455 g at 09:00:14.0, so it isn’t excused as a move. The step settled at 09:00:10.0."
 }
 
 test "an unexplained step's story says when it settled" {
   late: List<Str> = ["02,weight,900", "20,scan,400,Beans", "22,weight,1300", "22.2,alarm"]
   expect told(late)[0].starts_with("Nothing accounts for +900 g")
   expect told(late)[0].ends_with(
-    "The step settled at 00:00:02.0, and its weight was still on the scale at the first alarm since."
+    "The step settled at 09:00:02.0, and its weight was still on the scale at the first alarm since."
   )
   expect told(["01.7,weight,1500", "02,weight,900", "12,alarm"])[0]
-    .ends_with("The step settled at 00:00:02.0.")
+    .ends_with("The step settled at 09:00:02.0.")
 }
 
 test "the near miss is the closest scan that explains nothing else" {
   scans: List<Str> = ["01,scan,900,Rice", "01,scan,400,Beans", "01,scan,450,Tea", "01,scan,20,Gum"]
   expect told(scans + ["02,weight,400", "04,weight,810", "05,alarm"])[0].ends_with(
-    "The closest scan left over is Tea (450 g), which is 40 g off. The step settled at 00:00:04.0."
+    "The closest scan left over is Tea (450 g), which is 40 g off. The step settled at 09:00:04.0."
   )
 }
 
 test "a scan that's too old to explain a step isn't its near miss" {
-  (scanned, named) = each(("0:01:00", "Tea (300 g), which is 20 g"), ("0:00:59.999", "Rice"))
-  day = day_of("""
-    0:00:00,weight,0
-    {scanned},scan,300,Tea
-    0:05:55,scan,900,Rice
-    0:06:00,weight,320
-    0:06:01,alarm
-    """)
+  (scanned, named) = each(("60", "Tea (300 g), which is 20 g"), ("59.999", "Rice"))
+  day = day_of([
+    "00,weight,0",
+    "{scanned},scan,300,Tea",
+    "355,scan,900,Rice",
+    "360,weight,320",
+    "361,alarm",
+  ])
   expect story(day.traces[0], day.calls[0].verdict).contains("left over is {named}")
 }
 
 test "nor is one that weighs just the same" {
-  day = day_of("0:00:00,weight,0\n0:00:01,scan,300,Tea\n0:06:00,weight,300\n0:06:01,alarm")
+  day = day_of(["00,weight,0", "01,scan,300,Tea", "360,weight,300", "361,alarm"])
   expect not story(day.traces[0], day.calls[0].verdict).contains("Tea")
 }
 
@@ -174,7 +170,7 @@ test "a lift that comes back in a load says which items came with it" {
   expect told(lines + ["06,alarm"])[0]
     == "455 g was lifted off the scale, and came back 2.0 s later with these goods, as one step of +709 g. • Butter (250 g)"
   expect told(lines + ["08.5,alarm"]) == [
-    "These went down together, as one step of +709 g. • Butter (250 g) • 455 g lifted at 00:00:05.0",
+    "These went down together, as one step of +709 g. • Butter (250 g) • 455 g lifted at 09:00:05.0",
     "No.",
     "The scale had settled. The lane needs to accept a lift that comes back with new items.",
   ]

@@ -4,12 +4,7 @@ import ./matching { Reason }
 import ./moves { Parcel }
 import ./verdicts { Waiting }
 import ./recording
-
-// Each line's time is in minutes and seconds after nine.
-fn day_of(lines: [Str]) -> Day {
-  text = lines.map(line => "09:{line}").join("\n")
-  analyze(sessions.split(recording.read(text)), Settings {})
-}
+import ./samples { bouncing_beans, day_of }
 
 fn steps_in(trace: Trace) -> List<(Int, Reason)> {
   List.filled_by(trace.reasons.size, at => (trace.steps()[at].grams, trace.reasons[at]))
@@ -26,19 +21,19 @@ fn answers(day: Day) -> List<(Cause, Waiting)> {
 
 // The times of each call's alarms, in milliseconds after nine.
 fn soundings(day: Day) -> List<List<Int>> {
-  day.calls.map(call => call.alarms().map(at => at - 9 * units.hour))
+  day.calls.map(call => call.alarms().map(at => at - samples.nine))
 }
 
 test "unscanned goods aren't excused on a second try" {
   day = day_of([
-    "00:00,weight,0",
-    "00:02,weight,1200",
-    "00:03.5,alarm",
-    "00:06,weight,0",
-    "00:30,weight,1500",
-    "00:30.3,alarm",
-    "00:30.4,weight,1200",
-    "00:50,weight,1200",
+    "00,weight,0",
+    "02,weight,1200",
+    "03.5,alarm",
+    "06,weight,0",
+    "30,weight,1500",
+    "30.3,alarm",
+    "30.4,weight,1200",
+    "50,weight,1200",
   ])
   expect steps_in(day.traces[0])
     == [(1200, :unexplained), (-1200, :taken_off(0)), (1200, :unexplained)]
@@ -47,15 +42,15 @@ test "unscanned goods aren't excused on a second try" {
 
 test "goods that are scanned before their second try use up that scan" {
   day = day_of([
-    "00:00,weight,0",
-    "00:02,weight,400",
-    "00:03.5,alarm",
-    "00:06,weight,0",
-    "00:08,scan,405,Beans",
-    "00:10,weight,400",
-    "00:30,weight,800",
-    "00:31.5,alarm",
-    "00:50,weight,800",
+    "00,weight,0",
+    "02,weight,400",
+    "03.5,alarm",
+    "06,weight,0",
+    "08,scan,405,Beans",
+    "10,weight,400",
+    "30,weight,800",
+    "31.5,alarm",
+    "50,weight,800",
   ])
   expect steps_in(day.traces[0])
     == [(400, :unexplained), (-400, :taken_off(0)), (400, :item(0)), (400, :unexplained)]
@@ -64,47 +59,47 @@ test "goods that are scanned before their second try use up that scan" {
 
 test "scanned goods can be lifted once an unscanned tin like them has been taken off" {
   day = day_of([
-    "00:00,weight,0",
-    "00:01,scan,400,Beans",
-    "00:02,weight,400",
-    "00:05,weight,800",
-    "00:08,weight,400",
-    "00:30,weight,0",
-    "00:31,alarm",
-    "00:33,weight,400",
-    "00:50,weight,400",
+    "00,weight,0",
+    "01,scan,400,Beans",
+    "02,weight,400",
+    "05,weight,800",
+    "08,weight,400",
+    "30,weight,0",
+    "31,alarm",
+    "33,weight,400",
+    "50,weight,400",
   ])
   expect day.traces[0].reasons == [:item(0), :unexplained, :taken_off(1), :lifted(4), :put_back(3)]
   expect answers(day) == [(:lift, :helps(2500))]
 }
 
 test "a fall that's a gram too far from the unexplained weight takes nothing off" {
-  rise: List<Str> = ["00:00,weight,1000", "00:02,weight,1400"]
-  again: List<Str> = ["00:30,weight,1400", "00:50,weight,1400"]
-  near = day_of(rise + ["00:06,weight,985"] + again)
-  far = day_of(rise + ["00:06,weight,984"] + again)
+  rise: List<Str> = ["00,weight,1000", "02,weight,1400"]
+  again: List<Str> = ["30,weight,1400", "50,weight,1400"]
+  near = day_of(rise + ["06,weight,985"] + again)
+  far = day_of(rise + ["06,weight,984"] + again)
   expect near.traces[0].reasons == [:unexplained, :taken_off(0), :unexplained]
   expect far.traces[0].reasons == [:unexplained, :suspect_fall, :unexplained]
 }
 
 const two_shoppers: List<Str> = [
-  "00:00,start",
-  "00:01,scan,400,Beans",
-  "00:10,end",
-  "00:40,start",
-  "00:42,scan,1000,Milk",
-  "00:50,end",
+  "00,start",
+  "01,scan,400,Beans",
+  "10,end",
+  "40,start",
+  "42,scan,1000,Milk",
+  "50,end",
 ]
 
 test "a shopper's first item is found when the scale was cleared before the last one's end" {
   day = day_of(
     two_shoppers + [
-      "00:00,weight,0",
-      "00:02,weight,400",
-      "00:08,weight,0",
-      "00:43,weight,1300",
-      "00:43.3,alarm",
-      "00:43.4,weight,1000",
+      "00,weight,0",
+      "02,weight,400",
+      "08,weight,0",
+      "43,weight,1300",
+      "43.3,alarm",
+      "43.4,weight,1000",
     ]
   )
   expect day.traces[1].plateaus[0].grams == 0
@@ -114,48 +109,46 @@ test "a shopper's first item is found when the scale was cleared before the last
 
 test "a weight that's set down between two shoppers is a step" {
   day = day_of([
-    "00:00,start",
-    "00:00,weight,0",
-    "00:10,end",
-    "00:30,weight,700",
-    "00:31,alarm",
-    "01:00,start",
-    "01:00,weight,0",
+    "00,start",
+    "00,weight,0",
+    "10,end",
+    "30,weight,700",
+    "31,alarm",
+    "60,start",
+    "60,weight,0",
   ])
   expect day.traces.map(steps_in) == [[], [(700, :unexplained)], []]
   expect answers(day) == [(:unexplained, :no_use)]
 }
 
 test "a weight at the moment of a start replaces the held one, whichever is written first" {
-  weights: List<Str> = ["00:00,weight,0", "00:02,weight,400", "00:40,weight,0", "00:43,weight,1000"]
+  weights: List<Str> = ["00,weight,0", "02,weight,400", "40,weight,0", "43,weight,1000"]
   day = day_of(each(weights + two_shoppers, two_shoppers + weights))
   expect steps_in(day.traces[1]) == [(1000, :item(0))]
 }
 
 test "a log that stops at an alarm explains it, though the still scale reports once more" {
   day = day_of([
-    "00:00,weight,0",
-    "00:01,scan,400,Beans",
-    "00:02,weight,400",
-    "00:03,weight,{each(396, 400, 404)}",
-    "00:03,alarm",
+    "00,weight,0",
+    "01,scan,400,Beans",
+    "02,weight,400",
+    "03,weight,{each(396, 400, 404)}",
+    "03,alarm",
   ])
   expect answers(day) == [(:matched, :already_agreed)]
 }
 
 test "a shopper's first scan is theirs, though it's written before their start" {
-  scan: List<Str> = ["00:05,scan,400,Beans"]
-  rest: List<Str> = [
-    "00:00,weight,0", "00:05,start", "00:07,weight,400", "00:08,alarm", "00:20,end",
-  ]
+  scan: List<Str> = ["05,scan,400,Beans"]
+  rest: List<Str> = ["00,weight,0", "05,start", "07,weight,400", "08,alarm", "20,end"]
   day = day_of(each(rest + scan, scan + rest))
   expect day.traces.map(steps_in) == [[(400, :item(0))]]
   expect answers(day) == [(:matched, :already_agreed)]
 }
 
 test "a shopper's last scan and alarm are theirs, though they're written after their end" {
-  last: List<Str> = ["00:09,scan,400,Beans", "00:09,alarm"]
-  rest: List<Str> = ["00:00,start", "00:00,weight,0", "00:08,weight,400", "00:09,end"]
+  last: List<Str> = ["09,scan,400,Beans", "09,alarm"]
+  rest: List<Str> = ["00,start", "00,weight,0", "08,weight,400", "09,end"]
   day = day_of(each(last + rest, rest + last))
   expect day.traces.map(steps_in) == [[(400, :item(0))]]
   expect answers(day) == [(:matched, :already_agreed)]
@@ -163,15 +156,15 @@ test "a shopper's last scan and alarm are theirs, though they're written after t
 
 test "unscanned goods that come off together and go back aren't a lift" {
   day = day_of([
-    "00:00,weight,0",
-    "00:02,weight,400",
-    "00:03.5,alarm",
-    "00:04,weight,1100",
-    "00:20,weight,0",
-    "00:35,weight,1400",
-    "00:35.3,alarm",
-    "00:35.4,weight,1100",
-    "01:00,weight,1100",
+    "00,weight,0",
+    "02,weight,400",
+    "03.5,alarm",
+    "04,weight,1100",
+    "20,weight,0",
+    "35,weight,1400",
+    "35.3,alarm",
+    "35.4,weight,1100",
+    "60,weight,1100",
   ])
   expect day.traces[0].reasons.map(reason => reason.is_unexplained()) == [true, true, true, true]
   expect answers(day) == [(:unexplained, :no_use), (:unexplained, :no_use)]
@@ -179,13 +172,13 @@ test "unscanned goods that come off together and go back aren't a lift" {
 
 test "nor is a part of them" {
   day = day_of([
-    "00:00,weight,0",
-    "00:02,weight,1100",
-    "00:03.5,alarm",
-    "00:20,weight,700",
-    "00:21,alarm",
-    "00:23,weight,1100",
-    "01:00,weight,1100",
+    "00,weight,0",
+    "02,weight,1100",
+    "03.5,alarm",
+    "20,weight,700",
+    "21,alarm",
+    "23,weight,1100",
+    "60,weight,1100",
   ])
   expect day.traces[0].reasons.map(reason => reason.is_unexplained()) == [true, true, true]
   expect answers(day) == [(:unexplained, :no_use), (:unexplained, :no_use)]
@@ -194,17 +187,17 @@ test "nor is a part of them" {
 
 test "once the scale has been emptied, a fall can be a lift again" {
   day = day_of([
-    "00:00,weight,0",
-    "00:02,weight,400",
-    "00:03.5,alarm",
-    "00:04,weight,1100",
-    "00:06,weight,0",
-    "00:20,scan,250,Butter",
-    "00:21,weight,250",
-    "00:30,weight,0",
-    "00:31,alarm",
-    "00:33,weight,250",
-    "01:00,weight,250",
+    "00,weight,0",
+    "02,weight,400",
+    "03.5,alarm",
+    "04,weight,1100",
+    "06,weight,0",
+    "20,scan,250,Butter",
+    "21,weight,250",
+    "30,weight,0",
+    "31,alarm",
+    "33,weight,250",
+    "60,weight,250",
   ])
   expect day.traces[0].reasons[3..] == [:item(0), :lifted(5), :put_back(4)]
   expect answers(day) == [(:unexplained, :no_use), (:lift, :helps(2500))]
@@ -212,41 +205,41 @@ test "once the scale has been emptied, a fall can be a lift again" {
 
 fn tin_swapped(peas_scanned: Str) -> Day {
   day_of([
-    "00:00,weight,0",
-    "00:01,scan,400,Beans",
-    "00:02,weight,400",
-    "00:10,weight,0",
-    "00:11,alarm",
+    "00,weight,0",
+    "01,scan,400,Beans",
+    "02,weight,400",
+    "10,weight,0",
+    "11,alarm",
     "{peas_scanned},scan,405,Peas",
-    "00:22,weight,400",
-    "01:00,weight,400",
+    "22,weight,400",
+    "60,weight,400",
   ])
 }
 
 test "a tin that's scanned and bagged doesn't put back one that went to the trolley" {
-  day = tin_swapped("00:20")
+  day = tin_swapped("20")
   expect day.traces[0].reasons == [:item(0), moved([(0, 400)]), :item(1)]
   expect day.traces[0].spare_scans() == []
   expect answers(day) == [(:moved, :no_use)]
 }
 
 test "a scan from before the fall doesn't stop a put-back" {
-  day = tin_swapped("00:09")
+  day = tin_swapped("09")
   expect day.traces[0].reasons == [:item(0), :lifted(2), :put_back(1)]
   expect answers(day) == [(:lift, :helps(11_500))]
 }
 
 test "an unscanned weight that set off no alarm takes the blame for the next, however late" {
   day = day_of([
-    "00:00,weight,0",
-    "00:02,weight,900",
-    "00:20,scan,400,Beans",
-    "00:22,weight,1300",
-    "00:22.2,alarm",
-    "00:40,scan,250,Butter",
-    "00:42,weight,1550",
-    "00:42.2,alarm",
-    "01:00,weight,1550",
+    "00,weight,0",
+    "02,weight,900",
+    "20,scan,400,Beans",
+    "22,weight,1300",
+    "22.2,alarm",
+    "40,scan,250,Butter",
+    "42,weight,1550",
+    "42.2,alarm",
+    "60,weight,1550",
   ])
   expect answers(day) == [(:unexplained, :no_use), (:settling, :helps(300))]
   expect day.calls.map(call => call.verdict.step) == [0, 2]
@@ -254,15 +247,15 @@ test "an unscanned weight that set off no alarm takes the blame for the next, ho
 
 test "an alarm while something is lifted off isn't blamed on an item that's already matched" {
   day = day_of([
-    "00:00,weight,0",
-    "00:01,scan,400,Beans",
-    "00:02,weight,400",
-    "00:05,weight,0",
-    "00:06,scan,250,Butter",
-    "00:07,weight,250",
-    "00:08,alarm",
-    "00:10,weight,650",
-    "00:30,weight,650",
+    "00,weight,0",
+    "01,scan,400,Beans",
+    "02,weight,400",
+    "05,weight,0",
+    "06,scan,250,Butter",
+    "07,weight,250",
+    "08,alarm",
+    "10,weight,650",
+    "30,weight,650",
   ])
   expect answers(day) == [(:lift, :helps(2500))]
   expect day.calls[0].verdict.step == 1
@@ -272,10 +265,10 @@ test "an alarm while something is lifted off isn't blamed on an item that's alre
 fn flickering(flicker: Int) -> Day {
   weights = List.filled_by(41, tenths => {
     grams = (if tenths < 20 { 0 } else { 400 }) + tenths % 2 * flicker
-    "00:0{tenths / 10}.{tenths % 10},weight,{grams}"
+    "{tenths / 10}.{tenths % 10},weight,{grams}"
   })
 
-  day_of(weights.map(line => line[..]) + ["00:01,scan,400,Beans", "00:02.2,alarm"])
+  day_of(weights.map(line => line[..]) + ["01,scan,400,Beans", "02.2,alarm"])
 }
 
 test "a scale that flickers between two readings settles between them" {
@@ -288,19 +281,19 @@ test "a scale that flickers between two readings settles between them" {
 
 fn quick_shopper(cleared: Str) -> Day {
   day_of([
-    "00:00,weight,300",
+    "00,weight,300",
     "{cleared},weight,0",
-    "00:10,start",
-    "00:10,scan,400,Beans",
-    "00:10.4,weight,600",
-    "00:10.6,alarm",
-    "00:10.8,weight,400",
-    "00:20,end",
+    "10,start",
+    "10,scan,400,Beans",
+    "10.4,weight,600",
+    "10.6,alarm",
+    "10.8,weight,400",
+    "20,end",
   ])
 }
 
 test "an item that's set down in a session's first half second is a step" {
-  day = quick_shopper("00:09.9")
+  day = quick_shopper("09.9")
   first = day.traces[0].plateaus[0]
   expect (first.from, first.grams) == (day.traces[0].session.from, 0)
   expect steps_in(day.traces[0]) == [(400, :item(0))]
@@ -308,20 +301,20 @@ test "an item that's set down in a session's first half second is a step" {
 }
 
 test "it isn't, if the scale had been still for less than that" {
-  day = quick_shopper(each("00:09.901", "00:10"))
+  day = quick_shopper(each("09.901", "10"))
   expect steps_in(day.traces[0]) == []
   expect answers(day) == [(:unknown, :no_use)]
 }
 
 fn armful(grams: Int, between: [Str] = []) -> Day {
   day_of(
-    ["00:01,scan,400,Beans", "00:02,scan,410,Peas"] + between + [
-      "00:03,scan,390,Soup",
-      "00:00,weight,0",
-      "00:04,weight,{grams}",
-      "00:20,weight,1605",
-      "00:30,weight,1605",
-      "00:04.2,alarm",
+    ["01,scan,400,Beans", "02,scan,410,Peas"] + between + [
+      "03,scan,390,Soup",
+      "00,weight,0",
+      "04,weight,{grams}",
+      "20,weight,1605",
+      "30,weight,1605",
+      "04.2,alarm",
     ]
   )
 }
@@ -332,24 +325,24 @@ test "an armful is a load, whose items explain nothing else" {
     == [(1205, :load(Load { scans: [0, 1, 2], extra: :nothing })), (400, :unexplained)]
   expect day.traces[0].off_by(0) == 5 and answers(day) == [(:packed, :helps(300))]
   expect armful(1216).traces[0].reasons[0] == :unexplained
-  expect armful(1205, between: ["00:02.5,scan,9240,Water"]).traces[0].reasons[0] == :unexplained
+  expect armful(1205, between: ["02.5,scan,9240,Water"]).traces[0].reasons[0] == :unexplained
 }
 
 fn bag_filled(scans: [Str]) -> Day {
-  day_of(scans + ["00:00,weight,0", "00:03,weight,455", "00:30,weight,455", "00:03.2,alarm"])
+  day_of(scans + ["00,weight,0", "03,weight,455", "30,weight,455", "03.2,alarm"])
 }
 
 test "a bag that's filled in the hand is a load, unless one item fits or its scan is late" {
-  day = bag_filled(["00:01,scan,400,Beans"])
+  day = bag_filled(["01,scan,400,Beans"])
   expect day.traces[0].reasons == [:load(Load { scans: [0], extra: :bag })]
   expect answers(day) == [(:packed, :no_use)]
-  expect bag_filled(["00:01,scan,400,Beans", "00:02,scan,460,Peas"]).traces[0].reasons == [:item(1)]
-  expect bag_filled(["00:03.5,scan,400,Beans"]).traces[0].reasons == [:unexplained]
+  expect bag_filled(["01,scan,400,Beans", "02,scan,460,Peas"]).traces[0].reasons == [:item(1)]
+  expect bag_filled(["03.5,scan,400,Beans"]).traces[0].reasons == [:unexplained]
 }
 
 fn nine_tins(grams: Int) -> List<Reason> {
-  scans = List.filled_by(9, tin => "00:0{tin + 1},scan,400,Tin")
-  weights: List<Str> = ["00:00,weight,0", "00:12,weight,{grams}", "00:20,weight,{grams}"]
+  scans = List.filled_by(9, tin => "{tin + 1},scan,400,Tin")
+  weights: List<Str> = ["00,weight,0", "12,weight,{grams}", "20,weight,{grams}"]
   day_of(scans.map(line => line[..]) + weights).traces[0].reasons
 }
 
@@ -360,17 +353,17 @@ test "a load has at most eight items" {
 
 test "a bag that's lifted and topped up comes back in a load" {
   day = day_of([
-    "00:02,scan,400,Beans",
-    "00:04,scan,250,Butter",
-    "00:00,weight,0",
-    "00:01,weight,55",
-    "00:03,weight,455",
-    "00:05,weight,0",
-    "00:07,weight,705",
-    "00:20,weight,0",
-    "00:30,weight,0",
-    "00:06,alarm",
-    "00:08.5,alarm",
+    "02,scan,400,Beans",
+    "04,scan,250,Butter",
+    "00,weight,0",
+    "01,weight,55",
+    "03,weight,455",
+    "05,weight,0",
+    "07,weight,705",
+    "20,weight,0",
+    "30,weight,0",
+    "06,alarm",
+    "08.5,alarm",
   ])
   expect day.traces[0].reasons[..4]
     == [:bag, :item(0), :lifted(3), :load(Load { scans: [1], extra: :fall(2) })]
@@ -380,16 +373,16 @@ test "a bag that's lifted and topped up comes back in a load" {
 
 test "a fall beside an unscanned weight doesn't come back in a load" {
   day = day_of([
-    "00:01,scan,400,Beans",
-    "00:22,scan,250,Butter",
-    "00:00,weight,0",
-    "00:02,weight,400",
-    "00:04,weight,1300",
-    "00:20,weight,900",
-    "00:24,weight,1550",
-    "00:40,weight,1550",
-    "00:05.5,alarm",
-    "00:21,alarm",
+    "01,scan,400,Beans",
+    "22,scan,250,Butter",
+    "00,weight,0",
+    "02,weight,400",
+    "04,weight,1300",
+    "20,weight,900",
+    "24,weight,1550",
+    "40,weight,1550",
+    "05.5,alarm",
+    "21,alarm",
   ])
   expect day.traces[0].reasons == [:item(0), :unexplained, :suspect_fall, :unexplained]
   expect answers(day) == [(:unexplained, :no_use), (:unexplained, :no_use)]
@@ -397,18 +390,18 @@ test "a fall beside an unscanned weight doesn't come back in a load" {
 
 test "goods that go to the trolley aren't held against the next item" {
   day = day_of([
-    "00:01,scan,400,Beans",
-    "00:03,scan,1000,Rice",
-    "00:12,scan,300,Cheese",
-    "00:00,weight,0",
-    "00:02,weight,400",
-    "00:04,weight,1400",
-    "00:08,weight,0",
-    "00:13,weight,500",
-    "00:13.4,weight,300",
-    "00:30,weight,300",
-    "00:09.5,alarm",
-    "00:13.3,alarm",
+    "01,scan,400,Beans",
+    "03,scan,1000,Rice",
+    "12,scan,300,Cheese",
+    "00,weight,0",
+    "02,weight,400",
+    "04,weight,1400",
+    "08,weight,0",
+    "13,weight,500",
+    "13.4,weight,300",
+    "30,weight,300",
+    "09.5,alarm",
+    "13.3,alarm",
   ])
   expect day.traces[0].reasons == [:item(0), :item(1), moved([(0, 400), (1, 1000)]), :item(2)]
   expect answers(day) == [(:moved, :no_use), (:settling, :helps(600))]
@@ -416,17 +409,17 @@ test "goods that go to the trolley aren't held against the next item" {
 
 fn three_falls(first: Int) -> List<Reason> {
   day = day_of([
-    "00:01,scan,400,Beans",
-    "00:03,scan,1000,Rice",
-    "00:05,scan,250,Butter",
-    "00:00,weight,2000",
-    "00:02,weight,2400",
-    "00:04,weight,3400",
-    "00:06,weight,3650",
-    "00:10,weight,{first}",
-    "00:20,weight,2000",
-    "00:30,weight,1600",
-    "00:40,weight,1600",
+    "01,scan,400,Beans",
+    "03,scan,1000,Rice",
+    "05,scan,250,Butter",
+    "00,weight,2000",
+    "02,weight,2400",
+    "04,weight,3400",
+    "06,weight,3650",
+    "10,weight,{first}",
+    "20,weight,2000",
+    "30,weight,1600",
+    "40,weight,1600",
   ])
   day.traces[0].reasons[3..]
 }
@@ -437,52 +430,48 @@ test "parcels move together only once nothing is between them" {
 }
 
 test "three new tins are a load, and not one tin with two that went to the trolley" {
-  scans = ["01", "03", "20", "21", "22"].map(second => "00:{second},scan,400,Tin")
+  scans = ["01", "03", "20", "21", "22"].map(second => "{second},scan,400,Tin")
   weights: List<Str> = [
-    "00:00,weight,0", "00:02,weight,400", "00:04,weight,800", "00:10,weight,0",
-    "00:24,weight,1200", "00:40,weight,1200",
+    "00,weight,0", "02,weight,400", "04,weight,800", "10,weight,0",
+    "24,weight,1200", "40,weight,1200",
   ]
   expect day_of(scans.map(line => line[..]) + weights).traces[0].reasons[2..]
     == [moved([(0, 400), (1, 400)]), :load(Load { scans: [2, 3, 4], extra: :nothing })]
 }
 
 test "a shopper can't move the last one's goods" {
-  day = day_of(two_shoppers + ["00:00,weight,0", "00:02,weight,400", "00:41,weight,0"])
+  day = day_of(two_shoppers + ["00,weight,0", "02,weight,400", "41,weight,0"])
   expect day.traces.map(steps_in) == [[(400, :item(0))], [(-400, :unexplained)]]
 }
 
 test "goods that come back in a bag, or too late for a put-back, weren't moved" {
   lifted: List<Str> = [
-    "00:01,scan,400,Beans", "00:00,weight,0", "00:02,weight,400", "00:10,weight,0", "00:10.8,alarm",
+    "01,scan,400,Beans", "00,weight,0", "02,weight,400", "10,weight,0", "10.8,alarm",
   ]
-  bagged: List<Str> = ["00:14,weight,455", "00:30,weight,455"]
-  late: List<Str> = ["06:40,weight,400", "07:10,weight,400"]
-  day = day_of(lifted + each(bagged, ["00:12,weight,5"] + bagged, late))
+  bagged: List<Str> = ["14,weight,455", "30,weight,455"]
+  late: List<Str> = ["400,weight,400", "430,weight,400"]
+  day = day_of(lifted + each(bagged, ["12,weight,5"] + bagged, late))
   expect day.traces[0].reasons.filter(reason => reason is not :no_change)
     == [:item(0), :unexplained, :unexplained]
   expect answers(day) == [(:unexplained, :no_use)]
 }
 
 const beans_and_butter: List<Str> = [
-  "00:01,scan,400,Beans", "00:04,scan,250,Butter", "00:00,weight,0", "00:02,weight,400",
-  "00:05,weight,650",
+  "01,scan,400,Beans", "04,scan,250,Butter", "00,weight,0", "02,weight,400",
+  "05,weight,650",
 ]
 
 test "nor were two lifts that come back as one" {
-  weights: List<Str> = [
-    "00:20,weight,400", "00:22,weight,0", "00:26,weight,650", "00:40,weight,650",
-  ]
-  day = day_with_alarms(beans_and_butter + weights, ["20.8", "27"])
+  weights: List<Str> = ["20,weight,400", "22,weight,0", "26,weight,650", "40,weight,650"]
+  day = day_of(beans_and_butter + weights, alarms: ["20.8", "27"])
   expect steps_in(day.traces[0])[2..]
     == [(-250, :unexplained), (-400, :unexplained), (650, :unexplained)]
   expect (day.needless_count(), day.calls.size) == (0, 2)
 }
 
 test "nor was a lift that comes back in two parts" {
-  weights: List<Str> = [
-    "00:20,weight,0", "00:24,weight,400", "00:26,weight,650", "00:40,weight,650",
-  ]
-  day = day_with_alarms(beans_and_butter + weights, ["21"])
+  weights: List<Str> = ["20,weight,0", "24,weight,400", "26,weight,650", "40,weight,650"]
+  day = day_of(beans_and_butter + weights, alarms: ["21"])
   expect steps_in(day.traces[0])[2..]
     == [(-650, :unexplained), (400, :unexplained), (250, :unexplained)]
   expect (day.needless_count(), day.calls.size) == (0, 1)
@@ -490,97 +479,85 @@ test "nor was a lift that comes back in two parts" {
 
 test "a move stands if the next rise is explained, whatever comes after that" {
   day = day_of([
-    "00:01,scan,400,Beans",
-    "00:13,scan,250,Butter",
-    "00:00,weight,0",
-    "00:02,weight,400",
-    "00:10,weight,0",
-    "00:14,weight,250",
-    "00:18,weight,1150",
-    "00:30,weight,1150",
-    "00:10.8,alarm",
+    "01,scan,400,Beans",
+    "13,scan,250,Butter",
+    "00,weight,0",
+    "02,weight,400",
+    "10,weight,0",
+    "14,weight,250",
+    "18,weight,1150",
+    "30,weight,1150",
+    "10.8,alarm",
   ])
   expect day.traces[0].reasons == [:item(0), moved([(0, 400)]), :item(1), :unexplained]
   expect answers(day) == [(:moved, :no_use)]
 }
 
 test "or if the unexplained rise is the next shopper's" {
-  weights: List<Str> = ["00:00,weight,0", "00:02,weight,400", "00:08,weight,0", "00:41,weight,700"]
+  weights: List<Str> = ["00,weight,0", "02,weight,400", "08,weight,0", "41,weight,700"]
   expect day_of(two_shoppers + weights).traces.map(trace => trace.reasons)
     == [[:item(0), moved([(0, 400)])], [:unexplained]]
 }
 
-// Each alarm's time is in seconds.
-fn day_with_alarms(lines: [Str], alarms: [Str]) -> Day {
-  day_of(lines + alarms.map(at => "00:{at},alarm").map(line => line[..]))
-}
-
-const bouncing_beans: List<Str> = [
-  "00:01,scan,400,Beans", "00:00,weight,0", "00:02,weight,600", "00:02.4,weight,400",
-  "00:30,weight,400",
-]
-
 test "an alarm that sounds again within three seconds is one call, with its first verdict" {
-  day = day_with_alarms(bouncing_beans, ["02.3", "04", "07"])
+  day = day_of(bouncing_beans, alarms: ["02.3", "04", "07"])
   expect soundings(day) == [[2300, 4000, 7000]]
   expect answers(day) == [(:settling, :helps(600))]
 }
 
 test "a millisecond later, it's the next call" {
-  day = day_with_alarms(bouncing_beans, ["02.3", "04", "07.001"])
+  day = day_of(bouncing_beans, alarms: ["02.3", "04", "07.001"])
   expect soundings(day) == [[2300, 4000], [7001]]
   expect answers(day) == [(:settling, :helps(600)), (:matched, :already_agreed)]
   expect day.calls.map(call => call.index) == [0, 1]
 }
 
 test "two alarms at the same moment are one call" {
-  expect soundings(day_with_alarms(bouncing_beans, ["02.3", "02.3"])) == [[2300, 2300]]
+  expect soundings(day_of(bouncing_beans, alarms: ["02.3", "02.3"])) == [[2300, 2300]]
 }
 
 test "a chain of repeats is one call, however long it lasts" {
-  weights: List<Str> = ["00:00,weight,0", "00:02,weight,900", "00:30,weight,900"]
-  day = day_with_alarms(weights, ["03", "06", "09", "12", "15"])
+  weights: List<Str> = ["00,weight,0", "02,weight,900", "30,weight,900"]
+  day = day_of(weights, alarms: ["03", "06", "09", "12", "15"])
   expect soundings(day) == [[3000, 6000, 9000, 12_000, 15_000]]
   expect answers(day) == [(:unexplained, :no_use)]
   expect Outcome.all.map(outcome => day.count(outcome, 1000)) == [0, 0, 1]
 }
 
 test "no call spans two sessions" {
-  lines: List<Str> = [
-    "00:00,start", "00:10,end", "00:10,start", "00:20,end", "00:00,weight,0", "00:08,weight,55",
-  ]
-  day = day_with_alarms(lines, ["09", "11"])
+  lines: List<Str> = ["00,start", "10,end", "10,start", "20,end", "00,weight,0", "08,weight,55"]
+  day = day_of(lines, alarms: ["09", "11"])
   expect day.calls.map(call => (call.session, call.verdict.cause)) == [(0, :bag), (1, :unknown)]
 }
 
 test "an unscanned weight's first alarm isn't hidden in a needless call" {
-  day = day_with_alarms(bouncing_beans[..4] + ["00:03.5,weight,1300"], ["02.3", "03", "04.5", "06"])
+  day = day_of(bouncing_beans[..4] + ["03.5,weight,1300"], alarms: ["02.3", "03", "04.5", "06"])
   expect soundings(day) == [[2300, 3000], [4500, 6000]]
   expect answers(day) == [(:settling, :helps(600)), (:unexplained, :no_use)]
 }
 
 test "the weight arrives when its rise begins" {
-  lines = bouncing_beans[..4] + ["00:03.5,weight,1600", "00:03.8,weight,1300", "00:30,end"]
-  expect soundings(day_with_alarms(lines, ["02.3", "03.499"])) == [[2300, 3499]]
-  expect soundings(day_with_alarms(lines, ["02.3", "03.5", "03.5"])) == [[2300], [3500, 3500]]
+  lines = bouncing_beans[..4] + ["03.5,weight,1600", "03.8,weight,1300", "30,end"]
+  expect soundings(day_of(lines, alarms: ["02.3", "03.499"])) == [[2300, 3499]]
+  expect soundings(day_of(lines, alarms: ["02.3", "03.5", "03.5"])) == [[2300], [3500, 3500]]
 }
 
 test "nor is an alarm at an unexplained fall" {
-  day = day_with_alarms(bouncing_beans[..4] + ["00:03.5,weight,200"], ["02.3", "04.5"])
+  day = day_of(bouncing_beans[..4] + ["03.5,weight,200"], alarms: ["02.3", "04.5"])
   expect answers(day) == [(:settling, :helps(600)), (:unexplained, :no_use)]
 }
 
 test "such an alarm does repeat a call that doesn't look needless" {
-  weights: List<Str> = ["00:00,weight,0", "00:02,weight,900", "00:04,weight,1600", "00:30,end"]
+  weights: List<Str> = ["00,weight,0", "02,weight,900", "04,weight,1600", "30,end"]
   (first, cause) = each(("01.5", Cause.unknown), ("03", Cause.unexplained))
-  day = day_with_alarms(weights, [first, "04.5"])
+  day = day_of(weights, alarms: [first, "04.5"])
   expect answers(day) == [(cause, :no_use)] and day.calls[0].repeats.size == 1
 }
 
 test "the busiest session is the first with the most calls, and not the most alarms" {
-  lines: List<Str> = ["00:00,start", "00:10,start", "00:20,start", "00:00,weight,0"]
-  expect day_with_alarms(lines, ["01", "02", "03", "11", "15", "21", "25"]).busiest_session() == 1
-  expect day_with_alarms(lines, []).busiest_session() == 0
+  lines: List<Str> = ["00,start", "10,start", "20,start", "00,weight,0"]
+  expect day_of(lines, alarms: ["01", "02", "03", "11", "15", "21", "25"]).busiest_session() == 1
+  expect day_of(lines, alarms: []).busiest_session() == 0
 }
 
 // The pauses are whole seconds, or a millisecond more, so that ties and near misses are common.

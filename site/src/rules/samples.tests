@@ -1,7 +1,41 @@
-// Builds the sessions that other tests use.
+// Builds the recordings and sessions that other tests use.
+import ./days { Day }
 import ./recording { Entry }
 import ./sessions { Scan, Session }
+import ./settings { Settings }
 import ./units { Grams, Millis }
+
+pub const nine = 9 * units.hour
+
+// Writes short lines out as a log. Each begins with its time in seconds after nine, so "62.5,alarm"
+// becomes "09:01:02.5,alarm". `alarms` has the times of any more alarms.
+pub fn log_of(lines: [Str], alarms: [Str] = []) -> Text {
+  (lines.map(on_the_clock) + alarms.map(at => on_the_clock("{at},alarm"))).join("\n")
+}
+
+fn on_the_clock(line: Str) -> Text {
+  end = line.bytes.skip(0, digits)
+  seconds = line[..end].to_int() else panic("A short line begins with its seconds.")
+  "{units.to_second(nine + seconds * units.second)}{line[end..]}"
+}
+
+const digits = ascii_set("0123456789")
+
+expect log_of(["0,start", "62.5, end"], alarms: ["04"])
+  == "09:00:00,start\n09:01:02.5, end\n09:00:04,alarm"
+
+pub fn sessions_of(lines: [Str], alarms: [Str] = []) -> List<Session> {
+  sessions.split(recording.read(log_of(lines, alarms)))
+}
+
+pub fn day_of(lines: [Str], alarms: [Str] = []) -> Day {
+  days.analyze(sessions_of(lines, alarms), Settings {})
+}
+
+// One shopper, whose beans bounce at 2 s and have settled by 2.4 s.
+pub const bouncing_beans: List<Str> = [
+  "01,scan,400,Beans", "00,weight,0", "02,weight,600", "02.4,weight,400", "30,weight,400",
+]
 
 // A session that runs from midnight until `to`.
 pub fn session(

@@ -1,8 +1,9 @@
-fn sessions_of(lines: [Str]) -> List<Session> {
-  split(recording.read(lines.map(line => "0:00:{line}").join("\n")))
-}
+import ./samples { nine, sessions_of }
 
-fn spans(lines: [Str]) -> List<(Int, Int)> { sessions_of(lines).map(each => (each.from, each.to)) }
+// When each session begins and ends, in milliseconds after nine.
+fn spans(lines: [Str]) -> List<(Int, Int)> {
+  sessions_of(lines).map(each => (each.from - nine, each.to - nine))
+}
 
 expect spans([]) == []
 expect spans(["01,weight,0", "05,weight,9"]) == [(1000, 5000)]
@@ -15,14 +16,15 @@ test "an idle lane is no session, unless something happens there" {
 
 test "a session starts with the last weight before it, whether the idle scale's or a shopper's" {
   found = sessions_of(["01,weight,3", "02,start", "03,weight,900", "04,end", "09,start"])
-  expect found[0].readings == [Reading { at: 2000, grams: 3 }, Reading { at: 3000, grams: 900 }]
-  expect found[1].readings == [Reading { at: 9000, grams: 900 }]
+  expect found[0].readings
+    == [Reading { at: nine + 2000, grams: 3 }, Reading { at: nine + 3000, grams: 900 }]
+  expect found[1].readings == [Reading { at: nine + 9000, grams: 900 }]
 }
 
 test "a reading holds until the next, and the last of several at one moment counts" {
   session = sessions_of(["01,weight,3", "02,weight,4", "02,weight,5"])[0]
   expect session.readings.size == 2
-  expect [999, 1000, 1999, 2000].map(time => session.weight_at(time)) == [none, 3, 3, 5]
+  expect [999, 1000, 1999, 2000].map(time => session.weight_at(nine + time)) == [none, 3, 3, 5]
 }
 
 test "every scan and alarm is in exactly one session" (happenings: List<recording.Happening>) {

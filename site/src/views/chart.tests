@@ -1,6 +1,7 @@
 import test_tabs { becomes_true, css, open_tab, wait }
-import ../fixtures { bouncing_beans, open_morning, packing, paste }
+import ../fixtures { open_morning, packing, paste }
 import ../rules/recording
+import ../rules/samples { bouncing_beans, log_of }
 import ../simulation/lane
 
 with test_tabs
@@ -84,7 +85,7 @@ test "clicking an alarm on the trace zooms into it, and shades the wait" {
 test "each repeat is drawn at its own time, with no number, and a click on it chooses its call" {
   set_time_limit(120s)
   tab = open_tab("/")
-  paste(tab, bouncing_beans(["02.3", "04", "07", "20", "22"]))
+  paste(tab, log_of(bouncing_beans, alarms: ["02.3", "04", "07", "20", "22"]))
   expect tab.texts(css(".alarm text")) == ["1", "2"]
   expect tab.count(css(".repeat.is-avoided")) == 2 and tab.count(css(".repeat")) == 3
 
@@ -103,7 +104,7 @@ test "each repeat is drawn at its own time, with no number, and a click on it ch
 test "a repeat is drawn even when its call's first alarm is out of view" {
   set_time_limit(120s)
   tab = open_tab("/")
-  paste(tab, bouncing_beans(["02.3", "05", "08", "11", "14"]))
+  paste(tab, log_of(bouncing_beans, alarms: ["02.3", "05", "08", "11", "14"]))
   tab.click("Zoom in")
   expect becomes_true(5s, () => tab.count(css(".repeat")) == 3)
   expect tab.count(css(".alarm text")) == 0

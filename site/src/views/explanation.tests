@@ -1,5 +1,6 @@
 import test_tabs { css, open_tab }
-import ../fixtures { bouncing_beans, open_morning, packing, paste, table_rows }
+import ../fixtures { open_morning, packing, paste, table_rows }
+import ../rules/samples { bouncing_beans, log_of }
 
 with test_tabs
 
@@ -30,7 +31,7 @@ test "each alarm is explained in turn" {
 test "an item that's scanned much later isn't offered as the near miss" {
   set_time_limit(120s)
   tab = open_tab("/")
-  paste(tab, "9:00:00,weight,0\n9:00:02,weight,300\n9:00:03,alarm\n9:00:20,scan,300,Tea")
+  paste(tab, log_of(["00,weight,0", "02,weight,300", "03,alarm", "20,scan,300,Tea"]))
   tab.click("Next alarm")
   expect tab.is_visible(
     "Nothing accounts for +300 g to within 15 g. No scan was left over from the five minutes before. The step settled at 09:00:02.0."
@@ -41,7 +42,7 @@ test "a late first alarm shows the unexplained weight, and when it settled" {
   set_time_limit(120s)
   tab = open_tab("/")
   lines = ["00,weight,0", "02,weight,900", "20,scan,400,Beans", "22,weight,1300", "22.2,alarm"]
-  paste(tab, "{lines.map(line => "09:00:{line}\n").join("")}09:01:00,weight,1300")
+  paste(tab, log_of(lines + ["60,weight,1300"]))
   expect tab.has_text(css("h1"), "0 of 1")
   tab.click("Next alarm")
   expect tab.texts(css(".verdict h3")) == ["Unexplained weight", "No."]
@@ -52,7 +53,7 @@ test "a fall beside an unexplained weight is shown as unexplained, and says why"
   set_time_limit(120s)
   tab = open_tab("/")
   lines = ["00,weight,0", "02,weight,1100", "20,weight,700", "21,alarm", "23,weight,1100", "40,end"]
-  paste(tab, lines.map(line => "09:00:{line}").join("\n"))
+  paste(tab, log_of(lines))
   expect tab.texts(css("td .unexplained")) == ["Unexplained", "Unexplained", "Unexplained"]
   expect tab.texts(css(".step.is-unexplained text"))
     == ["+1,100 g unexplained", "−400 g unexplained", "+400 g unexplained"]
@@ -67,7 +68,7 @@ test "goods that come back in a bag are shown as unexplained, going and coming" 
     "01,scan,400,Beans", "00,weight,0", "02,weight,400", "10,weight,0", "14,weight,455",
     "30,weight,455", "10.8,alarm",
   ]
-  paste(tab, lines.map(line => "09:00:{line}").join("\n"))
+  paste(tab, log_of(lines))
   expect tab.texts(css(".cause")) == ["Unexplained weight 1"]
   expect tab.texts(css(".step.is-unexplained text")) == ["−400 g unexplained", "+455 g unexplained"]
   tab.click("Next alarm")
@@ -106,7 +107,7 @@ test "a call is explained by its first alarm, and says how often it sounded agai
     (["02.3", "02.3"], "It sounded once more, at 09:00:02.3."),
   )
   tab = open_tab("/")
-  paste(tab, bouncing_beans(sounded))
+  paste(tab, log_of(bouncing_beans, alarms: sounded))
   tab.click("Next alarm")
   expect tab.is_visible("Alarm 1 of 1, at 09:00:02.3") and tab.is_disabled("Next alarm")
   expect tab.texts(css(".verdict h3")) == ["Item still settling", "Yes, 0.6 s was enough."]
@@ -116,7 +117,7 @@ test "a call is explained by its first alarm, and says how often it sounded agai
 test "N and P skip a call's repeats, and a call with none says nothing of them" {
   set_time_limit(120s)
   tab = open_tab("/")
-  paste(tab, bouncing_beans(["02.3", "04", "07.001"]))
+  paste(tab, log_of(bouncing_beans, alarms: ["02.3", "04", "07.001"]))
   tab.press("n")
   expect tab.texts(css(".verdict .repeats")) == ["It sounded once more, at 09:00:04.0."]
   tab.press("n")
@@ -134,7 +135,7 @@ test "a topped-up bag's two alarms are one call, and its load is still in the st
     "02,scan,400,Beans", "04,scan,250,Butter", "00,weight,0", "01,weight,55", "03,weight,455",
     "05,weight,0", "07,weight,705", "20,weight,0", "30,weight,0", "06,alarm", "08.5,alarm",
   ]
-  paste(tab, lines.map(line => "09:00:{line}").join("\n"))
+  paste(tab, log_of(lines))
   expect tab.texts(css(".cause")) == ["Lifted and put back 1"]
   tab.click("Next alarm")
   expect tab.texts(css(".verdict h3")) == ["Lifted and put back", "Only by waiting 1.5 s."]

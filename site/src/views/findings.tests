@@ -1,5 +1,6 @@
 import test_tabs { css, open_tab }
 import ../fixtures { morning, open_morning, paste }
+import ../rules/samples { log_of }
 
 with test_tabs
 
@@ -22,7 +23,7 @@ test "a call isn't counted as avoided by a wait that ends with something lifted"
   tab = open_tab("/")
   weights: List<Str> = ["00,weight,250", "02,weight,650", "03.2,weight,400", "06,weight,650"]
   lines = weights + ["03,alarm", "03.9,scan,400,Beans", "10,end"]
-  paste(tab, lines.map(line => "09:00:{line}").join("\n"))
+  paste(tab, log_of(lines))
   expect tab.texts(css("h1"))
     == ["1 of 1 call for an attendant looks needless. Waiting 1.0 s longer would have avoided 0."]
   tab.type("Extra wait", "3500")

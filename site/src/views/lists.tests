@@ -1,5 +1,6 @@
 import test_tabs { becomes_true, css, open_tab }
-import ../fixtures { bouncing_beans, open_morning, packing, paste, table_rows }
+import ../fixtures { open_morning, packing, paste, table_rows }
+import ../rules/samples { bouncing_beans, log_of }
 
 with test_tabs
 
@@ -29,7 +30,7 @@ test "an unexplained weight that's taken off is shown as that, with the time whe
   set_time_limit(120s)
   tab = open_tab("/")
   lines = ["00,weight,0", "01.7,weight,1500", "02,weight,1200", "06,weight,5", "07,alarm"]
-  paste(tab, lines.map(line => "09:00:{line}").join("\n"))
+  paste(tab, log_of(lines))
   expect table_rows(tab, 5) == [
     "09:00:02.0 | Unexplained | – | +1,200 g | 1,200 g",
     "09:00:06.0 | Unexplained weight from 09:00:02.0 taken off | – | −1,195 g | 5 g",
@@ -125,7 +126,7 @@ test "a call has one row and one number, however often it sounded" {
   ]
   (last, count, calls) = each(("07", 1, "1 call"), ("07.001", 2, "2 calls"))
   tab = open_tab("/")
-  paste(tab, bouncing_beans(["02.3", "04", last]))
+  paste(tab, log_of(bouncing_beans, alarms: ["02.3", "04", last]))
   tab.click("All alarms")
   expect table_rows(tab, 6) == rows[..count]
   expect tab.is_visible("This shopper set off {calls}. Zoom in to see why.")

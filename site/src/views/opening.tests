@@ -1,6 +1,7 @@
 import random
 import test_tabs { BrowserTab, becomes_true, css, open_tab }
 import ../fixtures { morning, paste }
+import ../rules/samples { log_of }
 import ../simulation/lane
 
 with test_tabs
@@ -122,7 +123,7 @@ test "a file that's dropped outside the dialog brings it up, and loses nothing" 
 // The scale's log has no line break after its last weight.
 fn add_logs(tab: BrowserTab, alarm: Str = "alarm") {
   weights = ["00, weight, 0", "02, weight, 600", "02.4, weight, 400", "30, weight, 400"]
-  tab.add_file("scale.csv", "text/csv", weights.map(line => "09:00:{line}").join("\n").bytes)
+  tab.add_file("scale.csv", "text/csv", log_of(weights).bytes)
   tab.add_file("till.csv", "text/csv", "09:00:01, scan, 400, Beans\n09:00:02.3, {alarm}\n".bytes)
 }
 

@@ -4,19 +4,11 @@ import ./matching { Reason }
 import ./moves { Parcel }
 import ./verdicts { Waiting }
 import ./recording
-import ./samples { bouncing_beans, day_of }
-
-fn steps_in(trace: Trace) -> List<(Int, Reason)> {
-  List.filled_by(trace.reasons.size, at => (trace.steps()[at].grams, trace.reasons[at]))
-}
+import ./samples { answers, bouncing_beans, day_of, steps_in, two_shoppers }
 
 // Each parcel is given as its rise's position and its weight.
 fn moved(parcels: [(Int, Int)]) -> Reason {
   :moved(parcels.map(((step, grams)) => Parcel { step, grams }))
-}
-
-fn answers(day: Day) -> List<(Cause, Waiting)> {
-  day.calls.map(call => (call.verdict.cause, call.verdict.waiting))
 }
 
 // The times of each call's alarms, in milliseconds after nine.
@@ -80,78 +72,6 @@ test "a fall that's a gram too far from the unexplained weight takes nothing off
   far = day_of(rise + ["06,weight,984"] + again)
   expect near.traces[0].reasons == [:unexplained, :taken_off(0), :unexplained]
   expect far.traces[0].reasons == [:unexplained, :suspect_fall, :unexplained]
-}
-
-const two_shoppers: List<Str> = [
-  "00,start",
-  "01,scan,400,Beans",
-  "10,end",
-  "40,start",
-  "42,scan,1000,Milk",
-  "50,end",
-]
-
-test "a shopper's first item is found when the scale was cleared before the last one's end" {
-  day = day_of(
-    two_shoppers + [
-      "00,weight,0",
-      "02,weight,400",
-      "08,weight,0",
-      "43,weight,1300",
-      "43.3,alarm",
-      "43.4,weight,1000",
-    ]
-  )
-  expect day.traces[1].plateaus[0].grams == 0
-  expect steps_in(day.traces[1]) == [(1000, :item(0))]
-  expect answers(day) == [(:settling, :helps(600))]
-}
-
-test "a weight that's set down between two shoppers is a step" {
-  day = day_of([
-    "00,start",
-    "00,weight,0",
-    "10,end",
-    "30,weight,700",
-    "31,alarm",
-    "60,start",
-    "60,weight,0",
-  ])
-  expect day.traces.map(steps_in) == [[], [(700, :unexplained)], []]
-  expect answers(day) == [(:unexplained, :no_use)]
-}
-
-test "a weight at the moment of a start replaces the held one, whichever is written first" {
-  weights: List<Str> = ["00,weight,0", "02,weight,400", "40,weight,0", "43,weight,1000"]
-  day = day_of(each(weights + two_shoppers, two_shoppers + weights))
-  expect steps_in(day.traces[1]) == [(1000, :item(0))]
-}
-
-test "a log that stops at an alarm explains it, though the still scale reports once more" {
-  day = day_of([
-    "00,weight,0",
-    "01,scan,400,Beans",
-    "02,weight,400",
-    "03,weight,{each(396, 400, 404)}",
-    "03,alarm",
-  ])
-  expect answers(day) == [(:matched, :already_agreed)]
-}
-
-test "a shopper's first scan is theirs, though it's written before their start" {
-  scan: List<Str> = ["05,scan,400,Beans"]
-  rest: List<Str> = ["00,weight,0", "05,start", "07,weight,400", "08,alarm", "20,end"]
-  day = day_of(each(rest + scan, scan + rest))
-  expect day.traces.map(steps_in) == [[(400, :item(0))]]
-  expect answers(day) == [(:matched, :already_agreed)]
-}
-
-test "a shopper's last scan and alarm are theirs, though they're written after their end" {
-  last: List<Str> = ["09,scan,400,Beans", "09,alarm"]
-  rest: List<Str> = ["00,start", "00,weight,0", "08,weight,400", "09,end"]
-  day = day_of(each(last + rest, rest + last))
-  expect day.traces.map(steps_in) == [[(400, :item(0))]]
-  expect answers(day) == [(:matched, :already_agreed)]
 }
 
 test "unscanned goods that come off together and go back aren't a lift" {
@@ -227,83 +147,6 @@ test "a scan from before the fall doesn't stop a put-back" {
   day = tin_swapped("09")
   expect day.traces[0].reasons == [:item(0), :lifted(2), :put_back(1)]
   expect answers(day) == [(:lift, :helps(11_500))]
-}
-
-test "an unscanned weight that set off no alarm takes the blame for the next, however late" {
-  day = day_of([
-    "00,weight,0",
-    "02,weight,900",
-    "20,scan,400,Beans",
-    "22,weight,1300",
-    "22.2,alarm",
-    "40,scan,250,Butter",
-    "42,weight,1550",
-    "42.2,alarm",
-    "60,weight,1550",
-  ])
-  expect answers(day) == [(:unexplained, :no_use), (:settling, :helps(300))]
-  expect day.calls.map(call => call.verdict.step) == [0, 2]
-}
-
-test "an alarm while something is lifted off isn't blamed on an item that's already matched" {
-  day = day_of([
-    "00,weight,0",
-    "01,scan,400,Beans",
-    "02,weight,400",
-    "05,weight,0",
-    "06,scan,250,Butter",
-    "07,weight,250",
-    "08,alarm",
-    "10,weight,650",
-    "30,weight,650",
-  ])
-  expect answers(day) == [(:lift, :helps(2500))]
-  expect day.calls[0].verdict.step == 1
-}
-
-// There's a weight every tenth of a second, and every other one is `flicker` grams higher.
-fn flickering(flicker: Int) -> Day {
-  weights = List.filled_by(41, tenths => {
-    grams = (if tenths < 20 { 0 } else { 400 }) + tenths % 2 * flicker
-    "{tenths / 10}.{tenths % 10},weight,{grams}"
-  })
-
-  day_of(weights.map(line => line[..]) + ["01,scan,400,Beans", "02.2,alarm"])
-}
-
-test "a scale that flickers between two readings settles between them" {
-  day = flickering(5)
-  expect day.traces[0].plateaus.map(plateau => plateau.grams) == [1, 401]
-  expect steps_in(day.traces[0]) == [(400, :item(0))]
-  expect answers(day) == [(:settling, :helps(300))]
-  expect flickering(9).traces[0].plateaus == []
-}
-
-fn quick_shopper(cleared: Str) -> Day {
-  day_of([
-    "00,weight,300",
-    "{cleared},weight,0",
-    "10,start",
-    "10,scan,400,Beans",
-    "10.4,weight,600",
-    "10.6,alarm",
-    "10.8,weight,400",
-    "20,end",
-  ])
-}
-
-test "an item that's set down in a session's first half second is a step" {
-  day = quick_shopper("09.9")
-  first = day.traces[0].plateaus[0]
-  expect (first.from, first.grams) == (day.traces[0].session.from, 0)
-  expect steps_in(day.traces[0]) == [(400, :item(0))]
-  expect answers(day) == [(:settling, :helps(700))]
-}
-
-test "it isn't, if the scale had been still for less than that" {
-  day = quick_shopper(each("09.901", "10"))
-  expect steps_in(day.traces[0]) == []
-  expect answers(day) == [(:unknown, :no_use)]
 }
 
 fn armful(grams: Int, between: [Str] = []) -> Day {

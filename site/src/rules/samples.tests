@@ -1,9 +1,12 @@
 // Builds the recordings and sessions that other tests use.
 import ./days { Day }
+import ./matching { Reason }
 import ./recording { Entry }
 import ./sessions { Scan, Session }
 import ./settings { Settings }
+import ./tracing { Trace }
 import ./units { Grams, Millis }
+import ./verdicts { Cause, Waiting }
 
 pub const nine = 9 * units.hour
 
@@ -32,9 +35,28 @@ pub fn day_of(lines: [Str], alarms: [Str] = []) -> Day {
   days.analyze(sessions_of(lines, alarms), Settings {})
 }
 
+// Each step's change in weight, with its reason.
+pub fn steps_in(trace: Trace) -> List<(Int, Reason)> {
+  List.filled_by(trace.reasons.size, at => (trace.steps()[at].grams, trace.reasons[at]))
+}
+
+pub fn answers(day: Day) -> List<(Cause, Waiting)> {
+  day.calls.map(call => (call.verdict.cause, call.verdict.waiting))
+}
+
 // One shopper, whose beans bounce at 2 s and have settled by 2.4 s.
 pub const bouncing_beans: List<Str> = [
   "01,scan,400,Beans", "00,weight,0", "02,weight,600", "02.4,weight,400", "30,weight,400",
+]
+
+// The scans, starts and ends of two shoppers, to which a test adds the weights.
+pub const two_shoppers: List<Str> = [
+  "00,start",
+  "01,scan,400,Beans",
+  "10,end",
+  "40,start",
+  "42,scan,1000,Milk",
+  "50,end",
 ]
 
 // A session that runs from midnight until `to`.

@@ -1,4 +1,4 @@
-import ./samples { nine, sessions_of }
+import ./samples { answers, day_of, nine, sessions_of, steps_in, two_shoppers }
 
 // When each session begins and ends, in milliseconds after nine.
 fn spans(lines: [Str]) -> List<(Int, Int)> {
@@ -19,6 +19,42 @@ test "a session starts with the last weight before it, whether the idle scale's 
   expect found[0].readings
     == [Reading { at: nine + 2000, grams: 3 }, Reading { at: nine + 3000, grams: 900 }]
   expect found[1].readings == [Reading { at: nine + 9000, grams: 900 }]
+}
+
+test "a shopper's first item is found when the scale was cleared before the last one's end" {
+  day = day_of(
+    two_shoppers + [
+      "00,weight,0",
+      "02,weight,400",
+      "08,weight,0",
+      "43,weight,1300",
+      "43.3,alarm",
+      "43.4,weight,1000",
+    ]
+  )
+  expect day.traces[1].plateaus[0].grams == 0
+  expect steps_in(day.traces[1]) == [(1000, :item(0))]
+  expect answers(day) == [(:settling, :helps(600))]
+}
+
+test "a weight that's set down between two shoppers is a step" {
+  day = day_of([
+    "00,start",
+    "00,weight,0",
+    "10,end",
+    "30,weight,700",
+    "31,alarm",
+    "60,start",
+    "60,weight,0",
+  ])
+  expect day.traces.map(steps_in) == [[], [(700, :unexplained)], []]
+  expect answers(day) == [(:unexplained, :no_use)]
+}
+
+test "a weight at the moment of a start replaces the held one, whichever is written first" {
+  weights: List<Str> = ["00,weight,0", "02,weight,400", "40,weight,0", "43,weight,1000"]
+  day = day_of(each(weights + two_shoppers, two_shoppers + weights))
+  expect steps_in(day.traces[1]) == [(1000, :item(0))]
 }
 
 test "a reading holds until the next, and the last of several at one moment counts" {
@@ -114,4 +150,20 @@ test "no order of the lines parts a shopper from a scan or an alarm at their sta
       }
     }
   }
+}
+
+test "a shopper's first scan is theirs, though it's written before their start" {
+  scan: List<Str> = ["05,scan,400,Beans"]
+  rest: List<Str> = ["00,weight,0", "05,start", "07,weight,400", "08,alarm", "20,end"]
+  day = day_of(each(rest + scan, scan + rest))
+  expect day.traces.map(steps_in) == [[(400, :item(0))]]
+  expect answers(day) == [(:matched, :already_agreed)]
+}
+
+test "a shopper's last scan and alarm are theirs, though they're written after their end" {
+  last: List<Str> = ["09,scan,400,Beans", "09,alarm"]
+  rest: List<Str> = ["00,start", "00,weight,0", "08,weight,400", "09,end"]
+  day = day_of(each(last + rest, rest + last))
+  expect day.traces.map(steps_in) == [[(400, :item(0))]]
+  expect answers(day) == [(:matched, :already_agreed)]
 }

@@ -1,5 +1,6 @@
 import ./recording { Entry }
-import ./samples
+import ./samples { answers, day_of, steps_in }
+import ./days
 
 fn plateaus_in(readings: [Reading], end: Millis, settings: Settings) -> List<Plateau> {
   find_plateaus(samples.session(readings.map(each => (each.at, each.grams)), [], end), settings)
@@ -33,6 +34,24 @@ test "the weight is the median if that serves, and otherwise the nearest that do
 
 test "a weight lasts until a reading strays from it, though another would have served" {
   expect plateaus_of([0, 0, 0, 0, 0, 5, 0]) == [(0, 500, 0)]
+}
+
+// There's a weight every tenth of a second, and every other one is `flicker` grams higher.
+fn flickering(flicker: Int) -> days.Day {
+  weights = List.filled_by(41, tenths => {
+    grams = (if tenths < 20 { 0 } else { 400 }) + tenths % 2 * flicker
+    "{tenths / 10}.{tenths % 10},weight,{grams}"
+  })
+
+  day_of(weights.map(line => line[..]) + ["01,scan,400,Beans", "02.2,alarm"])
+}
+
+test "a scale that flickers between two readings settles between them" {
+  day = flickering(5)
+  expect day.traces[0].plateaus.map(plateau => plateau.grams) == [1, 401]
+  expect steps_in(day.traces[0]) == [(400, :item(0))]
+  expect answers(day) == [(:settling, :helps(300))]
+  expect flickering(9).traces[0].plateaus == []
 }
 
 test "a bounce lies between two plateaus" {
@@ -127,4 +146,31 @@ test "a session's first weight comes from no further back than it has to" {
   expect opening([(0, 8), (10_000, 0)]) == [(10_000, 12_000, 0)]
   expect opening([(0, 8), (9900, 0), (10_400, 400)])[0] == (10_000, 10_400, 0)
   expect opening([(0, 0), (9800, 5), (10_100, 400)])[0] == (10_000, 10_100, 1)
+}
+
+fn quick_shopper(cleared: Str) -> days.Day {
+  day_of([
+    "00,weight,300",
+    "{cleared},weight,0",
+    "10,start",
+    "10,scan,400,Beans",
+    "10.4,weight,600",
+    "10.6,alarm",
+    "10.8,weight,400",
+    "20,end",
+  ])
+}
+
+test "an item that's set down in a session's first half second is a step" {
+  day = quick_shopper("09.9")
+  first = day.traces[0].plateaus[0]
+  expect (first.from, first.grams) == (day.traces[0].session.from, 0)
+  expect steps_in(day.traces[0]) == [(400, :item(0))]
+  expect answers(day) == [(:settling, :helps(700))]
+}
+
+test "it isn't, if the scale had been still for less than that" {
+  day = quick_shopper(each("09.901", "10"))
+  expect steps_in(day.traces[0]) == []
+  expect answers(day) == [(:unknown, :no_use)]
 }

@@ -1,4 +1,4 @@
-import ./samples
+import ./samples { answers, day_of }
 import ./sessions { Scan }
 import ./settings { Settings }
 
@@ -78,6 +78,22 @@ test "a matched item gives way to the latest lift that isn't yet back" {
   expect judged(weights, scanned, 17_000).step == 0
 }
 
+test "an alarm while something is lifted off isn't blamed on an item that's already matched" {
+  day = day_of([
+    "00,weight,0",
+    "01,scan,400,Beans",
+    "02,weight,400",
+    "05,weight,0",
+    "06,scan,250,Butter",
+    "07,weight,250",
+    "08,alarm",
+    "10,weight,650",
+    "30,weight,650",
+  ])
+  expect answers(day) == [(:lift, :helps(2500))]
+  expect day.calls[0].verdict.step == 1
+}
+
 test "an item that's still settling, or a pair, keeps the blame during a lift" {
   weights = [(2000, -400), (4000, -150), (10_000, 250)]
   expect verdict(weights, [(3000, 250)], 4499) == (:settling, :helps(6001))
@@ -109,6 +125,22 @@ test "a scanned item doesn't cover for an unscanned one, or a bag, just before i
   expect verdict(unscanned, [(9000, 400)], 12_001, others: [3000]) == (:settling, :helps(399))
   expect verdict([(2000, 55), (4900, 455)], [(1000, 400)], 5000) == (:bag, :no_use)
   expect verdict([(2000, 55), (4900, 455)], [(1000, 400)], 5001) == (:settling, :helps(399))
+}
+
+test "an unscanned weight that set off no alarm takes the blame for the next, however late" {
+  day = day_of([
+    "00,weight,0",
+    "02,weight,900",
+    "20,scan,400,Beans",
+    "22,weight,1300",
+    "22.2,alarm",
+    "40,scan,250,Butter",
+    "42,weight,1550",
+    "42.2,alarm",
+    "60,weight,1550",
+  ])
+  expect answers(day) == [(:unexplained, :no_use), (:settling, :helps(300))]
+  expect day.calls.map(call => call.verdict.step) == [0, 2]
 }
 
 test "an alarm is the first since a rise unless another came from its beginning until just before" {
@@ -145,6 +177,17 @@ test "nor is one during a movement that never settled" {
 
   at_the_very_end = [(55_000, 400), (60_000, 900)]
   expect verdict(at_the_very_end, [(54_000, 400)], 60_000) == (:unknown, :no_use)
+}
+
+test "a log that stops at an alarm explains it, though the still scale reports once more" {
+  day = day_of([
+    "00,weight,0",
+    "01,scan,400,Beans",
+    "02,weight,400",
+    "03,weight,{each(396, 400, 404)}",
+    "03,alarm",
+  ])
+  expect answers(day) == [(:matched, :already_agreed)]
 }
 
 test "a few grams of drift don't take the blame from the step before them" {

@@ -1,15 +1,6 @@
 // Whole recordings, from their text to their verdicts, with the default settings.
-import ./loads { Load }
-import ./matching { Reason }
-import ./moves { Parcel }
-import ./verdicts { Waiting }
 import ./recording
-import ./samples { answers, bouncing_beans, day_of, steps_in, two_shoppers }
-
-// Each parcel is given as its rise's position and its weight.
-fn moved(parcels: [(Int, Int)]) -> Reason {
-  :moved(parcels.map(((step, grams)) => Parcel { step, grams }))
-}
+import ./samples { answers, bouncing_beans, day_of, moved, steps_in }
 
 // The times of each call's alarms, in milliseconds after nine.
 fn soundings(day: Day) -> List<List<Int>> {
@@ -147,199 +138,6 @@ test "a scan from before the fall doesn't stop a put-back" {
   day = tin_swapped("09")
   expect day.traces[0].reasons == [:item(0), :lifted(2), :put_back(1)]
   expect answers(day) == [(:lift, :helps(11_500))]
-}
-
-fn armful(grams: Int, between: [Str] = []) -> Day {
-  day_of(
-    ["01,scan,400,Beans", "02,scan,410,Peas"] + between + [
-      "03,scan,390,Soup",
-      "00,weight,0",
-      "04,weight,{grams}",
-      "20,weight,1605",
-      "30,weight,1605",
-      "04.2,alarm",
-    ]
-  )
-}
-
-test "an armful is a load, whose items explain nothing else" {
-  day = armful(1205)
-  expect steps_in(day.traces[0])
-    == [(1205, :load(Load { scans: [0, 1, 2], extra: :nothing })), (400, :unexplained)]
-  expect day.traces[0].off_by(0) == 5 and answers(day) == [(:packed, :helps(300))]
-  expect armful(1216).traces[0].reasons[0] == :unexplained
-  expect armful(1205, between: ["02.5,scan,9240,Water"]).traces[0].reasons[0] == :unexplained
-}
-
-fn bag_filled(scans: [Str]) -> Day {
-  day_of(scans + ["00,weight,0", "03,weight,455", "30,weight,455", "03.2,alarm"])
-}
-
-test "a bag that's filled in the hand is a load, unless one item fits or its scan is late" {
-  day = bag_filled(["01,scan,400,Beans"])
-  expect day.traces[0].reasons == [:load(Load { scans: [0], extra: :bag })]
-  expect answers(day) == [(:packed, :no_use)]
-  expect bag_filled(["01,scan,400,Beans", "02,scan,460,Peas"]).traces[0].reasons == [:item(1)]
-  expect bag_filled(["03.5,scan,400,Beans"]).traces[0].reasons == [:unexplained]
-}
-
-fn nine_tins(grams: Int) -> List<Reason> {
-  scans = List.filled_by(9, tin => "{tin + 1},scan,400,Tin")
-  weights: List<Str> = ["00,weight,0", "12,weight,{grams}", "20,weight,{grams}"]
-  day_of(scans.map(line => line[..]) + weights).traces[0].reasons
-}
-
-test "a load has at most eight items" {
-  expect nine_tins(3200) == [:load(Load { scans: [0, 1, 2, 3, 4, 5, 6, 7], extra: :nothing })]
-  expect nine_tins(3600) == [:unexplained]
-}
-
-test "a bag that's lifted and topped up comes back in a load" {
-  day = day_of([
-    "02,scan,400,Beans",
-    "04,scan,250,Butter",
-    "00,weight,0",
-    "01,weight,55",
-    "03,weight,455",
-    "05,weight,0",
-    "07,weight,705",
-    "20,weight,0",
-    "30,weight,0",
-    "06,alarm",
-    "08.5,alarm",
-  ])
-  expect day.traces[0].reasons[..4]
-    == [:bag, :item(0), :lifted(3), :load(Load { scans: [1], extra: :fall(2) })]
-  expect day.traces[0].reasons[4..] == [moved([(0, 55), (1, 400), (3, 250)])]
-  expect answers(day) == [(:lift, :helps(1500))] and soundings(day) == [[6000, 8500]]
-}
-
-test "a fall beside an unscanned weight doesn't come back in a load" {
-  day = day_of([
-    "01,scan,400,Beans",
-    "22,scan,250,Butter",
-    "00,weight,0",
-    "02,weight,400",
-    "04,weight,1300",
-    "20,weight,900",
-    "24,weight,1550",
-    "40,weight,1550",
-    "05.5,alarm",
-    "21,alarm",
-  ])
-  expect day.traces[0].reasons == [:item(0), :unexplained, :suspect_fall, :unexplained]
-  expect answers(day) == [(:unexplained, :no_use), (:unexplained, :no_use)]
-}
-
-test "goods that go to the trolley aren't held against the next item" {
-  day = day_of([
-    "01,scan,400,Beans",
-    "03,scan,1000,Rice",
-    "12,scan,300,Cheese",
-    "00,weight,0",
-    "02,weight,400",
-    "04,weight,1400",
-    "08,weight,0",
-    "13,weight,500",
-    "13.4,weight,300",
-    "30,weight,300",
-    "09.5,alarm",
-    "13.3,alarm",
-  ])
-  expect day.traces[0].reasons == [:item(0), :item(1), moved([(0, 400), (1, 1000)]), :item(2)]
-  expect answers(day) == [(:moved, :no_use), (:settling, :helps(600))]
-}
-
-fn three_falls(first: Int) -> List<Reason> {
-  day = day_of([
-    "01,scan,400,Beans",
-    "03,scan,1000,Rice",
-    "05,scan,250,Butter",
-    "00,weight,2000",
-    "02,weight,2400",
-    "04,weight,3400",
-    "06,weight,3650",
-    "10,weight,{first}",
-    "20,weight,2000",
-    "30,weight,1600",
-    "40,weight,1600",
-  ])
-  day.traces[0].reasons[3..]
-}
-
-test "parcels move together only once nothing is between them" {
-  expect three_falls(2650) == [moved([(1, 1000)]), moved([(0, 400), (2, 250)]), :unexplained]
-  expect three_falls(3000)[0] == :unexplained
-}
-
-test "three new tins are a load, and not one tin with two that went to the trolley" {
-  scans = ["01", "03", "20", "21", "22"].map(second => "{second},scan,400,Tin")
-  weights: List<Str> = [
-    "00,weight,0", "02,weight,400", "04,weight,800", "10,weight,0",
-    "24,weight,1200", "40,weight,1200",
-  ]
-  expect day_of(scans.map(line => line[..]) + weights).traces[0].reasons[2..]
-    == [moved([(0, 400), (1, 400)]), :load(Load { scans: [2, 3, 4], extra: :nothing })]
-}
-
-test "a shopper can't move the last one's goods" {
-  day = day_of(two_shoppers + ["00,weight,0", "02,weight,400", "41,weight,0"])
-  expect day.traces.map(steps_in) == [[(400, :item(0))], [(-400, :unexplained)]]
-}
-
-test "goods that come back in a bag, or too late for a put-back, weren't moved" {
-  lifted: List<Str> = [
-    "01,scan,400,Beans", "00,weight,0", "02,weight,400", "10,weight,0", "10.8,alarm",
-  ]
-  bagged: List<Str> = ["14,weight,455", "30,weight,455"]
-  late: List<Str> = ["400,weight,400", "430,weight,400"]
-  day = day_of(lifted + each(bagged, ["12,weight,5"] + bagged, late))
-  expect day.traces[0].reasons.filter(reason => reason is not :no_change)
-    == [:item(0), :unexplained, :unexplained]
-  expect answers(day) == [(:unexplained, :no_use)]
-}
-
-const beans_and_butter: List<Str> = [
-  "01,scan,400,Beans", "04,scan,250,Butter", "00,weight,0", "02,weight,400",
-  "05,weight,650",
-]
-
-test "nor were two lifts that come back as one" {
-  weights: List<Str> = ["20,weight,400", "22,weight,0", "26,weight,650", "40,weight,650"]
-  day = day_of(beans_and_butter + weights, alarms: ["20.8", "27"])
-  expect steps_in(day.traces[0])[2..]
-    == [(-250, :unexplained), (-400, :unexplained), (650, :unexplained)]
-  expect (day.needless_count(), day.calls.size) == (0, 2)
-}
-
-test "nor was a lift that comes back in two parts" {
-  weights: List<Str> = ["20,weight,0", "24,weight,400", "26,weight,650", "40,weight,650"]
-  day = day_of(beans_and_butter + weights, alarms: ["21"])
-  expect steps_in(day.traces[0])[2..]
-    == [(-650, :unexplained), (400, :unexplained), (250, :unexplained)]
-  expect (day.needless_count(), day.calls.size) == (0, 1)
-}
-
-test "a move stands if the next rise is explained, whatever comes after that" {
-  day = day_of([
-    "01,scan,400,Beans",
-    "13,scan,250,Butter",
-    "00,weight,0",
-    "02,weight,400",
-    "10,weight,0",
-    "14,weight,250",
-    "18,weight,1150",
-    "30,weight,1150",
-    "10.8,alarm",
-  ])
-  expect day.traces[0].reasons == [:item(0), moved([(0, 400)]), :item(1), :unexplained]
-  expect answers(day) == [(:moved, :no_use)]
-}
-
-test "or if the unexplained rise is the next shopper's" {
-  weights: List<Str> = ["00,weight,0", "02,weight,400", "08,weight,0", "41,weight,700"]
-  expect day_of(two_shoppers + weights).traces.map(trace => trace.reasons)
-    == [[:item(0), moved([(0, 400)])], [:unexplained]]
 }
 
 test "an alarm that sounds again within three seconds is one call, with its first verdict" {

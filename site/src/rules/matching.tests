@@ -1,20 +1,4 @@
-fn scan(at: Int, grams: Int) -> Scan { Scan { at, grams, name: "Item" } }
-
-// Other shopping lies on the scale, so such a step doesn't empty it.
-fn step(at: Int, grams: Int) -> Step { Step { from: at, to: at + 500, grams, settled: 5000 } }
-
-fn timed(scans: List<Scan>, steps: List<Step>) -> List<Reason> {
-  Evidence { steps, scans, settings: Settings {} }.explain()
-}
-
-// Everything is scanned before anything is set down. The tolerance is 15 g, and a bag is 55 g.
-fn reasons(scanned: [Int], changes: [Int], first_weight: Int = 5000) -> List<Reason> {
-  steps = List.filled_by(changes.size, at => {
-    Step { ..step(1000, changes[at]), settled: first_weight + changes[..at + 1].sum() }
-  })
-
-  timed(scanned.map(grams => scan(0, grams)), steps)
-}
+import ./samples { reasons, scan, step, timed }
 
 test "an item is matched up to the tolerance, and not a gram beyond" {
   expect reasons([400], [each(385, 400, 415)]) == [:item(0)]
@@ -32,71 +16,11 @@ test "two items may be set down together, wherever they were scanned" {
   expect reasons([400, 900, 250], [655, 900]) == [:pair(0, 2), :item(1)]
 }
 
-fn packed(scans: List<Int>, extra: loads.Extra = :nothing) -> Reason {
-  :load(Load { scans, extra })
-}
-
-test "a load is matched up to the tolerance, and uses up its items" {
-  expect reasons([400, 900, 250], [each(1535, 1565), 900]) == [packed([0, 1, 2]), :unexplained]
-  expect reasons([400, 900, 250], [each(1534, 1566), 900]) == [:unexplained, :item(1)]
-  expect reasons([400], [each(440, 470), 400]) == [packed([0], :bag), :unexplained]
-  expect reasons([400], [each(439, 471, 510)]) == [:unexplained]
-}
-
-test "a waiting item breaks a run, and a used one doesn't" {
-  expect reasons([400, 9000, 900, 250], [1550]) == [:unexplained]
-  expect reasons([400, 9000, 900], [1355]) == [:unexplained]
-  expect reasons([400, 9000, 900, 250], [9000, 1550]) == [:item(1), packed([0, 2, 3])]
-}
-
-test "a load's scans are from five minutes before its rise to its settling" {
-  rise: List<Step> = [step(300_001, 1550)]
-  expect timed([scan(1, 400), scan(9, 900), scan(300_501, 250)], rise) == [packed([0, 1, 2])]
-  expect timed([scan(0, 400), scan(9, 900), scan(300_501, 250)], rise) == [:unexplained]
-  expect timed([scan(1, 400), scan(9, 900), scan(300_502, 250)], rise) == [:unexplained]
-}
-
-test "any older explanation wins over a load, even with a late scan" {
-  three: List<Scan> = [scan(0, 400), scan(0, 900), scan(0, 250)]
-  expect timed(three + [scan(2500, 1565)], [step(0, 1550)]) == [:item(3)]
-  expect timed(three + [scan(2500, 665)], [step(0, 1550)]) == [:pair(1, 3)]
-  expect reasons([400, 900, 250], [-1565, 1550]) == [:lifted(1), :put_back(0)]
-}
-
-test "of several loads, the most items win, then the closest, the simplest and the earliest" {
-  expect reasons([400, 900, 250, 15], [1550]) == [packed([0, 1, 2, 3])]
-  expect reasons([400, 900, 250, 405], [1553]) == [packed([1, 2, 3])]
-  expect reasons([400, 900, 250, 455], [1605]) == [packed([1, 2, 3])]
-  expect reasons([400, 900, 250, 400], [1550]) == [packed([0, 1, 2])]
-}
-
 test "the simpler reason wins, and then the closer" {
   expect reasons([400, 250, 660], [650]) == [:item(2)]
   expect reasons([400, 410], [408, 399]) == [:item(1), :item(0)]
   expect reasons([65], [55, 55]) == [:item(0), :bag]
   expect reasons([12], [1, 11]) == [:no_change, :item(0)]
-}
-
-test "a load can bring one fall back, and only once" {
-  expect reasons([250], [-400, each(635, 665)]) == [:lifted(1), packed([0], :fall(0))]
-  expect reasons([250], [-400, each(634, 666)]) == [:unexplained, :unexplained]
-  expect reasons([250, 250], [-400, 650, each(400, 650)])
-    == [:lifted(1), packed([0], :fall(0)), :unexplained]
-  expect reasons([250], [-400, 400, 650]) == [:lifted(1), :put_back(0), :unexplained]
-}
-
-test "it can't bring back two falls, a fall and a bag, or a fall that's suspect or too old" {
-  expect reasons([250], [-400, -700, each(1100, 1350)])[2] == :unexplained
-  expect reasons([250], [-400, 705])[1] == :unexplained
-  expect reasons([250], [900, each(-400, -900), each(650, 1150)])[2] == :unexplained
-  expect timed([scan(9000, 250)], [step(0, -400), step(300_500, 650)])[1] == packed([0], :fall(0))
-  expect timed([scan(9000, 250)], [step(0, -400), step(300_501, 650)])[1] == :unexplained
-}
-
-test "of two loads that are as likely, one with a fall comes before a bag, and after a run alone" {
-  expect reasons([400], [-55, 455])[1] == packed([0], :fall(0))
-  expect reasons([400, 900, 250, 600], [-200, 1750])[1] == packed([1, 2, 3])
-  expect reasons([250], [-395, -405, 650])[2] == packed([0], :fall(0))
 }
 
 test "of two reasons that are as likely, a put-back wins over a scan, and then the earlier" {

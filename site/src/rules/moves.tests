@@ -1,16 +1,4 @@
-import ./sessions { Scan }
-import ./settings { Settings }
-import ./settling { Step }
-
-// Everything is scanned before anything is set down. The tolerance is 15 g, and a bag is 55 g.
-fn reasons(scanned: [Int], changes: [Int], first_weight: Int = 5000) -> List<Reason> {
-  steps = List.filled_by(changes.size, at => {
-    Step { from: 0, to: 0, grams: changes[at], settled: first_weight + changes[..at + 1].sum() }
-  })
-
-  scans = scanned.map(grams => Scan { at: 0, grams, name: "Item" })
-  Evidence { steps, scans, settings: Settings {} }.explain()
-}
+import ./samples { answers, day_of, moved, reasons, steps_in, stretches, two_shoppers }
 
 // For each move, the rises whose parcels it took.
 fn taken(scanned: [Int], changes: [Int], first_weight: Int = 5000) -> List<List<Int>> {
@@ -22,6 +10,25 @@ fn taken(scanned: [Int], changes: [Int], first_weight: Int = 5000) -> List<List<
 test "a move is within tolerance of what its rises weighed, and not of what was scanned" {
   expect reasons([400], [410, each(-395, -425)])[1] == :moved([Parcel { step: 0, grams: 410 }])
   expect reasons([400], [410, each(-394, -426)])[1] == :unexplained
+}
+
+test "goods that go to the trolley aren't held against the next item" {
+  day = day_of([
+    "01,scan,400,Beans",
+    "03,scan,1000,Rice",
+    "12,scan,300,Cheese",
+    "00,weight,0",
+    "02,weight,400",
+    "04,weight,1400",
+    "08,weight,0",
+    "13,weight,500",
+    "13.4,weight,300",
+    "30,weight,300",
+    "09.5,alarm",
+    "13.3,alarm",
+  ])
+  expect day.traces[0].reasons == [:item(0), :item(1), moved([(0, 400), (1, 1000)]), :item(2)]
+  expect answers(day) == [(:moved, :no_use), (:settling, :helps(600))]
 }
 
 test "an item, a pair, a bag and a load each leave one parcel, which moves whole" {
@@ -39,6 +46,33 @@ test "a put-back and a knock leave none, and a load's parcel leaves out its lift
 test "a parcel moves only once, and only after it has arrived" {
   expect taken([400], [400, -400, -400]) == [[0]]
   expect taken([400, 900], [-1300, 400, 900]) == []
+}
+
+fn three_falls(first: Int) -> List<Reason> {
+  day = day_of([
+    "01,scan,400,Beans",
+    "03,scan,1000,Rice",
+    "05,scan,250,Butter",
+    "00,weight,2000",
+    "02,weight,2400",
+    "04,weight,3400",
+    "06,weight,3650",
+    "10,weight,{first}",
+    "20,weight,2000",
+    "30,weight,1600",
+    "40,weight,1600",
+  ])
+  day.traces[0].reasons[3..]
+}
+
+test "parcels move together only once nothing is between them" {
+  expect three_falls(2650) == [moved([(1, 1000)]), moved([(0, 400), (2, 250)]), :unexplained]
+  expect three_falls(3000)[0] == :unexplained
+}
+
+test "a shopper can't move the last one's goods" {
+  day = day_of(two_shoppers + ["00,weight,0", "02,weight,400", "41,weight,0"])
+  expect day.traces.map(steps_in) == [[(400, :item(0))], [(-400, :unexplained)]]
 }
 
 test "the closest fit wins, and then the earliest, and the shortest" {
@@ -66,6 +100,61 @@ test "a knock or another fall isn't that rise, and anything that explains a rise
   expect taken([400, 12], [400, -400, 11, 900]) == [[0]]
 }
 
+test "goods that come back in a bag, or too late for a put-back, weren't moved" {
+  lifted: List<Str> = [
+    "01,scan,400,Beans", "00,weight,0", "02,weight,400", "10,weight,0", "10.8,alarm",
+  ]
+  bagged: List<Str> = ["14,weight,455", "30,weight,455"]
+  late: List<Str> = ["400,weight,400", "430,weight,400"]
+  day = day_of(lifted + each(bagged, ["12,weight,5"] + bagged, late))
+  expect day.traces[0].reasons.filter(reason => reason is not :no_change)
+    == [:item(0), :unexplained, :unexplained]
+  expect answers(day) == [(:unexplained, :no_use)]
+}
+
+const beans_and_butter: List<Str> = [
+  "01,scan,400,Beans", "04,scan,250,Butter", "00,weight,0", "02,weight,400",
+  "05,weight,650",
+]
+
+test "nor were two lifts that come back as one" {
+  weights: List<Str> = ["20,weight,400", "22,weight,0", "26,weight,650", "40,weight,650"]
+  day = day_of(beans_and_butter + weights, alarms: ["20.8", "27"])
+  expect steps_in(day.traces[0])[2..]
+    == [(-250, :unexplained), (-400, :unexplained), (650, :unexplained)]
+  expect (day.needless_count(), day.calls.size) == (0, 2)
+}
+
+test "nor was a lift that comes back in two parts" {
+  weights: List<Str> = ["20,weight,0", "24,weight,400", "26,weight,650", "40,weight,650"]
+  day = day_of(beans_and_butter + weights, alarms: ["21"])
+  expect steps_in(day.traces[0])[2..]
+    == [(-650, :unexplained), (400, :unexplained), (250, :unexplained)]
+  expect (day.needless_count(), day.calls.size) == (0, 1)
+}
+
+test "a move stands if the next rise is explained, whatever comes after that" {
+  day = day_of([
+    "01,scan,400,Beans",
+    "13,scan,250,Butter",
+    "00,weight,0",
+    "02,weight,400",
+    "10,weight,0",
+    "14,weight,250",
+    "18,weight,1150",
+    "30,weight,1150",
+    "10.8,alarm",
+  ])
+  expect day.traces[0].reasons == [:item(0), moved([(0, 400)]), :item(1), :unexplained]
+  expect answers(day) == [(:moved, :no_use)]
+}
+
+test "or if the unexplained rise is the next shopper's" {
+  weights: List<Str> = ["00,weight,0", "02,weight,400", "08,weight,0", "41,weight,700"]
+  expect day_of(two_shoppers + weights).traces.map(trace => trace.reasons)
+    == [[:item(0), moved([(0, 400)])], [:unexplained]]
+}
+
 test "a fall that empties the scale for good leaves no parcels" {
   expect taken([400], [400, -700, -400], first_weight: each(285, 315)) == []
   expect taken([400], [400, -700, -400], first_weight: each(284, 316)) == [[0]]
@@ -80,4 +169,39 @@ test "a lift, a knock or a rise that settles at 0 g leaves them there" {
   expect taken([400], [400, -400, 400, -400], first_weight: 0) == [[0]]
   expect taken([400], [400, -10, -400], first_weight: -380) == [[0]]
   expect taken([400, 900], [400, 900, -1300], first_weight: -1300) == [[0, 1]]
+}
+
+// The model lists every choice, and calls none of the search's code.
+test "moves agree with a slow model" (seed: u32) {
+  set_time_limit(120s)
+  evidence = samples.made_up_packing(seed)
+  found = evidence.explain()
+  rises = List
+    .filled_by(found.size, at => at)
+    .filter(at => evidence.steps[at].grams > 0 and found[at] is not :no_change)
+  var parcels = List<Parcel>()
+  for at, step in evidence.steps {
+    reason = found[at]
+    if step.grams < 0 and reason is :unexplained | :moved(_) {
+      rows = stretches(parcels).map(row => ((step.grams + row.sum(each => each.grams)).abs(), row))
+      next_rise = rises.first_where(rise => rise > at).map(rise => found[rise])
+      if rows.sorted_by(((off, _)) => off).first() is some((off, row))
+          and off <= 15
+          and next_rise is not some(:unexplained) {
+        expect reason == :moved(row)
+        parcels.retain(parcel => not row.has(parcel))
+      } else {
+        expect reason == :unexplained
+      }
+    }
+
+    if step.grams < -15 and reason is not :lifted(_) and step.settled.abs() <= 15 { parcels = [] }
+    if reason is :item(_) | :pair(_, _) | :bag | :load(_) {
+      lift = found.find(:lifted(at))
+      parcels.push(Parcel {
+        step: at,
+        grams: step.grams + (lift.map(fall => evidence.steps[fall].grams) else 0),
+      })
+    }
+  }
 }

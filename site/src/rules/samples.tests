@@ -1,9 +1,12 @@
-// Builds the recordings and sessions that other tests use.
+// Builds the recordings, sessions and steps that other tests use.
+import random
 import ./days { Day }
-import ./matching { Reason }
+import ./matching { Evidence, Reason }
+import ./moves { Parcel }
 import ./recording { Entry }
 import ./sessions { Scan, Session }
 import ./settings { Settings }
+import ./settling { Step }
 import ./tracing { Trace }
 import ./units { Grams, Millis }
 import ./verdicts { Cause, Waiting }
@@ -75,4 +78,68 @@ pub fn session(
   for at in alarms { entries.push(Entry { at, what: :alarm }) }
   entries.push(Entry { at: to, what: :end })
   sessions.split(entries.sorted_by(entry => entry.at))[0]
+}
+
+pub fn scan(at: Int, grams: Int) -> Scan { Scan { at, grams, name: "Item" } }
+
+// Other shopping lies on the scale, so such a step doesn't empty it.
+pub fn step(at: Int, grams: Int) -> Step { Step { from: at, to: at + 500, grams, settled: 5000 } }
+
+// The reasons for steps whose times matter, with the default settings.
+pub fn timed(scans: List<Scan>, steps: List<Step>) -> List<Reason> {
+  Evidence { steps, scans, settings: Settings {} }.explain()
+}
+
+// Everything is scanned before anything is set down. The tolerance is 15 g, and a bag is 55 g.
+pub fn reasons(scanned: [Int], changes: [Int], first_weight: Int = 5000) -> List<Reason> {
+  steps = List.filled_by(changes.size, at => {
+    Step { ..step(1000, changes[at]), settled: first_weight + changes[..at + 1].sum() }
+  })
+
+  timed(scanned.map(grams => scan(0, grams)), steps)
+}
+
+// Each parcel is given as its rise's position and its weight.
+pub fn moved(parcels: [(Int, Int)]) -> Reason {
+  :moved(parcels.map(((step, grams)) => Parcel { step, grams }))
+}
+
+// Sixty scans and steps, for the slow models of loads and moves. Weights are a few bags' worth,
+// give or take, so that fits and ties are common.
+pub fn made_up_packing(seed: u32) -> Evidence {
+  var dice = random.new(seed)
+  var steps = List<Step>(), scans = List<Scan>(), at = 0, weight = 0, in_hand = 0
+  for _ in 0..60 {
+    (kind, size, slip) = (dice.below(256), dice.below(256), dice.below(256))
+    at += [0, 1000, 2000, 100_000][slip % 4]
+    off = slip / 4 % 3 * 8 - 8
+    grams = match kind % 16 {
+      0..=7 => {
+        scans.push(Scan { at, grams: (size % 5 + 2) * 55, name: "Item" })
+        in_hand += 1
+        continue
+      }
+      8..=10 =>
+        scans[scans.size - replace(edit in_hand, 0)..].sum(scan => scan.grams) + size % 2 * 55
+      11 => size % 40 * 55
+      12..=13 => -steps[max(steps.size - size % 5, 0)..].sum(step => max(step.grams, 0))
+      14 => size % 14 * -55
+      else => -weight
+    }
+
+    weight += grams + off
+    steps.push(Step { from: at, to: at, grams: grams + off, settled: weight })
+  }
+
+  Evidence { steps, scans, settings: Settings {} }
+}
+
+// Every stretch of neighbors, from the earliest and the shortest.
+pub fn stretches<T: Copy + Owned>(all: [T]) -> List<List<T>> {
+  var found = List<List<T>>()
+  for first in 0..all.size {
+    for end in first + 1..=all.size { found.push(all[first..end]) }
+  }
+
+  found
 }

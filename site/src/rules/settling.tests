@@ -1,6 +1,6 @@
+import ./days { Day }
 import ./recording { Entry }
 import ./samples { answers, day_of, steps_in }
-import ./days
 
 fn plateaus_in(readings: [Reading], end: Millis, settings: Settings) -> List<Plateau> {
   find_plateaus(samples.session(readings.map(each => (each.at, each.grams)), [], end), settings)
@@ -37,7 +37,7 @@ test "a weight lasts until a reading strays from it, though another would have s
 }
 
 // There's a weight every tenth of a second, and every other one is `flicker` grams higher.
-fn flickering(flicker: Int) -> days.Day {
+fn flickering(flicker: Int) -> Day {
   weights = List.filled_by(41, tenths => {
     grams = (if tenths < 20 { 0 } else { 400 }) + tenths % 2 * flicker
     "{tenths / 10}.{tenths % 10},weight,{grams}"
@@ -148,7 +148,7 @@ test "a session's first weight comes from no further back than it has to" {
   expect opening([(0, 0), (9800, 5), (10_100, 400)])[0] == (10_000, 10_100, 1)
 }
 
-fn quick_shopper(cleared: Str) -> days.Day {
+fn quick_shopper(cleared: Str) -> Day {
   day_of([
     "00,weight,300",
     "{cleared},weight,0",

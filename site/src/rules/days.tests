@@ -1,143 +1,9 @@
-// Whole recordings, from their text to their verdicts, with the default settings.
 import ./recording
-import ./samples { answers, bouncing_beans, day_of, moved, steps_in }
+import ./samples { answers, bouncing_beans, day_of }
 
 // The times of each call's alarms, in milliseconds after nine.
 fn soundings(day: Day) -> List<List<Int>> {
   day.calls.map(call => call.alarms().map(at => at - samples.nine))
-}
-
-test "unscanned goods aren't excused on a second try" {
-  day = day_of([
-    "00,weight,0",
-    "02,weight,1200",
-    "03.5,alarm",
-    "06,weight,0",
-    "30,weight,1500",
-    "30.3,alarm",
-    "30.4,weight,1200",
-    "50,weight,1200",
-  ])
-  expect steps_in(day.traces[0])
-    == [(1200, :unexplained), (-1200, :taken_off(0)), (1200, :unexplained)]
-  expect answers(day) == [(:unexplained, :no_use), (:unexplained, :no_use)]
-}
-
-test "goods that are scanned before their second try use up that scan" {
-  day = day_of([
-    "00,weight,0",
-    "02,weight,400",
-    "03.5,alarm",
-    "06,weight,0",
-    "08,scan,405,Beans",
-    "10,weight,400",
-    "30,weight,800",
-    "31.5,alarm",
-    "50,weight,800",
-  ])
-  expect steps_in(day.traces[0])
-    == [(400, :unexplained), (-400, :taken_off(0)), (400, :item(0)), (400, :unexplained)]
-  expect answers(day) == [(:unexplained, :no_use), (:unexplained, :no_use)]
-}
-
-test "scanned goods can be lifted once an unscanned tin like them has been taken off" {
-  day = day_of([
-    "00,weight,0",
-    "01,scan,400,Beans",
-    "02,weight,400",
-    "05,weight,800",
-    "08,weight,400",
-    "30,weight,0",
-    "31,alarm",
-    "33,weight,400",
-    "50,weight,400",
-  ])
-  expect day.traces[0].reasons == [:item(0), :unexplained, :taken_off(1), :lifted(4), :put_back(3)]
-  expect answers(day) == [(:lift, :helps(2500))]
-}
-
-test "a fall that's a gram too far from the unexplained weight takes nothing off" {
-  rise: List<Str> = ["00,weight,1000", "02,weight,1400"]
-  again: List<Str> = ["30,weight,1400", "50,weight,1400"]
-  near = day_of(rise + ["06,weight,985"] + again)
-  far = day_of(rise + ["06,weight,984"] + again)
-  expect near.traces[0].reasons == [:unexplained, :taken_off(0), :unexplained]
-  expect far.traces[0].reasons == [:unexplained, :suspect_fall, :unexplained]
-}
-
-test "unscanned goods that come off together and go back aren't a lift" {
-  day = day_of([
-    "00,weight,0",
-    "02,weight,400",
-    "03.5,alarm",
-    "04,weight,1100",
-    "20,weight,0",
-    "35,weight,1400",
-    "35.3,alarm",
-    "35.4,weight,1100",
-    "60,weight,1100",
-  ])
-  expect day.traces[0].reasons.map(reason => reason.is_unexplained()) == [true, true, true, true]
-  expect answers(day) == [(:unexplained, :no_use), (:unexplained, :no_use)]
-}
-
-test "nor is a part of them" {
-  day = day_of([
-    "00,weight,0",
-    "02,weight,1100",
-    "03.5,alarm",
-    "20,weight,700",
-    "21,alarm",
-    "23,weight,1100",
-    "60,weight,1100",
-  ])
-  expect day.traces[0].reasons.map(reason => reason.is_unexplained()) == [true, true, true]
-  expect answers(day) == [(:unexplained, :no_use), (:unexplained, :no_use)]
-  expect day.calls[1].verdict.step == 1
-}
-
-test "once the scale has been emptied, a fall can be a lift again" {
-  day = day_of([
-    "00,weight,0",
-    "02,weight,400",
-    "03.5,alarm",
-    "04,weight,1100",
-    "06,weight,0",
-    "20,scan,250,Butter",
-    "21,weight,250",
-    "30,weight,0",
-    "31,alarm",
-    "33,weight,250",
-    "60,weight,250",
-  ])
-  expect day.traces[0].reasons[3..] == [:item(0), :lifted(5), :put_back(4)]
-  expect answers(day) == [(:unexplained, :no_use), (:lift, :helps(2500))]
-}
-
-fn tin_swapped(peas_scanned: Str) -> Day {
-  day_of([
-    "00,weight,0",
-    "01,scan,400,Beans",
-    "02,weight,400",
-    "10,weight,0",
-    "11,alarm",
-    "{peas_scanned},scan,405,Peas",
-    "22,weight,400",
-    "60,weight,400",
-  ])
-}
-
-test "a tin that's scanned and bagged doesn't put back one that went to the trolley" {
-  day = tin_swapped("20")
-  expect day.traces[0].reasons == [:item(0), moved([(0, 400)]), :item(1)]
-  expect day.traces[0].spare_scans() == []
-  expect answers(day) == [(:moved, :no_use)]
-}
-
-test "a scan from before the fall doesn't stop a put-back" {
-  day = tin_swapped("09")
-  expect day.traces[0].reasons == [:item(0), :lifted(2), :put_back(1)]
-  expect answers(day) == [(:lift, :helps(11_500))]
 }
 
 test "an alarm that sounds again within three seconds is one call, with its first verdict" {

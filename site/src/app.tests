@@ -19,7 +19,7 @@ test "the page opens on a simulated day, and counts its calls" {
   expect tab.downloads()[0].text().lines().count(line => line.ends_with(",alarm")) == 56
 }
 
-test "that day's causes and its alarm filter have loads and moves, and count every call" {
+test "the opening day's causes and alarm filter have loads and moves, and count every call" {
   set_time_limit(120s)
 
   // One of the day's alarms at a load is a repeat.
@@ -37,7 +37,7 @@ test "that day's causes and its alarm filter have loads and moves, and count eve
   expect tab.texts(css("tbody td:nth-child(3)")) == List.filled(count, "{cause.label}")
 }
 
-test "that day has a notice once its times are cut to whole seconds, until it settles for longer" {
+test "the opening day has a notice once it's cut to whole seconds, until it settles for longer" {
   set_time_limit(120s)
   tab = open_tab("/")
   expect tab.count(css(".notice")) == 0

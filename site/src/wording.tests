@@ -97,7 +97,7 @@ test "a fall beside an unexplained weight isn't said to have stayed away" {
     == "400 g left while an unexplained weight was on the scale, so it isn’t excused as a lift. The step settled at 09:00:20.0."
 }
 
-test "nor is one that an unexplained rise follows" {
+test "a fall that an unexplained rise follows isn't said to have stayed away" {
   beans: List<Str> = ["01,scan,400,Beans", "02,weight,400", "10,weight,0", "10.8,alarm"]
   expect told(beans + ["12,weight,5", "14,weight,460"])[0]
     == "400 g left the scale, and may have come back in the unexplained +455 g at 09:00:14.0, so it isn’t excused as a move. The step settled at 09:00:10.0."
@@ -132,7 +132,7 @@ test "a scan that's too old to explain a step isn't its near miss" {
   expect story(day.traces[0], day.calls[0].verdict).contains("left over is {named}")
 }
 
-test "nor is one that weighs just the same" {
+test "a scan that's too old isn't a step's near miss, even if it weighs just the same" {
   day = day_of(["00,weight,0", "01,scan,300,Tea", "360,weight,300", "361,alarm"])
   expect not story(day.traces[0], day.calls[0].verdict).contains("Tea")
 }

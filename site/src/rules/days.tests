@@ -12,7 +12,7 @@ test "an alarm that sounds again within three seconds is one call, with its firs
   expect answers(day) == [(:settling, :helps(600))]
 }
 
-test "a millisecond later, it's the next call" {
+test "an alarm that's a millisecond too late to be a repeat is the next call" {
   day = day_of(bouncing_beans, alarms: ["02.3", "04", "07.001"])
   expect soundings(day) == [[2300, 4000], [7001]]
   expect answers(day) == [(:settling, :helps(600)), (:matched, :already_agreed)]
@@ -43,18 +43,18 @@ test "an unscanned weight's first alarm isn't hidden in a needless call" {
   expect answers(day) == [(:settling, :helps(600)), (:unexplained, :no_use)]
 }
 
-test "the weight arrives when its rise begins" {
+test "an unscanned weight parts two calls from the moment that its rise begins" {
   lines = bouncing_beans[..4] + ["03.5,weight,1600", "03.8,weight,1300", "30,end"]
   expect soundings(day_of(lines, alarms: ["02.3", "03.499"])) == [[2300, 3499]]
   expect soundings(day_of(lines, alarms: ["02.3", "03.5", "03.5"])) == [[2300], [3500, 3500]]
 }
 
-test "nor is an alarm at an unexplained fall" {
+test "an alarm at an unexplained fall isn't hidden in a needless call" {
   day = day_of(bouncing_beans[..4] + ["03.5,weight,200"], alarms: ["02.3", "04.5"])
   expect answers(day) == [(:settling, :helps(600)), (:unexplained, :no_use)]
 }
 
-test "such an alarm does repeat a call that doesn't look needless" {
+test "an alarm at an unexplained weight does repeat a call that doesn't look needless" {
   weights: List<Str> = ["00,weight,0", "02,weight,900", "04,weight,1600", "30,end"]
   (first, cause) = each(("01.5", Cause.unknown), ("03", Cause.unexplained))
   day = day_of(weights, alarms: [first, "04.5"])

@@ -20,7 +20,7 @@ test "a scan stops a put-back from the fall's beginning to the rise's settling, 
   expect timed([scan(each(9999, 20_501), 400)], steps) == [:lifted(1), :put_back(0)]
 }
 
-test "it has to be one item that fits, is unused and is in time" {
+test "only one item that fits, is unused and is in time stops a put-back" {
   (fall, rise) = (step(0, -400), step(20_000, 400))
   lift: List<Reason> = [:lifted(1), :put_back(0)]
   expect timed([scan(1000, each(384, 416))], [fall, rise]) == lift
@@ -30,7 +30,7 @@ test "it has to be one item that fits, is unused and is in time" {
     == [:lifted(2), :item(0), :put_back(0)]
 }
 
-test "a fall that follows the scan can still be put back" {
+test "a fall that follows a new item's scan can still be put back" {
   expect timed([scan(1000, 400)], [step(0, -400), step(2000, -400), step(4000, 400)])
     == [:unexplained, :lifted(2), :put_back(1)]
 }

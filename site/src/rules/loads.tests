@@ -24,7 +24,7 @@ test "a load's scans are from five minutes before its rise to its settling" {
   expect timed([scan(1, 400), scan(9, 900), scan(300_502, 250)], rise) == [:unexplained]
 }
 
-test "any older explanation wins over a load, even with a late scan" {
+test "an item, a pair or a put-back wins over a load, even with a late scan" {
   three: List<Scan> = [scan(0, 400), scan(0, 900), scan(0, 250)]
   expect timed(three + [scan(2500, 1565)], [step(0, 1550)]) == [:item(3)]
   expect timed(three + [scan(2500, 665)], [step(0, 1550)]) == [:pair(1, 3)]
@@ -101,7 +101,7 @@ test "a load can bring one fall back, and only once" {
   expect reasons([250], [-400, 400, 650]) == [:lifted(1), :put_back(0), :unexplained]
 }
 
-test "it can't bring back two falls, a fall and a bag, or a fall that's suspect or too old" {
+test "a load can't bring back two falls, a fall and a bag, or a fall that's suspect or too old" {
   expect reasons([250], [-400, -700, each(1100, 1350)])[2] == :unexplained
   expect reasons([250], [-400, 705])[1] == :unexplained
   expect reasons([250], [900, each(-400, -900), each(650, 1150)])[2] == :unexplained

@@ -37,7 +37,7 @@ test "an item, a pair, a bag and a load each leave one parcel, which moves whole
   expect taken(scanned, rises + [each(-900, -2000)]) == []
 }
 
-test "a put-back and a knock leave none, and a load's parcel leaves out its lift" {
+test "a put-back and a knock leave no parcel, and a load's parcel leaves out its lift" {
   expect taken([400, 900], [400, -400, 400, 9, 900, -1309], first_weight: 0) == [[0, 4]]
   expect reasons([250], [-700, 955, -255])[2] == :moved([Parcel { step: 1, grams: 255 }])
   expect taken([250], [-700, 950, -950]) == []
@@ -75,7 +75,7 @@ test "a shopper can't move the last one's goods" {
   expect day.traces.map(steps_in) == [[(400, :item(0))], [(-400, :unexplained)]]
 }
 
-test "the closest fit wins, and then the earliest, and the shortest" {
+test "of several moves, the closest fit wins, and then the earliest, and the shortest" {
   expect taken([400, 410], [400, 410, -406]) == [[1]]
   expect taken([400, 250, 660], [400, 250, 660, -654]) == [[0, 1]]
   expect taken([400, 250, 660], [400, 250, 660, -655]) == [[0, 1]]
@@ -88,12 +88,12 @@ test "a fall is never a move while an unexplained weight is on the scale" {
   expect taken([400], [400, 900, -900, -400]) == [[0]]
 }
 
-test "nor if the next rise is unexplained, which leaves its parcel for a later fall" {
+test "a fall is no move if the next rise is unexplained, which leaves its parcel for a later fall" {
   expect reasons([400], [400, -400, each(16, 900)])[1] == :unexplained
   expect reasons([400], [400, -400, 900, -900, -400])[4] == :moved([Parcel { step: 0, grams: 400 }])
 }
 
-test "a knock or another fall isn't that rise, and anything that explains a rise is" {
+test "a move's next rise isn't a knock or another fall, and anything that explains it will do" {
   expect taken([400], [400, -400, each(15, 0, -15, -700), 900]) == []
   expect taken([400, 250], [400, -400, each(250, 55, 305), 900]) == [[0]]
   expect taken([400], [400, -700, -400, 700, 900]) == [[0]]
@@ -117,7 +117,7 @@ const beans_and_butter: List<Str> = [
   "05,weight,650",
 ]
 
-test "nor were two lifts that come back as one" {
+test "two lifts that come back as one weren't moved" {
   weights: List<Str> = ["20,weight,400", "22,weight,0", "26,weight,650", "40,weight,650"]
   day = day_of(beans_and_butter + weights, alarms: ["20.8", "27"])
   expect steps_in(day.traces[0])[2..]
@@ -125,7 +125,7 @@ test "nor were two lifts that come back as one" {
   expect (day.needless_count(), day.calls.size) == (0, 2)
 }
 
-test "nor was a lift that comes back in two parts" {
+test "a lift that comes back in two parts wasn't moved" {
   weights: List<Str> = ["20,weight,0", "24,weight,400", "26,weight,650", "40,weight,650"]
   day = day_of(beans_and_butter + weights, alarms: ["21"])
   expect steps_in(day.traces[0])[2..]
@@ -149,7 +149,7 @@ test "a move stands if the next rise is explained, whatever comes after that" {
   expect answers(day) == [(:moved, :no_use)]
 }
 
-test "or if the unexplained rise is the next shopper's" {
+test "a move stands if the unexplained rise that follows it is the next shopper's" {
   weights: List<Str> = ["00,weight,0", "02,weight,400", "08,weight,0", "41,weight,700"]
   expect day_of(two_shoppers + weights).traces.map(trace => trace.reasons)
     == [[:item(0), moved([(0, 400)])], [:unexplained]]
@@ -165,7 +165,7 @@ test "a fall that empties the scale for good leaves no parcels" {
   expect taken([400], [400, 900, -1300, -400], first_weight: 0) == []
 }
 
-test "a lift, a knock or a rise that settles at 0 g leaves them there" {
+test "a lift, a knock or a rise that settles at 0 g leaves the parcels there" {
   expect taken([400], [400, -400, 400, -400], first_weight: 0) == [[0]]
   expect taken([400], [400, -10, -400], first_weight: -380) == [[0]]
   expect taken([400, 900], [400, 900, -1300], first_weight: -1300) == [[0, 1]]

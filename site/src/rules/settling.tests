@@ -25,7 +25,7 @@ test "jitter is allowed up to its limit, and no further" {
   expect plateaus_of([0, 0, 0, 9, 0, 0]) == []
 }
 
-test "the weight is the median if that serves, and otherwise the nearest that does" {
+test "a settled weight is the median if that serves, and otherwise the nearest that does" {
   expect plateaus_of([0, 0, 0, 4, 0, 0]) == [(0, 600, 0)]
   expect plateaus_of([0, 0, 0, 5, 0, 0]) == [(0, 600, 1)]
   expect plateaus_of([0, 0, 0, 8, 0, 0]) == [(0, 600, 4)]
@@ -169,7 +169,7 @@ test "an item that's set down in a session's first half second is a step" {
   expect answers(day) == [(:settling, :helps(700))]
 }
 
-test "it isn't, if the scale had been still for less than that" {
+test "a session's first item is no step if the scale had been still for under half a second" {
   day = quick_shopper(each("09.901", "10"))
   expect steps_in(day.traces[0]) == []
   expect answers(day) == [(:unknown, :no_use)]

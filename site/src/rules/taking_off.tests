@@ -99,7 +99,7 @@ test "unscanned goods that come off together and go back aren't a lift" {
   expect answers(day) == [(:unexplained, :no_use), (:unexplained, :no_use)]
 }
 
-test "nor is a part of them" {
+test "a part of some unscanned goods that comes off and goes back isn't a lift" {
   day = day_of([
     "00,weight,0",
     "02,weight,1100",

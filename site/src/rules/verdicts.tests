@@ -155,7 +155,7 @@ test "a weight stops waiting for its alarm once it's taken off, or the scale is 
   expect judged([(2000, 900), (4000, 1300), (6000, each(-16, 16))], [], 50_000).step == 1
 }
 
-test "it's on the scale until the step that empties the scale has settled" {
+test "an unexplained weight is on the scale until the step that empties the scale has settled" {
   weights = [(2000, -700), (4000, -400), (30_000, 200), (30_400, 0)]
   expect verdict(weights, [(29_000, 400)], 30_399) == (:unexplained, :no_use)
   expect verdict(weights, [(29_000, 400)], 30_400) == (:settling, :helps(500))
@@ -171,7 +171,7 @@ test "an alarm with no settled change before it isn't called needless" {
   expect verdict([(2000, 400)], [(1000, 400)], each(1999, 12_001)) == (:unknown, :no_use)
 }
 
-test "nor is one during a movement that never settled" {
+test "an alarm during a movement that never settled isn't called needless" {
   weights = [(55_000, 400), (59_500, 900), (59_800, 1300)]
   expect verdict(weights, [(54_000, 400)], 59_900) == (:unknown, :no_use)
 
@@ -213,7 +213,7 @@ test "a load with a bag takes the blame for three seconds, and spoils a wait" {
   expect verdict([(2000, -700), (4000, -245), (6000, 455)], scanned, 3000) == (:lift, :no_use)
 }
 
-test "so does a move" {
+test "a move takes the blame for three seconds, and spoils a wait" {
   scanned = [(500, 400), (4000, 200)]
   expect verdict([(1000, 400), (2000, 0), (4900, 200)], scanned, 5000) == (:moved, :no_use)
   expect verdict([(1000, 400), (2000, 0), (4900, 200)], scanned, 5001) == (:settling, :helps(399))

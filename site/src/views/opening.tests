@@ -140,7 +140,7 @@ test "files that are dropped together open as one recording, in either order" {
   expect tab.is_visible("Yes, 0.6 s was enough.")
 }
 
-test "a bad line in one of them is named by its file and its number there, and nothing opens" {
+test "a bad line among several files is named by its file and its number there, and nothing opens" {
   set_time_limit(120s)
   tab = open_tab("/")
   add_logs(tab, alarm: "alram")

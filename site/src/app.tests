@@ -1,5 +1,6 @@
 import test_tabs { BrowserTab, becomes_true, css, open_tab }
-import ./fixtures { morning, open_morning }
+import ./fixtures { morning, open_morning, paste, table_rows }
+import ./rules/recording { Entry }
 import ./rules/verdicts { Cause }
 import ./simulation/lane
 
@@ -61,6 +62,66 @@ test "the opening day has a notice once it's cut to whole seconds, until it sett
   expect tab.texts(css("h1")) == [
     "46 of 55 calls for an attendant look needless. Waiting 1.0 s longer would have avoided 11.",
   ]
+}
+
+test "the opening day's counts are spoiled if the till's clock is two seconds behind" {
+  set_time_limit(120s)
+  tab = open_tab("/")
+  tab.click("Download")
+  entries = recording.read(tab.downloads()[0].text()).map(entry => {
+    if entry.what is :scan(_, _) | :alarm { Entry { ..entry, at: entry.at - 2000 } } else { entry }
+  })
+
+  tab.add_file("behind.csv", "text/csv", recording.write(entries).bytes)
+  tab.click("Open a recording")
+  tab.drop_files(css(".drop-zone"), ["behind.csv"])
+  expect becomes_true(30s, () => tab.is_visible("behind.csv · 107 sessions"))
+  expect tab.texts(css("h1"))
+    == ["27 of 55 calls for an attendant look needless. Waiting 1.0 s longer would have avoided 0."]
+  expect tab.texts(css(".cause")) == [
+    "Item already matched 26",
+    "Unexplained weight 21",
+    "No settled change 7",
+    "Lifted and put back 1",
+  ]
+}
+
+const readme_example = """
+  09:30:00.0, start
+  09:30:00.0, weight, 0
+  09:30:02.0, scan, 1065, Whole milk
+  09:30:03.0, weight, 1480
+  09:30:03.2, alarm
+  09:30:03.4, weight, 1068
+  09:30:12.0, end
+  """
+
+test "the example in README.md gets the answers that it gives, and downloads in full" {
+  set_time_limit(120s)
+  tab = open_tab("/")
+  paste(tab, readme_example)
+  expect tab.texts(css("h1"))
+    == ["1 of 1 call for an attendant looks needless. Waiting 1.0 s longer would have avoided 1."]
+  expect table_rows(tab, 5) == ["09:30:03.4 | Whole milk (1,065 g) | +3 g | +1,068 g | 1,068 g"]
+
+  tab.click("Next alarm")
+  expect tab.texts(css(".verdict h3")) == ["Item still settling", "Yes, 0.7 s was enough."]
+  expect tab.is_visible(
+    "The alarm came before the scale had held still. The step came to +1,068 g, which matches Whole milk (1,065 g)."
+  )
+
+  tab.click("Download")
+  expect tab.downloads()[0].text() == """
+    time,event,grams,item
+    09:30:00.000,start
+    09:30:00.000,weight,0
+    09:30:02.000,scan,1065,"Whole milk"
+    09:30:03.000,weight,1480
+    09:30:03.200,alarm
+    09:30:03.400,weight,1068
+    09:30:12.000,end
+
+    """
 }
 
 test "a pasted recording is summed up" {

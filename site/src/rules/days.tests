@@ -31,6 +31,17 @@ test "a chain of repeats is one call, however long it lasts" {
   expect Outcome.all.map(outcome => day.count(outcome, 1000)) == [0, 0, 1]
 }
 
+test "a repeat at a bag is avoided with its call, and a later alarm at that bag isn't" {
+  lines = bouncing_beans[..4] + ["04,weight,455", "30,weight,455"]
+  joined = day_of(lines, alarms: ["02.3", "05"])
+  expect joined.traces[0].reasons == [:item(0), :bag]
+  expect soundings(joined) == [[2300, 5000]] and answers(joined) == [(:settling, :helps(600))]
+  expect joined.count(:avoided, 600) == 1
+
+  apart = day_of(lines, alarms: ["02.3", "05.4"])
+  expect answers(apart) == [(:settling, :helps(600)), (:bag, :no_use)]
+}
+
 test "no call spans two sessions" {
   lines: List<Str> = ["00,start", "10,end", "10,start", "20,end", "00,weight,0", "08,weight,55"]
   day = day_of(lines, alarms: ["09", "11"])

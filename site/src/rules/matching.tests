@@ -1,4 +1,5 @@
-import ./samples { reasons, scan, step, timed }
+import ../wording
+import ./samples { answers, day_of, reasons, scan, step, steps_in, timed }
 
 test "an item is matched up to the tolerance, and not a gram beyond" {
   expect reasons([400], [each(385, 400, 415)]) == [:item(0)]
@@ -28,6 +29,16 @@ test "of two reasons that are as likely, a put-back wins over a scan, and then t
   expect reasons([], [-395, -405, 400]) == [:lifted(2), :unexplained, :put_back(0)]
   expect reasons([405, 395], [400]) == [:item(0)]
   expect reasons([100, 200, 300, 400], [500]) == [:pair(0, 3)]
+}
+
+test "a scan is never taken back to suit a later step" {
+  scans: List<Str> = ["01,scan,400,Beans", "02,scan,420,Peas"]
+  weights: List<Str> = ["00,weight,0", "03,weight,411", "05,weight,843", "30,weight,843"]
+  day = day_of(scans + weights, alarms: ["06.5"])
+  expect steps_in(day.traces[0]) == [(411, :item(1)), (432, :unexplained)]
+  expect day.traces[0].off_by(0) == -9 and answers(day) == [(:unexplained, :no_use)]
+  expect wording.story(day.traces[0], day.calls[0].verdict)
+    .contains("The closest scan left over is Beans (400 g), which is 32 g off.")
 }
 
 test "a weightless item, such as a voucher, explains nothing" {

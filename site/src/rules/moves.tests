@@ -1,3 +1,4 @@
+import ../wording
 import ./samples { answers, day_of, moved, reasons, steps_in, stretches, two_shoppers }
 
 // For each move, the rises whose parcels it took.
@@ -163,6 +164,16 @@ test "a fall that empties the scale for good leaves no parcels" {
   expect taken([400, 900], [400, 900, -900, -400], first_weight: -400) == [[1]]
   expect taken([400], [400, 900, -900, -400], first_weight: -400) == []
   expect taken([400], [400, 900, -1300, -400], first_weight: 0) == []
+}
+
+test "a move that empties the scale during a lift leaves no parcel for what's put back" {
+  weights: List<Str> = [
+    "10,weight,250", "12,weight,0", "14,weight,400", "30,weight,0", "40,weight,0",
+  ]
+  day = day_of(beans_and_butter + weights, alarms: ["31"])
+  expect day.traces[0].reasons[2..] == [:lifted(4), moved([(1, 250)]), :put_back(2), :unexplained]
+  expect wording.story(day.traces[0], day.calls[0].verdict)
+    .starts_with("400 g left the scale, and wasn’t seen to come back.")
 }
 
 test "a lift, a knock or a rise that settles at 0 g leaves the parcels there" {

@@ -61,6 +61,18 @@ test "a weight with a comma and a unit is refused, but a name may begin with a w
   expect read("{empty}09:00:01, scan, 512, 500 g Penne")[1].what == :scan(512, "500 g Penne")
 }
 
+test "a name that's only three digits, with or without a g, needs quotes" {
+  scan = "09:00:00, weight, 0\n09:00:01, scan, 512,"
+  name = each("101", "500 g")
+  expect refusal(["{scan} {name}"]) == BadLine { number: 2, mistake: :scan }
+  expect read("{scan} \"{name}\"")[1].what == :scan(512, name)
+  expect read("{scan} 1010")[1].what == :scan(512, "1010")
+}
+
+test "a weight with a comma is read as one gram if no comma comes before the name" {
+  expect read("09:00:01,scan,1,030 g Milk")[0].what == :scan(1, "030 g Milk")
+}
+
 test "however a weight is written, it's read in full or refused" (small: u16, form: u8) {
   set_time_limit(120s)
   grams = Int(small) * [1, 15][form % 2]
@@ -82,6 +94,22 @@ test "a line is refused if it's over twelve hours before the first weight" {
 
   bad = refusal(["{evening}{each("00:00:00.2", "11:59:49.9")}, alarm"])
   expect bad?.number == 4 and bad?.mistake.advice.ends_with("count on from 24:00:00.") == true
+}
+
+test "a line from before midnight goes at the end of a day whose first weight is after it" {
+  entries = read("23:59:58, scan, 400, Beans\n00:00:01, weight, 0")
+  expect entries.map(entry => entry.what) == [:weight(0), :scan(400, "Beans")]
+}
+
+test "the first bad line is the one that's named, even if it comes before the first weight" {
+  (early, earlier, weight) = ("00:00:02, alarm", "00:00:01, alarm", "23:00:00, weight, 0")
+  expect refusal([early, earlier, weight]) == BadLine { log: 0, number: 1, mistake: :too_early }
+  expect refusal([early, weight, "soon"]) == BadLine { log: 0, number: 1, mistake: :too_early }
+  expect refusal([early, earlier]) == BadLine { log: 1, number: 1, mistake: :order }
+
+  // A line that can't be read may have been the first weight, so those before it aren't too early.
+  expect refusal([early, "soon", weight]) == BadLine { log: 1, number: 1, mistake: :time }
+  expect refusal([early, earlier, "soon", weight]) == BadLine { log: 1, number: 1, mistake: :order }
 }
 
 // The lane is open from 18:00 to 06:00. Each kind of event has a log of its own, and any of those

@@ -152,6 +152,34 @@ test "a bad line among several files is named by its file and its number there, 
   expect tab.has_text(css(".headline"), "Simulated day 1")
 }
 
+test "lines of one kind have to be in order from one file to the next" {
+  set_time_limit(120s)
+  tab = open_tab("/")
+  tab.add_file("a.csv", "text/csv", log_of(["00,weight,0", "01,scan,400", "02,weight,400"]).bytes)
+  tab.add_file("b.csv", "text/csv", log_of(["03,alarm", "30.5,weight,400"]).bytes)
+  tab.click("Open a recording")
+  tab.drop_files(css(".drop-zone"), ["b.csv", "a.csv"])
+  expect tab.texts(css("dialog .alert")) == [
+    "a.csv, line 1: “09:00:00,weight,0”. This is earlier than the last line of its kind. After midnight, count on from 24:00:00.",
+  ]
+  expect tab.has_text(css(".headline"), "Simulated day 1")
+
+  tab.drop_files(css(".drop-zone"), ["a.csv", "b.csv"])
+  expect tab.texts(css(".cause")) == ["Item already matched 1"]
+}
+
+test "files with no weight between them are all named, and nothing opens" {
+  set_time_limit(120s)
+  tab = open_tab("/")
+  tab.add_file("a.csv", "text/csv", log_of(["01,scan,400"]).bytes)
+  tab.add_file("b.csv", "text/csv", log_of(["03,alarm"]).bytes)
+  tab.click("Open a recording")
+  tab.drop_files(css(".drop-zone"), ["a.csv", "b.csv"])
+  expect tab.texts(css("dialog .alert"))
+    == ["a.csv + b.csv has no session with a weight in it, so there’s nothing to trace."]
+  expect tab.has_text(css(".headline"), "Simulated day 1")
+}
+
 test "a file whose lines end with a carriage return alone is read like any other" {
   set_time_limit(120s)
   tab = open_tab("/")

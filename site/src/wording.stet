@@ -1,8 +1,7 @@
 // How the page words and colors what the analysis found.
 import ./rules/days { Call }
-import ./rules/loads { Extra }
-import ./rules/matching { Reason }
 import ./rules/moves
+import ./rules/reasons { Extra, Reason }
 import ./rules/sessions { Scan }
 import ./rules/tracing { Trace }
 import ./rules/units { Millis, as_change, in_grams, in_seconds }
@@ -85,7 +84,7 @@ pub fn story(trace: Trace, verdict: Verdict) -> Text {
     :load(_) => "These went down together, as one step of {as_change(grams)}."
     :lifted(back) => lift_story(trace, index, back)
     :put_back(lift) => lift_story(trace, lift, index)
-    :moved(parcels) => "{in_grams(-grams)} left the scale for good. That matches these goods, which weighed {in_grams(moves.weight(parcels))} going on."
+    :moved(parcels) => "{in_grams(-grams)} left the scale for good. That matches these goods, which weighed {in_grams(reasons.total_weight(parcels))} going on."
     :no_change => "The scale moved, but settled at about its old weight ({as_change(grams)})."
     :unexplained => unexplained_story(trace, index)
     :taken_off(added) => taken_off_story(trace, added, index)

@@ -1,6 +1,6 @@
 // Where each settled weight, step and scan is drawn on the trace, and which of them have room for a
 // label.
-import ../rules/matching { Reason }
+import ../rules/reasons { Reason }
 import ../rules/tracing { Trace }
 import ../rules/units
 import ../wording

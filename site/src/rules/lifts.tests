@@ -1,13 +1,13 @@
 import ./days { Day }
-import ./matching { Reason }
-import ./samples { answers, day_of, moved, reasons, scan, step, timed }
+import ./reasons { Reason }
+import ./samples { answers, day_of, moved, reasons_for, scan, step, timed }
 import ./settling { Step }
 
 test "a fall is a lift only if it's put back, and only once" {
-  expect reasons([], [-400]) == [:unexplained]
-  expect reasons([], [-400, 420]) == [:unexplained, :unexplained]
-  expect reasons([], [-400, 405, 400]) == [:lifted(1), :put_back(0), :unexplained]
-  expect reasons([250], [-400, 250, 400]) == [:lifted(2), :item(0), :put_back(0)]
+  expect reasons_for([], [-400]) == [:unexplained]
+  expect reasons_for([], [-400, 420]) == [:unexplained, :unexplained]
+  expect reasons_for([], [-400, 405, 400]) == [:lifted(1), :put_back(0), :unexplained]
+  expect reasons_for([250], [-400, 250, 400]) == [:lifted(2), :item(0), :put_back(0)]
 }
 
 test "a lift is good for the whole five minutes" {

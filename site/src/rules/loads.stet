@@ -1,19 +1,11 @@
 // Finds the goods that were packed together, for a rise that nothing simpler explains.
-import ./matching { Evidence, Reason }
+import ./evidence { Evidence, ascend, is_on_time }
+import ./matching
+import ./reasons { Extra, Load, Reason, is_spare }
 import ./settling { Step }
 import ./units { Grams }
 
 const longest_run = 8
-
-// What went down with a load's items. A fall is known by its position among the steps.
-pub type Extra = nothing | fall(Int) | bag
-
-// The numbers are positions among the session's scans.
-pub data Load { scans: List<Int>, extra: Extra }
-
-pub fn weight(evidence: Evidence, load: Load) -> Grams {
-  run_weight(evidence, load.scans) + extra_weight(evidence, load.extra)
-}
 
 // Of the loads that fit, prefers the one with the most items, then the closer, then the simpler.
 pub fn likeliest(evidence: Evidence, rise: Step, waiting: [Int], falls: [Int]) -> Load? {
@@ -38,7 +30,7 @@ pub fn likeliest(evidence: Evidence, rise: Step, waiting: [Int], falls: [Int]) -
   }
 
   fitting.min_by(load => {
-    (-load.scans.size, (rise.grams - weight(evidence, load)).abs(), complexity(load.extra))
+    (-load.scans.size, (rise.grams - evidence.load_weight(load)).abs(), complexity(load.extra))
   })
 }
 
@@ -77,7 +69,7 @@ fn fitting_with(evidence: Evidence, rise: Step, run: [Int], falls: [Int]) -> Lis
       == (load.scans == run and has_extra_of(load, falls) and fits(evidence, rise, load))
   }
 
-  left_over = rise.grams - run_weight(evidence, run)
+  left_over = rise.grams - evidence.run_weight(run)
   var fitting = List<Load>()
   if run.size >= 3 and makes_up(evidence, rise, left_over, :nothing) {
     fitting.push(Load { scans: run, extra: :nothing })
@@ -95,20 +87,8 @@ fn fitting_with(evidence: Evidence, rise: Step, run: [Int], falls: [Int]) -> Lis
 
 // Whether an extra accounts for what a run leaves over. It can't be the whole of the rise.
 fn makes_up(evidence: Evidence, rise: Step, left_over: Grams, extra: Extra) -> Bool {
-  grams = extra_weight(evidence, extra)
+  grams = evidence.extra_weight(extra)
   grams < rise.grams and (left_over - grams).abs() <= evidence.settings.tolerance
-}
-
-fn run_weight(evidence: Evidence, run: [Int]) -> Grams {
-  run.sum(scan => evidence.scans[scan].grams)
-}
-
-fn extra_weight(evidence: Evidence, extra: Extra) -> Grams {
-  match extra {
-    :nothing => 0
-    :fall(fall) => -evidence.steps[fall].grams
-    :bag => Int(evidence.settings.bag)
-  }
 }
 
 table complexity(extra: Extra) -> Int {
@@ -152,17 +132,7 @@ spec fn is_run(evidence: Evidence, reasons: [Reason], at: Int, scans: [Int]) -> 
 }
 
 pub spec fn is_waiting(evidence: Evidence, reasons: [Reason], at: Int, scan: Int) -> Bool {
-  is_on_time(evidence, evidence.steps[at], scan) and matching.is_spare(reasons, at, scan)
-}
-
-pub spec fn is_on_time(evidence: Evidence, rise: Step, scan: Int) -> Bool {
-  0 <= scan < evidence.scans.size and rise.from - 300_000 <= evidence.scans[scan].at <= rise.to
-}
-
-pub spec fn ascend(scans: [Int]) -> Bool {
-  every later in 0..scans.size {
-    every earlier in 0..later { scans[earlier] < scans[later] }
-  }
+  is_on_time(evidence, evidence.steps[at], scan) and is_spare(reasons, at, scan)
 }
 
 // Whether a load has enough items and not too many, and is within tolerance of a rise. A rise

@@ -1,20 +1,20 @@
 import ./days { Day }
-import ./samples { answers, day_of, moved, reasons, scan, step, steps_in, stretches, timed }
+import ./samples { answers, day_of, moved, reasons_for, scan, step, steps_in, stretches, timed }
 import ./sessions { Scan }
 
 fn packed(scans: List<Int>, extra: Extra = :nothing) -> Reason { :load(Load { scans, extra }) }
 
 test "a load is matched up to the tolerance, and uses up its items" {
-  expect reasons([400, 900, 250], [each(1535, 1565), 900]) == [packed([0, 1, 2]), :unexplained]
-  expect reasons([400, 900, 250], [each(1534, 1566), 900]) == [:unexplained, :item(1)]
-  expect reasons([400], [each(440, 470), 400]) == [packed([0], :bag), :unexplained]
-  expect reasons([400], [each(439, 471, 510)]) == [:unexplained]
+  expect reasons_for([400, 900, 250], [each(1535, 1565), 900]) == [packed([0, 1, 2]), :unexplained]
+  expect reasons_for([400, 900, 250], [each(1534, 1566), 900]) == [:unexplained, :item(1)]
+  expect reasons_for([400], [each(440, 470), 400]) == [packed([0], :bag), :unexplained]
+  expect reasons_for([400], [each(439, 471, 510)]) == [:unexplained]
 }
 
 test "a waiting item breaks a run, and a used one doesn't" {
-  expect reasons([400, 9000, 900, 250], [1550]) == [:unexplained]
-  expect reasons([400, 9000, 900], [1355]) == [:unexplained]
-  expect reasons([400, 9000, 900, 250], [9000, 1550]) == [:item(1), packed([0, 2, 3])]
+  expect reasons_for([400, 9000, 900, 250], [1550]) == [:unexplained]
+  expect reasons_for([400, 9000, 900], [1355]) == [:unexplained]
+  expect reasons_for([400, 9000, 900, 250], [9000, 1550]) == [:item(1), packed([0, 2, 3])]
 }
 
 test "a load's scans are from five minutes before its rise to its settling" {
@@ -28,14 +28,14 @@ test "an item, a pair or a put-back wins over a load, even with a late scan" {
   three: List<Scan> = [scan(0, 400), scan(0, 900), scan(0, 250)]
   expect timed(three + [scan(2500, 1565)], [step(0, 1550)]) == [:item(3)]
   expect timed(three + [scan(2500, 665)], [step(0, 1550)]) == [:pair(1, 3)]
-  expect reasons([400, 900, 250], [-1565, 1550]) == [:lifted(1), :put_back(0)]
+  expect reasons_for([400, 900, 250], [-1565, 1550]) == [:lifted(1), :put_back(0)]
 }
 
 test "of several loads, the most items win, then the closest, the simplest and the earliest" {
-  expect reasons([400, 900, 250, 15], [1550]) == [packed([0, 1, 2, 3])]
-  expect reasons([400, 900, 250, 405], [1553]) == [packed([1, 2, 3])]
-  expect reasons([400, 900, 250, 455], [1605]) == [packed([1, 2, 3])]
-  expect reasons([400, 900, 250, 400], [1550]) == [packed([0, 1, 2])]
+  expect reasons_for([400, 900, 250, 15], [1550]) == [packed([0, 1, 2, 3])]
+  expect reasons_for([400, 900, 250, 405], [1553]) == [packed([1, 2, 3])]
+  expect reasons_for([400, 900, 250, 455], [1605]) == [packed([1, 2, 3])]
+  expect reasons_for([400, 900, 250, 400], [1550]) == [packed([0, 1, 2])]
 }
 
 fn nine_tins(grams: Int) -> List<Reason> {
@@ -94,25 +94,25 @@ test "three new tins are a load, and not one tin with two that went to the troll
 }
 
 test "a load can bring one fall back, and only once" {
-  expect reasons([250], [-400, each(635, 665)]) == [:lifted(1), packed([0], :fall(0))]
-  expect reasons([250], [-400, each(634, 666)]) == [:unexplained, :unexplained]
-  expect reasons([250, 250], [-400, 650, each(400, 650)])
+  expect reasons_for([250], [-400, each(635, 665)]) == [:lifted(1), packed([0], :fall(0))]
+  expect reasons_for([250], [-400, each(634, 666)]) == [:unexplained, :unexplained]
+  expect reasons_for([250, 250], [-400, 650, each(400, 650)])
     == [:lifted(1), packed([0], :fall(0)), :unexplained]
-  expect reasons([250], [-400, 400, 650]) == [:lifted(1), :put_back(0), :unexplained]
+  expect reasons_for([250], [-400, 400, 650]) == [:lifted(1), :put_back(0), :unexplained]
 }
 
 test "a load can't bring back two falls, a fall and a bag, or a fall that's suspect or too old" {
-  expect reasons([250], [-400, -700, each(1100, 1350)])[2] == :unexplained
-  expect reasons([250], [-400, 705])[1] == :unexplained
-  expect reasons([250], [900, each(-400, -900), each(650, 1150)])[2] == :unexplained
+  expect reasons_for([250], [-400, -700, each(1100, 1350)])[2] == :unexplained
+  expect reasons_for([250], [-400, 705])[1] == :unexplained
+  expect reasons_for([250], [900, each(-400, -900), each(650, 1150)])[2] == :unexplained
   expect timed([scan(9000, 250)], [step(0, -400), step(300_500, 650)])[1] == packed([0], :fall(0))
   expect timed([scan(9000, 250)], [step(0, -400), step(300_501, 650)])[1] == :unexplained
 }
 
 test "of two loads that are as likely, one with a fall comes before a bag, and after a run alone" {
-  expect reasons([400], [-55, 455])[1] == packed([0], :fall(0))
-  expect reasons([400, 900, 250, 600], [-200, 1750])[1] == packed([1, 2, 3])
-  expect reasons([250], [-395, -405, 650])[2] == packed([0], :fall(0))
+  expect reasons_for([400], [-55, 455])[1] == packed([0], :fall(0))
+  expect reasons_for([400, 900, 250, 600], [-200, 1750])[1] == packed([1, 2, 3])
+  expect reasons_for([250], [-395, -405, 650])[2] == packed([0], :fall(0))
 }
 
 test "a bag that's lifted and topped up comes back in a load" {
@@ -188,7 +188,7 @@ fn expected_load(evidence: Evidence, found: [Reason], at: Int) -> Reason {
 test "loads agree with a slow model" (seed: u32) {
   set_time_limit(120s)
   evidence = samples.made_up_packing(seed)
-  found = evidence.explain()
+  found = matching.explain(evidence)
   for at, reason in found {
     if evidence.steps[at].grams > 0 and reason is :unexplained | :load(_) {
       expect reason == expected_load(evidence, found, at)

@@ -1,140 +1,67 @@
 // Gives each step of a session its likely reason, taking them in the order that the lane met them.
-import ./loads { Load }
-import ./moves { Parcel }
-import ./sessions { Scan }
-import ./settings { Settings }
+import ./evidence { Evidence, ascend, is_in_time, is_recent_fall, is_timely, memory, scan_lag }
+import ./loads
+import ./moves
+import ./reasons { Load, Reason, is_spare, uses_each_scan_once }
 import ./settling { Step }
-import ./units { Grams, Millis, minute, second }
+import ./units { Grams, Millis }
 
 part proofs/matching
 
-// A scan may reach the log this long after its item has settled on the scale.
-const scan_lag = 2 * second
-
-// A scan or a lift that's older than this no longer explains anything.
-pub const memory = 5 * minute
-
-// The numbers are positions among the session's scans and steps.
-pub type Reason =
-  | no_change
-  | item(scan: Int)
-  | pair(first: Int, second: Int)
-  | bag
-  | load(Load)
-  | lifted(put_back: Int)
-  | put_back(lifted: Int)
-  | moved(List<Parcel>)
-  | unexplained
-  // An unexplained weight left the scale again, which explains neither step.
-  | taken_off(added: Int)
-  // Any other fall that began with an unexplained weight on the scale. It's no lift or move.
-  | suspect_fall
-
-pub fn Reason.is_unexplained(self) -> Bool { self is :unexplained | :taken_off(_) | :suspect_fall }
-
-// Whether the lane has to allow for this, since no wait would excuse it.
-pub fn Reason.counts_as_bag(self) -> Bool {
-  self is :bag | :moved(_) | :load(Load { extra: :bag, .. })
-}
-
-// The lift that a rise brings back, alone or in a load.
-pub fn Reason.brings_back(self) -> Int? {
-  if self is :put_back(lift) | :load(Load { extra: :fall(lift), .. }) { lift } else { none }
-}
-
-pub fn Reason.scans(self) -> List<Int> {
-  claim every scan: Int { result.has(scan) == @uses(scan) }
-
-  match self {
-    :item(scan) => [scan]
-    :pair(one, other) => [one, other]
-    :load(load) => load.scans
-    else => []
-  }
-}
-
-pub fn Reason.uses(self, scan: Int) -> Bool {
-  match self {
-    :item(only) => scan == only
-    :pair(one, other) => scan == one or scan == other
-    :load(load) => load.scans.has(scan)
-    else => false
-  }
-}
-
-// Being in order of time, a step only has to be compared with what's recent.
-pub data Evidence { steps: List<Step>, scans: List<Scan>, settings: Settings }
-  where steps.is_sorted_by(step => step.from) and scans.is_sorted_by(scan => scan.at)
-
-// The change in weight that a reason would account for. A lift is only weighed as it comes back.
-pub fn Evidence.expected(self, reason: Reason) -> Grams {
-  match reason {
-    :no_change | :lifted(_) | :unexplained | :suspect_fall => 0
-    :item(scan) => @scans[scan].grams
-    :pair(one, other) => @scans[one].grams + @scans[other].grams
-    :bag => Int(@settings.bag)
-    :load(load) => loads.weight(self, load)
-    :moved(parcels) => -moves.weight(parcels)
-    :put_back(step) | :taken_off(step) => -@steps[step].grams
-  }
-}
-
-pub fn Evidence.empties_scale(self, step: Step) -> Bool {
-  step.settled.abs() <= @settings.tolerance
-}
-
-pub fn Evidence.explain(self) -> List<Reason> {
-  claim result.size == @steps.size
+pub fn explain(evidence: Evidence) -> List<Reason> {
+  claim result.size == evidence.steps.size
   claim uses_each_scan_once(result)
-  claim every at in 0..result.size { is_borne_out(self, result, at) }
-  claim every at, reason in result { is_timely(self, @steps[at], reason) }
-  claim every at in 0..result.size { has_the_likeliest(self, result, at) }
-  claim every at in 0..result.size { loads.has_the_best_load(self, result, at) }
-  claim every at in 0..result.size { moves.has_the_best_move(self, result, at) }
-  claim spares_honest_shoppers(self, result)
-  claim takes_off_the_latest(self, result)
-  claim excuses_no_fall_beside_unexplained(self, result)
-  claim puts_back_no_new_item(self, result)
+  claim every at in 0..result.size { is_borne_out(evidence, result, at) }
+  claim every at, reason in result { is_timely(evidence, evidence.steps[at], reason) }
+  claim every at in 0..result.size { has_the_likeliest(evidence, result, at) }
+  claim every at in 0..result.size { loads.has_the_best_load(evidence, result, at) }
+  claim every at in 0..result.size { moves.has_the_best_move(evidence, result, at) }
+  claim spares_honest_shoppers(evidence, result)
+  claim takes_off_the_latest(evidence, result)
+  claim excuses_no_fall_beside_unexplained(evidence, result)
+  claim puts_back_no_new_item(evidence, result)
   claim moves.moves_only_known_goods(result)
-  claim moves.moves_nothing_that_may_be_back(self, result)
+  claim moves.moves_nothing_that_may_be_back(evidence, result)
 
-  matched = @match_in_order()
-  reasons = moves.mark(self, matched)
-  proof moves_change_no_match(self, matched, reasons)
-  proof honest_shoppers_are_spared(self, reasons)
-  proof moves.known_goods_move_once(self, reasons)
-  proof moves.nothing_moved_may_be_back(self, reasons)
+  matched = match_in_order(evidence)
+  reasons = moves.mark(evidence, matched)
+  proof moves_change_no_match(evidence, matched, reasons)
+  proof honest_shoppers_are_spared(evidence, reasons)
+  proof moves.known_goods_move_once(evidence, reasons)
+  proof moves.nothing_moved_may_be_back(evidence, reasons)
   reasons
 }
 
 // A move is still unexplained here, since until the session ends it might come back.
-fn Evidence.match_in_order(self) -> List<Reason> {
-  claim result.size == @steps.size and is_well_matched(self, result)
+fn match_in_order(evidence: Evidence) -> List<Reason> {
+  claim result.size == evidence.steps.size and is_well_matched(evidence, result)
   claim every reason in result { reason is not :moved(_) }
 
-  var reasons = List<Reason>(), is_used = List.filled(@scans.size, false)
+  var reasons = List<Reason>(), is_used = List.filled(evidence.scans.size, false)
 
   // The falls that could still come back, and the unexplained rises that are on the scale.
   var away = List<Int>(), on_scale = List<Int>()
-  for at, step in @steps {
+  for at, step in evidence.steps {
     // The reasons so far hold up.
-    invariant reasons.size == at and is_well_matched(self, reasons)
+    invariant reasons.size == at and is_well_matched(evidence, reasons)
 
     // The marks on the scans agree with them.
     invariant every scan, is_gone in is_used { is_gone == not is_spare(reasons, at, scan) }
 
     // So do the two lists of steps, though `away` may have falls that have just grown too old.
-    invariant lists_what_is_on(self, reasons, on_scale)
+    invariant lists_what_is_on(evidence, reasons, on_scale)
     invariant every fall in away {
-      0 <= fall < at and reasons[fall] is :unexplained and @steps[fall].grams < 0
+      0 <= fall < at and reasons[fall] is :unexplained and evidence.steps[fall].grams < 0
     }
 
     invariant every fall in 0..at {
-      if at < @steps.size and could_come_back(self, reasons, at, fall) { away.has(fall) }
+      if at < evidence.steps.size and could_come_back(evidence, reasons, at, fall) {
+        away.has(fall)
+      }
     }
 
-    away.retain(fall => @steps[fall].to >= step.from - memory)
-    reason = @reason_for(step, reasons, is_used, away, on_scale)
+    away.retain(fall => evidence.steps[fall].to >= step.from - memory)
+    reason = reason_for(evidence, step, reasons, is_used, away, on_scale)
     match reason {
       :item(scan) => is_used[scan] = true
       :pair(one, other) => {
@@ -153,11 +80,11 @@ fn Evidence.match_in_order(self) -> List<Reason> {
       away.retain(fall => fall != lift)
     }
 
-    if @empties_scale(step) { on_scale.clear() }
+    if evidence.empties_scale(step) { on_scale.clear() }
     if reason is :unexplained and step.grams > 0 { on_scale.push(at) }
     if reason is :unexplained and step.grams < 0 { away.push(at) }
     reasons.push(reason)
-    proof stays_well_matched(self, before, reasons[at], reasons)
+    proof stays_well_matched(evidence, before, reasons[at], reasons)
   }
 
   reasons
@@ -171,8 +98,8 @@ fn use_up(edit is_used: [Bool], scans: [Int]) {
 }
 
 // The reason for the step that follows those which have the `earlier` ones.
-fn Evidence.reason_for(
-  self,
+fn reason_for(
+  evidence: Evidence,
   step: Step,
   earlier: [Reason],
   is_used: [Bool],
@@ -180,57 +107,59 @@ fn Evidence.reason_for(
   on_scale: [Int],
 ) -> Reason {
   spec at = earlier.size
-  proved require at < @steps.size and step == @steps[at]
+  proved require at < evidence.steps.size and step == evidence.steps[at]
   proved require every reason in earlier {
     reason is not :moved(_) and if reason is :lifted(back) { back < at }
   }
 
-  proved require is_used.size == @scans.size
+  proved require is_used.size == evidence.scans.size
   proved require every scan, is_gone in is_used { is_gone == not is_spare(earlier, at, scan) }
-  proved require lists_what_is_away(self, earlier, away)
-  proved require lists_what_is_on(self, earlier, on_scale)
+  proved require lists_what_is_away(evidence, earlier, away)
+  proved require lists_what_is_on(evidence, earlier, on_scale)
 
-  claim comes_next(self, earlier, result)
+  claim comes_next(evidence, earlier, result)
 
-  waiting = @waiting_scans(step, is_used)
-  open = @candidates(step, waiting, away)
-  simple = @likeliest(step, open)
+  waiting = waiting_scans(evidence, step, is_used)
+  open = candidates(evidence, step, waiting, away)
+  simple = likeliest(evidence, step, open)
   prove every other: Reason {
-    if is_unspent(self, earlier + [simple], at, other)
-        and is_timely(self, step, other)
-        and weighs_like(self, step, other) {
+    if is_unspent(evidence, earlier + [simple], at, other)
+        and is_timely(evidence, step, other)
+        and weighs_like(evidence, step, other) {
       open.has(other)
     }
   }
 
-  prove has_the_likeliest(self, earlier + [simple], at)
+  prove has_the_likeliest(evidence, earlier + [simple], at)
   if simple is not :unexplained { return simple }
-  if step.grams < 0 { return @reason_for_fall(step, on_scale) }
+  if step.grams < 0 { return reason_for_fall(evidence, step, on_scale) }
 
   // No scan in a load may be late.
-  on_time = waiting.filter(scan => @scans[scan].at <= step.to)
-  found = loads.likeliest(self, step, on_time, away)
+  on_time = waiting.filter(scan => evidence.scans[scan].at <= step.to)
+  found = loads.likeliest(evidence, step, on_time, away)
   reason = if found is some(load) { Reason.load(load) } else { Reason.unexplained }
-  proof loads.search_is_whole(self, earlier + [reason], at, on_time, away, found)
+  proof loads.search_is_whole(evidence, earlier + [reason], at, on_time, away, found)
   reason
 }
 
-fn Evidence.waiting_scans(self, step: Step, is_used: [Bool]) -> List<Int> {
-  require is_used.size == @scans.size
+fn waiting_scans(evidence: Evidence, step: Step, is_used: [Bool]) -> List<Int> {
+  require is_used.size == evidence.scans.size
   claim every scan in result { 0 <= scan < is_used.size and not is_used[scan] }
-  claim every scan in result { is_in_time(self, step, scan) }
-  claim loads.ascend(result)
-  claim every scan in 0..@scans.size {
-    if not is_used[scan] and is_in_time(self, step, scan) { result.has(scan) }
+  claim every scan in result { is_in_time(evidence, step, scan) }
+  claim ascend(result)
+  claim every scan in 0..evidence.scans.size {
+    if not is_used[scan] and is_in_time(evidence, step, scan) { result.has(scan) }
   }
 
-  prove every later in 0..@scans.size {
-    every earlier in 0..later { @scans[earlier].at <= @scans[later].at }
+  prove every later in 0..evidence.scans.size {
+    every earlier in 0..later { evidence.scans[earlier].at <= evidence.scans[later].at }
   }
 
-  first = @scans.partition_point(scan => scan.at < step.from - memory)
-  end = @scans.partition_point(scan => scan.at <= step.to + scan_lag)
-  prove every scan in 0..@scans.size { (first <= scan < end) == is_in_time(self, step, scan) }
+  first = evidence.scans.partition_point(scan => scan.at < step.from - memory)
+  end = evidence.scans.partition_point(scan => scan.at <= step.to + scan_lag)
+  prove every scan in 0..evidence.scans.size {
+    (first <= scan < end) == is_in_time(evidence, step, scan)
+  }
 
   var waiting = List<Int>()
   for scan in first..end {
@@ -242,12 +171,12 @@ fn Evidence.waiting_scans(self, step: Step, is_used: [Bool]) -> List<Int> {
 
 // The simple reasons that are still open to a step. Pairs are many, so only those that fit are
 // kept.
-fn Evidence.candidates(self, step: Step, waiting: [Int], away: [Int]) -> List<Reason> {
-  proved require every fall in away { 0 <= fall < @steps.size }
+fn candidates(evidence: Evidence, step: Step, waiting: [Int], away: [Int]) -> List<Reason> {
+  proved require every fall in away { 0 <= fall < evidence.steps.size }
   claim every reason in result { is_open(reason, waiting, away) }
   claim every reason in result {
     if reason is :put_back(lift) {
-      every scan in waiting { not is_new(self, @steps[lift], step, scan) }
+      every scan in waiting { not is_new(evidence, evidence.steps[lift], step, scan) }
     }
   }
 
@@ -255,26 +184,29 @@ fn Evidence.candidates(self, step: Step, waiting: [Int], away: [Int]) -> List<Re
   claim every scan in waiting { result.has(:item(scan)) }
   claim every one in waiting {
     every other in waiting {
-      if weighs_like(self, step, :pair(one, other)) { result.has(:pair(one, other)) }
+      if weighs_like(evidence, step, :pair(one, other)) { result.has(:pair(one, other)) }
     }
   }
 
   claim every lift in away {
-    if every scan in waiting { not is_new(self, @steps[lift], step, scan) } {
+    if every scan in waiting { not is_new(evidence, evidence.steps[lift], step, scan) } {
       result.has(:put_back(lift))
     }
   }
 
   var found: List<Reason> = [:no_change, :bag]
   for fall in away {
-    if not @is_new_item(step, @steps[fall], waiting) { found.push(:put_back(fall)) }
+    if not is_new_item(evidence, step, evidence.steps[fall], waiting) {
+      found.push(:put_back(fall))
+    }
   }
 
   for one in waiting {
     found.push(:item(one))
-    left_over = step.grams - @scans[one].grams
+    left_over = step.grams - evidence.scans[one].grams
     for other in waiting {
-      if one < other and (left_over - @scans[other].grams).abs() <= @settings.tolerance {
+      if one < other
+          and (left_over - evidence.scans[other].grams).abs() <= evidence.settings.tolerance {
         found.push(:pair(one, other))
       }
     }
@@ -284,70 +216,73 @@ fn Evidence.candidates(self, step: Step, waiting: [Int], away: [Int]) -> List<Re
 }
 
 // Whether a rise fits an item that was scanned since a fall began, and so doesn't put that back.
-fn Evidence.is_new_item(self, rise: Step, fall: Step, waiting: [Int]) -> Bool {
-  claim result == any scan in waiting { is_new(self, fall, rise, scan) }
+fn is_new_item(evidence: Evidence, rise: Step, fall: Step, waiting: [Int]) -> Bool {
+  claim result == any scan in waiting { is_new(evidence, fall, rise, scan) }
 
   waiting.any(scan => {
-    fall.from <= @scans[scan].at <= rise.to and @miss(rise, :item(scan)) <= @settings.tolerance
+    fall.from <= evidence.scans[scan].at <= rise.to
+      and evidence.miss(rise, :item(scan)) <= evidence.settings.tolerance
   })
 }
 
 // Of the reasons that fit, prefers one that needs no late scan, then the simpler, then the closer.
-fn Evidence.likeliest(self, step: Step, candidates: [Reason]) -> Reason {
-  proved require every reason in candidates { reason is :no_change or adds_weight(self, reason) }
+fn likeliest(evidence: Evidence, step: Step, candidates: [Reason]) -> Reason {
+  proved require every reason in candidates {
+    reason is :no_change or adds_weight(evidence, reason)
+  }
+
   claim if result is :unexplained {
-    every reason in candidates { not weighs_like(self, step, reason) }
+    every reason in candidates { not weighs_like(evidence, step, reason) }
   } else {
-    candidates.has(result) and weighs_like(self, step, result)
+    candidates.has(result) and weighs_like(evidence, step, result)
   }
 
   claim every reason in candidates {
-    if weighs_like(self, step, reason) { not is_likelier(self, step, reason, result) }
+    if weighs_like(evidence, step, reason) { not is_likelier(evidence, step, reason, result) }
   }
 
-  fitting = candidates.filter(reason => @fits(step, reason))
-  fitting.min_by(each => (@is_late(step, each), complexity(each), @miss(step, each)))
-    else :unexplained
+  fitting = candidates.filter(reason => fits(evidence, step, reason))
+  fitting.min_by(
+    each => (is_late(evidence, step, each), complexity(each), evidence.miss(step, each))
+  ) else :unexplained
 }
 
 // A fall takes off the latest unexplained weight on the scale that's within tolerance of it. Only
 // with none on the scale is it left unexplained, for a later rise to put back.
-fn Evidence.reason_for_fall(self, fall: Step, on_scale: [Int]) -> Reason {
-  proved require loads.ascend(on_scale)
-  proved require every added in on_scale { 0 <= added < @steps.size }
+fn reason_for_fall(evidence: Evidence, fall: Step, on_scale: [Int]) -> Reason {
+  proved require ascend(on_scale)
+  proved require every added in on_scale { 0 <= added < evidence.steps.size }
   claim match result {
-    :taken_off(added) =>
-      on_scale.has(added) and (fall.grams + @steps[added].grams).abs() <= @settings.tolerance
+    :taken_off(added) => on_scale.has(added)
+      and (fall.grams + evidence.steps[added].grams).abs() <= evidence.settings.tolerance
     :suspect_fall => on_scale.size > 0
     :unexplained => on_scale.size == 0
     else => false
   }
 
   claim every added in on_scale {
-    if (fall.grams + @steps[added].grams).abs() <= @settings.tolerance {
+    if (fall.grams + evidence.steps[added].grams).abs() <= evidence.settings.tolerance {
       result is :taken_off(latest) and added <= latest
     }
   }
 
   for added in reverse on_scale {
-    if @miss(fall, :taken_off(added)) <= @settings.tolerance { return :taken_off(added) }
+    if evidence.miss(fall, :taken_off(added)) <= evidence.settings.tolerance {
+      return :taken_off(added)
+    }
   }
 
   if on_scale.is_empty() { :unexplained } else { :suspect_fall }
 }
 
-fn Evidence.fits(self, step: Step, reason: Reason) -> Bool {
+fn fits(evidence: Evidence, step: Step, reason: Reason) -> Bool {
   (step.grams > 0 or reason is :no_change)
     and reason is not :unexplained
-    and @miss(step, reason) <= @settings.tolerance
+    and evidence.miss(step, reason) <= evidence.settings.tolerance
 }
 
-fn Evidence.miss(self, step: Step, reason: Reason) -> Grams {
-  (step.grams - @expected(reason)).abs()
-}
-
-fn Evidence.is_late(self, step: Step, reason: Reason) -> Bool {
-  reason is :item(last) | :pair(_, last) and @scans[last].at > step.to
+fn is_late(evidence: Evidence, step: Step, reason: Reason) -> Bool {
+  reason is :item(last) | :pair(_, last) and evidence.scans[last].at > step.to
 }
 
 table complexity(reason: Reason) -> Int {
@@ -358,19 +293,6 @@ table complexity(reason: Reason) -> Int {
 
 // The rest of this file states the rules for the prover. They call none of the search's code, so a
 // slip there can't change them too.
-
-pub spec fn uses_each_scan_once(reasons: [Reason]) -> Bool {
-  every later in 0..reasons.size {
-    every earlier in 0..later {
-      match reasons[later] {
-        :item(scan) => not reasons[earlier].uses(scan)
-        :pair(one, other) => not reasons[earlier].uses(one) and not reasons[earlier].uses(other)
-        :load(load) => every scan in load.scans { not reasons[earlier].uses(scan) }
-        else => true
-      }
-    }
-  }
-}
 
 // Whether the step at `at` weighs what its reason says that it should, within tolerance.
 pub spec fn is_borne_out(evidence: Evidence, reasons: [Reason], at: Int) -> Bool {
@@ -387,7 +309,7 @@ pub spec fn is_borne_out(evidence: Evidence, reasons: [Reason], at: Int) -> Bool
       and 0 <= one < other < scans.size
       and least <= scans[one].grams + scans[other].grams <= most
     :load(load) => loads.fits(evidence, steps[at], load)
-      and loads.ascend(load.scans)
+      and ascend(load.scans)
       and every scan in load.scans { 0 <= scan < scans.size }
       and if load.extra is :fall(lift) { 0 <= lift < at and reasons[lift] == :lifted(at) }
     :lifted(back) => grams < 0
@@ -408,29 +330,6 @@ pub spec fn is_borne_out(evidence: Evidence, reasons: [Reason], at: Int) -> Bool
       and least <= -steps[added].grams <= most
     :suspect_fall => most < 0 and any added in 0..at { is_still_on(evidence, reasons, added, at) }
   }
-}
-
-// Whether the scans or the lift that a reason names are near enough in time to explain a step. A
-// lift's own step is covered by that of its put-back.
-pub spec fn is_timely(evidence: Evidence, step: Step, reason: Reason) -> Bool {
-  match reason {
-    :item(scan) => is_in_time(evidence, step, scan)
-    :pair(one, other) => is_in_time(evidence, step, one) and is_in_time(evidence, step, other)
-    :put_back(lift) => is_recent_fall(evidence, step, lift)
-    :load(load) => every scan in load.scans { loads.is_on_time(evidence, step, scan) }
-      and if load.extra is :fall(lift) { is_recent_fall(evidence, step, lift) }
-    else => true
-  }
-}
-
-spec fn is_recent_fall(evidence: Evidence, step: Step, lift: Int) -> Bool {
-  evidence.steps.get(lift) is some(fall) and step.from - fall.to <= 300_000
-}
-
-// A scan may be five minutes old, or two seconds late.
-spec fn is_in_time(evidence: Evidence, step: Step, scan: Int) -> Bool {
-  0 <= scan < evidence.scans.size
-    and step.from - 300_000 <= evidence.scans[scan].at <= step.to + 2000
 }
 
 // If anything could explain a step then it's explained, and nothing likelier is passed over.
@@ -468,10 +367,6 @@ pub spec fn could_come_back(evidence: Evidence, reasons: [Reason], at: Int, fall
   is_away(reasons, at, fall)
     and evidence.steps[fall].grams < 0
     and is_recent_fall(evidence, evidence.steps[at], fall)
-}
-
-pub spec fn is_spare(reasons: [Reason], at: Int, scan: Int) -> Bool {
-  every earlier in 0..at { not reasons[earlier].uses(scan) }
 }
 
 // Whether a step is within tolerance of no change, or of a weight that a reason would add.

@@ -1,34 +1,34 @@
 import ../wording
-import ./samples { answers, day_of, reasons, scan, step, steps_in, timed }
+import ./samples { answers, day_of, reasons_for, scan, step, steps_in, timed }
 
 test "an item is matched up to the tolerance, and not a gram beyond" {
-  expect reasons([400], [each(385, 400, 415)]) == [:item(0)]
-  expect reasons([400], [each(384, 416, -400)]) == [:unexplained]
+  expect reasons_for([400], [each(385, 400, 415)]) == [:item(0)]
+  expect reasons_for([400], [each(384, 416, -400)]) == [:unexplained]
 }
 
 test "one scan doesn't explain two weights" {
-  expect reasons([400], [400, 400]) == [:item(0), :unexplained]
-  expect reasons([400, 400], [400, 400]) == [:item(0), :item(1)]
-  expect reasons([400], [800]) == [:unexplained]
-  expect reasons([400, 250], [650, each(400, 250)]) == [:pair(0, 1), :unexplained]
+  expect reasons_for([400], [400, 400]) == [:item(0), :unexplained]
+  expect reasons_for([400, 400], [400, 400]) == [:item(0), :item(1)]
+  expect reasons_for([400], [800]) == [:unexplained]
+  expect reasons_for([400, 250], [650, each(400, 250)]) == [:pair(0, 1), :unexplained]
 }
 
 test "two items may be set down together, wherever they were scanned" {
-  expect reasons([400, 900, 250], [655, 900]) == [:pair(0, 2), :item(1)]
+  expect reasons_for([400, 900, 250], [655, 900]) == [:pair(0, 2), :item(1)]
 }
 
 test "the simpler reason wins, and then the closer" {
-  expect reasons([400, 250, 660], [650]) == [:item(2)]
-  expect reasons([400, 410], [408, 399]) == [:item(1), :item(0)]
-  expect reasons([65], [55, 55]) == [:item(0), :bag]
-  expect reasons([12], [1, 11]) == [:no_change, :item(0)]
+  expect reasons_for([400, 250, 660], [650]) == [:item(2)]
+  expect reasons_for([400, 410], [408, 399]) == [:item(1), :item(0)]
+  expect reasons_for([65], [55, 55]) == [:item(0), :bag]
+  expect reasons_for([12], [1, 11]) == [:no_change, :item(0)]
 }
 
 test "of two reasons that are as likely, a put-back wins over a scan, and then the earlier" {
-  expect reasons([400], [-400, 400]) == [:lifted(1), :put_back(0)]
-  expect reasons([], [-395, -405, 400]) == [:lifted(2), :unexplained, :put_back(0)]
-  expect reasons([405, 395], [400]) == [:item(0)]
-  expect reasons([100, 200, 300, 400], [500]) == [:pair(0, 3)]
+  expect reasons_for([400], [-400, 400]) == [:lifted(1), :put_back(0)]
+  expect reasons_for([], [-395, -405, 400]) == [:lifted(2), :unexplained, :put_back(0)]
+  expect reasons_for([405, 395], [400]) == [:item(0)]
+  expect reasons_for([100, 200, 300, 400], [500]) == [:pair(0, 3)]
 }
 
 test "a scan is never taken back to suit a later step" {
@@ -42,7 +42,7 @@ test "a scan is never taken back to suit a later step" {
 }
 
 test "a weightless item, such as a voucher, explains nothing" {
-  expect reasons([0, 400], [3, 400]) == [:no_change, :item(1)]
+  expect reasons_for([0, 400], [3, 400]) == [:no_change, :item(1)]
 }
 
 test "a scan may be two seconds late, or five minutes old" {
@@ -71,7 +71,7 @@ test "a step is left unexplained only if nothing that's left fits" (
   set_time_limit(120s)
   weights = scanned.map(grams => Int(grams) + 1)
   changes = moved.map(grams => Int(grams) * 3)
-  found = reasons(weights, changes)
+  found = reasons_for(weights, changes)
   for at, grams in changes {
     if not found[at].is_unexplained() { continue }
     expect grams.abs() > 15

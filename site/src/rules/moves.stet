@@ -1,15 +1,11 @@
 // Finds the falls that took goods to the trolley. A fall that comes back, or may have, is no move,
 // so this can only be done once all of a session's rises are matched.
-import ./loads { Load }
-import ./matching { Evidence, Reason }
+import ./evidence { Evidence }
+import ./matching
+import ./reasons { Load, Parcel, Reason }
 import ./units { Grams }
 
 part proofs/moves
-
-// What an explained rise left on the scale. `step` is that rise's position.
-pub data Parcel { step: Int, grams: Grams }
-
-pub fn weight(parcels: [Parcel]) -> Grams { parcels.sum(parcel => parcel.grams) }
 
 pub fn mark(evidence: Evidence, matched: [Reason]) -> List<Reason> {
   proved require matched.size == evidence.steps.size

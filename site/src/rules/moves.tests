@@ -1,16 +1,16 @@
 import ../wording
-import ./samples { answers, day_of, moved, reasons, steps_in, stretches, two_shoppers }
+import ./samples { answers, day_of, moved, reasons_for, steps_in, stretches, two_shoppers }
 
 // For each move, the rises whose parcels it took.
 fn taken(scanned: [Int], changes: [Int], first_weight: Int = 5000) -> List<List<Int>> {
-  reasons(scanned, changes, first_weight).filter_map(reason => {
+  reasons_for(scanned, changes, first_weight).filter_map(reason => {
     if reason is :moved(parcels) { parcels.map(parcel => parcel.step) } else { none }
   })
 }
 
 test "a move is within tolerance of what its rises weighed, and not of what was scanned" {
-  expect reasons([400], [410, each(-395, -425)])[1] == :moved([Parcel { step: 0, grams: 410 }])
-  expect reasons([400], [410, each(-394, -426)])[1] == :unexplained
+  expect reasons_for([400], [410, each(-395, -425)])[1] == :moved([Parcel { step: 0, grams: 410 }])
+  expect reasons_for([400], [410, each(-394, -426)])[1] == :unexplained
 }
 
 test "goods that go to the trolley aren't held against the next item" {
@@ -40,7 +40,7 @@ test "an item, a pair, a bag and a load each leave one parcel, which moves whole
 
 test "a put-back and a knock leave no parcel, and a load's parcel leaves out its lift" {
   expect taken([400, 900], [400, -400, 400, 9, 900, -1309], first_weight: 0) == [[0, 4]]
-  expect reasons([250], [-700, 955, -255])[2] == :moved([Parcel { step: 1, grams: 255 }])
+  expect reasons_for([250], [-700, 955, -255])[2] == :moved([Parcel { step: 1, grams: 255 }])
   expect taken([250], [-700, 950, -950]) == []
 }
 
@@ -84,14 +84,15 @@ test "of several moves, the closest fit wins, and then the earliest, and the sho
 }
 
 test "a fall is never a move while an unexplained weight is on the scale" {
-  expect reasons([400], [400, 900, -400])[2] == :suspect_fall
-  expect reasons([400], [400, 405, -400])[2] == :taken_off(1)
+  expect reasons_for([400], [400, 900, -400])[2] == :suspect_fall
+  expect reasons_for([400], [400, 405, -400])[2] == :taken_off(1)
   expect taken([400], [400, 900, -900, -400]) == [[0]]
 }
 
 test "a fall is no move if the next rise is unexplained, which leaves its parcel for a later fall" {
-  expect reasons([400], [400, -400, each(16, 900)])[1] == :unexplained
-  expect reasons([400], [400, -400, 900, -900, -400])[4] == :moved([Parcel { step: 0, grams: 400 }])
+  expect reasons_for([400], [400, -400, each(16, 900)])[1] == :unexplained
+  expect reasons_for([400], [400, -400, 900, -900, -400])[4]
+    == :moved([Parcel { step: 0, grams: 400 }])
 }
 
 test "a move's next rise isn't a knock or another fall, and anything that explains it will do" {
@@ -186,7 +187,7 @@ test "a lift, a knock or a rise that settles at 0 g leaves the parcels there" {
 test "moves agree with a slow model" (seed: u32) {
   set_time_limit(120s)
   evidence = samples.made_up_packing(seed)
-  found = evidence.explain()
+  found = matching.explain(evidence)
   rises = List
     .filled_by(found.size, at => at)
     .filter(at => evidence.steps[at].grams > 0 and found[at] is not :no_change)

@@ -1,8 +1,9 @@
 // Builds the recordings, sessions and steps that other tests use.
 import random
 import ./days { Day }
-import ./matching { Evidence, Reason }
-import ./moves { Parcel }
+import ./evidence { Evidence }
+import ./matching
+import ./reasons { Parcel, Reason }
 import ./recording { Entry }
 import ./sessions { Scan, Session }
 import ./settings { Settings }
@@ -87,11 +88,11 @@ pub fn step(at: Int, grams: Int) -> Step { Step { from: at, to: at + 500, grams,
 
 // The reasons for steps whose times matter, with the default settings.
 pub fn timed(scans: List<Scan>, steps: List<Step>) -> List<Reason> {
-  Evidence { steps, scans, settings: Settings {} }.explain()
+  matching.explain(Evidence { steps, scans, settings: Settings {} })
 }
 
 // Everything is scanned before anything is set down. The tolerance is 15 g, and a bag is 55 g.
-pub fn reasons(scanned: [Int], changes: [Int], first_weight: Int = 5000) -> List<Reason> {
+pub fn reasons_for(scanned: [Int], changes: [Int], first_weight: Int = 5000) -> List<Reason> {
   steps = List.filled_by(changes.size, at => {
     Step { ..step(1000, changes[at]), settled: first_weight + changes[..at + 1].sum() }
   })

@@ -1,10 +1,10 @@
-import ./samples { answers, day_of, reasons, step, steps_in, timed }
+import ./samples { answers, day_of, reasons_for, step, steps_in, timed }
 
 test "a fall takes off an unexplained weight up to the tolerance, and is suspect a gram beyond" {
-  expect reasons([], [400, each(-385, -400, -415)]) == [:unexplained, :taken_off(0)]
-  expect reasons([], [400, -415, 415]) == [:unexplained, :taken_off(0), :unexplained]
-  expect reasons([], [400, -416, 416]) == [:unexplained, :suspect_fall, :unexplained]
-  expect reasons([], [400, -384, 384]) == [:unexplained, :suspect_fall, :unexplained]
+  expect reasons_for([], [400, each(-385, -400, -415)]) == [:unexplained, :taken_off(0)]
+  expect reasons_for([], [400, -415, 415]) == [:unexplained, :taken_off(0), :unexplained]
+  expect reasons_for([], [400, -416, 416]) == [:unexplained, :suspect_fall, :unexplained]
+  expect reasons_for([], [400, -384, 384]) == [:unexplained, :suspect_fall, :unexplained]
 }
 
 test "a fall that's a gram too far from the unexplained weight takes nothing off" {
@@ -17,7 +17,7 @@ test "a fall that's a gram too far from the unexplained weight takes nothing off
 }
 
 test "the latest weight that fits is taken off, and not the closest, and each only once" {
-  expect reasons([], [400, 410, 900, -400, -400, -400])[3..]
+  expect reasons_for([], [400, 410, 900, -400, -400, -400])[3..]
     == [:taken_off(1), :taken_off(0), :suspect_fall]
 }
 
@@ -26,12 +26,12 @@ test "a weight is taken off however long it lay there" {
 }
 
 test "a knock takes nothing off" {
-  expect reasons([], [20, -15, -16]) == [:unexplained, :no_change, :taken_off(0)]
+  expect reasons_for([], [20, -15, -16]) == [:unexplained, :no_change, :taken_off(0)]
 }
 
 test "a weight that was explained is lifted, and not taken off" {
-  expect reasons([400], [400, -400, 400]) == [:item(0), :lifted(2), :put_back(1)]
-  expect reasons([], [55, -55, 55]) == [:bag, :lifted(2), :put_back(1)]
+  expect reasons_for([400], [400, -400, 400]) == [:item(0), :lifted(2), :put_back(1)]
+  expect reasons_for([], [55, -55, 55]) == [:bag, :lifted(2), :put_back(1)]
 }
 
 test "unscanned goods aren't excused on a second try" {
@@ -115,25 +115,25 @@ test "a part of some unscanned goods that comes off and goes back isn't a lift" 
 }
 
 test "what goes on after a suspect fall is matched afresh" {
-  expect reasons([400], [900, -400, 400]) == [:unexplained, :suspect_fall, :item(0)]
+  expect reasons_for([400], [900, -400, 400]) == [:unexplained, :suspect_fall, :item(0)]
 }
 
 test "what was lifted before an unexplained weight came can still be put back" {
-  expect reasons([], [-400, 900, 400]) == [:lifted(2), :unexplained, :put_back(0)]
+  expect reasons_for([], [-400, 900, 400]) == [:lifted(2), :unexplained, :put_back(0)]
 }
 
 test "a scale that settles within tolerance of 0 g has nothing left to take off" {
   changes = [400, 700, -1100, -400, 400]
-  expect reasons([], changes, first_weight: each(-15, 0, 15))[2..]
+  expect reasons_for([], changes, first_weight: each(-15, 0, 15))[2..]
     == [:suspect_fall, :lifted(4), :put_back(3)]
-  expect reasons([], changes, first_weight: each(-16, 16))[2..]
+  expect reasons_for([], changes, first_weight: each(-16, 16))[2..]
     == [:suspect_fall, :taken_off(0), :unexplained]
 }
 
 test "any later step can empty the scale, but a rise doesn't empty it of itself" {
-  expect reasons([], [400, -400, 400], first_weight: -400)
+  expect reasons_for([], [400, -400, 400], first_weight: -400)
     == [:unexplained, :taken_off(0), :unexplained]
-  expect reasons([250], [400, 250, -400, 400], first_weight: -650)
+  expect reasons_for([250], [400, 250, -400, 400], first_weight: -650)
     == [:unexplained, :item(0), :lifted(3), :put_back(2)]
 }
 

@@ -1,8 +1,10 @@
 // A session with its steps found and explained. The page draws nothing but Traces, and the three
 // rules of the specification are claims on that type.
+import ./evidence { Evidence, is_timely, memory }
 import ./loads
-import ./matching { Evidence, Reason }
+import ./matching
 import ./moves
+import ./reasons { Reason, is_spare, uses_each_scan_once }
 import ./sessions { Scan, Session }
 import ./settings { Settings }
 import ./settling { Plateau, Step }
@@ -29,7 +31,7 @@ pub type Trace {
     }
   }
   // Each scanned item explains at most one added weight.
-  claim matching.uses_each_scan_once(@reasons)
+  claim uses_each_scan_once(@reasons)
   // The steps add up exactly to the last settled weight minus the first.
   claim if @plateaus.size > 0 {
     @evidence.steps.sum(step => step.grams)
@@ -37,7 +39,7 @@ pub type Trace {
   }
   // A step with no explanation within tolerance stays unexplained.
   claim every at in 0..@reasons.size { matching.is_borne_out(@evidence, @reasons, at) }
-  claim every at, reason in @reasons { matching.is_timely(@evidence, @evidence.steps[at], reason) }
+  claim every at, reason in @reasons { is_timely(@evidence, @evidence.steps[at], reason) }
   // A step that has one gets the likeliest, be it an item, a pair, a bag, a lift or a knock.
   claim every at in 0..@reasons.size { matching.has_the_likeliest(@evidence, @reasons, at) }
   // Failing those, a rise gets the best load that fits it, and a fall the closest move.
@@ -61,7 +63,7 @@ pub fn Trace.new(session: Session, settings: Settings) -> Trace {
   steps = settling.steps_between(plateaus)
   prove every next in 1..steps.size { steps[next - 1].from <= steps[next].from }
   evidence = Evidence { steps, scans: session.scans, settings }
-  reasons = evidence.explain()
+  reasons = matching.explain(evidence)
   Trace { session, plateaus, evidence, reasons }
 }
 
@@ -86,7 +88,7 @@ pub fn Trace.steps_by_scan(self) -> List<Int?> {
       if found is some(user) {
         0 <= user < step and @reasons[user].uses(scan)
       } else {
-        matching.is_spare(@reasons, step, scan)
+        is_spare(@reasons, step, scan)
       }
     }
 
@@ -168,7 +170,7 @@ pub fn Trace.closest_spare_scan(self, index: Int) -> Scan? {
   }
 
   step = @steps()[index]
-  recent = @spare_scans().filter(scan => step.from - matching.memory <= scan.at <= step.to)
+  recent = @spare_scans().filter(scan => step.from - memory <= scan.at <= step.to)
   recent.min_by(scan => (scan.grams - step.grams).abs())
 }
 

@@ -1,5 +1,5 @@
 // Says what most likely set off an alarm, and whether waiting would have avoided it.
-import ./matching
+import ./evidence { memory }
 import ./tracing { Trace }
 import ./units { Millis, second }
 
@@ -126,7 +126,7 @@ fn first_recent(trace: Trace, at: Millis) -> Int {
 
   steps = trace.steps()
   fresh = steps.get(steps.partition_point(step => step.to + lookback < at)) else return steps.size
-  steps.partition_point(step => step.to < fresh.from - matching.memory)
+  steps.partition_point(step => step.to < fresh.from - memory)
 }
 
 // The latest lift that has begun, and isn't yet back.

@@ -33,7 +33,7 @@ spec fn comes_next(evidence: Evidence, earlier: [Reason], reason: Reason) -> Boo
       :put_back(fall) =>
         could_come_back(evidence, earlier, at, fall) and weighs_like(evidence, step, reason)
       :load(load) => loads.fits(evidence, step, load)
-        and loads.ascend(load.scans)
+        and ascend(load.scans)
         and if load.extra is :fall(fall) { could_come_back(evidence, earlier, at, fall) }
       :lifted(_) | :moved(_) => false
       else => is_borne_out(evidence, earlier + [reason], at)
@@ -47,7 +47,7 @@ spec fn lists_what_is_away(evidence: Evidence, earlier: [Reason], away: [Int]) -
 }
 
 spec fn lists_what_is_on(evidence: Evidence, earlier: [Reason], on_scale: [Int]) -> Bool {
-  loads.ascend(on_scale) and every added: Int {
+  ascend(on_scale) and every added: Int {
     on_scale.has(added)
       == (0 <= added < earlier.size and is_still_on(evidence, earlier, added, earlier.size))
   }

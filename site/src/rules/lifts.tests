@@ -1,7 +1,5 @@
 import ./days { Day }
-import ./reasons { Reason }
 import ./samples { answers, day_of, moved, reasons_for, scan, step, timed }
-import ./settling { Step }
 
 test "a fall is a lift only if it's put back, and only once" {
   expect reasons_for([], [-400]) == [:unexplained]

@@ -1,6 +1,6 @@
 // Finds the goods that were packed together, for a rise that nothing simpler explains.
 import ./evidence { Evidence, ascend, is_on_time }
-import ./matching
+import ./lifts
 import ./reasons { Extra, Load, Reason, is_spare }
 import ./settling { Step }
 import ./units { Grams }
@@ -118,7 +118,7 @@ pub spec fn could_be(evidence: Evidence, reasons: [Reason], at: Int, load: Load)
   opaque
   fits(evidence, evidence.steps[at], load)
     and is_run(evidence, reasons, at, load.scans)
-    and if load.extra is :fall(fall) { matching.could_come_back(evidence, reasons, at, fall) }
+    and if load.extra is :fall(fall) { lifts.could_come_back(evidence, reasons, at, fall) }
 }
 
 // Whether these are waiting items, in order of scanning, with no other between them.
@@ -208,7 +208,7 @@ pub spec fn lists_what_is_open(
   ascend(waiting)
     and every scan: Int { waiting.has(scan) == is_waiting(evidence, reasons, at, scan) }
     and every fall: Int {
-      falls.has(fall) == matching.could_come_back(evidence, reasons, at, fall)
+      falls.has(fall) == lifts.could_come_back(evidence, reasons, at, fall)
     }
 }
 

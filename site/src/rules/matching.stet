@@ -1,9 +1,11 @@
 // Gives each step of a session its likely reason, taking them in the order that the lane met them.
-import ./evidence { Evidence, ascend, is_in_time, is_recent_fall, is_timely, memory, scan_lag }
+import ./evidence { Evidence, ascend, is_in_time, is_timely, memory, scan_lag }
+import ./lifts
 import ./loads
 import ./moves
 import ./reasons { Load, Reason, is_spare, uses_each_scan_once }
 import ./settling { Step }
+import ./taking_off
 import ./units { Grams, Millis }
 
 part proofs/matching
@@ -17,9 +19,9 @@ pub fn explain(evidence: Evidence) -> List<Reason> {
   claim every at in 0..result.size { loads.has_the_best_load(evidence, result, at) }
   claim every at in 0..result.size { moves.has_the_best_move(evidence, result, at) }
   claim spares_honest_shoppers(evidence, result)
-  claim takes_off_the_latest(evidence, result)
-  claim excuses_no_fall_beside_unexplained(evidence, result)
-  claim puts_back_no_new_item(evidence, result)
+  claim taking_off.takes_off_the_latest(evidence, result)
+  claim taking_off.excuses_no_fall_beside_unexplained(evidence, result)
+  claim lifts.puts_back_no_new_item(evidence, result)
   claim moves.moves_only_known_goods(result)
   claim moves.moves_nothing_that_may_be_back(evidence, result)
 
@@ -55,7 +57,7 @@ fn match_in_order(evidence: Evidence) -> List<Reason> {
     }
 
     invariant every fall in 0..at {
-      if at < evidence.steps.size and could_come_back(evidence, reasons, at, fall) {
+      if at < evidence.steps.size and lifts.could_come_back(evidence, reasons, at, fall) {
         away.has(fall)
       }
     }
@@ -132,7 +134,7 @@ fn reason_for(
 
   prove has_the_likeliest(evidence, earlier + [simple], at)
   if simple is not :unexplained { return simple }
-  if step.grams < 0 { return reason_for_fall(evidence, step, on_scale) }
+  if step.grams < 0 { return taking_off.reason_for(evidence, step, on_scale) }
 
   // No scan in a load may be late.
   on_time = waiting.filter(scan => evidence.scans[scan].at <= step.to)
@@ -176,7 +178,7 @@ fn candidates(evidence: Evidence, step: Step, waiting: [Int], away: [Int]) -> Li
   claim every reason in result { is_open(reason, waiting, away) }
   claim every reason in result {
     if reason is :put_back(lift) {
-      every scan in waiting { not is_new(evidence, evidence.steps[lift], step, scan) }
+      every scan in waiting { not lifts.is_new(evidence, evidence.steps[lift], step, scan) }
     }
   }
 
@@ -189,14 +191,14 @@ fn candidates(evidence: Evidence, step: Step, waiting: [Int], away: [Int]) -> Li
   }
 
   claim every lift in away {
-    if every scan in waiting { not is_new(evidence, evidence.steps[lift], step, scan) } {
+    if every scan in waiting { not lifts.is_new(evidence, evidence.steps[lift], step, scan) } {
       result.has(:put_back(lift))
     }
   }
 
   var found: List<Reason> = [:no_change, :bag]
   for fall in away {
-    if not is_new_item(evidence, step, evidence.steps[fall], waiting) {
+    if not lifts.is_new_item(evidence, step, evidence.steps[fall], waiting) {
       found.push(:put_back(fall))
     }
   }
@@ -213,16 +215,6 @@ fn candidates(evidence: Evidence, step: Step, waiting: [Int], away: [Int]) -> Li
   }
 
   found
-}
-
-// Whether a rise fits an item that was scanned since a fall began, and so doesn't put that back.
-fn is_new_item(evidence: Evidence, rise: Step, fall: Step, waiting: [Int]) -> Bool {
-  claim result == any scan in waiting { is_new(evidence, fall, rise, scan) }
-
-  waiting.any(scan => {
-    fall.from <= evidence.scans[scan].at <= rise.to
-      and evidence.miss(rise, :item(scan)) <= evidence.settings.tolerance
-  })
 }
 
 // Of the reasons that fit, prefers one that needs no late scan, then the simpler, then the closer.
@@ -245,34 +237,6 @@ fn likeliest(evidence: Evidence, step: Step, candidates: [Reason]) -> Reason {
   fitting.min_by(
     each => (is_late(evidence, step, each), complexity(each), evidence.miss(step, each))
   ) else :unexplained
-}
-
-// A fall takes off the latest unexplained weight on the scale that's within tolerance of it. Only
-// with none on the scale is it left unexplained, for a later rise to put back.
-fn reason_for_fall(evidence: Evidence, fall: Step, on_scale: [Int]) -> Reason {
-  proved require ascend(on_scale)
-  proved require every added in on_scale { 0 <= added < evidence.steps.size }
-  claim match result {
-    :taken_off(added) => on_scale.has(added)
-      and (fall.grams + evidence.steps[added].grams).abs() <= evidence.settings.tolerance
-    :suspect_fall => on_scale.size > 0
-    :unexplained => on_scale.size == 0
-    else => false
-  }
-
-  claim every added in on_scale {
-    if (fall.grams + evidence.steps[added].grams).abs() <= evidence.settings.tolerance {
-      result is :taken_off(latest) and added <= latest
-    }
-  }
-
-  for added in reverse on_scale {
-    if evidence.miss(fall, :taken_off(added)) <= evidence.settings.tolerance {
-      return :taken_off(added)
-    }
-  }
-
-  if on_scale.is_empty() { :unexplained } else { :suspect_fall }
 }
 
 fn fits(evidence: Evidence, step: Step, reason: Reason) -> Bool {
@@ -326,9 +290,10 @@ pub spec fn is_borne_out(evidence: Evidence, reasons: [Reason], at: Int) -> Bool
     :moved(parcels) => grams < 0 and moves.grams_off(parcels, -grams) <= evidence.settings.tolerance
     :taken_off(added) => most < 0
       and 0 <= added < at
-      and is_still_on(evidence, reasons, added, at)
+      and taking_off.is_still_on(evidence, reasons, added, at)
       and least <= -steps[added].grams <= most
-    :suspect_fall => most < 0 and any added in 0..at { is_still_on(evidence, reasons, added, at) }
+    :suspect_fall => most < 0
+      and any added in 0..at { taking_off.is_still_on(evidence, reasons, added, at) }
   }
 }
 
@@ -351,22 +316,10 @@ spec fn is_unspent(evidence: Evidence, reasons: [Reason], at: Int, reason: Reaso
   match reason {
     :item(scan) => is_spare(reasons, at, scan)
     :pair(one, other) => is_spare(reasons, at, one) and is_spare(reasons, at, other)
-    :put_back(fall) => is_away(reasons, at, fall) and not fits_new_item(evidence, reasons, fall, at)
+    :put_back(fall) =>
+      lifts.is_away(reasons, at, fall) and not lifts.fits_new_item(evidence, reasons, fall, at)
     else => true
   }
-}
-
-// Whether a step had no explanation yet when the one at `at` came. A move only gets its own later.
-spec fn is_away(reasons: [Reason], at: Int, fall: Int) -> Bool {
-  0 <= fall < at
-    and (reasons[fall] is :unexplained | :moved(_)
-      or (reasons[fall] is :lifted(back) and back >= at))
-}
-
-pub spec fn could_come_back(evidence: Evidence, reasons: [Reason], at: Int, fall: Int) -> Bool {
-  is_away(reasons, at, fall)
-    and evidence.steps[fall].grams < 0
-    and is_recent_fall(evidence, evidence.steps[at], fall)
 }
 
 // Whether a step is within tolerance of no change, or of a weight that a reason would add.
@@ -432,85 +385,6 @@ pub spec fn spares_honest_shoppers(evidence: Evidence, reasons: [Reason]) -> Boo
       if reason is :unexplained and is_recent and is_alike { reasons.any(each => each.uses(index)) }
     }
   }
-}
-
-// An item that's scanned and bagged after a fall never passes for that fall's weight coming back.
-pub spec fn puts_back_no_new_item(evidence: Evidence, reasons: [Reason]) -> Bool {
-  every at, reason in reasons {
-    if reason is :put_back(fall) { not fits_new_item(evidence, reasons, fall, at) }
-  }
-}
-
-spec fn fits_new_item(evidence: Evidence, reasons: [Reason], fall: Int, at: Int) -> Bool {
-  rise = evidence.steps[at]
-  any scan in 0..evidence.scans.size {
-    is_new(evidence, evidence.steps[fall], rise, scan)
-      and is_in_time(evidence, rise, scan)
-      and is_spare(reasons, at, scan)
-  }
-}
-
-// Whether an item fits a rise, and was scanned from a fall's beginning to that rise's settling.
-spec fn is_new(evidence: Evidence, fall: Step, rise: Step, scan: Int) -> Bool {
-  evidence.scans.get(scan) is some(item)
-    and fall.from <= item.at <= rise.to
-    and (rise.grams - item.grams).abs() <= evidence.settings.tolerance
-}
-
-// A fall that's within tolerance of no change is a knock. Any other takes off the latest
-// unexplained weight on the scale that's like it, and is suspect if those there are all unlike it.
-pub spec fn takes_off_the_latest(evidence: Evidence, reasons: [Reason]) -> Bool {
-  every fall in 0..reasons.size { takes_off_rightly(evidence, reasons, fall) }
-}
-
-spec fn takes_off_rightly(evidence: Evidence, reasons: [Reason], fall: Int) -> Bool {
-  if -evidence.settings.tolerance <= evidence.steps[fall].grams < 0 {
-    reasons[fall] is :no_change
-  } else if evidence.steps[fall].grams < 0 {
-    every added in 0..fall {
-      if is_still_on(evidence, reasons, added, fall) {
-        if undoes(evidence, fall, added) {
-          reasons[fall] is :taken_off(latest) and added <= latest
-        } else {
-          reasons[fall] is :taken_off(_) | :suspect_fall
-        }
-      }
-    }
-  }
-}
-
-// Nothing that's picked up while an unexplained weight is on the scale is excused as a lift or a
-// move. So between such a weight and either of those, it was taken off or the scale was emptied.
-pub spec fn excuses_no_fall_beside_unexplained(evidence: Evidence, reasons: [Reason]) -> Bool {
-  (steps, tolerance) = (evidence.steps, evidence.settings.tolerance)
-  every lift in 0..reasons.size {
-    every added in 0..lift {
-      if reasons[lift] is :lifted(_) | :moved(_)
-          and reasons[added] is :unexplained
-          and steps[added].grams > 0 {
-        any between in added + 1..lift {
-          reasons[between] == :taken_off(added) or -tolerance <= steps[between].settled <= tolerance
-        }
-      }
-    }
-  }
-}
-
-// Whether one step is a fall that's within tolerance of the weight that another added.
-spec fn undoes(evidence: Evidence, fall: Int, added: Int) -> Bool {
-  (off, on) = (-evidence.steps[fall].grams, evidence.steps[added].grams)
-  off > 0 and on > 0 and (off - on).abs() <= evidence.settings.tolerance
-}
-
-// Whether a step is an unexplained rise, and none of those between it and `at` has taken it off or
-// emptied the scale.
-spec fn is_still_on(evidence: Evidence, reasons: [Reason], added: Int, at: Int) -> Bool {
-  reasons[added] is :unexplained
-    and evidence.steps[added].grams > 0
-    and every later in added + 1..at {
-      reasons[later] != :taken_off(added)
-        and evidence.steps[later].settled.abs() > evidence.settings.tolerance
-    }
 }
 
 spec fn is_open(reason: Reason, waiting: [Int], away: [Int]) -> Bool {

@@ -1,7 +1,6 @@
 // Finds the falls that took goods to the trolley. A fall that comes back, or may have, is no move,
 // so this can only be done once all of a session's rises are matched.
 import ./evidence { Evidence }
-import ./matching
 import ./reasons { Load, Parcel, Reason }
 import ./units { Grams }
 
@@ -9,7 +8,7 @@ part proofs/moves
 
 pub fn mark(evidence: Evidence, matched: [Reason]) -> List<Reason> {
   proved require matched.size == evidence.steps.size
-  proved require every at in 0..matched.size { matching.is_borne_out(evidence, matched, at) }
+  proved require go_the_right_way(evidence, matched)
   proved require every reason in matched { reason is not :moved(_) }
   claim result.size == matched.size and marks_only_moves(evidence, matched, result)
   claim every at in 0..result.size { has_the_best_move(evidence, result, at) }
@@ -224,6 +223,21 @@ pub spec fn moves_nothing_that_may_be_back(evidence: Evidence, reasons: [Reason]
           reasons[between] is :item(_) | :pair(_, _) | :bag | :load(_) | :put_back(_)
         }
       }
+    }
+  }
+}
+
+// All that moves need to know of the matching: what goes on is a rise, and what comes off is a
+// fall. A load is more than the lift that it brings back.
+spec fn go_the_right_way(evidence: Evidence, reasons: [Reason]) -> Bool {
+  every at, reason in reasons {
+    grams = evidence.steps[at].grams
+    match reason {
+      :load(Load { extra: :fall(fall), .. }) =>
+        evidence.steps.get(fall) is some(lift) and grams > max(-lift.grams, 0)
+      :item(_) | :pair(_, _) | :bag | :load(_) | :put_back(_) => grams > 0
+      :lifted(_) | :moved(_) | :taken_off(_) | :suspect_fall => grams < 0
+      :no_change | :unexplained => true
     }
   }
 }

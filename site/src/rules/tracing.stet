@@ -1,6 +1,7 @@
 // A session with its steps found and explained. The page draws nothing but Traces, and the three
 // rules of the specification are claims on that type.
 import ./evidence { Evidence, is_timely, memory }
+import ./lifts
 import ./loads
 import ./matching
 import ./moves
@@ -8,6 +9,7 @@ import ./reasons { Reason, is_spare, uses_each_scan_once }
 import ./sessions { Scan, Session }
 import ./settings { Settings }
 import ./settling { Plateau, Step }
+import ./taking_off
 import ./units { Grams, Millis }
 
 pub type Trace {
@@ -50,11 +52,11 @@ pub type Trace {
   // No fall is excused as a move when the next thing to go on the scale is unexplained.
   claim moves.moves_nothing_that_may_be_back(@evidence, @reasons)
   claim matching.spares_honest_shoppers(@evidence, @reasons)
-  claim matching.puts_back_no_new_item(@evidence, @reasons)
+  claim lifts.puts_back_no_new_item(@evidence, @reasons)
   // Nothing that's picked up while an unexplained weight is on the scale is excused as a lift or a
   // move.
-  claim matching.takes_off_the_latest(@evidence, @reasons)
-  claim matching.excuses_no_fall_beside_unexplained(@evidence, @reasons)
+  claim taking_off.takes_off_the_latest(@evidence, @reasons)
+  claim taking_off.excuses_no_fall_beside_unexplained(@evidence, @reasons)
 
 pub fn Trace.new(session: Session, settings: Settings) -> Trace {
   claim result.session == session and result.evidence.settings == settings

@@ -15,9 +15,9 @@ spec fn is_well_chosen(evidence: Evidence, reasons: [Reason], at: Int) -> Bool {
   opaque
   has_the_likeliest(evidence, reasons, at)
     and loads.has_the_best_load(evidence, reasons, at)
-    and takes_off_rightly(evidence, reasons, at)
+    and taking_off.takes_off_rightly(evidence, reasons, at)
     and if reasons[at] is :put_back(fall) {
-      0 <= fall < at and not fits_new_item(evidence, reasons, fall, at)
+      0 <= fall < at and not lifts.fits_new_item(evidence, reasons, fall, at)
     }
 }
 
@@ -31,10 +31,10 @@ spec fn comes_next(evidence: Evidence, earlier: [Reason], reason: Reason) -> Boo
     }
     and match reason {
       :put_back(fall) =>
-        could_come_back(evidence, earlier, at, fall) and weighs_like(evidence, step, reason)
+        lifts.could_come_back(evidence, earlier, at, fall) and weighs_like(evidence, step, reason)
       :load(load) => loads.fits(evidence, step, load)
         and ascend(load.scans)
-        and if load.extra is :fall(fall) { could_come_back(evidence, earlier, at, fall) }
+        and if load.extra is :fall(fall) { lifts.could_come_back(evidence, earlier, at, fall) }
       :lifted(_) | :moved(_) => false
       else => is_borne_out(evidence, earlier + [reason], at)
     }
@@ -42,14 +42,15 @@ spec fn comes_next(evidence: Evidence, earlier: [Reason], reason: Reason) -> Boo
 
 spec fn lists_what_is_away(evidence: Evidence, earlier: [Reason], away: [Int]) -> Bool {
   every fall: Int {
-    away.has(fall) == could_come_back(evidence, earlier, earlier.size, fall)
+    away.has(fall) == lifts.could_come_back(evidence, earlier, earlier.size, fall)
   }
 }
 
 spec fn lists_what_is_on(evidence: Evidence, earlier: [Reason], on_scale: [Int]) -> Bool {
   ascend(on_scale) and every added: Int {
     on_scale.has(added)
-      == (0 <= added < earlier.size and is_still_on(evidence, earlier, added, earlier.size))
+      == (0 <= added < earlier.size
+        and taking_off.is_still_on(evidence, earlier, added, earlier.size))
   }
 }
 

@@ -111,7 +111,7 @@ pub proof fn known_goods_move_once(evidence: Evidence, reasons: [Reason]) {
 
 pub proof fn nothing_moved_may_be_back(evidence: Evidence, reasons: [Reason]) {
   require reasons.size == evidence.steps.size
-  require every at in 0..reasons.size { matching.is_borne_out(evidence, reasons, at) }
+  require go_the_right_way(evidence, reasons)
   require every at in 0..reasons.size { has_the_best_move(evidence, reasons, at) }
   claim moves_nothing_that_may_be_back(evidence, reasons)
 }

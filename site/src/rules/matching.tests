@@ -1,34 +1,11 @@
 import ../wording
 import ./samples { answers, day_of, reasons_for, scan, step, steps_in, timed }
 
-test "an item is matched up to the tolerance, and not a gram beyond" {
-  expect reasons_for([400], [each(385, 400, 415)]) == [:item(0)]
-  expect reasons_for([400], [each(384, 416, -400)]) == [:unexplained]
-}
-
 test "one scan doesn't explain two weights" {
   expect reasons_for([400], [400, 400]) == [:item(0), :unexplained]
   expect reasons_for([400, 400], [400, 400]) == [:item(0), :item(1)]
   expect reasons_for([400], [800]) == [:unexplained]
   expect reasons_for([400, 250], [650, each(400, 250)]) == [:pair(0, 1), :unexplained]
-}
-
-test "two items may be set down together, wherever they were scanned" {
-  expect reasons_for([400, 900, 250], [655, 900]) == [:pair(0, 2), :item(1)]
-}
-
-test "the simpler reason wins, and then the closer" {
-  expect reasons_for([400, 250, 660], [650]) == [:item(2)]
-  expect reasons_for([400, 410], [408, 399]) == [:item(1), :item(0)]
-  expect reasons_for([65], [55, 55]) == [:item(0), :bag]
-  expect reasons_for([12], [1, 11]) == [:no_change, :item(0)]
-}
-
-test "of two reasons that are as likely, a put-back wins over a scan, and then the earlier" {
-  expect reasons_for([400], [-400, 400]) == [:lifted(1), :put_back(0)]
-  expect reasons_for([], [-395, -405, 400]) == [:lifted(2), :unexplained, :put_back(0)]
-  expect reasons_for([405, 395], [400]) == [:item(0)]
-  expect reasons_for([100, 200, 300, 400], [500]) == [:pair(0, 3)]
 }
 
 test "a scan is never taken back to suit a later step" {
@@ -39,10 +16,6 @@ test "a scan is never taken back to suit a later step" {
   expect day.traces[0].off_by(0) == -9 and answers(day) == [(:unexplained, :no_use)]
   expect wording.story(day.traces[0], day.calls[0].verdict)
     .contains("The closest scan left over is Beans (400 g), which is 32 g off.")
-}
-
-test "a weightless item, such as a voucher, explains nothing" {
-  expect reasons_for([0, 400], [3, 400]) == [:no_change, :item(1)]
 }
 
 test "a scan may be two seconds late, or five minutes old" {
@@ -58,10 +31,6 @@ test "both scans of a pair have to be in time" {
   expect timed([scan(1, 400), scan(302_501, 250)], both) == [:pair(0, 1)]
   expect timed([scan(0, 400), scan(302_501, 250)], both) == [:unexplained]
   expect timed([scan(1, 400), scan(302_502, 250)], both) == [:unexplained]
-}
-
-test "a bag doesn't take the scan of the item that follows it" {
-  expect timed([scan(1500, 60)], [step(0, 58), step(3000, 60)]) == [:bag, :item(0)]
 }
 
 test "a step is left unexplained only if nothing that's left fits" (

@@ -9,6 +9,7 @@ import ./reasons { Reason, is_spare, uses_each_scan_once }
 import ./sessions { Scan, Session }
 import ./settings { Settings }
 import ./settling { Plateau, Step }
+import ./simple
 import ./taking_off
 import ./units { Grams, Millis }
 
@@ -43,7 +44,7 @@ pub type Trace {
   claim every at in 0..@reasons.size { matching.is_borne_out(@evidence, @reasons, at) }
   claim every at, reason in @reasons { is_timely(@evidence, @evidence.steps[at], reason) }
   // A step that has one gets the likeliest, be it an item, a pair, a bag, a lift or a knock.
-  claim every at in 0..@reasons.size { matching.has_the_likeliest(@evidence, @reasons, at) }
+  claim every at in 0..@reasons.size { simple.has_the_likeliest(@evidence, @reasons, at) }
   // Failing those, a rise gets the best load that fits it, and a fall the closest move.
   claim every at in 0..@reasons.size { loads.has_the_best_load(@evidence, @reasons, at) }
   claim every at in 0..@reasons.size { moves.has_the_best_move(@evidence, @reasons, at) }
@@ -51,7 +52,7 @@ pub type Trace {
   claim moves.moves_only_known_goods(@reasons)
   // No fall is excused as a move when the next thing to go on the scale is unexplained.
   claim moves.moves_nothing_that_may_be_back(@evidence, @reasons)
-  claim matching.spares_honest_shoppers(@evidence, @reasons)
+  claim simple.spares_honest_shoppers(@evidence, @reasons)
   claim lifts.puts_back_no_new_item(@evidence, @reasons)
   // Nothing that's picked up while an unexplained weight is on the scale is excused as a lift or a
   // move.

@@ -13,7 +13,7 @@ spec fn is_well_matched(evidence: Evidence, reasons: [Reason]) -> Bool {
 // The rules that go by what the earlier steps have left.
 spec fn is_well_chosen(evidence: Evidence, reasons: [Reason], at: Int) -> Bool {
   opaque
-  has_the_likeliest(evidence, reasons, at)
+  simple.has_the_likeliest(evidence, reasons, at)
     and loads.has_the_best_load(evidence, reasons, at)
     and taking_off.takes_off_rightly(evidence, reasons, at)
     and if reasons[at] is :put_back(fall) {
@@ -30,8 +30,8 @@ spec fn comes_next(evidence: Evidence, earlier: [Reason], reason: Reason) -> Boo
       if reason.uses(scan) { is_spare(earlier, at, scan) }
     }
     and match reason {
-      :put_back(fall) =>
-        lifts.could_come_back(evidence, earlier, at, fall) and weighs_like(evidence, step, reason)
+      :put_back(fall) => lifts.could_come_back(evidence, earlier, at, fall)
+        and simple.weighs_like(evidence, step, reason)
       :load(load) => loads.fits(evidence, step, load)
         and ascend(load.scans)
         and if load.extra is :fall(fall) { lifts.could_come_back(evidence, earlier, at, fall) }
@@ -104,22 +104,5 @@ proof fn stays_well_chosen(evidence: Evidence, one: [Reason], other: [Reason], a
 
   prove every load: Load {
     loads.could_be(evidence, one, at, load) == loads.could_be(evidence, other, at, load)
-  }
-}
-
-// An unused item that fits would have been the likeliest reason.
-proof fn honest_shoppers_are_spared(evidence: Evidence, reasons: [Reason]) {
-  require reasons.size == evidence.steps.size
-  require every at in 0..reasons.size { has_the_likeliest(evidence, reasons, at) }
-  claim spares_honest_shoppers(evidence, reasons)
-
-  prove every at, reason in reasons {
-    every scan in 0..evidence.scans.size {
-      if reason is :unexplained
-          and is_timely(evidence, evidence.steps[at], :item(scan))
-          and weighs_like(evidence, evidence.steps[at], :item(scan)) {
-        not is_unspent(evidence, reasons, at, :item(scan))
-      }
-    }
   }
 }

@@ -2,7 +2,7 @@ import icons { Icon }
 import widgets/shortcuts { Command }
 import widgets/tooltips
 import ./desk
-import ./views/alarm_list
+import ./views/call_list
 import ./views/findings { Causes, Waiting }
 import ./views/lists { Lists }
 import ./views/opening { OpenDialog }
@@ -31,7 +31,7 @@ view Page() {
   var is_opening = false
 
   fn press_key(event: KeyEvent) {
-    if event.key == "Escape" and alarm_list.wants_escape() { return }
+    if event.key == "Escape" and call_list.wants_escape() { return }
     if @listener.press(event, commands) is some(id) { run_shortcut(id) }
   }
 

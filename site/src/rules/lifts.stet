@@ -4,10 +4,10 @@ import ./reasons { Reason, is_spare }
 import ./settling { Step }
 
 // Whether a rise fits an item that was scanned since a fall began, and so doesn't put that back.
-pub fn is_new_item(evidence: Evidence, rise: Step, fall: Step, waiting: [Int]) -> Bool {
-  claim result == any scan in waiting { is_new(evidence, fall, rise, scan) }
+pub fn is_new_item(evidence: Evidence, rise: Step, fall: Step, usable: [Int]) -> Bool {
+  claim result == any scan in usable { is_new(evidence, fall, rise, scan) }
 
-  waiting.any(scan => {
+  usable.any(scan => {
     fall.from <= evidence.scans[scan].at <= rise.to
       and evidence.miss(rise, :item(scan)) <= evidence.settings.tolerance
   })

@@ -42,7 +42,7 @@ fn match_in_order(evidence: Evidence) -> List<Reason> {
   var reasons = List<Reason>(), is_used = List.filled(evidence.scans.size, false)
 
   // The falls that could still come back, and the unexplained rises that are on the scale.
-  var away = List<Int>(), on_scale = List<Int>()
+  var away = List<Int>(), unexplained_rises = List<Int>()
   for at, step in evidence.steps {
     // The reasons so far hold up.
     invariant reasons.size == at and is_well_matched(evidence, reasons)
@@ -51,7 +51,7 @@ fn match_in_order(evidence: Evidence) -> List<Reason> {
     invariant every scan, is_gone in is_used { is_gone == not is_spare(reasons, at, scan) }
 
     // So do the two lists of steps, though `away` may have falls that have just grown too old.
-    invariant lists_what_is_on(evidence, reasons, on_scale)
+    invariant lists_what_is_on(evidence, reasons, unexplained_rises)
     invariant every fall in away {
       0 <= fall < at and reasons[fall] is :unexplained and evidence.steps[fall].grams < 0
     }
@@ -63,7 +63,7 @@ fn match_in_order(evidence: Evidence) -> List<Reason> {
     }
 
     away.retain(fall => evidence.steps[fall].to >= step.from - memory)
-    reason = reason_for(evidence, step, reasons, is_used, away, on_scale)
+    reason = reason_for(evidence, step, reasons, is_used, away, unexplained_rises)
     match reason {
       :item(scan) => is_used[scan] = true
       :pair(one, other) => {
@@ -71,7 +71,7 @@ fn match_in_order(evidence: Evidence) -> List<Reason> {
         is_used[other] = true
       }
       :load(load) => use_up(edit is_used, load.scans)
-      :taken_off(added) => on_scale.retain(other => other != added)
+      :taken_off(added) => unexplained_rises.retain(other => other != added)
       else => {}
     }
 
@@ -82,8 +82,8 @@ fn match_in_order(evidence: Evidence) -> List<Reason> {
       away.retain(fall => fall != lift)
     }
 
-    if evidence.empties_scale(step) { on_scale.clear() }
-    if reason is :unexplained and step.grams > 0 { on_scale.push(at) }
+    if evidence.empties_scale(step) { unexplained_rises.clear() }
+    if reason is :unexplained and step.grams > 0 { unexplained_rises.push(at) }
     if reason is :unexplained and step.grams < 0 { away.push(at) }
     reasons.push(reason)
     proof stays_well_matched(evidence, before, reasons[at], reasons)
@@ -106,7 +106,7 @@ fn reason_for(
   earlier: [Reason],
   is_used: [Bool],
   away: [Int],
-  on_scale: [Int],
+  unexplained_rises: [Int],
 ) -> Reason {
   spec at = earlier.size
   proved require at < evidence.steps.size and step == evidence.steps[at]
@@ -117,23 +117,26 @@ fn reason_for(
   proved require is_used.size == evidence.scans.size
   proved require every scan, is_gone in is_used { is_gone == not is_spare(earlier, at, scan) }
   proved require lists_what_is_away(evidence, earlier, away)
-  proved require lists_what_is_on(evidence, earlier, on_scale)
+  proved require lists_what_is_on(evidence, earlier, unexplained_rises)
 
   claim comes_next(evidence, earlier, result)
 
-  waiting = waiting_scans(evidence, step, is_used)
-  if simple.likeliest(evidence, step, waiting, away) is some(reason) { return reason }
-  if step.grams < 0 { return taking_off.reason_for(evidence, step, on_scale) }
+  usable = usable_scans(evidence, step, is_used)
+  if simple.likeliest(evidence, step, usable, away) is some(reason) { return reason }
+  if step.grams < 0 {
+    return taking_off.reason_for(evidence, step, unexplained_rises)
+  }
 
-  // No scan in a load may be late.
-  on_time = waiting.filter(scan => evidence.scans[scan].at <= step.to)
-  found = loads.likeliest(evidence, step, on_time, away)
+  // A load is made of waiting items, and one whose scan is late isn't yet waiting.
+  waiting = usable.filter(scan => evidence.scans[scan].at <= step.to)
+  found = loads.likeliest(evidence, step, waiting, away)
   reason = if found is some(load) { Reason.load(load) } else { Reason.unexplained }
-  proof loads.search_is_whole(evidence, earlier + [reason], at, on_time, away, found)
+  proof loads.search_is_whole(evidence, earlier + [reason], at, waiting, away, found)
   reason
 }
 
-fn waiting_scans(evidence: Evidence, step: Step, is_used: [Bool]) -> List<Int> {
+// The unused scans that are in time for a step, including those that are a little late.
+fn usable_scans(evidence: Evidence, step: Step, is_used: [Bool]) -> List<Int> {
   require is_used.size == evidence.scans.size
   claim every scan in result { 0 <= scan < is_used.size and not is_used[scan] }
   claim every scan in result { is_in_time(evidence, step, scan) }
@@ -152,12 +155,12 @@ fn waiting_scans(evidence: Evidence, step: Step, is_used: [Bool]) -> List<Int> {
     (first <= scan < end) == is_in_time(evidence, step, scan)
   }
 
-  var waiting = List<Int>()
+  var usable = List<Int>()
   for scan in first..end {
-    if not is_used[scan] { waiting.push(scan) }
+    if not is_used[scan] { usable.push(scan) }
   }
 
-  waiting
+  usable
 }
 
 // The rest of this file states the rules for the prover. They call none of the search's code, so a

@@ -13,21 +13,21 @@ pub fn mark(evidence: Evidence, matched: [Reason]) -> List<Reason> {
   claim result.size == matched.size and marks_only_moves(evidence, matched, result)
   claim every at in 0..result.size { has_the_best_move(evidence, result, at) }
 
-  var reasons: List<Reason> = matched, on_scale = List<Parcel>()
+  var reasons: List<Reason> = matched, parcels_there = List<Parcel>()
   for at, step in evidence.steps {
     invariant reasons.size == matched.size and marks_only_moves(evidence, matched, reasons)
     invariant every later in at..reasons.size { reasons[later] == matched[later] }
     invariant every done in 0..at { has_the_best_move(evidence, reasons, done) }
-    invariant lists_what_is_there(evidence, reasons, at, on_scale)
+    invariant lists_what_is_there(evidence, reasons, at, parcels_there)
 
     spec before = reasons
     is_open = reasons[at] is :unexplained and step.grams < 0
     if is_open and possible_return(evidence, reasons, at) is none {
-      found = closest(on_scale, -step.grams, evidence.settings.tolerance)
-      spec searched = on_scale
+      found = closest(parcels_there, -step.grams, evidence.settings.tolerance)
+      spec searched = parcels_there
       if found is some((first, end)) {
-        reasons[at] = :moved(on_scale[first..end])
-        on_scale.remove_range(first, end)
+        reasons[at] = :moved(parcels_there[first..end])
+        parcels_there.remove_range(first, end)
       }
 
       proof search_is_whole(evidence, reasons, at, searched, found)
@@ -39,10 +39,10 @@ pub fn mark(evidence: Evidence, matched: [Reason]) -> List<Reason> {
 
     reason = reasons[at]
     is_gone_for_good = step.grams < 0 and reason is not (:lifted(_) | :no_change)
-    if is_gone_for_good and evidence.empties_scale(step) { on_scale.clear() }
+    if is_gone_for_good and evidence.empties_scale(step) { parcels_there.clear() }
     if reason is :item(_) | :pair(_, _) | :bag | :load(_) {
       lifted = if reason.brings_back() is some(lift) { -evidence.steps[lift].grams } else { 0 }
-      on_scale.push(Parcel { step: at, grams: step.grams - lifted })
+      parcels_there.push(Parcel { step: at, grams: step.grams - lifted })
     }
   }
 

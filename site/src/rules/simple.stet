@@ -6,37 +6,37 @@ import ./settling { Step }
 import ./units { Grams, Millis }
 
 // Of the reasons that fit, prefers one that needs no late scan, then the simpler, then the closer.
-pub fn likeliest(evidence: Evidence, step: Step, waiting: [Int], away: [Int]) -> Reason? {
+pub fn likeliest(evidence: Evidence, step: Step, usable: [Int], away: [Int]) -> Reason? {
   proved require every fall in away { 0 <= fall < evidence.steps.size }
-  claim is_the_best(evidence, step, waiting, away, result)
+  claim is_the_best(evidence, step, usable, away, result)
 
-  candidates(evidence, step, waiting, away)
+  candidates(evidence, step, usable, away)
     .filter(reason => fits(evidence, step, reason))
     .min_by(each => (is_late(evidence, step, each), complexity(each), evidence.miss(step, each)))
 }
 
 // The simple reasons that are still open to a step. Pairs are many, so only those that fit are
 // kept.
-fn candidates(evidence: Evidence, step: Step, waiting: [Int], away: [Int]) -> List<Reason> {
+fn candidates(evidence: Evidence, step: Step, usable: [Int], away: [Int]) -> List<Reason> {
   proved require every fall in away { 0 <= fall < evidence.steps.size }
-  claim every reason in result { is_open(evidence, step, reason, waiting, away) }
+  claim every reason in result { is_open(evidence, step, reason, usable, away) }
   claim every reason: Reason {
-    if is_open(evidence, step, reason, waiting, away) and weighs_like(evidence, step, reason) {
+    if is_open(evidence, step, reason, usable, away) and weighs_like(evidence, step, reason) {
       result.has(reason)
     }
   }
 
   var found: List<Reason> = [:no_change, :bag]
   for fall in away {
-    if not lifts.is_new_item(evidence, step, evidence.steps[fall], waiting) {
+    if not lifts.is_new_item(evidence, step, evidence.steps[fall], usable) {
       found.push(:put_back(fall))
     }
   }
 
-  for one in waiting {
+  for one in usable {
     found.push(:item(one))
     left_over = step.grams - evidence.scans[one].grams
-    for other in waiting {
+    for other in usable {
       if one < other
           and (left_over - evidence.scans[other].grams).abs() <= evidence.settings.tolerance {
         found.push(:pair(one, other))
@@ -159,15 +159,15 @@ spec fn weight_of(evidence: Evidence, reason: Reason) -> Grams {
 pub spec fn is_the_best(
   evidence: Evidence,
   step: Step,
-  waiting: [Int],
+  usable: [Int],
   away: [Int],
   found: Reason?,
 ) -> Bool {
   (if found is some(reason) {
-    is_open(evidence, step, reason, waiting, away) and weighs_like(evidence, step, reason)
+    is_open(evidence, step, reason, usable, away) and weighs_like(evidence, step, reason)
   })
     and every other: Reason {
-      if is_open(evidence, step, other, waiting, away) and weighs_like(evidence, step, other) {
+      if is_open(evidence, step, other, usable, away) and weighs_like(evidence, step, other) {
         found is some(reason) and not is_likelier(evidence, step, other, reason)
       }
     }
@@ -177,14 +177,14 @@ spec fn is_open(
   evidence: Evidence,
   step: Step,
   reason: Reason,
-  waiting: [Int],
+  usable: [Int],
   away: [Int],
 ) -> Bool {
   match reason {
-    :item(scan) => waiting.has(scan)
-    :pair(one, other) => one < other and waiting.has(one) and waiting.has(other)
+    :item(scan) => usable.has(scan)
+    :pair(one, other) => one < other and usable.has(one) and usable.has(other)
     :put_back(lift) => away.has(lift)
-      and every scan in waiting { not lifts.is_new(evidence, evidence.steps[lift], step, scan) }
+      and every scan in usable { not lifts.is_new(evidence, evidence.steps[lift], step, scan) }
     :no_change | :bag => true
     else => false
   }

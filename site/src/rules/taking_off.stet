@@ -5,30 +5,30 @@ import ./settling { Step }
 
 // A fall takes off the latest unexplained weight on the scale that's within tolerance of it. Only
 // with none on the scale is it left unexplained, for a later rise to put back.
-pub fn reason_for(evidence: Evidence, fall: Step, on_scale: [Int]) -> Reason {
-  proved require ascend(on_scale)
-  proved require every added in on_scale { 0 <= added < evidence.steps.size }
+pub fn reason_for(evidence: Evidence, fall: Step, unexplained_rises: [Int]) -> Reason {
+  proved require ascend(unexplained_rises)
+  proved require every added in unexplained_rises { 0 <= added < evidence.steps.size }
   claim match result {
-    :taken_off(added) => on_scale.has(added)
+    :taken_off(added) => unexplained_rises.has(added)
       and (fall.grams + evidence.steps[added].grams).abs() <= evidence.settings.tolerance
-    :suspect_fall => on_scale.size > 0
-    :unexplained => on_scale.size == 0
+    :suspect_fall => unexplained_rises.size > 0
+    :unexplained => unexplained_rises.size == 0
     else => false
   }
 
-  claim every added in on_scale {
+  claim every added in unexplained_rises {
     if (fall.grams + evidence.steps[added].grams).abs() <= evidence.settings.tolerance {
       result is :taken_off(latest) and added <= latest
     }
   }
 
-  for added in reverse on_scale {
+  for added in reverse unexplained_rises {
     if evidence.miss(fall, :taken_off(added)) <= evidence.settings.tolerance {
       return :taken_off(added)
     }
   }
 
-  if on_scale.is_empty() { :unexplained } else { :suspect_fall }
+  if unexplained_rises.is_empty() { :unexplained } else { :suspect_fall }
 }
 
 // The rest of this file states the rules for the prover. They call none of the code above.

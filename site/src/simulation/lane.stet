@@ -31,7 +31,7 @@ table Good | label: Str     | grams: Int {
 }
 
 // What a shopper does next, and how often.
-table Move         | odds: F64 {
+table Act          | odds: F64 {
   bag_item         | 90.0
   leave_in_trolley | 1.5
   drop_item        | 3.2
@@ -83,16 +83,16 @@ fn Lane.serve_shopper(edit self) {
   @pause(1500, 3000)
   @play(:bag_item)
   for _ in 0..@dice.between(2, 12) {
-    choice = @dice.weighted(Move.all.map(each => each.odds)) else panic("The odds are positive.")
-    @play(Move.all[choice])
+    choice = @dice.weighted(Act.all.map(each => each.odds)) else panic("The odds are positive.")
+    @play(Act.all[choice])
   }
 
   @scale.note(:end)
 }
 
-fn Lane.play(edit self, move: Move) {
+fn Lane.play(edit self, act: Act) {
   good = @pick()
-  match move {
+  match act {
     :bag_item => @set_down(@scan(good))
     :leave_in_trolley => _ = @scan_as("Water, six pack", 9240)
     :drop_item => @drop(@scan(good))

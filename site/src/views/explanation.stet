@@ -8,11 +8,11 @@ import ./parts { Parts }
 
 pub view Explanation() {
   <div aria-live="polite" tabindex="-1">
-    if desk.chosen_call is some(call) { <Verdict call={call}/> } else { <Choices/> }
+    if desk.chosen_call is some(call) { <ChosenCall call={call}/> } else { <Choices/> }
   </div>
 }
 
-view Verdict(call: Call) {
+view ChosenCall(call: Call) {
   trace = desk.day.traces[call.session]
   (answer, why) = wording.waiting_answer(trace, call, desk.extra_wait)
 

@@ -1,10 +1,10 @@
 // The two tables under the trace.
 import widgets/tabs
 import ../desk
-import ./alarm_list { AlarmList }
+import ./call_list { CallList }
 import ./ledger { Ledger }
 
-type Listing = steps | alarms
+type Listing = steps | calls
 
 pub view Lists() {
   var shown = Listing.steps
@@ -20,14 +20,14 @@ pub view Lists() {
       view label(listing) {
         match listing {
           :steps => "Steps in session {desk.session_index + 1}"
-          :alarms => "All alarms"
+          :calls => "All alarms"
         }
       }
     </tabs.Tabs>
     <tabs.Panel id="lists" class="stack">
       match @shown {
         :steps => <Ledger/>
-        :alarms => <AlarmList/>
+        :calls => <CallList/>
       }
     </tabs.Panel>
   </section>

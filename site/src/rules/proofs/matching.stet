@@ -46,9 +46,9 @@ spec fn lists_what_is_away(evidence: Evidence, earlier: [Reason], away: [Int]) -
   }
 }
 
-spec fn lists_what_is_on(evidence: Evidence, earlier: [Reason], on_scale: [Int]) -> Bool {
-  ascend(on_scale) and every added: Int {
-    on_scale.has(added)
+spec fn lists_what_is_on(evidence: Evidence, earlier: [Reason], unexplained_rises: [Int]) -> Bool {
+  ascend(unexplained_rises) and every added: Int {
+    unexplained_rises.has(added)
       == (0 <= added < earlier.size
         and taking_off.is_still_on(evidence, earlier, added, earlier.size))
   }

@@ -5,12 +5,12 @@ spec fn lists_what_is_there(
   evidence: Evidence,
   reasons: [Reason],
   at: Int,
-  on_scale: [Parcel],
+  parcels_there: [Parcel],
 ) -> Bool {
-  are_in_order(on_scale)
-    and every parcel in on_scale { parcel.grams > 0 }
+  are_in_order(parcels_there)
+    and every parcel in parcels_there { parcel.grams > 0 }
     and every parcel: Parcel {
-      on_scale.has(parcel) == is_there(evidence, reasons, at, parcel)
+      parcels_there.has(parcel) == is_there(evidence, reasons, at, parcel)
     }
 }
 
@@ -45,15 +45,20 @@ proof fn search_is_whole(
   evidence: Evidence,
   reasons: [Reason],
   at: Int,
-  on_scale: [Parcel],
+  parcels_there: [Parcel],
   found: (Int, Int)?,
 ) {
   require 0 <= at < reasons.size <= evidence.steps.size and evidence.steps[at].grams < 0
   require not may_be_back(evidence, reasons, at)
-  require lists_what_is_there(evidence, reasons, at, on_scale)
-  require is_the_closest(on_scale, -evidence.steps[at].grams, evidence.settings.tolerance, found)
+  require lists_what_is_there(evidence, reasons, at, parcels_there)
+  require is_the_closest(
+    parcels_there,
+    -evidence.steps[at].grams,
+    evidence.settings.tolerance,
+    found,
+  )
   require if found is some((first, end)) {
-    reasons[at] is :moved(parcels) and parcels == on_scale[first..end]
+    reasons[at] is :moved(parcels) and parcels == parcels_there[first..end]
   } else {
     reasons[at] is :unexplained
   }
@@ -63,13 +68,13 @@ proof fn search_is_whole(
   fall = -evidence.steps[at].grams
   prove every parcels: List<Parcel> {
     if could_take(evidence, reasons, at, parcels) {
-      off_by(on_scale, fall, evidence.settings.tolerance, found)
+      off_by(parcels_there, fall, evidence.settings.tolerance, found)
         <= grams_off(parcels, fall)
         <= evidence.settings.tolerance
     }
   } by {
-    first = on_scale.find(parcels[0]) else 0
-    neighbors_are_a_stretch(on_scale, parcels, first)
+    first = parcels_there.find(parcels[0]) else 0
+    neighbors_are_a_stretch(parcels_there, parcels, first)
   }
 }
 

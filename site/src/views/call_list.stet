@@ -6,7 +6,7 @@ import ../desk
 import ../rules/days { Call, Day, Outcome }
 import ../rules/units { Millis }
 
-data AlarmRow {
+data CallRow {
   number: Int,
   time: Text,
   session: Int,
@@ -16,10 +16,10 @@ data AlarmRow {
   outcome: Outcome,
 }
 
-AlarmRow is fields.Fields
+CallRow is fields.Fields
 
-fn row_for(day: Day, call: Call, extra_wait: Millis) -> AlarmRow {
-  AlarmRow {
+fn row_for(day: Day, call: Call, extra_wait: Millis) -> CallRow {
+  CallRow {
     number: call.index + 1,
     time: units.to_second(call.verdict.at),
     session: call.session + 1,
@@ -35,7 +35,7 @@ pub fn wants_escape() -> Bool {
   page.rect("[id^=table-search]:focus, [id^=table-filter]:popover-open") is not none
 }
 
-pub view AlarmList() {
+pub view CallList() {
   live columns = [
     data_table.column("number", "Alarm"),
     data_table.column("time", "Time"),

@@ -10,6 +10,27 @@ import ./taking_off
 
 part proofs/matching
 
+// What's known of a step while there are later ones to match. A fall that isn't back may yet be.
+type Finding = decided(Reason) | not_back
+
+// How far a session's matching has got, and what the steps so far have left for the next one.
+type Matcher {
+  evidence: read Evidence,
+  findings: List<Finding> = [],
+  // Whether each scan has explained a step.
+  is_used: List<Bool>,
+  // The falls that the next step could bring back.
+  away: List<Int> = [],
+  // The unexplained rises that are on the scale.
+  unexplained_rises: List<Int> = [],
+}
+  // If the session ended here, its reasons would hold up.
+  claim is_well_matched(@evidence, so_far(@findings)) and has_no_hindsight(so_far(@findings))
+  // The three lists agree with those reasons.
+  claim marks_what_is_used(@evidence, so_far(@findings), @is_used)
+  claim lists_what_is_away(@evidence, so_far(@findings), @away)
+  claim lists_what_is_on(@evidence, so_far(@findings), @unexplained_rises)
+
 pub fn explain(evidence: Evidence) -> List<Reason> {
   claim result.size == evidence.steps.size
   claim uses_each_scan_once(result)
@@ -34,62 +55,107 @@ pub fn explain(evidence: Evidence) -> List<Reason> {
   reasons
 }
 
-// A move is still unexplained here, since until the session ends it might come back.
+// Gives every reason but a move, since until the session ends any fall might come back.
 fn match_in_order(evidence: Evidence) -> List<Reason> {
   claim result.size == evidence.steps.size and is_well_matched(evidence, result)
   claim every reason in result { reason is not :moved(_) }
 
-  var reasons = List<Reason>(), is_used = List.filled(evidence.scans.size, false)
-
-  // The falls that could still come back, and the unexplained rises that are on the scale.
-  var away = List<Int>(), unexplained_rises = List<Int>()
+  var matcher = Matcher { evidence, is_used: List.filled(evidence.scans.size, false) }
   for at, step in evidence.steps {
-    // The reasons so far hold up.
-    invariant reasons.size == at and is_well_matched(evidence, reasons)
+    invariant matcher.findings.size == at and identical(matcher.evidence, evidence)
 
-    // The marks on the scans agree with them.
-    invariant every scan, is_gone in is_used { is_gone == not is_spare(reasons, at, scan) }
-
-    // So do the two lists of steps, though `away` may have falls that have just grown too old.
-    invariant lists_what_is_on(evidence, reasons, unexplained_rises)
-    invariant every fall in away {
-      0 <= fall < at and reasons[fall] is :unexplained and evidence.steps[fall].grams < 0
-    }
-
-    invariant every fall in 0..at {
-      if at < evidence.steps.size and lifts.could_come_back(evidence, reasons, at, fall) {
-        away.has(fall)
-      }
-    }
-
-    away.retain(fall => evidence.steps[fall].to >= step.from - memory)
-    reason = reason_for(evidence, step, reasons, is_used, away, unexplained_rises)
-    match reason {
-      :item(scan) => is_used[scan] = true
-      :pair(one, other) => {
-        is_used[one] = true
-        is_used[other] = true
-      }
-      :load(load) => use_up(edit is_used, load.scans)
-      :taken_off(added) => unexplained_rises.retain(other => other != added)
-      else => {}
-    }
-
-    // A fall only counts as a lift once its weight has come back.
-    spec before = reasons
-    if reason.brings_back() is some(lift) {
-      reasons[lift] = :lifted(at)
-      away.retain(fall => fall != lift)
-    }
-
-    if evidence.empties_scale(step) { unexplained_rises.clear() }
-    if reason is :unexplained and step.grams > 0 { unexplained_rises.push(at) }
-    if reason is :unexplained and step.grams < 0 { away.push(at) }
-    reasons.push(reason)
-    proof stays_well_matched(evidence, before, reasons[at], reasons)
+    matcher.record(step, matcher.finding_for(step))
   }
 
-  reasons
+  matcher.findings.map(finding => finding.in_the_end())
+}
+
+fn Finding.in_the_end(self) -> Reason {
+  if self is :decided(reason) { reason } else { :unexplained }
+}
+
+// A simple reason comes first. Failing that, a fall may take a weight off, and a rise may be a
+// load.
+fn Matcher.finding_for(self, step: Step) -> Finding {
+  spec at = @findings.size
+  spec earlier = so_far(@findings)
+  proved require at < @evidence.steps.size and step == @evidence.steps[at]
+  claim suits(@evidence, earlier, result)
+
+  usable = @usable_scans(step)
+  likeliest = simple.likeliest(@evidence, step, usable, @away)
+  proof simple.search_is_whole(@evidence, earlier, usable, @away, likeliest)
+  if likeliest is some(reason) { return :decided(reason) }
+  if step.grams < 0 {
+    reason = taking_off.reason_for(@evidence, step, @unexplained_rises) else return :not_back
+    return :decided(reason)
+  }
+
+  // A load is made of waiting items, and one whose scan is late isn't yet waiting.
+  waiting = usable.filter(scan => @evidence.scans[scan].at <= step.to)
+  found = loads.likeliest(@evidence, step, waiting, @away)
+  reason = if found is some(load) { Reason.load(load) } else { Reason.unexplained }
+  proof loads.search_is_whole(@evidence, earlier + [reason], at, waiting, @away, found)
+  :decided(reason)
+}
+
+// The unused scans that are in time for a step, including those that are a little late.
+fn Matcher.usable_scans(self, step: Step) -> List<Int> {
+  claim every scan in result { 0 <= scan < @is_used.size and not @is_used[scan] }
+  claim every scan in result { is_in_time(@evidence, step, scan) }
+  claim ascend(result)
+  claim every scan in 0..@evidence.scans.size {
+    if not @is_used[scan] and is_in_time(@evidence, step, scan) { result.has(scan) }
+  }
+
+  prove every later in 0..@evidence.scans.size {
+    every earlier in 0..later { @evidence.scans[earlier].at <= @evidence.scans[later].at }
+  }
+
+  first = @evidence.scans.partition_point(scan => scan.at < step.from - memory)
+  end = @evidence.scans.partition_point(scan => scan.at <= step.to + scan_lag)
+  prove every scan in 0..@evidence.scans.size {
+    (first <= scan < end) == is_in_time(@evidence, step, scan)
+  }
+
+  var usable = List<Int>()
+  for scan in first..end {
+    if not @is_used[scan] { usable.push(scan) }
+  }
+
+  usable
+}
+
+// Adds the next step's finding, and brings the three lists up to date for the step after it.
+fn Matcher.record(edit self, step: Step, finding: Finding) {
+  spec before = so_far(old @findings)
+  proved require before.size < @evidence.steps.size and step == @evidence.steps[before.size]
+  proved require suits(@evidence, before, finding)
+  claim @findings.size == before.size + 1 and identical(@evidence, old @evidence)
+
+  at = @findings.size
+  @findings.push(finding)
+  if @evidence.empties_scale(step) { @unexplained_rises.clear() }
+  match finding {
+    :not_back => @away.push(at)
+    :decided(:unexplained) => @unexplained_rises.push(at)
+    :decided(:taken_off(added)) => @unexplained_rises.retain(rise => rise != added)
+    :decided(reason) => {
+      use_up(edit @is_used, reason.scans())
+
+      // A fall only counts as a lift once its weight has come back.
+      if reason.brings_back() is some(lift) {
+        @findings[lift] = :decided(:lifted(at))
+        @away.retain(fall => fall != lift)
+      }
+    }
+  }
+
+  if @evidence.steps.get(at + 1) is some(next) {
+    @away.retain(fall => @evidence.steps[fall].to >= next.from - memory)
+  }
+
+  proof stays_well_matched(@evidence, before, finding.in_the_end(), so_far(@findings))
 }
 
 fn use_up(edit is_used: [Bool], scans: [Int]) {
@@ -97,70 +163,6 @@ fn use_up(edit is_used: [Bool], scans: [Int]) {
   claim every scan, is_gone in is_used { is_gone == (old is_used[scan] or scans.has(scan)) }
 
   for scan in scans { is_used[scan] = true }
-}
-
-// The reason for the step that follows those which have the `earlier` ones.
-fn reason_for(
-  evidence: Evidence,
-  step: Step,
-  earlier: [Reason],
-  is_used: [Bool],
-  away: [Int],
-  unexplained_rises: [Int],
-) -> Reason {
-  spec at = earlier.size
-  proved require at < evidence.steps.size and step == evidence.steps[at]
-  proved require every reason in earlier {
-    reason is not :moved(_) and if reason is :lifted(back) { back < at }
-  }
-
-  proved require is_used.size == evidence.scans.size
-  proved require every scan, is_gone in is_used { is_gone == not is_spare(earlier, at, scan) }
-  proved require lists_what_is_away(evidence, earlier, away)
-  proved require lists_what_is_on(evidence, earlier, unexplained_rises)
-
-  claim comes_next(evidence, earlier, result)
-
-  usable = usable_scans(evidence, step, is_used)
-  if simple.likeliest(evidence, step, usable, away) is some(reason) { return reason }
-  if step.grams < 0 {
-    return taking_off.reason_for(evidence, step, unexplained_rises)
-  }
-
-  // A load is made of waiting items, and one whose scan is late isn't yet waiting.
-  waiting = usable.filter(scan => evidence.scans[scan].at <= step.to)
-  found = loads.likeliest(evidence, step, waiting, away)
-  reason = if found is some(load) { Reason.load(load) } else { Reason.unexplained }
-  proof loads.search_is_whole(evidence, earlier + [reason], at, waiting, away, found)
-  reason
-}
-
-// The unused scans that are in time for a step, including those that are a little late.
-fn usable_scans(evidence: Evidence, step: Step, is_used: [Bool]) -> List<Int> {
-  require is_used.size == evidence.scans.size
-  claim every scan in result { 0 <= scan < is_used.size and not is_used[scan] }
-  claim every scan in result { is_in_time(evidence, step, scan) }
-  claim ascend(result)
-  claim every scan in 0..evidence.scans.size {
-    if not is_used[scan] and is_in_time(evidence, step, scan) { result.has(scan) }
-  }
-
-  prove every later in 0..evidence.scans.size {
-    every earlier in 0..later { evidence.scans[earlier].at <= evidence.scans[later].at }
-  }
-
-  first = evidence.scans.partition_point(scan => scan.at < step.from - memory)
-  end = evidence.scans.partition_point(scan => scan.at <= step.to + scan_lag)
-  prove every scan in 0..evidence.scans.size {
-    (first <= scan < end) == is_in_time(evidence, step, scan)
-  }
-
-  var usable = List<Int>()
-  for scan in first..end {
-    if not is_used[scan] { usable.push(scan) }
-  }
-
-  usable
 }
 
 // The rest of this file states the rules for the prover. They call none of the search's code, so a

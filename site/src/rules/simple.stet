@@ -1,18 +1,19 @@
 // Finds the simple reason for a step: a knock, an item, two items, an empty bag or a put-back.
-import ./evidence { Evidence, is_timely }
+import ./evidence { Evidence, is_in_time, is_timely }
 import ./lifts
 import ./reasons { Reason, is_spare }
 import ./settling { Step }
 import ./units { Grams, Millis }
 
-// Of the reasons that fit, prefers one that needs no late scan, then the simpler, then the closer.
+// `usable` has the unused scans that are in time, and `away` the falls that could come back.
 pub fn likeliest(evidence: Evidence, step: Step, usable: [Int], away: [Int]) -> Reason? {
-  proved require every fall in away { 0 <= fall < evidence.steps.size }
+  proved require every fall in away {
+    0 <= fall < evidence.steps.size and evidence.steps[fall].grams < 0
+  }
+
   claim is_the_best(evidence, step, usable, away, result)
 
-  candidates(evidence, step, usable, away)
-    .filter(reason => fits(evidence, step, reason))
-    .min_by(each => (is_late(evidence, step, each), complexity(each), evidence.miss(step, each)))
+  best_of(evidence, step, candidates(evidence, step, usable, away))
 }
 
 // The simple reasons that are still open to a step. Pairs are many, so only those that fit are
@@ -20,9 +21,17 @@ pub fn likeliest(evidence: Evidence, step: Step, usable: [Int], away: [Int]) -> 
 fn candidates(evidence: Evidence, step: Step, usable: [Int], away: [Int]) -> List<Reason> {
   proved require every fall in away { 0 <= fall < evidence.steps.size }
   claim every reason in result { is_open(evidence, step, reason, usable, away) }
-  claim every reason: Reason {
-    if is_open(evidence, step, reason, usable, away) and weighs_like(evidence, step, reason) {
-      result.has(reason)
+  claim result.has(:no_change) and result.has(:bag)
+  claim every scan in usable { result.has(:item(scan)) }
+  claim every one in usable {
+    every other in usable {
+      if weighs_like(evidence, step, :pair(one, other)) { result.has(:pair(one, other)) }
+    }
+  }
+
+  claim every lift in away {
+    if every scan in usable { not lifts.is_new(evidence, evidence.steps[lift], step, scan) } {
+      result.has(:put_back(lift))
     }
   }
 
@@ -45,6 +54,22 @@ fn candidates(evidence: Evidence, step: Step, usable: [Int], away: [Int]) -> Lis
   }
 
   found
+}
+
+// Of the reasons that fit, prefers one that needs no late scan, then the simpler, then the closer.
+fn best_of(evidence: Evidence, step: Step, open: [Reason]) -> Reason? {
+  proved require every reason in open { reason is :no_change or adds_weight(evidence, reason) }
+  claim if result is some(best) { open.has(best) and weighs_like(evidence, step, best) }
+  claim every reason in open {
+    if weighs_like(evidence, step, reason) {
+      result is some(best) and not is_likelier(evidence, step, reason, best)
+    }
+  }
+
+  fitting = open.filter(reason => fits(evidence, step, reason))
+  fitting.min_by(
+    each => (is_late(evidence, step, each), complexity(each), evidence.miss(step, each))
+  )
 }
 
 fn fits(evidence: Evidence, step: Step, reason: Reason) -> Bool {
@@ -187,6 +212,33 @@ spec fn is_open(
       and every scan in usable { not lifts.is_new(evidence, evidence.steps[lift], step, scan) }
     :no_change | :bag => true
     else => false
+  }
+}
+
+// What's open to the search is just what the earlier steps have left, so it misses nothing.
+pub proof fn search_is_whole(
+  evidence: Evidence,
+  earlier: [Reason],
+  usable: [Int],
+  away: [Int],
+  found: Reason?,
+) {
+  spec at = earlier.size
+  spec step = evidence.steps[at]
+
+  require at < evidence.steps.size
+  require every scan: Int {
+    usable.has(scan) == (is_in_time(evidence, step, scan) and is_spare(earlier, at, scan))
+  }
+
+  require every fall: Int {
+    away.has(fall) == lifts.could_come_back(evidence, earlier, at, fall)
+  }
+
+  require is_the_best(evidence, step, usable, away, found)
+
+  claim every reason: Reason {
+    if found is none or found == reason { has_the_likeliest(evidence, earlier + [reason], at) }
   }
 }
 

@@ -3,22 +3,22 @@ import ./evidence { Evidence, ascend }
 import ./reasons { Reason }
 import ./settling { Step }
 
-// A fall takes off the latest unexplained weight on the scale that's within tolerance of it. Only
-// with none on the scale is it left unexplained, for a later rise to put back.
-pub fn reason_for(evidence: Evidence, fall: Step, unexplained_rises: [Int]) -> Reason {
+// A fall takes off the latest unexplained weight on the scale that's within tolerance of it. If
+// none is, the fall is suspect. With no such weight on the scale, this has no reason to give.
+pub fn reason_for(evidence: Evidence, fall: Step, unexplained_rises: [Int]) -> Reason? {
   proved require ascend(unexplained_rises)
   proved require every added in unexplained_rises { 0 <= added < evidence.steps.size }
   claim match result {
-    :taken_off(added) => unexplained_rises.has(added)
+    some(:taken_off(added)) => unexplained_rises.has(added)
       and (fall.grams + evidence.steps[added].grams).abs() <= evidence.settings.tolerance
-    :suspect_fall => unexplained_rises.size > 0
-    :unexplained => unexplained_rises.size == 0
+    some(:suspect_fall) => unexplained_rises.size > 0
+    none => unexplained_rises.size == 0
     else => false
   }
 
   claim every added in unexplained_rises {
     if (fall.grams + evidence.steps[added].grams).abs() <= evidence.settings.tolerance {
-      result is :taken_off(latest) and added <= latest
+      result is some(:taken_off(latest)) and added <= latest
     }
   }
 
@@ -28,7 +28,7 @@ pub fn reason_for(evidence: Evidence, fall: Step, unexplained_rises: [Int]) -> R
     }
   }
 
-  if unexplained_rises.is_empty() { :unexplained } else { :suspect_fall }
+  if unexplained_rises.is_empty() { none } else { :suspect_fall }
 }
 
 // The rest of this file states the rules for the prover. They call none of the code above.

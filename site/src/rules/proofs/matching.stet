@@ -21,6 +21,16 @@ spec fn is_well_chosen(evidence: Evidence, reasons: [Reason], at: Int) -> Bool {
     }
 }
 
+// Whether a finding suits the next step. No fall is decided to be unexplained while it may be back.
+spec fn suits(evidence: Evidence, earlier: [Reason], finding: Finding) -> Bool {
+  grams = evidence.steps[earlier.size].grams
+  comes_next(evidence, earlier, finding.in_the_end()) and match finding {
+    :not_back => grams < 0
+    :decided(:unexplained) => grams > 0
+    else => true
+  }
+}
+
 // Whether a reason suits the next step. A fall that it brings back isn't yet marked as a lift.
 spec fn comes_next(evidence: Evidence, earlier: [Reason], reason: Reason) -> Bool {
   (at, step) = (earlier.size, evidence.steps[earlier.size])
@@ -40,9 +50,26 @@ spec fn comes_next(evidence: Evidence, earlier: [Reason], reason: Reason) -> Boo
     }
 }
 
+// The reasons that the steps so far would have, if no more came.
+spec fn so_far(findings: [Finding]) -> [Reason] { findings.map(finding => finding.in_the_end()) }
+
+// Whether no reason goes by a step that's still to come.
+spec fn has_no_hindsight(earlier: [Reason]) -> Bool {
+  every reason in earlier {
+    reason is not :moved(_) and if reason is :lifted(back) { back < earlier.size }
+  }
+}
+
+spec fn marks_what_is_used(evidence: Evidence, earlier: [Reason], is_used: [Bool]) -> Bool {
+  is_used.size == evidence.scans.size
+    and every scan, is_gone in is_used { is_gone == not is_spare(earlier, earlier.size, scan) }
+}
+
 spec fn lists_what_is_away(evidence: Evidence, earlier: [Reason], away: [Int]) -> Bool {
-  every fall: Int {
-    away.has(fall) == lifts.could_come_back(evidence, earlier, earlier.size, fall)
+  if earlier.size < evidence.steps.size {
+    every fall: Int {
+      away.has(fall) == lifts.could_come_back(evidence, earlier, earlier.size, fall)
+    }
   }
 }
 

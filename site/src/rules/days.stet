@@ -66,7 +66,7 @@ pub fn analyze(recorded: [Session], settings: Settings) -> Day {
       }
 
       verdict = verdicts.judge(trace, at)
-      prove verdict.cause is :unexplained or verdicts.may_be_excused(trace, at)
+      prove verdict.cause is :unexplained or not verdicts.follows_unexplained(trace, at)
       if calls.last() is some(call) and call.is_repeated_by(session, verdict) {
         spec before = calls
         calls[calls.size - 1].repeats.push(at)
@@ -198,8 +198,8 @@ spec fn are_apart(earlier: Call, later: Call) -> Bool {
 }
 
 spec fn hides_nothing(trace: Trace, call: Call) -> Bool {
-  verdicts.may_be_excused(trace, call.verdict.at)
-    and every at in call.repeats { verdicts.may_be_excused(trace, at) }
+  not verdicts.follows_unexplained(trace, call.verdict.at)
+    and every at in call.repeats { not verdicts.follows_unexplained(trace, at) }
 }
 
 spec fn is_avoided(call: Call, extra_wait: Millis) -> Bool {

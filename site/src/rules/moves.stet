@@ -1,7 +1,7 @@
 // Finds the falls that took goods to the trolley. A fall that comes back, or may have, is no move,
 // so this can only be done once all of a session's rises are matched.
 import ./evidence { Evidence }
-import ./reasons { Load, Parcel, Reason }
+import ./reasons { Load, Parcel, Reason, explains_nothing }
 import ./units { Grams }
 
 part proofs/moves
@@ -217,7 +217,7 @@ pub spec fn moves_nothing_that_may_be_back(evidence: Evidence, reasons: [Reason]
   every added in 0..reasons.size {
     every fall in 0..added {
       if reasons[fall] is :moved(_)
-          and reasons[added].is_unexplained()
+          and explains_nothing(reasons[added])
           and evidence.steps[added].grams > 0 {
         any between in fall + 1..added {
           reasons[between] is :item(_) | :pair(_, _) | :bag | :load(_) | :put_back(_)

@@ -61,6 +61,11 @@ pub fn Reason.uses(self, scan: Int) -> Bool {
 
 // The rest of this file states the rules for the prover.
 
+// The claims use this in place of is_unexplained, so a slip there can't change them too.
+pub spec fn explains_nothing(reason: Reason) -> Bool {
+  reason is :unexplained | :taken_off(_) | :suspect_fall
+}
+
 pub spec fn uses_each_scan_once(reasons: [Reason]) -> Bool {
   every later in 0..reasons.size {
     every earlier in 0..later {

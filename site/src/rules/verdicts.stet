@@ -1,5 +1,6 @@
 // Says what most likely set off an alarm, and whether waiting would have avoided it.
 import ./evidence { memory }
+import ./reasons { explains_nothing }
 import ./tracing { Trace }
 import ./units { Millis, second }
 
@@ -38,22 +39,10 @@ pub data Verdict { at: Millis, step: Int?, cause: Cause, waiting: Waiting }
 pub fn judge(trace: Trace, at: Millis) -> Verdict {
   claim result.at == at and has_right_cause(trace, result) and has_right_wait(trace, result)
 
-  // No call is waved away while an unexplained change is fresh on the scale.
-  claim every index, step in trace.steps() {
-    if trace.reasons[index] is :unexplained | :taken_off(_) | :suspect_fall
-        and step.from <= at <= step.to + 10_000 {
-      not result.cause.is_needless
-    }
-  }
+  // No alarm at an unexplained change is waved away, and no other is put down to one.
+  claim (result.cause is :unexplained) == follows_unexplained(trace, at)
 
-  // Nor is the first call since an unexplained weight came, for as long as that's on the scale.
-  claim every added in 0..trace.reasons.size {
-    if tracing.lies_on_scale(trace, added, at) and is_first_since(trace, added, at) {
-      result.cause is :unexplained
-    }
-  }
-
-  // Nor is the lane told to wait through an unexplained change.
+  // The lane is never told to wait through an unexplained change.
   claim if result.waiting is :helps(wait) {
     result.cause.is_needless and is_safe_to_wait(trace, at, wait)
   }
@@ -272,34 +261,27 @@ spec fn never_settles(trace: Trace, at: Millis) -> Bool {
   }
 }
 
-spec fn follows_unexplained(trace: Trace, at: Millis) -> Bool {
-  any index, reason in trace.reasons {
-    reason is :unexplained | :taken_off(_) | :suspect_fall and is_in_question(trace, index, at)
+// Whether an alarm came during an unexplained change or in the ten seconds after, or is the first
+// since an unexplained weight that's still on the scale. Such an alarm must never look needless.
+pub spec fn follows_unexplained(trace: Trace, at: Millis) -> Bool {
+  any index, step in trace.steps() {
+    (explains_nothing(trace.reasons[index]) and step.from <= at <= step.to + 10_000)
+      or awaits_alarm(trace, index, at)
   }
 }
 
-// Whether an alarm came during a step or in the ten seconds after, or is the first since an
-// unexplained weight that's still on the scale. A lift lasts until it's back.
+// Whether a step can be blamed for an alarm at all. A lift lasts until it's back.
 spec fn is_in_question(trace: Trace, index: Int, at: Millis) -> Bool {
   last = if trace.reasons[index] is :lifted(back) { back } else { index }
   trace.steps()[index].from <= at <= trace.steps()[last].to + 10_000
-    or (tracing.lies_on_scale(trace, index, at) and is_first_since(trace, index, at))
+    or awaits_alarm(trace, index, at)
 }
 
-// An alarm mustn't look needless while an unexplained change is fresh, or if it's the first since
-// an unexplained weight that's still on the scale.
-pub spec fn may_be_excused(trace: Trace, at: Millis) -> Bool {
-  every index, step in trace.steps() {
-    is_fresh = trace.reasons[index] is :unexplained | :taken_off(_) | :suspect_fall
-      and step.from <= at <= step.to + 10_000
-    not is_fresh
-      and not (tracing.lies_on_scale(trace, index, at) and is_first_since(trace, index, at))
-  }
-}
-
-// Whether no alarm has come between a step's beginning and this one.
-spec fn is_first_since(trace: Trace, index: Int, at: Millis) -> Bool {
-  every alarm in trace.session.alarms { alarm < trace.steps()[index].from or at <= alarm }
+// Whether a step is an unexplained weight that's on the scale, and no alarm has come between its
+// beginning and this one.
+spec fn awaits_alarm(trace: Trace, index: Int, at: Millis) -> Bool {
+  tracing.lies_on_scale(trace, index, at)
+    and every alarm in trace.session.alarms { alarm < trace.steps()[index].from or at <= alarm }
 }
 
 // The step that's most to blame takes it, except that an item which is already matched gives way to
@@ -356,11 +338,9 @@ spec fn is_latest(
 
 // The higher this is, the sooner a step is blamed.
 spec fn blame(trace: Trace, index: Int, at: Millis) -> Int {
-  match trace.reasons[index] {
-    :unexplained | :taken_off(_) | :suspect_fall => 3
-    _ if is_like_bag(trace, index) and at <= trace.steps()[index].to + 3000 => 2
-    else => if tracing.only_drifts(trace, index) { 0 } else { 1 }
-  }
+  if explains_nothing(trace.reasons[index]) { return 3 }
+  if is_like_bag(trace, index) and at <= trace.steps()[index].to + 3000 { return 2 }
+  if tracing.only_drifts(trace, index) { 0 } else { 1 }
 }
 
 spec fn names_cause(trace: Trace, blamed: Int, at: Millis, cause: Cause) -> Bool {
@@ -375,16 +355,14 @@ spec fn names_cause(trace: Trace, blamed: Int, at: Millis, cause: Cause) -> Bool
     :bag => reason is :bag
     :moved => reason is :moved(_)
     :knock => reason is :no_change
-    :unexplained => reason is :unexplained | :taken_off(_) | :suspect_fall
+    :unexplained => explains_nothing(reason)
     :unknown => false
   }
 }
 
 pub spec fn is_safe_to_wait(trace: Trace, at: Millis, wait: Millis) -> Bool {
   wait > 0 and every index, step in trace.steps() {
-    if at <= step.from < at + wait {
-      trace.reasons[index] is not (:unexplained | :taken_off(_) | :suspect_fall)
-    }
+    if at <= step.from < at + wait { not explains_nothing(trace.reasons[index]) }
   }
 }
 
@@ -440,8 +418,6 @@ spec fn is_over(trace: Trace, index: Int, time: Millis) -> Bool {
 // Whether a wait meets a bag or an unexplained step.
 spec fn is_spoiled(trace: Trace, from: Millis, to: Millis) -> Bool {
   any index, step in trace.steps() {
-    from <= step.from < to
-      and (is_like_bag(trace, index)
-        or trace.reasons[index] is :unexplained | :taken_off(_) | :suspect_fall)
+    from <= step.from < to and (is_like_bag(trace, index) or explains_nothing(trace.reasons[index]))
   }
 }

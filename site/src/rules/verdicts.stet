@@ -72,14 +72,14 @@ fn suspect(trace: Trace, at: Millis) -> Int? {
 
   previous_alarm = trace.session.alarms.filter(alarm => alarm < at).max()
   first_unanswered = previous_alarm.map(alarm => count_begun(trace, alarm)) else 0
-  var bag: Int? = none, latest: Int? = none, drift: Int? = none
+  var bag: Int? = none, ordinary: Int? = none, drift: Int? = none
   for index in reverse min(first_unanswered, first_recent(trace, at))..count_begun(trace, at) {
     // Of the steps so far, none is to be blamed as unexplained, and each var is the latest of its
     // kind.
-    invariant is_latest(trace, at, index, 3, 3, none)
-    invariant is_latest(trace, at, index, 2, 2, bag)
-    invariant is_latest(trace, at, index, 1, 2, latest)
-    invariant is_latest(trace, at, index, 0, 0, drift)
+    invariant is_latest(trace, at, index, :unexplained, none)
+    invariant is_latest(trace, at, index, :fresh_bag, bag)
+    invariant is_latest(trace, at, index, :ordinary, ordinary)
+    invariant is_latest(trace, at, index, :drift, drift)
 
     // An unexplained weight waits for its first alarm for as long as it's on the scale.
     if index >= first_unanswered and trace.is_on_scale(index, at) { return index }
@@ -89,11 +89,16 @@ fn suspect(trace: Trace, at: Millis) -> Int? {
     if ended + lookback < at { continue }
 
     if reason.is_unexplained() { return index }
-    if reason.counts_as_bag() and at <= ended + bag_lookback { bag = bag else index }
-    if trace.is_drift(index) { drift = drift else index } else { latest = latest else index }
+    if reason.counts_as_bag() and at <= ended + bag_lookback {
+      bag = bag else index
+    } else if trace.is_drift(index) {
+      drift = drift else index
+    } else {
+      ordinary = ordinary else index
+    }
   }
 
-  if is_unsettled_for_good(trace, at) { none } else { bag else latest else drift }
+  if is_unsettled_for_good(trace, at) { none } else { bag else ordinary else drift }
 }
 
 // How many steps have begun by a time.
@@ -115,6 +120,9 @@ fn first_recent(trace: Trace, at: Millis) -> Int {
 
   steps = trace.steps()
   fresh = steps.get(steps.partition_point(step => step.to + lookback < at)) else return steps.size
+
+  // An older step only matters if it's a lift that comes back in `fresh` or later. No fall comes
+  // back in a rise that begins more than `memory` after it, so that's as far as this has to look.
   steps.partition_point(step => step.to < fresh.from - memory)
 }
 
@@ -309,38 +317,33 @@ spec fn is_most_to_blame(trace: Trace, blamed: Int, at: Millis) -> Bool {
   0 <= blamed < trace.reasons.size
     and is_in_question(trace, blamed, at)
     and every other in 0..trace.reasons.size {
-      (mine, theirs) = (blame(trace, blamed, at), blame(trace, other, at))
+      (mine, theirs) = (Int(blame(trace, blamed, at)), Int(blame(trace, other, at)))
       if is_in_question(trace, other, at) { mine > theirs or (mine == theirs and blamed >= other) }
     }
 }
 
-// Whether `found` is the latest step in question, from `first` on, whose blame is in a range.
-spec fn is_latest(
-  trace: Trace,
-  at: Millis,
-  first: Int,
-  least: Int,
-  most: Int,
-  found: Int?,
-) -> Bool {
+// Whether `found` is the latest step of a kind that's in question, from `first` on.
+spec fn is_latest(trace: Trace, at: Millis, first: Int, kind: Blame, found: Int?) -> Bool {
   fits = if found is some(index) {
     first <= index < trace.reasons.size
       and is_in_question(trace, index, at)
-      and least <= blame(trace, index, at) <= most
+      and blame(trace, index, at) == kind
   }
 
   fits and every other in first..trace.reasons.size {
-    if is_in_question(trace, other, at) and least <= blame(trace, other, at) <= most {
+    if is_in_question(trace, other, at) and blame(trace, other, at) == kind {
       found is some(index) and other <= index
     }
   }
 }
 
-// The higher this is, the sooner a step is blamed.
-spec fn blame(trace: Trace, index: Int, at: Millis) -> Int {
-  if explains_nothing(trace.reasons[index]) { return 3 }
-  if is_like_bag(trace, index) and at <= trace.steps()[index].to + 3000 { return 2 }
-  if tracing.only_drifts(trace, index) { 0 } else { 1 }
+// One that's later in this list takes the blame from any that's earlier.
+type Blame = drift | ordinary | fresh_bag | unexplained
+
+spec fn blame(trace: Trace, index: Int, at: Millis) -> Blame {
+  if explains_nothing(trace.reasons[index]) { return :unexplained }
+  if is_like_bag(trace, index) and at <= trace.steps()[index].to + 3000 { return :fresh_bag }
+  if tracing.only_drifts(trace, index) { :drift } else { :ordinary }
 }
 
 spec fn names_cause(trace: Trace, blamed: Int, at: Millis, cause: Cause) -> Bool {

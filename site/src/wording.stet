@@ -179,29 +179,25 @@ pub fn waiting_answer(trace: Trace, call: Call, extra_wait: Millis) -> (Text, Te
       ("No.", "The scale had settled. The lane needs to accept several items at once.")
     (:already_agreed, _) =>
       ("No.", "The scale had settled. The lane’s own matching seems to be stricter.")
-    (:no_use, :bag) => ("No.", "A bag stays put. The lane needs to allow for its weight.")
-    (:no_use, :packed) if blamed?.counts_as_bag() == true =>
+    (:stays, :bag) => ("No.", "A bag stays put. The lane needs to allow for its weight.")
+    (:stays, :packed) =>
       ("No.", "A bag stays put. The lane needs to allow for one that’s set down with items in it.")
-    (:no_use, :moved) =>
+    (:stays, :moved) =>
       ("No.", "The goods don’t come back. The lane needs to allow them to be moved to the trolley.")
-    (:no_use, :unexplained) => ("No.", "The change was still there once the scale had settled.")
-    (:no_use, :unknown) =>
-      ("There’s no telling.", "The recording doesn’t show what the lane objected to.")
-    (:no_use, _) => ("No.", what_came_between(trace, call.verdict.at))
+    (:stays, _) => ("No.", "The change was still there once the scale had settled.")
+    (:spoiled(step), _) => ("No.", what_came_between(trace.reasons[step]))
     (:never_still, _) =>
       ("No.", "The scale moved again before this was over, and wasn’t seen to settle.")
+    (:no_telling, _) =>
+      ("There’s no telling.", "The recording doesn’t show what the lane objected to.")
   }
 }
 
-// The first thing that spoiled the wait after an alarm.
-fn what_came_between(trace: Trace, alarm: Millis) -> Str {
-  next = trace.steps().partition_point(step => step.from < alarm)
-  match trace.reasons[next..].first_where(
-    reason => reason.is_unexplained() or reason.counts_as_bag()
-  ) {
-    some(:moved(_)) =>
+fn what_came_between(spoiler: Reason) -> Str {
+  match spoiler {
+    :moved(_) =>
       "Goods were moved to the trolley before this was over. The lane needs to allow that."
-    some(:load(_)) =>
+    :load(_) =>
       "A bag with items in it was set down before this was over. The lane needs to allow for that."
     else => "A bag or an unexplained change came before this one was over."
   }

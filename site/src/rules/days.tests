@@ -1,5 +1,6 @@
 import ./recording
 import ./samples { answers, bouncing_beans, day_of }
+import ./verdicts { Waiting }
 
 // The times of each call's alarms, in milliseconds after nine.
 fn soundings(day: Day) -> List<List<Int>> {
@@ -27,7 +28,7 @@ test "a chain of repeats is one call, however long it lasts" {
   weights: List<Str> = ["00,weight,0", "02,weight,900", "30,weight,900"]
   day = day_of(weights, alarms: ["03", "06", "09", "12", "15"])
   expect soundings(day) == [[3000, 6000, 9000, 12_000, 15_000]]
-  expect answers(day) == [(:unexplained, :no_use)]
+  expect answers(day) == [(:unexplained, :stays)]
   expect Outcome.all.map(outcome => day.count(outcome, 1000)) == [0, 0, 1]
 }
 
@@ -39,7 +40,7 @@ test "a repeat at a bag is avoided with its call, and a later alarm at that bag 
   expect joined.count(:avoided, 600) == 1
 
   apart = day_of(lines, alarms: ["02.3", "05.4"])
-  expect answers(apart) == [(:settling, :helps(600)), (:bag, :no_use)]
+  expect answers(apart) == [(:settling, :helps(600)), (:bag, :stays)]
 }
 
 test "no call spans two sessions" {
@@ -51,7 +52,7 @@ test "no call spans two sessions" {
 test "an unscanned weight's first alarm isn't hidden in a needless call" {
   day = day_of(bouncing_beans[..4] + ["03.5,weight,1300"], alarms: ["02.3", "03", "04.5", "06"])
   expect soundings(day) == [[2300, 3000], [4500, 6000]]
-  expect answers(day) == [(:settling, :helps(600)), (:unexplained, :no_use)]
+  expect answers(day) == [(:settling, :helps(600)), (:unexplained, :stays)]
 }
 
 test "an unscanned weight parts two calls from the moment that its rise begins" {
@@ -62,14 +63,15 @@ test "an unscanned weight parts two calls from the moment that its rise begins" 
 
 test "an alarm at an unexplained fall isn't hidden in a needless call" {
   day = day_of(bouncing_beans[..4] + ["03.5,weight,200"], alarms: ["02.3", "04.5"])
-  expect answers(day) == [(:settling, :helps(600)), (:unexplained, :no_use)]
+  expect answers(day) == [(:settling, :helps(600)), (:unexplained, :stays)]
 }
 
 test "an alarm at an unexplained weight does repeat a call that doesn't look needless" {
   weights: List<Str> = ["00,weight,0", "02,weight,900", "04,weight,1600", "30,end"]
-  (first, cause) = each(("01.5", Cause.unknown), ("03", Cause.unexplained))
+  (first, cause, waiting) =
+    each(("01.5", Cause.unknown, Waiting.no_telling), ("03", Cause.unexplained, Waiting.stays))
   day = day_of(weights, alarms: [first, "04.5"])
-  expect answers(day) == [(cause, :no_use)] and day.calls[0].repeats.size == 1
+  expect answers(day) == [(cause, waiting)] and day.calls[0].repeats.size == 1
 }
 
 test "the busiest session is the first with the most calls, and not the most alarms" {

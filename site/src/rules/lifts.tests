@@ -50,7 +50,7 @@ test "a tin that's scanned and bagged doesn't put back one that went to the trol
   day = tin_swapped("20")
   expect day.traces[0].reasons == [:item(0), moved([(0, 400)]), :item(1)]
   expect day.traces[0].spare_scans() == []
-  expect answers(day) == [(:moved, :no_use)]
+  expect answers(day) == [(:moved, :stays)]
 }
 
 test "a scan from before the fall doesn't stop a put-back" {

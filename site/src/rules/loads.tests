@@ -79,7 +79,7 @@ fn bag_filled(scans: [Str]) -> Day {
 test "a bag that's filled in the hand is a load, unless one item fits or its scan is late" {
   day = bag_filled(["01,scan,400,Beans"])
   expect day.traces[0].reasons == [:load(Load { scans: [0], extra: :bag })]
-  expect answers(day) == [(:packed, :no_use)]
+  expect answers(day) == [(:packed, :stays)]
   expect bag_filled(["01,scan,400,Beans", "02,scan,460,Peas"]).traces[0].reasons == [:item(1)]
   expect bag_filled(["03.5,scan,400,Beans"]).traces[0].reasons == [:unexplained]
 }
@@ -151,7 +151,7 @@ test "a fall beside an unscanned weight doesn't come back in a load" {
     "21,alarm",
   ])
   expect day.traces[0].reasons == [:item(0), :unexplained, :suspect_fall, :unexplained]
-  expect answers(day) == [(:unexplained, :no_use), (:unexplained, :no_use)]
+  expect answers(day) == [(:unexplained, :stays), (:unexplained, :stays)]
 }
 
 // A slow model, which lists every choice and calls none of the search's code.

@@ -13,7 +13,7 @@ test "a scan is never taken back to suit a later step" {
   weights: List<Str> = ["00,weight,0", "03,weight,411", "05,weight,843", "30,weight,843"]
   day = day_of(scans + weights, alarms: ["06.5"])
   expect steps_in(day.traces[0]) == [(411, :item(1)), (432, :unexplained)]
-  expect day.traces[0].off_by(0) == -9 and answers(day) == [(:unexplained, :no_use)]
+  expect day.traces[0].off_by(0) == -9 and answers(day) == [(:unexplained, :stays)]
   expect wording.story(day.traces[0], day.calls[0].verdict)
     .contains("The closest scan left over is Beans (400 g), which is 32 g off.")
 }

@@ -30,7 +30,7 @@ test "goods that go to the trolley aren't held against the next item" {
     "13.3,alarm",
   ])
   expect day.traces[0].reasons == [:item(0), :item(1), moved([(0, 400), (1, 1000)]), :item(2)]
-  expect answers(day) == [(:moved, :no_use), (:settling, :helps(600))]
+  expect answers(day) == [(:moved, :stays), (:settling, :helps(600))]
 }
 
 test "an item, a pair, a bag and a load each leave one parcel, which moves whole" {
@@ -112,7 +112,7 @@ test "goods that come back in a bag, or too late for a put-back, weren't moved" 
   day = day_of(lifted + each(bagged, ["12,weight,5"] + bagged, late))
   expect day.traces[0].reasons.filter(reason => reason is not :no_change)
     == [:item(0), :unexplained, :unexplained]
-  expect answers(day) == [(:unexplained, :no_use)]
+  expect answers(day) == [(:unexplained, :stays)]
 }
 
 const beans_and_butter: List<Str> = [
@@ -149,7 +149,7 @@ test "a move stands if the next rise is explained, whatever comes after that" {
     "10.8,alarm",
   ])
   expect day.traces[0].reasons == [:item(0), moved([(0, 400)]), :item(1), :unexplained]
-  expect answers(day) == [(:moved, :no_use)]
+  expect answers(day) == [(:moved, :stays)]
 }
 
 test "a move stands if the unexplained rise that follows it is the next shopper's" {

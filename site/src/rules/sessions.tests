@@ -48,7 +48,7 @@ test "a weight that's set down between two shoppers is a step" {
     "60,weight,0",
   ])
   expect day.traces.map(steps_in) == [[], [(700, :unexplained)], []]
-  expect answers(day) == [(:unexplained, :no_use)]
+  expect answers(day) == [(:unexplained, :stays)]
 }
 
 test "a weight at the moment of a start replaces the held one, whichever is written first" {

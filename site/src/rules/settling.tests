@@ -172,5 +172,5 @@ test "an item that's set down in a session's first half second is a step" {
 test "a session's first item is no step if the scale had been still for under half a second" {
   day = quick_shopper(each("09.901", "10"))
   expect steps_in(day.traces[0]) == []
-  expect answers(day) == [(:unknown, :no_use)]
+  expect answers(day) == [(:unknown, :no_telling)]
 }

@@ -47,7 +47,7 @@ test "unscanned goods aren't excused on a second try" {
   ])
   expect steps_in(day.traces[0])
     == [(1200, :unexplained), (-1200, :taken_off(0)), (1200, :unexplained)]
-  expect answers(day) == [(:unexplained, :no_use), (:unexplained, :no_use)]
+  expect answers(day) == [(:unexplained, :stays), (:unexplained, :stays)]
 }
 
 test "goods that are scanned before their second try use up that scan" {
@@ -64,7 +64,7 @@ test "goods that are scanned before their second try use up that scan" {
   ])
   expect steps_in(day.traces[0])
     == [(400, :unexplained), (-400, :taken_off(0)), (400, :item(0)), (400, :unexplained)]
-  expect answers(day) == [(:unexplained, :no_use), (:unexplained, :no_use)]
+  expect answers(day) == [(:unexplained, :stays), (:unexplained, :stays)]
 }
 
 test "scanned goods can be lifted once an unscanned tin like them has been taken off" {
@@ -96,7 +96,7 @@ test "unscanned goods that come off together and go back aren't a lift" {
     "60,weight,1100",
   ])
   expect day.traces[0].reasons.map(reason => reason.is_unexplained()) == [true, true, true, true]
-  expect answers(day) == [(:unexplained, :no_use), (:unexplained, :no_use)]
+  expect answers(day) == [(:unexplained, :stays), (:unexplained, :stays)]
 }
 
 test "a part of some unscanned goods that comes off and goes back isn't a lift" {
@@ -110,7 +110,7 @@ test "a part of some unscanned goods that comes off and goes back isn't a lift" 
     "60,weight,1100",
   ])
   expect day.traces[0].reasons.map(reason => reason.is_unexplained()) == [true, true, true]
-  expect answers(day) == [(:unexplained, :no_use), (:unexplained, :no_use)]
+  expect answers(day) == [(:unexplained, :stays), (:unexplained, :stays)]
   expect day.calls[1].verdict.step == 1
 }
 
@@ -152,5 +152,5 @@ test "once the scale has been emptied, a fall can be a lift again" {
     "60,weight,250",
   ])
   expect day.traces[0].reasons[3..] == [:item(0), :lifted(5), :put_back(4)]
-  expect answers(day) == [(:unexplained, :no_use), (:lift, :helps(2500))]
+  expect answers(day) == [(:unexplained, :stays), (:lift, :helps(2500))]
 }

@@ -29,10 +29,14 @@ pub type Waiting =
   | helps(after: Millis)
   // It already had when the alarm came.
   | already_agreed
-  // A bag or an unexplained weight doesn't go away by itself.
-  | no_use
+  // The blamed step is unexplained or counts as a bag, so it doesn't go away by itself.
+  | stays
+  // A later step of that sort began during the wait, and `by` is the first to.
+  | spoiled(by: Int)
   // The scale moved again meanwhile, and the session ended before it settled.
   | never_still
+  // No step is to blame, so nobody knows what the lane would have been waiting for.
+  | no_telling
 
 pub data Verdict { at: Millis, step: Int?, cause: Cause, waiting: Waiting }
 
@@ -56,11 +60,11 @@ pub fn judge(trace: Trace, at: Millis) -> Verdict {
   }
 
   var step = suspect(trace, at)
-    else return Verdict { at, step: none, cause: :unknown, waiting: :no_use }
+    else return Verdict { at, step: none, cause: :unknown, waiting: :no_telling }
   if cause_of(trace, step, at) is :matched { step = latest_lift(trace, at) else step }
   cause = cause_of(trace, step, at)
   stays = cause is :unexplained or trace.reasons[step].counts_as_bag()
-  waiting = if stays { Waiting.no_use } else { try_waiting(trace, step, at) }
+  waiting = if stays { Waiting.stays } else { try_waiting(trace, step, at) }
   Verdict { at, step, cause, waiting }
 }
 
@@ -170,7 +174,7 @@ fn try_waiting(trace: Trace, blamed: Int, at: Millis) -> Waiting {
 
   for index in count_begun(trace, at - 1)..count_begun(trace, agreed - 1) {
     reason = trace.reasons[index]
-    if reason.is_unexplained() or reason.counts_as_bag() { return :no_use }
+    if reason.is_unexplained() or reason.counts_as_bag() { return :spoiled(index) }
   }
 
   :helps(agreed - at)
@@ -233,15 +237,11 @@ pub spec fn has_right_cause(trace: Trace, verdict: Verdict) -> Bool {
 
 // Waiting never excuses a bag. For any other needless call, it's worked out to the millisecond.
 pub spec fn has_right_wait(trace: Trace, verdict: Verdict) -> Bool {
-  if verdict.cause.is_needless {
-    verdict.step is some(blamed)
-      and if is_like_bag(trace, blamed) {
-        verdict.waiting is :no_use
-      } else {
-        is_exact(trace, blamed, verdict.at, verdict.waiting)
-      }
+  blamed = verdict.step else return verdict.waiting is :no_telling and not verdict.cause.is_needless
+  if verdict.cause.is_needless and not is_like_bag(trace, blamed) {
+    is_exact(trace, blamed, verdict.at, verdict.waiting)
   } else {
-    verdict.waiting is :no_use
+    verdict.waiting is :stays
   }
 }
 
@@ -387,8 +387,9 @@ spec fn is_exact(trace: Trace, blamed: Int, at: Millis, waiting: Waiting) -> Boo
       :already_agreed => agreed <= at
       :helps(wait) =>
         agreed > at and at + wait == agreed and settles and not is_spoiled(trace, at, agreed)
-      :no_use => agreed > at and is_spoiled(trace, at, agreed)
+      :spoiled(by) => agreed > at and is_first_to_spoil(trace, by, at, agreed)
       :never_still => agreed > at and not settles
+      :stays | :no_telling => false
     }
   }
 }
@@ -418,9 +419,18 @@ spec fn is_over(trace: Trace, index: Int, time: Millis) -> Bool {
     and if reason is :lifted(back) { steps[back].to + hold <= time }
 }
 
-// Whether a wait meets a bag or an unexplained step.
 spec fn is_spoiled(trace: Trace, from: Millis, to: Millis) -> Bool {
-  any index, step in trace.steps() {
-    from <= step.from < to and (is_like_bag(trace, index) or explains_nothing(trace.reasons[index]))
-  }
+  any index in 0..trace.reasons.size { spoils(trace, index, from, to) }
+}
+
+spec fn is_first_to_spoil(trace: Trace, index: Int, from: Millis, to: Millis) -> Bool {
+  0 <= index < trace.reasons.size
+    and spoils(trace, index, from, to)
+    and every earlier in 0..index { not spoils(trace, earlier, from, to) }
+}
+
+// Whether a step is a bag or is unexplained, and begins during a wait.
+spec fn spoils(trace: Trace, index: Int, from: Millis, to: Millis) -> Bool {
+  from <= trace.steps()[index].from < to
+    and (is_like_bag(trace, index) or explains_nothing(trace.reasons[index]))
 }

@@ -58,7 +58,7 @@ test "drift doesn't make a wait longer, but a knock does" {
 }
 
 test "waiting doesn't help with a bag, or with a pair that has settled" {
-  expect verdict([(2000, 55)], [], 2100) == (:bag, :no_use)
+  expect verdict([(2000, 55)], [], 2100) == (:bag, :stays)
   expect verdict([(2000, 650)], [(500, 250), (1000, 400)], 3000) == (:pair, :already_agreed)
 }
 
@@ -106,24 +106,30 @@ test "a lift that's back, or hasn't begun, leaves the blame with the item" {
 }
 
 test "waiting is no use if something unexplained arrives meanwhile" {
-  expect verdict([(2000, -400), (4000, -100), (6000, 300)], [], 3000) == (:lift, :no_use)
+  expect verdict([(2000, -400), (4000, -100), (6000, 300)], [], 3000) == (:lift, :spoiled(1))
+}
+
+test "of two steps that spoil a wait, the first is named" {
+  bag_then_unscanned = [(2000, -400), (4000, -345), (6000, 555), (8000, 955)]
+  expect verdict(bag_then_unscanned, [], 3000) == (:lift, :spoiled(1))
 }
 
 test "taking an unexplained weight off counts as unexplained, for blame and for waiting" {
   then_an_item = [(2000, 300), (20_000, 0), (29_900, 400)]
-  expect verdict(then_an_item, [(25_000, 400)], 30_000) == (:unexplained, :no_use)
+  expect verdict(then_an_item, [(25_000, 400)], 30_000) == (:unexplained, :stays)
   expect verdict(then_an_item, [(25_000, 400)], 30_001) == (:settling, :helps(399))
 
   // The fall either takes that weight off, or is suspect.
   before_a_scan = [(2000, 300), (20_000, 700), (21_000, each(400, 600))]
-  expect verdict(before_a_scan, [(21_900, 400)], 20_200, others: [3000]) == (:late_scan, :no_use)
+  expect verdict(before_a_scan, [(21_900, 400)], 20_200, others: [3000])
+    == (:late_scan, :spoiled(2))
 }
 
 test "a scanned item doesn't cover for an unscanned one, or a bag, just before it" {
   unscanned = [(2000, 300), (11_900, 700)]
-  expect verdict(unscanned, [(9000, 400)], 12_000, others: [3000]) == (:unexplained, :no_use)
+  expect verdict(unscanned, [(9000, 400)], 12_000, others: [3000]) == (:unexplained, :stays)
   expect verdict(unscanned, [(9000, 400)], 12_001, others: [3000]) == (:settling, :helps(399))
-  expect verdict([(2000, 55), (4900, 455)], [(1000, 400)], 5000) == (:bag, :no_use)
+  expect verdict([(2000, 55), (4900, 455)], [(1000, 400)], 5000) == (:bag, :stays)
   expect verdict([(2000, 55), (4900, 455)], [(1000, 400)], 5001) == (:settling, :helps(399))
 }
 
@@ -139,7 +145,7 @@ test "an unscanned weight that set off no alarm takes the blame for the next, ho
     "42.2,alarm",
     "60,weight,1550",
   ])
-  expect answers(day) == [(:unexplained, :no_use), (:settling, :helps(300))]
+  expect answers(day) == [(:unexplained, :stays), (:settling, :helps(300))]
   expect day.calls.map(call => call.verdict.step) == [0, 2]
 }
 
@@ -157,7 +163,7 @@ test "a weight stops waiting for its alarm once it's taken off, or the scale is 
 
 test "an unexplained weight is on the scale until the step that empties the scale has settled" {
   weights = [(2000, -700), (4000, -400), (30_000, 200), (30_400, 0)]
-  expect verdict(weights, [(29_000, 400)], 30_399) == (:unexplained, :no_use)
+  expect verdict(weights, [(29_000, 400)], 30_399) == (:unexplained, :stays)
   expect verdict(weights, [(29_000, 400)], 30_400) == (:settling, :helps(500))
 }
 
@@ -168,15 +174,15 @@ test "the latest unexplained step takes the blame, whether it's recent or has ha
 }
 
 test "an alarm with no settled change before it isn't called needless" {
-  expect verdict([(2000, 400)], [(1000, 400)], each(1999, 12_001)) == (:unknown, :no_use)
+  expect verdict([(2000, 400)], [(1000, 400)], each(1999, 12_001)) == (:unknown, :no_telling)
 }
 
 test "an alarm during a movement that never settled isn't called needless" {
   weights = [(55_000, 400), (59_500, 900), (59_800, 1300)]
-  expect verdict(weights, [(54_000, 400)], 59_900) == (:unknown, :no_use)
+  expect verdict(weights, [(54_000, 400)], 59_900) == (:unknown, :no_telling)
 
   at_the_very_end = [(55_000, 400), (60_000, 900)]
-  expect verdict(at_the_very_end, [(54_000, 400)], 60_000) == (:unknown, :no_use)
+  expect verdict(at_the_very_end, [(54_000, 400)], 60_000) == (:unknown, :no_telling)
 }
 
 test "a log that stops at an alarm explains it, though the still scale reports once more" {
@@ -199,7 +205,7 @@ test "a load counts as two items do, unless it has a bag" {
   three = [(1000, 400), (1000, 900), (1000, 250)]
   expect verdict([(2000, 1550)], three, 2499) == (:packed, :helps(1))
   expect verdict([(2000, 1550)], three, 2500) == (:packed, :already_agreed)
-  expect verdict([(2000, 1605)], three, 2499) == (:packed, :no_use)
+  expect verdict([(2000, 1605)], three, 2499) == (:packed, :stays)
 
   // It doesn't take the blame from a later item, or spoil the wait for a lift.
   expect verdict([(2000, 1550), (4900, 1750)], three + [(4000, 200)], 5000).0 == :settling
@@ -208,15 +214,15 @@ test "a load counts as two items do, unless it has a bag" {
 
 test "a load with a bag takes the blame for three seconds, and spoils a wait" {
   scanned = [(1000, 400), (4000, 200)]
-  expect verdict([(2000, 455), (4900, 655)], scanned, 5000) == (:packed, :no_use)
+  expect verdict([(2000, 455), (4900, 655)], scanned, 5000) == (:packed, :stays)
   expect verdict([(2000, 455), (4900, 655)], scanned, 5001) == (:settling, :helps(399))
-  expect verdict([(2000, -700), (4000, -245), (6000, 455)], scanned, 3000) == (:lift, :no_use)
+  expect verdict([(2000, -700), (4000, -245), (6000, 455)], scanned, 3000) == (:lift, :spoiled(1))
 }
 
 test "a move takes the blame for three seconds, and spoils a wait" {
   scanned = [(500, 400), (4000, 200)]
-  expect verdict([(1000, 400), (2000, 0), (4900, 200)], scanned, 5000) == (:moved, :no_use)
+  expect verdict([(1000, 400), (2000, 0), (4900, 200)], scanned, 5000) == (:moved, :stays)
   expect verdict([(1000, 400), (2000, 0), (4900, 200)], scanned, 5001) == (:settling, :helps(399))
   expect verdict([(1000, 400), (2000, -300), (4000, -700), (6000, 0)], scanned, 3000)
-    == (:lift, :no_use)
+    == (:lift, :spoiled(2))
 }

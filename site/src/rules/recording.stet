@@ -43,7 +43,17 @@ pub table Mistake | advice: Str {
 }
 
 // `log` is a position among the logs that were read together, and `number` counts that one's lines.
-pub data BadLine { log: Int = 0, number: Int, mistake: Mistake }
+pub data Line { log: Int, number: Int, text: Text }
+pub data BadLine { line: Line, mistake: Mistake }
+
+type Reader {
+  entries: List<Entry> = [],
+  first_weight: Millis? = none,
+  // A line's time can't be checked until the first weight is known, so those before that wait here.
+  unchecked: List<(Line, Entry)> = [],
+  // The time of the last line of each kind that has been checked.
+  latest: Map<Text, Millis> = Map(),
+}
 
 fn Happening.word(self) -> Str {
   match self {
@@ -57,44 +67,52 @@ fn Happening.word(self) -> Str {
 
 pub fn read(text: Str) -> Recording { read_joined([text]) }
 
-// Returns the entries in order of time. Only lines of the same kind have to be in order already, so
-// the scale's log and the till's can come one after the other.
+// Returns the entries in order of time, or fails at the first bad line. Only lines of the same kind
+// have to be in order already, so the scale's log and the till's can come one after the other.
 pub fn read_joined(logs: [Str]) -> Recording {
-  lines_by_log = logs.map(text => (text.strip_prefix("\u{feff}") else text).lines())
-  first_weight = first_weight_at(lines_by_log)
-  var entries = List<Entry>(), latest = Map<Text, Millis>()
-  for log, lines in lines_by_log {
-    for index, line in lines {
-      if is_remark(line.trim()) { continue }
-      number = index + 1
-      entry = read_line(line) catch mistake { fail BadLine { log, number, mistake } }
-      if entry.at < (latest.get(entry.what.word()) else 0) {
-        fail BadLine { log, number, mistake: :order }
-      }
-
-      if first_weight is some(first) and entry.at < first - longest_lead {
-        fail BadLine { log, number, mistake: :too_early }
-      }
-
-      latest[entry.what.word()] = entry.at
-      entries.push(entry)
-    }
+  var reader = Reader {}
+  for log, raw in logs {
+    plain = as_plain_text(raw)
+    for index, text in plain.lines() { reader.read(Line { log, number: index + 1, text }) }
   }
 
-  in_order(entries)
+  reader.check_times()
+  in_order(reader.entries)
 }
 
-// This is none if a line that can't be read comes first, since that may have been the weight.
-fn first_weight_at(lines_by_log: [List<Str>]) -> Millis? {
-  for lines in lines_by_log {
-    for line in lines {
-      if is_remark(line.trim()) { continue }
-      entry = read_line(line) catch _ { return none }
-      if entry.what is :weight(_) { return entry.at }
-    }
+// Some spreadsheets begin with a byte order mark, or end a line with a carriage return alone.
+fn as_plain_text(log: Str) -> Text {
+  (log.strip_prefix("\u{feff}") else log).replace("\r\n", "\n").replace("\r", "\n")
+}
+
+fn Reader.read(edit self, line: Line) {
+  text = line.text.trim()
+  if is_remark(text) { return }
+
+  entry = read_line(text) catch mistake {
+    // An earlier line's mistake comes first.
+    @check_times()
+    fail BadLine { line, mistake }
   }
 
-  none
+  @entries.push(entry)
+  @unchecked.push((line, entry))
+  if entry.what is :weight(_) { @first_weight = @first_weight else entry.at }
+  if @first_weight is not none { @check_times() }
+}
+
+fn Reader.check_times(edit self) {
+  for (line, entry) in @unchecked {
+    kind = entry.what.word()
+    if entry.at < (@latest.get(kind) else 0) { fail BadLine { line, mistake: :order } }
+    if @first_weight is some(first) and entry.at < first - longest_lead {
+      fail BadLine { line, mistake: :too_early }
+    }
+
+    @latest[kind] = entry.at
+  }
+
+  @unchecked.clear()
 }
 
 // A scan at the very moment of a start is the new shopper's. Any other scan, or an alarm, at the
@@ -121,7 +139,7 @@ fn is_remark(line: Str) -> Bool {
 }
 
 fn read_line(line: Str) -> Entry {
-  (time, after_time) = next_field(line.trim())
+  (time, after_time) = next_field(line)
   (kind, details) = next_field(after_time)
   at = units.read_time(time) else fail Mistake.time
   what: Happening = match kind.lower_ascii() {

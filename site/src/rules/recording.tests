@@ -22,6 +22,14 @@ test "a spreadsheet's tabs, headings and empty cells are read" {
   expect read(text).map(entry => entry.what) == [:weight(5), :weight(6), :scan(7, "Unnamed item")]
 }
 
+test "any line ending counts as one, and a bad line is given as it was written" {
+  log = ["\u{feff}0:00:01,alarm", "", " soon ", "0:00:02,alarm"].join(each("\n", "\r\n", "\r"))
+  expect read_joined(["", log]) fails BadLine {
+    line: Line { log: 1, number: 3, text: " soon " },
+    mistake: :time,
+  }
+}
+
 test "logs that were pasted one after another are merged" {
   text = "0:00:01,weight,0\n0:00:03,weight,9\n0:00:02,alarm"
   expect read(text).map(entry => entry.at) == [1000, 2000, 3000]
@@ -42,29 +50,34 @@ test "a bad line is named, with its mistake" {
     ("00:00:01, weight, 0", Mistake.order),
   )
   _ = read("23:59:58, weight, 0\n\n{line}") catch bad {
-    expect bad == BadLine { number: 3, mistake }
+    expect bad == BadLine { line: Line { log: 0, number: 3, text: line }, mistake }
     return
   }
 
   expect false
 }
 
-fn refusal(logs: [Str]) -> BadLine? {
-  _ = read_joined(logs) catch bad { return bad }
+data Refusal { log: Int = 0, number: Int, mistake: Mistake }
+
+fn refusal(logs: [Str]) -> Refusal? {
+  _ = read_joined(logs) catch bad {
+    return Refusal { log: bad.line.log, number: bad.line.number, mistake: bad.mistake }
+  }
+
   none
 }
 
 test "a weight with a comma and a unit is refused, but a name may begin with a weight" {
   empty = "09:00:00, weight, 0\n"
   expect refusal(["{empty}09:00:01,scan,{each("1,030 g", "1,030g")},Milk"])
-    == BadLine { number: 2, mistake: :scan }
+    == Refusal { number: 2, mistake: :scan }
   expect read("{empty}09:00:01, scan, 512, 500 g Penne")[1].what == :scan(512, "500 g Penne")
 }
 
 test "a name that's only three digits, with or without a g, needs quotes" {
   scan = "09:00:00, weight, 0\n09:00:01, scan, 512,"
   name = each("101", "500 g")
-  expect refusal(["{scan} {name}"]) == BadLine { number: 2, mistake: :scan }
+  expect refusal(["{scan} {name}"]) == Refusal { number: 2, mistake: :scan }
   expect read("{scan} \"{name}\"")[1].what == :scan(512, name)
   expect read("{scan} 1010")[1].what == :scan(512, "1010")
 }
@@ -103,13 +116,13 @@ test "a line from before midnight goes at the end of a day whose first weight is
 
 test "the first bad line is the one that's named, even if it comes before the first weight" {
   (early, earlier, weight) = ("00:00:02, alarm", "00:00:01, alarm", "23:00:00, weight, 0")
-  expect refusal([early, earlier, weight]) == BadLine { log: 0, number: 1, mistake: :too_early }
-  expect refusal([early, weight, "soon"]) == BadLine { log: 0, number: 1, mistake: :too_early }
-  expect refusal([early, earlier]) == BadLine { log: 1, number: 1, mistake: :order }
+  expect refusal([early, earlier, weight]) == Refusal { log: 0, number: 1, mistake: :too_early }
+  expect refusal([early, weight, "soon"]) == Refusal { log: 0, number: 1, mistake: :too_early }
+  expect refusal([early, earlier]) == Refusal { log: 1, number: 1, mistake: :order }
 
   // A line that can't be read may have been the first weight, so those before it aren't too early.
-  expect refusal([early, "soon", weight]) == BadLine { log: 1, number: 1, mistake: :time }
-  expect refusal([early, earlier, "soon", weight]) == BadLine { log: 1, number: 1, mistake: :order }
+  expect refusal([early, "soon", weight]) == Refusal { log: 1, number: 1, mistake: :time }
+  expect refusal([early, earlier, "soon", weight]) == Refusal { log: 1, number: 1, mistake: :order }
 }
 
 // The lane is open from 18:00 to 06:00. Each kind of event has a log of its own, and any of those

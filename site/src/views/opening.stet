@@ -4,7 +4,7 @@ import uploads
 import extra/code_view
 import widgets/dialog
 import ../desk
-import ../rules/recording
+import ../rules/recording { Line }
 
 const example = """
   09:30:00.0, start
@@ -30,18 +30,13 @@ pub view OpenDialog(on.close) {
   var marks = List<code_view.Mark>()
   var being_read = List<File>()
 
-  fn open(logs: [NamedLog]) {
+  // Returns the line that kept the logs from opening, if one did.
+  fn open(logs: [NamedLog]) -> Line? {
     @marks = []
     entries = recording.read_joined(logs.map(log => log.text[..])) catch bad {
-      log = logs[bad.log]
-      line = log.text.lines()[bad.number - 1]
-      @problem =
-        "{log.name}, line {bad.number}: “{line.trim().first_bytes(60)}”. {bad.mistake.advice}"
-      if log.text == @draft {
-        @marks = [code_view.Mark { line: bad.number, start: 0, end: line.size }]
-      }
-
-      return
+      (line, quoted) = (bad.line, bad.line.text.trim().first_bytes(60))
+      @problem = "{logs[line.log].name}, line {line.number}: “{quoted}”. {bad.mistake.advice}"
+      return line
     }
 
     title = logs.map(log => log.name).join(" + ")
@@ -50,6 +45,13 @@ pub view OpenDialog(on.close) {
     } else {
       @problem = "{title} has no session with a weight in it, so there’s nothing to trace."
     }
+
+    none
+  }
+
+  fn open_draft() {
+    bad = open([NamedLog { name: "Pasted recording", text: @draft }]) else return
+    @marks = [code_view.Mark { line: bad.number, start: 0, end: bad.text.size }]
   }
 
   // Files that come while others are being read join them, so that none is lost.
@@ -65,12 +67,11 @@ pub view OpenDialog(on.close) {
         return
       }
 
-      // Some spreadsheets end a line with a carriage return alone.
-      logs.push(NamedLog { name, text: text.replace("\r\n", "\n").replace("\r", "\n") })
+      logs.push(NamedLog { name, text })
     }
 
     @being_read = []
-    if not logs.is_empty() { open(logs) }
+    if not logs.is_empty() { _ = open(logs) }
   }
 
   // The field would keep Tab for indenting, until an Escape that here closes the dialog.
@@ -115,12 +116,7 @@ pub view OpenDialog(on.close) {
           </button>
         }
         <button id="cancel" class="end" on.click={on.close()}>"Cancel"</button>
-        <button
-          id="trace-it"
-          class="primary"
-          disabled={@draft.is_blank()}
-          on.click={open([NamedLog { name: "Pasted recording", text: @draft }])}
-        >
+        <button id="trace-it" class="primary" disabled={@draft.is_blank()} on.click={open_draft()}>
           "Trace it"
         </button>
       </footer>

@@ -18,6 +18,18 @@ test "a bad line is pointed out, and loses neither the text nor the open recordi
   expect tab.value("Recording") == text
 }
 
+test "a bad line is marked in the field if it was pasted, and not if it's a file's" {
+  set_time_limit(120s)
+  tab = open_tab("/")
+  paste(tab, "09:00:00, weight, 0\nsoon")
+  expect tab.texts(css(".is-marked")) == ["soon"]
+
+  tab.add_file("notes.txt", "text/plain", "later".bytes)
+  tab.drop_files(css(".drop-zone"), ["notes.txt"])
+  expect tab.has_text(css(".alert"), "notes.txt, line 1: “later”")
+  expect tab.count(css(".is-marked")) == 0
+}
+
 test "a recording with no weights is refused" {
   set_time_limit(120s)
   tab = open_tab("/")

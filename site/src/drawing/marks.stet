@@ -13,8 +13,22 @@ pub data PlateauMark { key index: Int, from: Int, to: Int, y: Int }
 // A step is a box from the old settled weight to the new, for as long as the scale was moving.
 pub data StepMark { key index: Int, x: Int, y: Int, width: Int, height: Int, label: Label? = none }
 
+// A scan that's one of a crowd has no details, and is drawn as a bare tick.
+pub data ScanMark { key index: Int, x: Int, details: ScanDetails? = none }
+
 // `link` is a path from the scan to the step that it explains.
-pub data ScanMark { key index: Int, x: Int, label: Label?, link: Text? }
+pub data ScanDetails { label: Label?, link: Text? }
+
+// How close together the marks of one kind are, across the whole trace.
+type Density =
+  | sparse
+  // Nobody could tell which label or link belonged to which.
+  | crowded
+  // There are more marks than pixels.
+  | overlapping
+
+// The pixels that each mark needs for the trace to count as sparse.
+const room_for_mark = 16
 
 pub const scan_y = 44
 pub const alarm_top = 62
@@ -22,6 +36,11 @@ pub const alarm_y = plot.bottom + 22
 
 // A repeat's dot sits higher, so that a wait's label or a call's number doesn't hide it.
 pub const repeat_y = alarm_y - 14
+
+fn density(frame: Plot, count: Int) -> Density {
+  if count > frame.width { return :overlapping }
+  if count * room_for_mark > frame.width { :crowded } else { :sparse }
+}
 
 // One that's less than a pixel wide would draw nothing, and a noisy day has any number of those.
 pub fn plateaus(frame: Plot, trace: Trace) -> List<PlateauMark> {
@@ -38,16 +57,27 @@ pub fn plateaus(frame: Plot, trace: Trace) -> List<PlateauMark> {
 }
 
 pub fn steps(frame: Plot, trace: Trace) -> List<StepMark> {
-  var found = List<StepMark>(), placed = List<LabelBox>()
+  boxes = steps_in_view(frame, trace)
+  match density(frame, boxes.size) {
+    :sparse => with_labels(frame, trace, boxes)
+    :crowded => boxes
+    :overlapping => without_doubles(trace, boxes)
+  }
+}
+
+fn steps_in_view(frame: Plot, trace: Trace) -> List<StepMark> {
+  var boxes = List<StepMark>()
   for index, step in trace.steps() {
-    if frame.span.touches(step.from, step.to) { found.push(step_box(frame, trace, index)) }
+    if frame.span.touches(step.from, step.to) { boxes.push(step_box(frame, trace, index)) }
   }
 
-  if found.size > frame.width { return without_doubles(found, trace) }
-  if is_crowded(frame, found.size) { return found }
+  boxes
+}
 
-  found.sort_by(mark => label_turn(trace.reasons[mark.index]))
-  for edit mark in found {
+fn with_labels(frame: Plot, trace: Trace, boxes: [StepMark]) -> List<StepMark> {
+  var labeled = boxes.sorted_by(mark => label_turn(trace.reasons[mark.index]))
+  var placed = List<LabelBox>()
+  for edit mark in labeled {
     grams = trace.steps()[mark.index].grams
     reason = trace.reasons[mark.index]
     text = "{units.as_change(grams)}{suffix(reason)}"
@@ -56,11 +86,11 @@ pub fn steps(frame: Plot, trace: Trace) -> List<StepMark> {
     mark.label = frame.place(choices, edit placed).map(box => centered(box, text))
   }
 
-  found.sorted_by(mark => mark.index)
+  labeled.sorted_by(mark => mark.index)
 }
 
-// With more steps than pixels, most boxes would only be drawn over another that's just the same.
-fn without_doubles(boxes: [StepMark], trace: Trace) -> List<StepMark> {
+// Leaves out each box that would only be drawn over another that's just the same.
+fn without_doubles(trace: Trace, boxes: [StepMark]) -> List<StepMark> {
   var drawn = Set<(Int, Int, Int, Int, Text)>(), kept = List<StepMark>()
   for box in boxes {
     look = (box.x, box.y, box.width, box.height, "{wording.tint(trace.reasons[box.index])}")
@@ -70,9 +100,6 @@ fn without_doubles(boxes: [StepMark], trace: Trace) -> List<StepMark> {
 
   kept
 }
-
-// With this many marks in view, nobody could tell which label or link belonged to which.
-pub fn is_crowded(frame: Plot, count: Int) -> Bool { count * 16 > frame.width }
 
 // Where there isn't room for every label, the steps that set off alarms get theirs first.
 table label_turn(reason: Reason) -> Int {
@@ -117,20 +144,28 @@ fn step_box(frame: Plot, trace: Trace, index: Int) -> StepMark {
 }
 
 pub fn scans(frame: Plot, trace: Trace) -> List<ScanMark> {
-  explained = trace.steps_by_scan()
-  var found = List<ScanMark>(), placed = List<LabelBox>()
+  var ticks = List<ScanMark>()
   for index, scan in trace.session.scans {
-    if not frame.span.touches(scan.at, scan.at) { continue }
-
-    (x, width) = (frame.x(scan.at), text_width(scan.name))
-    start = max(min(x - width / 2, frame.width - width), plot.left)
-    choices = [scan_y - 14, scan_y - 29].map(y => LabelBox { x: start, y, width })
-    label = frame.place(choices, edit placed).map(box => centered(box, scan.name))
-    link = explained[index].map(step => curve(x, step_box(frame, trace, step)))
-    found.push(ScanMark { index, x, label, link })
+    if frame.span.touches(scan.at, scan.at) { ticks.push(ScanMark { index, x: frame.x(scan.at) }) }
   }
 
-  found
+  if density(frame, ticks.size) is :sparse { with_details(frame, trace, ticks) } else { ticks }
+}
+
+fn with_details(frame: Plot, trace: Trace, ticks: [ScanMark]) -> List<ScanMark> {
+  explained = trace.steps_by_scan()
+  var detailed = List<ScanMark>(), placed = List<LabelBox>()
+  for mark in ticks {
+    name = trace.session.scans[mark.index].name
+    width = text_width(name)
+    start = max(min(mark.x - width / 2, frame.width - width), plot.left)
+    choices = [scan_y - 14, scan_y - 29].map(y => LabelBox { x: start, y, width })
+    label = frame.place(choices, edit placed).map(box => centered(box, name))
+    link = explained[mark.index].map(step => curve(mark.x, step_box(frame, trace, step)))
+    detailed.push(ScanMark { ..mark, details: ScanDetails { label, link } })
+  }
+
+  detailed
 }
 
 fn curve(from_x: Int, to: StepMark) -> Text {

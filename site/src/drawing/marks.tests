@@ -24,8 +24,19 @@ test "a step's box spans its movement, from the old weight to the new" {
 
 test "only a scan that explains a step is linked to it" {
   [rice, tea] = scans(frame, example()) else panic("There are two scans.")
-  expect rice.x == 158 and rice.link is none
-  expect tea.link == "M258 44C258 72 378 72 378 100"
+  expect rice.x == 158 and rice.details is some(ScanDetails { link: none, .. })
+  expect tea.details?.link == "M258 44C258 72 378 72 378 100"
+}
+
+test "steps and scans lose their labels together, once each has under sixteen pixels" {
+  (count, is_labeled) = each((25, true), (26, false))
+  weights = List.filled_by(count + 1, at => (at * 1000, at * 100))
+  scanned = List.filled_by(count, at => Scan { at: at * 1000, grams: 100, name: "Gum" })
+  traced = Trace(samples.session(weights, scanned, 30_000), Settings {})
+  narrow = Plot(traced.session, Span { from: 0, to: 30_000 }, 400)
+  (boxes, ticks) = (steps(narrow, traced), scans(narrow, traced))
+  expect boxes.size == count and boxes.any(mark => mark.label is not none) == is_labeled
+  expect ticks.map(mark => mark.details is not none) == List.filled(count, is_labeled)
 }
 
 test "among crowded steps, an unexplained one keeps its label" {

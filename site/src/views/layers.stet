@@ -35,23 +35,20 @@ pub view Weights(frame: Plot) {
 }
 
 pub view Scans(frame: Plot) {
-  live scans = marks.scans(frame, desk.trace)
-
-  for mark in @scans {
-    if marks.is_crowded(frame, @scans.size) {
+  for mark in marks.scans(frame, desk.trace) {
+    if mark.details is some(details) {
+      <g class="scan" class.unbagged={details.link is none}>
+        if details.link is some(link) { <path class="scan-link" d={link}/> }
+        <rect x={mark.x - 10} y={marks.scan_y - 8} width="20" height="16" rx="3"/>
+        <path
+          class="barcode"
+          d="M{mark.x - 6} {marks.scan_y - 4}m.5 0v8m2 0v-8m1 0v8m3 0v-8m2 0v8m2 0v-8m1 0v8"
+        />
+        if details.label is some(label) { <text x={label.x} y={label.y}>{label.text}</text> }
+      </g>
+    } else {
       <path class="barcode" d="M{mark.x} {marks.scan_y - 6}v12"/>
-      continue
     }
-
-    <g class="scan" class.unbagged={mark.link is none}>
-      if mark.link is some(link) { <path class="scan-link" d={link}/> }
-      <rect x={mark.x - 10} y={marks.scan_y - 8} width="20" height="16" rx="3"/>
-      <path
-        class="barcode"
-        d="M{mark.x - 6} {marks.scan_y - 4}m.5 0v8m2 0v-8m1 0v8m3 0v-8m2 0v8m2 0v-8m1 0v8"
-      />
-      if mark.label is some(label) { <text x={label.x} y={label.y}>{label.text}</text> }
-    </g>
   }
 }
 

@@ -19,18 +19,17 @@ pub fn whole(session: Session) -> Span {
   Span { from: session.from - margin, to: session.to + margin }
 }
 
-// A step with the rest of its story: its scans, or the other half of its lift.
+// A step with the rest of its story: its scans, and the other half of its lift. One that has
+// neither gets the second before it.
 pub fn around_step(trace: Trace, index: Int) -> Span {
-  (step, scans) = (trace.steps()[index], trace.session.scans[..])
-  related: List<Millis> = match trace.reasons[index] {
-    :item(scan) => [scans[scan].at]
-    :pair(one, other) => [scans[one].at, scans[other].at]
-    :load(load) => load.scans.map(scan => scans[scan].at)
-      + if load.extra is :fall(lift) { [trace.steps()[lift].from] } else { [] }
-    :lifted(other) | :put_back(other) => [trace.steps()[other].from, trace.steps()[other].to]
-    else => [step.from - second]
+  (step, reason) = (trace.steps()[index], trace.reasons[index])
+  var related = reason.scans().map(scan => trace.session.scans[scan].at)
+  other_half = if reason is :lifted(back) { some(back) } else { reason.brings_back() }
+  if other_half is some(other) {
+    related += [trace.steps()[other].from, trace.steps()[other].to]
   }
 
+  if related.is_empty() { related.push(step.from - second) }
   covering(related + [step.from, step.to])
 }
 

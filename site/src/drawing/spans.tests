@@ -27,3 +27,10 @@ test "zooming into a load shows its scans, and any lift that it brings back" {
   session = samples.session([(0, 400), (20_000, 0), (40_000, 650)], scans, 60_000)
   expect around_step(Trace(session, Settings {}), 1) == Span { from, to: 41_500 }
 }
+
+test "zooming into a lift shows both its halves, and into a bag the second before it" {
+  weights = [(0, 400), (10_000, 0), (20_000, 400), (30_000, 455)]
+  traced = Trace(samples.session(weights, [], 60_000), Settings {})
+  expect around_step(traced, each(0, 1)) == Span { from: 8500, to: 21_500 }
+  expect around_step(traced, 2) == Span { from: 27_500, to: 31_500 }
+}

@@ -6,6 +6,17 @@ import ../rules/units { Millis }
 const longest_wait = 5000
 const wait_step = 100
 
+// The curve's pixels. Each step of the slider is a notch along it, and its labels go above and
+// below.
+const notches = longest_wait / wait_step
+const notch_width = 5
+const margin = 8
+const curve_right = margin + notches * notch_width
+const curve_top = 18
+const curve_height = 68
+const curve_bottom = curve_top + curve_height
+const ticks_y = curve_bottom + 14
+
 pub view Causes() {
   live groups = desk.day.calls_by_cause()
   live largest = @groups.first()?.calls.size else 1
@@ -62,24 +73,33 @@ pub view Waiting() {
   </section>
 }
 
+fn curve_x(wait: Millis) -> Int { margin + wait / wait_step * notch_width }
+
 // The calls avoided by each wait. The top of the drawing is all of the needless ones.
 view WaitCurve() {
   live needless = desk.day.needless_count()
-  live heights = List.filled_by(longest_wait / wait_step + 1, notch => {
-    86 - 68 * desk.day.count(:avoided, notch * wait_step) / max(@needless, 1)
+  live heights = List.filled_by(notches + 1, notch => {
+    curve_bottom - curve_height * desk.day.count(:avoided, notch * wait_step) / max(@needless, 1)
   })
 
-  live line = "M8 86{@heights.map(y => "V{y}").join("h5")}"
+  live line = "M{margin} {curve_bottom}{@heights.map(y => "V{y}").join("h{notch_width}")}"
 
-  <svg viewBox="0 0 266 102" role="img" aria-label="Calls avoided by each extra wait">
-    <text x="8" y="12">"All {@needless.with_noun("needless call", "needless calls")}"</text>
-    <path class="ceiling" d="M8 18H258"/>
-    <path class="under-curve" d="{@line}V86Z"/>
+  <svg
+    viewBox="0 0 {curve_right + margin} {ticks_y + 2}"
+    role="img"
+    aria-label="Calls avoided by each extra wait"
+  >
+    <text x={margin} y={curve_top - 6}>
+      "All {@needless.with_noun("needless call", "needless calls")}"
+    </text>
+    <path class="ceiling" d="M{margin} {curve_top}H{curve_right}"/>
+    <path class="under-curve" d="{@line}V{curve_bottom}Z"/>
     <path class="curve" d={@line}/>
-    notch = desk.extra_wait / wait_step
-    <circle cx={8 + notch * 5} cy={@heights[notch]} r="5"/>
+    <circle cx={curve_x(desk.extra_wait)} cy={@heights[desk.extra_wait / wait_step]} r="5"/>
     for seconds in 0..=longest_wait / units.second {
-      <text x={8 + seconds * 50} y="100" text-anchor="middle">"{seconds} s"</text>
+      <text x={curve_x(seconds * units.second)} y={ticks_y} text-anchor="middle">
+        "{seconds} s"
+      </text>
     }
   </svg>
 }

@@ -18,6 +18,19 @@ test "a longer wait avoids more calls, from the very moment that's needed" {
   }
 }
 
+test "the curve, its ceiling, its last tick and its dot all end at the longest wait" {
+  set_time_limit(120s)
+  tab = open_morning()
+  tab.type("Extra wait", "5000")
+  expect tab.attribute(css(".waiting circle"), "cx") == "258"
+  expect tab.attribute(css(".waiting text", text: "5 s"), "x") == "258"
+  expect tab.attribute(css(".ceiling"), "d") == "M8 18H258"
+
+  // It rises at 0.7 s and at 2.5 s, and has fifty notches in all.
+  expect tab.attribute(css(".curve"), "d")
+    == "M8 86{"V86h5".repeat(7)}{"V69h5".repeat(18)}{"V52h5".repeat(25)}V52"
+}
+
 test "a call isn't counted as avoided by a wait that ends with something lifted" {
   set_time_limit(120s)
   tab = open_tab("/")

@@ -127,14 +127,13 @@ fn Matcher.usable_scans(self, step: Step) -> List<Int> {
 }
 
 // Adds the next step's finding, and brings the three lists up to date for the step after it.
-fn Matcher.record(edit self, step: Step, finding: Finding) {
+fn Matcher.record(edit self, step: Step, take finding: Finding) {
   spec before = so_far(old @findings)
   proved require before.size < @evidence.steps.size and step == @evidence.steps[before.size]
   proved require suits(@evidence, before, finding)
   claim @findings.size == before.size + 1 and identical(@evidence, old @evidence)
 
   at = @findings.size
-  @findings.push(finding)
   if @evidence.empties_scale(step) { @unexplained_rises.clear() }
   match finding {
     :not_back => @away.push(at)
@@ -155,7 +154,9 @@ fn Matcher.record(edit self, step: Step, finding: Finding) {
     @away.retain(fall => @evidence.steps[fall].to >= next.from - memory)
   }
 
-  proof stays_well_matched(@evidence, before, finding.in_the_end(), so_far(@findings))
+  spec added = finding.in_the_end()
+  @findings.push(finding)
+  proof stays_well_matched(@evidence, before, added, so_far(@findings))
 }
 
 fn use_up(edit is_used: [Bool], scans: [Int]) {

@@ -43,14 +43,20 @@ pub table Mistake | advice: Str {
 }
 
 // `log` is a position among the logs that were read together, and `number` counts that one's lines.
-pub data Line { log: Int, number: Int, text: Text }
-pub data BadLine { line: Line, mistake: Mistake }
+pub data BadLine { log: Int, number: Int, text: Text, mistake: Mistake }
+
+// Its text is borrowed, since copying every line would slow a long recording.
+type Line { log: Int, number: Int, text: Str }
+
+fn Line.refused(self, mistake: Mistake) -> BadLine {
+  BadLine { log: @log, number: @number, text: @text, mistake }
+}
 
 type Reader {
   entries: List<Entry> = [],
   first_weight: Millis? = none,
   // A line's time can't be checked until the first weight is known, so those before that wait here.
-  unchecked: List<(Line, Entry)> = [],
+  held: List<(Line, Entry)> = [],
   // The time of the last line of each kind that has been checked.
   latest: Map<Text, Millis> = Map(),
 }
@@ -70,13 +76,13 @@ pub fn read(text: Str) -> Recording { read_joined([text]) }
 // Returns the entries in order of time, or fails at the first bad line. Only lines of the same kind
 // have to be in order already, so the scale's log and the till's can come one after the other.
 pub fn read_joined(logs: [Str]) -> Recording {
+  plain_logs = logs.map(as_plain_text)
   var reader = Reader {}
-  for log, raw in logs {
-    plain = as_plain_text(raw)
+  for log, plain in plain_logs {
     for index, text in plain.lines() { reader.read(Line { log, number: index + 1, text }) }
   }
 
-  reader.check_times()
+  reader.check_held()
   in_order(reader.entries)
 }
 
@@ -86,33 +92,39 @@ fn as_plain_text(log: Str) -> Text {
 }
 
 fn Reader.read(edit self, line: Line) {
+  from line
+
   text = line.text.trim()
   if is_remark(text) { return }
 
   entry = read_line(text) catch mistake {
     // An earlier line's mistake comes first.
-    @check_times()
-    fail BadLine { line, mistake }
+    @check_held()
+    fail line.refused(mistake)
   }
 
   @entries.push(entry)
-  @unchecked.push((line, entry))
-  if entry.what is :weight(_) { @first_weight = @first_weight else entry.at }
-  if @first_weight is not none { @check_times() }
+  if @first_weight is not none { return @check_time(line, entry) }
+
+  @held.push((line, entry))
+  if entry.what is :weight(_) {
+    @first_weight = entry.at
+    @check_held()
+  }
 }
 
-fn Reader.check_times(edit self) {
-  for (line, entry) in @unchecked {
-    kind = entry.what.word()
-    if entry.at < (@latest.get(kind) else 0) { fail BadLine { line, mistake: :order } }
-    if @first_weight is some(first) and entry.at < first - longest_lead {
-      fail BadLine { line, mistake: :too_early }
-    }
+fn Reader.check_held(edit self) {
+  for (line, entry) in replace(edit @held, []) { @check_time(line, entry) }
+}
 
-    @latest[kind] = entry.at
+fn Reader.check_time(edit self, line: Line, entry: Entry) {
+  edit latest = @latest.get_or_insert(entry.what.word(), 0)
+  if entry.at < latest { fail line.refused(:order) }
+  if @first_weight is some(first) and entry.at < first - longest_lead {
+    fail line.refused(:too_early)
   }
 
-  @unchecked.clear()
+  latest = entry.at
 }
 
 // A scan at the very moment of a start is the new shopper's. Any other scan, or an alarm, at the
@@ -135,7 +147,7 @@ fn in_order(entries: [Entry]) -> Recording {
 
 // Blank lines, comments and a spreadsheet's row of headings hold no event.
 fn is_remark(line: Str) -> Bool {
-  line.is_empty() or line.starts_with("#") or line.first_bytes(4).equals_no_case_ascii("time")
+  line.is_empty() or line.starts_with("#") or line.starts_with_no_case_ascii("time")
 }
 
 fn read_line(line: Str) -> Entry {

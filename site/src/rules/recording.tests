@@ -24,10 +24,7 @@ test "a spreadsheet's tabs, headings and empty cells are read" {
 
 test "any line ending counts as one, and a bad line is given as it was written" {
   log = ["\u{feff}0:00:01,alarm", "", " soon ", "0:00:02,alarm"].join(each("\n", "\r\n", "\r"))
-  expect read_joined(["", log]) fails BadLine {
-    line: Line { log: 1, number: 3, text: " soon " },
-    mistake: :time,
-  }
+  expect read_joined(["", log]) fails BadLine { log: 1, number: 3, text: " soon ", mistake: :time }
 }
 
 test "logs that were pasted one after another are merged" {
@@ -50,7 +47,7 @@ test "a bad line is named, with its mistake" {
     ("00:00:01, weight, 0", Mistake.order),
   )
   _ = read("23:59:58, weight, 0\n\n{line}") catch bad {
-    expect bad == BadLine { line: Line { log: 0, number: 3, text: line }, mistake }
+    expect bad == BadLine { log: 0, number: 3, text: line, mistake }
     return
   }
 
@@ -61,7 +58,7 @@ data Refusal { log: Int = 0, number: Int, mistake: Mistake }
 
 fn refusal(logs: [Str]) -> Refusal? {
   _ = read_joined(logs) catch bad {
-    return Refusal { log: bad.line.log, number: bad.line.number, mistake: bad.mistake }
+    return Refusal { log: bad.log, number: bad.number, mistake: bad.mistake }
   }
 
   none

@@ -4,7 +4,7 @@ import uploads
 import extra/code_view
 import widgets/dialog
 import ../desk
-import ../rules/recording { Line }
+import ../rules/recording { BadLine }
 
 const example = """
   09:30:00.0, start
@@ -31,12 +31,12 @@ pub view OpenDialog(on.close) {
   var being_read = List<File>()
 
   // Returns the line that kept the logs from opening, if one did.
-  fn open(logs: [NamedLog]) -> Line? {
+  fn open(logs: [NamedLog]) -> BadLine? {
     @marks = []
     entries = recording.read_joined(logs.map(log => log.text[..])) catch bad {
-      (line, quoted) = (bad.line, bad.line.text.trim().first_bytes(60))
-      @problem = "{logs[line.log].name}, line {line.number}: “{quoted}”. {bad.mistake.advice}"
-      return line
+      quoted = bad.text.trim().first_bytes(60)
+      @problem = "{logs[bad.log].name}, line {bad.number}: “{quoted}”. {bad.mistake.advice}"
+      return bad
     }
 
     title = logs.map(log => log.name).join(" + ")

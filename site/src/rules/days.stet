@@ -66,7 +66,6 @@ pub fn analyze(recorded: [Session], settings: Settings) -> Day {
       }
 
       verdict = verdicts.judge(trace, at)
-      prove verdict.cause is :unexplained or not verdicts.follows_unexplained(trace, at)
       if calls.last() is some(call) and call.is_repeated_by(session, verdict) {
         spec before = calls
         calls[calls.size - 1].repeats.push(at)

@@ -1,7 +1,7 @@
 import ./days { Day }
+import ./matching
 import ./samples { answers, day_of, moved, reasons_for, scan, step, steps_in, stretches, timed }
 import ./sessions { Scan }
-import ./matching
 
 fn packed(scans: List<Int>, extra: Extra = :nothing) -> Reason { :load(Load { scans, extra }) }
 

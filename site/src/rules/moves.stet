@@ -15,8 +15,11 @@ pub fn mark(evidence: Evidence, matched: [Reason]) -> List<Reason> {
 
   var reasons: List<Reason> = matched, parcels_there = List<Parcel>()
   for at, step in evidence.steps {
+    // Only unexplained falls have changed, and none that's still to come.
     invariant reasons.size == matched.size and marks_only_moves(evidence, matched, reasons)
     invariant every later in at..reasons.size { reasons[later] == matched[later] }
+
+    // The moves so far are the best, and the list has the parcels that they've left.
     invariant every done in 0..at { has_the_best_move(evidence, reasons, done) }
     invariant lists_what_is_there(evidence, reasons, at, parcels_there)
 

@@ -1,6 +1,6 @@
 import ../wording
-import ./samples { answers, day_of, moved, reasons_for, steps_in, stretches, two_shoppers }
 import ./matching
+import ./samples { answers, day_of, moved, reasons_for, steps_in, stretches, two_shoppers }
 
 // For each move, the rises whose parcels it took.
 fn taken(scanned: [Int], changes: [Int], first_weight: Int = 5000) -> List<List<Int>> {
